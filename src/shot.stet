@@ -1,0 +1,40 @@
+// A shot and its drawings, which stay as runs. Nothing here or in the checks expands them to
+// pixels.
+import ./palette { Name, Number, Palette }
+
+pub type Length = u16 where it >= 1
+pub data Canvas { width: Length, height: Length }
+
+// The pixels of row `y` from `left` up to, but not including, `right`. The top left pixel is 0, 0.
+pub data Run { y: u16, left: u16, right: u16, number: Number } where left < right
+
+pub fn Run.pixels(self) -> Length { @right - @left }
+
+// The runs are in reading order, with no gaps. Two in a row may have the same number.
+pub type Drawing {
+  pub readonly name: Name,
+  pub readonly canvas: Canvas,
+  pub readonly runs: List<Run> = [],
+}
+
+// The drawings are in the order that they're shown, and each covers the whole canvas.
+pub data Shot { canvas: Canvas, palette: Palette, drawings: List<Drawing> }
+
+// Returns a drawing with no runs yet.
+pub fn Drawing.new(take name: Name, canvas: Canvas) -> Drawing { Drawing { name, canvas } }
+
+// Returns the x and y of the first pixel that no run covers yet.
+fn Drawing.next_pixel(self) -> (Int, Int) {
+  last = @runs.last() else return (0, 0)
+  if last.right == @canvas.width { (0, Int(last.y) + 1) } else { (Int(last.right), Int(last.y)) }
+}
+
+pub fn Drawing.is_complete(self) -> Bool { @next_pixel().1 >= @canvas.height }
+
+// Adds the next run. Returns false if it doesn't fit in its row, or no rows are left.
+pub fn Drawing.add_run(edit self, length: Length, number: Number) -> Bool {
+  (x, y) = @next_pixel()
+  if y >= @canvas.height or x + length > @canvas.width { return false }
+  @runs.push(Run { y: u16(y), left: u16(x), right: u16(x + length), number })
+  true
+}
