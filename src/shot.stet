@@ -10,6 +10,10 @@ pub data Run { y: u16, left: u16, right: u16, number: Number } where left < righ
 
 pub fn Run.pixels(self) -> Length { @right - @left }
 
+pub fn Canvas.has_at_edge(self, run: Run) -> Bool {
+  run.y == 0 or run.y == @height - 1 or run.left == 0 or run.right == @width
+}
+
 // The runs are in reading order, with no gaps. Two in a row may have the same number.
 pub type Drawing {
   pub readonly name: Name,
