@@ -41,3 +41,32 @@ fn flood(grid: Grid, x: Int, y: Int) -> List<(Int, Int)> {
 
   points
 }
+
+// In the samples' palette, 1 and 2 are inks, and the rest are paints.
+fn is_paint(number: u16) -> Bool { number > 2 }
+
+pub fn holes(grid: Grid, limit: Int) -> List<Area> {
+  areas(grid).filter(area => area.number == 0 and area.points.size < limit)
+}
+
+pub fn paints_around(grid: Grid, area: Area) -> List<u16> {
+  var paints = List<u16>()
+  for (x, y) in area.points {
+    for (column, row) in beside(grid, x, y) {
+      if is_paint(grid[row][column]) { paints.push_unique(grid[row][column]) }
+    }
+  }
+
+  paints.sorted()
+}
+
+pub fn filled(grid: Grid, limit: Int) -> Grid {
+  var after = copy grid
+  for hole in holes(grid, limit) {
+    if paints_around(grid, hole) is [paint] and not is_at_edge(grid, hole) {
+      for (x, y) in hole.points { after[y][x] = paint }
+    }
+  }
+
+  after
+}

@@ -42,3 +42,9 @@ pub fn Drawing.add_run(edit self, length: Length, number: Number) -> Bool {
   @runs.push(Run { y: u16(y), left: u16(x), right: u16(x + length), number })
   true
 }
+
+pub fn Drawing.repaint(edit self, index: Size, number: Number) {
+  require index < @runs.size
+
+  @runs[index].number = number
+}
