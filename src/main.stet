@@ -2,24 +2,48 @@
 import cli
 import io
 import system
+import ./checker
+import ./holes { Limit }
+import ./painter_list
 import ./shot { Shot }
 import ./shot_file
 import ./sketch
 
 // Finds unpainted specks and likely wrong colors in an animation shot.
 type Command =
+  | check(shot: cli.File, Check)  // write a copy with safe holes filled, and print a list
   | pack(sketch: cli.File, Pack)  // make a shot file from a sketch, which is a shot as text
   | show(shot: cli.File)          // print a shot file as a sketch
+
+data Check {
+  out: cli.File,      // where to write the copy
+  limit: Limit = 10,  // an unpainted region is a hole if it has fewer pixels than this
+}
 
 data Pack {
   out: cli.File,  // where to write the shot file
 }
 
 Command is cli.Cli
+Check is cli.Cli { out as "-o --out COPY", limit as "--limit PIXELS" }
 Pack is cli.Cli { out as "-o --out SHOT" }
 
 // Each case holds the message for the user.
 type Failure = refused(Text) | write_failed(Text)
+
+// Returns the exit code, which is 1 if there's something for the painter to check.
+fn check(source: cli.File, options: Check) -> u8 {
+  var shot = read_shot(source)
+  findings = checker.check(edit shot, options.limit)
+
+  // The copy is saved first, so that the list never tells of fills that were lost.
+  save_shot(shot, source.path(), options.out.path())
+  io.write_stdout(painter_list.text(shot, findings)) catch e {
+    fail Failure.write_failed("the copy was written, but the list is incomplete: {e}")
+  }
+
+  if findings.any(found => found.open_count() > 0) { 1 } else { 0 }
+}
 
 fn pack(source: cli.File, options: Pack) {
   text = io.read_text(source.path()) catch e { fail Failure.refused(e.unquoted()) }
@@ -50,6 +74,7 @@ fn save_shot(shot: Shot, source: Path, out: Path) {
 
 fn run(command: Command) -> u8 {
   match command {
+    :check(source, options) => return check(source, options)
     :pack(source, options) => pack(source, options)
     :show(source) => show(source)
   }

@@ -1,6 +1,7 @@
 // These tests run the real main on a simulated machine.
 import server/scenarios {
-  CommandResult, check_all_or_nothing, read_file, read_file_bytes, run_command, write_file,
+  CommandResult, check_all_or_nothing, check_concurrent, read_file, read_file_bytes, run_command,
+  start_command, write_file,
 }
 
 const speckled = """
@@ -54,4 +55,83 @@ test "packing doesn't overwrite the sketch" with scenarios {
 
 test "whatever fails, a packed file is whole or not written" with scenarios {
   with_tool(() => check_all_or_nothing("pack in.txt -o out.shot"))
+}
+
+test "a safe hole is filled in the copy, and the original stays as it was" with scenarios {
+  with_tool(() => {
+    list = """
+      Drawing 1 (A1)
+        filled  x 2, y 1, 1 pixel: now "hair"
+
+      1 drawing, 1 hole filled, 0 places to check.
+
+      """
+    expect run_command("check in.shot -o out.shot") == CommandResult { stdout: list }
+    expect run_command("show out.shot").stdout == speckled.replace("#a.aa", "#aaaa")
+    expect read_file_bytes("in.shot") == packed(speckled)
+  })
+}
+
+test "with nothing to fill, the copy has the same bytes" with scenarios {
+  with_tool(() => {
+    expect run_command("check in.shot -o out.shot --limit 1")
+      == CommandResult { stdout: "1 drawing, 0 holes filled, 0 places to check.\n" }
+    expect read_file_bytes("out.shot") == packed(speckled)
+  })
+}
+
+test "the limit is 10 pixels unless it's given" with scenarios {
+  with_tool(() => {
+    rows = ["a".repeat(12), "a.........aa", "a".repeat(12), "a..........a", "a".repeat(12)]
+    write_file(
+      "in.shot",
+      packed("size 12 5\npaint a #000000 #000000 a\ndrawing A\n{rows.join("\n")}"),
+    )
+    expect run_command("check in.shot -o out.shot").stdout
+      == "Drawing 1 (A)\n  filled  x 1, y 1, 9 pixels: now \"a\"\n\n1 drawing, 1 hole filled, 0 places to check.\n"
+  })
+}
+
+test "the exit code is 1 if something is left for the painter" with scenarios {
+  with_tool(() => {
+    file = packed(speckled.replace("#a.aa", "#aaa."))
+    write_file("in.shot", file)
+    expect run_command("check in.shot -o out.shot").exit_code == 1
+    expect read_file_bytes("out.shot") == file
+  })
+}
+
+test "a check that's refused writes nothing" with scenarios {
+  with_tool(() => {
+    write_file("cut.shot", packed(speckled)[..60])
+    expect run_command("check cut.shot -o out")
+      == failure(2, "cut.shot: the file is damaged or cut short, since its checksum is wrong")
+    expect run_command("check in.shot -o ./in.shot") == failure(2, "--out can't be the input file")
+    expect run_command("check in.shot -o out --limit 0").exit_code == 2
+    expect run_command("check in.shot").exit_code == 2
+    expect read_file_bytes("out") is none and read_file_bytes("in.shot") == packed(speckled)
+  })
+}
+
+test "there's no list if the copy can't be written" with scenarios {
+  with_tool(() => {
+    expect run_command("check in.shot -o gone/out")
+      == failure(3, "gone/out: no such file or folder")
+  })
+}
+
+test "a list that can't be printed is a failure" with scenarios {
+  with_tool(() => {
+    process = start_command("check in.shot -o out.shot")
+    process.close_output()
+    expect process.wait_for_exit(1m) == 3
+  })
+}
+
+test "whatever fails, the copy is whole or not written" with scenarios {
+  with_tool(() => check_all_or_nothing("check in.shot -o out.shot"))
+}
+
+test "two checks that write the same copy act as if one ran after the other" with scenarios {
+  with_tool(() => check_concurrent("check in.shot -o out", "check in.shot -o out --limit 1"))
 }

@@ -21,6 +21,13 @@ pub Color is Shown {
   fn text(self) -> Text { "#{@red.hex(2)}{@green.hex(2)}{@blue.hex(2)}" }
 }
 
+// This only chooses the words in the painter's list. No decision about a pixel depends on it.
+pub fn Color.looks_like(self, other: Color) -> Bool {
+  [(@red, other.red), (@green, other.green), (@blue, other.blue)].all(
+    ((a, b)) => (Int(a) - b).abs() <= 8
+  )
+}
+
 pub type Kind = ink | paint
 pub data Entry { name: Name, kind: Kind, day: Color, night: Color }
 

@@ -25,3 +25,5 @@ test "a palette is full when it runs out of numbers" {
 expect Name.of("髪の影") is not none
 expect Name.of(each("", " hair", "hair\nskin", "hair\tskin", "a\u{1b}[2J")) is none
 expect "{Color { red: 255, green: 8, blue: 0 }}" == "#ff0800"
+expect gray.looks_like(Color { red: 136, green: 120, blue: 128 })
+expect not gray.looks_like(Color { red: 128, green: 128, blue: each(119, 137) })

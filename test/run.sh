@@ -33,6 +33,20 @@ expect_exit 0 "$PROGRAM" pack in.txt -o in.shot
 expect_exit 0 "$PROGRAM" show in.shot
 diff in.txt out
 
+expect_exit 0 "$PROGRAM" check in.shot -o copy.shot
+expect_text out 'filled  x 2, y 1, 1 pixel: now "hair"'
+expect_exit 0 "$PROGRAM" show copy.shot
+sed 's/#a\.aa/#aaaa/' in.txt | diff - out
+
+# The original is safe under any of its names.
+cp in.shot before.shot
+ln -s in.shot soft.shot
+ln in.shot hard.shot
+for name in in.shot soft.shot hard.shot; do
+  expect_exit 2 "$PROGRAM" check in.shot -o "$name"
+  cmp in.shot before.shot
+done
+
 expect_exit 2 "$PROGRAM" show missing
 expect_text err 'no such file or folder'
 

@@ -1,0 +1,62 @@
+// Words the findings as a list for the painter.
+import ./checker { Findings }
+import ./holes { Hole }
+import ./palette { Number, Palette, unpainted }
+import ./regions { Region }
+import ./shot { Shot }
+
+pub fn text(shot: Shot, findings: [Findings]) -> Text {
+  var list = ""
+  for index, found in findings {
+    if found.open_count() + found.filled_count() == 0 { continue }
+    list.add("Drawing {index + 1} ({shot.drawings[index].name})\n")
+
+    // What needs the painter's attention comes first.
+    for hole in found.holes {
+      if hole.verdict is not :fill(_) { list.add(hole_line(hole, shot.palette)) }
+    }
+
+    for hole in found.holes {
+      if hole.verdict is :fill(_) { list.add(hole_line(hole, shot.palette)) }
+    }
+
+    list.add("\n")
+  }
+
+  drawings = findings.size.with_noun("drawing", "drawings")
+  filled = findings.sum(found => found.filled_count()).with_noun("hole", "holes")
+  open = findings.sum(found => found.open_count()).with_noun("place", "places")
+  list + "{drawings}, {filled} filled, {open} to check.\n"
+}
+
+fn line(label: Str, region: Region, remark: Str) -> Text {
+  place = "x {region.first.left}, y {region.first.y}"
+  "  {label.pad_end(6)}  {place}, {region.pixels.with_noun("pixel", "pixels")}: {remark}\n"
+}
+
+fn hole_line(hole: Hole, colors: Palette) -> Text {
+  paints = hole.paints.map(number => name(number, colors)).join(" and ")
+  match hole.verdict {
+    :fill(number) => line("filled", hole.region, "now {name(number, colors)}")
+    :no_paint => line("hole", hole.region, "touches no paint")
+    :at_edge => line("hole", hole.region, "touches {paints} and the edge of the drawing")
+    :several_paints => {
+      warning = if hole.paints is [a, b] { night_warning(a, b, colors) } else { "" }
+      line("hole", hole.region, "touches {paints}{warning}")
+    }
+  }
+}
+
+fn name(number: Number, colors: Palette) -> Text {
+  if number == unpainted { return "unpainted" }
+  entry = colors.entry(number) else panic("a run's number is checked when it's read")
+  "\"{entry.name}\""
+}
+
+// A painter who is looking at the day colors would see nothing wrong at such a place.
+fn night_warning(a: Number, b: Number, colors: Palette) -> Text {
+  first = colors.entry(a) else return ""
+  second = colors.entry(b) else return ""
+  if not first.day.looks_like(second.day) or first.night == second.night { return "" }
+  " (alike by day, but {first.night} and {second.night} at night)"
+}

@@ -1,0 +1,31 @@
+import ./samples { shot_of }
+
+fn list_for(drawings: [Str]) -> Text {
+  var shot = shot_of(drawings)
+  findings = checker.check(edit shot, 3)
+  text(shot, findings)
+}
+
+expect list_for(["hh", "hh"]) == "2 drawings, 0 holes filled, 0 places to check.\n"
+
+test "each kind of hole has its own words, and the filled ones come last" {
+  expect list_for(["hhhhh###hhhhhh h..hh#.#h.sh.h hhhhh###hhhhg. hhhhhhhhhhhhhh .hhhhhhhhhhhhh"])
+    == """
+      Drawing 1 (A1)
+        hole    x 6, y 1, 1 pixel: touches no paint
+        hole    x 9, y 1, 1 pixel: touches "hair" and "skin"
+        hole    x 12, y 1, 1 pixel: touches "hair" and "hair shine" (alike by day, but #403060 and #a0a0ff at night)
+        hole    x 13, y 2, 1 pixel: touches "hair" and "hair shine" (alike by day, but #403060 and #a0a0ff at night)
+        hole    x 0, y 4, 1 pixel: touches "hair" and the edge of the drawing
+        filled  x 1, y 1, 2 pixels: now "hair"
+
+      1 drawing, 1 hole filled, 5 places to check.
+
+      """
+}
+
+test "day colors that are close get the warning too" {
+  colors = shot_of(["."]).palette
+  expect night_warning(5, 7, colors) == " (alike by day, but #8080b0 and #505070 at night)"
+  expect night_warning(3, 4, colors) == "" and night_warning(0, 3, colors) == ""
+}
