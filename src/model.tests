@@ -70,3 +70,10 @@ pub fn filled(grid: Grid, limit: Int) -> Grid {
 
   after
 }
+
+fn is_mostly_in(part: Area, whole: Area) -> Bool {
+  part.points.count(point => whole.points.has(point))
+    > part.points.count(point => not whole.points.has(point))
+}
+
+pub fn is_match(a: Area, b: Area) -> Bool { is_mostly_in(a, b) and is_mostly_in(b, a) }
