@@ -1,21 +1,25 @@
 // Runs the checks over a whole shot.
+import ./changes { Suspect }
 import ./holes { Hole, Limit }
 import ./shot { Shot }
 
 // What was found in one drawing.
-pub data Findings { holes: List<Hole> }
+pub data Findings { holes: List<Hole>, suspects: List<Suspect> }
 
 pub fn Findings.filled_count(self) -> Int { @holes.count(hole => hole.verdict is :fill(_)) }
 
 // How many places are left for the painter to look at.
-pub fn Findings.open_count(self) -> Int { @holes.size - @filled_count() }
+pub fn Findings.open_count(self) -> Int { @holes.size - @filled_count() + @suspects.size }
 
 // Fills the safe holes, and returns the findings for each drawing.
 pub fn check(edit shot: Shot, limit: Limit) -> List<Findings> {
-  var findings = List<Findings>()
+  var all_holes = List<List<Hole>>()
   for edit drawing in shot.drawings {
-    findings.push(Findings { holes: holes.fill(edit drawing, shot.palette, limit) })
+    all_holes.push(holes.fill(edit drawing, shot.palette, limit))
   }
 
-  findings
+  // Colors are compared after filling, so that the list is about the copy, and covers the fills
+  // too.
+  suspects = changes.find(shot)
+  List.filled_by(shot.drawings.size, i => Findings { holes: all_holes[i], suspects: suspects[i] })
 }

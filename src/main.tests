@@ -135,3 +135,20 @@ test "whatever fails, the copy is whole or not written" with scenarios {
 test "two checks that write the same copy act as if one ran after the other" with scenarios {
   with_tool(() => check_concurrent("check in.shot -o out", "check in.shot -o out --limit 1"))
 }
+
+test "a wrong color is listed, and stays in the copy" with scenarios {
+  with_tool(() => {
+    entries = "paint a #000000 #000000 hair\npaint b #ffffff #ffffff skin"
+    file = packed("size 2 1\n{entries}\ndrawing A1\naa\ndrawing A2\nbb\ndrawing A3\naa")
+    write_file("in.shot", file)
+    list = """
+      Drawing 2 (A2)
+        color   x 0, y 0, 2 pixels: "skin" here, but "hair" on either side
+
+      3 drawings, 0 holes filled, 1 place to check.
+
+      """
+    expect run_command("check in.shot -o out.shot") == CommandResult { exit_code: 1, stdout: list }
+    expect read_file_bytes("out.shot") == file
+  })
+}

@@ -77,3 +77,36 @@ fn is_mostly_in(part: Area, whole: Area) -> Bool {
 }
 
 pub fn is_match(a: Area, b: Area) -> Bool { is_mostly_in(a, b) and is_mostly_in(b, a) }
+
+// What the painter is told, and about which pixel.
+pub data Remark { kind: Text, point: (Int, Int), here: u16, elsewhere: u16 }
+
+fn is_ink(area: Area) -> Bool { area.number == 1 or area.number == 2 }
+
+fn clash(a: Area, b: Area) -> Bool { a.number != b.number and not is_ink(a) and not is_ink(b) }
+
+fn match_in(shot: [List<Area>], drawing: Int, area: Area) -> Area? {
+  (try shot.get(drawing)).first_where(other => is_match(area, other))
+}
+
+fn is_flicker(shot: [List<Area>], drawing: Int, area: Area) -> Bool {
+  before = match_in(shot, drawing - 1, area) else return false
+  after = match_in(shot, drawing + 1, area) else return false
+  before.number == after.number and clash(area, before)
+}
+
+pub fn remarks(grids: [Grid], drawing: Int) -> List<Remark> {
+  shot = grids.map(grid => areas(grid))
+  var found = List<Remark>()
+  for area in shot[drawing] {
+    before = match_in(shot, drawing - 1, area) else continue
+    remark = Remark { kind: "", point: area.points[0], here: area.number, elsewhere: before.number }
+    if is_flicker(shot, drawing, area) {
+      found.push(Remark { ..remark, kind: "flicker" })
+    } else if clash(area, before) and not is_flicker(shot, drawing - 1, before) {
+      found.push(Remark { ..remark, kind: "change" })
+    }
+  }
+
+  found
+}

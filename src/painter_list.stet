@@ -1,4 +1,5 @@
 // Words the findings as a list for the painter.
+import ./changes { Suspect }
 import ./checker { Findings }
 import ./holes { Hole }
 import ./palette { Number, Palette, unpainted }
@@ -12,6 +13,7 @@ pub fn text(shot: Shot, findings: [Findings]) -> Text {
     list.add("Drawing {index + 1} ({shot.drawings[index].name})\n")
 
     // What needs the painter's attention comes first.
+    for suspect in found.suspects { list.add(suspect_line(suspect, shot.palette)) }
     for hole in found.holes {
       if hole.verdict is not :fill(_) { list.add(hole_line(hole, shot.palette)) }
     }
@@ -32,6 +34,17 @@ pub fn text(shot: Shot, findings: [Findings]) -> Text {
 fn line(label: Str, region: Region, remark: Str) -> Text {
   place = "x {region.first.left}, y {region.first.y}"
   "  {label.pad_end(6)}  {place}, {region.pixels.with_noun("pixel", "pixels")}: {remark}\n"
+}
+
+fn suspect_line(suspect: Suspect, colors: Palette) -> Text {
+  here = name(suspect.here, colors)
+  elsewhere = name(suspect.elsewhere, colors)
+  (label, remark) = match suspect.kind {
+    :flicker => ("color", "{here} here, but {elsewhere} on either side")
+    :change => ("change", "{here} here, but {elsewhere} in the drawing before")
+  }
+
+  line(label, suspect.region, remark + night_warning(suspect.here, suspect.elsewhere, colors))
 }
 
 fn hole_line(hole: Hole, colors: Palette) -> Text {

@@ -29,3 +29,16 @@ test "day colors that are close get the warning too" {
   expect night_warning(5, 7, colors) == " (alike by day, but #8080b0 and #505070 at night)"
   expect night_warning(3, 4, colors) == "" and night_warning(0, 3, colors) == ""
 }
+
+test "a sudden color is listed by name, and only drawings with findings have a heading" {
+  expect list_for(["hhh#sss", "ggg#sss", "hhh#sss", "hhh#..."]) == """
+    Drawing 2 (A2)
+      color   x 0, y 0, 3 pixels: "hair shine" here, but "hair" on either side (alike by day, but #a0a0ff and #403060 at night)
+
+    Drawing 4 (A4)
+      change  x 4, y 0, 3 pixels: unpainted here, but "skin" in the drawing before
+
+    4 drawings, 0 holes filled, 2 places to check.
+
+    """
+}

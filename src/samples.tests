@@ -26,9 +26,11 @@ pub fn shot_of(drawings: [Str]) -> Shot {
   sketch.parse(text) catch e { panic("{e}") }
 }
 
+pub fn symbol(number: Number) -> Char { Char(".#+hdsgc"[number]) }
+
 // Returns a drawing in the form that `shot_of` takes.
 pub fn rows_of(drawing: Drawing) -> Text {
-  pixel_rows(drawing).map(row => row.map(number => "{Char(".#+hdsgc"[number])}").join("")).join(" ")
+  pixel_rows(drawing).map(row => row.map(number => "{symbol(number)}").join("")).join(" ")
 }
 
 pub fn pixel_rows(drawing: Drawing) -> List<List<Number>> {
