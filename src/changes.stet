@@ -6,7 +6,9 @@ import ./shot { Shot }
 
 // - `flicker`: the region has one other color in both neighboring drawings, so it's likely wrong.
 // - `change`: it had another color in the drawing before, and either could be the wrong one.
-pub type Kind = flicker | change
+// - `lost`: both neighbors have the region, and here it's lost in the color that it borders, as
+//   when a shadow is painted as the hair around it. Its `region` is from the drawing before.
+pub type Kind = flicker | change | lost
 
 // `here` is the color in this drawing, and `elsewhere` the color that it was compared with.
 pub data Suspect { kind: Kind, region: Region, here: Number, elsewhere: Number }
@@ -23,10 +25,10 @@ pub fn find(shot: Shot) -> List<List<Suspect>> {
   }
 
   comparison = Comparison { shot, found, links }
-  List.filled_by(shot.drawings.size, drawing => comparison.suspects(drawing))
+  List.filled_by(shot.drawings.size, i => comparison.recolored(i) + comparison.lost(i))
 }
 
-fn Comparison.suspects(self, drawing: Size) -> List<Suspect> {
+fn Comparison.recolored(self, drawing: Size) -> List<Suspect> {
   var suspects = List<Suspect>()
   for index, region in @found[drawing].all {
     if @flicker(drawing, index) is some(elsewhere) {
@@ -43,6 +45,8 @@ fn Comparison.number(self, drawing: Size, index: Size) -> Number {
   @found[drawing].all[index].number
 }
 
+fn Comparison.has_two_neighbors(self, drawing: Size) -> Bool { 0 < drawing < @found.size - 1 }
+
 // Ink is left out, since lines are thin and cross other regions whenever they move.
 fn Comparison.is_other_color(self, a: Number, b: Number) -> Bool {
   a != b and not @shot.palette.is_ink(a) and not @shot.palette.is_ink(b)
@@ -50,7 +54,7 @@ fn Comparison.is_other_color(self, a: Number, b: Number) -> Bool {
 
 // Returns the color that the region has on both sides, if that isn't its color here.
 fn Comparison.flicker(self, drawing: Size, index: Size) -> Number? {
-  if drawing == 0 or drawing == @found.size - 1 { return none }
+  if not @has_two_neighbors(drawing) { return none }
   before = @number(drawing - 1, try @links[drawing - 1].earlier_match(index))
   after = @number(drawing + 1, try @links[drawing].later_match(index))
   if before == after and @is_other_color(@number(drawing, index), before) { before } else { none }
@@ -64,4 +68,39 @@ fn Comparison.change(self, drawing: Size, index: Size) -> Number? {
   if @flicker(drawing - 1, earlier) is not none { return none }
   before = @number(drawing - 1, earlier)
   if @is_other_color(@number(drawing, index), before) { before } else { none }
+}
+
+// A region that's given the color beside it merges with that, so it has no match to compare with.
+fn Comparison.lost(self, drawing: Size) -> List<Suspect> {
+  if not @has_two_neighbors(drawing) { return [] }
+  before = @shot.drawings[drawing - 1]
+  after = @shot.drawings[drawing + 1]
+  across = matching.covers(before, @found[drawing - 1], after, @found[drawing + 1])
+  borders = regions.borders(before, @found[drawing - 1])
+  var suspects = List<Suspect>()
+  for earlier, region in @found[drawing - 1].all {
+    later = across.later_match(earlier) else continue
+    if @number(drawing + 1, later) != region.number { continue }
+    here = @number(drawing, @absorbing_region(drawing, earlier, later) else continue)
+
+    // A shape with its own outline can't merge by a wrong color, so it's gone because it wasn't
+    // drawn, as when a mouth closes.
+    if @is_other_color(here, region.number) and borders.has((earlier, here)) {
+      suspects.push(Suspect { kind: :lost, region, here, elsewhere: region.number })
+    }
+  }
+
+  suspects
+}
+
+// Returns the region that covers most of both `earlier` and `later`, which are in the drawings on
+// either side. If it matches one of them, `recolored` deals with it.
+fn Comparison.absorbing_region(self, drawing: Size, earlier: Size, later: Size) -> Size? {
+  index = try @links[drawing - 1].forward[earlier]
+  if @links[drawing].backward[later] != index { return none }
+  if @links[drawing - 1].backward[index] == earlier or @links[drawing].forward[index] == later {
+    return none
+  }
+
+  index
 }

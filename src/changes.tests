@@ -38,6 +38,24 @@ test "a wrong color in the first or the last drawing is a change" {
   expect suspects_in(["hh", "hh", "ss"]) == "A3 change s h"
 }
 
+test "a shadow that's painted as the hair around it is lost" {
+  expect suspects_in(["hhhhdd", "hhhhhh", "hhhhdd"]) == "A2 lost h d"
+  expect suspects_in(["hhhddd", "hhhhhh", "hhhddd"]) == "A2 lost h d"
+}
+
+test "if the shadow is most of the merged region, it's reported once, as a flicker" {
+  expect suspects_in(["hhdddd", "hhhhhh", "hhdddd"]) == "A2 flicker h d"
+}
+
+test "an outlined mouth that closes for one drawing isn't lost" {
+  open = "sssss ss#ss s#d#s ss#ss sssss"
+  expect suspects_in([open, "sssss sssss sssss sssss sssss", open]) == ""
+}
+
+test "a shadow that goes away for good isn't lost" {
+  expect suspects_in(["hhhhdd", "hhhhhh", "hhhhhh"]) == ""
+}
+
 test "movement alone isn't reported" {
   expect suspects_in(["hssssssss", "sssshssss", "ssssssssh"]) == ""
 }
@@ -64,4 +82,16 @@ test "suspects match the model" (seed: u64) {
 
     expect remarks == model.remarks(grids, index)
   }
+}
+
+// Otherwise the test above could pass by comparing empty lists.
+test "the random shots often have each kind of suspect" {
+  var counts = Map<Kind, Int>()
+  for seed in 0..100 {
+    for suspects in find(random_shot(u64(seed))) {
+      for each in suspects { counts.increment(each.kind) }
+    }
+  }
+
+  expect (counts.get(each(Kind.all)) else 0) >= 5
 }

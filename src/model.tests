@@ -108,5 +108,27 @@ pub fn remarks(grids: [Grid], drawing: Int) -> List<Remark> {
     }
   }
 
+  if not 0 < drawing < shot.size - 1 { return found }
+  for before in shot[drawing - 1] {
+    after = match_in(shot, drawing + 1, before) else continue
+    for area in shot[drawing] {
+      is_absorbed =
+        [before, after].all(side => is_mostly_in(side, area) and not is_match(side, area))
+      if before.number == after.number
+          and clash(area, before)
+          and is_absorbed
+          and touches(grids[drawing - 1], before, area.number) {
+        point = before.points[0]
+        found.push(Remark { kind: "lost", point, here: area.number, elsewhere: before.number })
+      }
+    }
+  }
+
   found
+}
+
+fn touches(grid: Grid, area: Area, number: u16) -> Bool {
+  area.points.any(
+    ((x, y)) => beside(grid, x, y).any(((column, row)) => grid[row][column] == number)
+  )
 }

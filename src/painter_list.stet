@@ -42,6 +42,7 @@ fn suspect_line(suspect: Suspect, colors: Palette) -> Text {
   (label, remark) = match suspect.kind {
     :flicker => ("color", "{here} here, but {elsewhere} on either side")
     :change => ("change", "{here} here, but {elsewhere} in the drawing before")
+    :lost => ("lost", "{here} here, but a patch of {elsewhere} on either side")
   }
 
   line(label, suspect.region, remark + night_warning(suspect.here, suspect.elsewhere, colors))

@@ -42,3 +42,14 @@ test "a sudden color is listed by name, and only drawings with findings have a h
 
     """
 }
+
+test "a highlight that was left unpainted is filled as a hole, and then listed as lost" {
+  expect list_for(["hhh hgh hhh", "hhh h.h hhh", "hhh hgh hhh"]) == """
+    Drawing 2 (A2)
+      lost    x 1, y 1, 1 pixel: "hair" here, but a patch of "hair shine" on either side (alike by day, but #403060 and #a0a0ff at night)
+      filled  x 1, y 1, 1 pixel: now "hair"
+
+    3 drawings, 1 hole filled, 1 place to check.
+
+    """
+}

@@ -62,3 +62,15 @@ pub fn find(drawing: Drawing) -> Regions {
 
   Regions { all, of_run }
 }
+
+// Returns each region's index, paired with each other palette number that it touches.
+pub fn borders(drawing: Drawing, found: Regions) -> Set<(Size, Number)> {
+  var pairs = Set<(Size, Number)>()
+  for (i, j) in touching_runs(drawing) {
+    if drawing.runs[i].number == drawing.runs[j].number { continue }
+    pairs.add((found.of_run[i], drawing.runs[j].number))
+    pairs.add((found.of_run[j], drawing.runs[i].number))
+  }
+
+  pairs
+}
