@@ -61,7 +61,7 @@ test "a safe hole is filled in the copy, and the original stays as it was" with 
   with_tool(() => {
     list = """
       Drawing 1 (A1)
-        filled  x 2, y 1, 1 pixel: now "hair"
+        filled  x 2, y 1 (1 pixel): now "hair"
 
       1 drawing, 1 hole filled, 0 places to check.
 
@@ -88,7 +88,7 @@ test "the limit is 10 pixels unless it's given" with scenarios {
       packed("size 12 5\npaint a #000000 #000000 a\ndrawing A\n{rows.join("\n")}"),
     )
     expect run_command("check in.shot -o out.shot").stdout
-      == "Drawing 1 (A)\n  filled  x 1, y 1, 9 pixels: now \"a\"\n\n1 drawing, 1 hole filled, 0 places to check.\n"
+      == "Drawing 1 (A)\n  filled  x 1, y 1 (9 pixels): now \"a\"\n\n1 drawing, 1 hole filled, 0 places to check.\n"
   })
 }
 
@@ -143,7 +143,7 @@ test "a wrong color is listed, and stays in the copy" with scenarios {
     write_file("in.shot", file)
     list = """
       Drawing 2 (A2)
-        color   x 0, y 0, 2 pixels: "skin" here, but "hair" on either side
+        color   x 0, y 0 (2 pixels): "skin" here, but "hair" on either side
 
       3 drawings, 0 holes filled, 1 place to check.
 

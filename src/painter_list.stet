@@ -33,7 +33,7 @@ pub fn text(shot: Shot, findings: [Findings]) -> Text {
 
 fn line(label: Str, region: Region, remark: Str) -> Text {
   place = "x {region.first.left}, y {region.first.y}"
-  "  {label.pad_end(6)}  {place}, {region.pixels.with_noun("pixel", "pixels")}: {remark}\n"
+  "  {label.pad_end(6)}  {place} ({region.pixels.with_noun("pixel", "pixels")}): {remark}\n"
 }
 
 fn suspect_line(suspect: Suspect, colors: Palette) -> Text {

@@ -12,12 +12,12 @@ test "each kind of hole has its own words, and the filled ones come last" {
   expect list_for(["hhhhh###hhhhhh h..hh#.#h.sh.h hhhhh###hhhhg. hhhhhhhhhhhhhh .hhhhhhhhhhhhh"])
     == """
       Drawing 1 (A1)
-        hole    x 6, y 1, 1 pixel: touches no paint
-        hole    x 9, y 1, 1 pixel: touches "hair" and "skin"
-        hole    x 12, y 1, 1 pixel: touches "hair" and "hair shine" (alike by day, but #403060 and #a0a0ff at night)
-        hole    x 13, y 2, 1 pixel: touches "hair" and "hair shine" (alike by day, but #403060 and #a0a0ff at night)
-        hole    x 0, y 4, 1 pixel: touches "hair" and the edge of the drawing
-        filled  x 1, y 1, 2 pixels: now "hair"
+        hole    x 6, y 1 (1 pixel): touches no paint
+        hole    x 9, y 1 (1 pixel): touches "hair" and "skin"
+        hole    x 12, y 1 (1 pixel): touches "hair" and "hair shine" (alike by day, but #403060 and #a0a0ff at night)
+        hole    x 13, y 2 (1 pixel): touches "hair" and "hair shine" (alike by day, but #403060 and #a0a0ff at night)
+        hole    x 0, y 4 (1 pixel): touches "hair" and the edge of the drawing
+        filled  x 1, y 1 (2 pixels): now "hair"
 
       1 drawing, 1 hole filled, 5 places to check.
 
@@ -33,10 +33,10 @@ test "day colors that are close get the warning too" {
 test "a sudden color is listed by name, and only drawings with findings have a heading" {
   expect list_for(["hhh#sss", "ggg#sss", "hhh#sss", "hhh#..."]) == """
     Drawing 2 (A2)
-      color   x 0, y 0, 3 pixels: "hair shine" here, but "hair" on either side (alike by day, but #a0a0ff and #403060 at night)
+      color   x 0, y 0 (3 pixels): "hair shine" here, but "hair" on either side (alike by day, but #a0a0ff and #403060 at night)
 
     Drawing 4 (A4)
-      change  x 4, y 0, 3 pixels: unpainted here, but "skin" in the drawing before
+      change  x 4, y 0 (3 pixels): unpainted here, but "skin" in the drawing before
 
     4 drawings, 0 holes filled, 2 places to check.
 
@@ -46,8 +46,8 @@ test "a sudden color is listed by name, and only drawings with findings have a h
 test "a highlight that was left unpainted is filled as a hole, and then listed as lost" {
   expect list_for(["hhh hgh hhh", "hhh h.h hhh", "hhh hgh hhh"]) == """
     Drawing 2 (A2)
-      lost    x 1, y 1, 1 pixel: "hair" here, but a patch of "hair shine" on either side (alike by day, but #403060 and #a0a0ff at night)
-      filled  x 1, y 1, 1 pixel: now "hair"
+      lost    x 1, y 1 (1 pixel): "hair" here, but a patch of "hair shine" on either side (alike by day, but #403060 and #a0a0ff at night)
+      filled  x 1, y 1 (1 pixel): now "hair"
 
     3 drawings, 1 hole filled, 1 place to check.
 

@@ -34,7 +34,7 @@ expect_exit 0 "$PROGRAM" show in.shot
 diff in.txt out
 
 expect_exit 0 "$PROGRAM" check in.shot -o copy.shot
-expect_text out 'filled  x 2, y 1, 1 pixel: now "hair"'
+expect_text out 'filled  x 2, y 1 (1 pixel): now "hair"'
 expect_exit 0 "$PROGRAM" show copy.shot
 sed 's/#a\.aa/#aaaa/' in.txt | diff - out
 

@@ -1,0 +1,127 @@
+#!/usr/bin/env python3
+"""Runs the built program on shots of a real size, and at the format's limits.
+
+The files are written here from FORMAT.md, so this also tests the program against that page.
+"""
+import math
+import os
+import struct
+import subprocess
+import zlib
+
+UNPAINTED, LINE, HAIR, SHADOW, SKIN, SHINE = range(6)
+PALETTE = [
+    ("line", 0, "101010", "080810"),
+    ("hair", 1, "c08040", "403060"),
+    ("hair shadow", 1, "805020", "201840"),
+    ("skin", 1, "ffe0c0", "8080b0"),
+    ("hair shine", 1, "c08040", "a0a0ff"),
+]
+
+
+def name(text):
+    return bytes([len(text)]) + text.encode()
+
+
+def run(length, number):
+    return struct.pack("<HH", length, number)
+
+
+def shot_file(width, height, palette, drawings):
+    parts = [b"PNTSHOT\1", struct.pack("<HHH", width, height, len(palette))]
+    parts += [name(text) + bytes([kind]) + bytes.fromhex(day + night) for text, kind, day, night in palette]
+    parts += [name(f"A{index + 1}") + runs for index, runs in enumerate(drawings)]
+    contents = b"".join(parts)
+    return contents + struct.pack("<I", zlib.crc32(contents))
+
+
+def check(original, expected_copy, exit_code, *options):
+    """Checks the exit code and every byte of the copy, and returns the list's lines."""
+    with open("in.shot", "wb") as file:
+        file.write(original)
+    command = [os.environ["PROGRAM"], "check", "in.shot", "-o", "out.shot", *options]
+    result = subprocess.run(command, capture_output=True, text=True)
+    assert (result.returncode, result.stderr) == (exit_code, ""), (result.returncode, result.stderr)
+    with open("out.shot", "rb") as file:
+        assert file.read() == expected_copy, "the copy isn't as expected"
+    return [line.strip() for line in result.stdout.splitlines() if line]
+
+
+def heads(frame, speck, shadow, skin):
+    """Draws five outlined heads that bob and drift. Each has a speck in its hair."""
+    rows = []
+    for y in range(1080):
+        runs, x = [], 0
+        for head in range(5):
+            center = 180 + 320 * head + frame
+            dy = y - 540 - round(30 * math.sin(frame / 5 + head))
+            if abs(dy) >= 400:
+                continue
+            half = 12 + round(140 * math.sqrt(1 - (dy / 400) ** 2))
+            inside = 2 * half - 8
+            if abs(dy) > 390 or abs(dy) < 2:
+                middle = [(inside, LINE)]
+            elif dy > 0:
+                middle = [(inside, skin if head == 0 else SKIN)]
+            else:
+                shaded = inside // 4
+                middle = [(inside - shaded, HAIR), (shaded, shadow if head == 0 else SHADOW)]
+                if dy in (-100, -101):
+                    middle[:1] = [(50, HAIR), (2, speck), (inside - shaded - 52, HAIR)]
+            runs += [(center - half - x, UNPAINTED), (4, LINE), *middle, (4, LINE)]
+            x = center + half
+        rows += [run(*each) for each in runs + [(1920 - x, UNPAINTED)]]
+    return b"".join(rows)
+
+
+def full_hd_shot():
+    """Ten seconds at 24 drawings a second. Only the planted mistakes may be listed."""
+    def shot(speck):
+        drawings = [
+            heads(frame, speck, HAIR if frame == 99 else SHADOW, SHINE if frame == 199 else SKIN)
+            for frame in range(240)
+        ]
+        return shot_file(1920, 1080, PALETTE, drawings)
+
+    lines = check(shot(UNPAINTED), shot(HAIR), 1)
+    assert lines[-1] == "240 drawings, 1,200 holes filled, 2 places to check.", lines[-1]
+    assert lines[lines.index("Drawing 100 (A100)") + 1].endswith(
+        '"hair" here, but a patch of "hair shadow" on either side')
+    assert lines[lines.index("Drawing 200 (A200)") + 1].endswith(
+        '"hair shine" here, but "skin" on either side')
+
+
+def largest_canvas_and_palette():
+    """One hole of over four billion pixels, in a frame of the last palette entry."""
+    side = 65535
+    palette = [(f"paint {number}", 1, "000000", "000000") for number in range(1, side + 1)]
+
+    def shot(inside):
+        row = run(1, side) + run(side - 2, inside) + run(1, side)
+        return shot_file(side, side, palette, [run(side, side) + row * (side - 2) + run(side, side)] * 3)
+
+    pixels = (side - 2) ** 2
+    check(shot(UNPAINTED), shot(UNPAINTED), 0, "--limit", str(pixels))
+    lines = check(shot(UNPAINTED), shot(side), 0, "--limit", str(pixels + 1))
+    assert lines[1] == f'filled  x 1, y 1 ({pixels:,} pixels): now "paint 65535"', lines[1]
+
+
+def checkerboard():
+    """Every pixel is a region, and every other one is a hole."""
+    side = 500
+
+    def shot(inside):
+        def number(x, y):
+            if (x + y) % 2:
+                return HAIR
+            return inside if 0 < x < side - 1 and 0 < y < side - 1 else UNPAINTED
+        drawing = b"".join(run(1, number(x, y)) for y in range(side) for x in range(side))
+        return shot_file(side, side, PALETTE, [drawing] * 3)
+
+    lines = check(shot(UNPAINTED), shot(HAIR), 1)
+    assert lines[-1] == "3 drawings, 372,006 holes filled, 2,994 places to check.", lines[-1]
+
+
+full_hd_shot()
+largest_canvas_and_palette()
+checkerboard()
