@@ -2,7 +2,7 @@
 // only meet at a corner aren't joined, or paint would leak through a thin diagonal line.
 import graph
 import ./palette { Number }
-import ./shot { Drawing, Run }
+import ./shot { Drawing, Run, is_in_reading_order }
 
 // `first` is the region's first run in reading order. Its left pixel is a place to point at that's
 // always inside the region, which the middle of a ring or a crescent isn't.
@@ -11,12 +11,33 @@ pub data Region { number: Number, pixels: Int, first: Run, is_at_edge: Bool }
 // `all` is in reading order. `of_run` has the index in `all` for each of the drawing's runs.
 pub data Regions { all: List<Region>, of_run: List<Size> }
 
+spec fn overlap(a: Run, b: Run, rows_down: Int) -> Bool {
+  a.y + rows_down == b.y and a.shares_columns(b)
+}
+
 // Returns the indexes of each run in `first` and each in `second` that share a pixel, once `first`
-// has been moved down by `rows_down`. Both lists have to be in reading order.
+// has been moved down by `rows_down`.
 pub fn overlapping_runs(first: [Run], second: [Run], rows_down: u16) -> List<(Size, Size)> {
+  proved require is_in_reading_order(first), is_in_reading_order(second)
+  claim every (a, b) in result {
+    a < first.size and b < second.size and overlap(first[a], second[b], rows_down)
+  }
+
+  claim every a in 0..first.size {
+    every b in 0..second.size {
+      if overlap(first[a], second[b], rows_down) { result.has((a, b)) }
+    }
+  }
+
   var pairs = List<(Size, Size)>()
   var i: Size = 0, j: Size = 0
   while i < first.size and j < second.size {
+    invariant every p in 0..first.size {
+      every q in 0..second.size {
+        if (p < i or q < j) and overlap(first[p], second[q], rows_down) { pairs.has((p, q)) }
+      }
+    }
+
     a = first[i]
     b = second[j]
     y = Int(a.y) + rows_down
@@ -31,6 +52,16 @@ pub fn overlapping_runs(first: [Run], second: [Run], rows_down: u16) -> List<(Si
 
 // Returns the indexes of each two runs that touch, with the earlier one first.
 pub fn touching_runs(drawing: Drawing) -> List<(Size, Size)> {
+  claim every (a, b) in result {
+    a < drawing.runs.size and b < drawing.runs.size and drawing.runs[a].touches(drawing.runs[b])
+  }
+
+  claim every b in 0..drawing.runs.size {
+    every a in 0..b {
+      if drawing.runs[a].touches(drawing.runs[b]) { result.has((a, b)) }
+    }
+  }
+
   runs = drawing.runs
   var pairs = overlapping_runs(runs, runs, 1)
   for i in 1..runs.size {
@@ -40,18 +71,102 @@ pub fn touching_runs(drawing: Drawing) -> List<(Size, Size)> {
   pairs
 }
 
-pub fn find(drawing: Drawing) -> Regions {
+// Runs that touch and have the same palette number have the same label.
+pub spec fn keeps_together(runs: [Run], labels: [Int]) -> Bool {
+  labels.size == runs.size and every i in 0..runs.size {
+    every j in 0..runs.size {
+      if runs[i].touches(runs[j]) and runs[i].number == runs[j].number { labels[i] == labels[j] }
+    }
+  }
+}
+
+// The labels are the connected regions: they keep together all that they have to, and nothing that
+// another labeling could part.
+pub spec fn are_regions(runs: [Run], labels: [Int]) -> Bool {
+  keeps_together(runs, labels) and every other: [Int] {
+    if keeps_together(runs, other) {
+      every i in 0..runs.size {
+        every j in 0..runs.size {
+          if labels[i] == labels[j] { other[i] == other[j] }
+        }
+      }
+    }
+  }
+}
+
+// Counts the pixels with this label, in as many runs as there are labels.
+pub spec fn pixels_labeled(runs: [Run], labels: [Int], label: Int) -> Int {
+  if labels.size == 0 or labels.size > runs.size { return 0 }
+  last = labels.size - 1
+  pixels_labeled(runs, labels[..last], label)
+    + if labels[last] == label { runs[last].right - runs[last].left } else { 0 }
+}
+
+// Returns, for each run, the index of the first run in its region.
+fn earliest_runs(drawing: Drawing) -> List<Size> {
+  claim are_regions(drawing.runs, result)
+  claim every i in 0..result.size {
+    result[i] <= i
+      and result[result[i]] == result[i]
+      and drawing.runs[result[i]].number == drawing.runs[i].number
+  }
+
   runs = drawing.runs
+  pairs = touching_runs(drawing)
   var joined = graph.UnionFind.new()
-  for (i, j) in touching_runs(drawing) {
+  for done, (i, j) in pairs {
+    invariant every (a, b) in pairs[..done] {
+      if runs[a].number == runs[b].number { joined.smallest_in_set(a) == joined.smallest_in_set(b) }
+    }
+
+    invariant every k in 0..runs.size {
+      root = joined.smallest_in_set(k)
+      0 <= root <= k
+        and joined.smallest_in_set(root) == root
+        and runs[root].number == runs[k].number
+    }
+
+    invariant every other: [Int] {
+      if keeps_together(runs, other) {
+        every k in 0..runs.size { other[joined.smallest_in_set(k)] == other[k] }
+      }
+    }
+
     if runs[i].number == runs[j].number { _ = joined.union(i, j) }
   }
 
+  joined.labels(runs.size)
+}
+
+pub fn find(drawing: Drawing) -> Regions {
+  claim are_regions(drawing.runs, result.of_run)
+  claim every i, index in result.of_run {
+    index < result.all.size and result.all[index].number == drawing.runs[i].number
+  }
+
+  claim every index, region in result.all {
+    region.pixels == pixels_labeled(drawing.runs, result.of_run, index)
+  }
+
+  runs = drawing.runs
+  earliest = earliest_runs(drawing)
   var all = List<Region>(), of_run = List<Size>()
   for i, run in runs {
-    earliest = joined.find(i)
-    index = if earliest == i { all.size } else { of_run[earliest] }
-    if earliest == i {
+    invariant of_run.size == i
+    invariant every k in 0..i {
+      of_run[k] < all.size and all[of_run[k]].number == runs[k].number
+    }
+
+    invariant every a in 0..i {
+      every b in 0..i { (of_run[a] == of_run[b]) == (earliest[a] == earliest[b]) }
+    }
+
+    invariant every label: Size {
+      pixels_labeled(runs, of_run, label) == if label < all.size { all[label].pixels } else { 0 }
+    }
+
+    index = if earliest[i] == i { all.size } else { of_run[earliest[i]] }
+    if earliest[i] == i {
       all.push(Region { number: run.number, pixels: 0, first: run, is_at_edge: false })
     }
 

@@ -10,6 +10,26 @@ pub data Run { y: u16, left: u16, right: u16, number: Number } where left < righ
 
 pub fn Run.pixels(self) -> Length { @right - @left }
 
+pub spec fn Run.is_before(self, other: Run) -> Bool {
+  @y < other.y or (@y == other.y and @right <= other.left)
+}
+
+pub spec fn Run.shares_columns(self, other: Run) -> Bool {
+  @left < other.right and other.left < @right
+}
+
+// A pixel of one run is directly beside, above or below a pixel of the other.
+pub spec fn Run.touches(self, other: Run) -> Bool {
+  (@y == other.y and (@right == other.left or other.right == @left))
+    or ((@y + 1 == other.y or other.y + 1 == @y) and @shares_columns(other))
+}
+
+pub spec fn is_in_reading_order(runs: [Run]) -> Bool {
+  every j in 0..runs.size {
+    every i in 0..j { runs[i].is_before(runs[j]) }
+  }
+}
+
 pub fn Canvas.has_at_edge(self, run: Run) -> Bool {
   run.y == 0 or run.y == @height - 1 or run.left == 0 or run.right == @width
 }
@@ -20,6 +40,10 @@ pub type Drawing {
   pub readonly canvas: Canvas,
   pub readonly runs: List<Run> = [],
 }
+  claim is_in_reading_order(@runs)
+  claim every i in 1..@runs.size {
+    if @runs[i - 1].y == @runs[i].y { @runs[i - 1].right == @runs[i].left }
+  }
 
 // The drawings are in the order that they're shown, and each covers the whole canvas.
 pub data Shot { canvas: Canvas, palette: Palette, drawings: List<Drawing> }
