@@ -1,5 +1,6 @@
 // Runs the checks over a whole shot.
 import ./changes { Suspect }
+import ./fill_rules
 import ./holes { Hole, Limit }
 import ./shot { Shot }
 
@@ -13,6 +14,14 @@ pub fn Findings.open_count(self) -> Int { @holes.size - @filled_count() + @suspe
 
 // Fills the safe holes, and returns the findings for each drawing.
 pub fn check(edit shot: Shot, limit: Limit) -> List<Findings> {
+  claim shot.canvas == (old shot).canvas and shot.palette.entries == (old shot).palette.entries
+  claim shot.drawings.size == (old shot).drawings.size
+  claim every i, before in (old shot).drawings {
+    fill_rules.keeps_the_artwork(before, shot.drawings[i])
+      and fill_rules.fills_the_safe_holes(before, shot.drawings[i], shot.palette, limit)
+      and fill_rules.leaves_no_seam(before, shot.drawings[i], shot.palette)
+  }
+
   var all_holes = List<List<Hole>>()
   for edit drawing in shot.drawings {
     all_holes.push(holes.fill(edit drawing, shot.palette, limit))

@@ -1,5 +1,6 @@
 // Finds the holes in a drawing, which are its unpainted regions below the size limit, and fills the
 // safe ones. This is the only code that changes a drawing.
+import ./fill_rules
 import ./palette { Number, Palette, unpainted }
 import ./regions { Region, Regions }
 import ./shot { Drawing }
@@ -17,6 +18,13 @@ fn is_hole(region: Region, limit: Limit) -> Bool {
 }
 
 fn verdict(region: Region, paints: Set<Number>) -> Verdict {
+  claim every number: Number {
+    (result == :fill(number))
+      == (not region.is_at_edge and paints.has(number) and every other: Number {
+        if paints.has(other) { other == number }
+      })
+  }
+
   if paints.size == 0 { return :no_paint }
   if paints.size > 1 { return :several_paints }
 
@@ -24,10 +32,55 @@ fn verdict(region: Region, paints: Set<Number>) -> Verdict {
   if region.is_at_edge { :at_edge } else { :fill(paints.keys()[0]) }
 }
 
+// If run `gap` is unpainted and run `other` is paint, that paint is in the set for the gap's
+// region.
+spec fn is_noted(
+  drawing: Drawing,
+  found: Regions,
+  colors: Palette,
+  paints: [Set<Number>],
+  gap: Int,
+  other: Int,
+) -> Bool {
+  number = drawing.runs[other].number
+  if drawing.runs[gap].number == 0 and fill_rules.is_paint(colors, number) {
+    paints[found.of_run[gap]].has(number)
+  } else {
+    true
+  }
+}
+
 // Returns the paint entries that each region touches, for the unpainted regions only.
 fn touching_paints(drawing: Drawing, found: Regions, colors: Palette) -> List<Set<Number>> {
+  proved require found.of_run.size == drawing.runs.size
+  proved require every index in found.of_run { index < found.all.size }
+  claim result.size == found.all.size
+  claim every index in 0..result.size {
+    every number: Number {
+      result[index].has(number)
+        == (fill_rules.is_paint(colors, number)
+          and fill_rules.gap_touches(drawing.runs, found.of_run, index, number))
+    }
+  }
+
   var paints = List.filled(found.all.size, Set<Number>())
-  for (i, j) in regions.touching_runs(drawing) {
+  pairs = regions.touching_runs(drawing)
+  for done, (i, j) in pairs {
+    invariant paints.size == found.all.size
+    invariant every index in 0..paints.size {
+      every number: Number {
+        if paints[index].has(number) {
+          fill_rules.is_paint(colors, number)
+            and fill_rules.gap_touches(drawing.runs, found.of_run, index, number)
+        }
+      }
+    }
+
+    invariant every (a, b) in pairs[..done] {
+      is_noted(drawing, found, colors, paints, a, b)
+        and is_noted(drawing, found, colors, paints, b, a)
+    }
+
     first = drawing.runs[i].number
     second = drawing.runs[j].number
     if first == unpainted and colors.is_paint(second) { paints[found.of_run[i]].add(second) }
@@ -39,14 +92,32 @@ fn touching_paints(drawing: Drawing, found: Regions, colors: Palette) -> List<Se
 
 // Returns every hole in reading order, whether it was filled or not.
 pub fn fill(edit drawing: Drawing, colors: Palette, limit: Limit) -> List<Hole> {
+  claim fill_rules.keeps_the_artwork(old drawing, drawing)
+  claim fill_rules.fills_the_safe_holes(old drawing, drawing, colors, limit)
+  claim fill_rules.leaves_no_seam(old drawing, drawing, colors)
+
   found = regions.find(drawing)
   paints = touching_paints(drawing, found, colors)
+  spec before = drawing
   for i, index in found.of_run {
+    invariant fill_rules.keeps_the_artwork(before, drawing)
+    invariant every k in i..before.runs.size { drawing.runs[k].number == before.runs[k].number }
+    invariant every k in 0..i {
+      every number: Number {
+        if before.runs[k].number == 0 and number != 0 {
+          (drawing.runs[k].number == number)
+            == fill_rules.is_safe_fill(before, colors, limit, found.of_run, found.of_run[k], number)
+        }
+      }
+    }
+
     region = found.all[index]
     if is_hole(region, limit) and verdict(region, paints[index]) is :fill(number) {
       drawing.repaint(i, number)
     }
   }
+
+  prove fill_rules.fills_by_labels(before, drawing, colors, limit, found.of_run)
 
   var holes = List<Hole>()
   for index, region in found.all {

@@ -102,6 +102,17 @@ pub spec fn pixels_labeled(runs: [Run], labels: [Int], label: Int) -> Int {
     + if labels[last] == label { runs[last].right - runs[last].left } else { 0 }
 }
 
+pub spec fn reaches_edge(drawing: Drawing, labels: [Int], label: Int) -> Bool {
+  any i in 0..min(labels.size, drawing.runs.size) {
+    run = drawing.runs[i]
+    labels[i] == label
+      and (run.y == 0
+        or run.y + 1 == drawing.canvas.height
+        or run.left == 0
+        or run.right == drawing.canvas.width)
+  }
+}
+
 // Returns, for each run, the index of the first run in its region.
 fn earliest_runs(drawing: Drawing) -> List<Size> {
   claim are_regions(drawing.runs, result)
@@ -146,6 +157,7 @@ pub fn find(drawing: Drawing) -> Regions {
 
   claim every index, region in result.all {
     region.pixels == pixels_labeled(drawing.runs, result.of_run, index)
+      and region.is_at_edge == reaches_edge(drawing, result.of_run, index)
   }
 
   runs = drawing.runs
@@ -163,6 +175,10 @@ pub fn find(drawing: Drawing) -> Regions {
 
     invariant every label: Size {
       pixels_labeled(runs, of_run, label) == if label < all.size { all[label].pixels } else { 0 }
+    }
+
+    invariant every label: Size {
+      reaches_edge(drawing, of_run, label) == (label < all.size and all[label].is_at_edge)
     }
 
     index = if earliest[i] == i { all.size } else { of_run[earliest[i]] }

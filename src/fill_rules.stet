@@ -1,0 +1,94 @@
+// What filling may do to a drawing, in the spec's terms. The claims in holes.stet and checker.stet
+// hold the code to this, so it mustn't call their helpers.
+import ./palette { Palette }
+import ./regions { are_regions, pixels_labeled, reaches_edge }
+import ./shot { Drawing, Run }
+
+// Only the palette numbers of unpainted runs differ, so no ink or paint is changed or moved.
+pub spec fn keeps_the_artwork(before: Drawing, after: Drawing) -> Bool {
+  after.name == before.name
+    and after.canvas == before.canvas
+    and after.runs.size == before.runs.size
+    and every i, run in before.runs {
+      now = after.runs[i]
+      now.y == run.y
+        and now.left == run.left
+        and now.right == run.right
+        and (run.number == 0 or now.number == run.number)
+    }
+}
+
+pub spec fn is_paint(colors: Palette, number: Int) -> Bool {
+  1 <= number <= colors.entries.size and colors.entries[number - 1].kind == :paint
+}
+
+// An unpainted run with this label touches a run with this number.
+pub spec fn gap_touches(runs: [Run], labels: [Int], label: Int, number: Int) -> Bool {
+  labels.size == runs.size and any i in 0..runs.size {
+    any j in 0..runs.size {
+      labels[i] == label
+        and runs[i].number == 0
+        and runs[j].number == number
+        and runs[i].touches(runs[j])
+    }
+  }
+}
+
+pub spec fn is_safe_fill(
+  drawing: Drawing,
+  colors: Palette,
+  limit: Int,
+  labels: [Int],
+  label: Int,
+  number: Int,
+) -> Bool {
+  pixels_labeled(drawing.runs, labels, label) < limit
+    and not reaches_edge(drawing, labels, label)
+    and is_paint(colors, number)
+    and gap_touches(drawing.runs, labels, label, number)
+    and every other: u16 {
+      if is_paint(colors, other) and gap_touches(drawing.runs, labels, label, other) {
+        other == number
+      }
+    }
+}
+
+// An unpainted run gets a number if, and only if, that's a safe fill for its connected region.
+pub spec fn fills_the_safe_holes(
+  before: Drawing,
+  after: Drawing,
+  colors: Palette,
+  limit: Int,
+) -> Bool {
+  any labels: [Int] { fills_by_labels(before, after, colors, limit, labels) }
+}
+
+pub spec fn fills_by_labels(
+  before: Drawing,
+  after: Drawing,
+  colors: Palette,
+  limit: Int,
+  labels: [Int],
+) -> Bool {
+  are_regions(before.runs, labels)
+    and after.runs.size == before.runs.size
+    and every i, run in before.runs {
+      every number: u16 {
+        if run.number == 0 and number != 0 {
+          (after.runs[i].number == number)
+            == is_safe_fill(before, colors, limit, labels, labels[i], number)
+        }
+      }
+    }
+}
+
+// No fill ends up against a different paint, or leaves a part of its hole unpainted.
+pub spec fn leaves_no_seam(before: Drawing, after: Drawing, colors: Palette) -> Bool {
+  after.runs.size == before.runs.size and every i, run in after.runs {
+    every other in after.runs {
+      if run.number != before.runs[i].number and run.touches(other) {
+        other.number != 0 and if is_paint(colors, other.number) { other.number == run.number }
+      }
+    }
+  }
+}
