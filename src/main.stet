@@ -9,6 +9,8 @@ import ./shot { Shot }
 import ./shot_file
 import ./sketch
 
+claim never uses files except [files.read, save_shot]
+
 // Finds unpainted specks and likely wrong colors in an animation shot.
 type Command =
   | check(shot: cli.File, Check)  // write a copy with safe holes filled, and print a list
@@ -64,6 +66,9 @@ fn read_shot(source: cli.File) -> Shot {
 }
 
 fn save_shot(shot: Shot, source: Path, out: Path) {
+  claim before io.save(path, _, _) { io.is_same_file(source, path) returned false }
+  claim never uses files except [files.read, io.save]
+
   {
     if io.is_same_file(source, out) { fail Failure.refused("--out can't be the input file") }
     io.save(out, shot_file.encode(shot))

@@ -57,6 +57,11 @@ fn put_name(edit out: List<u8>, name: Name) {
 }
 
 pub fn decode(file: [u8]) -> Shot fails Refusal {
+  claim never panics
+  claim if succeeds {
+    file.size >= 4 and file.le32(file.size - 4) == crc.crc32(0, file[..file.size - 4])
+  }
+
   if not file.starts_with(signature) { fail :not_a_shot }
   if file.size <= signature.size + checksum_size { fail :damaged }
   if file[signature.size] != version { fail :other_version(file[signature.size]) }
