@@ -152,3 +152,27 @@ test "a wrong color is listed, and stays in the copy" with scenarios {
     expect read_file_bytes("out.shot") == file
   })
 }
+
+const example: [u8] = embed "../examples/turn.txt"
+
+test "the example in README.md" with scenarios {
+  with_tool(() => {
+    write_file("turn.txt", example)
+    expect run_command("pack turn.txt -o turn.shot") == CommandResult {}
+    list = """
+      Drawing 1 (A1)
+        filled  x 4, y 2 (1 pixel): now "hair"
+
+      Drawing 2 (A2)
+        color   x 3, y 5 (20 pixels): "collar" here, but "skin" on either side (alike by day, but #505070 and #8080b0 at night)
+        hole    x 9, y 2 (1 pixel): touches "hair" and "hair shadow"
+
+      Drawing 3 (A3)
+        filled  x 13, y 6 (1 pixel): now "skin"
+
+      3 drawings, 2 holes filled, 2 places to check.
+
+      """
+    expect run_command("check turn.shot -o out") == CommandResult { exit_code: 1, stdout: list }
+  })
+}
