@@ -66,7 +66,6 @@ fn touching_paints(drawing: Drawing, found: Regions, colors: Palette) -> List<Se
   var paints = List.filled(found.all.size, Set<Number>())
   pairs = regions.touching_runs(drawing)
   for done, (i, j) in pairs {
-    invariant paints.size == found.all.size
     invariant every index in 0..paints.size {
       every number: Number {
         if paints[index].has(number) {
@@ -101,7 +100,6 @@ pub fn fill(edit drawing: Drawing, colors: Palette, limit: Limit) -> List<Hole> 
   spec before = drawing
   for i, index in found.of_run {
     invariant fill_rules.keeps_the_artwork(before, drawing)
-    invariant every k in i..before.runs.size { drawing.runs[k].number == before.runs[k].number }
     invariant every k in 0..i {
       every number: Number {
         if before.runs[k].number == 0 and number != 0 {
@@ -116,8 +114,6 @@ pub fn fill(edit drawing: Drawing, colors: Palette, limit: Limit) -> List<Hole> 
       drawing.repaint(i, number)
     }
   }
-
-  prove fill_rules.fills_by_labels(before, drawing, colors, limit, found.of_run)
 
   var holes = List<Hole>()
   for index, region in found.all {

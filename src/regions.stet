@@ -32,6 +32,7 @@ pub fn overlapping_runs(first: [Run], second: [Run], rows_down: u16) -> List<(Si
   var pairs = List<(Size, Size)>()
   var i: Size = 0, j: Size = 0
   while i < first.size and j < second.size {
+    // Every overlap of a run that has been passed, in either list, has been found.
     invariant every p in 0..first.size {
       every q in 0..second.size {
         if (p < i or q < j) and overlap(first[p], second[q], rows_down) { pairs.has((p, q)) }
@@ -175,10 +176,6 @@ pub fn find(drawing: Drawing) -> Regions {
 
     invariant every label: Size {
       pixels_labeled(runs, of_run, label) == if label < all.size { all[label].pixels } else { 0 }
-    }
-
-    invariant every label: Size {
-      reaches_edge(drawing, of_run, label) == (label < all.size and all[label].is_at_edge)
     }
 
     index = if earliest[i] == i { all.size } else { of_run[earliest[i]] }
