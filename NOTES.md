@@ -11,7 +11,7 @@
 2. A hole is filled only if it's below the size limit and touches exactly one paint entry, and it gets that entry.
 3. Two entries are never taken for one because they look alike by day.
 4. Every hole below the limit is on my list, whether it was filled or left for me.
-5. A region that stays in place and has the wrong color for one drawing is on my list, and is never "corrected" for me.
+5. A region that stays in place and has the wrong color in one drawing between two right ones is on my list, and is never "corrected" for me.
 6. My original file is never overwritten, and the copy is either whole or not written.
 7. A damaged file is refused, and not checked as if it were whole.
 
@@ -20,7 +20,7 @@
 - An unpainted region at or above the limit is taken for background. It's listed only if it differs from its neighbors, where unpainted counts as a color.
 - Ink regions aren't compared between drawings, on either side of a match.
 - Going back to the right entry after a `color` line isn't listed as a `change`. A wrong color in the first drawing is listed as a `change` in the second.
-- A patch that's wholly outlined in ink is never `lost`, so a mouth that closes for one drawing isn't listed.
+- A patch that doesn't touch the color that replaces it is `lost` only if such patches add up to more than half of the region that replaces them. So an outlined mouth that closes for one drawing isn't listed.
 - The shot doesn't loop: its last drawing isn't compared with its first.
 - A line about two entries warns that they're alike by day if their red, green and blue each differ by at most 8, and their night colors differ at all.
 - Within a drawing, the list has the color hints, then the holes that were left, and then the fills. A drawing with no findings has no heading.

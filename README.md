@@ -34,7 +34,7 @@ A *region* is a patch of pixels with one palette entry, joined side to side. A *
 | `hole` | Any other hole. It's left as it was. |
 | `color` | The region's matches on both sides have one entry, and it has another. It's likely wrong. |
 | `change` | The region's match in the drawing before has another entry. Either could be the wrong one. |
-| `lost` | Both neighbors have a patch that has merged here into the color that it touches, as when a shadow is painted as hair. The position and size are from the drawing before. |
+| `lost` | Both neighbors have a patch that has merged here into the color that it touches, as when a shadow is painted as hair. Or several patches have all become one other color. The position and size are from the drawing before. |
 
 The last three are hints, and are never corrected for you. They miss a region that moves by half its size or more, and a patch that's lost in the first or last drawing, or in two in a row. A patch that's really hidden for one drawing can be listed.
 

@@ -70,27 +70,47 @@ fn Comparison.change(self, drawing: Size, index: Size) -> Number? {
   if @is_other_color(@number(drawing, index), before) { before } else { none }
 }
 
-// A region that's given the color beside it merges with that, so it has no match to compare with.
+// Regions that are given one color merge, so they have no matches to compare with.
 fn Comparison.lost(self, drawing: Size) -> List<Suspect> {
   if not @has_two_neighbors(drawing) { return [] }
-  before = @shot.drawings[drawing - 1]
-  after = @shot.drawings[drawing + 1]
-  across = matching.covers(before, @found[drawing - 1], after, @found[drawing + 1])
-  borders = regions.borders(before, @found[drawing - 1])
-  var suspects = List<Suspect>()
-  for earlier, region in @found[drawing - 1].all {
-    later = across.later_match(earlier) else continue
-    if @number(drawing + 1, later) != region.number { continue }
-    here = @number(drawing, @absorbing_region(drawing, earlier, later) else continue)
+  absorbed = @absorbed(drawing)
+  if absorbed.is_empty() { return [] }
 
-    // A shape with its own outline can't merge by a wrong color, so it's gone because it wasn't
-    // drawn, as when a mouth closes.
-    if @is_other_color(here, region.number) and borders.has((earlier, here)) {
-      suspects.push(Suspect { kind: :lost, region, here, elsewhere: region.number })
+  before = @found[drawing - 1]
+  borders = regions.borders(@shot.drawings[drawing - 1], before)
+  var absorbed_pixels = List.filled(@found[drawing].all.size, 0)
+  for (earlier, index) in absorbed { absorbed_pixels[index] += before.all[earlier].pixels }
+
+  var suspects = List<Suspect>()
+  for (earlier, index) in absorbed {
+    region = before.all[earlier]
+    merged = @found[drawing].all[index]
+
+    // Either it took the color beside it, or several tones all took a new one. A shape that's gone
+    // in any other way wasn't drawn, as when an outlined mouth closes.
+    if borders.has((earlier, merged.number)) or 2 * absorbed_pixels[index] > merged.pixels {
+      suspects.push(Suspect { kind: :lost, region, here: merged.number, elsewhere: region.number })
     }
   }
 
   suspects
+}
+
+// Returns each region of the drawing before that comes back in the drawing after, with the region
+// of another color that has taken its place here.
+fn Comparison.absorbed(self, drawing: Size) -> List<(Size, Size)> {
+  before = @found[drawing - 1]
+  after = @found[drawing + 1]
+  across = matching.covers(@shot.drawings[drawing - 1], before, @shot.drawings[drawing + 1], after)
+  var pairs = List<(Size, Size)>()
+  for earlier, region in before.all {
+    later = across.later_match(earlier) else continue
+    if after.all[later].number != region.number { continue }
+    index = @absorbing_region(drawing, earlier, later) else continue
+    if @is_other_color(@number(drawing, index), region.number) { pairs.push((earlier, index)) }
+  }
+
+  pairs
 }
 
 // Returns the region that covers most of both `earlier` and `later`, which are in the drawings on

@@ -47,6 +47,12 @@ test "if the shadow is most of the merged region, it's reported once, as a flick
   expect suspects_in(["hhdddd", "hhhhhh", "hhdddd"]) == "A2 flicker h d"
 }
 
+test "several tones that are all missed, or all given one wrong color, are each lost" {
+  expect suspects_in(["#hhddgg#", "#......#", "#hhddgg#"])
+    == "A2 lost . h, A2 lost . d, A2 lost . g"
+  expect suspects_in(["#hhdd#", "#ssss#", "#hhdd#"]) == "A2 lost s h, A2 lost s d"
+}
+
 test "an outlined mouth that closes for one drawing isn't lost" {
   open = "sssss ss#ss s#d#s ss#ss sssss"
   expect suspects_in([open, "sssss sssss sssss sssss sssss", open]) == ""

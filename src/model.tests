@@ -110,14 +110,11 @@ pub fn remarks(grids: [Grid], drawing: Int) -> List<Remark> {
 
   if not 0 < drawing < shot.size - 1 { return found }
   for before in shot[drawing - 1] {
-    after = match_in(shot, drawing + 1, before) else continue
     for area in shot[drawing] {
-      is_absorbed =
-        [before, after].all(side => is_mostly_in(side, area) and not is_match(side, area))
-      if before.number == after.number
-          and clash(area, before)
-          and is_absorbed
-          and touches(grids[drawing - 1], before, area.number) {
+      if not is_absorbed(shot, drawing, before, area) { continue }
+      parts = shot[drawing - 1].filter(part => is_absorbed(shot, drawing, part, area))
+      is_made_of_them = parts.sum(part => part.points.size) * 2 > area.points.size
+      if is_made_of_them or touches(grids[drawing - 1], before, area.number) {
         point = before.points[0]
         found.push(Remark { kind: "lost", point, here: area.number, elsewhere: before.number })
       }
@@ -125,6 +122,15 @@ pub fn remarks(grids: [Grid], drawing: Int) -> List<Remark> {
   }
 
   found
+}
+
+fn is_absorbed(shot: [List<Area>], drawing: Int, before: Area, area: Area) -> Bool {
+  if not is_mostly_in(before, area) or not clash(area, before) { return false }
+  after = match_in(shot, drawing + 1, before) else return false
+  before.number == after.number
+    and is_mostly_in(after, area)
+    and not is_match(before, area)
+    and not is_match(after, area)
 }
 
 fn touches(grid: Grid, area: Area, number: u16) -> Bool {
