@@ -176,3 +176,72 @@ test "the example in README.md" with scenarios {
     expect run_command("check turn.shot -o out") == CommandResult { exit_code: 1, stdout: list }
   })
 }
+
+const face_palette = """
+  ink   # #101010 #080810 line
+  paint h #c08040 #403060 hair
+  paint d #805020 #201840 hair shadow
+  paint s #fff0e8 #8080b0 skin
+  paint w #fff8f0 #c0c0e0 eye white
+  """
+
+// Makes a sketch from drawings that are laid out side by side, with spaces between them.
+fn sketch_of(drawings: Str) -> Text {
+  rows = drawings.lines().map(line => line.words().list())
+  var text = "size {rows[0][0].size} {rows.size}\n{face_palette}\n"
+  for index in 0..rows[0].size {
+    text.add("drawing A{index + 1}\n")
+    for row in rows { text.add("{row[index]}\n") }
+  }
+
+  text
+}
+
+fn expect_list(drawings: Str, list: Str) {
+  with_tool(() => {
+    write_file("cut.txt", sketch_of(drawings))
+    expect run_command("pack cut.txt -o cut.shot") == CommandResult {}
+    expect run_command("check cut.shot -o copy.shot")
+      == CommandResult { exit_code: 1, stdout: list }
+  })
+}
+
+test "a color that leaks through a break in the line is listed" with scenarios {
+  drawings = """
+    ssssssssss#.......  ssssssssss#.......  ssssssssss#.......
+    sss####sss#..###..  sss####sss#..###..  sss####sss#..###..
+    ss#wwww#ss#.#hhh#.  sssssss#ss#.#...#.  ss#wwww#ss#.#hhh#.
+    ss#wwww#ss#.#hhh#.  ss#ssss#ss#.#.....  ss#wwww#ss#.#hhh#.
+    sss####sss#..###..  sss####sss#..###..  sss####sss#..###..
+    ssssssssss#.......  ssssssssss#.......  ssssssssss#.......
+    """
+  list = """
+    Drawing 2 (A2)
+      lost    x 3, y 2 (8 pixels): "skin" here, but a patch of "eye white" on either side (alike by day, but #8080b0 and #c0c0e0 at night)
+      lost    x 13, y 2 (6 pixels): unpainted here, but a patch of "hair" on either side
+
+    3 drawings, 0 holes filled, 2 places to check.
+
+    """
+  expect_list(drawings, list)
+}
+
+test "a leak is listed if more than half of its outline is left, and not if half is"
+    with scenarios {
+  drawings = """
+    ssssssssss  ssssssssss  ssssssssss  ssssssssss  ssssssssss
+    sss####sss  ssssssssss  sss####sss  ssssssssss  sss####sss
+    ss#wwww#ss  ssssssssss  ss#wwww#ss  sssssss#ss  ss#wwww#ss
+    ss#wwww#ss  ss#ssss#ss  ss#wwww#ss  ss#ssss#ss  ss#wwww#ss
+    sss####sss  sss####sss  sss####sss  sss####sss  sss####sss
+    ssssssssss  ssssssssss  ssssssssss  ssssssssss  ssssssssss
+    """
+  list = """
+    Drawing 4 (A4)
+      lost    x 3, y 2 (8 pixels): "skin" here, but a patch of "eye white" on either side (alike by day, but #8080b0 and #c0c0e0 at night)
+
+    5 drawings, 0 holes filled, 1 place to check.
+
+    """
+  expect_list(drawings, list)
+}
