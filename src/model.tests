@@ -6,7 +6,7 @@ pub type Grid = List<List<u16>>
 // `points` are x and y. The first is the region's first in reading order.
 pub data Area { number: u16, points: List<(Int, Int)> }
 
-fn beside(grid: Grid, x: Int, y: Int) -> List<(Int, Int)> {
+pub fn beside(grid: Grid, x: Int, y: Int) -> List<(Int, Int)> {
   [(x - 1, y), (x + 1, y), (x, y - 1), (x, y + 1)].filter(
     ((column, row)) => 0 <= row < grid.size and 0 <= column < grid[0].size
   )

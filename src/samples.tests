@@ -1,5 +1,6 @@
 // Shots for the other tests to use.
 import random
+import ./model
 import ./palette { Number }
 import ./shot { Canvas, Drawing, Shot }
 import ./sketch
@@ -40,32 +41,40 @@ pub fn pixel_rows(drawing: Drawing) -> List<List<Number>> {
 }
 
 // Makes a small shot whose drawings differ by a few rectangles, so that their regions often match.
-// Some runs are split in two, as the file format allows.
 pub fn random_shot(seed: u64) -> Shot {
   var rng = random.new(seed)
   width = 1 + rng.below(10)
   height = 1 + rng.below(10)
-  canvas = Canvas { width: u16(width), height: u16(height) }
-  var shot = Shot { canvas, palette: shot_of(["."]).palette, drawings: [] }
+  var shot = empty_shot(width, height)
   var base = List.filled(height, List.filled(width, u16(0)))
   for _ in 0..rng.below(30) { paint_rectangle(edit base, edit rng) }
-  for index in 0..1 + rng.below(5) {
+  for _ in 0..1 + rng.below(5) {
     if rng.below(3) == 0 { paint_rectangle(edit base, edit rng) }
     var rows = copy base
     for _ in 0..rng.below(4) { paint_rectangle(edit rows, edit rng) }
-    var drawing = Drawing.new("A{index + 1}", canvas)
-    for row in rows {
-      for run in row.chunks_by(number => number) {
-        split = if rng.below(4) == 0 { rng.below(run.size) } else { 0 }
-        if split > 0 { expect drawing.add_run(u16(split), run[0]) }
-        expect drawing.add_run(u16(run.size - split), run[0])
-      }
-    }
-
-    shot.drawings.push(drawing)
+    add_drawing(edit shot, rows, edit rng)
   }
 
   shot
+}
+
+fn empty_shot(width: Int, height: Int) -> Shot {
+  canvas = Canvas { width: u16(width), height: u16(height) }
+  Shot { canvas, palette: shot_of(["."]).palette, drawings: [] }
+}
+
+// Some runs are split in two, as the file format allows.
+fn add_drawing(edit shot: Shot, rows: [List<Number>], edit rng: random.Rng) {
+  var drawing = Drawing.new("A{shot.drawings.size + 1}", shot.canvas)
+  for row in rows {
+    for run in row.chunks_by(number => number) {
+      split = if rng.below(4) == 0 { rng.below(run.size) } else { 0 }
+      if split > 0 { expect drawing.add_run(u16(split), run[0]) }
+      expect drawing.add_run(u16(run.size - split), run[0])
+    }
+  }
+
+  shot.drawings.push(drawing)
 }
 
 fn paint_rectangle(edit rows: List<List<Number>>, edit rng: random.Rng) {
@@ -76,4 +85,43 @@ fn paint_rectangle(edit rows: List<List<Number>>, edit rng: random.Rng) {
   bottom = min(top + 1 + rng.below(reach), rows.size)
   right = min(left + 1 + rng.below(reach), rows[0].size)
   for y in top..bottom { rows[y][left..right].fill(number) }
+}
+
+// Three drawings of an outlined patch of `inside`. In the second it has the `outside` color, and
+// `erased` of the pixels of its outline have that color too.
+pub data Leak { shot: Shot, inside: Number, outside: Number, outline_pixels: Int, erased: Int }
+
+// The patch may have any shape, and may reach the edge or be most of the drawing.
+pub fn random_leak(seed: u64) -> Leak {
+  var rng = random.new(seed)
+  width = 4 + rng.below(8)
+  height = 4 + rng.below(8)
+  inside = u16(3 + rng.below(5))
+  outside = [u16(0), 0, 3, 4, 5, 6, 7].filter(number => number != inside)[rng.below(6)]
+  var right = List.filled(height, List.filled(width, outside))
+  var patch: List<(Int, Int)> = [(rng.below(width), rng.below(height))]
+  for _ in 0..rng.below(width * height) {
+    (x, y) = patch[rng.below(patch.size)]
+    around = model.beside(right, x, y)
+    patch.push_unique(around[rng.below(around.size)])
+  }
+
+  var outline = List<(Int, Int)>()
+  for (x, y) in patch {
+    for point in model.beside(right, x, y) {
+      if not patch.has(point) { outline.push_unique(point) }
+    }
+  }
+
+  // The outline is drawn afresh in the second drawing, in either ink.
+  var wrong = copy right
+  rng.shuffle(edit outline)
+  erased = rng.below(1 + outline.size * 2 / 3)
+  for (x, y) in patch { right[y][x] = inside }
+  for (x, y) in outline { right[y][x] = u16(1 + rng.below(2)) }
+  for (x, y) in outline[erased..] { wrong[y][x] = u16(1 + rng.below(2)) }
+
+  var shot = empty_shot(width, height)
+  for rows in [right, wrong, right] { add_drawing(edit shot, rows, edit rng) }
+  Leak { shot, inside, outside, outline_pixels: outline.size, erased }
 }
