@@ -34,9 +34,14 @@ A *region* is a patch of pixels with one palette entry, joined side to side. A *
 | `hole` | Any other hole. It's left as it was. |
 | `color` | The region's matches on both sides have one entry, and it has another. It's likely wrong. |
 | `change` | The region's match in the drawing before has another entry. Either could be the wrong one. |
-| `lost` | Both neighbors have a patch that has merged here into the color that it touches, as when a shadow is painted as hair. Or several patches have all become one other color. The position and size are from the drawing before. |
+| `lost` | Both neighbors have a patch that has merged here into the color that it touches, as when a shadow is painted as hair. Or it has merged into another color while more than half of its outline is still there, as when a fill leaks through a break in the line. Or several patches have all become one other color. The position and size are from the drawing before. |
 
-The last three are hints, and are never corrected for you. They miss a region that moves by half its size or more, and a patch that's lost in the first or last drawing, or in two in a row. A patch that's really hidden for one drawing can be listed.
+`color`, `change` and `lost` are hints, and are never corrected for you. They miss a region that moves by half its size or more, and a patch that's lost in the first or last drawing, or in two in a row. A patch that's really hidden for one drawing can be listed.
+
+Some mistakes can't be told from honest drawing, and aren't listed:
+- a leak whose outline has moved, so that half of it or less is where it was
+- a region that's flooded with ink
+- a blot of paint that only one drawing has
 
 ## What's proved
 These hold for any shot and any limit, from the shot that was read to the shot that's handed over for saving.

@@ -1,13 +1,15 @@
 // Compares each drawing with those on either side, and finds the colors that change suddenly.
 import ./matching { Covers }
+import ./outlines
 import ./palette { Number }
 import ./regions { Region, Regions }
 import ./shot { Shot }
 
 // - `flicker`: the region has one other color in both neighboring drawings, so it's likely wrong.
 // - `change`: it had another color in the drawing before, and either could be the wrong one.
-// - `lost`: both neighbors have the region, and here it's lost in the color that it borders, as
-//   when a shadow is painted as the hair around it. Its `region` is from the drawing before.
+// - `lost`: both neighbors have the region, and here it's lost in the color around it, as when a
+//   shadow is painted as hair, or a fill leaks through a break in the line. Its `region` is from
+//   the drawing before.
 pub type Kind = flicker | change | lost
 
 // `here` is the color in this drawing, and `elsewhere` the color that it was compared with.
@@ -78,6 +80,7 @@ fn Comparison.lost(self, drawing: Size) -> List<Suspect> {
 
   before = @found[drawing - 1]
   borders = regions.borders(@shot.drawings[drawing - 1], before)
+  outlines_before = outlines.find(@shot.drawings[drawing - 1], before, @shot.palette)
   var absorbed_pixels = List.filled(@found[drawing].all.size, 0)
   for (earlier, index) in absorbed { absorbed_pixels[index] += before.all[earlier].pixels }
 
@@ -86,9 +89,11 @@ fn Comparison.lost(self, drawing: Size) -> List<Suspect> {
     region = before.all[earlier]
     merged = @found[drawing].all[index]
 
-    // Either it took the color beside it, or several tones all took a new one. A shape that's gone
-    // in any other way wasn't drawn, as when an outlined mouth closes.
-    if borders.has((earlier, merged.number)) or 2 * absorbed_pixels[index] > merged.pixels {
+    // It took the color beside it, or several tones all took a new one, or a color leaked into its
+    // outline. A shape that's gone in any other way wasn't drawn, as when a mouth closes.
+    if borders.has((earlier, merged.number))
+        or 2 * absorbed_pixels[index] > merged.pixels
+        or outlines_before[earlier].is_still_in(@shot.drawings[drawing], @shot.palette) {
       suspects.push(Suspect { kind: :lost, region, here: merged.number, elsewhere: region.number })
     }
   }

@@ -1,5 +1,5 @@
 import ./model { Remark }
-import ./samples { pixel_rows, random_shot, shot_of, symbol }
+import ./samples { pixel_rows, random_leak, random_shot, shot_of, symbol }
 
 // Each suspect is given as its drawing, its kind, its color and the color that it was compared
 // with.
@@ -58,6 +58,16 @@ test "an outlined mouth that closes for one drawing isn't lost" {
   expect suspects_in([open, "sssss sssss sssss sssss sssss", open]) == ""
 }
 
+test "a leak isn't lost if its outline has moved" {
+  eye = "sssssss ss#ssss s#d#sss ss#ssss sssssss"
+  expect suspects_in([eye, "sssssss sssssss s#s#sss ss#ssss sssssss", eye]) == "A2 lost s d"
+  expect suspects_in([eye, "sssssss sssssss ss#s#ss sss#sss sssssss", eye]) == ""
+}
+
+test "a blot that only one drawing has isn't reported" {
+  expect suspects_in(["sssss", "ssdss", "sssss"]) == ""
+}
+
 test "a shadow that goes away for good isn't lost" {
   expect suspects_in(["hhhhdd", "hhhhhh", "hhhhhh"]) == ""
 }
@@ -75,8 +85,7 @@ test "a shot with one drawing or none has nothing to compare" {
   expect find(Shot { ..shot_of(["h"]), drawings: [] }).is_empty()
 }
 
-test "suspects match the model" (seed: u64) {
-  shot = random_shot(seed)
+fn expect_the_models_suspects(shot: Shot) {
   grids = shot.drawings.map(drawing => pixel_rows(drawing))
   for index, suspects in find(shot) {
     remarks = suspects.map(each => Remark {
@@ -90,7 +99,13 @@ test "suspects match the model" (seed: u64) {
   }
 }
 
-// Otherwise the test above could pass by comparing empty lists.
+test "suspects match the model" (seed: u64) { expect_the_models_suspects(random_shot(seed)) }
+
+test "leaks match the model, however much of the outline is left" (seed: u64) {
+  expect_the_models_suspects(random_leak(seed).shot)
+}
+
+// Otherwise the tests above could pass by comparing empty lists.
 test "the random shots often have each kind of suspect" {
   var counts = Map<Kind, Int>()
   for seed in 0..100 {

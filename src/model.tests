@@ -43,6 +43,7 @@ fn flood(grid: Grid, x: Int, y: Int) -> List<(Int, Int)> {
 }
 
 // In the samples' palette, 1 and 2 are inks, and the rest are paints.
+fn is_ink(number: u16) -> Bool { number == 1 or number == 2 }
 fn is_paint(number: u16) -> Bool { number > 2 }
 
 pub fn holes(grid: Grid, limit: Int) -> List<Area> {
@@ -81,9 +82,9 @@ pub fn is_match(a: Area, b: Area) -> Bool { is_mostly_in(a, b) and is_mostly_in(
 // What the painter is told, and about which pixel.
 pub data Remark { kind: Text, point: (Int, Int), here: u16, elsewhere: u16 }
 
-fn is_ink(area: Area) -> Bool { area.number == 1 or area.number == 2 }
-
-fn clash(a: Area, b: Area) -> Bool { a.number != b.number and not is_ink(a) and not is_ink(b) }
+fn clash(a: Area, b: Area) -> Bool {
+  a.number != b.number and not is_ink(a.number) and not is_ink(b.number)
+}
 
 fn match_in(shot: [List<Area>], drawing: Int, area: Area) -> Area? {
   (try shot.get(drawing)).first_where(other => is_match(area, other))
@@ -114,7 +115,9 @@ pub fn remarks(grids: [Grid], drawing: Int) -> List<Remark> {
       if not is_absorbed(shot, drawing, before, area) { continue }
       parts = shot[drawing - 1].filter(part => is_absorbed(shot, drawing, part, area))
       is_made_of_them = parts.sum(part => part.points.size) * 2 > area.points.size
-      if is_made_of_them or touches(grids[drawing - 1], before, area.number) {
+      if is_made_of_them
+          or touches(grids[drawing - 1], before, area.number)
+          or keeps_its_outline(grids[drawing - 1], before, grids[drawing]) {
         point = before.points[0]
         found.push(Remark { kind: "lost", point, here: area.number, elsewhere: before.number })
       }
@@ -137,4 +140,15 @@ fn touches(grid: Grid, area: Area, number: u16) -> Bool {
   area.points.any(
     ((x, y)) => beside(grid, x, y).any(((column, row)) => grid[row][column] == number)
   )
+}
+
+fn keeps_its_outline(before: Grid, area: Area, here: Grid) -> Bool {
+  var outline = List<(Int, Int)>()
+  for (x, y) in area.points {
+    for (column, row) in beside(before, x, y) {
+      if is_ink(before[row][column]) { outline.push_unique((column, row)) }
+    }
+  }
+
+  outline.count(((x, y)) => is_ink(here[y][x])) > outline.count(((x, y)) => not is_ink(here[y][x]))
 }

@@ -106,6 +106,44 @@ def largest_canvas_and_palette():
     assert lines[1] == f'filled  x 1, y 1 ({pixels:,} pixels): now "paint 65535"', lines[1]
 
 
+def longest_outline():
+    """A leak into a patch that's as tall as the largest canvas allows."""
+    side = 65535
+
+    def drawing(inside, gap):
+        def row(wall, middle):
+            return run(50000, SKIN) + run(1, wall) + run(side - 50003, middle) + run(1, LINE) + run(1, SKIN)
+        return row(LINE, LINE) + row(gap, inside) + row(LINE, inside) * (side - 3) + row(LINE, LINE)
+
+    right = drawing(HAIR, LINE)
+    shot = shot_file(side, side, PALETTE, [right, drawing(SKIN, SKIN), right])
+    pixels = (side - 50003) * (side - 2)
+    assert check(shot, shot, 1) == [
+        "Drawing 2 (A2)",
+        f'lost    x 50001, y 1 ({pixels:,} pixels): "skin" here, but a patch of "hair" on either side',
+        "3 drawings, 0 holes filled, 1 place to check.",
+    ]
+
+
+def many_leaks():
+    """Sixty thousand outlined buttons, which the skin around them all leaks into at once."""
+    across, down = 12000, 5
+
+    def drawing(inside, gap):
+        cell = [
+            run(5, SKIN),
+            run(1, SKIN) + run(3, LINE) + run(1, SKIN),
+            run(1, SKIN) + run(1, gap) + run(1, inside) + run(1, LINE) + run(1, SKIN),
+            run(1, SKIN) + run(3, LINE) + run(1, SKIN),
+        ]
+        return b"".join(row * across for row in cell) * down
+
+    right = drawing(HAIR, LINE)
+    shot = shot_file(5 * across, 4 * down, PALETTE, [right, drawing(SKIN, SKIN), right])
+    lines = check(shot, shot, 1)
+    assert lines[-1] == "3 drawings, 0 holes filled, 60,000 places to check.", lines[-1]
+
+
 def checkerboard():
     """Every pixel is a region, and every other one is a hole."""
     side = 500
@@ -124,4 +162,6 @@ def checkerboard():
 
 full_hd_shot()
 largest_canvas_and_palette()
+longest_outline()
+many_leaks()
 checkerboard()
