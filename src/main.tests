@@ -245,3 +245,50 @@ test "a leak is listed if more than half of its outline is left, and not if half
     """
   expect_list(drawings, list)
 }
+
+test "an unpainted patch that's too large to fill is listed, unless it's background"
+    with scenarios {
+  drawings = """
+    hhhhhhhhhhhhhhhhhhhhhhhhhhhh
+    h....h...hh####hh.....dh....
+    h....h...h#....#h.....dh....
+    h....h...h#....#hhhhhhdh....
+    hhhhhhhhhh#....#hhh.dddhhhhh
+    hhhhhhhhhhh####hhhhhhhhhhhhh
+    """
+  list = """
+    Drawing 1 (A1)
+      bare    x 1, y 1 (12 pixels): touches "hair"
+      bare    x 17, y 1 (10 pixels): touches "hair" and "hair shadow"
+      hole    x 19, y 4 (1 pixel): touches "hair" and "hair shadow"
+      filled  x 6, y 1 (9 pixels): now "hair"
+
+    1 drawing, 1 hole filled, 3 places to check.
+
+    """
+  expect_list(drawings, list)
+}
+
+test "an unpainted patch isn't listed twice in one drawing" with scenarios {
+  drawings = """
+    ##########  ##########  ##########  ##########  ##########  ##########
+    #hhhhdddd#  #hhhh....#  #hhhhdddd#  #hhhhdddd#  #hhhh....#  #hhhh....#
+    #hhhhdddd#  #hhhh....#  #hhhhdddd#  #hhhhdddd#  #hhhh....#  #hhhh....#
+    #hhhhdddd#  #hhhh....#  #hhhhdddd#  #hhhhdddd#  #hhhh....#  #hhhh....#
+    ##########  ##########  ##########  ##########  ##########  ##########
+    """
+  list = """
+    Drawing 2 (A2)
+      color   x 5, y 1 (12 pixels): unpainted here, but "hair shadow" on either side
+
+    Drawing 5 (A5)
+      change  x 5, y 1 (12 pixels): unpainted here, but "hair shadow" in the drawing before
+
+    Drawing 6 (A6)
+      bare    x 5, y 1 (12 pixels): touches "hair"
+
+    6 drawings, 0 holes filled, 3 places to check.
+
+    """
+  expect_list(drawings, list)
+}
