@@ -72,7 +72,7 @@ pub fn filled(grid: Grid, limit: Int) -> Grid {
   after
 }
 
-fn is_mostly_in(part: Area, whole: Area) -> Bool {
+pub fn is_mostly_in(part: Area, whole: Area) -> Bool {
   part.points.count(point => whole.points.has(point))
     > part.points.count(point => not whole.points.has(point))
 }

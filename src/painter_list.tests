@@ -1,4 +1,5 @@
-import ./samples { shot_of }
+import ./model { Area, Grid }
+import ./samples { pixel_rows, random_shot, shot_of }
 
 fn list_for(drawings: [Str]) -> Text {
   var shot = shot_of(drawings)
@@ -52,4 +53,36 @@ test "a highlight that was left unpainted is filled as a hole, and then listed a
     3 drawings, 1 hole filled, 1 place to check.
 
     """
+}
+
+fn points_at(line: Str, area: Area) -> Bool {
+  (x, y) = area.points[0]
+  line.contains(" x {x}, y {y} ({area.points.size} pixel")
+}
+
+// A `lost` line points at a patch of the drawing before, and any other at the gap itself.
+fn tells_of(line: Str, gap: Area, before: Grid) -> Bool {
+  if not line.starts_with("  lost") { return points_at(line, gap) }
+  line.contains("unpainted here")
+    and model.areas(before).any(patch => points_at(line, patch) and model.is_mostly_in(patch, gap))
+}
+
+test "every unpainted region that touches paint and isn't at the edge is listed" (seed: u64) {
+  original = random_shot(seed)
+  for limit in [1, 2, 4, 200] {
+    var shot = copy original
+    findings = checker.check(edit shot, limit)
+    list = text(shot, findings)
+    for index, drawing in original.drawings {
+      grid = pixel_rows(drawing)
+      before = if index > 0 { pixel_rows(shot.drawings[index - 1]) } else { [] }
+      (_, rest) = list.cut_text("({drawing.name})\n")
+      (lines, _) = (rest else "").cut_text("\n\n")
+      for area in model.areas(grid) {
+        if area.number != 0 or model.is_at_edge(grid, area) { continue }
+        if model.paints_around(grid, area).is_empty() { continue }
+        expect lines.lines().any(line => tells_of(line, area, before))
+      }
+    }
+  }
 }
