@@ -8,23 +8,23 @@
 
 ## Rules that must always hold
 1. My ink lines, and everything that I've already painted, are never changed.
-2. A hole is filled only if it's below the size limit and touches exactly one paint entry, and it gets that entry.
+2. A hole is filled only if it's below the size limit and touches exactly one paint entry, and it gets that entry. Nothing at or above the limit is ever filled.
 3. Two entries are never taken for one because they look alike by day.
-4. Every hole below the limit is on my list, whether it was filled or left for me.
+4. Every hole below the limit is on my list, whether it was filled or left for me. So is every other unpainted region that touches paint and doesn't reach the edge, whatever its size.
 5. A painted region that stays in place, and has one wrong color for one drawing between two right ones, is on my list if more than half of its outline is still there, or if it touches that color in the right ones. So a leak through a break in the line is listed. Unpainted counts as a color, and ink doesn't. A wrong color is never "corrected" for me.
 6. My original file is never overwritten, and the copy is either whole or not written.
 7. A damaged file is refused, and not checked as if it were whole.
 
 ## Other rules
 - Colors are compared after the holes are filled. So a tiny highlight that was left unpainted is filled with the color around it, and then listed as `lost`.
-- An unpainted region at or above the limit is taken for background. It's listed only if it differs from its neighbors, where unpainted counts as a color.
+- An unpainted region at or above the limit is taken for background if it reaches the edge or touches no paint. It's then listed only if it differs from its neighbors, where unpainted counts as a color.
 - Ink regions aren't compared between drawings, on either side of a match.
 - Going back to the right entry after a `color` line isn't listed as a `change`. A wrong color in the first drawing is listed as a `change` in the second.
 - A patch that doesn't touch the color that replaces it is `lost` only if its outline is still there, or if such patches add up to more than half of the region that replaces them. So a mouth that closes for one drawing, and takes its outline with it, isn't listed.
 - A patch's outline is the ink pixels, of any ink entry, that touch it in the drawing before, each counted once. It's still there if more than half of them are ink, of any entry, in this drawing. Exactly half isn't enough, and nor is having no outline.
 - The shot doesn't loop: its last drawing isn't compared with its first.
-- A line about two entries warns that they're alike by day if their red, green and blue each differ by at most 8, and their night colors differ at all.
-- Within a drawing, the list has the color hints, then the holes that were left, and then the fills. A drawing with no findings has no heading.
+- A line about two entries warns that they're alike by day if their red, green and blue each differ by at most 8, and their night colors differ at all. A `hole` or `bare` line that names three or more has no warning.
+- Within a drawing, the list has the color hints, then the bare patches, then the holes that were left, and then the fills. Bare patches are in reading order. A drawing with no findings has no heading.
 - The copy is written even if nothing was filled, and replaces any file of that name other than the input. If it can't be written, no list is printed.
 - A shot may have no drawings, and two drawings may have the same name.
 - `show` chooses its own symbols, since a shot file doesn't keep a sketch's.

@@ -32,6 +32,7 @@ A *region* is a patch of pixels with one palette entry, joined side to side. A *
 |-|-|
 | `filled` | A hole that touched exactly one paint entry, and wasn't at the drawing's edge. It has that entry in the copy. Ink doesn't count as paint. |
 | `hole` | Any other hole. It's left as it was. |
+| `bare` | An unpainted region that's too large to be a hole, touches paint and doesn't reach the edge. It's left as it was, and listed in every drawing that has it, unless one of the lines below already says "unpainted here" of it. |
 | `color` | The region's matches on both sides have one entry, and it has another. It's likely wrong. |
 | `change` | The region's match in the drawing before has another entry. Either could be the wrong one. |
 | `lost` | Both neighbors have a patch that has merged here into the color that it touches, as when a shadow is painted as hair. Or it has merged into another color while more than half of its outline is still there, as when a fill leaks through a break in the line. Or several patches have all become one other color. The position and size are from the drawing before. |
@@ -52,7 +53,7 @@ These hold for any shot and any limit, from the shot that was read to the shot t
 It's also proved that no file can crash the shot reader, short of running out of memory, and that it refuses a file whose checksum is wrong. Before each save, the output is checked not to be the input file.
 
 ## What's only tested
-- The color hints and the holes that are listed, against examples and a pixel-by-pixel model, and the list's wording.
+- The color hints, and the holes and bare patches that are listed, against examples and a pixel-by-pixel model, and the list's wording.
 - That files are read and written as FORMAT.md says, so that the copy differs only in its fills and checksum.
 - That the copy is whole or not written, after a kill, a power loss or a failing disk.
 - Real sizes. A shot of 240 drawings at 1920 × 1080, in an 18 MB file, takes about half a second and 120 MB. The whole shot is held in memory.

@@ -12,8 +12,9 @@ import ./shot { Shot }
 //   the drawing before.
 pub type Kind = flicker | change | lost
 
-// `here` is the color in this drawing, and `elsewhere` the color that it was compared with.
-pub data Suspect { kind: Kind, region: Region, here: Number, elsewhere: Number }
+// `here` is the region that has the suspect color in this drawing, and `elsewhere` is the color
+// that it was compared with.
+pub data Suspect { kind: Kind, region: Region, here: Region, elsewhere: Number }
 
 // `links[i]` is between the drawings `i` and `i + 1`.
 type Comparison { shot: read Shot, found: List<Regions>, links: List<Covers> }
@@ -34,9 +35,9 @@ fn Comparison.recolored(self, drawing: Size) -> List<Suspect> {
   var suspects = List<Suspect>()
   for index, region in @found[drawing].all {
     if @flicker(drawing, index) is some(elsewhere) {
-      suspects.push(Suspect { kind: :flicker, region, here: region.number, elsewhere })
+      suspects.push(Suspect { kind: :flicker, region, here: region, elsewhere })
     } else if @change(drawing, index) is some(elsewhere) {
-      suspects.push(Suspect { kind: :change, region, here: region.number, elsewhere })
+      suspects.push(Suspect { kind: :change, region, here: region, elsewhere })
     }
   }
 
@@ -94,7 +95,7 @@ fn Comparison.lost(self, drawing: Size) -> List<Suspect> {
     if borders.has((earlier, merged.number))
         or 2 * absorbed_pixels[index] > merged.pixels
         or outlines_before[earlier].is_still_in(@shot.drawings[drawing], @shot.palette) {
-      suspects.push(Suspect { kind: :lost, region, here: merged.number, elsewhere: region.number })
+      suspects.push(Suspect { kind: :lost, region, here: merged, elsewhere: region.number })
     }
   }
 

@@ -7,7 +7,9 @@ fn suspects_in(drawings: [Str]) -> Text {
   var words = List<Text>()
   for index, suspects in find(shot_of(drawings)) {
     for each in suspects {
-      words.push("A{index + 1} {each.kind.name} {symbol(each.here)} {symbol(each.elsewhere)}")
+      words.push(
+        "A{index + 1} {each.kind.name} {symbol(each.here.number)} {symbol(each.elsewhere)}"
+      )
     }
   }
 
@@ -91,7 +93,7 @@ fn expect_the_models_suspects(shot: Shot) {
     remarks = suspects.map(each => Remark {
       kind: each.kind.name,
       point: (each.region.first.left, each.region.first.y),
-      here: each.here,
+      here: each.here.number,
       elsewhere: each.elsewhere,
     })
 

@@ -1,16 +1,18 @@
 // Runs the checks over a whole shot.
 import ./changes { Suspect }
 import ./fill_rules
-import ./holes { Hole, Limit }
+import ./holes { BarePatch, Gaps, Hole, Limit }
 import ./shot { Shot }
 
 // What was found in one drawing.
-pub data Findings { holes: List<Hole>, suspects: List<Suspect> }
+pub data Findings { holes: List<Hole>, bare: List<BarePatch>, suspects: List<Suspect> }
 
 pub fn Findings.filled_count(self) -> Int { @holes.count(hole => hole.verdict is :fill(_)) }
 
 // How many places are left for the painter to look at.
-pub fn Findings.open_count(self) -> Int { @holes.size - @filled_count() + @suspects.size }
+pub fn Findings.open_count(self) -> Int {
+  @holes.size - @filled_count() + @bare.size + @suspects.size
+}
 
 // Fills the safe holes, and returns the findings for each drawing.
 pub fn check(edit shot: Shot, limit: Limit) -> List<Findings> {
@@ -22,13 +24,19 @@ pub fn check(edit shot: Shot, limit: Limit) -> List<Findings> {
       and fill_rules.leaves_no_seam(before, shot.drawings[i], shot.palette)
   }
 
-  var all_holes = List<List<Hole>>()
-  for edit drawing in shot.drawings {
-    all_holes.push(holes.fill(edit drawing, shot.palette, limit))
-  }
+  var gaps = List<Gaps>()
+  for edit drawing in shot.drawings { gaps.push(holes.fill(edit drawing, shot.palette, limit)) }
 
   // Colors are compared after filling, so that the list is about the copy, and covers the fills
   // too.
   suspects = changes.find(shot)
-  List.filled_by(shot.drawings.size, i => Findings { holes: all_holes[i], suspects: suspects[i] })
+  List.filled_by(shot.drawings.size, i => findings_of(gaps[i], suspects[i]))
+}
+
+// A bare patch is left out if a color hint already says that it's unpainted. Filling doesn't change
+// such a region, so it's the same in both lists.
+fn findings_of(gaps: Gaps, suspects: List<Suspect>) -> Findings {
+  hinted = Set.of(suspects.map(suspect => suspect.here))
+  bare = gaps.bare.filter(patch => not hinted.has(patch.region))
+  Findings { holes: gaps.holes, bare, suspects }
 }

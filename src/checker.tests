@@ -7,6 +7,6 @@ test "a patch that takes the color outside its outline is listed" (seed: u64) {
   var shot = copy leak.shot
   findings = check(edit shot, 10)
   expect findings[1].suspects.any(
-    suspect => suspect.here == leak.outside and suspect.elsewhere == leak.inside
+    suspect => suspect.here.number == leak.outside and suspect.elsewhere == leak.inside
   )
 }

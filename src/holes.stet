@@ -1,5 +1,6 @@
 // Finds the holes in a drawing, which are its unpainted regions below the size limit, and fills the
-// safe ones. This is the only code that changes a drawing.
+// safe ones. This is the only code that changes a drawing. It also finds the bare patches, which
+// are too large to fill.
 import ./fill_rules
 import ./palette { Number, Palette, unpainted }
 import ./regions { Region, Regions }
@@ -13,8 +14,23 @@ pub type Verdict = fill(Number) | no_paint | several_paints | at_edge
 // `paints` has the paint entries that the hole touches, in the palette's order.
 pub data Hole { region: Region, paints: List<Number>, verdict: Verdict }
 
+// An unpainted region that's too large for a hole, but doesn't look like background. `paints` is as
+// in a `Hole`.
+pub data BarePatch { region: Region, paints: List<Number> }
+
+// Both lists are in reading order. `holes` has every hole, whether it was filled or not.
+pub data Gaps { holes: List<Hole>, bare: List<BarePatch> }
+
 fn is_hole(region: Region, limit: Limit) -> Bool {
   region.number == unpainted and region.pixels < limit
+}
+
+// A gap that reaches the edge, or has only ink around it, is background.
+fn is_bare(region: Region, paints: Set<Number>, limit: Limit) -> Bool {
+  region.number == unpainted
+    and region.pixels >= limit
+    and paints.size > 0
+    and not region.is_at_edge
 }
 
 fn verdict(region: Region, paints: Set<Number>) -> Verdict {
@@ -89,8 +105,7 @@ fn touching_paints(drawing: Drawing, found: Regions, colors: Palette) -> List<Se
   paints
 }
 
-// Returns every hole in reading order, whether it was filled or not.
-pub fn fill(edit drawing: Drawing, colors: Palette, limit: Limit) -> List<Hole> {
+pub fn fill(edit drawing: Drawing, colors: Palette, limit: Limit) -> Gaps {
   claim fill_rules.keeps_the_artwork(old drawing, drawing)
   claim fill_rules.fills_the_safe_holes(old drawing, drawing, colors, limit)
   claim fill_rules.leaves_no_seam(old drawing, drawing, colors)
@@ -115,15 +130,18 @@ pub fn fill(edit drawing: Drawing, colors: Palette, limit: Limit) -> List<Hole> 
     }
   }
 
-  var holes = List<Hole>()
+  var holes = List<Hole>(), bare = List<BarePatch>()
   for index, region in found.all {
-    if not is_hole(region, limit) { continue }
-    holes.push(Hole {
-      region,
-      paints: paints[index].keys().sorted(),
-      verdict: verdict(region, paints[index]),
-    })
+    if is_hole(region, limit) {
+      holes.push(Hole {
+        region,
+        paints: paints[index].keys().sorted(),
+        verdict: verdict(region, paints[index]),
+      })
+    } else if is_bare(region, paints[index], limit) {
+      bare.push(BarePatch { region, paints: paints[index].keys().sorted() })
+    }
   }
 
-  holes
+  Gaps { holes, bare }
 }

@@ -74,8 +74,15 @@ test "a safe hole is filled in the copy, and the original stays as it was" with 
 
 test "with nothing to fill, the copy has the same bytes" with scenarios {
   with_tool(() => {
+    list = """
+      Drawing 1 (A1)
+        bare    x 2, y 1 (1 pixel): touches "hair"
+
+      1 drawing, 0 holes filled, 1 place to check.
+
+      """
     expect run_command("check in.shot -o out.shot --limit 1")
-      == CommandResult { stdout: "1 drawing, 0 holes filled, 0 places to check.\n" }
+      == CommandResult { exit_code: 1, stdout: list }
     expect read_file_bytes("out.shot") == packed(speckled)
   })
 }
@@ -87,8 +94,14 @@ test "the limit is 10 pixels unless it's given" with scenarios {
       "in.shot",
       packed("size 12 5\npaint a #000000 #000000 a\ndrawing A\n{rows.join("\n")}"),
     )
-    expect run_command("check in.shot -o out.shot").stdout
-      == "Drawing 1 (A)\n  filled  x 1, y 1 (9 pixels): now \"a\"\n\n1 drawing, 1 hole filled, 0 places to check.\n"
+    expect run_command("check in.shot -o out.shot").stdout == """
+      Drawing 1 (A)
+        bare    x 1, y 3 (10 pixels): touches "a"
+        filled  x 1, y 1 (9 pixels): now "a"
+
+      1 drawing, 1 hole filled, 1 place to check.
+
+      """
   })
 }
 

@@ -50,6 +50,15 @@ pub fn holes(grid: Grid, limit: Int) -> List<Area> {
   areas(grid).filter(area => area.number == 0 and area.points.size < limit)
 }
 
+pub fn bare(grid: Grid, limit: Int) -> List<Area> {
+  areas(grid).filter(
+    area => area.number == 0
+      and area.points.size >= limit
+      and not paints_around(grid, area).is_empty()
+      and not is_at_edge(grid, area)
+  )
+}
+
 pub fn paints_around(grid: Grid, area: Area) -> List<u16> {
   var paints = List<u16>()
   for (x, y) in area.points {

@@ -14,6 +14,10 @@ pub fn text(shot: Shot, findings: [Findings]) -> Text {
 
     // What needs the painter's attention comes first.
     for suspect in found.suspects { list.add(suspect_line(suspect, shot.palette)) }
+    for patch in found.bare {
+      list.add(line("bare", patch.region, touches(patch.paints, shot.palette)))
+    }
+
     for hole in found.holes {
       if hole.verdict is not :fill(_) { list.add(hole_line(hole, shot.palette)) }
     }
@@ -37,7 +41,7 @@ fn line(label: Str, region: Region, remark: Str) -> Text {
 }
 
 fn suspect_line(suspect: Suspect, colors: Palette) -> Text {
-  here = name(suspect.here, colors)
+  here = name(suspect.here.number, colors)
   elsewhere = name(suspect.elsewhere, colors)
   (label, remark) = match suspect.kind {
     :flicker => ("color", "{here} here, but {elsewhere} on either side")
@@ -45,20 +49,24 @@ fn suspect_line(suspect: Suspect, colors: Palette) -> Text {
     :lost => ("lost", "{here} here, but a patch of {elsewhere} on either side")
   }
 
-  line(label, suspect.region, remark + night_warning(suspect.here, suspect.elsewhere, colors))
+  warning = night_warning(suspect.here.number, suspect.elsewhere, colors)
+  line(label, suspect.region, remark + warning)
 }
 
 fn hole_line(hole: Hole, colors: Palette) -> Text {
-  paints = hole.paints.map(number => name(number, colors)).join(" and ")
   match hole.verdict {
     :fill(number) => line("filled", hole.region, "now {name(number, colors)}")
     :no_paint => line("hole", hole.region, "touches no paint")
-    :at_edge => line("hole", hole.region, "touches {paints} and the edge of the drawing")
-    :several_paints => {
-      warning = if hole.paints is [a, b] { night_warning(a, b, colors) } else { "" }
-      line("hole", hole.region, "touches {paints}{warning}")
-    }
+    :at_edge =>
+      line("hole", hole.region, "{touches(hole.paints, colors)} and the edge of the drawing")
+    :several_paints => line("hole", hole.region, touches(hole.paints, colors))
   }
+}
+
+fn touches(paints: [Number], colors: Palette) -> Text {
+  names = paints.map(number => name(number, colors)).join(" and ")
+  warning = if paints is [a, b] { night_warning(a, b, colors) } else { "" }
+  "touches {names}{warning}"
 }
 
 fn name(number: Number, colors: Palette) -> Text {

@@ -55,6 +55,53 @@ test "a highlight that was left unpainted is filled as a hole, and then listed a
     """
 }
 
+test "a bare patch names its paints as a hole does, and comes between the hints and the holes" {
+  before = "hhhhhhhhhh hhhhhhhhhh hhhhhhhhhh hhhhhhhhhh ########## ssssssssss"
+  here = "hhhhhhhhhh h.ghhh...g hhhhhhhhhh hs...ghhhh ########## dddddddddd"
+  expect list_for([before, here]) == """
+    Drawing 2 (A2)
+      change  x 0, y 5 (10 pixels): "hair shadow" here, but "skin" in the drawing before
+      bare    x 6, y 1 (3 pixels): touches "hair" and "hair shine" (alike by day, but #403060 and #a0a0ff at night)
+      bare    x 2, y 3 (3 pixels): touches "hair" and "skin" and "hair shine"
+      hole    x 1, y 1 (1 pixel): touches "hair" and "hair shine" (alike by day, but #403060 and #a0a0ff at night)
+
+    2 drawings, 0 holes filled, 4 places to check.
+
+    """
+}
+
+test "a lost line stands in for the bare line of its own region, and for no other" {
+  right = "########### #hhdds#...h ###########"
+  expect list_for([right, "########### #....s#...h ###########", right]) == """
+    Drawing 1 (A1)
+      bare    x 7, y 1 (3 pixels): touches "hair"
+
+    Drawing 2 (A2)
+      lost    x 1, y 1 (2 pixels): unpainted here, but a patch of "hair" on either side
+      lost    x 3, y 1 (2 pixels): unpainted here, but a patch of "hair shadow" on either side
+      bare    x 7, y 1 (3 pixels): touches "hair"
+
+    Drawing 3 (A3)
+      bare    x 7, y 1 (3 pixels): touches "hair"
+
+    3 drawings, 0 holes filled, 5 places to check.
+
+    """
+}
+
+test "a patch is still bare if only the next drawing's line tells of it" {
+  expect list_for(["##### #...s #####", "##### #hhhs #####"]) == """
+    Drawing 1 (A1)
+      bare    x 1, y 1 (3 pixels): touches "skin"
+
+    Drawing 2 (A2)
+      change  x 1, y 1 (3 pixels): "hair" here, but unpainted in the drawing before
+
+    2 drawings, 0 holes filled, 2 places to check.
+
+    """
+}
+
 fn points_at(line: Str, area: Area) -> Bool {
   (x, y) = area.points[0]
   line.contains(" x {x}, y {y} ({area.points.size} pixel")
@@ -81,7 +128,11 @@ test "every unpainted region that touches paint and isn't at the edge is listed"
       for area in model.areas(grid) {
         if area.number != 0 or model.is_at_edge(grid, area) { continue }
         if model.paints_around(grid, area).is_empty() { continue }
-        expect lines.lines().any(line => tells_of(line, area, before))
+        told = lines.lines().filter(line => tells_of(line, area, before))
+        expect not told.is_empty()
+
+        // A bare line is only there if no other line tells of the region.
+        expect told.size == 1 or not told.any(line => line.starts_with("  bare"))
       }
     }
   }

@@ -101,7 +101,9 @@ def largest_canvas_and_palette():
         return shot_file(side, side, palette, [run(side, side) + row * (side - 2) + run(side, side)] * 3)
 
     pixels = (side - 2) ** 2
-    check(shot(UNPAINTED), shot(UNPAINTED), 0, "--limit", str(pixels))
+    lines = check(shot(UNPAINTED), shot(UNPAINTED), 1, "--limit", str(pixels))
+    assert lines[1] == f'bare    x 1, y 1 ({pixels:,} pixels): touches "paint 65535"', lines[1]
+    assert lines[-1] == "3 drawings, 0 holes filled, 3 places to check.", lines[-1]
     lines = check(shot(UNPAINTED), shot(side), 0, "--limit", str(pixels + 1))
     assert lines[1] == f'filled  x 1, y 1 ({pixels:,} pixels): now "paint 65535"', lines[1]
 
@@ -158,6 +160,8 @@ def checkerboard():
 
     lines = check(shot(UNPAINTED), shot(HAIR), 1)
     assert lines[-1] == "3 drawings, 372,006 holes filled, 2,994 places to check.", lines[-1]
+    lines = check(shot(UNPAINTED), shot(UNPAINTED), 1, "--limit", "1")
+    assert lines[-1] == "3 drawings, 0 holes filled, 372,006 places to check.", lines[-1]
 
 
 full_hd_shot()
