@@ -49,11 +49,13 @@ These hold for any shot and any limit, from the shot that was read to the shot t
 - Ink and existing paint never change or move, and nor does the palette.
 - An unpainted region is filled if, and only if, it's below the limit, touches exactly one paint entry and isn't at the edge. All of it gets that entry. Entries are told apart by number, whatever their colors.
 - No fill ends up touching a different paint or an unpainted pixel.
+- Every unpainted region that touches paint and doesn't reach the edge is among its drawing's findings, whatever its size. Printing the findings as the list is only tested.
 
 It's also proved that no file can crash the shot reader, short of running out of memory, and that it refuses a file whose checksum is wrong. Before each save, the output is checked not to be the input file.
 
 ## What's only tested
-- The color hints, and the holes and bare patches that are listed, against examples and a pixel-by-pixel model, and the list's wording.
+- The color hints, and exactly which holes and bare patches are listed, against examples and a pixel-by-pixel model, and the list's wording.
+- That a leak through a break in the line is listed, on random outlined patches.
 - That files are read and written as FORMAT.md says, so that the copy differs only in its fills and checksum.
 - That the copy is whole or not written, after a kill, a power loss or a failing disk.
 - Real sizes. A shot of 240 drawings at 1920 × 1080, in an 18 MB file, takes about half a second and 120 MB. The whole shot is held in memory.

@@ -2,6 +2,7 @@
 import ./changes { Suspect }
 import ./fill_rules
 import ./holes { BarePatch, Gaps, Hole, Limit }
+import ./regions { Region }
 import ./shot { Shot }
 
 // What was found in one drawing.
@@ -14,6 +15,12 @@ pub fn Findings.open_count(self) -> Int {
   @holes.size - @filled_count() + @bare.size + @suspects.size
 }
 
+spec fn Findings.regions(self) -> [Region] {
+  @holes.map(hole => hole.region)
+    + @bare.map(patch => patch.region)
+    + @suspects.map(suspect => suspect.here)
+}
+
 // Fills the safe holes, and returns the findings for each drawing.
 pub fn check(edit shot: Shot, limit: Limit) -> List<Findings> {
   claim shot.canvas == (old shot).canvas and shot.palette.entries == (old shot).palette.entries
@@ -24,18 +31,37 @@ pub fn check(edit shot: Shot, limit: Limit) -> List<Findings> {
       and fill_rules.leaves_no_seam(before, shot.drawings[i], shot.palette)
   }
 
+  claim result.size == shot.drawings.size and every i, before in (old shot).drawings {
+    fill_rules.reports_the_gaps(before, shot.palette, result[i].regions())
+  }
+
   var gaps = List<Gaps>()
-  for edit drawing in shot.drawings { gaps.push(holes.fill(edit drawing, shot.palette, limit)) }
+  for done, edit drawing in shot.drawings {
+    invariant gaps.size == done and every i in 0..done {
+      fill_rules.reports_the_gaps((old shot).drawings[i], shot.palette, gaps[i].regions())
+    }
+
+    gaps.push(holes.fill(edit drawing, shot.palette, limit))
+  }
 
   // Colors are compared after filling, so that the list is about the copy, and covers the fills
   // too.
   suspects = changes.find(shot)
-  List.filled_by(shot.drawings.size, i => findings_of(gaps[i], suspects[i]))
+  findings = List.filled_by(shot.drawings.size, i => findings_of(gaps[i], suspects[i]))
+  prove every i, before in (old shot).drawings {
+    fill_rules.reports_the_gaps(before, shot.palette, findings[i].regions())
+  } by {
+    fill_rules.reporting_more(before, shot.palette, gaps[i].regions(), findings[i].regions())
+  }
+
+  findings
 }
 
 // A bare patch is left out if a color hint already says that it's unpainted. Filling doesn't change
 // such a region, so it's the same in both lists.
 fn findings_of(gaps: Gaps, suspects: List<Suspect>) -> Findings {
+  claim every region in gaps.regions() { result.regions().has(region) }
+
   hinted = Set.of(suspects.map(suspect => suspect.here))
   bare = gaps.bare.filter(patch => not hinted.has(patch.region))
   Findings { holes: gaps.holes, bare, suspects }

@@ -21,6 +21,10 @@ pub data BarePatch { region: Region, paints: List<Number> }
 // Both lists are in reading order. `holes` has every hole, whether it was filled or not.
 pub data Gaps { holes: List<Hole>, bare: List<BarePatch> }
 
+pub spec fn Gaps.regions(self) -> [Region] {
+  @holes.map(hole => hole.region) + @bare.map(patch => patch.region)
+}
+
 fn is_hole(region: Region, limit: Limit) -> Bool {
   region.number == unpainted and region.pixels < limit
 }
@@ -109,6 +113,7 @@ pub fn fill(edit drawing: Drawing, colors: Palette, limit: Limit) -> Gaps {
   claim fill_rules.keeps_the_artwork(old drawing, drawing)
   claim fill_rules.fills_the_safe_holes(old drawing, drawing, colors, limit)
   claim fill_rules.leaves_no_seam(old drawing, drawing, colors)
+  claim fill_rules.reports_the_gaps(old drawing, colors, result.regions())
 
   found = regions.find(drawing)
   paints = touching_paints(drawing, found, colors)
@@ -130,8 +135,27 @@ pub fn fill(edit drawing: Drawing, colors: Palette, limit: Limit) -> Gaps {
     }
   }
 
+  gaps = gaps_among(found.all, paints, limit)
+  prove fill_rules.reports_by_labels(before, colors, gaps.regions(), found.of_run)
+  gaps
+}
+
+fn gaps_among(all: [Region], paints: [Set<Number>], limit: Limit) -> Gaps {
+  proved require paints.size == all.size
+  claim every index, region in all {
+    if region.number == unpainted and paints[index].size > 0 and not region.is_at_edge {
+      result.regions().has(region)
+    }
+  }
+
   var holes = List<Hole>(), bare = List<BarePatch>()
-  for index, region in found.all {
+  for index, region in all {
+    invariant every k in 0..index {
+      if all[k].number == unpainted and paints[k].size > 0 and not all[k].is_at_edge {
+        holes.any(hole => hole.region == all[k]) or bare.any(patch => patch.region == all[k])
+      }
+    }
+
     if is_hole(region, limit) {
       holes.push(Hole {
         region,

@@ -114,6 +114,11 @@ pub spec fn reaches_edge(drawing: Drawing, labels: [Int], label: Int) -> Bool {
   }
 }
 
+// `run` is one of the runs with this label.
+pub spec fn is_labeled(runs: [Run], labels: [Int], label: Int, run: Run) -> Bool {
+  any i in 0..min(labels.size, runs.size) { labels[i] == label and runs[i] == run }
+}
+
 // Returns, for each run, the index of the first run in its region.
 fn earliest_runs(drawing: Drawing) -> List<Size> {
   claim are_regions(drawing.runs, result)
@@ -159,6 +164,7 @@ pub fn find(drawing: Drawing) -> Regions {
   claim every index, region in result.all {
     region.pixels == pixels_labeled(drawing.runs, result.of_run, index)
       and region.is_at_edge == reaches_edge(drawing, result.of_run, index)
+      and is_labeled(drawing.runs, result.of_run, index, region.first)
   }
 
   runs = drawing.runs
