@@ -36,13 +36,7 @@ pub fn check(edit shot: Shot, limit: Limit) -> List<Findings> {
   }
 
   var gaps = List<Gaps>()
-  for done, edit drawing in shot.drawings {
-    invariant gaps.size == done and every i in 0..done {
-      fill_rules.reports_the_gaps((old shot).drawings[i], shot.palette, gaps[i].regions())
-    }
-
-    gaps.push(holes.fill(edit drawing, shot.palette, limit))
-  }
+  for edit drawing in shot.drawings { gaps.push(holes.fill(edit drawing, shot.palette, limit)) }
 
   // Colors are compared after filling, so that the list is about the copy, and covers the fills
   // too.

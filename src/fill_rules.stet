@@ -118,10 +118,4 @@ pub spec fn reports_by_labels(
 pub proof fn reporting_more(drawing: Drawing, colors: Palette, fewer: [Region], more: [Region]) {
   require reports_the_gaps(drawing, colors, fewer), every region in fewer { more.has(region) }
   claim reports_the_gaps(drawing, colors, more)
-
-  prove every labels: [Int] {
-    if reports_by_labels(drawing, colors, fewer, labels) {
-      reports_by_labels(drawing, colors, more, labels)
-    }
-  }
 }

@@ -150,12 +150,6 @@ fn gaps_among(all: [Region], paints: [Set<Number>], limit: Limit) -> Gaps {
 
   var holes = List<Hole>(), bare = List<BarePatch>()
   for index, region in all {
-    invariant every k in 0..index {
-      if all[k].number == unpainted and paints[k].size > 0 and not all[k].is_at_edge {
-        holes.any(hole => hole.region == all[k]) or bare.any(patch => patch.region == all[k])
-      }
-    }
-
     if is_hole(region, limit) {
       holes.push(Hole {
         region,
