@@ -1,21 +1,19 @@
 # Notes
 
 ## Open questions about the spec
-- **What is the size limit?** The spec gives no number. It's 10 pixels unless `--limit` says otherwise, and "below" is strict.
-- **Do pixels that meet only at a corner touch?** Here they don't, because a thin diagonal ink line has to keep two colors apart.
-- **Is a speck at the edge of the drawing safe to fill?** Here it isn't, since it may be the tip of a larger area outside the frame. It's listed.
-- **How much overlap makes two regions the same thing?** Here, more than half of each. No real shots were at hand to tune this on.
+None.
 
 ## Rules that must always hold
 1. My ink lines, and everything that I've already painted, are never changed.
 2. A hole is filled only if it's below the size limit and touches exactly one paint entry, and it gets that entry. Nothing at or above the limit is ever filled.
 3. Two entries are never taken for one because they look alike by day.
 4. Every hole below the limit is on my list, whether it was filled or left for me. So is every other unpainted region that touches paint and doesn't reach the edge, whatever its size.
-5. A painted region that stays in place, and has one wrong color for one drawing between two right ones, is on my list if more than half of its outline is still there, or if it touches that color in the right ones. So a leak through a break in the line is listed. Unpainted counts as a color, and ink doesn't. A wrong color is never "corrected" for me.
+5. A painted region that stays in place, and has one wrong color for one drawing between two right ones, is on my list if it keeps its shape, or if more than half of its outline is still there, or if it touches that color in the right ones. So a leak through a break in the line is listed. Unpainted counts as a color, and ink doesn't. A wrong color is never "corrected" for me.
 6. My original file is never overwritten, and the copy is either whole or not written.
 7. A damaged file is refused, and not checked as if it were whole.
 
 ## Other rules
+- Pixels that meet only at a corner don't touch, so a thin diagonal ink line keeps two colors apart.
 - Colors are compared after the holes are filled. So a tiny highlight that was left unpainted is filled with the color around it, and then listed as `lost`.
 - An unpainted region at or above the limit is taken for background if it reaches the edge or touches no paint. It's then listed only if it differs from its neighbors, where unpainted counts as a color.
 - Ink regions aren't compared between drawings, on either side of a match.
