@@ -1,6 +1,6 @@
 // Compares each drawing with those on either side, and finds the colors that change suddenly.
 import ./matching { Covers }
-import ./outlines
+import ./outlines { Outline }
 import ./palette { Number }
 import ./regions { Region, Regions }
 import ./shot { Shot }
@@ -81,7 +81,7 @@ fn Comparison.lost(self, drawing: Size) -> List<Suspect> {
 
   before = @found[drawing - 1]
   borders = regions.borders(@shot.drawings[drawing - 1], before)
-  outlines_before = outlines.find(@shot.drawings[drawing - 1], before, @shot.palette)
+  var outlines_before = List<Outline>()  // These are only found if a patch needs them.
   var absorbed_pixels = List.filled(@found[drawing].all.size, 0)
   for (earlier, index) in absorbed { absorbed_pixels[index] += before.all[earlier].pixels }
 
@@ -92,9 +92,17 @@ fn Comparison.lost(self, drawing: Size) -> List<Suspect> {
 
     // It took the color beside it, or several tones all took a new one, or a color leaked into its
     // outline. A shape that's gone in any other way wasn't drawn, as when a mouth closes.
-    if borders.has((earlier, merged.number))
-        or 2 * absorbed_pixels[index] > merged.pixels
-        or outlines_before[earlier].is_still_in(@shot.drawings[drawing], @shot.palette) {
+    var is_lost =
+      borders.has((earlier, merged.number)) or 2 * absorbed_pixels[index] > merged.pixels
+    if not is_lost {
+      if outlines_before.is_empty() {
+        outlines_before = outlines.find(@shot.drawings[drawing - 1], before, @shot.palette)
+      }
+
+      is_lost = outlines_before[earlier].is_still_in(@shot.drawings[drawing], @shot.palette)
+    }
+
+    if is_lost {
       suspects.push(Suspect { kind: :lost, region, here: merged, elsewhere: region.number })
     }
   }
