@@ -1,5 +1,6 @@
 // These tests ask whether a mistake reaches the painter, and not which rule finds it.
-import ./samples { random_leak }
+import ./model { Grid }
+import ./samples { Slip, pixel_rows, random_leak, random_slip }
 
 test "a patch that takes the color outside its outline is listed" (seed: u64) {
   leak = random_leak(seed)
@@ -9,4 +10,66 @@ test "a patch that takes the color outside its outline is listed" (seed: u64) {
   expect findings[1].suspects.any(
     suspect => suspect.here.number == leak.outside and suspect.elsewhere == leak.inside
   )
+}
+
+// The three cases of rule 5 in NOTES.md. They say nothing of matches, as the code and the model do.
+type Promise = keeps_its_shape | keeps_its_outline | touches_that_color
+
+// Returns the numbers that `grid` has at the pixels around the slip's region, once for each pixel.
+fn around(slip: Slip, grid: Grid) -> List<u16> {
+  rim = Set.of(slip.points.flat_map(((x, y)) => model.beside(grid, x, y)))
+  rim.keys().filter(point => not slip.points.has(point)).map(((x, y)) => grid[y][x])
+}
+
+fn is_promised(slip: Slip, promise: Promise) -> Bool {
+  before = around(slip, pixel_rows(slip.shot.drawings[slip.drawing - 1]))
+  here = around(slip, pixel_rows(slip.shot.drawings[slip.drawing]))
+  after = around(slip, pixel_rows(slip.shot.drawings[slip.drawing + 1]))
+  match promise {
+    :keeps_its_shape => not here.has(slip.wrong)
+    :touches_that_color => before.has(slip.wrong) and after.has(slip.wrong)
+    :keeps_its_outline => {
+      outline = List.filled_by(here.size, i => i).filter(i => before[i] is 1 | 2)
+      2 * outline.count(i => here[i] is 1 | 2) > outline.size
+    }
+  }
+}
+
+// The region's first pixel is joined to the slip's, in the original or in the copy.
+fn leads_to(region: Region, slip: Slip, checked: Shot, drawing: Int) -> Bool {
+  start = (Int(region.first.left), Int(region.first.y))
+  [slip.shot, checked].any(
+    shot => model.areas(pixel_rows(shot.drawings[drawing]))
+      .any(area => area.points.has(start) and area.points.has(slip.points[0]))
+  )
+}
+
+fn is_listed(slip: Slip, limit: Limit) -> Bool {
+  var shot = copy slip.shot
+  findings = check(edit shot, limit)[slip.drawing]
+  findings.holes.any(hole => leads_to(hole.region, slip, slip.shot, slip.drawing))
+    or findings.suspects.any(suspect => {
+      drawn_in = if suspect.kind == :lost { slip.drawing - 1 } else { slip.drawing }
+      suspect.here.number == slip.wrong
+        and suspect.elsewhere == slip.right
+        and leads_to(suspect.region, slip, shot, drawn_in)
+    })
+}
+
+test "with nothing filled, a region that has a wrong color for one drawing is listed" (seed: u64) {
+  slip = random_slip(seed)
+  if Promise.all.any(promise => is_promised(slip, promise)) { expect is_listed(slip, 1) }
+}
+
+// Otherwise the test above could pass without trying one of them.
+test "the random slips often rest on each promise alone" {
+  var counts = Map<Promise, Int>()
+  for seed in 0..300 {
+    slip = random_slip(u64(seed))
+    if Promise.all.filter(promise => is_promised(slip, promise)) is [only] {
+      counts.increment(only)
+    }
+  }
+
+  expect (counts.get(each(Promise.all)) else 0) >= 5
 }

@@ -125,3 +125,47 @@ pub fn random_leak(seed: u64) -> Leak {
   for rows in [right, wrong, right] { add_drawing(edit shot, rows, edit rng) }
   Leak { shot, inside, outside, outline_pixels: outline.size, erased }
 }
+
+// The painted region at `points` has the color `right` in the drawings on either side of `drawing`,
+// and `wrong` in that one.
+pub data Slip { shot: Shot, drawing: Int, points: List<(Int, Int)>, right: Number, wrong: Number }
+
+// Everything else may differ from one drawing to the next, and has specks, often beside the region.
+pub fn random_slip(seed: u64) -> Slip {
+  var rng = random.new(seed)
+  width = 3 + rng.below(8)
+  height = 3 + rng.below(8)
+  var base = List.filled(height, List.filled(width, u16(3)))
+  for _ in 0..rng.below(20) { paint_rectangle(edit base, edit rng) }
+  base[rng.below(height)][rng.below(width)] = 3
+  painted = model.areas(base).filter(area => area.number > 2)
+  patch = painted[rng.below(painted.size)]
+  wrong = [u16(0), 3, 4, 5, 6].filter(number => number != patch.number)[rng.below(4)]
+  rim = patch.points
+    .flat_map(((x, y)) => model.beside(base, x, y))
+    .filter(point => not patch.points.has(point))
+  if rng.below(2) == 0 {
+    for (x, y) in rim { base[y][x] = 1 }
+  }
+
+  var shot = empty_shot(width, height)
+  drawing = 1 + rng.below(3)
+  for index in 0..drawing + 2 + rng.below(2) {
+    var rows = copy base
+    for _ in 0..rng.below(3) { paint_rectangle(edit rows, edit rng) }
+    for (x, y) in rim {
+      if rows[y][x] == patch.number { rows[y][x] = 1 }
+      if rng.below(8) == 0 { rows[y][x] = 0 }
+      if index == drawing and rng.below(16) == 0 { rows[y][x] = wrong }
+    }
+
+    is_wrong = index == drawing or ((index - drawing).abs() > 1 and rng.below(2) == 0)
+    for (x, y) in patch.points {
+      rows[y][x] = if is_wrong { wrong } else { patch.number }
+    }
+
+    add_drawing(edit shot, rows, edit rng)
+  }
+
+  Slip { shot, drawing, points: patch.points, right: patch.number, wrong }
+}
