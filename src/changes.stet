@@ -1,9 +1,9 @@
 // Compares each drawing with those on either side, and finds the colors that change suddenly.
 import ./matching { Covers }
 import ./outlines { Outline }
-import ./palette { Number }
+import ./palette { Number, Palette }
 import ./regions { Region, Regions }
-import ./shot { Shot }
+import ./shot { Drawing }
 
 // - `flicker`: the region has one other color in both neighboring drawings, so it's likely wrong.
 // - `change`: it had another color in the drawing before, and either could be the wrong one.
@@ -17,18 +17,17 @@ pub type Kind = flicker | change | lost
 pub data Suspect { kind: Kind, region: Region, here: Region, elsewhere: Number }
 
 // `links[i]` is between the drawings `i` and `i + 1`.
-type Comparison { shot: read Shot, found: List<Regions>, links: List<Covers> }
+type Comparison { drawings: [Drawing], found: [Regions], colors: read Palette, links: List<Covers> }
 
-// Returns the suspects in each drawing.
-pub fn find(shot: Shot) -> List<List<Suspect>> {
-  found = shot.drawings.map(drawing => regions.find(drawing))
+// Returns the suspects in each drawing. `found` has each drawing's regions.
+pub fn find(drawings: [Drawing], found: [Regions], colors: Palette) -> List<List<Suspect>> {
   var links = List<Covers>()
   for i in 1..found.size {
-    links.push(matching.covers(shot.drawings[i - 1], found[i - 1], shot.drawings[i], found[i]))
+    links.push(matching.covers(drawings[i - 1], found[i - 1], drawings[i], found[i]))
   }
 
-  comparison = Comparison { shot, found, links }
-  List.filled_by(shot.drawings.size, i => comparison.recolored(i) + comparison.lost(i))
+  comparison = Comparison { drawings, found, colors, links }
+  List.filled_by(drawings.size, i => comparison.recolored(i) + comparison.lost(i))
 }
 
 fn Comparison.recolored(self, drawing: Size) -> List<Suspect> {
@@ -52,7 +51,7 @@ fn Comparison.has_two_neighbors(self, drawing: Size) -> Bool { 0 < drawing < @fo
 
 // Ink is left out, since lines are thin and cross other regions whenever they move.
 fn Comparison.is_other_color(self, a: Number, b: Number) -> Bool {
-  a != b and not @shot.palette.is_ink(a) and not @shot.palette.is_ink(b)
+  a != b and not @colors.is_ink(a) and not @colors.is_ink(b)
 }
 
 // Returns the color that the region has on both sides, if that isn't its color here.
@@ -80,7 +79,7 @@ fn Comparison.lost(self, drawing: Size) -> List<Suspect> {
   if absorbed.is_empty() { return [] }
 
   before = @found[drawing - 1]
-  borders = regions.borders(@shot.drawings[drawing - 1], before)
+  borders = regions.borders(@drawings[drawing - 1], before)
   var outlines_before = List<Outline>()  // These are only found if a patch needs them.
   var absorbed_pixels = List.filled(@found[drawing].all.size, 0)
   for (earlier, index) in absorbed { absorbed_pixels[index] += before.all[earlier].pixels }
@@ -96,10 +95,10 @@ fn Comparison.lost(self, drawing: Size) -> List<Suspect> {
       borders.has((earlier, merged.number)) or 2 * absorbed_pixels[index] > merged.pixels
     if not is_lost {
       if outlines_before.is_empty() {
-        outlines_before = outlines.find(@shot.drawings[drawing - 1], before, @shot.palette)
+        outlines_before = outlines.find(@drawings[drawing - 1], before, @colors)
       }
 
-      is_lost = outlines_before[earlier].is_still_in(@shot.drawings[drawing], @shot.palette)
+      is_lost = outlines_before[earlier].is_still_in(@drawings[drawing], @colors)
     }
 
     if is_lost {
@@ -115,7 +114,7 @@ fn Comparison.lost(self, drawing: Size) -> List<Suspect> {
 fn Comparison.absorbed(self, drawing: Size) -> List<(Size, Size)> {
   before = @found[drawing - 1]
   after = @found[drawing + 1]
-  across = matching.covers(@shot.drawings[drawing - 1], before, @shot.drawings[drawing + 1], after)
+  across = matching.covers(@drawings[drawing - 1], before, @drawings[drawing + 1], after)
   var pairs = List<(Size, Size)>()
   for earlier, region in before.all {
     later = across.later_match(earlier) else continue

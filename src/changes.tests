@@ -1,11 +1,16 @@
 import ./model { Remark }
 import ./samples { pixel_rows, random_leak, random_shot, shot_of, symbol }
+import ./shot { Shot }
+
+fn suspects_of(shot: Shot) -> List<List<Suspect>> {
+  find(shot.drawings, shot.drawings.map(drawing => regions.find(drawing)), shot.palette)
+}
 
 // Each suspect is given as its drawing, its kind, its color and the color that it was compared
 // with.
 fn suspects_in(drawings: [Str]) -> Text {
   var words = List<Text>()
-  for index, suspects in find(shot_of(drawings)) {
+  for index, suspects in suspects_of(shot_of(drawings)) {
     for each in suspects {
       words.push(
         "A{index + 1} {each.kind.name} {symbol(each.here.number)} {symbol(each.elsewhere)}"
@@ -84,12 +89,12 @@ test "ink isn't compared" {
 
 test "a shot with one drawing or none has nothing to compare" {
   expect suspects_in(["hs"]) == ""
-  expect find(Shot { ..shot_of(["h"]), drawings: [] }).is_empty()
+  expect suspects_of(Shot { ..shot_of(["h"]), drawings: [] }).is_empty()
 }
 
 fn expect_the_models_suspects(shot: Shot) {
   grids = shot.drawings.map(drawing => pixel_rows(drawing))
-  for index, suspects in find(shot) {
+  for index, suspects in suspects_of(shot) {
     remarks = suspects.map(each => Remark {
       kind: each.kind.name,
       point: (each.region.first.left, each.region.first.y),
@@ -111,7 +116,7 @@ test "leaks match the model, however much of the outline is left" (seed: u64) {
 test "the random shots often have each kind of suspect" {
   var counts = Map<Kind, Int>()
   for seed in 0..100 {
-    for suspects in find(random_shot(u64(seed))) {
+    for suspects in suspects_of(random_shot(u64(seed))) {
       for each in suspects { counts.increment(each.kind) }
     }
   }

@@ -35,12 +35,16 @@ pub fn check(edit shot: Shot, limit: Limit) -> List<Findings> {
     fill_rules.reports_the_gaps(before, shot.palette, result[i].regions())
   }
 
+  var found = shot.drawings.map(drawing => regions.find(drawing))
   var gaps = List<Gaps>()
-  for edit drawing in shot.drawings { gaps.push(holes.fill(edit drawing, shot.palette, limit)) }
+  for i, edit drawing in shot.drawings {
+    gaps.push(holes.fill(edit drawing, found[i], shot.palette, limit))
+    found[i] = regions.find(drawing)
+  }
 
   // Colors are compared after filling, so that the list is about the copy, and covers the fills
   // too.
-  suspects = changes.find(shot)
+  suspects = changes.find(shot.drawings, found, shot.palette)
   findings = List.filled_by(shot.drawings.size, i => findings_of(gaps[i], suspects[i]))
   prove every i, before in (old shot).drawings {
     fill_rules.reports_the_gaps(before, shot.palette, findings[i].regions())

@@ -109,13 +109,14 @@ fn touching_paints(drawing: Drawing, found: Regions, colors: Palette) -> List<Se
   paints
 }
 
-pub fn fill(edit drawing: Drawing, colors: Palette, limit: Limit) -> Gaps {
+// `found` has the drawing's regions.
+pub fn fill(edit drawing: Drawing, found: Regions, colors: Palette, limit: Limit) -> Gaps {
+  proved require found.describes(drawing)
   claim fill_rules.keeps_the_artwork(old drawing, drawing)
   claim fill_rules.fills_the_safe_holes(old drawing, drawing, colors, limit)
   claim fill_rules.leaves_no_seam(old drawing, drawing, colors)
   claim fill_rules.reports_the_gaps(old drawing, colors, result.regions())
 
-  found = regions.find(drawing)
   paints = touching_paints(drawing, found, colors)
   spec before = drawing
   for i, index in found.of_run {

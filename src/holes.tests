@@ -4,7 +4,7 @@ import ./samples { pixel_rows, random_shot, rows_of, shot_of }
 fn filled(rows: Str, limit: Limit = 10) -> (Text, List<Verdict>) {
   shot = shot_of([rows])
   var drawing = copy shot.drawings[0]
-  holes = fill(edit drawing, shot.palette, limit).holes
+  holes = fill(edit drawing, regions.find(drawing), shot.palette, limit).holes
   (rows_of(drawing), holes.map(hole => hole.verdict))
 }
 
@@ -50,7 +50,7 @@ test "filling matches the model, and a second pass changes nothing" (seed: u64) 
     for limit in [1, 2, 4, 200] {
       grid = pixel_rows(original)
       var drawing = copy original
-      Gaps { holes, bare } = fill(edit drawing, shot.palette, limit)
+      Gaps { holes, bare } = fill(edit drawing, regions.find(drawing), shot.palette, limit)
       expect pixel_rows(drawing) == model.filled(grid, limit)
       expect holes.map(hole => (hole.region.pixels, hole.paints))
         == model.holes(grid, limit).map(area => (area.points.size, model.paints_around(grid, area)))
@@ -58,7 +58,7 @@ test "filling matches the model, and a second pass changes nothing" (seed: u64) 
         == model.bare(grid, limit).map(area => (area.points.size, model.paints_around(grid, area)))
 
       var again = copy drawing
-      expect fill(edit again, shot.palette, limit)
+      expect fill(edit again, regions.find(again), shot.palette, limit)
         == Gaps { holes: holes.filter(hole => hole.verdict is not :fill(_)), bare }
       expect again == drawing
     }

@@ -155,17 +155,20 @@ fn earliest_runs(drawing: Drawing) -> List<Size> {
   joined.labels(runs.size)
 }
 
-pub fn find(drawing: Drawing) -> Regions {
-  claim are_regions(drawing.runs, result.of_run)
-  claim every i, index in result.of_run {
-    index < result.all.size and result.all[index].number == drawing.runs[i].number
-  }
+pub spec fn Regions.describes(self, drawing: Drawing) -> Bool {
+  are_regions(drawing.runs, @of_run)
+    and every i, index in @of_run {
+      index < @all.size and @all[index].number == drawing.runs[i].number
+    }
+    and every index, region in @all {
+      region.pixels == pixels_labeled(drawing.runs, @of_run, index)
+        and region.is_at_edge == reaches_edge(drawing, @of_run, index)
+        and is_labeled(drawing.runs, @of_run, index, region.first)
+    }
+}
 
-  claim every index, region in result.all {
-    region.pixels == pixels_labeled(drawing.runs, result.of_run, index)
-      and region.is_at_edge == reaches_edge(drawing, result.of_run, index)
-      and is_labeled(drawing.runs, result.of_run, index, region.first)
-  }
+pub fn find(drawing: Drawing) -> Regions {
+  claim result.describes(drawing)
 
   runs = drawing.runs
   earliest = earliest_runs(drawing)
