@@ -15,9 +15,10 @@ None.
 ## Other rules
 - Pixels that meet only at a corner don't touch, so a thin diagonal ink line keeps two colors apart.
 - Colors are compared after the holes are filled. So a tiny highlight that was left unpainted is filled with the color around it, and then listed as `lost`.
+- A fill can join or enlarge regions, and so hide a wrong color. A painted region that stays in place is therefore compared before filling too. If only that finds it, its `color` or `lost` line gives its position and size in the original, and comes after the drawing's other color hints.
 - An unpainted region at or above the limit is taken for background if it reaches the edge or touches no paint. It's then listed only if it differs from its neighbors, where unpainted counts as a color.
 - Ink regions aren't compared between drawings, on either side of a match.
-- Going back to the right entry after a `color` line isn't listed as a `change`. A wrong color in the first drawing is listed as a `change` in the second.
+- Going back to the right entry after a `color` line isn't listed as a `change`, unless only the comparison before filling gave that line. A wrong color in the first drawing is listed as a `change` in the second.
 - A patch that doesn't touch the color that replaces it is `lost` only if its outline is still there, or if such patches add up to more than half of the region that replaces them. So a mouth that closes for one drawing, and takes its outline with it, isn't listed.
 - A patch's outline is the ink pixels, of any ink entry, that touch it in the drawing before, each counted once. It's still there if more than half of them are ink, of any entry, in this drawing. Exactly half isn't enough, and nor is having no outline.
 - The shot doesn't loop: its last drawing isn't compared with its first.

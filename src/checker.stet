@@ -4,6 +4,7 @@ import ./fill_rules
 import ./holes { BarePatch, Gaps, Hole, Limit }
 import ./regions { Region }
 import ./shot { Shot }
+import ./slips
 
 // What was found in one drawing.
 pub data Findings { holes: List<Hole>, bare: List<BarePatch>, suspects: List<Suspect> }
@@ -36,6 +37,7 @@ pub fn check(edit shot: Shot, limit: Limit) -> List<Findings> {
   }
 
   var found = shot.drawings.map(drawing => regions.find(drawing))
+  slipped = List.filled_by(found.size, i => slips.find(shot.drawings, found, shot.palette, i))
   var gaps = List<Gaps>()
   for i, edit drawing in shot.drawings {
     gaps.push(holes.fill(edit drawing, found[i], shot.palette, limit))
@@ -44,7 +46,11 @@ pub fn check(edit shot: Shot, limit: Limit) -> List<Findings> {
 
   // Colors are compared after filling, so that the list is about the copy, and covers the fills
   // too.
-  suspects = changes.find(shot.drawings, found, shot.palette)
+  var suspects = changes.find(shot.drawings, found, shot.palette)
+  for i, edit each in suspects {
+    slips.add_hidden(edit each, slipped[i], shot.drawings, found, i)
+  }
+
   findings = List.filled_by(shot.drawings.size, i => findings_of(gaps[i], suspects[i]))
   prove every i, before in (old shot).drawings {
     fill_rules.reports_the_gaps(before, shot.palette, findings[i].regions())

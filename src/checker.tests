@@ -56,9 +56,11 @@ fn is_listed(slip: Slip, limit: Limit) -> Bool {
     })
 }
 
-test "with nothing filled, a region that has a wrong color for one drawing is listed" (seed: u64) {
+test "a region that has a wrong color for one drawing is listed" (seed: u64) {
   slip = random_slip(seed)
-  if Promise.all.any(promise => is_promised(slip, promise)) { expect is_listed(slip, 1) }
+  if Promise.all.any(promise => is_promised(slip, promise)) {
+    expect is_listed(slip, 1) and is_listed(slip, 10)
+  }
 }
 
 // Otherwise the test above could pass without trying one of them.

@@ -52,9 +52,8 @@ fn merged(pieces: [Run]) -> List<Run> {
 }
 
 fn ink_pixels_under(place: Run, drawing: Drawing, colors: Palette) -> Int {
-  first = drawing.runs.partition_point(run => (run.y, run.right) <= (place.y, place.left))
   var pixels = 0
-  for run in drawing.runs[first..] {
+  for run in drawing.runs[drawing.index_from(place)..] {
     if run.y > place.y or run.left >= place.right { break }
     if colors.is_ink(run.number) {
       pixels += min(run.right, place.right) - max(run.left, place.left)

@@ -200,6 +200,14 @@ pub fn find(drawing: Drawing) -> Regions {
   Regions { all, of_run }
 }
 
+// Returns the region of `drawing` that has the first pixel of `place`, which may be another
+// drawing's run.
+pub fn Regions.at(self, drawing: Drawing, place: Run) -> Region? {
+  index = drawing.index_from(place)
+  run = try drawing.runs.get(index)
+  if run.y == place.y and run.left <= place.left { @all[@of_run[index]] } else { none }
+}
+
 // Returns each region's index, paired with each other palette number that it touches.
 pub fn borders(drawing: Drawing, found: Regions) -> Set<(Size, Number)> {
   var pairs = Set<(Size, Number)>()

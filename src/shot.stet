@@ -67,6 +67,11 @@ pub fn Drawing.add_run(edit self, length: Length, number: Number) -> Bool {
   true
 }
 
+// Returns the index of the first run that doesn't end before `place` begins.
+pub fn Drawing.index_from(self, place: Run) -> Size {
+  @runs.partition_point(run => (run.y, run.right) <= (place.y, place.left))
+}
+
 pub fn Drawing.repaint(edit self, index: Size, number: Number) {
   require index < @runs.size
 

@@ -1,0 +1,45 @@
+import ./checker
+import ./painter_list
+import ./samples { shot_of }
+
+// Returns the lines about the second drawing.
+fn lines_for(drawings: [Str]) -> List<Text> {
+  var shot = shot_of(drawings)
+  findings = checker.check(edit shot, 10)
+  (_, rest) = painter_list.text(shot, findings).cut_text("(A2)\n")
+  (rest else "").cut_text("\n\n").0.lines().map(line => line.trim())
+}
+
+const with_pinhole = "hhhhhh#hhh hhhhhh.hhh hhhhhh#hhh"
+
+test "a wrong color is listed though a fill joins its region to another on either side" {
+  expect lines_for([with_pinhole, "hhhhhh#sss hhhhhh#sss hhhhhh#sss", with_pinhole])
+    == [`color   x 7, y 0 (9 pixels): "skin" here, but "hair" on either side`]
+}
+
+test "so is a leak" {
+  right = "hhhhhh#h#sss hhhhhh.h#sss hhhhhh#h#sss"
+  expect lines_for([right, "hhhhhh#s#sss hhhhhh#sssss hhhhhh#s#sss", right])
+    == [`lost    x 7, y 0 (3 pixels): "skin" here, but a patch of "hair" on either side`]
+}
+
+test "a wrong color is listed though a fill makes its region far larger" {
+  right = "###### #h#### ######"
+  expect lines_for([right, "###### #s...# ######", right]) == [
+    `lost    x 1, y 1 (1 pixel): "skin" here, but a patch of "hair" on either side`,
+    `filled  x 2, y 1 (3 pixels): now "skin"`,
+  ]
+}
+
+test "a wrong color that the copy shows is listed once, as it is in the copy" {
+  expect lines_for(["hhh hhh hhh", "sss s.s sss", "hhh hhh hhh"]) == [
+    `color   x 0, y 0 (9 pixels): "skin" here, but "hair" on either side`,
+    `filled  x 1, y 1 (1 pixel): now "skin"`,
+  ]
+}
+
+test "a region that was missed, and then filled, isn't said to be unpainted" {
+  right = "##### #h#h# #####"
+  expect lines_for([right, "##### #..h# #####", right])
+    == [`filled  x 1, y 1 (2 pixels): now "hair"`]
+}
