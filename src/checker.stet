@@ -1,9 +1,11 @@
 // Runs the checks over a whole shot.
 import ./changes { Suspect }
 import ./fill_rules
+import ./gap_rules
 import ./holes { BarePatch, Gaps, Hole, Limit }
-import ./regions { Region }
-import ./shot { Shot }
+import ./palette { Palette }
+import ./regions { Regions }
+import ./shot { Drawing, Shot }
 import ./slips
 
 // What was found in one drawing.
@@ -16,10 +18,28 @@ pub fn Findings.open_count(self) -> Int {
   @holes.size - @filled_count() + @bare.size + @suspects.size
 }
 
-spec fn Findings.regions(self) -> [Region] {
-  @holes.map(hole => hole.region)
-    + @bare.map(patch => patch.region)
-    + @suspects.map(suspect => suspect.here)
+// The findings tell of the unpainted regions of `before`, and of the fills that make it `after`.
+pub spec fn Findings.tell_the_gaps(
+  self,
+  before: Drawing,
+  after: Drawing,
+  colors: Palette,
+  limit: Int,
+) -> Bool {
+  opaque
+  any found: Regions {
+    found.describes(before)
+      and gap_rules.lists_the_holes(before, found, colors, limit, @holes)
+      and gap_rules.tells_the_fills(before, after, found, @holes)
+      and gap_rules.lists_the_bare_patches(
+        before,
+        found,
+        colors,
+        limit,
+        @suspects.map(suspect => suspect.here),
+        @bare,
+      )
+  }
 }
 
 // Fills the safe holes, and returns the findings for each drawing.
@@ -33,13 +53,37 @@ pub fn check(edit shot: Shot, limit: Limit) -> List<Findings> {
   }
 
   claim result.size == shot.drawings.size and every i, before in (old shot).drawings {
-    fill_rules.reports_the_gaps(before, shot.palette, result[i].regions())
+    result[i].tell_the_gaps(before, shot.drawings[i], shot.palette, limit)
   }
 
   var found = shot.drawings.map(drawing => regions.find(drawing))
   slipped = List.filled_by(found.size, i => slips.find(shot.drawings, found, shot.palette, i))
+  spec original = shot.drawings
+  spec found_before = found
   var gaps = List<Gaps>()
   for i, edit drawing in shot.drawings {
+    invariant gaps.size == i and found.size == original.size
+    invariant every k in i..found.size { found[k] == found_before[k] }
+    invariant every k in 0..i {
+      found[k].describes(shot.drawings[k])
+        and gap_rules.lists_the_holes(
+          original[k],
+          found_before[k],
+          shot.palette,
+          limit,
+          gaps[k].holes,
+        )
+        and gap_rules.tells_the_fills(original[k], shot.drawings[k], found_before[k], gaps[k].holes)
+        and gap_rules.lists_the_bare_patches(
+          original[k],
+          found_before[k],
+          shot.palette,
+          limit,
+          [],
+          gaps[k].bare,
+        )
+    }
+
     gaps.push(holes.fill(edit drawing, found[i], shot.palette, limit))
     found[i] = regions.find(drawing)
   }
@@ -52,10 +96,18 @@ pub fn check(edit shot: Shot, limit: Limit) -> List<Findings> {
   }
 
   findings = List.filled_by(shot.drawings.size, i => findings_of(gaps[i], suspects[i]))
-  prove every i, before in (old shot).drawings {
-    fill_rules.reports_the_gaps(before, shot.palette, findings[i].regions())
+  prove every i, before in original {
+    findings[i].tell_the_gaps(before, shot.drawings[i], shot.palette, limit)
   } by {
-    fill_rules.reporting_more(before, shot.palette, gaps[i].regions(), findings[i].regions())
+    hints_stand_in(
+      before,
+      shot.drawings[i],
+      found_before[i],
+      shot.palette,
+      limit,
+      gaps[i],
+      findings[i],
+    )
   }
 
   findings
@@ -64,9 +116,36 @@ pub fn check(edit shot: Shot, limit: Limit) -> List<Findings> {
 // A bare patch is left out if a color hint already says that it's unpainted. Filling doesn't change
 // such a region, so it's the same in both lists.
 fn findings_of(gaps: Gaps, suspects: List<Suspect>) -> Findings {
-  claim every region in gaps.regions() { result.regions().has(region) }
+  claim result.come_from(gaps) and result.suspects == suspects
 
   hinted = Set.of(suspects.map(suspect => suspect.here))
   bare = gaps.bare.filter(patch => not hinted.has(patch.region))
   Findings { holes: gaps.holes, bare, suspects }
+}
+
+spec fn Findings.come_from(self, gaps: Gaps) -> Bool {
+  opaque
+  hinted = @suspects.map(suspect => suspect.here)
+  @holes == gaps.holes
+    and (every patch in @bare { gaps.bare.has(patch) and not hinted.has(patch.region) })
+    and every patch in gaps.bare { hinted.has(patch.region) or @bare.has(patch) }
+}
+
+proof fn hints_stand_in(
+  before: Drawing,
+  after: Drawing,
+  found: Regions,
+  colors: Palette,
+  limit: Int,
+  gaps: Gaps,
+  findings: Findings,
+) {
+  require found.describes(before), findings.come_from(gaps)
+  require gap_rules.lists_the_holes(before, found, colors, limit, gaps.holes)
+  require gap_rules.tells_the_fills(before, after, found, gaps.holes)
+  require gap_rules.lists_the_bare_patches(before, found, colors, limit, [], gaps.bare)
+  claim findings.tell_the_gaps(before, after, colors, limit)
+
+  hinted = findings.suspects.map(suspect => suspect.here)
+  prove gap_rules.lists_the_bare_patches(before, found, colors, limit, hinted, findings.bare)
 }

@@ -1,5 +1,6 @@
 // These tests ask whether a mistake reaches the painter, and not which rule finds it.
 import ./model { Grid }
+import ./regions { Region }
 import ./samples { Slip, pixel_rows, random_leak, random_slip }
 
 test "a patch that takes the color outside its outline is listed" (seed: u64) {

@@ -1,7 +1,7 @@
-// What filling may do to a drawing, and what it has to report, in the spec's terms. The claims in
+// What filling may do to a drawing, in the spec's terms. The claims in
 // holes.stet and checker.stet hold the code to this, so it mustn't call their helpers.
 import ./palette { Palette }
-import ./regions { Region, are_regions, is_labeled, pixels_labeled, reaches_edge }
+import ./regions { are_regions, pixels_labeled, reaches_edge }
 import ./shot { Drawing, Run }
 
 // Only the palette numbers of unpainted runs differ, so no ink or paint is changed or moved.
@@ -91,31 +91,4 @@ pub spec fn leaves_no_seam(before: Drawing, after: Drawing, colors: Palette) -> 
       }
     }
   }
-}
-
-// Each unpainted region that touches paint, and doesn't reach the edge, is among the `reported`.
-pub spec fn reports_the_gaps(drawing: Drawing, colors: Palette, reported: [Region]) -> Bool {
-  any labels: [Int] { reports_by_labels(drawing, colors, reported, labels) }
-}
-
-pub spec fn reports_by_labels(
-  drawing: Drawing,
-  colors: Palette,
-  reported: [Region],
-  labels: [Int],
-) -> Bool {
-  are_regions(drawing.runs, labels) and every label in labels {
-    every number: u16 {
-      if is_paint(colors, number)
-          and gap_touches(drawing.runs, labels, label, number)
-          and not reaches_edge(drawing, labels, label) {
-        any region in reported { is_labeled(drawing.runs, labels, label, region.first) }
-      }
-    }
-  }
-}
-
-pub proof fn reporting_more(drawing: Drawing, colors: Palette, fewer: [Region], more: [Region]) {
-  require reports_the_gaps(drawing, colors, fewer), every region in fewer { more.has(region) }
-  claim reports_the_gaps(drawing, colors, more)
 }

@@ -2,6 +2,7 @@
 // safe ones. This is the only code that changes a drawing. It also finds the bare patches, which
 // are too large to fill.
 import ./fill_rules
+import ./gap_rules
 import ./palette { Number, Palette, unpainted }
 import ./regions { Region, Regions }
 import ./shot { Drawing }
@@ -20,10 +21,6 @@ pub data BarePatch { region: Region, paints: List<Number> }
 
 // Both lists are in reading order. `holes` has every hole, whether it was filled or not.
 pub data Gaps { holes: List<Hole>, bare: List<BarePatch> }
-
-pub spec fn Gaps.regions(self) -> [Region] {
-  @holes.map(hole => hole.region) + @bare.map(patch => patch.region)
-}
 
 fn is_hole(region: Region, limit: Limit) -> Bool {
   region.number == unpainted and region.pixels < limit
@@ -115,7 +112,9 @@ pub fn fill(edit drawing: Drawing, found: Regions, colors: Palette, limit: Limit
   claim fill_rules.keeps_the_artwork(old drawing, drawing)
   claim fill_rules.fills_the_safe_holes(old drawing, drawing, colors, limit)
   claim fill_rules.leaves_no_seam(old drawing, drawing, colors)
-  claim fill_rules.reports_the_gaps(old drawing, colors, result.regions())
+  claim gap_rules.lists_the_holes(old drawing, found, colors, limit, result.holes)
+  claim gap_rules.tells_the_fills(old drawing, drawing, found, result.holes)
+  claim gap_rules.lists_the_bare_patches(old drawing, found, colors, limit, [], result.bare)
 
   paints = touching_paints(drawing, found, colors)
   spec before = drawing
@@ -137,15 +136,54 @@ pub fn fill(edit drawing: Drawing, found: Regions, colors: Palette, limit: Limit
   }
 
   gaps = gaps_among(found.all, paints, limit)
-  prove fill_rules.reports_by_labels(before, colors, gaps.regions(), found.of_run)
+  prove every index in 0..paints.size {
+    (paints[index].size > 0) == any number: u16 { paints[index].has(number) }
+  } by {
+    prove if paints[index].size > 0 { paints[index].has(paints[index].keys()[0]) }
+  }
+
+  prove every index, region in found.all {
+    is_bare(region, paints[index], limit) == gap_rules.is_bare(before, found, colors, limit, index)
+  }
+
+  prove gap_rules.lists_the_holes(before, found, colors, limit, gaps.holes)
+  proof gap_rules.fills_are_as_listed(before, drawing, found, colors, limit, gaps.holes)
   gaps
+}
+
+spec fn are_in_order(paints: Set<Number>, listed: [Number]) -> Bool {
+  listed.size == paints.size
+    and (every i in 1..listed.size { listed[i - 1] < listed[i] })
+    and every number: Number { listed.has(number) == paints.has(number) }
+}
+
+fn in_order(paints: Set<Number>) -> List<Number> {
+  claim are_in_order(paints, result)
+
+  paints.keys().sorted()
 }
 
 fn gaps_among(all: [Region], paints: [Set<Number>], limit: Limit) -> Gaps {
   proved require paints.size == all.size
+  claim result.holes.map(hole => hole.region)
+    == all.filter(region => region.number == 0 and region.pixels < limit)
+  claim every hole in result.holes {
+    gap_rules.has_the_right_verdict(hole) and any index, region in all {
+      region == hole.region and are_in_order(paints[index], hole.paints)
+    }
+  }
+
   claim every index, region in all {
-    if region.number == unpainted and paints[index].size > 0 and not region.is_at_edge {
-      result.regions().has(region)
+    if is_bare(region, paints[index], limit) {
+      any patch in result.bare { patch.region == region }
+    }
+  }
+
+  claim every patch in result.bare {
+    any index, region in all {
+      region == patch.region
+        and is_bare(region, paints[index], limit)
+        and are_in_order(paints[index], patch.paints)
     }
   }
 
@@ -154,11 +192,11 @@ fn gaps_among(all: [Region], paints: [Set<Number>], limit: Limit) -> Gaps {
     if is_hole(region, limit) {
       holes.push(Hole {
         region,
-        paints: paints[index].keys().sorted(),
+        paints: in_order(paints[index]),
         verdict: verdict(region, paints[index]),
       })
     } else if is_bare(region, paints[index], limit) {
-      bare.push(BarePatch { region, paints: paints[index].keys().sorted() })
+      bare.push(BarePatch { region, paints: in_order(paints[index]) })
     }
   }
 

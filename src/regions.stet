@@ -155,16 +155,29 @@ fn earliest_runs(drawing: Drawing) -> List<Size> {
   joined.labels(runs.size)
 }
 
+// These are the drawing's connected regions, and all that they say of themselves is true.
 pub spec fn Regions.describes(self, drawing: Drawing) -> Bool {
+  opaque
   are_regions(drawing.runs, @of_run)
     and every i, index in @of_run {
-      index < @all.size and @all[index].number == drawing.runs[i].number
+      index < @all.size
+        and @all[index].number == drawing.runs[i].number
+        and not drawing.runs[i].is_before(@all[index].first)
     }
     and every index, region in @all {
       region.pixels == pixels_labeled(drawing.runs, @of_run, index)
         and region.is_at_edge == reaches_edge(drawing, @of_run, index)
         and is_labeled(drawing.runs, @of_run, index, region.first)
     }
+}
+
+pub proof fn regions_differ(drawing: Drawing, found: Regions) {
+  require found.describes(drawing)
+  claim every a, first in found.all {
+    every b, second in found.all {
+      if first == second { a == b }
+    }
+  }
 }
 
 pub fn find(drawing: Drawing) -> Regions {

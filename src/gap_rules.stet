@@ -1,0 +1,161 @@
+// What has to be reported of a drawing's unpainted regions, in the spec's terms. The claims in
+// holes.stet and checker.stet hold the code to this, so it mustn't call their helpers. Throughout,
+// `found` has the regions of the drawing before it's filled.
+import ./fill_rules { gap_touches, is_paint, is_safe_fill }
+import ./holes { BarePatch, Hole, Verdict }
+import ./palette { Number, Palette }
+import ./regions { Region, Regions }
+import ./shot { Drawing }
+
+// `paints` has each paint entry that the region touches, once and in order, and nothing else.
+pub spec fn are_its_paints(
+  drawing: Drawing,
+  found: Regions,
+  colors: Palette,
+  index: Int,
+  paints: [Number],
+) -> Bool {
+  (every i in 1..paints.size { paints[i - 1] < paints[i] }) and every number: u16 {
+    paints.has(number)
+      == (is_paint(colors, number) and gap_touches(drawing.runs, found.of_run, index, number))
+  }
+}
+
+pub spec fn has_the_right_verdict(hole: Hole) -> Bool {
+  match hole.verdict {
+    :no_paint => hole.paints.size == 0
+    :several_paints => hole.paints.size > 1
+    :at_edge => hole.paints.size == 1 and hole.region.is_at_edge
+    :fill(number) =>
+      hole.paints.size == 1 and hole.paints[0] == number and not hole.region.is_at_edge
+  }
+}
+
+// `holes` are the unpainted regions below the limit, each once and in order, and truly described.
+pub spec fn lists_the_holes(
+  drawing: Drawing,
+  found: Regions,
+  colors: Palette,
+  limit: Int,
+  holes: [Hole],
+) -> Bool {
+  opaque
+  holes.map(hole => hole.region)
+      == found.all.filter(region => region.number == 0 and region.pixels < limit)
+    and every hole in holes {
+      has_the_right_verdict(hole) and any index, region in found.all {
+        region == hole.region and are_its_paints(drawing, found, colors, index, hole.paints)
+      }
+    }
+}
+
+// A run has changed if, and only if, its hole is said to be filled, and it has the entry named.
+pub spec fn tells_the_fills(
+  before: Drawing,
+  after: Drawing,
+  found: Regions,
+  holes: [Hole],
+) -> Bool {
+  opaque
+  found.describes(before) and after.runs.size == before.runs.size and every i, run in before.runs {
+    region = found.all[found.of_run[i]]
+    now = after.runs[i].number
+    (now == run.number or any hole in holes { hole.region == region }) and every hole in holes {
+      if hole.region == region {
+        if hole.verdict is :fill(number) { now == number and now != 0 } else { now == 0 }
+      }
+    }
+  }
+}
+
+// The region is unpainted and too large for a hole, touches paint, and doesn't reach the edge.
+pub spec fn is_bare(
+  drawing: Drawing,
+  found: Regions,
+  colors: Palette,
+  limit: Int,
+  index: Int,
+) -> Bool {
+  0 <= index < found.all.size
+    and found.all[index].number == 0
+    and found.all[index].pixels >= limit
+    and not found.all[index].is_at_edge
+    and any number: u16 {
+      is_paint(colors, number) and gap_touches(drawing.runs, found.of_run, index, number)
+    }
+}
+
+// `patches` are the bare regions that aren't `hinted`, truly described.
+pub spec fn lists_the_bare_patches(
+  drawing: Drawing,
+  found: Regions,
+  colors: Palette,
+  limit: Int,
+  hinted: [Region],
+  patches: [BarePatch],
+) -> Bool {
+  opaque
+  (every index, region in found.all {
+    if is_bare(drawing, found, colors, limit, index) and not hinted.has(region) {
+      any patch in patches { patch.region == region }
+    }
+  })
+    and every patch in patches {
+      not hinted.has(patch.region) and any index, region in found.all {
+        region == patch.region
+          and is_bare(drawing, found, colors, limit, index)
+          and are_its_paints(drawing, found, colors, index, patch.paints)
+      }
+    }
+}
+
+// Since the fills are the safe ones and the holes are truly described, the two agree.
+pub proof fn fills_are_as_listed(
+  before: Drawing,
+  after: Drawing,
+  found: Regions,
+  colors: Palette,
+  limit: Int,
+  holes: [Hole],
+) {
+  require found.describes(before), fill_rules.keeps_the_artwork(before, after)
+  require fill_rules.fills_by_labels(before, after, colors, limit, found.of_run)
+  require lists_the_holes(before, found, colors, limit, holes)
+  claim tells_the_fills(before, after, found, holes)
+
+  regions.regions_differ(before, found)
+  prove every index, region in found.all {
+    every hole in holes {
+      if hole.region == region {
+        region.number == 0 and every number: u16 {
+          (hole.verdict == :fill(number))
+            == is_safe_fill(before, colors, limit, found.of_run, index, number)
+        }
+      }
+    }
+  } by {
+    verdict_is_safe(before, found, colors, limit, index, hole)
+  }
+}
+
+proof fn verdict_is_safe(
+  drawing: Drawing,
+  found: Regions,
+  colors: Palette,
+  limit: Int,
+  index: Int,
+  hole: Hole,
+) {
+  require found.describes(drawing), 0 <= index < found.all.size, hole.region == found.all[index]
+  require hole.region.pixels < limit, has_the_right_verdict(hole)
+  require are_its_paints(drawing, found, colors, index, hole.paints)
+  claim every number: u16 {
+    (hole.verdict == :fill(number))
+      == is_safe_fill(drawing, colors, limit, found.of_run, index, number)
+  }
+
+  prove if hole.paints.size > 0 { hole.paints.has(hole.paints[0]) }
+  prove if hole.paints.size > 1 {
+    hole.paints.has(hole.paints[1]) and hole.paints[0] != hole.paints[1]
+  }
+}
