@@ -30,6 +30,15 @@ pub spec fn is_in_reading_order(runs: [Run]) -> Bool {
   }
 }
 
+// The run begins with the pixel that comes after `last`.
+pub spec fn Run.follows(self, last: Run, canvas: Canvas) -> Bool {
+  if last.right == canvas.width {
+    @y == last.y + 1 and @left == 0
+  } else {
+    @y == last.y and @left == last.right
+  }
+}
+
 pub fn Canvas.has_at_edge(self, run: Run) -> Bool {
   run.y == 0 or run.y == @height - 1 or run.left == 0 or run.right == @width
 }
@@ -41,12 +50,26 @@ pub type Drawing {
   pub readonly runs: List<Run> = [],
 }
   claim is_in_reading_order(@runs)
-  claim every i in 1..@runs.size {
-    if @runs[i - 1].y == @runs[i].y { @runs[i - 1].right == @runs[i].left }
-  }
+  claim every run in @runs { run.y < @canvas.height and run.right <= @canvas.width }
+  claim if @runs.first() is some(first) { first.y == 0 and first.left == 0 }
+  claim every i in 1..@runs.size { @runs[i].follows(@runs[i - 1], @canvas) }
 
-// The drawings are in the order that they're shown, and each covers the whole canvas.
+// The drawing covers all of `canvas`, and each of its numbers is in the palette, or unpainted.
+pub spec fn Drawing.is_whole(self, canvas: Canvas, colors: Palette) -> Bool {
+  @canvas == canvas
+    and @runs.last() is some(last)
+    and last.y + 1 == canvas.height
+    and last.right == canvas.width
+    and every run in @runs { run.number <= colors.entries.size }
+}
+
+// The drawings are in the order that they're shown.
 pub data Shot { canvas: Canvas, palette: Palette, drawings: List<Drawing> }
+
+// This is true of any shot that has been read, and it's what a shot needs to be read back.
+pub spec fn Shot.is_whole(self) -> Bool {
+  every drawing in @drawings { drawing.is_whole(@canvas, @palette) }
+}
 
 // Returns a drawing with no runs yet.
 pub fn Drawing.new(take name: Name, canvas: Canvas) -> Drawing { Drawing { name, canvas } }
