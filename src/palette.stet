@@ -33,6 +33,16 @@ pub data Entry { name: Name, kind: Kind, day: Color, night: Color }
 
 pub type Palette { pub readonly entries: List<Entry> = [], names: Set<Text> = Set() }
   where entries.size <= max_entries
+  claim every name: Text {
+    @names.has(name) == any entry in @entries { entry.name == name }
+  }
+  claim have_different_names(@entries)
+
+pub spec fn have_different_names(entries: [Entry]) -> Bool {
+  every j in 0..entries.size {
+    every i in 0..j { entries[i].name != entries[j].name }
+  }
+}
 
 pub table Refusal | message: Str {
   full            | "a palette can't have more than 65,535 entries"

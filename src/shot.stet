@@ -75,9 +75,18 @@ pub spec fn Shot.is_whole(self) -> Bool {
 pub fn Drawing.new(take name: Name, canvas: Canvas) -> Drawing { Drawing { name, canvas } }
 
 // Returns the x and y of the first pixel that no run covers yet.
-fn Drawing.next_pixel(self) -> (Int, Int) {
+pub fn Drawing.next_pixel(self) -> (Int, Int) {
   last = @runs.last() else return (0, 0)
   if last.right == @canvas.width { (0, Int(last.y) + 1) } else { (Int(last.right), Int(last.y)) }
+}
+
+// While a drawing is built up with the runs of a whole one, its next pixel is the next run's first.
+pub proof fn goes_on_as(part: Drawing, whole: Drawing, colors: Palette) {
+  require whole.is_whole(part.canvas, colors), part.runs.is_prefix_of(whole.runs)
+  claim part.is_complete() == (part.runs.size == whole.runs.size)
+  claim if whole.runs.get(part.runs.size) is some(next) {
+    part.next_pixel().0 == next.left and part.next_pixel().1 == next.y
+  }
 }
 
 pub fn Drawing.is_complete(self) -> Bool { @next_pixel().1 >= @canvas.height }

@@ -7,7 +7,7 @@ import ./file_rules {
   run_bytes, two_bytes,
 }
 import ./palette { Color, Entry, Kind, Name, Palette }
-import ./shot { Canvas, Drawing, Length, Shot }
+import ./shot { Canvas, Drawing, Length, Shot, goes_on_as }
 
 const signature = "PNTSHOT"
 const version: u8 = 1
@@ -93,6 +93,10 @@ fn put_drawing(edit out: List<u8>, drawing: Drawing) {
 pub fn decode(file: [u8]) -> Shot fails Refusal {
   claim never panics
   claim if succeeds { is_file_of(file, result) and result.is_whole() }
+  claim every shot: Shot {
+    if shot.is_whole() and is_file_of(file, shot) { succeeds and result == shot }
+  }
+
   claim if succeeds {
     file.size >= 4 and file.le32(file.size - 4) == crc.crc32(0, file[..file.size - 4])
   }
@@ -106,11 +110,20 @@ pub fn decode(file: [u8]) -> Shot fails Refusal {
   read_shot(contents) catch cursor.Error(e) { fail malformed(e.offset, "the data ends too soon") }
 }
 
+// Decoding undoes encoding.
+pub proof fn reads_back(shot: Shot) {
+  require shot.is_whole()
+  claim decode(encode(shot)) == shot
+}
+
 fn malformed(offset: Size, reason: Str) -> Refusal { :malformed(offset, reason) }
 
 fn read_shot(contents: [u8]) -> Shot {
   proved require contents.starts_with("PNTSHOT".bytes + [1])
   claim if succeeds { contents == contents_bytes(result) and result.is_whole() }
+  claim every shot: Shot {
+    if shot.is_whole() and contents == contents_bytes(shot) { succeeds and result == shot }
+  }
 
   var input = cursor.new(contents)
   _ = input.bytes(signature.size + 1)
@@ -123,6 +136,9 @@ fn read_shot(contents: [u8]) -> Shot {
 
 fn read_length(edit input: Cursor, what: Str) -> Length {
   claim if succeeds { old input.rest == two_bytes(result) + input.rest }
+  claim every length: Length {
+    if (old input.rest).starts_with(two_bytes(length)) { succeeds and result == length }
+  }
 
   offset = input.position()
   Length.of(input.le16()) else fail malformed(offset, "{what} is 0")
@@ -130,6 +146,9 @@ fn read_length(edit input: Cursor, what: Str) -> Length {
 
 fn read_name(edit input: Cursor) -> Name {
   claim if succeeds { old input.rest == name_bytes(result) + input.rest }
+  claim every name: Name {
+    if (old input.rest).starts_with(name_bytes(name)) { succeeds and result == name }
+  }
 
   offset = input.position()
   size = input.u8()
@@ -140,6 +159,9 @@ fn read_name(edit input: Cursor) -> Name {
 
 fn read_entry(edit input: Cursor) -> Entry {
   claim if succeeds { old input.rest == entry_bytes(result) + input.rest }
+  claim every entry: Entry {
+    if (old input.rest).starts_with(entry_bytes(entry)) { succeeds and result == entry }
+  }
 
   name = read_name(edit input)
   offset = input.position()
@@ -156,12 +178,24 @@ fn read_entry(edit input: Cursor) -> Entry {
 
 fn read_palette(edit input: Cursor) -> Palette {
   claim if succeeds { old input.rest == palette_bytes(result.entries) + input.rest }
+  claim every written: Palette {
+    if (old input.rest).starts_with(palette_bytes(written.entries)) {
+      succeeds and result.entries == written.entries
+    }
+  }
 
   var colors = Palette.new()
   count = input.le16()
   for i in 0..count {
     invariant colors.entries.size == i
     invariant old input.rest == two_bytes(count) + colors.entries.flat_map(entry_bytes) + input.rest
+    invariant every written: Palette {
+      if (old input.rest).starts_with(palette_bytes(written.entries)) {
+        count == written.entries.size
+          and colors.entries == written.entries[..i]
+          and input.rest.starts_with(written.entries[i..].flat_map(entry_bytes))
+      }
+    }
 
     offset = input.position()
     entry = read_entry(edit input)
@@ -181,9 +215,24 @@ fn read_drawings(edit input: Cursor, canvas: Canvas, colors: Palette) -> List<Dr
       and every drawing in result { drawing.is_whole(canvas, colors) }
   }
 
+  claim every written: List<Drawing> {
+    if old input.rest == written.flat_map(drawing_bytes)
+        and every drawing in written { drawing.is_whole(canvas, colors) } {
+      succeeds and result == written
+    }
+  }
+
   var drawings = List<Drawing>()
   while not input.is_at_end() {
     invariant old input.rest == drawings.flat_map(drawing_bytes) + input.rest
+    invariant every written: List<Drawing> {
+      if old input.rest == written.flat_map(drawing_bytes)
+          and every drawing in written { drawing.is_whole(canvas, colors) } {
+        drawings.size <= written.size
+          and drawings == written[..drawings.size]
+          and input.rest == written[drawings.size..].flat_map(drawing_bytes)
+      }
+    }
 
     drawings.push(read_drawing(edit input, canvas, colors))
   }
@@ -196,23 +245,69 @@ fn read_drawing(edit input: Cursor, canvas: Canvas, colors: Palette) -> Drawing 
     old input.rest == drawing_bytes(result) + input.rest and result.is_whole(canvas, colors)
   }
 
+  claim every written: Drawing {
+    if written.is_whole(canvas, colors) and (old input.rest).starts_with(drawing_bytes(written)) {
+      succeeds and result == written
+    }
+  }
+
   var drawing = Drawing.new(read_name(edit input), canvas)
   while not drawing.is_complete() {
     invariant old input.rest == drawing_bytes(drawing) + input.rest
     invariant drawing.canvas == canvas
       and every run in drawing.runs { run.number <= colors.entries.size }
-
-    offset = input.position()
-    length = read_length(edit input, "a run's length")
-    number = input.le16()
-    if number > colors.entries.size {
-      fail malformed(offset, "a run has the number {number}, which isn't in the palette")
+    invariant every written: Drawing {
+      if written.is_whole(canvas, colors) and (old input.rest).starts_with(drawing_bytes(written)) {
+        done = drawing.runs.size
+        drawing.name == written.name
+          and done <= written.runs.size
+          and drawing.runs == written.runs[..done]
+          and input.rest.starts_with(written.runs[done..].flat_map(run_bytes))
+      }
     }
 
-    if not drawing.add_run(length, number) {
-      fail malformed(offset, "a run goes past the end of its row")
-    }
+    read_run(edit input, edit drawing, colors)
   }
 
   drawing
+}
+
+fn read_run(edit input: Cursor, edit drawing: Drawing, colors: Palette) {
+  claim drawing.name == old drawing.name and drawing.canvas == old drawing.canvas
+  claim if succeeds {
+    drawing.runs.last() is some(run)
+      and drawing.runs == old drawing.runs + [run]
+      and old input.rest == run_bytes(run) + input.rest
+      and run.number <= colors.entries.size
+  }
+
+  claim every written: Drawing {
+    if written.is_whole(drawing.canvas, colors)
+        and (old drawing.runs).is_prefix_of(written.runs)
+        and written.runs.get(old drawing.runs.size) is some(run)
+        and (old input.rest).starts_with(run_bytes(run)) {
+      succeeds and drawing.runs == old drawing.runs + [run]
+    }
+  }
+
+  prove every written: Drawing {
+    if written.is_whole(drawing.canvas, colors)
+        and drawing.runs.is_prefix_of(written.runs)
+        and written.runs.get(drawing.runs.size) is some(run) {
+      drawing.next_pixel().0 == run.left and drawing.next_pixel().1 == run.y
+    }
+  } by {
+    goes_on_as(drawing, written, colors)
+  }
+
+  offset = input.position()
+  length = read_length(edit input, "a run's length")
+  number = input.le16()
+  if number > colors.entries.size {
+    fail malformed(offset, "a run has the number {number}, which isn't in the palette")
+  }
+
+  if not drawing.add_run(length, number) {
+    fail malformed(offset, "a run goes past the end of its row")
+  }
 }
