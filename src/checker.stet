@@ -44,14 +44,7 @@ pub spec fn Findings.tell_the_gaps(
 
 // Fills the safe holes, and returns the findings for each drawing.
 pub fn check(edit shot: Shot, limit: Limit) -> List<Findings> {
-  claim shot.canvas == (old shot).canvas and shot.palette.entries == (old shot).palette.entries
-  claim shot.drawings.size == (old shot).drawings.size
-  claim every i, before in (old shot).drawings {
-    fill_rules.keeps_the_artwork(before, shot.drawings[i])
-      and fill_rules.fills_the_safe_holes(before, shot.drawings[i], shot.palette, limit)
-      and fill_rules.leaves_no_seam(before, shot.drawings[i], shot.palette)
-  }
-
+  claim fill_rules.is_filled_copy(old shot, shot, limit)
   claim result.size == shot.drawings.size and every i, before in (old shot).drawings {
     result[i].tell_the_gaps(before, shot.drawings[i], shot.palette, limit)
   }

@@ -2,7 +2,19 @@
 // holes.stet and checker.stet hold the code to this, so it mustn't call their helpers.
 import ./palette { Palette }
 import ./regions { are_regions, pixels_labeled, reaches_edge }
-import ./shot { Drawing, Run }
+import ./shot { Drawing, Run, Shot }
+
+// `after` is `before` with its safe holes filled, and no other change.
+pub spec fn is_filled_copy(before: Shot, after: Shot, limit: Int) -> Bool {
+  after.canvas == before.canvas
+    and after.palette.entries == before.palette.entries
+    and after.drawings.size == before.drawings.size
+    and every i, drawing in before.drawings {
+      keeps_the_artwork(drawing, after.drawings[i])
+        and fills_the_safe_holes(drawing, after.drawings[i], before.palette, limit)
+        and leaves_no_seam(drawing, after.drawings[i], before.palette)
+    }
+}
 
 // Only the palette numbers of unpainted runs differ, so no ink or paint is changed or moved.
 pub spec fn keeps_the_artwork(before: Drawing, after: Drawing) -> Bool {
@@ -88,6 +100,31 @@ pub spec fn leaves_no_seam(before: Drawing, after: Drawing, colors: Palette) -> 
     every other in after.runs {
       if run.number != before.runs[i].number and run.touches(other) {
         other.number != 0 and if is_paint(colors, other.number) { other.number == run.number }
+      }
+    }
+  }
+}
+
+pub proof fn stays_whole(before: Shot, after: Shot, limit: Int) {
+  require before.is_whole(), is_filled_copy(before, after, limit)
+  claim after.is_whole()
+
+  prove every i, drawing in after.drawings { drawing.is_whole(after.canvas, after.palette) } by {
+    drawing_stays_whole(before.drawings[i], drawing, before.palette, limit)
+  }
+}
+
+proof fn drawing_stays_whole(before: Drawing, after: Drawing, colors: Palette, limit: Int) {
+  require before.is_whole(before.canvas, colors), keeps_the_artwork(before, after)
+  require fills_the_safe_holes(before, after, colors, limit)
+  claim after.is_whole(before.canvas, colors)
+
+  prove every labels: [Int] {
+    if fills_by_labels(before, after, colors, limit, labels) {
+      every i, run in after.runs {
+        if run.number != before.runs[i].number {
+          is_safe_fill(before, colors, limit, labels, labels[i], run.number)
+        }
       }
     }
   }

@@ -3,6 +3,8 @@ import cli
 import io
 import system
 import ./checker
+import ./file_rules { is_file_of }
+import ./fill_rules
 import ./holes { Limit }
 import ./painter_list
 import ./shot { Shot }
@@ -33,10 +35,32 @@ Pack is cli.Cli { out as "-o --out SHOT" }
 // Each case holds the message for the user.
 type Failure = refused(Text) | write_failed(Text)
 
+spec fn is_filled_file(file: [u8], saved: [u8], limit: Int) -> Bool {
+  any before: Shot {
+    any after: Shot {
+      is_file_of(file, before)
+        and before.is_whole()
+        and is_file_of(saved, after)
+        and after.is_whole()
+        and fill_rules.is_filled_copy(before, after, limit)
+    }
+  }
+}
+
 // Returns the exit code, which is 1 if there's something for the painter to check.
 fn check(source: cli.File, options: Check) -> u8 {
+  // What's saved is the file that was read, with its safe holes filled, and isn't saved over it.
+  claim io.read.calls.size <= 1
+  claim before io.save(path, saved, _) {
+    any io.read(from, _) returned file {
+      io.is_same_file(from, path) returned false and is_filled_file(file, saved, options.limit)
+    }
+  }
+
   var shot = read_shot(source)
+  spec unfilled = shot
   findings = checker.check(edit shot, options.limit)
+  proof fill_rules.stays_whole(unfilled, shot, options.limit)
 
   // The copy is saved first, so that the list never tells of fills that were lost.
   save_shot(shot, source.path(), options.out.path())
@@ -67,6 +91,7 @@ fn read_shot(source: cli.File) -> Shot {
 
 fn save_shot(shot: Shot, source: Path, out: Path) {
   claim before io.save(path, _, _) { io.is_same_file(source, path) returned false }
+  claim before io.save(path, saved, _) { path == out and is_file_of(saved, shot) }
   claim never uses files except [files.read, io.save]
 
   {
