@@ -13,8 +13,14 @@ pub data Findings { holes: List<Hole>, bare: List<BarePatch>, suspects: List<Sus
 
 pub fn Findings.filled_count(self) -> Int { @holes.count(hole => hole.verdict is :fill(_)) }
 
+pub spec fn Findings.are_all_filled(self) -> Bool {
+  @bare.size == 0 and @suspects.size == 0 and every hole in @holes { hole.verdict is :fill(_) }
+}
+
 // How many places are left for the painter to look at.
 pub fn Findings.open_count(self) -> Int {
+  claim result >= 0 and (result == 0) == @are_all_filled()
+
   @holes.size - @filled_count() + @bare.size + @suspects.size
 }
 
@@ -47,6 +53,12 @@ pub fn check(edit shot: Shot, limit: Limit) -> List<Findings> {
   claim fill_rules.is_filled_copy(old shot, shot, limit)
   claim result.size == shot.drawings.size and every i, before in (old shot).drawings {
     result[i].tell_the_gaps(before, shot.drawings[i], shot.palette, limit)
+  }
+
+  claim every i, before in (old shot).drawings {
+    if result[i].are_all_filled() {
+      gap_rules.leaves_only_background(before, shot.drawings[i], shot.palette, limit)
+    }
   }
 
   var found = shot.drawings.map(drawing => regions.find(drawing))
@@ -100,6 +112,22 @@ pub fn check(edit shot: Shot, limit: Limit) -> List<Findings> {
       limit,
       gaps[i],
       findings[i],
+    )
+  }
+
+  prove every i, before in original {
+    if findings[i].are_all_filled() {
+      gap_rules.leaves_only_background(before, shot.drawings[i], shot.palette, limit)
+    }
+  } by {
+    gap_rules.nothing_is_left(
+      before,
+      shot.drawings[i],
+      found_before[i],
+      shot.palette,
+      limit,
+      gaps[i].holes,
+      gaps[i].bare,
     )
   }
 

@@ -4,7 +4,7 @@
 import ./fill_rules { gap_touches, is_paint, is_safe_fill }
 import ./holes { BarePatch, Hole, Verdict }
 import ./palette { Number, Palette }
-import ./regions { Region, Regions }
+import ./regions { Region, Regions, are_regions, pixels_labeled, reaches_edge }
 import ./shot { Drawing }
 
 // `paints` has each paint entry that the region touches, once and in order, and nothing else.
@@ -107,6 +107,59 @@ pub spec fn lists_the_bare_patches(
           and are_its_paints(drawing, found, colors, index, patch.paints)
       }
     }
+}
+
+// Whatever is still unpainted is at least as large as the limit, and reaches the edge or touches no
+// paint. This is what the painter takes an empty list to mean, so it doesn't mention the findings.
+pub spec fn leaves_only_background(
+  before: Drawing,
+  after: Drawing,
+  colors: Palette,
+  limit: Int,
+) -> Bool {
+  opaque
+  after.runs.size == before.runs.size and any labels: [Int] {
+    are_regions(before.runs, labels) and every i, run in after.runs {
+      if run.number == 0 {
+        pixels_labeled(before.runs, labels, labels[i]) >= limit
+          and (reaches_edge(before, labels, labels[i]) or every other in before.runs {
+            not (before.runs[i].touches(other) and is_paint(colors, other.number))
+          })
+      }
+    }
+  }
+}
+
+pub proof fn nothing_is_left(
+  before: Drawing,
+  after: Drawing,
+  found: Regions,
+  colors: Palette,
+  limit: Int,
+  holes: [Hole],
+  patches: [BarePatch],
+) {
+  require found.describes(before), fill_rules.keeps_the_artwork(before, after)
+  require lists_the_holes(before, found, colors, limit, holes),
+    tells_the_fills(before, after, found, holes)
+  require lists_the_bare_patches(before, found, colors, limit, [], patches)
+  require patches.size == 0, every hole in holes { hole.verdict is :fill(_) }
+  claim leaves_only_background(before, after, colors, limit)
+
+  prove every region in found.all {
+    if region.number == 0 and region.pixels < limit {
+      any hole in holes { hole.region == region }
+    }
+  } by {
+    prove holes.map(hole => hole.region).has(region)
+  }
+
+  prove every i, run in after.runs {
+    if run.number == 0 {
+      found.all[found.of_run[i]].pixels >= limit
+        and not is_bare(before, found, colors, limit, found.of_run[i])
+    }
+  }
 }
 
 // Since the fills are the safe ones and the holes are truly described, the two agree.

@@ -57,6 +57,14 @@ fn check(source: cli.File, options: Check) -> u8 {
     }
   }
 
+  // The exit code is 0 only if the copy was saved and the findings are all fills.
+  claim if succeeds {
+    io.save returned _ and any checker.check(_, limit) returned findings {
+      limit == options.limit
+        and result == if every found in findings { found.are_all_filled() } { 0 } else { 1 }
+    }
+  }
+
   var shot = read_shot(source)
   spec unfilled = shot
   findings = checker.check(edit shot, options.limit)
