@@ -18,9 +18,12 @@ pub data Suspect { kind: Kind, region: Region, here: Region, elsewhere: Number }
 
 // `links[i]` is between the drawings `i` and `i + 1`.
 type Comparison { drawings: [Drawing], found: [Regions], colors: read Palette, links: List<Covers> }
+  claim regions.are_of(@found, @drawings)
 
 // Returns the suspects in each drawing. `found` has each drawing's regions.
 pub fn find(drawings: [Drawing], found: [Regions], colors: Palette) -> List<List<Suspect>> {
+  proved require regions.are_of(found, drawings)
+
   var links = List<Covers>()
   for i in 1..found.size {
     links.push(matching.covers(drawings[i - 1], found[i - 1], drawings[i], found[i]))

@@ -29,6 +29,10 @@ pub fn overlapping_runs(first: [Run], second: [Run], rows_down: u16) -> List<(Si
     }
   }
 
+  claim every j in 0..result.size {
+    every i in 0..j { result[i] != result[j] }
+  }
+
   var pairs = List<(Size, Size)>()
   var i: Size = 0, j: Size = 0
   while i < first.size and j < second.size {
@@ -38,6 +42,8 @@ pub fn overlapping_runs(first: [Run], second: [Run], rows_down: u16) -> List<(Si
         if (p < i or q < j) and overlap(first[p], second[q], rows_down) { pairs.has((p, q)) }
       }
     }
+
+    invariant every (p, q) in pairs { p + q < i + j }
 
     a = first[i]
     b = second[j]
@@ -169,6 +175,10 @@ pub spec fn Regions.describes(self, drawing: Drawing) -> Bool {
         and region.is_at_edge == reaches_edge(drawing, @of_run, index)
         and is_labeled(drawing.runs, @of_run, index, region.first)
     }
+}
+
+pub spec fn are_of(found: [Regions], drawings: [Drawing]) -> Bool {
+  found.size == drawings.size and every i, each in found { each.describes(drawings[i]) }
 }
 
 pub proof fn regions_differ(drawing: Drawing, found: Regions) {

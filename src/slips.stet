@@ -11,6 +11,8 @@ pub data Slip { place: Run, suspect: Suspect }
 
 // Returns the slips in one drawing. `found` has each drawing's regions.
 pub fn find(drawings: [Drawing], found: [Regions], colors: Palette, drawing: Size) -> List<Slip> {
+  proved require regions.are_of(found, drawings)
+
   if not 0 < drawing < drawings.size - 1 { return [] }
   var possible = List<Slip>()
   for patch in found[drawing - 1].all {

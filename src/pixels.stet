@@ -1,0 +1,202 @@
+// Drawings as pixels, for claims to use. The code only ever works on runs.
+//
+// The pixel at x, y is called `y * row + x`. No drawing has a pixel at x = 65535, so the end of a
+// row is never beside the start of the next.
+import ./regions { Region, Regions, pixels_labeled }
+import ./shot { Drawing, Run, is_in_reading_order }
+
+pub const row = 65_536
+pub const all_pixels = row * row
+
+pub spec fn start(run: Run) -> Int { run.y * row + run.left }
+pub spec fn end(run: Run) -> Int { run.y * row + run.right }
+pub spec fn is_in(pixel: Int, run: Run) -> Bool { start(run) <= pixel < end(run) }
+
+pub spec fn are_beside(a: Int, b: Int) -> Bool {
+  a == b + 1 or b == a + 1 or a == b + row or b == a + row
+}
+
+// Counts the pixels below `limit` that pass the test.
+pub spec fn count_below(limit: Int, test: fn(Int) -> Bool) -> Int {
+  claim result >= 0
+
+  if limit <= 0 { 0 } else { count_below(limit - 1, test) + Int(test(limit - 1)) }
+}
+
+// Returns the index of the run that has the pixel, or -1.
+pub spec fn run_at(runs: [Run], pixel: Int) -> Int {
+  opaque
+
+  claim -1 <= result < runs.size
+  claim if result >= 0 {
+    is_in(pixel, runs[result])
+  } else {
+    every run in runs { not is_in(pixel, run) }
+  }
+
+  runs.find_where(run => is_in(pixel, run)) else -1
+}
+
+// A drawing with its regions.
+pub spec data Frame { drawing: Drawing, found: Regions }
+
+pub spec fn frame(drawing: Drawing, found: Regions) -> Frame { Frame { drawing, found } }
+
+pub spec fn Frame.is_true(self) -> Bool { @found.describes(@drawing) }
+
+// Returns the index of the region that has the pixel, or -1.
+pub spec fn Frame.region_at(self, pixel: Int) -> Int {
+  index = run_at(@drawing.runs, pixel)
+  if 0 <= index < @found.of_run.size { @found.of_run[index] } else { -1 }
+}
+
+// Returns the pixel's palette number, or -1 if it's outside the drawing.
+pub spec fn number_at(drawing: Drawing, pixel: Int) -> Int {
+  index = run_at(drawing.runs, pixel)
+  if index >= 0 { drawing.runs[index].number } else { -1 }
+}
+
+pub spec fn Frame.size(self, index: Int) -> Int {
+  count_below(all_pixels, pixel => @region_at(pixel) == index)
+}
+
+pub spec fn shared_size(first: Frame, a: Int, second: Frame, b: Int) -> Int {
+  count_below(all_pixels, pixel => first.region_at(pixel) == a and second.region_at(pixel) == b)
+}
+
+// More than half of the pixels of region `a` are in region `b`.
+pub spec fn is_mostly_in(first: Frame, a: Int, second: Frame, b: Int) -> Bool {
+  opaque
+  0 <= a < first.found.all.size
+    and 0 <= b < second.found.all.size
+    and 2 * shared_size(first, a, second, b) > first.size(a)
+}
+
+// ## Lemmas about counts
+
+pub proof fn count_is_zero(limit: Int, test: fn(Int) -> Bool) {
+  require every pixel in 0..limit { not test(pixel) }
+  claim count_below(limit, test) == 0
+
+  if limit > 0 { count_is_zero(limit - 1, test) }
+}
+
+// `more` passes what `fewer` does, and also the pixels in `from..to`.
+pub proof fn count_grows(
+  limit: Int,
+  fewer: fn(Int) -> Bool,
+  more: fn(Int) -> Bool,
+  from: Int,
+  to: Int,
+) {
+  require 0 <= from <= to, limit >= 0
+  require every pixel in 0..limit {
+    if from <= pixel < to { more(pixel) and not fewer(pixel) } else { more(pixel) == fewer(pixel) }
+  }
+
+  claim count_below(limit, more) == count_below(limit, fewer) + min(to, limit) - min(from, limit)
+
+  if limit > 0 { count_grows(limit - 1, fewer, more, from, to) }
+}
+
+pub proof fn counts_agree(limit: Int, one: fn(Int) -> Bool, other: fn(Int) -> Bool) {
+  require every pixel in 0..limit { one(pixel) == other(pixel) }
+  claim count_below(limit, one) == count_below(limit, other)
+
+  if limit > 0 { counts_agree(limit - 1, one, other) }
+}
+
+// Two parts of a whole that add up to more than it have a pixel in common.
+pub proof fn parts_meet(
+  limit: Int,
+  one: fn(Int) -> Bool,
+  other: fn(Int) -> Bool,
+  whole: fn(Int) -> Bool,
+) {
+  require every pixel in 0..limit { whole(pixel) or not (one(pixel) or other(pixel)) }
+  claim count_below(limit, one) + count_below(limit, other) <= count_below(limit, whole)
+    or any pixel in 0..limit { one(pixel) and other(pixel) }
+
+  if limit > 0 { parts_meet(limit - 1, one, other, whole) }
+}
+
+// ## Lemmas about regions
+
+pub proof fn runs_are_apart(runs: [Run]) {
+  require is_in_reading_order(runs)
+  claim every i, run in runs {
+    every pixel in 0..all_pixels { (run_at(runs, pixel) == i) == is_in(pixel, run) }
+  }
+}
+
+// A region's size, which is added up from its runs, is its number of pixels.
+pub proof fn size_is_right(picture: Frame, index: Int) {
+  require picture.is_true(), 0 <= index < picture.found.all.size
+  claim picture.size(index) == picture.found.all[index].pixels and picture.size(index) > 0
+
+  runs = picture.drawing.runs
+  size_so_far(picture, index, runs.size)
+  counts_agree(
+    all_pixels,
+    pixel => picture.region_at(pixel) == index,
+    pixel => picture.region_at(pixel) == index and run_at(runs, pixel) < runs.size,
+  )
+  prove picture.found.of_run[..runs.size] == picture.found.of_run
+}
+
+proof fn size_so_far(picture: Frame, index: Int, done: Int) {
+  require picture.found.of_run.size == picture.drawing.runs.size,
+    0 <= done <= picture.drawing.runs.size,
+    index >= 0
+  claim pixels_labeled(picture.drawing.runs, picture.found.of_run[..done], index) == count_below(
+    all_pixels,
+    pixel => picture.region_at(pixel) == index and run_at(picture.drawing.runs, pixel) < done,
+  )
+  claim if any i in 0..done { picture.found.of_run[i] == index } {
+    pixels_labeled(picture.drawing.runs, picture.found.of_run[..done], index) > 0
+  }
+
+  runs = picture.drawing.runs
+  if done == 0 {
+    count_is_zero(
+      all_pixels,
+      pixel => picture.region_at(pixel) == index and run_at(runs, pixel) < done,
+    )
+  } else {
+    size_so_far(picture, index, done - 1)
+    runs_are_apart(runs)
+    run = runs[done - 1]
+    count_grows(
+      all_pixels,
+      pixel => picture.region_at(pixel) == index and run_at(runs, pixel) < done - 1,
+      pixel => picture.region_at(pixel) == index and run_at(runs, pixel) < done,
+      start(run),
+      if picture.found.of_run[done - 1] == index { end(run) } else { start(run) },
+    )
+  }
+}
+
+// If most of a region is in each of two others, the three have a pixel in common.
+pub proof fn majorities_meet(first: Frame, a: Int, second: Frame, b: Int, third: Frame, c: Int) {
+  require is_mostly_in(first, a, second, b), is_mostly_in(first, a, third, c)
+  claim any pixel in 0..all_pixels {
+    first.region_at(pixel) == a and second.region_at(pixel) == b and third.region_at(pixel) == c
+  }
+
+  parts_meet(
+    all_pixels,
+    pixel => first.region_at(pixel) == a and second.region_at(pixel) == b,
+    pixel => first.region_at(pixel) == a and third.region_at(pixel) == c,
+    pixel => first.region_at(pixel) == a,
+  )
+}
+
+pub proof fn sharing_is_mutual(first: Frame, a: Int, second: Frame, b: Int) {
+  claim shared_size(first, a, second, b) == shared_size(second, b, first, a)
+
+  counts_agree(
+    all_pixels,
+    pixel => first.region_at(pixel) == a and second.region_at(pixel) == b,
+    pixel => second.region_at(pixel) == b and first.region_at(pixel) == a,
+  )
+}
