@@ -2,6 +2,7 @@
 //
 // The pixel at x, y is called `y * row + x`. No drawing has a pixel at x = 65535, so the end of a
 // row is never beside the start of the next.
+import ./palette { Palette }
 import ./regions { Region, Regions, pixels_labeled }
 import ./shot { Drawing, Run, is_in_reading_order }
 
@@ -72,6 +73,32 @@ pub spec fn is_mostly_in(first: Frame, a: Int, second: Frame, b: Int) -> Bool {
     and 2 * shared_size(first, a, second, b) > first.size(a)
 }
 
+pub spec fn is_ink(colors: Palette, number: Int) -> Bool {
+  1 <= number <= colors.entries.size and colors.entries[number - 1].kind == :ink
+}
+
+// The pixel is beside, above or below one of the region's.
+pub spec fn Frame.borders(self, index: Int, pixel: Int) -> Bool {
+  @region_at(pixel - 1) == index
+    or @region_at(pixel + 1) == index
+    or @region_at(pixel - row) == index
+    or @region_at(pixel + row) == index
+}
+
+pub spec fn Frame.is_outline(self, index: Int, colors: Palette, pixel: Int) -> Bool {
+  opaque
+  is_ink(colors, number_at(@drawing, pixel)) and @borders(index, pixel)
+}
+
+// More than half of the ink pixels that touch the region are ink in `other` too.
+pub spec fn Frame.keeps_outline(self, index: Int, other: Drawing, colors: Palette) -> Bool {
+  opaque
+  2 * count_below(
+    all_pixels,
+    pixel => @is_outline(index, colors, pixel) and is_ink(colors, number_at(other, pixel)),
+  ) > count_below(all_pixels, pixel => @is_outline(index, colors, pixel))
+}
+
 // ## Lemmas about counts
 
 pub proof fn count_is_zero(limit: Int, test: fn(Int) -> Bool) {
@@ -97,6 +124,19 @@ pub proof fn count_grows(
   claim count_below(limit, more) == count_below(limit, fewer) + min(to, limit) - min(from, limit)
 
   if limit > 0 { count_grows(limit - 1, fewer, more, from, to) }
+}
+
+// `whole` passes what either of two tests does, and no pixel passes both.
+pub proof fn counts_add(
+  limit: Int,
+  one: fn(Int) -> Bool,
+  other: fn(Int) -> Bool,
+  whole: fn(Int) -> Bool,
+) {
+  require every pixel in 0..limit { Int(whole(pixel)) == Int(one(pixel)) + Int(other(pixel)) }
+  claim count_below(limit, whole) == count_below(limit, one) + count_below(limit, other)
+
+  if limit > 0 { counts_add(limit - 1, one, other, whole) }
 }
 
 pub proof fn counts_agree(limit: Int, one: fn(Int) -> Bool, other: fn(Int) -> Bool) {
@@ -127,6 +167,29 @@ pub proof fn runs_are_apart(runs: [Run]) {
   claim every i, run in runs {
     every pixel in 0..all_pixels { (run_at(runs, pixel) == i) == is_in(pixel, run) }
   }
+}
+
+// The pixel is beside, above or below one of the run's.
+pub spec fn is_next_to(pixel: Int, run: Run) -> Bool {
+  is_in(pixel - 1, run)
+    or is_in(pixel + 1, run)
+    or is_in(pixel - row, run)
+    or is_in(pixel + row, run)
+}
+
+// The pixels around a region are those around its runs.
+pub proof fn borders_by_runs(picture: Frame, index: Int, pixel: Int) {
+  require picture.found.of_run.size == picture.drawing.runs.size, index >= 0
+  claim picture.borders(index, pixel) == any i, run in picture.drawing.runs {
+    picture.found.of_run[i] == index and is_next_to(pixel, run)
+  }
+
+  runs_are_apart(picture.drawing.runs)
+}
+
+pub proof fn neighbors_touch(one: Run, other: Run, pixel: Int) {
+  require is_in(pixel, one), is_next_to(pixel, other), one.is_before(other) or other.is_before(one)
+  claim one.touches(other)
 }
 
 // A region's size, which is added up from its runs, is its number of pixels.

@@ -101,6 +101,8 @@ pub fn Drawing.add_run(edit self, length: Length, number: Number) -> Bool {
 
 // Returns the index of the first run that doesn't end before `place` begins.
 pub fn Drawing.index_from(self, place: Run) -> Size {
+  claim result <= @runs.size and every i, run in @runs { (i < result) == run.is_before(place) }
+
   @runs.partition_point(run => (run.y, run.right) <= (place.y, place.left))
 }
 
