@@ -1,7 +1,11 @@
 // Compares each drawing with those on either side, and finds the colors that change suddenly.
+import ./hint_rules {
+  frames, is_absorbed, is_change, is_flicker, is_real, lists_the_lost, lists_the_recolored,
+}
 import ./matching { Covers }
 import ./outlines { Outline }
 import ./palette { Number, Palette }
+import ./pixels { Frame, frame }
 import ./regions { Region, Regions }
 import ./shot { Drawing }
 
@@ -19,10 +23,20 @@ pub data Suspect { kind: Kind, region: Region, here: Region, elsewhere: Number }
 // `links[i]` is between the drawings `i` and `i + 1`.
 type Comparison { drawings: [Drawing], found: [Regions], colors: read Palette, links: List<Covers> }
   claim regions.are_of(@found, @drawings)
+  claim @links.size == max(@found.size - 1, 0) and every i, link in @links {
+    link.describe(frame(@drawings[i], @found[i]), frame(@drawings[i + 1], @found[i + 1]))
+  }
+
+spec fn Comparison.shot(self) -> [Frame] { frames(@drawings, @found) }
 
 // Returns the suspects in each drawing. `found` has each drawing's regions.
 pub fn find(drawings: [Drawing], found: [Regions], colors: Palette) -> List<List<Suspect>> {
   proved require regions.are_of(found, drawings)
+  claim result.size == drawings.size and every i, suspects in result {
+    lists_the_recolored(suspects, frames(drawings, found), colors, i)
+      and lists_the_lost(suspects, frames(drawings, found), colors, i)
+      and every suspect in suspects { is_real(suspect, frames(drawings, found), colors, i) }
+  }
 
   var links = List<Covers>()
   for i in 1..found.size {
@@ -30,16 +44,51 @@ pub fn find(drawings: [Drawing], found: [Regions], colors: Palette) -> List<List
   }
 
   comparison = Comparison { drawings, found, colors, links }
-  List.filled_by(drawings.size, i => comparison.recolored(i) + comparison.lost(i))
+  List.filled_by(drawings.size, i => comparison.suspects(i))
+}
+
+fn Comparison.suspects(self, drawing: Size) -> List<Suspect> {
+  proved require drawing < @found.size
+  claim lists_the_recolored(result, @shot(), @colors, drawing)
+  claim lists_the_lost(result, @shot(), @colors, drawing)
+  claim every suspect in result { is_real(suspect, @shot(), @colors, drawing) }
+
+  recolored = @recolored(drawing)
+  lost = @lost(drawing)
+  proof hint_rules.listing_more(recolored, recolored + lost, @shot(), @colors, drawing)
+  proof hint_rules.listing_more(lost, recolored + lost, @shot(), @colors, drawing)
+  recolored + lost
 }
 
 fn Comparison.recolored(self, drawing: Size) -> List<Suspect> {
+  proved require drawing < @found.size
+  claim lists_the_recolored(result, @shot(), @colors, drawing)
+  claim every suspect in result { is_real(suspect, @shot(), @colors, drawing) }
+
   var suspects = List<Suspect>()
   for index, region in @found[drawing].all {
+    invariant every suspect in suspects { is_real(suspect, @shot(), @colors, drawing) }
+    invariant every k in 0..index {
+      every elsewhere: u16 {
+        each = @found[drawing].all[k]
+        if is_flicker(@shot(), @colors, drawing, k, elsewhere) {
+          suspects.has(Suspect { kind: :flicker, region: each, here: each, elsewhere })
+        } else if is_change(@shot(), @colors, drawing, k, elsewhere) {
+          suspects.has(Suspect { kind: :change, region: each, here: each, elsewhere })
+        } else {
+          true
+        }
+      }
+    }
+
     if @flicker(drawing, index) is some(elsewhere) {
-      suspects.push(Suspect { kind: :flicker, region, here: region, elsewhere })
+      suspect = Suspect { kind: :flicker, region, here: region, elsewhere }
+      proof hint_rules.flicker_is_real(suspect, @shot(), @colors, drawing, index)
+      suspects.push(suspect)
     } else if @change(drawing, index) is some(elsewhere) {
-      suspects.push(Suspect { kind: :change, region, here: region, elsewhere })
+      suspect = Suspect { kind: :change, region, here: region, elsewhere }
+      proof hint_rules.change_is_real(suspect, @shot(), @colors, drawing, index)
+      suspects.push(suspect)
     }
   }
 
@@ -59,6 +108,11 @@ fn Comparison.is_other_color(self, a: Number, b: Number) -> Bool {
 
 // Returns the color that the region has on both sides, if that isn't its color here.
 fn Comparison.flicker(self, drawing: Size, index: Size) -> Number? {
+  proved require drawing < @found.size and index < @found[drawing].all.size
+  claim every number: Number {
+    (result == number) == is_flicker(@shot(), @colors, drawing, index, number)
+  }
+
   if not @has_two_neighbors(drawing) { return none }
   before = @number(drawing - 1, try @links[drawing - 1].earlier_match(index))
   after = @number(drawing + 1, try @links[drawing].later_match(index))
@@ -68,6 +122,11 @@ fn Comparison.flicker(self, drawing: Size, index: Size) -> Number? {
 // Returns the color that the region had before, if it has changed. Going back to the right color
 // after a flicker doesn't count.
 fn Comparison.change(self, drawing: Size, index: Size) -> Number? {
+  proved require drawing < @found.size and index < @found[drawing].all.size
+  claim every number: Number {
+    (result == number) == is_change(@shot(), @colors, drawing, index, number)
+  }
+
   if drawing == 0 { return none }
   earlier = try @links[drawing - 1].earlier_match(index)
   if @flicker(drawing - 1, earlier) is not none { return none }
@@ -77,6 +136,9 @@ fn Comparison.change(self, drawing: Size, index: Size) -> Number? {
 
 // Regions that are given one color merge, so they have no matches to compare with.
 fn Comparison.lost(self, drawing: Size) -> List<Suspect> {
+  claim lists_the_lost(result, @shot(), @colors, drawing)
+  claim every suspect in result { is_real(suspect, @shot(), @colors, drawing) }
+
   if not @has_two_neighbors(drawing) { return [] }
   absorbed = @absorbed(drawing)
   if absorbed.is_empty() { return [] }
@@ -88,7 +150,26 @@ fn Comparison.lost(self, drawing: Size) -> List<Suspect> {
   for (earlier, index) in absorbed { absorbed_pixels[index] += before.all[earlier].pixels }
 
   var suspects = List<Suspect>()
-  for (earlier, index) in absorbed {
+  spec picture = @shot()[drawing - 1]
+  for done, (earlier, index) in absorbed {
+    invariant outlines_before.size == 0
+      or (outlines_before.size == before.all.size and every k, each in before.all {
+        pixels.is_ink(@colors, each.number) or outlines_before[k].is_of(picture, k, @colors)
+      })
+
+    invariant every suspect in suspects { is_real(suspect, @shot(), @colors, drawing) }
+    invariant every (a, b) in absorbed[..done] {
+      here = @found[drawing].all[b]
+      if picture.touches(a, here.number) or picture.keeps_outline(a, @drawings[drawing], @colors) {
+        suspects.has(Suspect {
+          kind: :lost,
+          region: before.all[a],
+          here,
+          elsewhere: before.all[a].number,
+        })
+      }
+    }
+
     region = before.all[earlier]
     merged = @found[drawing].all[index]
 
@@ -105,7 +186,9 @@ fn Comparison.lost(self, drawing: Size) -> List<Suspect> {
     }
 
     if is_lost {
-      suspects.push(Suspect { kind: :lost, region, here: merged, elsewhere: region.number })
+      suspect = Suspect { kind: :lost, region, here: merged, elsewhere: region.number }
+      proof hint_rules.lost_is_real(suspect, @shot(), @colors, drawing, earlier, index)
+      suspects.push(suspect)
     }
   }
 
@@ -115,11 +198,24 @@ fn Comparison.lost(self, drawing: Size) -> List<Suspect> {
 // Returns each region of the drawing before that comes back in the drawing after, with the region
 // of another color that has taken its place here.
 fn Comparison.absorbed(self, drawing: Size) -> List<(Size, Size)> {
+  proved require 0 < drawing < @found.size - 1
+  claim every earlier: Size {
+    every index: Size {
+      result.has((earlier, index)) == is_absorbed(@shot(), @colors, drawing, earlier, index)
+    }
+  }
+
   before = @found[drawing - 1]
   after = @found[drawing + 1]
   across = matching.covers(@drawings[drawing - 1], before, @drawings[drawing + 1], after)
   var pairs = List<(Size, Size)>()
   for earlier, region in before.all {
+    invariant every a: Size {
+      every b: Size {
+        pairs.has((a, b)) == (a < earlier and is_absorbed(@shot(), @colors, drawing, a, b))
+      }
+    }
+
     later = across.later_match(earlier) else continue
     if after.all[later].number != region.number { continue }
     index = @absorbing_region(drawing, earlier, later) else continue

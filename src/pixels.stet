@@ -85,6 +85,13 @@ pub spec fn Frame.borders(self, index: Int, pixel: Int) -> Bool {
     or @region_at(pixel + row) == index
 }
 
+pub spec fn Frame.touches(self, index: Int, number: Int) -> Bool {
+  opaque
+  any pixel in 0..all_pixels {
+    @borders(index, pixel) and number_at(@drawing, pixel) == number
+  }
+}
+
 pub spec fn Frame.is_outline(self, index: Int, colors: Palette, pixel: Int) -> Bool {
   opaque
   is_ink(colors, number_at(@drawing, pixel)) and @borders(index, pixel)
@@ -190,6 +197,46 @@ pub proof fn borders_by_runs(picture: Frame, index: Int, pixel: Int) {
 pub proof fn neighbors_touch(one: Run, other: Run, pixel: Int) {
   require is_in(pixel, one), is_next_to(pixel, other), one.is_before(other) or other.is_before(one)
   claim one.touches(other)
+}
+
+pub proof fn regions_have_one_number(picture: Frame) {
+  require picture.is_true()
+  claim every pixel in 0..all_pixels {
+    number_at(picture.drawing, pixel)
+      == if picture.found.all.get(picture.region_at(pixel)) is some(region) {
+        Int(region.number)
+      } else {
+        -1
+      }
+  }
+}
+
+pub proof fn touching_by_runs(picture: Frame, index: Int, number: Int) {
+  require picture.is_true(), 0 <= index < picture.found.all.size
+  require picture.touches(index, number), number >= 0, number != picture.found.all[index].number
+  claim any i, run in picture.drawing.runs {
+    any other in picture.drawing.runs {
+      picture.found.of_run[i] == index and other.number == number and other.touches(run)
+    }
+  }
+
+  runs = picture.drawing.runs
+  prove every pixel in 0..all_pixels {
+    if picture.borders(index, pixel) and number_at(picture.drawing, pixel) == number {
+      any i, run in runs {
+        picture.found.of_run[i] == index and runs[run_at(runs, pixel)].touches(run)
+      }
+    }
+  } by {
+    borders_by_runs(picture, index, pixel)
+    prove every i, run in runs {
+      if picture.found.of_run[i] == index and is_next_to(pixel, run) {
+        runs[run_at(runs, pixel)].touches(run)
+      }
+    } by {
+      neighbors_touch(runs[run_at(runs, pixel)], run, pixel)
+    }
+  }
 }
 
 // A region's size, which is added up from its runs, is its number of pixels.

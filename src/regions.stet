@@ -2,6 +2,7 @@
 // only meet at a corner aren't joined, or paint would leak through a thin diagonal line.
 import graph
 import ./palette { Number }
+import ./pixels
 import ./shot { Drawing, Run, is_in_reading_order }
 
 // `first` is the region's first run in reading order. Its left pixel is a place to point at that's
@@ -233,11 +234,38 @@ pub fn Regions.at(self, drawing: Drawing, place: Run) -> Region? {
 
 // Returns each region's index, paired with each other palette number that it touches.
 pub fn borders(drawing: Drawing, found: Regions) -> Set<(Size, Number)> {
+  proved require found.describes(drawing)
+  claim every index, region in found.all {
+    every number: Number {
+      if number != region.number and pixels.frame(drawing, found).touches(index, number) {
+        result.has((index, number))
+      }
+    }
+  }
+
   var pairs = Set<(Size, Number)>()
-  for (i, j) in touching_runs(drawing) {
+  touching = touching_runs(drawing)
+  for done, (i, j) in touching {
+    invariant every (a, b) in touching[..done] {
+      if drawing.runs[a].number != drawing.runs[b].number {
+        pairs.has((found.of_run[a], drawing.runs[b].number))
+          and pairs.has((found.of_run[b], drawing.runs[a].number))
+      }
+    }
+
     if drawing.runs[i].number == drawing.runs[j].number { continue }
     pairs.add((found.of_run[i], drawing.runs[j].number))
     pairs.add((found.of_run[j], drawing.runs[i].number))
+  }
+
+  prove every index, region in found.all {
+    every number: Number {
+      if number != region.number and pixels.frame(drawing, found).touches(index, number) {
+        pairs.has((index, number))
+      }
+    }
+  } by {
+    pixels.touching_by_runs(pixels.frame(drawing, found), index, number)
   }
 
   pairs

@@ -1,0 +1,261 @@
+// What the color hints have to say, in terms of pixels. The claims in changes.stet, slips.stet and
+// checker.stet hold the code to this, so it mustn't call their helpers.
+import ./changes { Suspect }
+import ./palette { Palette }
+import ./pixels { Frame, all_pixels, frame, is_ink, is_mostly_in, number_at }
+import ./regions { Regions }
+import ./shot { Drawing }
+
+pub spec fn frames(drawings: [Drawing], found: [Regions]) -> [Frame] {
+  claim result.size == min(drawings.size, found.size)
+  claim every i, each in result { each == frame(drawings[i], found[i]) }
+
+  range_list(0, min(drawings.size, found.size)).map(i => frame(drawings[i], found[i]))
+}
+
+pub spec fn clash(colors: Palette, a: Int, b: Int) -> Bool {
+  a != b and not is_ink(colors, a) and not is_ink(colors, b)
+}
+
+pub spec fn is_match(first: Frame, a: Int, second: Frame, b: Int) -> Bool {
+  is_mostly_in(first, a, second, b) and is_mostly_in(second, b, first, a)
+}
+
+// The hint is about the regions that have this pixel, and gives their colors, places and sizes.
+pub spec fn tells_of(suspect: Suspect, before: Frame, here: Frame, pixel: Int) -> Bool {
+  before.found.all.get(before.region_at(pixel)) is some(patch)
+    and here.found.all.get(here.region_at(pixel)) is some(region)
+    and suspect.here == region
+    and suspect.elsewhere == patch.number
+    and suspect.region == if suspect.kind == :lost { patch } else { region }
+}
+
+// ## No false alarms
+
+// Some pixel that the hint tells of really has the one color here, and the other in the drawing
+// before. Unless it's a `change`, that pixel has the other in the drawing after too.
+pub spec fn is_real(suspect: Suspect, shot: [Frame], colors: Palette, drawing: Int) -> Bool {
+  opaque
+  0 < drawing < shot.size
+    and clash(colors, suspect.here.number, suspect.elsewhere)
+    and any pixel in 0..all_pixels {
+      tells_of(suspect, shot[drawing - 1], shot[drawing], pixel)
+        and number_at(shot[drawing].drawing, pixel) == suspect.here.number
+        and number_at(shot[drawing - 1].drawing, pixel) == suspect.elsewhere
+        and (suspect.kind == :change
+          or (drawing + 1 < shot.size
+            and number_at(shot[drawing + 1].drawing, pixel) == suspect.elsewhere))
+    }
+}
+
+// ## The hints that are owed
+
+pub spec fn has_number(picture: Frame, index: Int, number: Int) -> Bool {
+  0 <= index < picture.found.all.size and picture.found.all[index].number == number
+}
+
+// The region matches one of this color in `other`.
+pub spec fn is_matched_by(picture: Frame, index: Int, other: Frame, number: Int) -> Bool {
+  any b in 0..other.found.all.size {
+    is_match(picture, index, other, b) and has_number(other, b, number)
+  }
+}
+
+pub spec fn is_flicker(
+  shot: [Frame],
+  colors: Palette,
+  drawing: Int,
+  index: Int,
+  number: Int,
+) -> Bool {
+  0 < drawing < shot.size - 1
+    and shot[drawing].found.all.get(index) is some(region)
+    and clash(colors, region.number, number)
+    and is_matched_by(shot[drawing], index, shot[drawing - 1], number)
+    and is_matched_by(shot[drawing], index, shot[drawing + 1], number)
+}
+
+// The region's match in the drawing before has this other color, and wasn't a flicker.
+pub spec fn is_change(
+  shot: [Frame],
+  colors: Palette,
+  drawing: Int,
+  index: Int,
+  number: Int,
+) -> Bool {
+  0 < drawing < shot.size
+    and shot[drawing].found.all.get(index) is some(region)
+    and clash(colors, region.number, number)
+    and any earlier in 0..shot[drawing - 1].found.all.size {
+      is_match(shot[drawing], index, shot[drawing - 1], earlier)
+        and has_number(shot[drawing - 1], earlier, number)
+        and every other: u16 { not is_flicker(shot, colors, drawing - 1, earlier, other) }
+    }
+}
+
+// Region `earlier` of the drawing before comes back in the drawing after. Here, most of both is in
+// region `index`, which has another color and matches neither.
+pub spec fn is_absorbed(
+  shot: [Frame],
+  colors: Palette,
+  drawing: Int,
+  earlier: Int,
+  index: Int,
+) -> Bool {
+  0 < drawing < shot.size - 1
+    and shot[drawing - 1].found.all.get(earlier) is some(patch)
+    and shot[drawing].found.all.get(index) is some(region)
+    and clash(colors, region.number, patch.number)
+    and is_mostly_in(shot[drawing - 1], earlier, shot[drawing], index)
+    and not is_mostly_in(shot[drawing], index, shot[drawing - 1], earlier)
+    and any later in 0..shot[drawing + 1].found.all.size {
+      is_match(shot[drawing - 1], earlier, shot[drawing + 1], later)
+        and has_number(shot[drawing + 1], later, patch.number)
+        and is_mostly_in(shot[drawing + 1], later, shot[drawing], index)
+        and not is_mostly_in(shot[drawing], index, shot[drawing + 1], later)
+    }
+}
+
+pub spec fn lists_the_recolored(
+  suspects: [Suspect],
+  shot: [Frame],
+  colors: Palette,
+  drawing: Int,
+) -> Bool {
+  opaque
+  0 <= drawing < shot.size and every index, region in shot[drawing].found.all {
+    every elsewhere: u16 {
+      if is_flicker(shot, colors, drawing, index, elsewhere) {
+        suspects.has(Suspect { kind: :flicker, region, here: region, elsewhere })
+      } else if is_change(shot, colors, drawing, index, elsewhere) {
+        suspects.has(Suspect { kind: :change, region, here: region, elsewhere })
+      } else {
+        true
+      }
+    }
+  }
+}
+
+// This leaves out the patches that are only lost because several have become one color.
+pub spec fn lists_the_lost(
+  suspects: [Suspect],
+  shot: [Frame],
+  colors: Palette,
+  drawing: Int,
+) -> Bool {
+  opaque
+  if 0 < drawing < shot.size - 1 {
+    before = shot[drawing - 1]
+    every earlier, region in before.found.all {
+      every index, here in shot[drawing].found.all {
+        if is_absorbed(shot, colors, drawing, earlier, index)
+            and (before.touches(earlier, here.number)
+              or before.keeps_outline(earlier, shot[drawing].drawing, colors)) {
+          suspects.has(Suspect { kind: :lost, region, here, elsewhere: region.number })
+        }
+      }
+    }
+  } else {
+    true
+  }
+}
+
+// ## Lemmas
+
+pub proof fn listing_more(
+  fewer: [Suspect],
+  more: [Suspect],
+  shot: [Frame],
+  colors: Palette,
+  drawing: Int,
+) {
+  require every suspect in fewer { more.has(suspect) }
+  claim if lists_the_recolored(fewer, shot, colors, drawing) {
+    lists_the_recolored(more, shot, colors, drawing)
+  }
+
+  claim if lists_the_lost(fewer, shot, colors, drawing) {
+    lists_the_lost(more, shot, colors, drawing)
+  }
+}
+
+pub proof fn flicker_is_real(
+  suspect: Suspect,
+  shot: [Frame],
+  colors: Palette,
+  drawing: Int,
+  index: Int,
+) {
+  require every each in shot { each.is_true() }
+  require is_flicker(shot, colors, drawing, index, suspect.elsewhere), suspect.kind == :flicker
+  require suspect.here == shot[drawing].found.all[index], suspect.region == suspect.here
+  claim is_real(suspect, shot, colors, drawing)
+
+  prove every a in 0..shot[drawing - 1].found.all.size {
+    every c in 0..shot[drawing + 1].found.all.size {
+      if is_mostly_in(shot[drawing], index, shot[drawing - 1], a)
+          and has_number(shot[drawing - 1], a, suspect.elsewhere)
+          and is_mostly_in(shot[drawing], index, shot[drawing + 1], c)
+          and has_number(shot[drawing + 1], c, suspect.elsewhere) {
+        is_real(suspect, shot, colors, drawing)
+      }
+    }
+  } by {
+    pixels.majorities_meet(shot[drawing], index, shot[drawing - 1], a, shot[drawing + 1], c)
+    pixels.regions_have_one_number(shot[drawing - 1])
+    pixels.regions_have_one_number(shot[drawing])
+    pixels.regions_have_one_number(shot[drawing + 1])
+  }
+}
+
+pub proof fn change_is_real(
+  suspect: Suspect,
+  shot: [Frame],
+  colors: Palette,
+  drawing: Int,
+  index: Int,
+) {
+  require every each in shot { each.is_true() }
+  require is_change(shot, colors, drawing, index, suspect.elsewhere), suspect.kind == :change
+  require suspect.here == shot[drawing].found.all[index], suspect.region == suspect.here
+  claim is_real(suspect, shot, colors, drawing)
+
+  prove every a in 0..shot[drawing - 1].found.all.size {
+    if is_mostly_in(shot[drawing], index, shot[drawing - 1], a)
+        and has_number(shot[drawing - 1], a, suspect.elsewhere) {
+      is_real(suspect, shot, colors, drawing)
+    }
+  } by {
+    pixels.majorities_meet(shot[drawing], index, shot[drawing - 1], a, shot[drawing - 1], a)
+    pixels.regions_have_one_number(shot[drawing - 1])
+    pixels.regions_have_one_number(shot[drawing])
+  }
+}
+
+pub proof fn lost_is_real(
+  suspect: Suspect,
+  shot: [Frame],
+  colors: Palette,
+  drawing: Int,
+  earlier: Int,
+  index: Int,
+) {
+  require every each in shot { each.is_true() }
+  require is_absorbed(shot, colors, drawing, earlier, index), suspect.kind == :lost
+  require suspect.here == shot[drawing].found.all[index],
+    suspect.region == shot[drawing - 1].found.all[earlier]
+  require suspect.elsewhere == suspect.region.number
+  claim is_real(suspect, shot, colors, drawing)
+
+  prove every c in 0..shot[drawing + 1].found.all.size {
+    if is_mostly_in(shot[drawing - 1], earlier, shot[drawing + 1], c)
+        and has_number(shot[drawing + 1], c, suspect.elsewhere) {
+      is_real(suspect, shot, colors, drawing)
+    }
+  } by {
+    pixels.majorities_meet(shot[drawing - 1], earlier, shot[drawing], index, shot[drawing + 1], c)
+    pixels.regions_have_one_number(shot[drawing - 1])
+    pixels.regions_have_one_number(shot[drawing])
+    pixels.regions_have_one_number(shot[drawing + 1])
+  }
+}
