@@ -1,11 +1,16 @@
 // Runs the checks over a whole shot.
+part proofs/checker
+
 import ./changes { Suspect }
 import ./fill_rules
 import ./gap_rules
+import ./hint_rules { frames, is_real }
 import ./holes { BarePatch, Gaps, Hole, Limit }
 import ./palette { Palette }
+import ./pixels { Frame }
 import ./regions { Regions }
 import ./shot { Drawing, Shot }
+import ./slip_rules
 import ./slips
 
 // What was found in one drawing.
@@ -27,34 +32,73 @@ pub fn Findings.open_count(self) -> Int {
 // The findings tell of the unpainted regions of `before`, and of the fills that make it `after`.
 pub spec fn Findings.tell_the_gaps(
   self,
-  before: Drawing,
+  before: Frame,
   after: Drawing,
   colors: Palette,
   limit: Int,
 ) -> Bool {
   opaque
-  any found: Regions {
-    found.describes(before)
-      and gap_rules.lists_the_holes(before, found, colors, limit, @holes)
-      and gap_rules.tells_the_fills(before, after, found, @holes)
-      and gap_rules.lists_the_bare_patches(
-        before,
-        found,
-        colors,
-        limit,
-        @suspects.map(suspect => suspect.here),
-        @bare,
-      )
+  Frame { drawing, found } = before
+  hinted = @suspects.map(suspect => suspect.here)
+  gap_rules.lists_the_holes(drawing, found, colors, limit, @holes)
+    and gap_rules.tells_the_fills(drawing, after, found, @holes)
+    and gap_rules.lists_the_bare_patches(drawing, found, colors, limit, hinted, @bare)
+}
+
+// Each hint is true of the copy or of the original. None that the copy calls for is missing, and
+// nor is any slip in the original.
+pub spec fn Findings.give_the_hints(
+  self,
+  original: [Frame],
+  filled: [Frame],
+  colors: Palette,
+  drawing: Int,
+) -> Bool {
+  opaque
+  (every suspect in @suspects {
+    is_real(suspect, filled, colors, drawing) or is_real(suspect, original, colors, drawing)
+  })
+    and hint_rules.lists_the_recolored(@suspects, filled, colors, drawing)
+    and hint_rules.lists_the_lost(@suspects, filled, colors, drawing)
+    and slip_rules.lists_the_slips(@suspects, original, filled, colors, drawing)
+}
+
+pub spec fn Findings.are_right(
+  self,
+  original: [Frame],
+  filled: [Frame],
+  colors: Palette,
+  limit: Int,
+  drawing: Int,
+) -> Bool {
+  0 <= drawing < min(original.size, filled.size)
+    and @tell_the_gaps(original[drawing], filled[drawing].drawing, colors, limit)
+    and @give_the_hints(original, filled, colors, drawing)
+}
+
+// The findings are right for every drawing. `original` and `filled` only give the regions names.
+pub spec fn are_right(findings: [Findings], before: Shot, after: Shot, limit: Int) -> Bool {
+  findings.size == before.drawings.size and any original: List<Regions> {
+    any filled: List<Regions> {
+      regions.are_of(original, before.drawings)
+        and regions.are_of(filled, after.drawings)
+        and every i, each in findings {
+          each.are_right(
+            frames(before.drawings, original),
+            frames(after.drawings, filled),
+            before.palette,
+            limit,
+            i,
+          )
+        }
+    }
   }
 }
 
 // Fills the safe holes, and returns the findings for each drawing.
 pub fn check(edit shot: Shot, limit: Limit) -> List<Findings> {
   claim fill_rules.is_filled_copy(old shot, shot, limit)
-  claim result.size == shot.drawings.size and every i, before in (old shot).drawings {
-    result[i].tell_the_gaps(before, shot.drawings[i], shot.palette, limit)
-  }
-
+  claim are_right(result, old shot, shot, limit)
   claim every i, before in (old shot).drawings {
     if result[i].are_all_filled() {
       gap_rules.leaves_only_background(before, shot.drawings[i], shot.palette, limit)
@@ -63,30 +107,15 @@ pub fn check(edit shot: Shot, limit: Limit) -> List<Findings> {
 
   var found = shot.drawings.map(drawing => regions.find(drawing))
   slipped = List.filled_by(found.size, i => slips.find(shot.drawings, found, shot.palette, i))
-  spec original = shot.drawings
   spec found_before = found
+  spec original = frames(shot.drawings, found)
   var gaps = List<Gaps>()
   for i, edit drawing in shot.drawings {
     invariant gaps.size == i and found.size == original.size
     invariant every k in i..found.size { found[k] == found_before[k] }
     invariant every k in 0..i {
       found[k].describes(shot.drawings[k])
-        and gap_rules.lists_the_holes(
-          original[k],
-          found_before[k],
-          shot.palette,
-          limit,
-          gaps[k].holes,
-        )
-        and gap_rules.tells_the_fills(original[k], shot.drawings[k], found_before[k], gaps[k].holes)
-        and gap_rules.lists_the_bare_patches(
-          original[k],
-          found_before[k],
-          shot.palette,
-          limit,
-          [],
-          gaps[k].bare,
-        )
+        and are_the_gaps(gaps[k], original[k], shot.drawings[k], shot.palette, limit)
     }
 
     gaps.push(holes.fill(edit drawing, found[i], shot.palette, limit))
@@ -96,39 +125,26 @@ pub fn check(edit shot: Shot, limit: Limit) -> List<Findings> {
   // Colors are compared after filling, so that the list is about the copy, and covers the fills
   // too.
   var suspects = changes.find(shot.drawings, found, shot.palette)
+  spec filled = frames(shot.drawings, found)
+  spec hints = suspects
   for i, edit each in suspects {
+    invariant every k in i..hints.size { suspects[k] == hints[k] }
+    invariant every k in 0..i {
+      slips.are_added(hints[k], slipped[k], suspects[k], filled, k)
+    }
+
     slips.add_hidden(edit each, slipped[i], shot.drawings, found, i)
   }
 
   findings = List.filled_by(shot.drawings.size, i => findings_of(gaps[i], suspects[i]))
-  prove every i, before in original {
-    findings[i].tell_the_gaps(before, shot.drawings[i], shot.palette, limit)
+  prove every i, each in findings {
+    each.are_right(original, filled, shot.palette, limit, i)
+      and if each.are_all_filled() {
+        gap_rules.leaves_only_background(original[i].drawing, shot.drawings[i], shot.palette, limit)
+      }
   } by {
-    hints_stand_in(
-      before,
-      shot.drawings[i],
-      found_before[i],
-      shot.palette,
-      limit,
-      gaps[i],
-      findings[i],
-    )
-  }
-
-  prove every i, before in original {
-    if findings[i].are_all_filled() {
-      gap_rules.leaves_only_background(before, shot.drawings[i], shot.palette, limit)
-    }
-  } by {
-    gap_rules.nothing_is_left(
-      before,
-      shot.drawings[i],
-      found_before[i],
-      shot.palette,
-      limit,
-      gaps[i].holes,
-      gaps[i].bare,
-    )
+    gaps_reach_the_findings(each, gaps[i], original[i], shot.drawings[i], shot.palette, limit)
+    hints_reach_the_findings(each, hints[i], slipped[i], original, filled, shot.palette, i)
   }
 
   findings
@@ -142,31 +158,4 @@ fn findings_of(gaps: Gaps, suspects: List<Suspect>) -> Findings {
   hinted = Set.of(suspects.map(suspect => suspect.here))
   bare = gaps.bare.filter(patch => not hinted.has(patch.region))
   Findings { holes: gaps.holes, bare, suspects }
-}
-
-spec fn Findings.come_from(self, gaps: Gaps) -> Bool {
-  opaque
-  hinted = @suspects.map(suspect => suspect.here)
-  @holes == gaps.holes
-    and (every patch in @bare { gaps.bare.has(patch) and not hinted.has(patch.region) })
-    and every patch in gaps.bare { hinted.has(patch.region) or @bare.has(patch) }
-}
-
-proof fn hints_stand_in(
-  before: Drawing,
-  after: Drawing,
-  found: Regions,
-  colors: Palette,
-  limit: Int,
-  gaps: Gaps,
-  findings: Findings,
-) {
-  require found.describes(before), findings.come_from(gaps)
-  require gap_rules.lists_the_holes(before, found, colors, limit, gaps.holes)
-  require gap_rules.tells_the_fills(before, after, found, gaps.holes)
-  require gap_rules.lists_the_bare_patches(before, found, colors, limit, [], gaps.bare)
-  claim findings.tell_the_gaps(before, after, colors, limit)
-
-  hinted = findings.suspects.map(suspect => suspect.here)
-  prove gap_rules.lists_the_bare_patches(before, found, colors, limit, hinted, findings.bare)
 }

@@ -227,6 +227,10 @@ pub fn find(drawing: Drawing) -> Regions {
 // Returns the region of `drawing` that has the first pixel of `place`, which may be another
 // drawing's run.
 pub fn Regions.at(self, drawing: Drawing, place: Run) -> Region? {
+  proved require @describes(drawing)
+  claim result == @all.get(pixels.frame(drawing, self).region_at(pixels.start(place)))
+
+  proof pixels.runs_are_apart(drawing.runs)
   index = drawing.index_from(place)
   run = try drawing.runs.get(index)
   if run.y == place.y and run.left <= place.left { @all[@of_run[index]] } else { none }

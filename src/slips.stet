@@ -2,20 +2,66 @@
 // sides of it, and then the copy no longer has the region that was painted wrongly. So wherever a
 // painted region stays in place and its color slips, the drawings are also compared before filling.
 import ./changes { Kind, Suspect }
+import ./hint_rules { frames, is_real, tells_of }
 import ./palette { Palette }
+import ./pixels { Frame, number_at, start }
 import ./regions { Region, Regions }
 import ./shot { Drawing, Run }
+import ./slip_rules { is_slip }
 
 // A hint from before filling. `place` is the first run of its region in the drawing before.
 pub data Slip { place: Run, suspect: Suspect }
 
+pub spec fn are_the_slips(slips: [Slip], shot: [Frame], colors: Palette, drawing: Int) -> Bool {
+  opaque
+  (every slip in slips { is_real(slip.suspect, shot, colors, drawing) }) and every index: Size {
+    every wrong: u16 {
+      if is_slip(shot, colors, drawing, index, wrong) {
+        0 < drawing < shot.size
+          and shot[drawing - 1].found.all.get(index) is some(patch)
+          and any slip in slips {
+            slip.place == patch.first
+              and tells_of(slip.suspect, shot[drawing - 1], shot[drawing], start(slip.place))
+          }
+      }
+    }
+  }
+}
+
 // Returns the slips in one drawing. `found` has each drawing's regions.
 pub fn find(drawings: [Drawing], found: [Regions], colors: Palette, drawing: Size) -> List<Slip> {
   proved require regions.are_of(found, drawings)
+  claim are_the_slips(result, frames(drawings, found), colors, drawing)
 
   if not 0 < drawing < drawings.size - 1 { return [] }
   var possible = List<Slip>()
-  for patch in found[drawing - 1].all {
+  spec shot = frames(drawings, found)
+  prove every index: Size {
+    every wrong: u16 {
+      if is_slip(shot, colors, drawing, index, wrong) {
+        slip_rules.shows_at_first(
+          shot[drawing - 1],
+          shot[drawing],
+          shot[drawing + 1],
+          colors,
+          index,
+          wrong,
+        )
+      }
+    }
+  } by {
+    slip_rules.slip_shows(shot, colors, drawing, index, wrong)
+  }
+
+  for done, patch in found[drawing - 1].all {
+    invariant every index in 0..done {
+      every wrong: u16 {
+        if is_slip(shot, colors, drawing, index, wrong) {
+          are_both_in(possible, shot[drawing - 1], shot[drawing], index)
+        }
+      }
+    }
+
     if not colors.is_paint(patch.number) { continue }
     here = found[drawing].at(drawings[drawing], patch.first) else continue
     if here.number == patch.number or colors.is_ink(here.number) { continue }
@@ -28,13 +74,82 @@ pub fn find(drawings: [Drawing], found: [Regions], colors: Palette, drawing: Siz
   // Most drawings end here, so a shot isn't compared twice over.
   if possible.is_empty() { return [] }
   (first, last) = (drawing - 1, drawing + 1)
-  suspects = Set.of(changes.find(drawings[first..=last], found[first..=last], colors)[1])
-  possible.filter(slip => suspects.has(slip.suspect))
+  hints = changes.find(drawings[first..=last], found[first..=last], colors)[1]
+  suspects = Set.of(hints)
+  slips = possible.filter(slip => suspects.has(slip.suspect))
+  proof three_are_enough(
+    shot,
+    frames(drawings[first..=last], found[first..=last]),
+    colors,
+    drawing,
+    hints,
+  )
+  slips
+}
+
+spec fn are_both_in(slips: [Slip], before: Frame, here: Frame, index: Int) -> Bool {
+  before.found.all.get(index) is some(patch)
+    and here.found.all.get(here.region_at(start(patch.first))) is some(region)
+    and slips.has(Slip { place: patch.first, suspect: hint(:flicker, patch, region) })
+    and slips.has(Slip { place: patch.first, suspect: hint(:lost, patch, region) })
+}
+
+// The hints for the middle one of three drawings cover its slips in the whole shot.
+proof fn three_are_enough(
+  shot: [Frame],
+  three: [Frame],
+  colors: Palette,
+  drawing: Int,
+  hints: [Suspect],
+) {
+  require 0 < drawing < shot.size - 1, three.size == 3, every each in three { each.is_true() }
+  require three[0] == shot[drawing - 1], three[1] == shot[drawing], three[2] == shot[drawing + 1]
+  require hint_rules.lists_the_recolored(hints, three, colors, 1),
+    hint_rules.lists_the_lost(hints, three, colors, 1)
+  require every suspect in hints { is_real(suspect, three, colors, 1) }
+  claim every suspect in hints { is_real(suspect, shot, colors, drawing) }
+  claim every index, patch in three[0].found.all {
+    every wrong: u16 {
+      if is_slip(shot, colors, drawing, index, wrong) {
+        any suspect in hints {
+          suspect.kind != :change and tells_of(suspect, three[0], three[1], start(patch.first))
+        }
+      }
+    }
+  } by {
+    slip_rules.slip_is_hinted(hints, three, colors, 1, index, wrong)
+  }
 }
 
 // The hint of this kind that would say that `here` has taken the place of `patch`.
 fn hint(kind: Kind, patch: Region, here: Region) -> Suspect {
   Suspect { kind, region: if kind == :lost { patch } else { here }, here, elsewhere: patch.number }
+}
+
+// `after` has all of `before`, and otherwise only slips. Each slip is in it, or was filled, or has
+// another hint that tells of it.
+pub spec fn are_added(
+  before: [Suspect],
+  slips: [Slip],
+  after: [Suspect],
+  shot: [Frame],
+  drawing: Int,
+) -> Bool {
+  (every suspect in before { after.has(suspect) })
+    and (every suspect in after {
+      before.has(suspect) or any slip in slips { slip.suspect == suspect }
+    })
+    and every slip in slips {
+      pixel = start(slip.place)
+      0 < drawing < shot.size
+        and (after.has(slip.suspect)
+          or not hint_rules.has_number(
+            shot[drawing],
+            shot[drawing].region_at(pixel),
+            slip.suspect.here.number,
+          )
+          or any suspect in after { tells_of(suspect, shot[drawing - 1], shot[drawing], pixel) })
+    }
 }
 
 // Adds the slips that one drawing's suspects don't tell of. `drawings` and `found` are from after
@@ -46,9 +161,15 @@ pub fn add_hidden(
   found: [Regions],
   drawing: Size,
 ) {
+  proved require regions.are_of(found, drawings)
+  claim are_added(old suspects, slips, suspects, frames(drawings, found), drawing)
+
   if slips.is_empty() { return }
   var listed = Set.of(suspects)
-  for Slip { place, suspect } in slips {
+  for done, Slip { place, suspect } in slips {
+    invariant every each: Suspect { listed.has(each) == suspects.has(each) }
+    invariant are_added(old suspects, slips[..done], suspects, frames(drawings, found), drawing)
+
     patch = found[drawing - 1].at(drawings[drawing - 1], place) else panic("no run has moved")
     here = found[drawing].at(drawings[drawing], place) else panic("no run has moved")
     is_filled = here.number != suspect.here.number

@@ -1,0 +1,239 @@
+// Why the rules for hints, which are about matches, cover every slip.
+part of slip_rules
+
+import ../regions
+
+proof fn neighbors_are_joined(picture: Frame, a: Int, b: Int) {
+  require picture.is_true(), are_beside(a, b)
+  require number_at(picture.drawing, a) >= 0,
+    number_at(picture.drawing, a) == number_at(picture.drawing, b)
+  claim picture.region_at(a) == picture.region_at(b)
+
+  runs = picture.drawing.runs
+  if run_at(runs, a) != run_at(runs, b) {
+    pixels.neighbors_touch(runs[run_at(runs, a)], runs[run_at(runs, b)], a)
+  }
+}
+
+proof fn span_is_joined(picture: Frame, from: Int, to: Int, number: Int) {
+  decreases to - from
+  require picture.is_true(), number >= 0, from <= to
+  require every pixel in from..=to { number_at(picture.drawing, pixel) == number }
+  claim picture.region_at(to) == picture.region_at(from)
+
+  if from < to {
+    span_is_joined(picture, from, to - 1, number)
+    neighbors_are_joined(picture, to - 1, to)
+  }
+}
+
+// `one` and `other` may be runs of another drawing.
+proof fn touching_runs_are_joined(picture: Frame, one: Run, other: Run, number: Int) {
+  require picture.is_true(), number >= 0, one.touches(other)
+  require every pixel in 0..all_pixels {
+    if is_in(pixel, one) or is_in(pixel, other) { number_at(picture.drawing, pixel) == number }
+  }
+
+  claim picture.region_at(start(one)) == picture.region_at(start(other))
+
+  a = one.y * row + min(max(one.left, other.left), one.right - 1)
+  b = other.y * row + min(max(one.left, other.left), other.right - 1)
+  span_is_joined(picture, start(one), a, number)
+  span_is_joined(picture, start(other), b, number)
+  neighbors_are_joined(picture, a, b)
+}
+
+pub proof fn first_is_inside(picture: Frame, index: Int) {
+  require picture.is_true(), 0 <= index < picture.found.all.size
+  claim picture.region_at(start(picture.found.all[index].first)) == index
+
+  pixels.runs_are_apart(picture.drawing.runs)
+}
+
+proof fn regions_are_finest(runs: [Run], labels: [Int], other: [Int]) {
+  require regions.are_regions(runs, labels), regions.keeps_together(runs, other)
+  require other.size <= 1 << 48, every label in other { -1 <= label <= 1 << 56 }
+  claim every i in 0..runs.size {
+    every j in 0..runs.size {
+      if labels[i] == labels[j] { other[i] == other[j] }
+    }
+  }
+}
+
+// A region whose pixels all have one number in another drawing is inside one region there.
+proof fn stays_in_one_piece(first: Frame, index: Int, second: Frame, number: Int) {
+  require first.is_true(), second.is_true(), 0 <= index < first.found.all.size, number >= 0
+  require is_all(first, index, second.drawing, number)
+  claim every pixel in 0..all_pixels {
+    if first.region_at(pixel) == index {
+      second.region_at(pixel) == second.region_at(start(first.found.all[index].first))
+    }
+  }
+
+  runs = first.drawing.runs
+  pixels.runs_are_apart(runs)
+  labels = range_list(0, runs.size)
+    .map(i => if first.found.of_run[i] == index { second.region_at(start(runs[i])) } else { -1 })
+  prove every i, one in runs {
+    every j, other in runs {
+      if one.touches(other) and first.found.of_run[i] == index and first.found.of_run[j] == index {
+        labels[i] == labels[j]
+      }
+    }
+  } by {
+    touching_runs_are_joined(second, one, other, number)
+  }
+
+  regions_are_finest(runs, first.found.of_run, labels)
+  first_is_inside(first, index)
+  head = run_at(runs, start(first.found.all[index].first))
+  prove runs[head] == first.found.all[index].first
+  prove every i, run in runs {
+    if first.found.of_run[i] == index {
+      labels[i] == labels[head]
+        and second.region_at(start(run)) == second.region_at(start(runs[head]))
+    }
+  }
+
+  prove every pixel in 0..all_pixels {
+    if first.region_at(pixel) == index {
+      second.region_at(pixel) == second.region_at(start(runs[run_at(runs, pixel)]))
+    }
+  } by {
+    span_is_joined(second, start(runs[run_at(runs, pixel)]), pixel, number)
+  }
+}
+
+proof fn inside_is_mostly_in(first: Frame, a: Int, second: Frame, b: Int) {
+  require first.is_true(), 0 <= a < first.found.all.size, 0 <= b < second.found.all.size
+  require every pixel in 0..all_pixels {
+    if first.region_at(pixel) == a { second.region_at(pixel) == b }
+  }
+
+  claim is_mostly_in(first, a, second, b)
+
+  pixels.size_is_right(first, a)
+  pixels.counts_agree(
+    all_pixels,
+    pixel => first.region_at(pixel) == a,
+    pixel => first.region_at(pixel) == a and second.region_at(pixel) == b,
+  )
+}
+
+pub proof fn twins_are_alike(first: Frame, a: Int, second: Frame, b: Int, third: Frame, c: Int) {
+  require first.is_true(),
+    second.is_true(),
+    0 <= a < first.found.all.size,
+    have_the_same_pixels(first, a, second, b)
+  claim first.found.all[a].pixels == second.found.all[b].pixels
+  claim is_mostly_in(third, c, first, a) == is_mostly_in(third, c, second, b)
+
+  pixels.size_is_right(first, a)
+  pixels.size_is_right(second, b)
+  pixels.counts_agree(
+    all_pixels,
+    pixel => first.region_at(pixel) == a,
+    pixel => second.region_at(pixel) == b,
+  )
+  pixels.counts_agree(
+    all_pixels,
+    pixel => third.region_at(pixel) == c and first.region_at(pixel) == a,
+    pixel => third.region_at(pixel) == c and second.region_at(pixel) == b,
+  )
+}
+
+// What can be seen of a slip at its first pixel.
+pub spec fn shows_at_first(
+  before: Frame,
+  here: Frame,
+  after: Frame,
+  colors: Palette,
+  index: Int,
+  wrong: Int,
+) -> Bool {
+  before.found.all.get(index) is some(patch)
+    and before.region_at(start(patch.first)) == index
+    and is_paint(colors, patch.number)
+    and wrong != patch.number
+    and not is_ink(colors, wrong)
+    and has_number(here, here.region_at(start(patch.first)), wrong)
+    and after.found.all.get(after.region_at(start(patch.first))) is some(later)
+    and later.number == patch.number
+    and later.pixels == patch.pixels
+}
+
+pub proof fn slip_shows(shot: [Frame], colors: Palette, drawing: Int, index: Int, wrong: Int) {
+  require every each in shot { each.is_true() }
+  require is_slip(shot, colors, drawing, index, wrong)
+  claim 0 < drawing < shot.size - 1
+    and shows_at_first(shot[drawing - 1], shot[drawing], shot[drawing + 1], colors, index, wrong)
+
+  (before, here, after) = (shot[drawing - 1], shot[drawing], shot[drawing + 1])
+  first_is_inside(before, index)
+  pixels.regions_have_one_number(here)
+  prove every later in 0..after.found.all.size {
+    if have_the_same_pixels(before, index, after, later) {
+      before.found.all[index].pixels == after.found.all[later].pixels
+    }
+  } by {
+    twins_are_alike(before, index, after, later, here, 0)
+  }
+}
+
+pub proof fn slip_is_hinted(
+  suspects: [Suspect],
+  shot: [Frame],
+  colors: Palette,
+  drawing: Int,
+  index: Int,
+  wrong: Int,
+) {
+  require every each in shot { each.is_true() }
+  require 0 < drawing < shot.size - 1, 0 <= index < shot[drawing - 1].found.all.size
+  require is_slip(shot, colors, drawing, index, wrong)
+  require lists_the_recolored(suspects, shot, colors, drawing),
+    lists_the_lost(suspects, shot, colors, drawing)
+  claim any suspect in suspects {
+    suspect.kind != :change
+      and tells_of(
+        suspect,
+        shot[drawing - 1],
+        shot[drawing],
+        start(shot[drawing - 1].found.all[index].first),
+      )
+  }
+
+  (before, here, after) = (shot[drawing - 1], shot[drawing], shot[drawing + 1])
+  patch = before.found.all[index]
+  merged = here.region_at(start(patch.first))
+  later = after.region_at(start(patch.first))
+  slip_shows(shot, colors, drawing, index, wrong)
+  prove have_the_same_pixels(before, index, after, later)
+  stays_in_one_piece(before, index, here, wrong)
+  inside_is_mostly_in(before, index, here, merged)
+  inside_is_mostly_in(after, later, here, merged)
+  inside_is_mostly_in(before, index, after, later)
+  inside_is_mostly_in(after, later, before, index)
+  twins_are_alike(before, index, after, later, here, merged)
+  region = here.found.all[merged]
+  if is_mostly_in(here, merged, before, index) {
+    prove is_flicker(shot, colors, drawing, merged, patch.number)
+    prove suspects.has(Suspect { kind: :flicker, region, here: region, elsewhere: patch.number })
+  } else {
+    prove every same in 0..here.found.all.size {
+      if have_the_same_pixels(before, index, here, same) {
+        same == merged and is_mostly_in(here, same, before, index)
+      }
+    } by {
+      inside_is_mostly_in(here, same, before, index)
+    }
+
+    prove is_absorbed(shot, colors, drawing, index, merged)
+    prove suspects.has(Suspect {
+      kind: :lost,
+      region: patch,
+      here: region,
+      elsewhere: patch.number,
+    })
+  }
+}
