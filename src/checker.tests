@@ -1,7 +1,8 @@
 // These tests ask whether a mistake reaches the painter, and not which rule finds it.
 import ./model { Grid }
+import ./palette { Color, Entry }
 import ./regions { Region }
-import ./samples { Slip, pixel_rows, random_leak, random_slip }
+import ./samples { Slip, pixel_rows, random_leak, random_shot, random_slip }
 
 test "a patch that takes the color outside its outline is listed" (seed: u64) {
   leak = random_leak(seed)
@@ -75,4 +76,15 @@ test "the random slips often rest on each promise alone" {
   }
 
   expect (counts.get(each(Promise.all)) else 0) >= 5
+}
+
+test "the fills and the findings are the same if every entry has one day color" (seed: u64) {
+  var shot = if seed % 2 == 0 { random_shot(seed) } else { random_slip(seed).shot }
+  var alike = Shot { ..shot, palette: Palette.new() }
+  for entry in shot.palette.entries {
+    _ = alike.palette.add(Entry { ..entry, day: Color { red: 9, green: 9, blue: 9 } })
+  }
+
+  expect check(edit alike, 4) == check(edit shot, 4)
+  expect alike.drawings == shot.drawings
 }

@@ -65,6 +65,15 @@ fn check(source: cli.File, options: Check) -> u8 {
     }
   }
 
+  // The list is worded from those findings, and all of it is printed.
+  claim if succeeds {
+    any checker.check(_, _) returned findings {
+      any painter_list.text(_, worded) returned list {
+        worded == findings and io.printed() == list.bytes
+      }
+    }
+  }
+
   var shot = read_shot(source)
   spec unfilled = shot
   findings = checker.check(edit shot, options.limit)

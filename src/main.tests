@@ -3,6 +3,8 @@ import server/scenarios {
   CommandResult, check_all_or_nothing, check_concurrent, read_file, read_file_bytes, run_command,
   start_command, write_file,
 }
+import ./model
+import ./samples { pixel_rows, random_shot }
 
 const speckled = """
   size 5 3
@@ -304,4 +306,22 @@ test "an unpainted patch isn't listed twice in one drawing" with scenarios {
 
     """
   expect_list(drawings, list)
+}
+
+test "the copy, the list's totals and the exit code agree, on any shot" (seed: u64) with scenarios {
+  with_tool(() => {
+    original = random_shot(seed)
+    write_file("in.shot", shot_file.encode(original))
+    result = run_command("check in.shot -o out.shot --limit 4")
+    saved = shot_file.decode(read_file_bytes("out.shot") else panic("there's no copy"))
+    expect saved.drawings.map(drawing => pixel_rows(drawing))
+      == original.drawings.map(drawing => model.filled(pixel_rows(drawing), 4))
+
+    filled = result.stdout.lines().count(line => line.starts_with("  filled"))
+    open = result.stdout.lines().count(line => line.starts_with("  ")) - filled
+    expect result.stdout.ends_with(
+      ", {filled.with_noun("hole", "holes")} filled, {open.with_noun("place", "places")} to check.\n"
+    )
+    expect result.exit_code == if open == 0 { 0 } else { 1 }
+  })
 }

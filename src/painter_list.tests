@@ -1,5 +1,5 @@
 import ./model { Area, Grid }
-import ./samples { pixel_rows, random_shot, shot_of }
+import ./samples { pixel_rows, random_shot, random_slip, shot_of }
 
 fn list_for(drawings: [Str]) -> Text {
   var shot = shot_of(drawings)
@@ -135,5 +135,73 @@ test "every unpainted region that touches paint and isn't at the edge is listed"
         expect told.size == 1 or not told.any(line => line.starts_with("  bare"))
       }
     }
+  }
+}
+
+const names = ["unpainted", "", "", `"hair"`, `"hair shadow"`, `"skin"`, `"hair shine"`, `"cloth"`]
+
+fn place(area: Area) -> Text {
+  (x, y) = area.points[0]
+  "x {x}, y {y} ({area.points.size} pixel{if area.points.size == 1 { "" } else { "s" }}):"
+}
+
+fn touching(grid: Grid, area: Area) -> Text {
+  paints = model.paints_around(grid, area).map(number => names[number])
+  "touches {if paints.is_empty() { "no paint" } else { paints.join(" and ") }}"
+}
+
+// Returns one drawing's lines, without their warnings about night colors.
+fn lines_of(list: Str, drawing: Size) -> List<Text> {
+  (_, rest) = list.cut_text("Drawing {drawing + 1} (A{drawing + 1})\n")
+  (rest else "").cut_text("\n\n").0.lines().map(line => line.cut_text(" (alike by day").0.trim())
+}
+
+test "every hole has a true line, which says filled only if its pixels changed" (seed: u64) {
+  original = random_shot(seed)
+  for limit in [2, 4, 200] {
+    var shot = copy original
+    findings = checker.check(edit shot, limit)
+    list = text(shot, findings)
+    for index, drawing in original.drawings {
+      (grid, after) = (pixel_rows(drawing), pixel_rows(shot.drawings[index]))
+      var left = List<Text>(), filled = List<Text>()
+      for area in model.holes(grid, limit) {
+        now = after[area.points[0].1][area.points[0].0]
+        if now != 0 {
+          filled.push("filled  {place(area)} now {names[now]}")
+        } else {
+          has_one_paint = model.paints_around(grid, area).size == 1
+          edge = if has_one_paint { " and the edge of the drawing" } else { "" }
+          left.push("hole    {place(area)} {touching(grid, area)}{edge}")
+        }
+      }
+
+      lines = lines_of(list, index)
+      expect lines.filter(line => line.cut(' ').0 is "hole" | "filled") == left + filled
+      bare = model.bare(grid, limit).map(area => "bare    {place(area)} {touching(grid, area)}")
+      expect lines.all(line => not line.starts_with("bare") or bare.has(line))
+    }
+  }
+}
+
+fn hint_line(remark: model.Remark, grids: [Grid], drawing: Size) -> Text {
+  grid = grids[if remark.kind == "lost" { drawing - 1 } else { drawing }]
+  area = model.areas(grid).first_where(area => area.points[0] == remark.point) else panic("no area")
+  (here, elsewhere) = (names[remark.here], names[remark.elsewhere])
+  match remark.kind {
+    "flicker" => "color   {place(area)} {here} here, but {elsewhere} on either side"
+    "change" => "change  {place(area)} {here} here, but {elsewhere} in the drawing before"
+    else => "lost    {place(area)} {here} here, but a patch of {elsewhere} on either side"
+  }
+}
+
+test "with nothing filled, the color hints' lines are the model's" (seed: u64) {
+  var shot = random_slip(seed).shot
+  findings = checker.check(edit shot, 1)
+  list = text(shot, findings)
+  grids = shot.drawings.map(drawing => pixel_rows(drawing))
+  for index in 0..grids.size {
+    expect lines_of(list, index).filter(line => not line.starts_with("bare"))
+      == model.remarks(grids, index).map(remark => hint_line(remark, grids, index))
   }
 }

@@ -146,6 +146,25 @@ def many_leaks():
     assert lines[-1] == "3 drawings, 0 holes filled, 60,000 places to check.", lines[-1]
 
 
+def many_hidden_slips():
+    """Forty thousand wrong colors, each beside a pinhole that joins its region to a larger one."""
+    across, down = 8000, 5
+
+    def drawing(gap, lock):
+        def row(wall):
+            return (run(1, LINE) + run(4, HAIR) + run(1, wall) + run(2, lock)) * across
+        return (run(8 * across, LINE) + row(gap) + row(LINE)) * down
+
+    def shot(gap):
+        right = drawing(gap, HAIR)
+        return shot_file(8 * across, 3 * down, PALETTE, [right, drawing(LINE, SKIN), right])
+
+    lines = check(shot(UNPAINTED), shot(HAIR), 1)
+    assert lines[lines.index("Drawing 2 (A2)") + 1] == (
+        'color   x 6, y 1 (4 pixels): "skin" here, but "hair" on either side')
+    assert lines[-1] == "3 drawings, 80,000 holes filled, 40,000 places to check.", lines[-1]
+
+
 def checkerboard():
     """Every pixel is a region, and every other one is a hole."""
     side = 500
@@ -168,4 +187,5 @@ full_hd_shot()
 largest_canvas_and_palette()
 longest_outline()
 many_leaks()
+many_hidden_slips()
 checkerboard()
