@@ -72,8 +72,23 @@ pub fn touching_runs(drawing: Drawing) -> List<(Size, Size)> {
 
   runs = drawing.runs
   var pairs = overlapping_runs(runs, runs, 1)
+  spec stacked = pairs
   for i in 1..runs.size {
+    invariant every pair in stacked { pairs.has(pair) }
+    invariant every k in 1..i {
+      if runs[k - 1].y == runs[k].y { pairs.has((k - 1, k)) }
+    }
+
     if runs[i - 1].y == runs[i].y { pairs.push((i - 1, i)) }
+  }
+
+  // Runs that touch in one row have none between them.
+  prove every b in 0..runs.size {
+    every a in 0..b {
+      if runs[a].y == runs[b].y and runs[a].touches(runs[b]) { a == b - 1 }
+    }
+  } by {
+    prove a == b - 1 or (runs[a].is_before(runs[b - 1]) and runs[b - 1].is_before(runs[b]))
   }
 
   pairs
