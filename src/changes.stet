@@ -55,8 +55,6 @@ fn Comparison.suspects(self, drawing: Size) -> List<Suspect> {
 
   recolored = @recolored(drawing)
   lost = @lost(drawing)
-  proof hint_rules.listing_more(recolored, recolored + lost, @shot(), @colors, drawing)
-  proof hint_rules.listing_more(lost, recolored + lost, @shot(), @colors, drawing)
   recolored + lost
 }
 
@@ -67,7 +65,6 @@ fn Comparison.recolored(self, drawing: Size) -> List<Suspect> {
 
   var suspects = List<Suspect>()
   for index, region in @found[drawing].all {
-    invariant every suspect in suspects { is_real(suspect, @shot(), @colors, drawing) }
     invariant every k in 0..index {
       every elsewhere: u16 {
         each = @found[drawing].all[k]
@@ -157,7 +154,6 @@ fn Comparison.lost(self, drawing: Size) -> List<Suspect> {
         pixels.is_ink(@colors, each.number) or outlines_before[k].is_of(picture, k, @colors)
       })
 
-    invariant every suspect in suspects { is_real(suspect, @shot(), @colors, drawing) }
     invariant every (a, b) in absorbed[..done] {
       here = @found[drawing].all[b]
       if picture.touches(a, here.number) or picture.keeps_outline(a, @drawings[drawing], @colors) {

@@ -107,12 +107,10 @@ pub fn check(edit shot: Shot, limit: Limit) -> List<Findings> {
 
   var found = shot.drawings.map(drawing => regions.find(drawing))
   slipped = List.filled_by(found.size, i => slips.find(shot.drawings, found, shot.palette, i))
-  spec found_before = found
   spec original = frames(shot.drawings, found)
   var gaps = List<Gaps>()
   for i, edit drawing in shot.drawings {
     invariant gaps.size == i and found.size == original.size
-    invariant every k in i..found.size { found[k] == found_before[k] }
     invariant every k in 0..i {
       found[k].describes(shot.drawings[k])
         and are_the_gaps(gaps[k], original[k], shot.drawings[k], shot.palette, limit)
@@ -128,7 +126,6 @@ pub fn check(edit shot: Shot, limit: Limit) -> List<Findings> {
   spec filled = frames(shot.drawings, found)
   spec hints = suspects
   for i, edit each in suspects {
-    invariant every k in i..hints.size { suspects[k] == hints[k] }
     invariant every k in 0..i {
       slips.are_added(hints[k], slipped[k], suspects[k], filled, k)
     }

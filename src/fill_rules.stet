@@ -129,3 +129,28 @@ proof fn drawing_stays_whole(before: Drawing, after: Drawing, colors: Palette, l
     }
   }
 }
+
+pub proof fn safe_fills_leave_no_seam(
+  before: Drawing,
+  after: Drawing,
+  colors: Palette,
+  limit: Int,
+  labels: [Int],
+) {
+  require keeps_the_artwork(before, after), fills_by_labels(before, after, colors, limit, labels)
+  claim leaves_no_seam(before, after, colors)
+
+  prove every i, run in after.runs {
+    every j, other in after.runs {
+      if run.number != before.runs[i].number and run.touches(other) {
+        before.runs[i].touches(before.runs[j])
+          and is_safe_fill(before, colors, limit, labels, labels[i], run.number)
+          and if before.runs[j].number == 0 {
+            other.number == run.number
+          } else {
+            gap_touches(before.runs, labels, labels[i], other.number)
+          }
+      }
+    }
+  }
+}

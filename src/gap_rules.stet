@@ -150,8 +150,6 @@ pub proof fn nothing_is_left(
     if region.number == 0 and region.pixels < limit {
       any hole in holes { hole.region == region }
     }
-  } by {
-    prove holes.map(hole => hole.region).has(region)
   }
 
   prove every i, run in after.runs {

@@ -162,23 +162,6 @@ pub spec fn lists_the_lost(
 
 // ## Lemmas
 
-pub proof fn listing_more(
-  fewer: [Suspect],
-  more: [Suspect],
-  shot: [Frame],
-  colors: Palette,
-  drawing: Int,
-) {
-  require every suspect in fewer { more.has(suspect) }
-  claim if lists_the_recolored(fewer, shot, colors, drawing) {
-    lists_the_recolored(more, shot, colors, drawing)
-  }
-
-  claim if lists_the_lost(fewer, shot, colors, drawing) {
-    lists_the_lost(more, shot, colors, drawing)
-  }
-}
-
 pub proof fn flicker_is_real(
   suspect: Suspect,
   shot: [Frame],
@@ -202,9 +185,6 @@ pub proof fn flicker_is_real(
     }
   } by {
     pixels.majorities_meet(shot[drawing], index, shot[drawing - 1], a, shot[drawing + 1], c)
-    pixels.regions_have_one_number(shot[drawing - 1])
-    pixels.regions_have_one_number(shot[drawing])
-    pixels.regions_have_one_number(shot[drawing + 1])
   }
 }
 
@@ -227,8 +207,6 @@ pub proof fn change_is_real(
     }
   } by {
     pixels.majorities_meet(shot[drawing], index, shot[drawing - 1], a, shot[drawing - 1], a)
-    pixels.regions_have_one_number(shot[drawing - 1])
-    pixels.regions_have_one_number(shot[drawing])
   }
 }
 
@@ -254,8 +232,5 @@ pub proof fn lost_is_real(
     }
   } by {
     pixels.majorities_meet(shot[drawing - 1], earlier, shot[drawing], index, shot[drawing + 1], c)
-    pixels.regions_have_one_number(shot[drawing - 1])
-    pixels.regions_have_one_number(shot[drawing])
-    pixels.regions_have_one_number(shot[drawing + 1])
   }
 }

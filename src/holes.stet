@@ -135,6 +135,7 @@ pub fn fill(edit drawing: Drawing, found: Regions, colors: Palette, limit: Limit
     }
   }
 
+  proof fill_rules.safe_fills_leave_no_seam(before, drawing, colors, limit, found.of_run)
   gaps = gaps_among(found.all, paints, limit)
   prove every index in 0..paints.size {
     (paints[index].size > 0) == any number: u16 { paints[index].has(number) }

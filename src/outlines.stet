@@ -106,7 +106,6 @@ fn merged(pieces: [Run]) -> List<Run> {
   var runs = List<Run>()
   sorted = pieces.sorted_by(piece => (piece.y, piece.left))
   for done, piece in sorted {
-    invariant is_in_reading_order(runs)
     invariant every run in runs {
       every k in done..sorted.size { start(run) <= start(sorted[k]) }
     }
@@ -144,6 +143,5 @@ fn ink_pixels_under(place: Run, drawing: Drawing, colors: Palette) -> Int {
     }
   }
 
-  proof no_ink_after(place, drawing, colors, drawing.runs.size)
   total
 }

@@ -108,13 +108,6 @@ pub spec fn Frame.keeps_outline(self, index: Int, other: Drawing, colors: Palett
 
 // ## Lemmas about counts
 
-pub proof fn count_is_zero(limit: Int, test: fn(Int) -> Bool) {
-  require every pixel in 0..limit { not test(pixel) }
-  claim count_below(limit, test) == 0
-
-  if limit > 0 { count_is_zero(limit - 1, test) }
-}
-
 // `more` passes what `fewer` does, and also the pixels in `from..to`.
 pub proof fn count_grows(
   limit: Int,
@@ -199,18 +192,6 @@ pub proof fn neighbors_touch(one: Run, other: Run, pixel: Int) {
   claim one.touches(other)
 }
 
-pub proof fn regions_have_one_number(picture: Frame) {
-  require picture.is_true()
-  claim every pixel in 0..all_pixels {
-    number_at(picture.drawing, pixel)
-      == if picture.found.all.get(picture.region_at(pixel)) is some(region) {
-        Int(region.number)
-      } else {
-        -1
-      }
-  }
-}
-
 pub proof fn touching_by_runs(picture: Frame, index: Int, number: Int) {
   require picture.is_true(), 0 <= index < picture.found.all.size
   require picture.touches(index, number), number >= 0, number != picture.found.all[index].number
@@ -251,7 +232,6 @@ pub proof fn size_is_right(picture: Frame, index: Int) {
     pixel => picture.region_at(pixel) == index,
     pixel => picture.region_at(pixel) == index and run_at(runs, pixel) < runs.size,
   )
-  prove picture.found.of_run[..runs.size] == picture.found.of_run
 }
 
 proof fn size_so_far(picture: Frame, index: Int, done: Int) {
@@ -267,12 +247,7 @@ proof fn size_so_far(picture: Frame, index: Int, done: Int) {
   }
 
   runs = picture.drawing.runs
-  if done == 0 {
-    count_is_zero(
-      all_pixels,
-      pixel => picture.region_at(pixel) == index and run_at(runs, pixel) < done,
-    )
-  } else {
+  if done > 0 {
     size_so_far(picture, index, done - 1)
     runs_are_apart(runs)
     run = runs[done - 1]
@@ -303,10 +278,4 @@ pub proof fn majorities_meet(first: Frame, a: Int, second: Frame, b: Int, third:
 
 pub proof fn sharing_is_mutual(first: Frame, a: Int, second: Frame, b: Int) {
   claim shared_size(first, a, second, b) == shared_size(second, b, first, a)
-
-  counts_agree(
-    all_pixels,
-    pixel => first.region_at(pixel) == a and second.region_at(pixel) == b,
-    pixel => second.region_at(pixel) == b and first.region_at(pixel) == a,
-  )
 }

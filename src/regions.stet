@@ -72,9 +72,7 @@ pub fn touching_runs(drawing: Drawing) -> List<(Size, Size)> {
 
   runs = drawing.runs
   var pairs = overlapping_runs(runs, runs, 1)
-  spec stacked = pairs
   for i in 1..runs.size {
-    invariant every pair in stacked { pairs.has(pair) }
     invariant every k in 1..i {
       if runs[k - 1].y == runs[k].y { pairs.has((k - 1, k)) }
     }
@@ -87,8 +85,6 @@ pub fn touching_runs(drawing: Drawing) -> List<(Size, Size)> {
     every a in 0..b {
       if runs[a].y == runs[b].y and runs[a].touches(runs[b]) { a == b - 1 }
     }
-  } by {
-    prove a == b - 1 or (runs[a].is_before(runs[b - 1]) and runs[b - 1].is_before(runs[b]))
   }
 
   pairs
@@ -245,7 +241,6 @@ pub fn Regions.at(self, drawing: Drawing, place: Run) -> Region? {
   proved require @describes(drawing)
   claim result == @all.get(pixels.frame(drawing, self).region_at(pixels.start(place)))
 
-  proof pixels.runs_are_apart(drawing.runs)
   index = drawing.index_from(place)
   run = try drawing.runs.get(index)
   if run.y == place.y and run.left <= place.left { @all[@of_run[index]] } else { none }

@@ -80,15 +80,6 @@ pub fn Drawing.next_pixel(self) -> (Int, Int) {
   if last.right == @canvas.width { (0, Int(last.y) + 1) } else { (Int(last.right), Int(last.y)) }
 }
 
-// While a drawing is built up with the runs of a whole one, its next pixel is the next run's first.
-pub proof fn goes_on_as(part: Drawing, whole: Drawing, colors: Palette) {
-  require whole.is_whole(part.canvas, colors), part.runs.is_prefix_of(whole.runs)
-  claim part.is_complete() == (part.runs.size == whole.runs.size)
-  claim if whole.runs.get(part.runs.size) is some(next) {
-    part.next_pixel().0 == next.left and part.next_pixel().1 == next.y
-  }
-}
-
 pub fn Drawing.is_complete(self) -> Bool { @next_pixel().1 >= @canvas.height }
 
 // Adds the next run. Returns false if it doesn't fit in its row, or no rows are left.

@@ -7,7 +7,7 @@ import ./file_rules {
   run_bytes, two_bytes,
 }
 import ./palette { Color, Entry, Kind, Name, Palette }
-import ./shot { Canvas, Drawing, Length, Shot, goes_on_as }
+import ./shot { Canvas, Drawing, Length, Shot }
 
 const signature = "PNTSHOT"
 const version: u8 = 1
@@ -42,7 +42,6 @@ pub fn encode(shot: Shot) -> List<u8> {
     put_drawing(edit out, drawing)
   }
 
-  prove out == contents_bytes(shot)
   out.put_le32(crc.crc32(0, out))
   out
 }
@@ -70,12 +69,7 @@ fn put_palette(edit out: List<u8>, colors: Palette) {
   claim out == old out + palette_bytes(colors.entries)
 
   out.put_le16(u16(colors.entries.size))
-  for i, entry in colors.entries {
-    invariant out
-      == old out + two_bytes(colors.entries.size) + colors.entries[..i].flat_map(entry_bytes)
-
-    put_entry(edit out, entry)
-  }
+  for entry in colors.entries { put_entry(edit out, entry) }
 }
 
 fn put_drawing(edit out: List<u8>, drawing: Drawing) {
@@ -296,8 +290,6 @@ fn read_run(edit input: Cursor, edit drawing: Drawing, colors: Palette) {
         and written.runs.get(drawing.runs.size) is some(run) {
       drawing.next_pixel().0 == run.left and drawing.next_pixel().1 == run.y
     }
-  } by {
-    goes_on_as(drawing, written, colors)
   }
 
   offset = input.position()

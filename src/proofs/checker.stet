@@ -38,7 +38,6 @@ proof fn gaps_reach_the_findings(
   }
 
   if findings.are_all_filled() {
-    prove if gaps.bare.size > 0 { findings.bare.has(gaps.bare[0]) }
     gap_rules.nothing_is_left(
       before.drawing, after, before.found, colors, limit, gaps.holes, gaps.bare,
     )
@@ -68,7 +67,6 @@ proof fn hints_reach_the_findings(
   require slips.are_added(hints, slipped, findings.suspects, filled, drawing)
   claim findings.give_the_hints(original, filled, colors, drawing)
 
-  hint_rules.listing_more(hints, findings.suspects, filled, colors, drawing)
   if drawing > 0 {
     prove every index, patch in original[drawing - 1].found.all {
       every wrong: u16 {
@@ -80,11 +78,8 @@ proof fn hints_reach_the_findings(
       slip_rules.slip_shows(original, colors, drawing, index, wrong)
       pixel = pixels.start(patch.first)
       paint_stays(original[drawing - 1], filled[drawing - 1], pixel)
-      paint_stays(original[drawing], filled[drawing], pixel)
     }
   }
-
-  prove slip_rules.lists_the_slips(findings.suspects, original, filled, colors, drawing)
 }
 
 proof fn paint_stays(before: Frame, after: Frame, pixel: Int) {

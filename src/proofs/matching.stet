@@ -58,8 +58,6 @@ spec fn shared_in(pairs: [(Size, Size)], one: Frame, a: Int, other: Frame, b: In
 proof fn shared_in_none(pairs: [(Size, Size)], one: Frame, a: Int, other: Frame, b: Int) {
   require pairs.size == 0
   claim shared_in(pairs, one, a, other, b) == 0
-
-  pixels.count_is_zero(all_pixels, pixel => is_shared_in(pairs, one, a, other, b, pixel))
 }
 
 proof fn shared_in_one_more(

@@ -72,7 +72,6 @@ proof fn pieces_make_the_outline(
   prove every pixel in 0..all_pixels {
     if picture.is_outline(index, colors, pixel) { cover(outlines[index].pieces, pixel) }
   } by {
-    pixels.borders_by_runs(picture, index, pixel)
     ink = run_at(drawing.runs, pixel)
     prove every b, other in drawing.runs {
       if found.of_run[b] == index and is_next_to(pixel, other) {
@@ -109,11 +108,6 @@ proof fn no_ink_before(place: Run, drawing: Drawing, colors: Palette, done: Int)
   }
 
   claim ink_under_runs(place, drawing, colors, done) == 0
-
-  pixels.count_is_zero(
-    all_pixels,
-    pixel => is_ink_under(place, drawing, colors, pixel) and run_at(drawing.runs, pixel) < done,
-  )
 }
 
 proof fn ink_of_one_run(place: Run, drawing: Drawing, colors: Palette, i: Int) {
@@ -146,12 +140,6 @@ proof fn no_ink_after(place: Run, drawing: Drawing, colors: Palette, done: Int) 
   }
 
   claim ink_under_runs(place, drawing, colors, done) == ink_under(place, drawing, colors)
-
-  pixels.counts_agree(
-    all_pixels,
-    pixel => is_ink_under(place, drawing, colors, pixel) and run_at(drawing.runs, pixel) < done,
-    pixel => is_ink_under(place, drawing, colors, pixel),
-  )
 }
 
 // Runs that don't overlap can be counted one at a time.
@@ -168,10 +156,6 @@ proof fn runs_add_up(runs: [Run], drawing: Drawing, colors: Palette) {
   if runs.last() is some(last) {
     rest = runs[..runs.size - 1]
     runs_add_up(rest, drawing, colors)
-    prove every pixel in 0..all_pixels {
-      cover(runs, pixel) == (cover(rest, pixel) or is_in(pixel, last))
-        and not (cover(rest, pixel) and is_in(pixel, last))
-    }
 
     pixels.count_grows(
       all_pixels,
@@ -184,12 +168,6 @@ proof fn runs_add_up(runs: [Run], drawing: Drawing, colors: Palette) {
       all_pixels,
       pixel => cover(rest, pixel) and is_ink(colors, number_at(drawing, pixel)),
       pixel => is_ink_under(last, drawing, colors, pixel),
-      pixel => cover(runs, pixel) and is_ink(colors, number_at(drawing, pixel)),
-    )
-  } else {
-    pixels.count_is_zero(all_pixels, pixel => cover(runs, pixel))
-    pixels.count_is_zero(
-      all_pixels,
       pixel => cover(runs, pixel) and is_ink(colors, number_at(drawing, pixel)),
     )
   }

@@ -87,7 +87,6 @@ proof fn stays_in_one_piece(first: Frame, index: Int, second: Frame, number: Int
   regions_are_finest(runs, first.found.of_run, labels)
   first_is_inside(first, index)
   head = run_at(runs, start(first.found.all[index].first))
-  prove runs[head] == first.found.all[index].first
   prove every i, run in runs {
     if first.found.of_run[i] == index {
       labels[i] == labels[head]
@@ -113,11 +112,6 @@ proof fn inside_is_mostly_in(first: Frame, a: Int, second: Frame, b: Int) {
   claim is_mostly_in(first, a, second, b)
 
   pixels.size_is_right(first, a)
-  pixels.counts_agree(
-    all_pixels,
-    pixel => first.region_at(pixel) == a,
-    pixel => first.region_at(pixel) == a and second.region_at(pixel) == b,
-  )
 }
 
 pub proof fn twins_are_alike(first: Frame, a: Int, second: Frame, b: Int, third: Frame, c: Int) {
@@ -130,11 +124,6 @@ pub proof fn twins_are_alike(first: Frame, a: Int, second: Frame, b: Int, third:
 
   pixels.size_is_right(first, a)
   pixels.size_is_right(second, b)
-  pixels.counts_agree(
-    all_pixels,
-    pixel => first.region_at(pixel) == a,
-    pixel => second.region_at(pixel) == b,
-  )
   pixels.counts_agree(
     all_pixels,
     pixel => third.region_at(pixel) == c and first.region_at(pixel) == a,
@@ -170,7 +159,6 @@ pub proof fn slip_shows(shot: [Frame], colors: Palette, drawing: Int, index: Int
 
   (before, here, after) = (shot[drawing - 1], shot[drawing], shot[drawing + 1])
   first_is_inside(before, index)
-  pixels.regions_have_one_number(here)
   prove every later in 0..after.found.all.size {
     if have_the_same_pixels(before, index, after, later) {
       before.found.all[index].pixels == after.found.all[later].pixels
@@ -208,12 +196,8 @@ pub proof fn slip_is_hinted(
   merged = here.region_at(start(patch.first))
   later = after.region_at(start(patch.first))
   slip_shows(shot, colors, drawing, index, wrong)
-  prove have_the_same_pixels(before, index, after, later)
   stays_in_one_piece(before, index, here, wrong)
   inside_is_mostly_in(before, index, here, merged)
-  inside_is_mostly_in(after, later, here, merged)
-  inside_is_mostly_in(before, index, after, later)
-  inside_is_mostly_in(after, later, before, index)
   twins_are_alike(before, index, after, later, here, merged)
   region = here.found.all[merged]
   if is_mostly_in(here, merged, before, index) {
@@ -224,8 +208,6 @@ pub proof fn slip_is_hinted(
       if have_the_same_pixels(before, index, here, same) {
         same == merged and is_mostly_in(here, same, before, index)
       }
-    } by {
-      inside_is_mostly_in(here, same, before, index)
     }
 
     prove is_absorbed(shot, colors, drawing, index, merged)
