@@ -1,5 +1,7 @@
 // What filling may do to a drawing, in the spec's terms. The claims in
 // holes.stet and checker.stet hold the code to this, so it mustn't call their helpers.
+part proofs/fill_rules
+
 import ./palette { Palette }
 import ./regions { are_regions, pixels_labeled, reaches_edge }
 import ./shot { Drawing, Run, Shot }
@@ -100,56 +102,6 @@ pub spec fn leaves_no_seam(before: Drawing, after: Drawing, colors: Palette) -> 
     every other in after.runs {
       if run.number != before.runs[i].number and run.touches(other) {
         other.number != 0 and if is_paint(colors, other.number) { other.number == run.number }
-      }
-    }
-  }
-}
-
-pub proof fn stays_whole(before: Shot, after: Shot, limit: Int) {
-  require before.is_whole(), is_filled_copy(before, after, limit)
-  claim after.is_whole()
-
-  prove every i, drawing in after.drawings { drawing.is_whole(after.canvas, after.palette) } by {
-    drawing_stays_whole(before.drawings[i], drawing, before.palette, limit)
-  }
-}
-
-proof fn drawing_stays_whole(before: Drawing, after: Drawing, colors: Palette, limit: Int) {
-  require before.is_whole(before.canvas, colors), keeps_the_artwork(before, after)
-  require fills_the_safe_holes(before, after, colors, limit)
-  claim after.is_whole(before.canvas, colors)
-
-  prove every labels: [Int] {
-    if fills_by_labels(before, after, colors, limit, labels) {
-      every i, run in after.runs {
-        if run.number != before.runs[i].number {
-          is_safe_fill(before, colors, limit, labels, labels[i], run.number)
-        }
-      }
-    }
-  }
-}
-
-pub proof fn safe_fills_leave_no_seam(
-  before: Drawing,
-  after: Drawing,
-  colors: Palette,
-  limit: Int,
-  labels: [Int],
-) {
-  require keeps_the_artwork(before, after), fills_by_labels(before, after, colors, limit, labels)
-  claim leaves_no_seam(before, after, colors)
-
-  prove every i, run in after.runs {
-    every j, other in after.runs {
-      if run.number != before.runs[i].number and run.touches(other) {
-        before.runs[i].touches(before.runs[j])
-          and is_safe_fill(before, colors, limit, labels, labels[i], run.number)
-          and if before.runs[j].number == 0 {
-            other.number == run.number
-          } else {
-            gap_touches(before.runs, labels, labels[i], other.number)
-          }
       }
     }
   }

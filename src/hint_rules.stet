@@ -1,5 +1,7 @@
 // What the color hints have to say, in terms of pixels. The claims in changes.stet, slips.stet and
 // checker.stet hold the code to this, so it mustn't call their helpers.
+part proofs/hint_rules
+
 import ./changes { Suspect }
 import ./palette { Palette }
 import ./pixels { Frame, all_pixels, frame, is_ink, is_mostly_in, number_at }
@@ -157,80 +159,5 @@ pub spec fn lists_the_lost(
     }
   } else {
     true
-  }
-}
-
-// ## Lemmas
-
-pub proof fn flicker_is_real(
-  suspect: Suspect,
-  shot: [Frame],
-  colors: Palette,
-  drawing: Int,
-  index: Int,
-) {
-  require every each in shot { each.is_true() }
-  require is_flicker(shot, colors, drawing, index, suspect.elsewhere), suspect.kind == :flicker
-  require suspect.here == shot[drawing].found.all[index], suspect.region == suspect.here
-  claim is_real(suspect, shot, colors, drawing)
-
-  prove every a in 0..shot[drawing - 1].found.all.size {
-    every c in 0..shot[drawing + 1].found.all.size {
-      if is_mostly_in(shot[drawing], index, shot[drawing - 1], a)
-          and has_number(shot[drawing - 1], a, suspect.elsewhere)
-          and is_mostly_in(shot[drawing], index, shot[drawing + 1], c)
-          and has_number(shot[drawing + 1], c, suspect.elsewhere) {
-        is_real(suspect, shot, colors, drawing)
-      }
-    }
-  } by {
-    pixels.majorities_meet(shot[drawing], index, shot[drawing - 1], a, shot[drawing + 1], c)
-  }
-}
-
-pub proof fn change_is_real(
-  suspect: Suspect,
-  shot: [Frame],
-  colors: Palette,
-  drawing: Int,
-  index: Int,
-) {
-  require every each in shot { each.is_true() }
-  require is_change(shot, colors, drawing, index, suspect.elsewhere), suspect.kind == :change
-  require suspect.here == shot[drawing].found.all[index], suspect.region == suspect.here
-  claim is_real(suspect, shot, colors, drawing)
-
-  prove every a in 0..shot[drawing - 1].found.all.size {
-    if is_mostly_in(shot[drawing], index, shot[drawing - 1], a)
-        and has_number(shot[drawing - 1], a, suspect.elsewhere) {
-      is_real(suspect, shot, colors, drawing)
-    }
-  } by {
-    pixels.majorities_meet(shot[drawing], index, shot[drawing - 1], a, shot[drawing - 1], a)
-  }
-}
-
-pub proof fn lost_is_real(
-  suspect: Suspect,
-  shot: [Frame],
-  colors: Palette,
-  drawing: Int,
-  earlier: Int,
-  index: Int,
-) {
-  require every each in shot { each.is_true() }
-  require is_absorbed(shot, colors, drawing, earlier, index), suspect.kind == :lost
-  require suspect.here == shot[drawing].found.all[index],
-    suspect.region == shot[drawing - 1].found.all[earlier]
-  require suspect.elsewhere == suspect.region.number
-  claim is_real(suspect, shot, colors, drawing)
-
-  prove every c in 0..shot[drawing + 1].found.all.size {
-    if is_mostly_in(shot[drawing - 1], earlier, shot[drawing + 1], c)
-        and has_number(shot[drawing + 1], c, suspect.elsewhere) {
-      is_real(suspect, shot, colors, drawing)
-    }
-  } by {
-    pixels.majorities_meet(shot[drawing - 1], earlier, shot[drawing], index, shot[drawing + 1], c)
   }
 }
