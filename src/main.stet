@@ -57,11 +57,24 @@ fn check(source: cli.File, options: Check) -> u8 {
     }
   }
 
-  // The exit code is 0 only if the copy was saved and the findings are all fills.
+  // There's one set of findings, and it's right for that file and the copy.
+  claim checker.check.calls.size <= 1
   claim if succeeds {
-    io.save returned _ and any checker.check(_, limit) returned findings {
-      limit == options.limit
-        and result == if every found in findings { found.are_all_filled() } { 0 } else { 1 }
+    any io.read(_, _) returned file {
+      any checker.check(after, _) returned findings {
+        (any before: Shot {
+          is_file_of(file, before)
+            and before.is_whole()
+            and checker.are_right(findings, before, after, options.limit)
+        }) and any io.save(_, saved, _) returned _ { is_file_of(saved, after) }
+      }
+    }
+  }
+
+  // The exit code is 0 if, and only if, the findings are all fills.
+  claim if succeeds {
+    any checker.check(_, _) returned findings {
+      result == if every found in findings { found.are_all_filled() } { 0 } else { 1 }
     }
   }
 
