@@ -37,7 +37,7 @@ A *region* is a patch of pixels with one palette entry, joined side to side. A *
 | `change` | The region's match in the drawing before has another entry. Either could be the wrong one. |
 | `lost` | Both neighbors have a patch that has merged here into the color that it touches, as when a shadow is painted as hair. Or it has merged into another color while more than half of its outline is still there, as when a fill leaks through a break in the line. Or several patches have all become one other color. The position and size are from the drawing before. |
 
-`color`, `change` and `lost` are hints, and are never corrected for you. They miss a region that moves by half its size or more, and a patch that's lost in the first or last drawing, or in two in a row. A patch that's really hidden for one drawing can be listed.
+`color`, `change` and `lost` are hints, and are never corrected for you. They miss a region that moves by half its size or more, and a patch that's lost in the first or last drawing, or in two in a row. They can also miss a region that moves or changes shape, if a fill joins it to another. A patch that's really hidden for one drawing can be listed.
 
 Some mistakes can't be told from honest drawing, and aren't listed:
 - a leak whose outline has moved, so that half of it or less is where it was
@@ -45,17 +45,39 @@ Some mistakes can't be told from honest drawing, and aren't listed:
 - a blot of paint that only one drawing has
 
 ## What's proved
-These hold for any shot and any limit, from the shot that was read to the shot that's handed over for saving.
-- Ink and existing paint never change or move, and nor does the palette.
+These hold for any shot and any limit, from the bytes that `check` reads to the bytes that it hands over for saving, and to the *findings* that the list is worded from. The rules that the code is held to are in src/*_rules.stet.
+
+**The copy**
+- It reads back as the original with its safe holes filled. Ink and existing paint never change or move, and nor do the palette or the names.
 - An unpainted region is filled if, and only if, it's below the limit, touches exactly one paint entry and isn't at the edge. All of it gets that entry. Entries are told apart by number, whatever their colors.
 - No fill ends up touching a different paint or an unpainted pixel.
-- Every unpainted region that touches paint and doesn't reach the edge is among its drawing's findings, whatever its size. Printing the findings as the list is only tested.
 
-It's also proved that no file can crash the shot reader, short of running out of memory, and that it refuses a file whose checksum is wrong. Before each save, the output is checked not to be the input file.
+**Holes and bare patches**
+- The holes in the findings are exactly the unpainted regions below the limit, each once, including those at the edge or with only ink around them. Each has its true first pixel, size and paints, and the true reason if it was left.
+- The holes that are called filled are exactly the pixels that changed, and they have the entry that's named.
+- Every bare patch is in the findings, unless a color hint in its drawing is about that very region. Each one that's there is real, with its true first pixel, size and paints.
+
+**Color hints**
+- A painted region that has the same pixels and entry in the drawings on either side, and one other color in between, has a hint in that drawing that names both. That's so if it keeps its shape, if more than half of its outline is still there, or if it touches that color in the drawing before. It's judged on the original, so no fill can hide it. The one exception is a region that was left unpainted and then filled, which is listed as a fill.
+- In the copy, no `color` is missing, and nor is any `change` other than going back after a `color`. Nor is a `lost` patch that touches the color that replaced it, or keeps its outline. Matches and outlines are counted in pixels for this.
+- Every hint gives the first pixel and size of a real region, in the copy or the original. At least one of its pixels has the one entry here and the other in the drawing before, and for `color` and `lost`, in the drawing after too. Neither entry is ink.
+
+**The exit code**
+- A check that gets to its end gives 0 if the findings are all fills, and otherwise 1. So with 0, whatever is still unpainted is at least as large as the limit, and reaches the edge or touches no paint.
+
+**Files**
+- The reader accepts a file if, and only if, it's laid out as src/file_rules.stet says, covers each drawing with numbers from its palette, and has the right checksum. No file can crash the reader, short of running out of memory.
+
+The proofs say nothing of a run that panics or runs out of memory. They take the claims of Stet's libraries as given.
+
+## What's checked as it runs
+- Before each save, the output is checked not to be the input file. It's proved that no save skips this check.
+- Outside the reader, an index or a sum that isn't proved safe stops the program if it goes wrong.
 
 ## What's only tested
-- The color hints, and exactly which holes and bare patches are listed, against examples and a pixel-by-pixel model, and the list's wording.
-- That a leak through a break in the line is listed, on random outlined patches.
-- That files are read and written as FORMAT.md says, so that the copy differs only in its fills and checksum.
+- The list's text. It's proved that what's printed is made from the findings, but not that it has the right line for each. Its lines and totals are compared with the pixels of random shots.
+- That there are no more hints than the table above describes, that no hint or bare patch is repeated, and that several patches which all become one color are `lost`. These are tested against examples and a pixel-by-pixel model.
+- That src/file_rules.stet says what FORMAT.md does, against bytes worked out by hand and files written by a separate script. Which names are allowed is only tested too.
+- Reading the command line, passing the exit code on, exit codes 2 and 3, and the sketches that `pack` reads and `show` prints.
 - That the copy is whole or not written, after a kill, a power loss or a failing disk.
 - Real sizes. A shot of 240 drawings at 1920 × 1080, in an 18 MB file, takes about half a second and 120 MB. The whole shot is held in memory.

@@ -121,7 +121,7 @@ pub fn check(edit shot: Shot, limit: Limit) -> List<Findings> {
   }
 
   // Colors are compared after filling, so that the list is about the copy, and covers the fills
-  // too.
+  // too. The slips from before filling are only added where a fill has hidden them.
   var suspects = changes.find(shot.drawings, found, shot.palette)
   spec filled = frames(shot.drawings, found)
   spec hints = suspects
