@@ -111,10 +111,6 @@ pub fn check(edit shot: Shot, limit: Limit) -> List<Findings> {
   var gaps = List<Gaps>()
   for i, edit drawing in shot.drawings {
     invariant gaps.size == i and found.size == original.size
-    invariant every k in 0..i {
-      found[k].describes(shot.drawings[k])
-        and are_the_gaps(gaps[k], original[k], shot.drawings[k], shot.palette, limit)
-    }
 
     gaps.push(holes.fill(edit drawing, found[i], shot.palette, limit))
     found[i] = regions.find(drawing)

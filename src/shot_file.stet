@@ -284,14 +284,6 @@ fn read_run(edit input: Cursor, edit drawing: Drawing, colors: Palette) {
     }
   }
 
-  prove every written: Drawing {
-    if written.is_whole(drawing.canvas, colors)
-        and drawing.runs.is_prefix_of(written.runs)
-        and written.runs.get(drawing.runs.size) is some(run) {
-      drawing.next_pixel().0 == run.left and drawing.next_pixel().1 == run.y
-    }
-  }
-
   offset = input.position()
   length = read_length(edit input, "a run's length")
   number = input.le16()

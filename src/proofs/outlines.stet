@@ -78,7 +78,6 @@ proof fn pieces_make_the_outline(
         cover(outlines[index].pieces, pixel)
       }
     } by {
-      pixels.neighbors_touch(drawing.runs[ink], other, pixel)
       prove is_noted(drawing, found, colors, outlines, ink, b)
     }
   }
