@@ -66,7 +66,7 @@ These hold for any shot and any limit, from the bytes that `check` reads to the 
 - A check that gets to its end gives 0 if the findings are all fills, and otherwise 1. So with 0, whatever is still unpainted is at least as large as the limit, and reaches the edge or touches no paint.
 
 **Files**
-- The reader accepts a file if, and only if, it's laid out as src/file_rules.stet says, covers each drawing with numbers from its palette, and has the right checksum. No file can crash the reader, short of running out of memory.
+- The reader accepts a file if, and only if, it's exactly the bytes that src/file_rules.stet gives for a shot whose drawings are complete and use only its palette. That includes the checksum. No file can crash the reader, short of running out of memory.
 
 The proofs say nothing of a run that panics or runs out of memory. They take the claims of Stet's libraries as given.
 
