@@ -75,7 +75,7 @@ pub spec fn Shot.is_whole(self) -> Bool {
 pub fn Drawing.new(take name: Name, canvas: Canvas) -> Drawing { Drawing { name, canvas } }
 
 // Returns the x and y of the first pixel that no run covers yet.
-pub fn Drawing.next_pixel(self) -> (Int, Int) {
+fn Drawing.next_pixel(self) -> (Int, Int) {
   last = @runs.last() else return (0, 0)
   if last.right == @canvas.width { (0, Int(last.y) + 1) } else { (Int(last.right), Int(last.y)) }
 }
