@@ -1,6 +1,6 @@
 // Compares each drawing with those on either side, and finds the colors that change suddenly.
 import ./hint_rules {
-  frames, is_absorbed, is_change, is_flicker, is_real, lists_the_lost, lists_the_recolored,
+  frames, is_absorbed, is_flicker, is_real, lists_if_recolored, lists_the_lost, lists_the_recolored,
 }
 import ./matching { Covers }
 import ./outlines { Outline }
@@ -12,13 +12,17 @@ import ./shot { Drawing }
 // - `flicker`: the region has one other color in both neighboring drawings, so it's likely wrong.
 // - `change`: it had another color in the drawing before, and either could be the wrong one.
 // - `lost`: both neighbors have the region, and here it's lost in the color around it, as when a
-//   shadow is painted as hair, or a fill leaks through a break in the line. Its `region` is from
-//   the drawing before.
+//   shadow is painted as hair, or a fill leaks through a break in the line.
 pub type Kind = flicker | change | lost
 
-// `here` is the region that has the suspect color in this drawing, and `elsewhere` is the color
-// that it was compared with.
-pub data Suspect { kind: Kind, region: Region, here: Region, elsewhere: Number }
+// `here` is the region that has the suspect color in this drawing, and `before` is the region of
+// the drawing before that it was compared with.
+pub data Suspect { kind: Kind, before: Region, here: Region }
+
+// The region that the painter is pointed to.
+pub fn Suspect.region(self) -> Region {
+  if @kind == :lost { @before } else { @here }
+}
 
 // `links[i]` is between the drawings `i` and `i + 1`.
 type Comparison { drawings: [Drawing], found: [Regions], colors: read Palette, links: List<Covers> }
@@ -63,28 +67,22 @@ fn Comparison.recolored(self, drawing: Size) -> List<Suspect> {
   claim lists_the_recolored(result, @shot(), @colors, drawing)
   claim every suspect in result { is_real(suspect, @shot(), @colors, drawing) }
 
+  if drawing == 0 { return [] }
   var suspects = List<Suspect>()
-  for index, region in @found[drawing].all {
-    invariant every k in 0..index {
-      every elsewhere: u16 {
-        each = @found[drawing].all[k]
-        if is_flicker(@shot(), @colors, drawing, k, elsewhere) {
-          suspects.has(Suspect { kind: :flicker, region: each, here: each, elsewhere })
-        } else if is_change(@shot(), @colors, drawing, k, elsewhere) {
-          suspects.has(Suspect { kind: :change, region: each, here: each, elsewhere })
-        } else {
-          true
-        }
-      }
-    }
+  for index, here in @found[drawing].all {
+    invariant every k in 0..index { lists_if_recolored(suspects, @shot(), @colors, drawing, k) }
 
-    if @flicker(drawing, index) is some(elsewhere) {
-      suspect = Suspect { kind: :flicker, region, here: region, elsewhere }
-      proof hint_rules.flicker_is_real(suspect, @shot(), @colors, drawing, index)
+    earlier = @links[drawing - 1].earlier_match(index) else continue
+    before = @found[drawing - 1].all[earlier]
+    if not @is_other_color(here.number, before.number) { continue }
+    if @flicker(drawing, index) is not none {
+      suspect = Suspect { kind: :flicker, before, here }
+      proof hint_rules.flicker_is_real(suspect, @shot(), @colors, drawing, earlier, index)
       suspects.push(suspect)
-    } else if @change(drawing, index) is some(elsewhere) {
-      suspect = Suspect { kind: :change, region, here: region, elsewhere }
-      proof hint_rules.change_is_real(suspect, @shot(), @colors, drawing, index)
+    } else if @flicker(drawing - 1, earlier) is none {
+      // Going back to the right color after a flicker isn't a change.
+      suspect = Suspect { kind: :change, before, here }
+      proof hint_rules.change_is_real(suspect, @shot(), @colors, drawing, earlier, index)
       suspects.push(suspect)
     }
   }
@@ -116,21 +114,6 @@ fn Comparison.flicker(self, drawing: Size, index: Size) -> Number? {
   if before == after and @is_other_color(@number(drawing, index), before) { before } else { none }
 }
 
-// Returns the color that the region had before, if it has changed. Going back to the right color
-// after a flicker doesn't count.
-fn Comparison.change(self, drawing: Size, index: Size) -> Number? {
-  proved require drawing < @found.size and index < @found[drawing].all.size
-  claim every number: Number {
-    (result == number) == is_change(@shot(), @colors, drawing, index, number)
-  }
-
-  if drawing == 0 { return none }
-  earlier = try @links[drawing - 1].earlier_match(index)
-  if @flicker(drawing - 1, earlier) is not none { return none }
-  before = @number(drawing - 1, earlier)
-  if @is_other_color(@number(drawing, index), before) { before } else { none }
-}
-
 // Regions that are given one color merge, so they have no matches to compare with.
 fn Comparison.lost(self, drawing: Size) -> List<Suspect> {
   claim lists_the_lost(result, @shot(), @colors, drawing)
@@ -157,12 +140,7 @@ fn Comparison.lost(self, drawing: Size) -> List<Suspect> {
     invariant every (a, b) in absorbed[..done] {
       here = @found[drawing].all[b]
       if picture.touches(a, here.number) or picture.keeps_outline(a, @drawings[drawing], @colors) {
-        suspects.has(Suspect {
-          kind: :lost,
-          region: before.all[a],
-          here,
-          elsewhere: before.all[a].number,
-        })
+        suspects.has(Suspect { kind: :lost, before: before.all[a], here })
       }
     }
 
@@ -182,7 +160,7 @@ fn Comparison.lost(self, drawing: Size) -> List<Suspect> {
     }
 
     if is_lost {
-      suspect = Suspect { kind: :lost, region, here: merged, elsewhere: region.number }
+      suspect = Suspect { kind: :lost, before: region, here: merged }
       proof hint_rules.lost_is_real(suspect, @shot(), @colors, drawing, earlier, index)
       suspects.push(suspect)
     }

@@ -13,7 +13,7 @@ fn suspects_in(drawings: [Str]) -> Text {
   for index, suspects in suspects_of(shot_of(drawings)) {
     for each in suspects {
       words.push(
-        "A{index + 1} {each.kind.name} {symbol(each.here.number)} {symbol(each.elsewhere)}"
+        "A{index + 1} {each.kind.name} {symbol(each.here.number)} {symbol(each.before.number)}"
       )
     }
   }
@@ -97,9 +97,9 @@ fn expect_the_models_suspects(shot: Shot) {
   for index, suspects in suspects_of(shot) {
     remarks = suspects.map(each => Remark {
       kind: each.kind.name,
-      point: (each.region.first.left, each.region.first.y),
+      point: (each.region().first.left, each.region().first.y),
       here: each.here.number,
-      elsewhere: each.elsewhere,
+      elsewhere: each.before.number,
     })
 
     expect remarks == model.remarks(grids, index)

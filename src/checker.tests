@@ -10,7 +10,7 @@ test "a patch that takes the color outside its outline is listed" (seed: u64) {
   var shot = copy leak.shot
   findings = check(edit shot, 10)
   expect findings[1].suspects.any(
-    suspect => suspect.here.number == leak.outside and suspect.elsewhere == leak.inside
+    suspect => suspect.here.number == leak.outside and suspect.before.number == leak.inside
   )
 }
 
@@ -53,8 +53,8 @@ fn is_listed(slip: Slip, limit: Limit) -> Bool {
     or findings.suspects.any(suspect => {
       drawn_in = if suspect.kind == :lost { slip.drawing - 1 } else { slip.drawing }
       suspect.here.number == slip.wrong
-        and suspect.elsewhere == slip.right
-        and leads_to(suspect.region, slip, shot, drawn_in)
+        and suspect.before.number == slip.right
+        and leads_to(suspect.region(), slip, shot, drawn_in)
     })
 }
 

@@ -25,11 +25,8 @@ pub spec fn is_match(first: Frame, a: Int, second: Frame, b: Int) -> Bool {
 
 // The hint is about the regions that have this pixel, and gives their colors, places and sizes.
 pub spec fn tells_of(suspect: Suspect, before: Frame, here: Frame, pixel: Int) -> Bool {
-  before.found.all.get(before.region_at(pixel)) is some(patch)
-    and here.found.all.get(here.region_at(pixel)) is some(region)
-    and suspect.here == region
-    and suspect.elsewhere == patch.number
-    and suspect.region == if suspect.kind == :lost { patch } else { region }
+  before.found.all.get(before.region_at(pixel)) == suspect.before
+    and here.found.all.get(here.region_at(pixel)) == suspect.here
 }
 
 // ## No false alarms
@@ -39,14 +36,14 @@ pub spec fn tells_of(suspect: Suspect, before: Frame, here: Frame, pixel: Int) -
 pub spec fn is_real(suspect: Suspect, shot: [Frame], colors: Palette, drawing: Int) -> Bool {
   opaque
   0 < drawing < shot.size
-    and clash(colors, suspect.here.number, suspect.elsewhere)
+    and clash(colors, suspect.here.number, suspect.before.number)
     and any pixel in 0..all_pixels {
       tells_of(suspect, shot[drawing - 1], shot[drawing], pixel)
         and number_at(shot[drawing].drawing, pixel) == suspect.here.number
-        and number_at(shot[drawing - 1].drawing, pixel) == suspect.elsewhere
+        and number_at(shot[drawing - 1].drawing, pixel) == suspect.before.number
         and (suspect.kind == :change
           or (drawing + 1 < shot.size
-            and number_at(shot[drawing + 1].drawing, pixel) == suspect.elsewhere))
+            and number_at(shot[drawing + 1].drawing, pixel) == suspect.before.number))
     }
 }
 
@@ -118,6 +115,29 @@ pub spec fn is_absorbed(
     }
 }
 
+// If the region is a flicker or a change, a hint of that kind gives it with its match.
+pub spec fn lists_if_recolored(
+  suspects: [Suspect],
+  shot: [Frame],
+  colors: Palette,
+  drawing: Int,
+  index: Int,
+) -> Bool {
+  if not 0 < drawing < shot.size { return true }
+  here = shot[drawing].found.all.get(index) else return true
+  every earlier, before in shot[drawing - 1].found.all {
+    if not is_match(shot[drawing], index, shot[drawing - 1], earlier) {
+      true
+    } else if is_flicker(shot, colors, drawing, index, before.number) {
+      suspects.has(Suspect { kind: :flicker, before, here })
+    } else if is_change(shot, colors, drawing, index, before.number) {
+      suspects.has(Suspect { kind: :change, before, here })
+    } else {
+      true
+    }
+  }
+}
+
 pub spec fn lists_the_recolored(
   suspects: [Suspect],
   shot: [Frame],
@@ -125,16 +145,8 @@ pub spec fn lists_the_recolored(
   drawing: Int,
 ) -> Bool {
   opaque
-  0 <= drawing < shot.size and every index, region in shot[drawing].found.all {
-    every elsewhere: u16 {
-      if is_flicker(shot, colors, drawing, index, elsewhere) {
-        suspects.has(Suspect { kind: :flicker, region, here: region, elsewhere })
-      } else if is_change(shot, colors, drawing, index, elsewhere) {
-        suspects.has(Suspect { kind: :change, region, here: region, elsewhere })
-      } else {
-        true
-      }
-    }
+  0 <= drawing < shot.size and every index in 0..shot[drawing].found.all.size {
+    lists_if_recolored(suspects, shot, colors, drawing, index)
   }
 }
 
@@ -153,7 +165,7 @@ pub spec fn lists_the_lost(
         if is_absorbed(shot, colors, drawing, earlier, index)
             and (before.touches(earlier, here.number)
               or before.keeps_outline(earlier, shot[drawing].drawing, colors)) {
-          suspects.has(Suspect { kind: :lost, region, here, elsewhere: region.number })
+          suspects.has(Suspect { kind: :lost, before: region, here })
         }
       }
     }

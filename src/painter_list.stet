@@ -42,15 +42,15 @@ fn line(label: Str, region: Region, remark: Str) -> Text {
 
 fn suspect_line(suspect: Suspect, colors: Palette) -> Text {
   here = name(suspect.here.number, colors)
-  elsewhere = name(suspect.elsewhere, colors)
+  elsewhere = name(suspect.before.number, colors)
   (label, remark) = match suspect.kind {
     :flicker => ("color", "{here} here, but {elsewhere} on either side")
     :change => ("change", "{here} here, but {elsewhere} in the drawing before")
     :lost => ("lost", "{here} here, but a patch of {elsewhere} on either side")
   }
 
-  warning = night_warning(suspect.here.number, suspect.elsewhere, colors)
-  line(label, suspect.region, remark + warning)
+  warning = night_warning(suspect.here.number, suspect.before.number, colors)
+  line(label, suspect.region(), remark + warning)
 }
 
 fn hole_line(hole: Hole, colors: Palette) -> Text {

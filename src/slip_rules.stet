@@ -61,7 +61,7 @@ pub spec fn is_listed(
   pixel = start(patch.first)
   (wrong == 0 and number_at(filled[drawing].drawing, pixel) > 0) or any suspect in suspects {
     suspect.here.number == wrong
-      and suspect.elsewhere == patch.number
+      and suspect.before.number == patch.number
       and (tells_of(suspect, original[drawing - 1], original[drawing], pixel)
         or tells_of(suspect, filled[drawing - 1], filled[drawing], pixel))
   }

@@ -91,7 +91,7 @@ pub fn find(drawings: [Drawing], found: [Regions], colors: Palette, drawing: Siz
 
 // The hint of this kind that would say that `here` has taken the place of `patch`.
 fn hint(kind: Kind, patch: Region, here: Region) -> Suspect {
-  Suspect { kind, region: if kind == :lost { patch } else { here }, here, elsewhere: patch.number }
+  Suspect { kind, before: patch, here }
 }
 
 // `after` has all of `before`, and otherwise only slips. Each slip is in it, or was filled, or has

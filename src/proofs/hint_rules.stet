@@ -6,24 +6,23 @@ pub proof fn flicker_is_real(
   shot: [Frame],
   colors: Palette,
   drawing: Int,
+  earlier: Int,
   index: Int,
 ) {
   require every each in shot { each.is_true() }
-  require is_flicker(shot, colors, drawing, index, suspect.elsewhere), suspect.kind == :flicker
-  require suspect.here == shot[drawing].found.all[index], suspect.region == suspect.here
+  require is_flicker(shot, colors, drawing, index, suspect.before.number)
+  require is_mostly_in(shot[drawing], index, shot[drawing - 1], earlier)
+  require suspect.here == shot[drawing].found.all[index],
+    suspect.before == shot[drawing - 1].found.all[earlier]
   claim is_real(suspect, shot, colors, drawing)
 
-  prove every a in 0..shot[drawing - 1].found.all.size {
-    every c in 0..shot[drawing + 1].found.all.size {
-      if is_mostly_in(shot[drawing], index, shot[drawing - 1], a)
-          and has_number(shot[drawing - 1], a, suspect.elsewhere)
-          and is_mostly_in(shot[drawing], index, shot[drawing + 1], c)
-          and has_number(shot[drawing + 1], c, suspect.elsewhere) {
-        is_real(suspect, shot, colors, drawing)
-      }
+  prove every c in 0..shot[drawing + 1].found.all.size {
+    if is_mostly_in(shot[drawing], index, shot[drawing + 1], c)
+        and has_number(shot[drawing + 1], c, suspect.before.number) {
+      is_real(suspect, shot, colors, drawing)
     }
   } by {
-    pixels.majorities_meet(shot[drawing], index, shot[drawing - 1], a, shot[drawing + 1], c)
+    pixels.majorities_meet(shot[drawing], index, shot[drawing - 1], earlier, shot[drawing + 1], c)
   }
 }
 
@@ -32,21 +31,18 @@ pub proof fn change_is_real(
   shot: [Frame],
   colors: Palette,
   drawing: Int,
+  earlier: Int,
   index: Int,
 ) {
   require every each in shot { each.is_true() }
-  require is_change(shot, colors, drawing, index, suspect.elsewhere), suspect.kind == :change
-  require suspect.here == shot[drawing].found.all[index], suspect.region == suspect.here
+  require is_change(shot, colors, drawing, index, suspect.before.number), suspect.kind == :change
+  require is_mostly_in(shot[drawing], index, shot[drawing - 1], earlier)
+  require suspect.here == shot[drawing].found.all[index],
+    suspect.before == shot[drawing - 1].found.all[earlier]
   claim is_real(suspect, shot, colors, drawing)
 
-  prove every a in 0..shot[drawing - 1].found.all.size {
-    if is_mostly_in(shot[drawing], index, shot[drawing - 1], a)
-        and has_number(shot[drawing - 1], a, suspect.elsewhere) {
-      is_real(suspect, shot, colors, drawing)
-    }
-  } by {
-    pixels.majorities_meet(shot[drawing], index, shot[drawing - 1], a, shot[drawing - 1], a)
-  }
+  before = shot[drawing - 1]
+  pixels.majorities_meet(shot[drawing], index, before, earlier, before, earlier)
 }
 
 pub proof fn lost_is_real(
@@ -60,13 +56,12 @@ pub proof fn lost_is_real(
   require every each in shot { each.is_true() }
   require is_absorbed(shot, colors, drawing, earlier, index), suspect.kind == :lost
   require suspect.here == shot[drawing].found.all[index],
-    suspect.region == shot[drawing - 1].found.all[earlier]
-  require suspect.elsewhere == suspect.region.number
+    suspect.before == shot[drawing - 1].found.all[earlier]
   claim is_real(suspect, shot, colors, drawing)
 
   prove every c in 0..shot[drawing + 1].found.all.size {
     if is_mostly_in(shot[drawing - 1], earlier, shot[drawing + 1], c)
-        and has_number(shot[drawing + 1], c, suspect.elsewhere) {
+        and has_number(shot[drawing + 1], c, suspect.before.number) {
       is_real(suspect, shot, colors, drawing)
     }
   } by {

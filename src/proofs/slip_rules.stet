@@ -202,7 +202,7 @@ pub proof fn slip_is_hinted(
   region = here.found.all[merged]
   if is_mostly_in(here, merged, before, index) {
     prove is_flicker(shot, colors, drawing, merged, patch.number)
-    prove suspects.has(Suspect { kind: :flicker, region, here: region, elsewhere: patch.number })
+    prove suspects.has(Suspect { kind: :flicker, before: patch, here: region })
   } else {
     prove every same in 0..here.found.all.size {
       if have_the_same_pixels(before, index, here, same) {
@@ -211,11 +211,6 @@ pub proof fn slip_is_hinted(
     }
 
     prove is_absorbed(shot, colors, drawing, index, merged)
-    prove suspects.has(Suspect {
-      kind: :lost,
-      region: patch,
-      here: region,
-      elsewhere: patch.number,
-    })
+    prove suspects.has(Suspect { kind: :lost, before: patch, here: region })
   }
 }
