@@ -43,3 +43,42 @@ test "a region that was missed, and then filled, isn't said to be unpainted" {
   expect lines_for([right, "##### #..h# #####", right])
     == [`filled  x 1, y 1 (2 pixels): now "hair"`]
 }
+
+test "a wrong color is listed though its region changes shape as well" {
+  narrower = "hhhhhh#hhh hhhhhh.hhh hhhhhh#hh#"
+  expect lines_for([with_pinhole, "hhhhhh#sss hhhhhh#sss hhhhhh#sss", narrower])
+    == [`color   x 7, y 0 (9 pixels): "skin" here, but "hair" on either side`]
+}
+
+test "so is one that lasts" {
+  wrong = "hhhhhh#sss hhhhhh#sss hhhhhh#sss"
+  expect lines_for([with_pinhole, wrong, wrong])
+    == [`change  x 7, y 0 (9 pixels): "skin" here, but "hair" in the drawing before`]
+}
+
+test "a region that was missed, and then filled with another color, is listed" {
+  right = "hhhhh hhghh hhhhh hhhhh hhhhh"
+  expect lines_for([right, "hdddh hd.dh hdddh hhhhh hhhhh", right]) == [
+    `color   x 2, y 1 (1 pixel): unpainted here, but "hair shine" on either side`,
+    `filled  x 2, y 1 (1 pixel): now "hair shadow"`,
+  ]
+}
+
+test "so is one that moves" {
+  expect lines_for([
+    "hhhhhhhh hgggghhh hhhhhhhh",
+    "hhhhhhhh hh....hh hhhhhhhh",
+    "hhhhhhhh hhhggggh hhhhhhhh",
+  ])
+    == [
+      `color   x 2, y 1 (4 pixels): unpainted here, but "hair shine" on either side`,
+      `filled  x 2, y 1 (4 pixels): now "hair"`,
+    ]
+}
+
+test "so is one in the last drawing" {
+  expect lines_for(["hhh hgh hhh", "hhh h.h hhh"]) == [
+    `change  x 1, y 1 (1 pixel): unpainted here, but "hair shine" in the drawing before`,
+    `filled  x 1, y 1 (1 pixel): now "hair"`,
+  ]
+}
