@@ -45,8 +45,8 @@ pub spec fn Findings.tell_the_gaps(
     and gap_rules.lists_the_bare_patches(drawing, found, colors, limit, hinted, @bare)
 }
 
-// Each hint is true of the copy or of the original. None that the copy calls for is missing, and
-// nor is any slip in the original.
+// Each hint is true of the copy or of the original. None that either calls for is missing, and nor
+// is any slip.
 pub spec fn Findings.give_the_hints(
   self,
   original: [Frame],
@@ -60,6 +60,7 @@ pub spec fn Findings.give_the_hints(
   })
     and hint_rules.lists_the_recolored(@suspects, filled, colors, drawing)
     and hint_rules.lists_the_lost(@suspects, filled, colors, drawing)
+    and hint_rules.tells_of_the_original(@suspects, original, filled, colors, drawing)
     and slip_rules.lists_the_slips(@suspects, original, filled, colors, drawing)
 }
 

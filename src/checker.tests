@@ -1,5 +1,5 @@
 // These tests ask whether a mistake reaches the painter, and not which rule finds it.
-import ./model { Grid }
+import ./model { Area, Grid }
 import ./palette { Color, Entry }
 import ./regions { Region }
 import ./samples { Slip, pixel_rows, random_leak, random_shot, random_slip }
@@ -49,13 +49,14 @@ fn leads_to(region: Region, slip: Slip, checked: Shot, drawing: Int) -> Bool {
 fn is_listed(slip: Slip, limit: Limit) -> Bool {
   var shot = copy slip.shot
   findings = check(edit shot, limit)[slip.drawing]
-  findings.holes.any(hole => leads_to(hole.region, slip, slip.shot, slip.drawing))
-    or findings.suspects.any(suspect => {
-      drawn_in = if suspect.kind == :lost { slip.drawing - 1 } else { slip.drawing }
-      suspect.here.number == slip.wrong
-        and suspect.before.number == slip.right
-        and leads_to(suspect.region(), slip, shot, drawn_in)
-    })
+  (x, y) = slip.points[0]
+  now = pixel_rows(shot.drawings[slip.drawing])[y][x]
+  now == slip.right or findings.suspects.any(suspect => {
+    drawn_in = if suspect.kind == :lost { slip.drawing - 1 } else { slip.drawing }
+    [slip.wrong, now].has(suspect.here.number)
+      and suspect.before.number == slip.right
+      and leads_to(suspect.region(), slip, shot, drawn_in)
+  })
 }
 
 test "a region that has a wrong color for one drawing is listed" (seed: u64) {
@@ -76,6 +77,34 @@ test "the random slips often rest on each promise alone" {
   }
 
   expect (counts.get(each(Promise.all)) else 0) >= 5
+}
+
+// Returns the areas of the copy that have a hint's region in the drawing before, and in this one.
+fn areas_of(hint: Suspect, checked: Shot, drawing: Int) -> (Area, Area) {
+  (
+    area_of(hint.before, checked.drawings[drawing - 1]),
+    area_of(hint.here, checked.drawings[drawing]),
+  )
+}
+
+fn area_of(region: Region, drawing: Drawing) -> Area {
+  start = (Int(region.first.left), Int(region.first.y))
+  model.areas(pixel_rows(drawing)).first_where(area => area.points.has(start)) else panic("no area")
+}
+
+test "filling takes a color off the list only by putting it right" (seed: u64) {
+  for original in [random_shot(seed), random_slip(seed).shot] {
+    var shot = copy original
+    unfilled = check(edit shot, 1)
+    for drawing, findings in check(edit shot, 10) {
+      listed = findings.suspects.map(suspect => areas_of(suspect, shot, drawing))
+      expect listed.all(((before, here)) => before.number != here.number)
+      for hint in unfilled[drawing].suspects {
+        (before, here) = areas_of(hint, shot, drawing)
+        expect before.number == here.number or listed.has((before, here))
+      }
+    }
+  }
 }
 
 test "the fills and the findings are the same if every entry has one day color" (seed: u64) {

@@ -4,8 +4,8 @@ part proofs/hint_rules
 
 import ./changes { Suspect }
 import ./palette { Palette }
-import ./pixels { Frame, all_pixels, frame, is_ink, is_mostly_in, number_at }
-import ./regions { Regions }
+import ./pixels { Frame, all_pixels, frame, is_ink, is_mostly_in, number_at, start }
+import ./regions { Region, Regions }
 import ./shot { Drawing }
 
 pub spec fn frames(drawings: [Drawing], found: [Regions]) -> [Frame] {
@@ -171,5 +171,39 @@ pub spec fn lists_the_lost(
     }
   } else {
     true
+  }
+}
+
+// ## No fill hides a hint
+
+// Returns the region of the copy that a region of the original has become, or become a part of.
+pub spec fn after_filling(region: Region, filled: Frame) -> Region? {
+  filled.found.all.get(filled.region_at(start(region.first)))
+}
+
+// A hint about the original is listed, or one is about the same two regions in the copy, or the
+// fills have given them one entry.
+pub spec fn is_told(hint: Suspect, suspects: [Suspect], filled: [Frame], drawing: Int) -> Bool {
+  0 < drawing < filled.size
+    and after_filling(hint.before, filled[drawing - 1]) is some(before)
+    and after_filling(hint.here, filled[drawing]) is some(here)
+    and (suspects.has(hint)
+      or before.number == here.number
+      or any suspect in suspects { suspect.before == before and suspect.here == here })
+}
+
+// The painter is told of all that they would have been if nothing had been filled.
+pub spec fn tells_of_the_original(
+  suspects: [Suspect],
+  original: [Frame],
+  filled: [Frame],
+  colors: Palette,
+  drawing: Int,
+) -> Bool {
+  opaque
+  any hints: List<Suspect> {
+    lists_the_recolored(hints, original, colors, drawing)
+      and lists_the_lost(hints, original, colors, drawing)
+      and every hint in hints { is_told(hint, suspects, filled, drawing) }
   }
 }

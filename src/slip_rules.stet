@@ -47,8 +47,8 @@ pub spec fn is_slip(shot: [Frame], colors: Palette, drawing: Int, index: Int, wr
       or before.touches(index, wrong))
 }
 
-// A hint names both colors, and tells of the patch's first pixel in the `original` or in the
-// `filled` copy. Or else the patch was left unpainted, and has been filled as a hole.
+// A hint tells of the patch's first pixel, with the colors that it has in the `original` or in the
+// `filled` copy. Or else the patch was left unpainted, and has been filled with its own entry.
 pub spec fn is_listed(
   suspects: [Suspect],
   original: [Frame],
@@ -59,9 +59,9 @@ pub spec fn is_listed(
 ) -> Bool {
   if not 0 < drawing < min(original.size, filled.size) { return false }
   pixel = start(patch.first)
-  (wrong == 0 and number_at(filled[drawing].drawing, pixel) > 0) or any suspect in suspects {
-    suspect.here.number == wrong
-      and suspect.before.number == patch.number
+  number_at(filled[drawing].drawing, pixel) == patch.number or any suspect in suspects {
+    suspect.before.number == patch.number
+      and (suspect.here.number == wrong or wrong == 0)
       and (tells_of(suspect, original[drawing - 1], original[drawing], pixel)
         or tells_of(suspect, filled[drawing - 1], filled[drawing], pixel))
   }
