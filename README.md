@@ -37,7 +37,7 @@ A *region* is a patch of pixels with one palette entry, joined side to side. A *
 | `change` | The region's match in the drawing before has another entry. Either could be the wrong one. |
 | `lost` | Both neighbors have a patch that has merged here into the color that it touches, as when a shadow is painted as hair. Or it has merged into another color while more than half of its outline is still there, as when a fill leaks through a break in the line. Or several patches have all become one other color. The position and size are from the drawing before. |
 
-`color`, `change` and `lost` are hints, and are never corrected for you. They miss a region that moves by half its size or more, and a patch that's lost in the first or last drawing, or in two in a row. They can also miss a region that moves or changes shape, if a fill joins it to another. A patch that's really hidden for one drawing can be listed.
+`color`, `change` and `lost` are hints, and are never corrected for you. They miss a region that moves by half its size or more, and a patch that's lost in the first or last drawing, or in two in a row. Both the original and the copy are compared, so a fill can't hide a hint. A patch that's really hidden for one drawing can be listed.
 
 Some mistakes can't be told from honest drawing, and aren't listed:
 - a leak whose outline has moved, so that half of it or less is where it was
@@ -58,8 +58,9 @@ These hold for any shot and any limit, from the bytes that `check` reads to the 
 - Every bare patch is in the findings, unless a color hint in its drawing is about that very region. Each one that's there is real, with its true first pixel, size and paints.
 
 **Color hints**
-- A painted region that has the same pixels and entry in the drawings on either side, and one other color in between, has a hint in that drawing that names both. That's so if it keeps its shape, if more than half of its outline is still there, or if it touches that color in the drawing before. It's judged on the original, so no fill can hide it. The one exception is a region that was left unpainted and then filled, which is listed as a fill.
+- A painted region that has the same pixels and entry in the drawings on either side, and one other color in between, has a hint in that drawing that names both. That's so if it keeps its shape, if more than half of its outline is still there, or if it touches that color in the drawing before. If it was left unpainted and then filled with its own entry, it needs no hint. If it was filled with another, the hint may name that one.
 - In the copy, no `color` is missing, and nor is any `change` other than going back after a `color`. Nor is a `lost` patch that touches the color that replaced it, or keeps its outline. Matches and outlines are counted in pixels for this.
+- The same goes for the original, unless the copy has a hint about the same two regions, or the fills gave them one entry.
 - Every hint gives the first pixel and size of a real region, in the copy or the original. At least one of its pixels has the one entry here and the other in the drawing before, and for `color` and `lost`, in the drawing after too. Neither entry is ink.
 
 **The exit code**

@@ -4,6 +4,7 @@ part proofs/checker
 import ./changes { Suspect }
 import ./fill_rules
 import ./gap_rules
+import ./hidden_hints
 import ./hint_rules { frames, is_real }
 import ./holes { BarePatch, Gaps, Hole, Limit }
 import ./palette { Palette }
@@ -11,7 +12,6 @@ import ./pixels { Frame }
 import ./regions { Regions }
 import ./shot { Drawing, Shot }
 import ./slip_rules
-import ./slips
 
 // What was found in one drawing.
 pub data Findings { holes: List<Hole>, bare: List<BarePatch>, suspects: List<Suspect> }
@@ -107,7 +107,7 @@ pub fn check(edit shot: Shot, limit: Limit) -> List<Findings> {
   }
 
   var found = shot.drawings.map(drawing => regions.find(drawing))
-  slipped = List.filled_by(found.size, i => slips.find(shot.drawings, found, shot.palette, i))
+  in_original = changes.find(shot.drawings, found, shot.palette)
   spec original = frames(shot.drawings, found)
   var gaps = List<Gaps>()
   for i, edit drawing in shot.drawings {
@@ -117,18 +117,13 @@ pub fn check(edit shot: Shot, limit: Limit) -> List<Findings> {
     found[i] = regions.find(drawing)
   }
 
-  // Colors are compared after filling, so that the list is about the copy, and covers the fills
-  // too. The slips from before filling are only added where a fill has hidden them.
-  var suspects = changes.find(shot.drawings, found, shot.palette)
+  // The list is about the copy, so a hint from the original is only added if a fill has hidden it.
+  in_copy = changes.find(shot.drawings, found, shot.palette)
   spec filled = frames(shot.drawings, found)
-  spec hints = suspects
-  for i, edit each in suspects {
-    invariant every k in 0..i {
-      slips.are_added(hints[k], slipped[k], suspects[k], filled, k)
-    }
-
-    slips.add_hidden(edit each, slipped[i], shot.drawings, found, i)
-  }
+  suspects = List.filled_by(
+    shot.drawings.size,
+    i => hidden_hints.merge(in_copy[i], in_original[i], shot.drawings, found, i),
+  )
 
   findings = List.filled_by(shot.drawings.size, i => findings_of(gaps[i], suspects[i]))
   prove every i, each in findings {
@@ -138,7 +133,7 @@ pub fn check(edit shot: Shot, limit: Limit) -> List<Findings> {
       }
   } by {
     gaps_reach_the_findings(each, gaps[i], original[i], shot.drawings[i], shot.palette, limit)
-    hints_reach_the_findings(each, hints[i], slipped[i], original, filled, shot.palette, i)
+    hints_reach_the_findings(each, in_copy[i], in_original[i], original, filled, shot.palette, i)
   }
 
   findings

@@ -1,5 +1,5 @@
-// What the color hints have to say, in terms of pixels. The claims in changes.stet, slips.stet and
-// checker.stet hold the code to this, so it mustn't call their helpers.
+// What the color hints have to say, in terms of pixels. The claims in changes.stet,
+// hidden_hints.stet and checker.stet hold the code to this, so it mustn't call their helpers.
 part proofs/hint_rules
 
 import ./changes { Suspect }

@@ -1,5 +1,5 @@
-// Rule 5 of NOTES.md in its own words, which say nothing of matches. The claims in slips.stet and
-// checker.stet hold the code to this, so it mustn't call their helpers.
+// Rule 5 of NOTES.md in its own words, which say nothing of matches. The claims in checker.stet
+// hold the code to this, so it mustn't call their helpers.
 part proofs/slip_rules
 
 import ./changes { Suspect }

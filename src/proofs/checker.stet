@@ -44,10 +44,17 @@ proof fn gaps_reach_the_findings(
   }
 }
 
+// `hints` has all that these frames call for, and each is true of them.
+spec fn are_the_hints(hints: [Suspect], shot: [Frame], colors: Palette, drawing: Int) -> Bool {
+  hint_rules.lists_the_recolored(hints, shot, colors, drawing)
+    and hint_rules.lists_the_lost(hints, shot, colors, drawing)
+    and every hint in hints { is_real(hint, shot, colors, drawing) }
+}
+
 proof fn hints_reach_the_findings(
   findings: Findings,
-  hints: [Suspect],
-  slipped: [slips.Slip],
+  in_copy: List<Suspect>,
+  in_original: List<Suspect>,
   original: [Frame],
   filled: [Frame],
   colors: Palette,
@@ -60,11 +67,15 @@ proof fn hints_reach_the_findings(
       and fill_rules.keeps_the_artwork(each.drawing, filled[i].drawing)
   }
 
-  require hint_rules.lists_the_recolored(hints, filled, colors, drawing)
-  require hint_rules.lists_the_lost(hints, filled, colors, drawing)
-  require every suspect in hints { is_real(suspect, filled, colors, drawing) }
-  require slips.are_the_slips(slipped, original, colors, drawing)
-  require slips.are_added(hints, slipped, findings.suspects, filled, drawing)
+  require gap_rules.tells_the_fills(
+    original[drawing].drawing,
+    filled[drawing].drawing,
+    original[drawing].found,
+    findings.holes,
+  )
+  require are_the_hints(in_copy, filled, colors, drawing)
+  require are_the_hints(in_original, original, colors, drawing)
+  require hidden_hints.are_merged(findings.suspects, in_copy, in_original, filled, drawing)
   claim findings.give_the_hints(original, filled, colors, drawing)
 
   if drawing > 0 {
@@ -76,10 +87,39 @@ proof fn hints_reach_the_findings(
       }
     } by {
       slip_rules.slip_shows(original, colors, drawing, index, wrong)
+      slip_rules.slip_is_hinted(in_original, original, colors, drawing, index, wrong)
       pixel = pixels.start(patch.first)
       paint_stays(original[drawing - 1], filled[drawing - 1], pixel)
+      paint_stays(original[drawing], filled[drawing], pixel)
+      no_fill_splits_a_region(original[drawing], filled[drawing], findings.holes, pixel)
     }
   }
+}
+
+proof fn no_fill_splits_a_region(before: Frame, after: Frame, holes: [Hole], pixel: Int) {
+  require before.is_true(),
+    after.is_true(),
+    fill_rules.keeps_the_artwork(before.drawing, after.drawing)
+  require gap_rules.tells_the_fills(before.drawing, after.drawing, before.found, holes)
+  require 0 <= pixel < pixels.all_pixels, before.region_at(pixel) >= 0
+  claim before.found.all.get(before.region_at(pixel)) is some(region)
+    and after.region_at(pixel) == after.region_at(pixels.start(region.first))
+
+  index = before.region_at(pixel)
+  runs = before.drawing.runs
+  number = after.drawing.runs[pixels.run_at(runs, pixel)].number
+  prove every i in 0..runs.size {
+    if before.found.of_run[i] == index { after.drawing.runs[i].number == number }
+  }
+
+  pixels.runs_are_apart(after.drawing.runs)
+  prove every other in 0..pixels.all_pixels {
+    if before.region_at(other) == index {
+      pixels.is_in(other, after.drawing.runs[pixels.run_at(runs, other)])
+    }
+  }
+
+  slip_rules.stays_in_one_piece(before, index, after, number)
 }
 
 proof fn paint_stays(before: Frame, after: Frame, pixel: Int) {

@@ -61,7 +61,7 @@ proof fn regions_are_finest(runs: [Run], labels: [Int], other: [Int]) {
 }
 
 // A region whose pixels all have one number in another drawing is inside one region there.
-proof fn stays_in_one_piece(first: Frame, index: Int, second: Frame, number: Int) {
+pub proof fn stays_in_one_piece(first: Frame, index: Int, second: Frame, number: Int) {
   require first.is_true(), second.is_true(), 0 <= index < first.found.all.size, number >= 0
   require is_all(first, index, second.drawing, number)
   claim every pixel in 0..all_pixels {

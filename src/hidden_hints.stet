@@ -1,0 +1,48 @@
+// Keeps a fill from hiding a wrong color. Filling a pinhole in a line joins the regions on both
+// sides of it, and filling a highlight that was missed joins it to the color around it. Either way,
+// the copy no longer has the region that was wrong, so the original is compared too.
+import ./changes { Suspect }
+import ./hint_rules { frames, is_told }
+import ./pixels { Frame }
+import ./regions { Regions }
+import ./shot { Drawing }
+
+// `all` has the hints that are `in_copy`, tells of those `in_original`, and has no others.
+pub spec fn are_merged(
+  all: [Suspect],
+  in_copy: [Suspect],
+  in_original: [Suspect],
+  filled: [Frame],
+  drawing: Int,
+) -> Bool {
+  (every hint in in_copy { all.has(hint) })
+    and (every hint in in_original { is_told(hint, all, filled, drawing) })
+    and every hint in all { in_copy.has(hint) or in_original.has(hint) }
+}
+
+// Returns one drawing's hints from the copy, and then those from the original that the fills have
+// hidden. `drawings` and `found` are the copy's.
+pub fn merge(
+  in_copy: [Suspect],
+  in_original: [Suspect],
+  drawings: [Drawing],
+  found: [Regions],
+  drawing: Size,
+) -> List<Suspect> {
+  proved require regions.are_of(found, drawings)
+  claim are_merged(result, in_copy, in_original, frames(drawings, found), drawing)
+
+  listed = Set.of(in_copy.map(hint => (hint.before, hint.here)))
+  var all = copy in_copy
+  for done, hint in in_original {
+    invariant are_merged(all, in_copy, in_original[..done], frames(drawings, found), drawing)
+
+    before =
+      found[drawing - 1].at(drawings[drawing - 1], hint.before.first) else panic("no run has moved")
+    here = found[drawing].at(drawings[drawing], hint.here.first) else panic("no run has moved")
+    is_put_right = before.number == here.number
+    if not is_put_right and not listed.has((before, here)) { all.push(hint) }
+  }
+
+  all
+}
