@@ -86,7 +86,6 @@ proof fn hints_reach_the_findings(
         }
       }
     } by {
-      slip_rules.slip_shows(original, colors, drawing, index, wrong)
       slip_rules.slip_is_hinted(in_original, original, colors, drawing, index, wrong)
       pixel = pixels.start(patch.first)
       paint_stays(original[drawing - 1], filled[drawing - 1], pixel)

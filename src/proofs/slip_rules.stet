@@ -43,7 +43,7 @@ proof fn touching_runs_are_joined(picture: Frame, one: Run, other: Run, number: 
   neighbors_are_joined(picture, a, b)
 }
 
-pub proof fn first_is_inside(picture: Frame, index: Int) {
+proof fn first_is_inside(picture: Frame, index: Int) {
   require picture.is_true(), 0 <= index < picture.found.all.size
   claim picture.region_at(start(picture.found.all[index].first)) == index
 
@@ -114,12 +114,12 @@ proof fn inside_is_mostly_in(first: Frame, a: Int, second: Frame, b: Int) {
   pixels.size_is_right(first, a)
 }
 
-pub proof fn twins_are_alike(first: Frame, a: Int, second: Frame, b: Int, third: Frame, c: Int) {
+proof fn twins_are_alike(first: Frame, a: Int, second: Frame, b: Int, third: Frame, c: Int) {
   require first.is_true(),
     second.is_true(),
     0 <= a < first.found.all.size,
     have_the_same_pixels(first, a, second, b)
-  claim first.found.all[a].pixels == second.found.all[b].pixels
+  claim first.size(a) == second.size(b)
   claim is_mostly_in(third, c, first, a) == is_mostly_in(third, c, second, b)
 
   pixels.size_is_right(first, a)
@@ -131,43 +131,6 @@ pub proof fn twins_are_alike(first: Frame, a: Int, second: Frame, b: Int, third:
   )
 }
 
-// What can be seen of a slip at its first pixel.
-pub spec fn shows_at_first(
-  before: Frame,
-  here: Frame,
-  after: Frame,
-  colors: Palette,
-  index: Int,
-  wrong: Int,
-) -> Bool {
-  before.found.all.get(index) is some(patch)
-    and before.region_at(start(patch.first)) == index
-    and is_paint(colors, patch.number)
-    and wrong != patch.number
-    and not is_ink(colors, wrong)
-    and has_number(here, here.region_at(start(patch.first)), wrong)
-    and after.found.all.get(after.region_at(start(patch.first))) is some(later)
-    and later.number == patch.number
-    and later.pixels == patch.pixels
-}
-
-pub proof fn slip_shows(shot: [Frame], colors: Palette, drawing: Int, index: Int, wrong: Int) {
-  require every each in shot { each.is_true() }
-  require is_slip(shot, colors, drawing, index, wrong)
-  claim 0 < drawing < shot.size - 1
-    and shows_at_first(shot[drawing - 1], shot[drawing], shot[drawing + 1], colors, index, wrong)
-
-  (before, here, after) = (shot[drawing - 1], shot[drawing], shot[drawing + 1])
-  first_is_inside(before, index)
-  prove every later in 0..after.found.all.size {
-    if have_the_same_pixels(before, index, after, later) {
-      before.found.all[index].pixels == after.found.all[later].pixels
-    }
-  } by {
-    twins_are_alike(before, index, after, later, here, 0)
-  }
-}
-
 pub proof fn slip_is_hinted(
   suspects: [Suspect],
   shot: [Frame],
@@ -177,12 +140,13 @@ pub proof fn slip_is_hinted(
   wrong: Int,
 ) {
   require every each in shot { each.is_true() }
-  require 0 < drawing < shot.size - 1, 0 <= index < shot[drawing - 1].found.all.size
+  require 0 < drawing < shot.size, 0 <= index < shot[drawing - 1].found.all.size
   require is_slip(shot, colors, drawing, index, wrong)
   require lists_the_recolored(suspects, shot, colors, drawing),
     lists_the_lost(suspects, shot, colors, drawing)
   claim any suspect in suspects {
-    suspect.kind != :change
+    suspect.before == shot[drawing - 1].found.all[index]
+      and suspect.here.number == wrong
       and tells_of(
         suspect,
         shot[drawing - 1],
@@ -195,7 +159,7 @@ pub proof fn slip_is_hinted(
   patch = before.found.all[index]
   merged = here.region_at(start(patch.first))
   later = after.region_at(start(patch.first))
-  slip_shows(shot, colors, drawing, index, wrong)
+  first_is_inside(before, index)
   stays_in_one_piece(before, index, here, wrong)
   inside_is_mostly_in(before, index, here, merged)
   twins_are_alike(before, index, after, later, here, merged)
