@@ -62,3 +62,8 @@ test "a mistake is reported with its line" {
   expect mistake_with("aaaa\n", "") == "line 6: the drawing needs 2 rows"
   expect mistake_with("aaaa\n", "aaaa\naaaa") == "line 8: expected `ink`, `paint` or `drawing`"
 }
+
+test "a full-width space isn't a symbol, since a row of them would be skipped as blank" {
+  text = "size 2 2\npaint \u{3000} #000000 #000000 sky\ndrawing A\n\u{3000}\u{3000}\n..\n"
+  expect parse(text) fails Mistake { line: 2, .. }
+}
