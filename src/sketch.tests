@@ -67,3 +67,18 @@ test "a full-width space isn't a symbol, since a row of them would be skipped as
   text = "size 2 2\npaint \u{3000} #000000 #000000 sky\ndrawing A\n\u{3000}\u{3000}\n..\n"
   expect parse(text) fails Mistake { line: 2, .. }
 }
+
+test "any character that's taken as a symbol can make up a row" {
+  for code in 0..=0xffff {
+    symbol = Char.of(u32(code)) else continue
+    header = "size 2 1\npaint {symbol} #000000 #000000 sky\n"
+    _ = parse(header) catch _ { continue }
+    expect pixel_rows(parse("{header}drawing A\n{symbol}{symbol}\n").drawings[0]) == [[1, 1]]
+  }
+}
+
+test "letters, punctuation and ideographs are symbols" {
+  symbol = each("a", "#", "-", "é", "髪", "\u{20000}")
+  shot = parse("size 1 1\npaint {symbol} #000000 #000000 sky\ndrawing A\n{symbol}")
+  expect pixel_rows(shot.drawings[0]) == [[1]]
+}
