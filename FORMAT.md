@@ -31,6 +31,6 @@ A sketch is a shot as UTF-8 text, with one symbol for each pixel. It suits small
     hhhh
 
 - The first line has the width and the height.
-- An `ink` or a `paint` line adds a palette entry: its symbol, its day color, its night color and its name. It comes before the first drawing that uses it.
+- An `ink` or a `paint` line adds a palette entry: its symbol, its day color, its night color and its name. It comes before the first drawing that uses it. A symbol is one character, and can't be any kind of space.
 - A `drawing` line has the drawing's name, and its rows follow. `.` is an unpainted pixel.
 - Blank lines are skipped.

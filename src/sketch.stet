@@ -67,7 +67,9 @@ fn parse_entry(kind: Kind, text: Str) -> (Char, Entry)? {
   (day, after_day) = first_word(after_symbol)
   (night, name) = first_word(after_day)
   [symbol] = word.char_list() else return none
-  if symbol.is_unsafe_to_print() { return none }
+
+  // A row of blank symbols would be skipped as a blank line.
+  if symbol.is_unsafe_to_print() or word.is_blank() { return none }
   entry = Entry {
     name: try Name.of(name),
     kind,
