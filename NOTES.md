@@ -1,7 +1,11 @@
 # Notes
 
 ## Open questions about the spec
-None.
+- **Does a shot file repeat a drawing that's held for several frames?** Here each drawing is compared with the very next, so a shadow that's painted as hair in a repeated drawing isn't listed, and the exit code can be 0. The alternative is to compare a run of identical drawings as one.
+- **Should a moving patch be `lost` more readily?** Here its two neighbors have to match each other, so a shadow 4 pixels wide that moves 1 pixel a drawing, and is painted as hair in one, isn't listed. A looser match would list it, and more honest drawing too.
+- **Should a patch with no outline be `lost` in a color that it didn't touch before?** Here it isn't, since a shadow may really have passed over it. So a glint that's painted over with a new shadow isn't listed.
+- **Should `check` refuse to print its list into the shot or the copy?** Here it doesn't look. `>> SHOT` leaves the original refused as damaged, against rule 6, and `-o COPY > COPY` loses the list with no error. Both could be refused, but `> SHOT` empties the file before the program starts.
+- **May a name begin or end with a full-width or no-break space?** Here it may, so two entries can have names that look the same. Refusing those would lock out files that open today.
 
 ## Rules that must always hold
 1. My ink lines, and everything that I've already painted, are never changed.

@@ -37,7 +37,11 @@ A *region* is a patch of pixels with one palette entry, joined side to side. A *
 | `change` | The region's match in the drawing before has another entry. Either could be the wrong one. |
 | `lost` | Both neighbors have a patch that has merged here into the color that it touches, as when a shadow is painted as hair. Or it has merged into another color while more than half of its outline is still there, as when a fill leaks through a break in the line. Or several patches have all become one other color. The position and size are from the drawing before. |
 
-`color`, `change` and `lost` are hints, and are never corrected for you. They miss a region that moves by half its size or more, and a patch that's lost in the first or last drawing, or in two in a row. Both the original and the copy are compared, so a fill can't hide a hint. A patch that's really hidden for one drawing can be listed.
+`color`, `change` and `lost` are hints, and are never corrected for you. Both the original and the copy are compared, so a fill can't hide a hint. A patch that's really hidden for one drawing can be listed. The hints miss:
+- a region that moves by half its size or more from one drawing to the next
+- a lost patch that moves by a quarter of its size or more in each drawing, since the drawings on either side of it have to match each other
+- a patch that's lost in the first or last drawing, or in two in a row, as in a drawing that's held
+- a patch with no outline that's lost in a color that it didn't touch in the drawing before
 
 Some mistakes can't be told from honest drawing, and aren't listed:
 - a leak whose outline has moved, so that half of it or less is where it was
@@ -72,7 +76,7 @@ These hold for any shot and any limit, from the bytes that `check` reads to the 
 The proofs say nothing of a run that panics or runs out of memory. They take the claims of Stet's libraries as given.
 
 ## What's checked as it runs
-- Before each save, the output is checked not to be the input file. It's proved that no save skips this check.
+- Before each save, the output is checked not to be the input file. It's proved that no save skips this check. Where the shell sends the list isn't checked, so don't point `>` or `>>` at the shot or the copy.
 - Outside the reader, an index or a sum that isn't proved safe stops the program if it goes wrong.
 
 ## What's only tested
