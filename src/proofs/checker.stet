@@ -78,6 +78,8 @@ proof fn hints_reach_the_findings(
   require hidden_hints.are_merged(findings.suspects, in_copy, in_original, filled, drawing)
   claim findings.give_the_hints(original, filled, colors, drawing)
 
+  // Without this, the prover takes seconds to find which list of hints is meant.
+  hint_rules.original_is_told(in_original, findings.suspects, original, filled, colors, drawing)
   if drawing > 0 {
     prove every index, patch in original[drawing - 1].found.all {
       every wrong: u16 {
@@ -89,7 +91,6 @@ proof fn hints_reach_the_findings(
       slip_rules.slip_is_hinted(in_original, original, colors, drawing, index, wrong)
       pixel = pixels.start(patch.first)
       paint_stays(original[drawing - 1], filled[drawing - 1], pixel)
-      paint_stays(original[drawing], filled[drawing], pixel)
       no_fill_splits_a_region(original[drawing], filled[drawing], findings.holes, pixel)
     }
   }

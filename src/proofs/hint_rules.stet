@@ -41,8 +41,15 @@ pub proof fn change_is_real(
     suspect.before == shot[drawing - 1].found.all[earlier]
   claim is_real(suspect, shot, colors, drawing)
 
-  before = shot[drawing - 1]
-  pixels.majorities_meet(shot[drawing], index, before, earlier, before, earlier)
+  // Most of the region is in its match, so they share a pixel.
+  pixels.majorities_meet(
+    shot[drawing],
+    index,
+    shot[drawing - 1],
+    earlier,
+    shot[drawing - 1],
+    earlier,
+  )
 }
 
 pub proof fn lost_is_real(
@@ -67,4 +74,18 @@ pub proof fn lost_is_real(
   } by {
     pixels.majorities_meet(shot[drawing - 1], earlier, shot[drawing], index, shot[drawing + 1], c)
   }
+}
+
+pub proof fn original_is_told(
+  hints: List<Suspect>,
+  suspects: [Suspect],
+  original: [Frame],
+  filled: [Frame],
+  colors: Palette,
+  drawing: Int,
+) {
+  require lists_the_recolored(hints, original, colors, drawing)
+  require lists_the_lost(hints, original, colors, drawing)
+  require every hint in hints { is_told(hint, suspects, filled, drawing) }
+  claim tells_of_the_original(suspects, original, filled, colors, drawing)
 }

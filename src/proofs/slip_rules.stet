@@ -122,13 +122,7 @@ proof fn twins_are_alike(first: Frame, a: Int, second: Frame, b: Int, third: Fra
   claim first.size(a) == second.size(b)
   claim is_mostly_in(third, c, first, a) == is_mostly_in(third, c, second, b)
 
-  pixels.size_is_right(first, a)
   pixels.size_is_right(second, b)
-  pixels.counts_agree(
-    all_pixels,
-    pixel => third.region_at(pixel) == c and first.region_at(pixel) == a,
-    pixel => third.region_at(pixel) == c and second.region_at(pixel) == b,
-  )
 }
 
 pub proof fn slip_is_hinted(
