@@ -308,6 +308,81 @@ test "an unpainted patch isn't listed twice in one drawing" with scenarios {
   expect_list(drawings, list)
 }
 
+test "a patch that's lost in a shot on twos is listed in both drawings" with scenarios {
+  drawings = """
+    ################ ################ ################ ################ ################ ################
+    #hhhhhdd#ssssss# #hhhhhdd#ssssss# #hhhhhhh#ssssss# #hhhhhhh#ssssss# #hhhhhdd#ssssss# #hhhhhdd#ssssss#
+    #hhhhhdd#s####s# #hhhhhdd#s####s# #hhhhhhh#s#s##s# #hhhhhhh#s#s##s# #hhhhhdd#s####s# #hhhhhdd#s####s#
+    #hhhhhdd#s#ww#s# #hhhhhdd#s#ww#s# #hhhhhhh#s#ss#s# #hhhhhhh#s#ss#s# #hhhhhdd#s#ww#s# #hhhhhdd#s#ww#s#
+    #hhhhhdd#s####s# #hhhhhdd#s####s# #hhhhhhh#s####s# #hhhhhhh#s####s# #hhhhhdd#s####s# #hhhhhdd#s####s#
+    #hhhhhhh#ssssss# #hhhhhhh#ssssss# #hhhhhhh#ssssss# #hhhhhhh#ssssss# #hhhhhhh#ssssss# #hhhhhhh#ssssss#
+    ################ ################ ################ ################ ################ ################
+    """
+  list = """
+    Drawing 3 (A3)
+      lost    x 6, y 1 (8 pixels): "hair" here, but a patch of "hair shadow" on either side
+      lost    x 11, y 3 (2 pixels): "skin" here, but a patch of "eye white" on either side (alike by day, but #8080b0 and #c0c0e0 at night)
+
+    Drawing 4 (A4)
+      lost    x 6, y 1 (8 pixels): "hair" here, but a patch of "hair shadow" on either side
+      lost    x 11, y 3 (2 pixels): "skin" here, but a patch of "eye white" on either side (alike by day, but #8080b0 and #c0c0e0 at night)
+
+    6 drawings, 0 holes filled, 4 places to check.
+
+    """
+  expect_list(drawings, list)
+}
+
+test "drawings that differ aren't a hold, and a change is still from the very next" with scenarios {
+  drawings = """
+    hhhhhh#ss hhhhhh#ss hhhhhh#ss hhhhhh#dd hhhhhh#dd hhhhhh#ss hhhhhh#ss hhhhhh#ss hhhhhh#ss hhhhhh#ss hhhhhh#ss
+    hhhhhh#ss hhhhhh#ss hhddhh#ss hhddhh#dd hhddhh#dd hhddhh#ss hhhhhh#ss hhhhhh#ss hhddhh#ss hhhhhh#ss hhhhhh#ss
+    hhhhhh#ss hhhhhh#ss hhddhh#ss hhddhh#dd hhddhh#dd hhddhh#ss hhhhhh#ss hhhhhh#ss hhddhh#ss hhhhhh#ss hhhhhh#ss
+    hhhhhh#ss hhhhhh#ss hhhhhh#ss hhhhhh#dd hhhhhh#dd hhhhhh#ss hhhhhh#ss hhhhh##ss hhhhhh#ss hhhhhh#ss hhhhhh#ss
+    """
+  list = """
+    Drawing 4 (A4)
+      change  x 7, y 0 (8 pixels): "hair shadow" here, but "skin" in the drawing before
+
+    Drawing 6 (A6)
+      change  x 7, y 0 (8 pixels): "skin" here, but "hair shadow" in the drawing before
+
+    11 drawings, 0 holes filled, 2 places to check.
+
+    """
+  expect_list(drawings, list)
+}
+
+test "a bare line gives way to the lost lines in every drawing of a hold" with scenarios {
+  drawings = """
+    hhhhhhhhhh  hhhhhhhhhh  hhhhhhhhhh  hhhhhhhhhh  hhhhhhhhhh
+    hddsshhhhh  h....hhhhh  h....hhhhh  h....hhhhh  hddsshhhhh
+    hddsshhhhh  h....hh.hh  h....hh.hh  h....hh.hh  hddsshhhhh
+    hddsshhhhh  h....hhhhh  h....hhhhh  h....hhhhh  hddsshhhhh
+    hhhhhhhhhh  hhhhhhhhhh  hhhhhhhhhh  hhhhhhhhhh  hhhhhhhhhh
+    """
+  list = """
+    Drawing 2 (A2)
+      lost    x 1, y 1 (6 pixels): unpainted here, but a patch of "hair shadow" on either side
+      lost    x 3, y 1 (6 pixels): unpainted here, but a patch of "skin" on either side
+      filled  x 7, y 2 (1 pixel): now "hair"
+
+    Drawing 3 (A3)
+      lost    x 1, y 1 (6 pixels): unpainted here, but a patch of "hair shadow" on either side
+      lost    x 3, y 1 (6 pixels): unpainted here, but a patch of "skin" on either side
+      filled  x 7, y 2 (1 pixel): now "hair"
+
+    Drawing 4 (A4)
+      lost    x 1, y 1 (6 pixels): unpainted here, but a patch of "hair shadow" on either side
+      lost    x 3, y 1 (6 pixels): unpainted here, but a patch of "skin" on either side
+      filled  x 7, y 2 (1 pixel): now "hair"
+
+    5 drawings, 3 holes filled, 6 places to check.
+
+    """
+  expect_list(drawings, list)
+}
+
 test "the copy, the list's totals and the exit code agree, on any shot" (seed: u64) with scenarios {
   with_tool(() => {
     original = random_shot(seed)
