@@ -1,5 +1,6 @@
+import ./holes
 import ./model { Area, Grid }
-import ./samples { pixel_rows, random_shot, random_slip, shot_of }
+import ./samples { pixel_rows, random_shot, random_slip, random_timing, shot_of }
 
 fn list_for(drawings: [Str]) -> Text {
   var shot = shot_of(drawings)
@@ -204,4 +205,38 @@ test "with nothing filled, the color hints' lines are the model's" (seed: u64) {
     expect lines_of(list, index).filter(line => not line.starts_with("bare"))
       == model.remarks(grids, index).map(remark => hint_line(remark, grids, index))
   }
+}
+
+// Returns each drawing's lines that have one of these labels.
+fn lines_labeled(labels: [Str], original: Shot, limit: holes.Limit) -> List<List<Text>> {
+  var shot = copy original
+  findings = checker.check(edit shot, limit)
+  list = text(shot, findings)
+  List.filled_by(
+    findings.size,
+    index => lines_of(list, index).filter(line => labels.has(line.cut(' ').0)),
+  )
+}
+
+test "a patch that's lost in a drawing is lost in every drawing of its hold" (seed: u64) {
+  timing = random_timing(seed)
+  for limit in [1, 10] {
+    once = lines_labeled(["lost"], timing.once, limit)
+    for index, lines in lines_labeled(["lost"], timing.held, limit) {
+      expect once[timing.shown[index]].all(line => lines.has(line))
+    }
+  }
+}
+
+// Otherwise the test above could pass by comparing empty lists.
+test "the random timings often hold a drawing that has a lost patch" {
+  var count = 0
+  for seed in 0..100 {
+    timing = random_timing(u64(seed))
+    for index, lines in lines_labeled(["lost"], timing.once, 10) {
+      if not lines.is_empty() and timing.shown.count(shown => shown == index) > 1 { count += 1 }
+    }
+  }
+
+  expect count >= 10
 }

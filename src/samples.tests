@@ -77,6 +77,33 @@ fn add_drawing(edit shot: Shot, rows: [List<Number>], edit rng: random.Rng) {
   shot.drawings.push(drawing)
 }
 
+// `once` shows no drawing twice in a row. Drawing `i` of `held` is drawing `shown[i]` of `once`.
+pub data Timing { once: Shot, held: Shot, shown: List<Size> }
+
+// Shows each drawing one to four times, under new names and with its runs split in new places.
+pub fn random_timing(seed: u64) -> Timing {
+  var rng = random.new(seed)
+  shot = match seed % 3 {
+    0 => random_shot(seed)
+    1 => random_leak(seed).shot
+    else => random_slip(seed).shot
+  }
+
+  var grids = shot.drawings.map(drawing => pixel_rows(drawing))
+  grids.dedup()
+  var once = Shot { ..shot, drawings: [] }, held = Shot { ..shot, drawings: [] }
+  var shown = List<Size>()
+  for index, rows in grids {
+    add_drawing(edit once, rows, edit rng)
+    for _ in 0..1 + rng.below(4) {
+      add_drawing(edit held, rows, edit rng)
+      shown.push(index)
+    }
+  }
+
+  Timing { once, held, shown }
+}
+
 fn paint_rectangle(edit rows: List<List<Number>>, edit rng: random.Rng) {
   number = [u16(0), 0, 0, 0, 1, 2, 3, 3, 4, 5, 6][rng.below(11)]
   reach = if number == 0 { 3 } else { 8 }
