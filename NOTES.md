@@ -1,7 +1,7 @@
 # Notes
 
 ## Open questions about the spec
-- **Does a shot file repeat a drawing that's held for several frames?** Here each drawing is compared with the very next, so a shadow that's painted as hair in a repeated drawing isn't listed, and the exit code can be 0. The alternative is to compare a run of identical drawings as one.
+- **In a hold, may one mistake get both a `lost` line and a `change` line?** Here it may, if a fill makes the copy and the original see it differently, as with a highlight that's left unpainted. Outside a hold the original's line is left out. In a hold, that would drop a `change` line, or leave the first drawing without the `lost` line that the rest have.
 - **Should a moving patch be `lost` more readily?** Here its two neighbors have to match each other, so a shadow 4 pixels wide that moves 1 pixel a drawing, and is painted as hair in one, isn't listed. A looser match would list it, and more honest drawing too.
 - **Should a patch with no outline be `lost` in a color that it didn't touch before?** Here it isn't, since a shadow may really have passed over it. So a glint that's painted over with a new shadow isn't listed.
 - **Should `check` refuse to print its list into the shot or the copy?** Here it doesn't look. `>> SHOT` leaves the original refused as damaged, against rule 6, and `-o COPY > COPY` loses the list with no error. Both could be refused, but `> SHOT` empties the file before the program starts.
@@ -15,16 +15,17 @@
 5. A painted region that stays in place, and has one wrong color for one drawing between two right ones, is on my list if it keeps its shape, or if more than half of its outline is still there, or if it touches that color in the right ones. So a leak through a break in the line is listed. Unpainted counts as a color, and ink doesn't. A wrong color is never "corrected" for me, and a fill takes one off my list only by putting it right.
 6. My original file is never overwritten, and the copy is either whole or not written.
 7. A damaged file is refused, and not checked as if it were whole.
+8. A patch that's listed as `lost` when its drawing is shown once is listed in every drawing of the hold when that drawing is held, however long, and whether or not its neighbors are held.
 
 ## Other rules
 - Pixels that meet only at a corner don't touch, so a thin diagonal ink line keeps two colors apart.
 - Colors are compared in the copy. So a tiny highlight that was left unpainted is filled with the color around it, and then listed as `lost`.
-- A fill can join or enlarge regions, and so hide a wrong color. The original is therefore compared too. Its hint is left out if the copy has one about the same two regions, or if the fills gave them one entry. Otherwise the line gives the colors, position and size in the original, and comes after the drawing's other color hints. So a hole that's filled with a color that the drawings beside it don't have there can be both "unpainted here" and `filled`.
+- A fill can join or enlarge regions, and so hide a wrong color. The original is therefore compared too. Its hint is left out if the copy has one about the same two regions, or if the fills gave them one entry. In a hold, a `lost` line and a `change` line don't stand for each other. Otherwise the line gives the colors, position and size in the original, and comes after the drawing's other color hints. So a hole that's filled with a color that the drawings beside it don't have there can be both "unpainted here" and `filled`.
 - An unpainted region at or above the limit is taken for background if it reaches the edge or touches no paint. It's then listed only if it differs from its neighbors, where unpainted counts as a color.
 - Ink regions aren't compared between drawings, on either side of a match.
 - Going back to the right entry after a `color` line isn't listed as a `change`, unless the copy gives one of the two lines and the original gives the other. A wrong color in the first drawing is listed as a `change` in the second.
 - A patch that doesn't touch the color that replaces it is `lost` only if its outline is still there, or if such patches add up to more than half of the region that replaces them. So a mouth that closes for one drawing, and takes its outline with it, isn't listed.
-- A patch's outline is the ink pixels, of any ink entry, that touch it in the drawing before, each counted once. It's still there if more than half of them are ink, of any entry, in this drawing. Exactly half isn't enough, and nor is having no outline.
+- A patch's outline is the ink pixels, of any ink entry, that touch it in the neighbor before, each counted once. It's still there if more than half of them are ink, of any entry, in this drawing. Exactly half isn't enough, and nor is having no outline.
 - The shot doesn't loop: its last drawing isn't compared with its first.
 - A line about two entries warns that they're alike by day if their red, green and blue each differ by at most 8, and their night colors differ at all. A `hole` or `bare` line that names three or more has no warning.
 - Within a drawing, the list has the color hints, then the bare patches, then the holes that were left, and then the fills. Bare patches are in reading order. A drawing with no findings has no heading.

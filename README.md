@@ -26,7 +26,7 @@ Build it with `stet release -o out/paintcheck`, and try it on a tiny shot:
 [FORMAT.md](FORMAT.md) describes both kinds of file. The exit code is 0 if nothing is left to check, 1 if the list has places to check, 2 for bad input or options, and 3 if the copy or the list couldn't be written.
 
 ## Reading the list
-A *region* is a patch of pixels with one palette entry, joined side to side. A *hole* is an unpainted region with fewer pixels than the limit, which is 10 by default. Regions in two drawings *match* if each covers more than half of the other. Each line points at its region's first pixel, counting from 0 at the top left.
+A *region* is a patch of pixels with one palette entry, joined side to side. A *hole* is an unpainted region with fewer pixels than the limit, which is 10 by default. Regions in two drawings *match* if each covers more than half of the other. A *hold* is two or more drawings in a row with the same entry at every pixel of the original, whatever their names and however their runs are split. Each line points at its region's first pixel, counting from 0 at the top left.
 
 | Line | Meaning |
 |-|-|
@@ -35,12 +35,13 @@ A *region* is a patch of pixels with one palette entry, joined side to side. A *
 | `bare` | An unpainted region that's too large to be a hole, touches paint and doesn't reach the edge. It's left as it was, and listed in every drawing that has it, unless one of the lines below already says "unpainted here" of it. |
 | `color` | The region's matches on both sides have one entry, and it has another. It's likely wrong. |
 | `change` | The region's match in the drawing before has another entry. Either could be the wrong one. |
-| `lost` | Both neighbors have a patch that has merged here into the color that it touches, as when a shadow is painted as hair. Or it has merged into another color while more than half of its outline is still there, as when a fill leaks through a break in the line. Or several patches have all become one other color. The position and size are from the drawing before. |
+| `lost` | Both neighbors have a patch that has merged here into the color that it touches, as when a shadow is painted as hair. Or it has merged into another color while more than half of its outline is still there, as when a fill leaks through a break in the line. Or several patches have all become one other color. The position and size are from the neighbor before. A held drawing's neighbors are the drawings before and after its hold, and each drawing of the hold gets the line. |
 
-`color`, `change` and `lost` are hints, and are never corrected for you. Both the original and the copy are compared, so a fill can't hide a hint. A patch that's really hidden for one drawing can be listed. The hints miss:
+`color`, `change` and `lost` are hints, and are never corrected for you. `color` and `change` compare the very next drawings, even in a hold. Both the original and the copy are compared, so a fill can't hide a hint. A patch that's really hidden for one drawing can be listed. The hints miss:
 - a region that moves by half its size or more from one drawing to the next
 - a lost patch that moves by a quarter of its size or more in each drawing, since the drawings on either side of it have to match each other
-- a patch that's lost in the first or last drawing, or in two in a row, as in a drawing that's held
+- a patch that's lost in the first or last drawing, or in a hold that begins or ends the shot
+- a patch that's lost in two drawings in a row that differ, even by one pixel
 - a patch with no outline that's lost in a color that it didn't touch in the drawing before
 
 Some mistakes can't be told from honest drawing, and aren't listed:
@@ -59,13 +60,14 @@ These hold for any shot and any limit, from the bytes that `check` reads to the 
 **Holes and bare patches**
 - The holes in the findings are exactly the unpainted regions below the limit, each once, including those at the edge or with only ink around them. Each has its true first pixel, size and paints, and the true reason if it was left.
 - The holes that are called filled are exactly the pixels that changed, and they have the entry that's named.
-- Every bare patch is in the findings, unless a color hint in its drawing is about that very region. Each one that's there is real, with its true first pixel, size and paints.
+- Every bare patch is in the findings, unless a color hint in its drawing is about an unpainted region with its first pixel and size. Each one that's there is real, with its true first pixel, size and paints.
 
 **Color hints**
 - A painted region that has the same pixels and entry in the drawings on either side, and one other color in between, has a hint in that drawing that names both. That's so if it keeps its shape, if more than half of its outline is still there, or if it touches that color in the drawing before. If it was left unpainted and then filled with its own entry, it needs no hint. If it was filled with another, the hint may name that one.
 - In the copy, no `color` is missing, and nor is any `change` other than going back after a `color`. Nor is a `lost` patch that touches the color that replaced it, or keeps its outline. Matches and outlines are counted in pixels for this.
-- The same goes for the original, unless the copy has a hint about the same two regions, or the fills gave them one entry.
+- The same goes for the original, unless the copy has a hint about the same two regions, or the fills gave them one entry. In a hold, only a `lost` hint can stand for a `lost` one, and it can't stand for another kind.
 - Every hint gives the first pixel and size of a real region, in the copy or the original. At least one of its pixels has the one entry here and the other in the drawing before, and for `color` and `lost`, in the drawing after too. Neither entry is ink.
+- The holds are exactly the original's. What's said above of `lost` is true of every drawing in a hold, with the pixels taken from the hold's first drawing, and the neighbors from either side of the hold.
 
 **The exit code**
 - A check that gets to its end gives 0 if the findings are all fills, and otherwise 1. So with 0, whatever is still unpainted is at least as large as the limit, and reaches the edge or touches no paint.
@@ -82,6 +84,7 @@ The proofs say nothing of a run that panics or runs out of memory. They take the
 ## What's only tested
 - The list's text. It's proved that what's printed is made from the findings, but not that it has the right line for each. Its lines and totals are compared with the pixels of random shots.
 - That there are no more hints than the table above describes, that no hint or bare patch is repeated, and that several patches which all become one color are `lost`. These are tested against examples and a pixel-by-pixel model.
+- That holding a drawing takes none of its `lost` lines away, and that a hold's drawings all get the same ones. These are tested by holding the drawings of random shots.
 - That src/file_rules.stet says what FORMAT.md does, against bytes worked out by hand and files written by a separate script. Which names are allowed is only tested too.
 - Reading the command line, passing the exit code on, exit codes 2 and 3, and the sketches that `pack` reads and `show` prints.
 - That the copy is whole or not written, after a kill, a power loss or a failing disk.

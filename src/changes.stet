@@ -1,6 +1,7 @@
 // Compares each drawing with those on either side, and finds the colors that change suddenly.
 import ./hint_rules {
-  frames, is_absorbed, is_flicker, is_real, lists_if_recolored, lists_the_lost, lists_the_recolored,
+  frames, is_absorbed, is_flicker, is_real, is_real_loss, is_real_recoloring, lists_if_recolored,
+  lists_the_lost, lists_the_recolored,
 }
 import ./matching { Covers }
 import ./outlines { Outline }
@@ -8,15 +9,18 @@ import ./palette { Number, Palette }
 import ./pixels { Frame, frame }
 import ./regions { Region, Regions }
 import ./shot { Drawing }
+import ./timing { Hold }
 
 // - `flicker`: the region has one other color in both neighboring drawings, so it's likely wrong.
 // - `change`: it had another color in the drawing before, and either could be the wrong one.
 // - `lost`: both neighbors have the region, and here it's lost in the color around it, as when a
-//   shadow is painted as hair, or a fill leaks through a break in the line.
+//   shadow is painted as hair, or a fill leaks through a break in the line. The neighbors of a held
+//   drawing are those on either side of its hold.
 pub type Kind = flicker | change | lost
 
 // `here` is the region that has the suspect color in this drawing, and `before` is the region of
-// the drawing before that it was compared with.
+// the drawing before that it was compared with. A hold's drawings share the `lost` suspects of its
+// first, so for those, `here` is in the first and `before` is in the one before the hold.
 pub data Suspect { kind: Kind, before: Region, here: Region }
 
 // The region that the painter is pointed to.
@@ -33,13 +37,20 @@ type Comparison { drawings: [Drawing], found: [Regions], colors: read Palette, l
 
 spec fn Comparison.shot(self) -> [Frame] { frames(@drawings, @found) }
 
-// Returns the suspects in each drawing. `found` has each drawing's regions.
-pub fn find(drawings: [Drawing], found: [Regions], colors: Palette) -> List<List<Suspect>> {
-  proved require regions.are_of(found, drawings)
+// Returns the suspects in each drawing. `found` has each drawing's regions, and `holds` its hold.
+pub fn find(
+  drawings: [Drawing],
+  found: [Regions],
+  holds: [Hold],
+  colors: Palette,
+) -> List<List<Suspect>> {
+  proved require regions.are_of(found, drawings), timing.fit(holds, drawings.size)
   claim result.size == drawings.size and every i, suspects in result {
     lists_the_recolored(suspects, frames(drawings, found), colors, i)
-      and lists_the_lost(suspects, frames(drawings, found), colors, i)
-      and every suspect in suspects { is_real(suspect, frames(drawings, found), colors, i) }
+      and lists_the_lost(suspects, frames(drawings, found), colors, holds[i])
+      and every suspect in suspects {
+        is_real(suspect, frames(drawings, found), colors, i, holds[i])
+      }
   }
 
   var links = List<Covers>()
@@ -48,24 +59,32 @@ pub fn find(drawings: [Drawing], found: [Regions], colors: Palette) -> List<List
   }
 
   comparison = Comparison { drawings, found, colors, links }
-  List.filled_by(drawings.size, i => comparison.suspects(i))
+
+  // Each hold is compared once, or a long one would cost its length times its neighbors' size.
+  lost = List.filled_by(drawings.size, i => if holds[i].first == i {
+    comparison.lost(holds[i])
+  } else {
+    []
+  })
+
+  List.filled_by(drawings.size, i => comparison.suspects(i, holds[i], lost[holds[i].first]))
 }
 
-fn Comparison.suspects(self, drawing: Size) -> List<Suspect> {
-  proved require drawing < @found.size
+fn Comparison.suspects(self, drawing: Size, hold: Hold, lost: [Suspect]) -> List<Suspect> {
+  proved require drawing < @found.size, lists_the_lost(lost, @shot(), @colors, hold)
+  proved require every suspect in lost { is_real_loss(suspect, @shot(), @colors, hold) }
   claim lists_the_recolored(result, @shot(), @colors, drawing)
-  claim lists_the_lost(result, @shot(), @colors, drawing)
-  claim every suspect in result { is_real(suspect, @shot(), @colors, drawing) }
+  claim lists_the_lost(result, @shot(), @colors, hold)
+  claim every suspect in result { is_real(suspect, @shot(), @colors, drawing, hold) }
 
   recolored = @recolored(drawing)
-  lost = @lost(drawing)
   recolored + lost
 }
 
 fn Comparison.recolored(self, drawing: Size) -> List<Suspect> {
   proved require drawing < @found.size
   claim lists_the_recolored(result, @shot(), @colors, drawing)
-  claim every suspect in result { is_real(suspect, @shot(), @colors, drawing) }
+  claim every suspect in result { is_real_recoloring(suspect, @shot(), @colors, drawing) }
 
   if drawing == 0 { return [] }
   var suspects = List<Suspect>()
@@ -94,8 +113,6 @@ fn Comparison.number(self, drawing: Size, index: Size) -> Number {
   @found[drawing].all[index].number
 }
 
-fn Comparison.has_two_neighbors(self, drawing: Size) -> Bool { 0 < drawing < @found.size - 1 }
-
 // Ink is left out, since lines are thin and cross other regions whenever they move.
 fn Comparison.is_other_color(self, a: Number, b: Number) -> Bool {
   a != b and not @colors.is_ink(a) and not @colors.is_ink(b)
@@ -108,21 +125,23 @@ fn Comparison.flicker(self, drawing: Size, index: Size) -> Number? {
     (result == number) == is_flicker(@shot(), @colors, drawing, index, number)
   }
 
-  if not @has_two_neighbors(drawing) { return none }
+  if not 0 < drawing < @found.size - 1 { return none }
   before = @number(drawing - 1, try @links[drawing - 1].earlier_match(index))
   after = @number(drawing + 1, try @links[drawing].later_match(index))
   if before == after and @is_other_color(@number(drawing, index), before) { before } else { none }
 }
 
 // Regions that are given one color merge, so they have no matches to compare with.
-fn Comparison.lost(self, drawing: Size) -> List<Suspect> {
-  claim lists_the_lost(result, @shot(), @colors, drawing)
-  claim every suspect in result { is_real(suspect, @shot(), @colors, drawing) }
+fn Comparison.lost(self, hold: Hold) -> List<Suspect> {
+  proved require hold.first <= hold.last < @found.size
+  claim lists_the_lost(result, @shot(), @colors, hold)
+  claim every suspect in result { is_real_loss(suspect, @shot(), @colors, hold) }
 
-  if not @has_two_neighbors(drawing) { return [] }
-  absorbed = @absorbed(drawing)
+  if hold.first == 0 or hold.last == @found.size - 1 { return [] }
+  absorbed = @absorbed(hold)
   if absorbed.is_empty() { return [] }
 
+  drawing = hold.first
   before = @found[drawing - 1]
   borders = regions.borders(@drawings[drawing - 1], before)
   var outlines_before = List<Outline>()  // These are only found if a patch needs them.
@@ -161,7 +180,7 @@ fn Comparison.lost(self, drawing: Size) -> List<Suspect> {
 
     if is_lost {
       suspect = Suspect { kind: :lost, before: region, here: merged }
-      proof hint_rules.lost_is_real(suspect, @shot(), @colors, drawing, earlier, index)
+      proof hint_rules.lost_is_real(suspect, @shot(), @colors, hold, earlier, index)
       suspects.push(suspect)
     }
   }
@@ -169,44 +188,47 @@ fn Comparison.lost(self, drawing: Size) -> List<Suspect> {
   suspects
 }
 
-// Returns each region of the drawing before that comes back in the drawing after, with the region
-// of another color that has taken its place here.
-fn Comparison.absorbed(self, drawing: Size) -> List<(Size, Size)> {
-  proved require 0 < drawing < @found.size - 1
+// Returns each region of the drawing before the hold that comes back in the drawing after, with the
+// region of another color that has taken its place in the hold's first drawing.
+fn Comparison.absorbed(self, hold: Hold) -> List<(Size, Size)> {
+  proved require 0 < hold.first <= hold.last < @found.size - 1
   claim every earlier: Size {
     every index: Size {
-      result.has((earlier, index)) == is_absorbed(@shot(), @colors, drawing, earlier, index)
+      result.has((earlier, index)) == is_absorbed(@shot(), @colors, hold, earlier, index)
     }
   }
 
-  before = @found[drawing - 1]
-  after = @found[drawing + 1]
-  across = matching.covers(@drawings[drawing - 1], before, @drawings[drawing + 1], after)
+  before = @found[hold.first - 1]
+  after = @found[hold.last + 1]
+  across = @covers(hold.first - 1, hold.last + 1)
+  onward = if hold.has_repeats() { @covers(hold.first, hold.last + 1) } else { @links[hold.first] }
   var pairs = List<(Size, Size)>()
   for earlier, region in before.all {
     invariant every a: Size {
       every b: Size {
-        pairs.has((a, b)) == (a < earlier and is_absorbed(@shot(), @colors, drawing, a, b))
+        pairs.has((a, b)) == (a < earlier and is_absorbed(@shot(), @colors, hold, a, b))
       }
     }
 
     later = across.later_match(earlier) else continue
     if after.all[later].number != region.number { continue }
-    index = @absorbing_region(drawing, earlier, later) else continue
-    if @is_other_color(@number(drawing, index), region.number) { pairs.push((earlier, index)) }
+    index = absorbing_region(@links[hold.first - 1], onward, earlier, later) else continue
+    if @is_other_color(@number(hold.first, index), region.number) { pairs.push((earlier, index)) }
   }
 
   pairs
 }
 
+fn Comparison.covers(self, earlier: Size, later: Size) -> Covers {
+  matching.covers(@drawings[earlier], @found[earlier], @drawings[later], @found[later])
+}
+
 // Returns the region that covers most of both `earlier` and `later`, which are in the drawings on
 // either side. If it matches one of them, `recolored` deals with it.
-fn Comparison.absorbing_region(self, drawing: Size, earlier: Size, later: Size) -> Size? {
-  index = try @links[drawing - 1].forward[earlier]
-  if @links[drawing].backward[later] != index { return none }
-  if @links[drawing - 1].backward[index] == earlier or @links[drawing].forward[index] == later {
-    return none
-  }
+fn absorbing_region(inward: Covers, onward: Covers, earlier: Size, later: Size) -> Size? {
+  index = try inward.forward[earlier]
+  if onward.backward[later] != index { return none }
+  if inward.backward[index] == earlier or onward.forward[index] == later { return none }
 
   index
 }

@@ -1,9 +1,10 @@
 import ./model { Remark }
-import ./samples { pixel_rows, random_leak, random_shot, shot_of, symbol }
+import ./samples { pixel_rows, random_leak, random_shot, random_timing, shot_of, symbol }
 import ./shot { Shot }
 
 fn suspects_of(shot: Shot) -> List<List<Suspect>> {
-  find(shot.drawings, shot.drawings.map(drawing => regions.find(drawing)), shot.palette)
+  found = shot.drawings.map(drawing => regions.find(drawing))
+  find(shot.drawings, found, timing.find_holds(shot.drawings), shot.palette)
 }
 
 // Each suspect is given as its drawing, its kind, its color and the color that it was compared
@@ -48,6 +49,14 @@ test "a wrong color in the first or the last drawing is a change" {
 test "a shadow that's painted as the hair around it is lost" {
   expect suspects_in(["hhhhdd", "hhhhhh", "hhhhdd"]) == "A2 lost h d"
   expect suspects_in(["hhhddd", "hhhhhh", "hhhddd"]) == "A2 lost h d"
+}
+
+test "a hold's lost patch is reported in each of its drawings" {
+  expect suspects_in(["hhhhdd", "hhhhhh", "hhhhhh", "hhhhdd"]) == "A2 lost h d, A3 lost h d"
+}
+
+test "nothing is lost in a hold that begins or ends the shot" {
+  expect suspects_in(["hhhhhh", "hhhhhh", "hhhhdd", "hhhhhh", "hhhhhh"]) == ""
 }
 
 test "if the shadow is most of the merged region, it's reported once, as a flicker" {
@@ -110,6 +119,10 @@ test "suspects match the model" (seed: u64) { expect_the_models_suspects(random_
 
 test "leaks match the model, however much of the outline is left" (seed: u64) {
   expect_the_models_suspects(random_leak(seed).shot)
+}
+
+test "held drawings match the model" (seed: u64) {
+  expect_the_models_suspects(random_timing(seed).held)
 }
 
 // Otherwise the tests above could pass by comparing empty lists.

@@ -12,6 +12,7 @@ import ./pixels { Frame }
 import ./regions { Regions }
 import ./shot { Drawing, Shot }
 import ./slip_rules
+import ./timing { Hold }
 
 // What was found in one drawing.
 pub data Findings { holes: List<Hole>, bare: List<BarePatch>, suspects: List<Suspect> }
@@ -53,14 +54,16 @@ pub spec fn Findings.give_the_hints(
   filled: [Frame],
   colors: Palette,
   drawing: Int,
+  hold: Hold,
 ) -> Bool {
   opaque
   (every suspect in @suspects {
-    is_real(suspect, filled, colors, drawing) or is_real(suspect, original, colors, drawing)
+    is_real(suspect, filled, colors, drawing, hold)
+      or is_real(suspect, original, colors, drawing, hold)
   })
     and hint_rules.lists_the_recolored(@suspects, filled, colors, drawing)
-    and hint_rules.lists_the_lost(@suspects, filled, colors, drawing)
-    and hint_rules.tells_of_the_original(@suspects, original, filled, colors, drawing)
+    and hint_rules.lists_the_lost(@suspects, filled, colors, hold)
+    and hint_rules.tells_of_the_original(@suspects, original, filled, colors, drawing, hold)
     and slip_rules.lists_the_slips(@suspects, original, filled, colors, drawing)
 }
 
@@ -71,27 +74,32 @@ pub spec fn Findings.are_right(
   colors: Palette,
   limit: Int,
   drawing: Int,
+  hold: Hold,
 ) -> Bool {
   0 <= drawing < min(original.size, filled.size)
     and @tell_the_gaps(original[drawing], filled[drawing].drawing, colors, limit)
-    and @give_the_hints(original, filled, colors, drawing)
+    and @give_the_hints(original, filled, colors, drawing, hold)
 }
 
 // The findings are right for every drawing. `original` and `filled` only give the regions names.
 pub spec fn are_right(findings: [Findings], before: Shot, after: Shot, limit: Int) -> Bool {
   findings.size == before.drawings.size and any original: List<Regions> {
     any filled: List<Regions> {
-      regions.are_of(original, before.drawings)
-        and regions.are_of(filled, after.drawings)
-        and every i, each in findings {
-          each.are_right(
-            frames(before.drawings, original),
-            frames(after.drawings, filled),
-            before.palette,
-            limit,
-            i,
-          )
-        }
+      any holds: List<Hold> {
+        regions.are_of(original, before.drawings)
+          and regions.are_of(filled, after.drawings)
+          and timing.are_of(holds, before.drawings)
+          and every i, each in findings {
+            each.are_right(
+              frames(before.drawings, original),
+              frames(after.drawings, filled),
+              before.palette,
+              limit,
+              i,
+              holds[i],
+            )
+          }
+      }
     }
   }
 }
@@ -106,8 +114,10 @@ pub fn check(edit shot: Shot, limit: Limit) -> List<Findings> {
     }
   }
 
+  // The copy is compared by the original's holds too, though a fill can make two drawings the same.
+  holds = timing.find_holds(shot.drawings)
   var found = shot.drawings.map(drawing => regions.find(drawing))
-  in_original = changes.find(shot.drawings, found, shot.palette)
+  in_original = changes.find(shot.drawings, found, holds, shot.palette)
   spec original = frames(shot.drawings, found)
   var gaps = List<Gaps>()
   for i, edit drawing in shot.drawings {
@@ -118,33 +128,42 @@ pub fn check(edit shot: Shot, limit: Limit) -> List<Findings> {
   }
 
   // The list is about the copy, so a hint from the original is only added if a fill has hidden it.
-  in_copy = changes.find(shot.drawings, found, shot.palette)
+  in_copy = changes.find(shot.drawings, found, holds, shot.palette)
   spec filled = frames(shot.drawings, found)
   suspects = List.filled_by(
     shot.drawings.size,
-    i => hidden_hints.merge(in_copy[i], in_original[i], shot.drawings, found, i),
+    i => hidden_hints.merge(in_copy[i], in_original[i], shot.drawings, found, i, holds[i]),
   )
 
   findings = List.filled_by(shot.drawings.size, i => findings_of(gaps[i], suspects[i]))
   prove every i, each in findings {
-    each.are_right(original, filled, shot.palette, limit, i)
+    each.are_right(original, filled, shot.palette, limit, i, holds[i])
       and if each.are_all_filled() {
         gap_rules.leaves_only_background(original[i].drawing, shot.drawings[i], shot.palette, limit)
       }
   } by {
     gaps_reach_the_findings(each, gaps[i], original[i], shot.drawings[i], shot.palette, limit)
-    hints_reach_the_findings(each, in_copy[i], in_original[i], original, filled, shot.palette, i)
+    hints_reach_the_findings(
+      each,
+      in_copy[i],
+      in_original[i],
+      original,
+      filled,
+      shot.palette,
+      i,
+      holds[i],
+    )
   }
 
   findings
 }
 
 // A bare patch is left out if a color hint already says that it's unpainted. Filling doesn't change
-// such a region, so it's the same in both lists.
+// such a region, so it's the same in both lists, but the hint may be from the hold's first drawing.
 fn findings_of(gaps: Gaps, suspects: List<Suspect>) -> Findings {
   claim result.come_from(gaps) and result.suspects == suspects
 
-  hinted = Set.of(suspects.map(suspect => suspect.here))
-  bare = gaps.bare.filter(patch => not hinted.has(patch.region))
+  hinted = Set.of(suspects.map(suspect => suspect.here.key()))
+  bare = gaps.bare.filter(patch => not hinted.has(patch.region.key()))
   Findings { holes: gaps.holes, bare, suspects }
 }

@@ -2,7 +2,7 @@
 import ./model { Area, Grid }
 import ./palette { Color, Entry }
 import ./regions { Region }
-import ./samples { Slip, pixel_rows, random_leak, random_shot, random_slip }
+import ./samples { Slip, pixel_rows, random_leak, random_shot, random_slip, random_timing }
 
 test "a patch that takes the color outside its outline is listed" (seed: u64) {
   leak = random_leak(seed)
@@ -80,11 +80,9 @@ test "the random slips often rest on each promise alone" {
 }
 
 // Returns the areas of the copy that have a hint's region in the drawing before, and in this one.
-fn areas_of(hint: Suspect, checked: Shot, drawing: Int) -> (Area, Area) {
-  (
-    area_of(hint.before, checked.drawings[drawing - 1]),
-    area_of(hint.here, checked.drawings[drawing]),
-  )
+fn areas_of(hint: Suspect, original: [Grid], checked: Shot, drawing: Int) -> (Area, Area) {
+  earlier = if hint.kind == :lost { model.either_side(original, drawing).0 } else { drawing - 1 }
+  (area_of(hint.before, checked.drawings[earlier]), area_of(hint.here, checked.drawings[drawing]))
 }
 
 fn area_of(region: Region, drawing: Drawing) -> Area {
@@ -93,14 +91,15 @@ fn area_of(region: Region, drawing: Drawing) -> Area {
 }
 
 test "filling takes a color off the list only by putting it right" (seed: u64) {
-  for original in [random_shot(seed), random_slip(seed).shot] {
+  for original in [random_shot(seed), random_slip(seed).shot, random_timing(seed).held] {
+    grids = original.drawings.map(drawing => pixel_rows(drawing))
     var shot = copy original
     unfilled = check(edit shot, 1)
     for drawing, findings in check(edit shot, 10) {
-      listed = findings.suspects.map(suspect => areas_of(suspect, shot, drawing))
+      listed = findings.suspects.map(suspect => areas_of(suspect, grids, shot, drawing))
       expect listed.all(((before, here)) => before.number != here.number)
       for hint in unfilled[drawing].suspects {
-        (before, here) = areas_of(hint, shot, drawing)
+        (before, here) = areas_of(hint, grids, shot, drawing)
         expect before.number == here.number or listed.has((before, here))
       }
     }

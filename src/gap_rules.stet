@@ -87,6 +87,17 @@ pub spec fn is_bare(
     }
 }
 
+// One of `others` has the region's entry, size and first pixel. It may be from another drawing of
+// the same hold, whose runs are split differently.
+pub spec fn is_among(region: Region, others: [Region]) -> Bool {
+  any other in others {
+    other.number == region.number
+      and other.pixels == region.pixels
+      and other.first.left == region.first.left
+      and other.first.y == region.first.y
+  }
+}
+
 // `patches` are the bare regions that aren't `hinted`, truly described.
 pub spec fn lists_the_bare_patches(
   drawing: Drawing,
@@ -98,12 +109,12 @@ pub spec fn lists_the_bare_patches(
 ) -> Bool {
   opaque
   (every index, region in found.all {
-    if is_bare(drawing, found, colors, limit, index) and not hinted.has(region) {
+    if is_bare(drawing, found, colors, limit, index) and not is_among(region, hinted) {
       any patch in patches { patch.region == region }
     }
   })
     and every patch in patches {
-      not hinted.has(patch.region) and any index, region in found.all {
+      not is_among(patch.region, hinted) and any index, region in found.all {
         region == patch.region
           and is_bare(drawing, found, colors, limit, index)
           and are_its_paints(drawing, found, colors, index, patch.paints)

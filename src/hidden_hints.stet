@@ -6,6 +6,7 @@ import ./hint_rules { frames, is_told }
 import ./pixels { Frame }
 import ./regions { Regions }
 import ./shot { Drawing }
+import ./timing { Hold }
 
 // `all` has the hints that are `in_copy`, tells of those `in_original`, and has no others.
 pub spec fn are_merged(
@@ -14,9 +15,10 @@ pub spec fn are_merged(
   in_original: [Suspect],
   filled: [Frame],
   drawing: Int,
+  hold: Hold,
 ) -> Bool {
   (every hint in in_copy { all.has(hint) })
-    and (every hint in in_original { is_told(hint, all, filled, drawing) })
+    and (every hint in in_original { is_told(hint, all, filled, drawing, hold) })
     and every hint in all { in_copy.has(hint) or in_original.has(hint) }
 }
 
@@ -28,21 +30,31 @@ pub fn merge(
   drawings: [Drawing],
   found: [Regions],
   drawing: Size,
+  hold: Hold,
 ) -> List<Suspect> {
   proved require regions.are_of(found, drawings)
-  claim are_merged(result, in_copy, in_original, frames(drawings, found), drawing)
+  claim are_merged(result, in_copy, in_original, frames(drawings, found), drawing, hold)
 
-  listed = Set.of(in_copy.map(hint => (hint.before, hint.here)))
+  listed = Set.of(in_copy.map(hint => (hint.before, hint.here, is_about_the_hold(hint, hold))))
   var all = copy in_copy
   for done, hint in in_original {
-    invariant are_merged(all, in_copy, in_original[..done], frames(drawings, found), drawing)
+    invariant are_merged(all, in_copy, in_original[..done], frames(drawings, found), drawing, hold)
 
+    seen_in = if hint.kind == :lost { hold.first } else { drawing }
     before =
-      found[drawing - 1].at(drawings[drawing - 1], hint.before.first) else panic("no run has moved")
-    here = found[drawing].at(drawings[drawing], hint.here.first) else panic("no run has moved")
+      found[seen_in - 1].at(drawings[seen_in - 1], hint.before.first) else panic("no run has moved")
+    here = found[seen_in].at(drawings[seen_in], hint.here.first) else panic("no run has moved")
     is_put_right = before.number == here.number
-    if not is_put_right and not listed.has((before, here)) { all.push(hint) }
+    if not is_put_right and not listed.has((before, here, is_about_the_hold(hint, hold))) {
+      all.push(hint)
+    }
   }
 
   all
+}
+
+// Every drawing of a hold gets its `lost` lines, and only the first can have a `change`. So neither
+// stands in for the other, even if they're about the same two regions.
+fn is_about_the_hold(hint: Suspect, hold: Hold) -> Bool {
+  hint.kind == :lost and hold.has_repeats()
 }

@@ -2,11 +2,11 @@ import ./checker
 import ./painter_list
 import ./samples { shot_of }
 
-// Returns the lines about the second drawing.
-fn lines_for(drawings: [Str]) -> List<Text> {
+// Returns the lines about one drawing.
+fn lines_for(drawings: [Str], name: Str = "A2") -> List<Text> {
   var shot = shot_of(drawings)
   findings = checker.check(edit shot, 10)
-  (_, rest) = painter_list.text(shot, findings).cut_text("(A2)\n")
+  (_, rest) = painter_list.text(shot, findings).cut_text("({name})\n")
   (rest else "").cut_text("\n\n").0.lines().map(line => line.trim())
 }
 
@@ -81,4 +81,35 @@ test "so is one in the last drawing" {
     `change  x 1, y 1 (1 pixel): unpainted here, but "hair shine" in the drawing before`,
     `filled  x 1, y 1 (1 pixel): now "hair"`,
   ]
+}
+
+test "a leak that a fill hides is listed in every drawing of its hold" {
+  right = "hhhhhh#h#sss hhhhhh.h#sss hhhhhh#h#sss"
+  wrong = "hhhhhh#s#sss hhhhhh#sssss hhhhhh#s#sss"
+  expect lines_for([right, wrong, wrong, wrong, right], each("A2", "A3", "A4"))
+    == [`lost    x 7, y 0 (3 pixels): "skin" here, but a patch of "hair" on either side`]
+}
+
+test "a hold's lost line in the copy doesn't hide a change in the original" {
+  right = "###### #h#### ######"
+  wrong = "###### #s...# ######"
+  lost = `lost    x 1, y 1 (1 pixel): "skin" here, but a patch of "hair" on either side`
+  change = `change  x 1, y 1 (1 pixel): "skin" here, but "hair" in the drawing before`
+  filled = `filled  x 2, y 1 (3 pixels): now "skin"`
+  expect lines_for([right, wrong, wrong, right], "A2") == [lost, change, filled]
+  expect lines_for([right, wrong, wrong, right], "A3") == [lost, filled]
+}
+
+test "a change in the copy doesn't hide a hold's lost line in the original" {
+  right = "####### #h..#s# #######"
+  wrong = "####### #sssss# #######"
+  lost = `lost    x 1, y 1 (1 pixel): "skin" here, but a patch of "hair" on either side`
+  change = `change  x 1, y 1 (5 pixels): "skin" here, but "hair" in the drawing before`
+  expect lines_for([right, wrong, wrong, right], "A2").first() == change
+  expect lines_for([right, wrong, wrong, right], each("A2", "A3")).has(lost)
+}
+
+test "drawings that only a fill makes the same aren't a hold" {
+  right = "hhhhdd hhhhdd hhhhdd"
+  expect lines_for([right, "hhhhhh hhhhhh hhhhhh", "hhhhhh h.hhhh hhhhhh", right]).is_empty()
 }

@@ -7,6 +7,7 @@ import ./palette { Palette }
 import ./pixels { Frame, all_pixels, frame, is_ink, is_mostly_in, number_at, start }
 import ./regions { Region, Regions }
 import ./shot { Drawing }
+import ./timing { Hold }
 
 pub spec fn frames(drawings: [Drawing], found: [Regions]) -> [Frame] {
   claim result.size == min(drawings.size, found.size)
@@ -32,8 +33,14 @@ pub spec fn tells_of(suspect: Suspect, before: Frame, here: Frame, pixel: Int) -
 // ## No false alarms
 
 // Some pixel that the hint tells of really has the one color here, and the other in the drawing
-// before. Unless it's a `change`, that pixel has the other in the drawing after too.
-pub spec fn is_real(suspect: Suspect, shot: [Frame], colors: Palette, drawing: Int) -> Bool {
+// before. Unless it's a `change`, that pixel has the other in drawing `after` too.
+pub spec fn has_a_pixel(
+  suspect: Suspect,
+  shot: [Frame],
+  colors: Palette,
+  drawing: Int,
+  after: Int,
+) -> Bool {
   opaque
   0 < drawing < shot.size
     and clash(colors, suspect.here.number, suspect.before.number)
@@ -42,9 +49,32 @@ pub spec fn is_real(suspect: Suspect, shot: [Frame], colors: Palette, drawing: I
         and number_at(shot[drawing].drawing, pixel) == suspect.here.number
         and number_at(shot[drawing - 1].drawing, pixel) == suspect.before.number
         and (suspect.kind == :change
-          or (drawing + 1 < shot.size
-            and number_at(shot[drawing + 1].drawing, pixel) == suspect.before.number))
+          or (drawing < after < shot.size
+            and number_at(shot[after].drawing, pixel) == suspect.before.number))
     }
+}
+
+pub spec fn is_real_recoloring(
+  suspect: Suspect,
+  shot: [Frame],
+  colors: Palette,
+  drawing: Int,
+) -> Bool {
+  suspect.kind != :lost and has_a_pixel(suspect, shot, colors, drawing, drawing + 1)
+}
+
+pub spec fn is_real_loss(suspect: Suspect, shot: [Frame], colors: Palette, hold: Hold) -> Bool {
+  suspect.kind == :lost and has_a_pixel(suspect, shot, colors, hold.first, hold.last + 1)
+}
+
+pub spec fn is_real(
+  suspect: Suspect,
+  shot: [Frame],
+  colors: Palette,
+  drawing: Int,
+  hold: Hold,
+) -> Bool {
+  is_real_recoloring(suspect, shot, colors, drawing) or is_real_loss(suspect, shot, colors, hold)
 }
 
 // ## The hints that are owed
@@ -92,26 +122,27 @@ pub spec fn is_change(
     }
 }
 
-// Region `earlier` of the drawing before comes back in the drawing after. Here, most of both is in
-// region `index`, which has another color and matches neither.
+// Region `earlier` of the drawing before the hold comes back in the drawing after it. In the hold,
+// most of both is in region `index`, which has another color and matches neither.
 pub spec fn is_absorbed(
   shot: [Frame],
   colors: Palette,
-  drawing: Int,
+  hold: Hold,
   earlier: Int,
   index: Int,
 ) -> Bool {
-  0 < drawing < shot.size - 1
-    and shot[drawing - 1].found.all.get(earlier) is some(patch)
-    and shot[drawing].found.all.get(index) is some(region)
+  if not 0 < hold.first <= hold.last < shot.size - 1 { return false }
+  (before, here, after) = (shot[hold.first - 1], shot[hold.first], shot[hold.last + 1])
+  before.found.all.get(earlier) is some(patch)
+    and here.found.all.get(index) is some(region)
     and clash(colors, region.number, patch.number)
-    and is_mostly_in(shot[drawing - 1], earlier, shot[drawing], index)
-    and not is_mostly_in(shot[drawing], index, shot[drawing - 1], earlier)
-    and any later in 0..shot[drawing + 1].found.all.size {
-      is_match(shot[drawing - 1], earlier, shot[drawing + 1], later)
-        and has_number(shot[drawing + 1], later, patch.number)
-        and is_mostly_in(shot[drawing + 1], later, shot[drawing], index)
-        and not is_mostly_in(shot[drawing], index, shot[drawing + 1], later)
+    and is_mostly_in(before, earlier, here, index)
+    and not is_mostly_in(here, index, before, earlier)
+    and any later in 0..after.found.all.size {
+      is_match(before, earlier, after, later)
+        and has_number(after, later, patch.number)
+        and is_mostly_in(after, later, here, index)
+        and not is_mostly_in(here, index, after, later)
     }
 }
 
@@ -155,16 +186,16 @@ pub spec fn lists_the_lost(
   suspects: [Suspect],
   shot: [Frame],
   colors: Palette,
-  drawing: Int,
+  hold: Hold,
 ) -> Bool {
   opaque
-  if 0 < drawing < shot.size - 1 {
-    before = shot[drawing - 1]
+  if 0 < hold.first <= hold.last < shot.size - 1 {
+    before = shot[hold.first - 1]
     every earlier, region in before.found.all {
-      every index, here in shot[drawing].found.all {
-        if is_absorbed(shot, colors, drawing, earlier, index)
+      every index, here in shot[hold.first].found.all {
+        if is_absorbed(shot, colors, hold, earlier, index)
             and (before.touches(earlier, here.number)
-              or before.keeps_outline(earlier, shot[drawing].drawing, colors)) {
+              or before.keeps_outline(earlier, shot[hold.first].drawing, colors)) {
           suspects.has(Suspect { kind: :lost, before: region, here })
         }
       }
@@ -182,14 +213,24 @@ pub spec fn after_filling(region: Region, filled: Frame) -> Region? {
 }
 
 // A hint about the original is listed, or one is about the same two regions in the copy, or the
-// fills have given them one entry.
-pub spec fn is_told(hint: Suspect, suspects: [Suspect], filled: [Frame], drawing: Int) -> Bool {
-  0 < drawing < filled.size
-    and after_filling(hint.before, filled[drawing - 1]) is some(before)
-    and after_filling(hint.here, filled[drawing]) is some(here)
-    and (suspects.has(hint)
-      or before.number == here.number
-      or any suspect in suspects { suspect.before == before and suspect.here == here })
+// fills have given them one entry. In a hold, a `lost` hint and another kind can't stand for each
+// other.
+pub spec fn is_told(
+  hint: Suspect,
+  suspects: [Suspect],
+  filled: [Frame],
+  drawing: Int,
+  hold: Hold,
+) -> Bool {
+  seen_in = if hint.kind == :lost { hold.first } else { drawing }
+  0 < seen_in < filled.size
+    and after_filling(hint.before, filled[seen_in - 1]) is some(before)
+    and after_filling(hint.here, filled[seen_in]) is some(here)
+    and (suspects.has(hint) or before.number == here.number or any suspect in suspects {
+      suspect.before == before
+        and suspect.here == here
+        and (hold.first >= hold.last or (suspect.kind == :lost) == (hint.kind == :lost))
+    })
 }
 
 // The painter is told of all that they would have been if nothing had been filled.
@@ -199,11 +240,12 @@ pub spec fn tells_of_the_original(
   filled: [Frame],
   colors: Palette,
   drawing: Int,
+  hold: Hold,
 ) -> Bool {
   opaque
   any hints: List<Suspect> {
     lists_the_recolored(hints, original, colors, drawing)
-      and lists_the_lost(hints, original, colors, drawing)
-      and every hint in hints { is_told(hint, suspects, filled, drawing) }
+      and lists_the_lost(hints, original, colors, hold)
+      and every hint in hints { is_told(hint, suspects, filled, drawing, hold) }
   }
 }

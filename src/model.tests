@@ -118,15 +118,16 @@ pub fn remarks(grids: [Grid], drawing: Int) -> List<Remark> {
     }
   }
 
-  if not 0 < drawing < shot.size - 1 { return found }
-  for before in shot[drawing - 1] {
+  (earlier, later) = either_side(grids, drawing)
+  if earlier < 0 or later == shot.size { return found }
+  for before in shot[earlier] {
     for area in shot[drawing] {
-      if not is_absorbed(shot, drawing, before, area) { continue }
-      parts = shot[drawing - 1].filter(part => is_absorbed(shot, drawing, part, area))
+      if not is_absorbed(shot, later, before, area) { continue }
+      parts = shot[earlier].filter(part => is_absorbed(shot, later, part, area))
       is_made_of_them = parts.sum(part => part.points.size) * 2 > area.points.size
       if is_made_of_them
-          or touches(grids[drawing - 1], before, area.number)
-          or keeps_its_outline(grids[drawing - 1], before, grids[drawing]) {
+          or touches(grids[earlier], before, area.number)
+          or keeps_its_outline(grids[earlier], before, grids[drawing]) {
         point = before.points[0]
         found.push(Remark { kind: "lost", point, here: area.number, elsewhere: before.number })
       }
@@ -136,9 +137,17 @@ pub fn remarks(grids: [Grid], drawing: Int) -> List<Remark> {
   found
 }
 
-fn is_absorbed(shot: [List<Area>], drawing: Int, before: Area, area: Area) -> Bool {
+// Returns the nearest drawings that differ from this one, which may be just outside the shot.
+pub fn either_side(grids: [Grid], drawing: Int) -> (Int, Int) {
+  var earlier = drawing, later = drawing
+  while earlier >= 0 and grids[earlier] == grids[drawing] { earlier -= 1 }
+  while later < grids.size and grids[later] == grids[drawing] { later += 1 }
+  (earlier, later)
+}
+
+fn is_absorbed(shot: [List<Area>], later: Int, before: Area, area: Area) -> Bool {
   if not is_mostly_in(before, area) or not clash(area, before) { return false }
-  after = match_in(shot, drawing + 1, before) else return false
+  after = match_in(shot, later, before) else return false
   before.number == after.number
     and is_mostly_in(after, area)
     and not is_match(before, area)

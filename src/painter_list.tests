@@ -116,14 +116,21 @@ fn tells_of(line: Str, gap: Area, before: Grid) -> Bool {
 }
 
 test "every unpainted region that touches paint and isn't at the edge is listed" (seed: u64) {
-  original = random_shot(seed)
+  expect_every_gap_once(random_shot(seed))
+}
+
+test "so it is in a hold" (seed: u64) { expect_every_gap_once(random_timing(seed).held) }
+
+fn expect_every_gap_once(original: Shot) {
+  grids = original.drawings.map(drawing => pixel_rows(drawing))
   for limit in [1, 2, 4, 200] {
     var shot = copy original
     findings = checker.check(edit shot, limit)
     list = text(shot, findings)
     for index, drawing in original.drawings {
-      grid = pixel_rows(drawing)
-      before = if index > 0 { pixel_rows(shot.drawings[index - 1]) } else { [] }
+      grid = grids[index]
+      (earlier, _) = model.either_side(grids, index)
+      before = if earlier >= 0 { pixel_rows(shot.drawings[earlier]) } else { [] }
       (_, rest) = list.cut_text("({drawing.name})\n")
       (lines, _) = (rest else "").cut_text("\n\n")
       for area in model.areas(grid) {
@@ -186,7 +193,7 @@ test "every hole has a true line, which says filled only if its pixels changed" 
 }
 
 fn hint_line(remark: model.Remark, grids: [Grid], drawing: Size) -> Text {
-  grid = grids[if remark.kind == "lost" { drawing - 1 } else { drawing }]
+  grid = grids[if remark.kind == "lost" { model.either_side(grids, drawing).0 } else { drawing }]
   area = model.areas(grid).first_where(area => area.points[0] == remark.point) else panic("no area")
   (here, elsewhere) = (names[remark.here], names[remark.elsewhere])
   match remark.kind {
@@ -216,6 +223,37 @@ fn lines_labeled(labels: [Str], original: Shot, limit: holes.Limit) -> List<List
     findings.size,
     index => lines_of(list, index).filter(line => labels.has(line.cut(' ').0)),
   )
+}
+
+test "every drawing of a hold has the same lost lines, and the same bare lines give way" (
+  seed: u64,
+) {
+  timing = random_timing(seed)
+  for limit in [1, 10] {
+    lost = lines_labeled(["lost"], timing.held, limit)
+    bare = lines_labeled(["bare"], timing.held, limit)
+    for index in 1..lost.size {
+      if timing.shown[index] != timing.shown[index - 1] { continue }
+      expect lost[index] == lost[index - 1]
+
+      // In the hold's first drawing, a bare line may give way to a change too.
+      expect bare[index - 1].all(line => bare[index].has(line))
+      if index > 1 and timing.shown[index] == timing.shown[index - 2] {
+        expect bare[index] == bare[index - 1]
+      }
+    }
+  }
+}
+
+// A hold that ends the shot has no lost lines, so cutting the shot there takes them away.
+test "a hold's lost lines take the place of no other but a bare one" (seed: u64) {
+  timing = random_timing(seed)
+  others: [Str] = ["color", "change", "hole", "filled"]
+  for index, lines in lines_labeled(others, timing.held, 10) {
+    if timing.shown.get(index + 1) != timing.shown[index] { continue }
+    cut = Shot { ..timing.held, drawings: timing.held.drawings[..index + 2] }
+    expect lines == lines_labeled(others, cut, 10)[index]
+  }
 }
 
 test "a patch that's lost in a drawing is lost in every drawing of its hold" (seed: u64) {

@@ -9,6 +9,9 @@ import ./shot { Drawing, Run, is_in_reading_order }
 // always inside the region, which the middle of a ring or a crescent isn't.
 pub data Region { number: Number, pixels: Int, first: Run, is_at_edge: Bool }
 
+// Tells a region from the others in its drawing, however the drawing's runs are split.
+pub fn Region.key(self) -> (Number, Int, u16, u16) { (@number, @pixels, @first.left, @first.y) }
+
 // `all` is in reading order. `of_run` has the index in `all` for each of the drawing's runs.
 pub data Regions { all: List<Region>, of_run: List<Size> }
 

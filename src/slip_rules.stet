@@ -13,6 +13,7 @@ import ./pixels {
 }
 import ./regions { Region }
 import ./shot { Drawing, Run }
+import ./timing { Hold }
 
 pub spec fn have_the_same_pixels(first: Frame, a: Int, second: Frame, b: Int) -> Bool {
   0 <= b < second.found.all.size and every pixel in 0..all_pixels {

@@ -146,6 +146,22 @@ def many_leaks():
     assert lines[-1] == "3 drawings, 0 holes filled, 60,000 places to check.", lines[-1]
 
 
+def long_hold():
+    """A shadow that's lost for 5,000 drawings, each split afresh, between two of 500,000 runs."""
+    width, height, length = 50000, 10, 5000
+
+    def drawing(top, rest):
+        return run(2, top) + run(width - 2, HAIR) + rest * height
+
+    right = drawing(SHADOW, (run(1, HAIR) + run(1, LINE)) * (width // 2))
+    held = [drawing(HAIR, run(split, HAIR) + run(width - split, HAIR)) for split in range(1, length + 1)]
+    shot = shot_file(width, height + 1, PALETTE, [right, *held, right])
+    lines = check(shot, shot, 1)
+    lost = 'lost    x 0, y 0 (2 pixels): "hair" here, but a patch of "hair shadow" on either side'
+    assert lines[1:-1:2] == [lost] * length, lines[:4]
+    assert lines[-1] == "5,002 drawings, 0 holes filled, 5,000 places to check.", lines[-1]
+
+
 def many_hidden_slips():
     """Forty thousand wrong colors, each beside a pinhole that joins its region to a larger one."""
     across, down = 8000, 5
@@ -187,5 +203,6 @@ full_hd_shot()
 largest_canvas_and_palette()
 longest_outline()
 many_leaks()
+long_hold()
 many_hidden_slips()
 checkerboard()

@@ -18,8 +18,10 @@ spec fn Findings.come_from(self, gaps: Gaps) -> Bool {
   opaque
   hinted = @suspects.map(suspect => suspect.here)
   @holes == gaps.holes
-    and (every patch in @bare { gaps.bare.has(patch) and not hinted.has(patch.region) })
-    and every patch in gaps.bare { hinted.has(patch.region) or @bare.has(patch) }
+    and (every patch in @bare {
+      gaps.bare.has(patch) and not gap_rules.is_among(patch.region, hinted)
+    })
+    and every patch in gaps.bare { gap_rules.is_among(patch.region, hinted) or @bare.has(patch) }
 }
 
 proof fn gaps_reach_the_findings(
@@ -45,10 +47,16 @@ proof fn gaps_reach_the_findings(
 }
 
 // `hints` has all that these frames call for, and each is true of them.
-spec fn are_the_hints(hints: [Suspect], shot: [Frame], colors: Palette, drawing: Int) -> Bool {
+spec fn are_the_hints(
+  hints: [Suspect],
+  shot: [Frame],
+  colors: Palette,
+  drawing: Int,
+  hold: Hold,
+) -> Bool {
   hint_rules.lists_the_recolored(hints, shot, colors, drawing)
-    and hint_rules.lists_the_lost(hints, shot, colors, drawing)
-    and every hint in hints { is_real(hint, shot, colors, drawing) }
+    and hint_rules.lists_the_lost(hints, shot, colors, hold)
+    and every hint in hints { is_real(hint, shot, colors, drawing, hold) }
 }
 
 proof fn hints_reach_the_findings(
@@ -59,8 +67,13 @@ proof fn hints_reach_the_findings(
   filled: [Frame],
   colors: Palette,
   drawing: Int,
+  hold: Hold,
 ) {
-  require filled.size == original.size, 0 <= drawing < original.size
+  require filled.size == original.size, hold.first <= drawing <= hold.last < original.size
+  require every i in hold.first..hold.last {
+    timing.are_alike(original[i].drawing, original[i + 1].drawing)
+  }
+
   require every i, each in original {
     each.is_true()
       and filled[i].is_true()
@@ -73,13 +86,15 @@ proof fn hints_reach_the_findings(
     original[drawing].found,
     findings.holes,
   )
-  require are_the_hints(in_copy, filled, colors, drawing)
-  require are_the_hints(in_original, original, colors, drawing)
-  require hidden_hints.are_merged(findings.suspects, in_copy, in_original, filled, drawing)
-  claim findings.give_the_hints(original, filled, colors, drawing)
+  require are_the_hints(in_copy, filled, colors, drawing, hold)
+  require are_the_hints(in_original, original, colors, drawing, hold)
+  require hidden_hints.are_merged(findings.suspects, in_copy, in_original, filled, drawing, hold)
+  claim findings.give_the_hints(original, filled, colors, drawing, hold)
 
   // Without this, the prover takes seconds to find which list of hints is meant.
-  hint_rules.original_is_told(in_original, findings.suspects, original, filled, colors, drawing)
+  hint_rules.original_is_told(
+    in_original, findings.suspects, original, filled, colors, drawing, hold,
+  )
   if drawing > 0 {
     prove every index, patch in original[drawing - 1].found.all {
       every wrong: u16 {
@@ -88,7 +103,9 @@ proof fn hints_reach_the_findings(
         }
       }
     } by {
-      slip_rules.slip_is_hinted(in_original, original, colors, drawing, index, wrong)
+      slip_rules.slip_is_shown_once(original, colors, drawing, index, wrong)
+      prove hold.first == drawing and hold.last == drawing
+      slip_rules.slip_is_hinted(in_original, original, colors, drawing, hold, index, wrong)
       pixel = pixels.start(patch.first)
       paint_stays(original[drawing - 1], filled[drawing - 1], pixel)
       no_fill_splits_a_region(original[drawing], filled[drawing], findings.holes, pixel)

@@ -125,8 +125,8 @@ proof fn twins_are_alike(first: Frame, a: Int, second: Frame, b: Int, third: Fra
   pixels.size_is_right(second, b)
 }
 
-pub proof fn slip_is_hinted(
-  suspects: [Suspect],
+// A slip's drawing differs from both of its neighbors, so it isn't held.
+pub proof fn slip_is_shown_once(
   shot: [Frame],
   colors: Palette,
   drawing: Int,
@@ -136,8 +136,31 @@ pub proof fn slip_is_hinted(
   require every each in shot { each.is_true() }
   require 0 < drawing < shot.size, 0 <= index < shot[drawing - 1].found.all.size
   require is_slip(shot, colors, drawing, index, wrong)
+  claim drawing + 1 < shot.size
+    and not timing.are_alike(shot[drawing - 1].drawing, shot[drawing].drawing)
+    and not timing.are_alike(shot[drawing].drawing, shot[drawing + 1].drawing)
+
+  patch = shot[drawing - 1].found.all[index]
+  first_is_inside(shot[drawing - 1], index)
+  prove number_at(shot[drawing - 1].drawing, start(patch.first)) == patch.number
+  prove number_at(shot[drawing].drawing, start(patch.first)) == wrong
+  prove number_at(shot[drawing + 1].drawing, start(patch.first)) == patch.number
+}
+
+pub proof fn slip_is_hinted(
+  suspects: [Suspect],
+  shot: [Frame],
+  colors: Palette,
+  drawing: Int,
+  hold: Hold,
+  index: Int,
+  wrong: Int,
+) {
+  require every each in shot { each.is_true() }
+  require 0 < drawing < shot.size, 0 <= index < shot[drawing - 1].found.all.size
+  require is_slip(shot, colors, drawing, index, wrong), hold.first == drawing, hold.last == drawing
   require lists_the_recolored(suspects, shot, colors, drawing),
-    lists_the_lost(suspects, shot, colors, drawing)
+    lists_the_lost(suspects, shot, colors, hold)
   claim any suspect in suspects {
     suspect.before == shot[drawing - 1].found.all[index]
       and suspect.here.number == wrong
@@ -168,7 +191,7 @@ pub proof fn slip_is_hinted(
       }
     }
 
-    prove is_absorbed(shot, colors, drawing, index, merged)
+    prove is_absorbed(shot, colors, hold, index, merged)
     prove suspects.has(Suspect { kind: :lost, before: patch, here: region })
   }
 }

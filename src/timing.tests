@@ -1,0 +1,20 @@
+import ./samples { random_timing, shot_of }
+
+fn holds_in(drawings: [Str]) -> Text {
+  find_holds(shot_of(drawings).drawings).map(hold => "{hold.first}-{hold.last}").join(" ")
+}
+
+expect find_holds([]).is_empty()
+expect holds_in(["hh", "hh", "ss", "hh", "hh", "hh"]) == "0-1 0-1 2-2 3-5 3-5 3-5"
+
+test "one pixel ends a hold, even if it's ink, unpainted or the same by day" {
+  expect holds_in(["hh h#", each("hh h+", "hh h.", "gh h#")]) == "0-0 1-1"
+}
+
+test "a hold is found whatever its names, and however its runs are split" (seed: u64) {
+  timing = random_timing(seed)
+  for index, hold in find_holds(timing.held.drawings) {
+    expect hold.first == timing.shown.find(timing.shown[index])
+    expect hold.last == timing.shown.find_last_where(shown => shown == timing.shown[index])
+  }
+}
