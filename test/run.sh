@@ -47,6 +47,25 @@ for name in in.shot soft.shot hard.shot; do
   cmp in.shot before.shot
 done
 
+# Runs the program with its output added to the end of a file. It has to refuse, and write nothing.
+expect_refusal() {
+  output=$1
+  shift
+  cp "$output" earlier
+  code=0
+  "$PROGRAM" "$@" >> "$output" 2> err || code=$?
+  [ "$code" = 2 ] || { echo "$* >> $output: expected exit code 2, but got $code"; exit 1; }
+  expect_text err 'standard output'
+  cmp "$output" earlier
+}
+
+# Nothing is printed into the shot or the copy.
+expect_refusal in.shot check in.shot -o new.shot
+expect_refusal in.shot show in.shot
+[ ! -e new.shot ]
+: > empty.shot
+expect_refusal empty.shot check in.shot -o empty.shot
+
 expect_exit 2 "$PROGRAM" show missing
 expect_text err 'no such file or folder'
 
