@@ -13,6 +13,33 @@ import ./sketch
 
 claim never uses files except [files.read, save_shot]
 
+// No list or sketch is printed into a regular file that was read or saved.
+claim never uses Stdout except [io.write_stdout, io.with_stdout, cli.read, cli.report]
+
+claim before io.write_stdout(_) {
+  any io.stat(output) returned stat {
+    output == standard_output
+      and if is_regular_file(stat) {
+        (every io.read(path, _) returned _ { io.is_same_file(path, output) returned false })
+          and every io.save(path, _, _) returned _ { io.is_same_file(path, output) returned false }
+      }
+  }
+}
+
+claim before io.with_stdout(_) {
+  any io.stat(output) returned stat {
+    output == standard_output
+      and if is_regular_file(stat) {
+        (every io.read(path, _) returned _ { io.is_same_file(path, output) returned false })
+          and io.save never called
+      }
+  }
+}
+
+const standard_output: Path = "/dev/stdout"
+
+spec fn is_regular_file(stat: io.Stat?) -> Bool { stat is some(file) and file.kind == :file }
+
 // Finds unpainted specks and likely wrong colors in an animation shot.
 type Command =
   | check(shot: cli.File, Check)  // write a copy with safe holes filled, and print a list

@@ -1,0 +1,104 @@
+#!/usr/bin/env python3
+"""Points standard output at every kind of place, for each command that prints.
+
+The shot and the copy are refused under any name. Anywhere else gets all that a pipe would.
+"""
+import itertools
+import os
+import socket
+import subprocess
+import tempfile
+
+PROGRAM = os.environ["PROGRAM"]
+SKETCH = "size 3 3\npaint a #c08040 #403060 hair\n\ndrawing A1\naaa\na.a\naaa\n"
+
+
+def run(arguments, output=subprocess.PIPE):
+    return subprocess.run([PROGRAM, *arguments], stdout=output, stderr=subprocess.PIPE)
+
+
+def read(path):
+    with open(path, "rb") as file:
+        return file.read()
+
+
+def write(path, contents):
+    with open(path, "wb") as file:
+        file.write(contents)
+
+
+def start_afresh():
+    """Moves to a new folder that has a shot, an older copy, and links to both."""
+    os.chdir(tempfile.mkdtemp(dir=TOP))
+    for name, contents in [("shot", SHOT), ("copy", b"an older copy")]:
+        write(name, contents)
+        os.symlink(name, f"soft-{name}")
+        os.link(name, f"hard-{name}")
+
+
+def names_of(name):
+    return [name, os.path.abspath(name), f"soft-{name}", f"hard-{name}"]
+
+
+def files():
+    return {name: (os.stat(name).st_ino, read(name)) for name in os.listdir()}
+
+
+def expect_refusal(arguments, target, mode):
+    with open(target, mode) as output:
+        before = files()
+        result = run(arguments, output)
+    assert result.returncode == 2 and b"standard output" in result.stderr, (target, mode, result)
+    assert files() == before, (target, mode, result)
+
+
+def the_shot_and_the_copy_are_refused():
+    # These are the shell's >>, 1<> and >. The last has emptied the file before the program starts.
+    for mode, given, target in itertools.product(["ab", "r+b", "wb"], range(4), range(4)):
+        start_afresh()
+        shot, copy = names_of("shot"), names_of("copy")
+        expect_refusal(["check", "shot", "-o", copy[given]], copy[target], mode)
+        expect_refusal(["check", "shot", "-o", "/dev/stdout"], copy[target], mode)
+        expect_refusal(["check", shot[given], "-o", "new"], shot[target], mode)
+        expect_refusal(["show", shot[given]], shot[target], mode)
+
+
+def other_places_get_everything():
+    for arguments in [["check", "shot", "-o", "copy"], ["show", "shot"]]:
+        start_afresh()
+        piped = run(arguments)
+        assert piped.returncode == 0 and piped.stdout, piped
+
+        # This has the shot's bytes, but it's another file.
+        write("twin", SHOT)
+        with open("twin", "ab") as output:
+            assert run(arguments, output).returncode == 0
+        assert read("twin") == SHOT + piped.stdout
+
+        with tempfile.TemporaryFile(dir=".") as nameless:
+            assert run(arguments, nameless).returncode == 0
+            nameless.seek(0)
+            assert nameless.read() == piped.stdout
+
+        ours, theirs = socket.socketpair()
+        with ours, theirs:
+            assert run(arguments, theirs).returncode == 0
+            assert ours.recv(4096) == piped.stdout
+        assert read("shot") == SHOT
+
+
+def only_regular_files_count():
+    start_afresh()
+    printed = run(["check", "shot", "-o", "copy"]).stdout
+    assert run(["check", "shot", "-o", "/dev/null"], subprocess.DEVNULL).returncode == 0
+    assert run(["check", "shot", "-o", "/dev/stdout"]).stdout == read("copy") + printed
+
+
+TOP = os.getcwd()
+write("sketch", SKETCH.encode())
+assert run(["pack", "sketch", "-o", "shot"]).returncode == 0
+SHOT = read("shot")
+
+other_places_get_everything()
+only_regular_files_count()
+the_shot_and_the_copy_are_refused()
