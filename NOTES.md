@@ -4,7 +4,6 @@
 - **In a hold, may one mistake get both a `lost` line and a `change` line?** Here it may, if a fill makes the copy and the original see it differently, as with a highlight that's left unpainted. Outside a hold the original's line is left out. In a hold, that would drop a `change` line, or leave the first drawing without the `lost` line that the rest have.
 - **Should a moving patch be `lost` more readily?** Here its two neighbors have to match each other, so a shadow 4 pixels wide that moves 1 pixel a drawing, and is painted as hair in one, isn't listed. A looser match would list it, and more honest drawing too.
 - **Should a patch with no outline be `lost` in a color that it didn't touch before?** Here it isn't, since a shadow may really have passed over it. So a glint that's painted over with a new shadow isn't listed.
-- **Should `check` refuse to print its list into the shot or the copy?** Here it doesn't look. `>> SHOT` leaves the original refused as damaged, against rule 6, and `-o COPY > COPY` loses the list with no error. Both could be refused, but `> SHOT` empties the file before the program starts.
 - **May a name begin or end with a full-width or no-break space?** Here it may, so two entries can have names that look the same. Refusing those would lock out files that open today.
 
 ## Rules that must always hold
@@ -13,7 +12,7 @@
 3. Two entries are never taken for one because they look alike by day.
 4. Every hole below the limit is on my list, whether it was filled or left for me. So is every other unpainted region that touches paint and doesn't reach the edge, whatever its size.
 5. A painted region that stays in place, and has one wrong color for one drawing between two right ones, is on my list if it keeps its shape, or if more than half of its outline is still there, or if it touches that color in the right ones. So a leak through a break in the line is listed. Unpainted counts as a color, and ink doesn't. A wrong color is never "corrected" for me, and a fill takes one off my list only by putting it right.
-6. My original file is never overwritten, and the copy is either whole or not written.
+6. The program never saves over my original file, and the copy that it saves is either whole or not written. Neither the list nor a sketch is ever printed into my original, nor the list into the copy. It can't stop `> SHOT` from emptying the original, or messages from reaching it if standard error points there.
 7. A damaged file is refused, and not checked as if it were whole.
 8. A patch that's listed as `lost` when its drawing is shown once is listed in every drawing of the hold when that drawing is held, however long, and whether or not its neighbors are held.
 
@@ -30,5 +29,6 @@
 - A line about two entries warns that they're alike by day if their red, green and blue each differ by at most 8, and their night colors differ at all. A `hole` or `bare` line that names three or more has no warning.
 - Within a drawing, the list has the color hints, then the bare patches, then the holes that were left, and then the fills. Bare patches are in reading order. A drawing with no findings has no heading.
 - The copy is written even if nothing was filled, and replaces any file of that name other than the input. If it can't be written, no list is printed.
+- `pack` prints nothing, so it doesn't look at where standard output goes.
 - A shot may have no drawings, and two drawings may have the same name.
 - `show` chooses its own symbols, since a shot file doesn't keep a sketch's.

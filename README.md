@@ -25,6 +25,11 @@ Build it with `stet release -o out/paintcheck`, and try it on a tiny shot:
 
 [FORMAT.md](FORMAT.md) describes both kinds of file. The exit code is 0 if nothing is left to check, 1 if the list has places to check, 2 for bad input or options, and 3 if the copy or the list couldn't be written.
 
+If standard output is the shot or the copy, under any name or link, `check` and `show` exit with 2 and write only a message on standard error. Only regular files count, so pipes and `/dev/null` work as usual. These can't be prevented:
+- `> SHOT` destroys the shot, since the shell empties it before the program starts. `> COPY` empties an older copy in the same way.
+- Pointing standard error at the shot, as with `2>> SHOT` or `>> SHOT 2>&1`, puts any message into it.
+- A program at the other end of a pipe, such as `tee`, can write wherever it's told to. And `--help` is printed without looking at any file.
+
 ## Reading the list
 A *region* is a patch of pixels with one palette entry, joined side to side. A *hole* is an unpainted region with fewer pixels than the limit, which is 10 by default. Regions in two drawings *match* if each covers more than half of the other. A *hold* is two or more drawings in a row with the same entry at every pixel of the original, whatever their names and however their runs are split. Each line points at its region's first pixel, counting from 0 at the top left.
 
@@ -78,7 +83,8 @@ These hold for any shot and any limit, from the bytes that `check` reads to the 
 The proofs say nothing of a run that panics or runs out of memory. They take the claims of Stet's libraries as given.
 
 ## What's checked as it runs
-- Before each save, the output is checked not to be the input file. It's proved that no save skips this check. Where the shell sends the list isn't checked, so don't point `>` or `>>` at the shot or the copy.
+- Before each save, the output is checked not to be the input file. It's proved that no save skips this check.
+- Before a list or a sketch is printed to a regular file, that's checked not to be the file that was read, or the one that was saved. It's proved that no printing of either skips this check. It relies on `/dev/stdout` leading to standard output, which is only tested.
 - Outside the reader, an index or a sum that isn't proved safe stops the program if it goes wrong.
 
 ## What's only tested
@@ -86,6 +92,6 @@ The proofs say nothing of a run that panics or runs out of memory. They take the
 - That there are no more hints than the table above describes, that no hint or bare patch is repeated, and that several patches which all become one color are `lost`. These are tested against examples and a pixel-by-pixel model.
 - That holding a drawing takes none of its `lost` lines away, and that a hold's drawings all get the same ones. These are tested by holding the drawings of random shots.
 - That src/file_rules.stet says what FORMAT.md does, against bytes worked out by hand and files written by a separate script. Which names are allowed is only tested too.
-- Reading the command line, passing the exit code on, exit codes 2 and 3, and the sketches that `pack` reads and `show` prints.
+- Reading the command line, passing the exit code on, exit codes 2 and 3, that a refusal writes nothing, and the sketches that `pack` reads and `show` prints.
 - That the copy is whole or not written, after a kill, a power loss or a failing disk.
 - Real sizes. A shot of 240 drawings at 1920 × 1080, in an 18 MB file, takes about half a second and 120 MB. The whole shot is held in memory.

@@ -114,6 +114,8 @@ fn check(source: cli.File, options: Check) -> u8 {
     }
   }
 
+  refuse_to_print_into_shot(source)
+  refuse_to_print_into_copy(options.out)
   var shot = read_shot(source)
   spec unfilled = shot
   findings = checker.check(edit shot, options.limit)
@@ -135,10 +137,29 @@ fn pack(source: cli.File, options: Pack) {
 }
 
 fn show(source: cli.File) {
+  refuse_to_print_into_shot(source)
   shot = read_shot(source)
   io.with_stdout(add => sketch.write(shot, add)) catch e {
     fail Failure.write_failed("the sketch is incomplete: {e}")
   }
+}
+
+// Call this before reading the shot, or one that `> SHOT` has emptied would only be called damaged.
+fn refuse_to_print_into_shot(shot: cli.File) {
+  is_output = is_standard_output(shot.path()) catch e { fail Failure.refused(e.unquoted()) }
+  if is_output { fail Failure.refused("standard output can't be the shot") }
+}
+
+fn refuse_to_print_into_copy(out: cli.File) {
+  is_output = is_standard_output(out.path()) catch e { fail Failure.write_failed(e.unquoted()) }
+  if is_output { fail Failure.refused("standard output can't be the copy") }
+}
+
+// Only a regular file counts, since printing can't damage a pipe or a device.
+fn is_standard_output(file: Path) -> Bool {
+  io.stat(standard_output) is some(output)
+    and output.kind == :file
+    and io.is_same_file(file, standard_output)
 }
 
 fn read_shot(source: cli.File) -> Shot {
