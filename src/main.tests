@@ -212,9 +212,11 @@ fn sketch_of(drawings: Str) -> Text {
   text
 }
 
-fn expect_list(drawings: Str, list: Str) {
+fn expect_list(drawings: Str, list: Str) { expect_sketch_list(sketch_of(drawings), list) }
+
+fn expect_sketch_list(text: Str, list: Str) {
   with_tool(() => {
-    write_file("cut.txt", sketch_of(drawings))
+    write_file("cut.txt", text)
     expect run_command("pack cut.txt -o cut.shot") == CommandResult {}
     expect run_command("check cut.shot -o copy.shot")
       == CommandResult { exit_code: 1, stdout: list }
@@ -381,6 +383,35 @@ test "a bare line gives way to the lost lines in every drawing of a hold" with s
 
     """
   expect_list(drawings, list)
+}
+
+test "there's no warning for one night color, or for three paints" with scenarios {
+  text = """
+    size 11 5
+    ink   # #101010 #080810 line
+    paint s #fff0e8 #8080b0 skin
+    paint w #fff8f0 #c0c0e0 eye white
+    paint t #fff8f0 #c0c0e0 teeth
+    paint h #c08040 #403060 hair
+
+    drawing A1
+    ###########
+    #w.t#s.w#s#
+    ######h##.#
+    #########w#
+    ###########
+
+    """
+  list = """
+    Drawing 1 (A1)
+      hole    x 2, y 1 (1 pixel): touches "eye white" and "teeth"
+      hole    x 6, y 1 (1 pixel): touches "skin" and "eye white" and "hair"
+      hole    x 9, y 2 (1 pixel): touches "skin" and "eye white" (alike by day, but #8080b0 and #c0c0e0 at night)
+
+    1 drawing, 0 holes filled, 3 places to check.
+
+    """
+  expect_sketch_list(text, list)
 }
 
 test "the copy, the list's totals and the exit code agree, on any shot" (seed: u64) with scenarios {

@@ -66,6 +66,10 @@ expect_refusal in.shot show in.shot
 : > empty.shot
 expect_refusal empty.shot check in.shot -o empty.shot
 
+# A sketch that can't be printed is a failed write, and not bad input.
+expect_exit 3 sh -c '"$PROGRAM" show in.shot > /dev/full'
+expect_text err 'the sketch is incomplete'
+
 expect_exit 2 "$PROGRAM" show missing
 expect_text err 'no such file or folder'
 
