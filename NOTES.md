@@ -2,9 +2,6 @@
 
 ## Open questions about the spec
 - **In a hold, may one mistake get both a `lost` line and a `change` line?** Here it may, if a fill makes the copy and the original see it differently, as with a highlight that's left unpainted. Outside a hold the original's line is left out. In a hold, that would drop a `change` line, or leave the first drawing without the `lost` line that the rest have.
-- **Should a moving patch be `lost` more readily?** Here its two neighbors have to match each other, so a shadow 4 pixels wide that moves 1 pixel a drawing, and is painted as hair in one, isn't listed. A looser match would list it, and more honest drawing too.
-- **Should a patch with no outline be `lost` in a color that it didn't touch before?** Here it isn't, since a shadow may really have passed over it. So a glint that's painted over with a new shadow isn't listed.
-- **May a name begin or end with a full-width or no-break space?** Here it may, so two entries can have names that look the same. Refusing those would lock out files that open today.
 
 ## Rules that must always hold
 1. My ink lines, and everything that I've already painted, are never changed.

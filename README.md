@@ -47,7 +47,7 @@ A *region* is a patch of pixels with one palette entry, joined side to side. A *
 - a lost patch that moves by a quarter of its size or more in each drawing, since the drawings on either side of it have to match each other
 - a patch that's lost in the first or last drawing, or in a hold that begins or ends the shot
 - a patch that's lost in two drawings in a row that differ, even by one pixel
-- a patch with no outline that's lost in a color that it didn't touch in the drawing before
+- a patch with no outline that's lost in a color that it didn't touch in the neighbor before
 
 Some mistakes can't be told from honest drawing, and aren't listed:
 - a leak whose outline has moved, so that half of it or less is where it was
