@@ -104,7 +104,6 @@ proof fn hints_reach_the_findings(
       }
     } by {
       slip_rules.slip_is_shown_once(original, colors, drawing, index, wrong)
-      prove hold.first == drawing and hold.last == drawing
       slip_rules.slip_is_hinted(in_original, original, colors, drawing, hold, index, wrong)
       pixel = pixels.start(patch.first)
       paint_stays(original[drawing - 1], filled[drawing - 1], pixel)

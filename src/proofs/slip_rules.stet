@@ -142,8 +142,6 @@ pub proof fn slip_is_shown_once(
 
   patch = shot[drawing - 1].found.all[index]
   first_is_inside(shot[drawing - 1], index)
-  prove number_at(shot[drawing - 1].drawing, start(patch.first)) == patch.number
-  prove number_at(shot[drawing].drawing, start(patch.first)) == wrong
   prove number_at(shot[drawing + 1].drawing, start(patch.first)) == patch.number
 }
 
