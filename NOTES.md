@@ -16,7 +16,8 @@
 ## Other rules
 - Pixels that meet only at a corner don't touch, so a thin diagonal ink line keeps two colors apart.
 - Colors are compared in the copy. So a tiny highlight that was left unpainted is filled with the color around it, and then listed as `lost`.
-- A fill can join or enlarge regions, and so hide a wrong color. The original is therefore compared too. Its hint is left out if the copy has one about the same two regions, or if the fills gave them one entry. In a hold, a `lost` line and a `change` line don't stand for each other. Otherwise the line gives the colors, position and size in the original, and comes after the drawing's other color hints. So a hole that's filled with a color that the drawings beside it don't have there can be both "unpainted here" and `filled`.
+- A fill can join or enlarge regions, and so hide a wrong color. The original is therefore compared too. Its hint is left out if the copy has one about the same two regions, or if the fills gave them one entry. Otherwise the line gives the colors, position and size in the original, and comes after the drawing's other color hints. So a hole that's filled with a color that the drawings beside it don't have there can be both "unpainted here" and `filled`.
+- In a hold, a `lost` line from the copy doesn't stand for a `change` from the original, or the other way round. Both are listed.
 - An unpainted region at or above the limit is taken for background if it reaches the edge or touches no paint. It's then listed only if it differs from its neighbors, where unpainted counts as a color.
 - Ink regions aren't compared between drawings, on either side of a match.
 - Going back to the right entry after a `color` line isn't listed as a `change`, unless the copy gives one of the two lines and the original gives the other. A wrong color in the first drawing is listed as a `change` in the second.
