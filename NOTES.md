@@ -1,7 +1,7 @@
 # Notes
 
 ## Open questions about the spec
-- **In a hold, may one mistake get both a `lost` line and a `change` line?** Here it may, if a fill makes the copy and the original see it differently, as with a highlight that's left unpainted. Outside a hold the original's line is left out. In a hold, that would drop a `change` line, or leave the first drawing without the `lost` line that the rest have.
+None.
 
 ## Rules that must always hold
 1. My ink lines, and everything that I've already painted, are never changed.
@@ -12,10 +12,13 @@
 6. The program never saves over my original file, and the copy that it saves is either whole or not written. Neither the list nor a sketch is ever printed into my original, nor the list into the copy. It can't stop `> SHOT` from emptying the original, or messages from reaching it if standard error points there.
 7. A damaged file is refused, and not checked as if it were whole.
 8. A patch that's listed as `lost` when its drawing is shown once is listed in every drawing of the hold when that drawing is held, however long, and whether or not its neighbors are held.
+9. With `--follow`, a painted region of at least the limit that keeps its shape, moves within the reach, and has a wrong paint or none for one drawing or hold between two right ones, is on my list, unless a neighbor has a twin with the wrong entry.
+10. `follow` never calls a region wrong or lost if it only moves within the reach, keeping its shape and entry.
+11. `--follow` never changes the copy, or takes a place off my list.
 
 ## Other rules
 - Pixels that meet only at a corner don't touch, so a thin diagonal ink line keeps two colors apart.
-- Colors are compared in the copy. So a tiny highlight that was left unpainted is filled with the color around it, and then listed as `lost`.
+- For `color`, `change` and `lost`, colors are compared in the copy. So a tiny highlight that was left unpainted is filled with the color around it, and then listed as `lost`.
 - A fill can join or enlarge regions, and so hide a wrong color. The original is therefore compared too. Its hint is left out if the copy has one about the same two regions, or if the fills gave them one entry. Otherwise the line gives the colors, position and size in the original, and comes after the drawing's other color hints. So a hole that's filled with a color that the drawings beside it don't have there can be both "unpainted here" and `filled`.
 - In a hold, a `lost` line from the copy doesn't stand for a `change` from the original, or the other way round. Both are listed.
 - An unpainted region at or above the limit is taken for background if it reaches the edge or touches no paint. It's then listed only if it differs from its neighbors, where unpainted counts as a color.
@@ -23,9 +26,13 @@
 - Going back to the right entry after a `color` line isn't listed as a `change`, unless the copy gives one of the two lines and the original gives the other. A wrong color in the first drawing is listed as a `change` in the second.
 - A patch that doesn't touch the color that replaces it is `lost` only if its outline is still there, or if such patches add up to more than half of the region that replaces them. So a mouth that closes for one drawing, and takes its outline with it, isn't listed.
 - A patch's outline is the ink pixels, of any ink entry, that touch it in the neighbor before, each counted once. It's still there if more than half of them are ink, of any entry, in this drawing. Exactly half isn't enough, and nor is having no outline.
+- `--follow` takes a reach from 1 to 500, and looks only at the original. It lists a region of at least the limit whose twins in both neighbors have another paint, and a patch of at least the limit that both neighbors have, but that's lost here in a paint that it touched. Every drawing of a hold gets the lines.
+- A twin may be smaller than the limit. A patch that's moved partly out of the drawing still counts all of its pixels.
+- A `follow` line is left out of a drawing where a `color`, `change` or `lost` line gives the same two entries, the same way round, for its region or patch. Each of those lines counts for two regions: the one here, and the one before that it was compared with. Regions that are one in the copy count as the same for this, but two `follow` lines never stand for each other.
+- A patch gets no `follow` line if the region that it's lost in is a wrong color with the same two entries, even where that region's own `follow` line is left out.
 - The shot doesn't loop: its last drawing isn't compared with its first.
 - A line about two entries warns that they're alike by day if their red, green and blue each differ by at most 8, and their night colors differ at all. A `hole` or `bare` line that names three or more has no warning.
-- Within a drawing, the list has the color hints, then the bare patches, then the holes that were left, and then the fills. Bare patches are in reading order. A drawing with no findings has no heading.
+- Within a drawing, the list has the color hints, then `follow`'s wrong colors in reading order, then its patches in the neighbor before's reading order, then the bare patches, then the holes that were left, and then the fills. Bare patches are in reading order. A drawing with no findings has no heading.
 - The copy is written even if nothing was filled, and replaces any file of that name other than the input. If it can't be written, no list is printed.
 - `pack` prints nothing, so it doesn't look at where standard output goes.
 - A shot may have no drawings, and two drawings may have the same name.
