@@ -170,3 +170,27 @@ fn keeps_its_outline(before: Grid, area: Area, here: Grid) -> Bool {
 
   outline.count(((x, y)) => is_ink(here[y][x])) > outline.count(((x, y)) => not is_ink(here[y][x]))
 }
+
+pub fn center(area: Area) -> (Int, Int) {
+  xs = area.points.map(point => point.0).sorted()
+  ys = area.points.map(point => point.1).sorted()
+  ((xs[0] + xs[xs.size - 1]) / 2, (ys[0] + ys[ys.size - 1]) / 2)
+}
+
+fn step(from: Area, to: Area) -> (Int, Int) {
+  (center(to).0 - center(from).0, center(to).1 - center(from).1)
+}
+
+fn moved(area: Area, across: Int, down: Int) -> Area {
+  Area { ..area, points: area.points.map(((x, y)) => (x + across, y + down)) }
+}
+
+// Returns the area's twins among `others`, which are in reading order, with the nearest first.
+pub fn twins(area: Area, others: [Area], reach: Int) -> List<Area> {
+  others
+    .filter(other => {
+      (across, down) = step(area, other)
+      across.abs() <= reach and down.abs() <= reach and is_match(moved(area, across, down), other)
+    })
+    .sorted_by(other => step(area, other).0.pow(2) + step(area, other).1.pow(2))
+}

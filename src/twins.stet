@@ -1,0 +1,132 @@
+// Decides which regions of two drawings could show the same thing after it has moved. Two regions
+// are twins if their centers are within reach, and each covers more than half of the other once
+// those are put together.
+import ./palette { Number }
+import ./regions { Region, Regions }
+import ./shot { Drawing, Run }
+
+// A place in a drawing, or the step from one place to another.
+pub data Point { x: Int, y: Int }
+
+// `runs` are the region's own, in reading order.
+pub data Shape { region: Region, center: Point, runs: List<Run> }
+
+pub fn Shape.step_to(self, other: Shape) -> Point {
+  Point { x: other.center.x - @center.x, y: other.center.y - @center.y }
+}
+
+pub fn Shape.squared_distance(self, other: Shape) -> Int {
+  step = @step_to(other)
+  step.x * step.x + step.y * step.y
+}
+
+// The center of the shape at `index`.
+data Mark { y: Int, x: Int, index: Size }
+
+// A drawing's shapes, in the order of its regions. Each entry's marks are in reading order, so that
+// a search only has to look at those within reach.
+pub type Shapes { pub readonly all: List<Shape>, marks: Map<Number, List<Mark>> }
+
+// `found` has the drawing's regions.
+pub fn Shapes.new(drawing: Drawing, found: Regions) -> Shapes {
+  var runs = List.filled(found.all.size, List<Run>())
+  for i, run in drawing.runs { runs[found.of_run[i]].push(run) }
+
+  var all = List<Shape>(), marks = Map<Number, List<Mark>>()
+  for index, own in take runs {
+    region = found.all[index]
+    center = center_of(own)
+    all.push(Shape { region, center, runs: own })
+    marks.get_or_insert(region.number, []).push(Mark { y: center.y, x: center.x, index })
+  }
+
+  for _, edit each in marks { each.sort_by(mark => (mark.y, mark.x)) }
+  Shapes { all, marks }
+}
+
+fn center_of(runs: [Run]) -> Point {
+  var left = runs[0].left, right = runs[0].right
+  for run in runs {
+    left = min(left, run.left)
+    right = max(right, run.right)
+  }
+
+  Point { x: (Int(left) + right - 1) / 2, y: (Int(runs[0].y) + runs[runs.size - 1].y) / 2 }
+}
+
+// Returns the index of the nearest twin that has this entry. `shape` is from another drawing.
+pub fn Shapes.nearest_twin(self, shape: Shape, number: Number, reach: Int) -> Size? {
+  marks = try @marks.get(number)
+
+  // The search widens in stages, or each dot of a pattern would be compared with all the others.
+  var radius = 1
+  while radius < reach {
+    if nearest_among(@all, marks, shape, radius) is some(twin)
+        and shape.squared_distance(@all[twin]) <= radius * radius {
+      return twin
+    }
+
+    radius *= 4
+  }
+
+  nearest_among(@all, marks, shape, reach)
+}
+
+pub fn Shapes.has_twin(self, shape: Shape, number: Number, reach: Int) -> Bool {
+  @nearest_twin(shape, number, reach) is not none
+}
+
+// Of two that are equally far from `shape`, the first in reading order is the nearer.
+pub fn is_nearer(all: [Shape], shape: Shape, index: Size, other: Size?) -> Bool {
+  rival = other else return true
+  (shape.squared_distance(all[index]), index) < (shape.squared_distance(all[rival]), rival)
+}
+
+fn nearest_among(all: [Shape], marks: [Mark], shape: Shape, reach: Int) -> Size? {
+  Point { x, y } = shape.center
+  var nearest: Size? = none, at = first_from(marks, y - reach, x - reach)
+  while at < marks.size and marks[at].y <= y + reach {
+    mark = marks[at]
+    if mark.x < x - reach {
+      at = first_from(marks, mark.y, x - reach)
+    } else if mark.x > x + reach {
+      at = first_from(marks, mark.y + 1, x - reach)
+    } else {
+      if is_nearer(all, shape, mark.index, nearest) and are_alike(shape, all[mark.index]) {
+        nearest = mark.index
+      }
+
+      at += 1
+    }
+  }
+
+  nearest
+}
+
+fn first_from(marks: [Mark], y: Int, x: Int) -> Size {
+  marks.partition_point(mark => (mark.y, mark.x) < (y, x))
+}
+
+// With their centers put together, each covers more than half of the other.
+fn are_alike(first: Shape, second: Shape) -> Bool {
+  larger = max(first.region.pixels, second.region.pixels)
+  2 * min(first.region.pixels, second.region.pixels) > larger
+    and 2 * shared_pixels(first.runs, first.step_to(second), second.runs) > larger
+}
+
+// Counts the pixels of `first` that are in `second` once they've been moved by `step`.
+fn shared_pixels(first: [Run], step: Point, second: [Run]) -> Int {
+  var total = 0, i: Size = 0, j: Size = 0
+  while i < first.size and j < second.size {
+    (y, left, right) = (first[i].y + step.y, first[i].left + step.x, first[i].right + step.x)
+    other = second[j]
+    if y == other.y and left < other.right and other.left < right {
+      total += min(right, other.right) - max(left, other.left)
+    }
+
+    // The run that ends sooner can't overlap any later one.
+    if y < other.y or (y == other.y and right <= other.right) { i += 1 } else { j += 1 }
+  }
+
+  total
+}
