@@ -3,6 +3,7 @@ part proofs/checker
 
 import ./changes { Suspect }
 import ./fill_rules
+import ./following { Hint, Reach }
 import ./gap_rules
 import ./hidden_hints
 import ./hint_rules { frames, is_real }
@@ -15,19 +16,27 @@ import ./slip_rules
 import ./timing { Hold }
 
 // What was found in one drawing.
-pub data Findings { holes: List<Hole>, bare: List<BarePatch>, suspects: List<Suspect> }
+pub data Findings {
+  holes: List<Hole>,
+  bare: List<BarePatch>,
+  suspects: List<Suspect>,
+  followed: List<Hint>,
+}
 
 pub fn Findings.filled_count(self) -> Int { @holes.count(hole => hole.verdict is :fill(_)) }
 
 pub spec fn Findings.are_all_filled(self) -> Bool {
-  @bare.size == 0 and @suspects.size == 0 and every hole in @holes { hole.verdict is :fill(_) }
+  @bare.size == 0
+    and @suspects.size == 0
+    and @followed.size == 0
+    and every hole in @holes { hole.verdict is :fill(_) }
 }
 
 // How many places are left for the painter to look at.
 pub fn Findings.open_count(self) -> Int {
   claim result >= 0 and (result == 0) == @are_all_filled()
 
-  @holes.size - @filled_count() + @bare.size + @suspects.size
+  @holes.size - @filled_count() + @bare.size + @suspects.size + @followed.size
 }
 
 // The findings tell of the unpainted regions of `before`, and of the fills that make it `after`.
@@ -40,7 +49,7 @@ pub spec fn Findings.tell_the_gaps(
 ) -> Bool {
   opaque
   Frame { drawing, found } = before
-  hinted = @suspects.map(suspect => suspect.here)
+  hinted = @suspects.map(suspect => suspect.here) + @followed.map(hint => hint.here)
   gap_rules.lists_the_holes(drawing, found, colors, limit, @holes)
     and gap_rules.tells_the_fills(drawing, after, found, @holes)
     and gap_rules.lists_the_bare_patches(drawing, found, colors, limit, hinted, @bare)
@@ -104,8 +113,9 @@ pub spec fn are_right(findings: [Findings], before: Shot, after: Shot, limit: In
   }
 }
 
-// Fills the safe holes, and returns the findings for each drawing.
-pub fn check(edit shot: Shot, limit: Limit) -> List<Findings> {
+// Fills the safe holes, and returns the findings for each drawing. With a `reach`, it also follows
+// what moves.
+pub fn check(edit shot: Shot, limit: Limit, reach: Reach? = none) -> List<Findings> {
   claim fill_rules.is_filled_copy(old shot, shot, limit)
   claim are_right(result, old shot, shot, limit)
   claim every i, before in (old shot).drawings {
@@ -118,6 +128,11 @@ pub fn check(edit shot: Shot, limit: Limit) -> List<Findings> {
   holds = timing.find_holds(shot.drawings)
   var found = shot.drawings.map(drawing => regions.find(drawing))
   in_original = changes.find(shot.drawings, found, holds, shot.palette)
+  followed = match reach {
+    some(distance) => following.find(shot.drawings, found, holds, shot.palette, limit, distance)
+    none => List.filled(shot.drawings.size, List<Hint>())
+  }
+
   spec original = frames(shot.drawings, found)
   var gaps = List<Gaps>()
   for i, edit drawing in shot.drawings {
@@ -135,7 +150,10 @@ pub fn check(edit shot: Shot, limit: Limit) -> List<Findings> {
     i => hidden_hints.merge(in_copy[i], in_original[i], shot.drawings, found, i, holds[i]),
   )
 
-  findings = List.filled_by(shot.drawings.size, i => findings_of(gaps[i], suspects[i]))
+  findings = List.filled_by(
+    shot.drawings.size,
+    i => findings_of(gaps[i], suspects[i], followed[holds[i].first]),
+  )
   prove every i, each in findings {
     each.are_right(original, filled, shot.palette, limit, i, holds[i])
       and if each.are_all_filled() {
@@ -160,10 +178,11 @@ pub fn check(edit shot: Shot, limit: Limit) -> List<Findings> {
 
 // A bare patch is left out if a color hint already says that it's unpainted. Filling doesn't change
 // such a region, so it's the same in both lists, but the hint may be from the hold's first drawing.
-fn findings_of(gaps: Gaps, suspects: List<Suspect>) -> Findings {
-  claim result.come_from(gaps) and result.suspects == suspects
+fn findings_of(gaps: Gaps, suspects: List<Suspect>, followed: List<Hint>) -> Findings {
+  claim result.come_from(gaps) and result.suspects == suspects and result.followed == followed
 
-  hinted = Set.of(suspects.map(suspect => suspect.here.key()))
+  hinted =
+    Set.of(suspects.map(suspect => suspect.here.key()) + followed.map(hint => hint.here.key()))
   bare = gaps.bare.filter(patch => not hinted.has(patch.region.key()))
-  Findings { holes: gaps.holes, bare, suspects }
+  Findings { holes: gaps.holes, bare, suspects, followed }
 }

@@ -5,6 +5,7 @@ import system
 import ./checker
 import ./file_rules { is_file_of }
 import ./fill_rules
+import ./following { Reach }
 import ./holes { Limit }
 import ./painter_list
 import ./shot { Shot }
@@ -49,6 +50,7 @@ type Command =
 data Check {
   out: cli.File,      // where to write the copy
   limit: Limit = 10,  // an unpainted region is a hole if it has fewer pixels than this
+  follow: Reach?,     // also follow regions that move up to this far in each drawing, from 1 to 500
 }
 
 data Pack {
@@ -56,7 +58,11 @@ data Pack {
 }
 
 Command is cli.Cli
-Check is cli.Cli { out as "-o --out COPY", limit as "--limit PIXELS" }
+
+Check is cli.Cli {
+  out as "-o --out COPY", limit as "--limit PIXELS", follow as "--follow PIXELS"
+}
+
 Pack is cli.Cli { out as "-o --out SHOT" }
 
 // Each case holds the message for the user.
@@ -88,7 +94,7 @@ fn check(source: cli.File, options: Check) -> u8 {
   claim checker.check.calls.size <= 1
   claim if succeeds {
     any io.read(_, _) returned file {
-      any checker.check(after, _) returned findings {
+      any checker.check(after, _, _) returned findings {
         (any before: Shot {
           is_file_of(file, before)
             and before.is_whole()
@@ -100,14 +106,14 @@ fn check(source: cli.File, options: Check) -> u8 {
 
   // The exit code is 0 if, and only if, the findings are all fills.
   claim if succeeds {
-    any checker.check(_, _) returned findings {
+    any checker.check(_, _, _) returned findings {
       result == if every found in findings { found.are_all_filled() } { 0 } else { 1 }
     }
   }
 
   // The list is worded from those findings, and all of it is printed.
   claim if succeeds {
-    any checker.check(_, _) returned findings {
+    any checker.check(_, _, _) returned findings {
       any painter_list.text(_, worded) returned list {
         worded == findings and io.printed() == list.bytes
       }
@@ -118,7 +124,7 @@ fn check(source: cli.File, options: Check) -> u8 {
   refuse_to_print_into_copy(options.out)
   var shot = read_shot(source)
   spec unfilled = shot
-  findings = checker.check(edit shot, options.limit)
+  findings = checker.check(edit shot, options.limit, options.follow)
   proof fill_rules.stays_whole(unfilled, shot, options.limit)
 
   // The copy is saved first, so that the list never tells of fills that were lost.

@@ -431,3 +431,19 @@ test "the copy, the list's totals and the exit code agree, on any shot" (seed: u
     expect result.exit_code == if open == 0 { 0 } else { 1 }
   })
 }
+
+test "a reach that isn't a whole number from 1 to 500 is refused" with scenarios {
+  with_tool(() => {
+    reach = each("0", "501", "-3", "2.5", "far", "99999999999999999999", "")
+    result = run_command("check in.shot -o out --follow {reach}")
+    expect result.exit_code == 2 and result.stdout == "" and result.stderr.contains("--follow")
+    expect read_file_bytes("out") is none
+  })
+}
+
+test "the reach may be 1 or 500" with scenarios {
+  with_tool(() => {
+    expect run_command("check --follow {each(1, 500)} in.shot -o out")
+      == run_command("check in.shot -o out")
+  })
+}

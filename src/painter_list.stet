@@ -1,6 +1,7 @@
 // Words the findings as a list for the painter.
 import ./changes { Suspect }
 import ./checker { Findings }
+import ./following { Hint }
 import ./holes { Hole }
 import ./palette { Number, Palette, unpainted }
 import ./regions { Region }
@@ -14,6 +15,7 @@ pub fn text(shot: Shot, findings: [Findings]) -> Text {
 
     // What needs the painter's attention comes first.
     for suspect in found.suspects { list.add(suspect_line(suspect, shot.palette)) }
+    for hint in found.followed { list.add(follow_line(hint, shot.palette)) }
     for patch in found.bare {
       list.add(line("bare", patch.region, touches(patch.paints, shot.palette)))
     }
@@ -51,6 +53,13 @@ fn suspect_line(suspect: Suspect, colors: Palette) -> Text {
 
   warning = night_warning(suspect.here.number, suspect.before.number, colors)
   line(label, suspect.region(), remark + warning)
+}
+
+fn follow_line(hint: Hint, colors: Palette) -> Text {
+  here = name(hint.here.number, colors)
+  elsewhere = name(hint.before.number, colors)
+  warning = night_warning(hint.here.number, hint.before.number, colors)
+  line("follow", hint.here, "{here} here, but {elsewhere} on either side{warning}")
 }
 
 fn hole_line(hole: Hole, colors: Palette) -> Text {

@@ -54,6 +54,9 @@ fn center_of(runs: [Run]) -> Point {
   Point { x: (Int(left) + right - 1) / 2, y: (Int(runs[0].y) + runs[runs.size - 1].y) / 2 }
 }
 
+// Returns each palette number that the drawing has.
+pub fn Shapes.numbers(self) -> List<Number> { @marks.keys() }
+
 // Returns the index of the nearest twin that has this entry. `shape` is from another drawing.
 pub fn Shapes.nearest_twin(self, shape: Shape, number: Number, reach: Int) -> Size? {
   marks = try @marks.get(number)

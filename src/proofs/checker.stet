@@ -16,7 +16,7 @@ spec fn are_the_gaps(
 
 spec fn Findings.come_from(self, gaps: Gaps) -> Bool {
   opaque
-  hinted = @suspects.map(suspect => suspect.here)
+  hinted = @suspects.map(suspect => suspect.here) + @followed.map(hint => hint.here)
   @holes == gaps.holes
     and (every patch in @bare {
       gaps.bare.has(patch) and not gap_rules.is_among(patch.region, hinted)

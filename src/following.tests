@@ -1,0 +1,70 @@
+import ./checker
+import ./painter_list
+import ./samples { shot_of }
+import ./shot { Shot }
+
+// Returns each drawing's lines, without their warnings about night colors.
+fn lines_of(original: Shot, limit: Limit, reach: Reach?) -> List<List<Text>> {
+  var shot = copy original
+  findings = checker.check(edit shot, limit, reach)
+  list = painter_list.text(shot, findings)
+  shot.drawings.map(drawing => {
+    (_, rest) = list.cut_text("({drawing.name})\n")
+    (rest else "").cut_text("\n\n").0.lines().map(line => line.cut_text(" (alike by day").0.trim())
+  })
+}
+
+// Returns the lines about one drawing, with a limit of 2.
+fn lines_for(drawings: [Str], reach: Reach, drawing: Size = 1) -> List<Text> {
+  lines_of(shot_of(drawings), 2, reach)[drawing]
+}
+
+const skin_for_hair = `follow  x 3, y 0 (2 pixels): "skin" here, but "hair" on either side`
+
+test "a wrong color is listed if both of its moves are within reach" {
+  expect lines_for(["hh#######", "###ss####", "######hh#"], 3) == [skin_for_hair]
+  expect lines_for(["hh#######", "###ss####", "#######hh"], 3).is_empty()
+  expect lines_for(["#######hh", "###ss####", "hh#######"], 3).is_empty()
+}
+
+test "the region has to be as large as the limit, and its twins don't" {
+  shot = shot_of(["hh#######", "###sss###", "#######hh"])
+  expect lines_of(shot, 3, 4)[1] == [skin_for_hair.replace("2 pixels", "3 pixels")]
+  expect lines_of(shot, 4, 4)[1].is_empty()
+}
+
+test "a twin with the region's own entry, on either side, clears it" {
+  expect lines_for(["hh####ss", "###ss###", "######hh"], 3).is_empty()
+  expect lines_for(["hh######", "###ss###", "ss####hh"], 3).is_empty()
+}
+
+test "the twins need one paint, and neither ink nor a gap will do" {
+  expect lines_for(["hh######", "###ss###", "######dd"], 3).is_empty()
+  expect lines_for(["++######", "###ss###", "######++"], 3).is_empty()
+  expect lines_for(["..######", "###ss###", "######.."], 3).is_empty()
+  expect lines_for(["hh######", "###++###", "######hh"], 3).is_empty()
+}
+
+test "of several paints, the one with the nearest twin in the neighbor before is named" {
+  after = "hh#####dd"
+  expect lines_for(["dd###hh##", "###ss####", after], 4) == [skin_for_hair]
+  expect lines_for(["hh####dd#", "###ss####", after], 4) == [skin_for_hair]
+  expect lines_for(["#gg##ddhh", "###ss####", after], 4)
+    == [skin_for_hair.replace("hair", "hair shadow")]
+}
+
+test "every drawing of a hold gets the line, unless the hold begins or ends the shot" {
+  (before, wrong, after) = ("hh######", "###ss###", "######hh")
+  expect lines_of(shot_of([before, before, wrong, wrong, after]), 2, 3)
+    == [[], [], [skin_for_hair], [skin_for_hair], []]
+  expect lines_of(shot_of([wrong, wrong, after, before, wrong, wrong]), 2, 3)
+    .all(lines => lines.is_empty())
+}
+
+test "a bare line gives way to a follow line" {
+  wrong = "######### ###..s### #########"
+  shot = shot_of(["######### hhs###### #########", wrong, wrong, "######### ######hhs #########"])
+  expect lines_of(shot, 2, none)[each(1, 2)] == [`bare    x 3, y 1 (2 pixels): touches "skin"`]
+  expect lines_of(shot, 2, 3)[each(1, 2)]
+    == [`follow  x 3, y 1 (2 pixels): unpainted here, but "hair" on either side`]
+}
