@@ -1,21 +1,29 @@
-// Follows regions as they move, and finds the wrong colors that comparing in place misses. It looks
-// only at the original.
+// Follows regions as they move, and finds the wrong colors and lost patches that comparing in place
+// misses. It looks only at the original.
 import ./holes { Limit }
 import ./palette { Palette }
 import ./regions { Region, Regions }
 import ./shot { Drawing }
 import ./timing { Hold }
-import ./twins { Shape, Shapes }
+import ./twins { Point, Shape, Shapes }
 
 // How far a region may move from one drawing to the next, in pixels along each of x and y.
 pub type Reach = Int where 1 <= it <= 500, "must be from 1 to 500"
 
+// - `wrong_color`: the region's twins in both neighbors have another paint.
+// - `lost_patch`: both neighbors have a patch, and halfway between them there's a paint that it
+//   touched. The point is the first pixel of that paint that the patch would cover.
+pub type Kind = wrong_color | lost_patch(Point)
+
 // `here` has the suspect color in the hold's first drawing, and `before` has the other color in the
 // neighbor before.
-pub data Hint { before: Region, here: Region }
+pub data Hint { kind: Kind, before: Region, here: Region }
 
-// A hold's first drawing, with the drawings on either side of the hold.
+// `here` has the shapes of the hold's first drawing, and `before` and `after` have its neighbors'.
 type Comparison {
+  drawings: [Drawing],
+  found: [Regions],
+  hold: Hold,
   before: Shapes,
   here: Shapes,
   after: Shapes,
@@ -36,17 +44,28 @@ pub fn find(
   List.filled_by(drawings.size, i => {
     hold = holds[i]
     if i != hold.first or hold.first == 0 or hold.last == drawings.size - 1 { return [] }
-    comparison = Comparison {
-      before: Shapes(drawings[i - 1], found[i - 1]),
-      here: Shapes(drawings[i], found[i]),
-      after: Shapes(drawings[hold.last + 1], found[hold.last + 1]),
-      colors,
-      limit,
-      reach,
-    }
-
-    comparison.here.all.filter_map(shape => comparison.wrong_color(shape))
+    before = Shapes(drawings[i - 1], found[i - 1])
+    here = Shapes(drawings[i], found[i])
+    after = Shapes(drawings[hold.last + 1], found[hold.last + 1])
+    Comparison { drawings, found, hold, before, here, after, colors, limit, reach }.hints()
   })
+}
+
+fn Comparison.hints(self) -> List<Hint> {
+  var hints = @here.all.filter_map(shape => @wrong_color(shape))
+  wrong = Set.of(hints.map(hint => (hint.here, hint.before.number)))
+  borders = regions.borders(@drawings[@hold.first - 1], @found[@hold.first - 1])
+  for index, patch in @before.all {
+    step = @halfway_step(patch) else continue
+    (here, point) = landing(patch, step, @drawings[@hold.first], @found[@hold.first]) else continue
+    if @colors.is_paint(here.number)
+        and borders.has((index, here.number))
+        and not wrong.has((here, patch.region.number)) {
+      hints.push(Hint { kind: :lost_patch(point), before: patch.region, here })
+    }
+  }
+
+  hints
 }
 
 fn Comparison.wrong_color(self, shape: Shape) -> Hint? {
@@ -66,5 +85,41 @@ fn Comparison.wrong_color(self, shape: Shape) -> Hint? {
     }
   }
 
-  Hint { before: @before.all[try nearest].region, here }
+  Hint { kind: :wrong_color, before: @before.all[try nearest].region, here }
+}
+
+// If a patch comes back in the neighbor after, and neither has a twin here, returns the step to
+// where it should be.
+fn Comparison.halfway_step(self, patch: Shape) -> Point? {
+  number = patch.region.number
+  if patch.region.pixels < @limit or not @colors.is_paint(number) { return none }
+  if @here.has_twin(patch, number, @reach) { return none }
+  later = @after.all[try @after.nearest_twin(patch, number, 2 * @reach)]
+  if @here.has_twin(later, number, @reach) { return none }
+
+  step = patch.step_to(later)
+  Point { x: step.x / 2, y: step.y / 2 }
+}
+
+// The pixels of a moved patch that are in one region.
+data Part { first: Point, pixels: Int }
+
+// Returns the region that has more than half of the patch once it's moved by `step`, and the first
+// of those pixels. The step may take some of the patch out of the drawing.
+fn landing(patch: Shape, step: Point, drawing: Drawing, found: Regions) -> (Region, Point)? {
+  var parts = Map<Size, Part>()
+  for run in patch.runs {
+    (y, left, right) = (run.y + step.y, run.left + step.x, run.right + step.x)
+    first = drawing.runs.partition_point(under => (Int(under.y), Int(under.right)) <= (y, left))
+    for i in first..drawing.runs.size {
+      under = drawing.runs[i]
+      if under.y > y or under.left >= right { break }
+      x = max(left, under.left)
+      edit part = parts.get_or_insert(found.of_run[i], Part { first: Point { x, y }, pixels: 0 })
+      part.pixels += min(right, under.right) - x
+      if 2 * part.pixels > patch.region.pixels { return (found.all[found.of_run[i]], part.first) }
+    }
+  }
+
+  none
 }

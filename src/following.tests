@@ -68,3 +68,52 @@ test "a bare line gives way to a follow line" {
   expect lines_of(shot, 2, 3)[each(1, 2)]
     == [`follow  x 3, y 1 (2 pixels): unpainted here, but "hair" on either side`]
 }
+
+fn lost_shadow(x: Int, y: Int, pixels: Int) -> Text {
+  words = `"hair" here, but a patch of "hair shadow" on either side`
+  "follow  x {x}, y {y} ({pixels} pixels): {words}"
+}
+
+test "a lost patch may move twice the reach between the neighbors" {
+  expect lines_for(["ddhhhhhhhhh", "hhhhhhhhhhh", "hhhhhhddhhh"], 3) == [lost_shadow(3, 0, 2)]
+  expect lines_for(["ddhhhhhhhhh", "hhhhhhhhhhh", "hhhhhhhddhh"], 3).is_empty()
+}
+
+test "the step halfway is rounded toward zero" {
+  (top, bottom) = ("ddhhh hhhhh hhhhh hhhhh", "hhhhh hhhhh hhhhh hhhdd")
+  plain = "hhhhh hhhhh hhhhh hhhhh"
+  expect lines_for([top, plain, bottom], 2) == [lost_shadow(1, 1, 2)]
+  expect lines_for([bottom, plain, top], 2) == [lost_shadow(2, 2, 2)]
+}
+
+test "a patch isn't lost if it, or its twin in the neighbor after, has a twin here" {
+  (before, after) = ("hhhhhddhhhhhhhhhhh", "hhhhhhhhhhhddhhhhh")
+  expect lines_for([before, each("hhddhhhhhhhhhhhhhh", "hhhhhhhhhhhhhhddhh"), after], 3).is_empty()
+  expect lines_for([before, "hhhhhhhhhhhhhhhddh", after], 3) == [lost_shadow(8, 0, 2)]
+}
+
+test "more than half of the patch has to land in one region, where the line points" {
+  (before, after) = ("hhhhddddhhhhhhhhhhhh", "hhhhhhhhhhhhddddhhhh")
+  expect lines_for([before, "hhhhhhhh#hhhhhhhhhhh", after], 4) == [lost_shadow(9, 0, 4)]
+  expect lines_for([before, each("hhhhhhhh##hhhhhhhhhh", "hhhhhhhhh#hhhhhhhhhh"), after], 4)
+    .is_empty()
+}
+
+// The patch is moved one pixel to the left, so eight of its nine are still in the drawing.
+test "pixels that are moved out of the drawing count against the patch" {
+  before = "dddddddddh hhhhhhhhhh hhhhhhhhhh hhhhhhhhhh"
+  after = "hhhhhhhhhh hhhhhhhhhh dddddhhhhh hhhhhhhhhh"
+  here = "hhhhhhhhhh hhhhh###hh hhhhhhhhhh hhhhhhhhhh"
+  expect lines_for([before, here, after], 1) == [lost_shadow(0, 1, 9)]
+  expect lines_for([before, here.replace("h###", "####"), after], 1).is_empty()
+}
+
+test "the patch has to land in a paint that it touched" {
+  expect lines_for(["dd#hhhhhhhh", "hhhhhhhhhhh", "hhhhhhddhhh"], 3).is_empty()
+  expect lines_for(["dd.........", "...........", "......dd..."], 3).is_empty()
+  expect lines_for(["dd#########", "###########", "######dd###"], 3).is_empty()
+}
+
+test "a wrong color isn't a lost patch as well" {
+  expect lines_for(["hhs######", "###ss####", "######hh#"], 3) == [skin_for_hair]
+}

@@ -447,3 +447,61 @@ test "the reach may be 1 or 500" with scenarios {
       == run_command("check in.shot -o out")
   })
 }
+
+// Each case has the options, the exit code and the list. Following never changes the copy.
+fn expect_followed(drawings: Str, cases: [(Str, u8, Str)]) {
+  with_tool(() => {
+    write_file("cut.txt", sketch_of(drawings))
+    expect run_command("pack cut.txt -o cut.shot") == CommandResult {}
+    _ = run_command("check cut.shot -o plain.shot")
+    for (options, exit_code, list) in cases {
+      expect run_command("check cut.shot -o copy.shot {options}")
+        == CommandResult { exit_code, stdout: list }
+      expect read_file_bytes("copy.shot") == read_file_bytes("plain.shot")
+    }
+  })
+}
+
+test "a wrong color and a lost patch are followed across a hold" with scenarios {
+  drawings = """
+    ######.................. .....######............. .....######............. ..........######........
+    #ssss#.................. .....#wwww#............. .....#wwww#............. ..........#ssss#........
+    #ssss#.................. .....#wwww#............. .....#wwww#............. ..........#ssss#........
+    #ssss#.................. .....#wwww#............. .....#wwww#............. ..........#ssss#........
+    ######.................. .....######............. .....######............. ..........######........
+    ##############.......... .....##############..... .....##############..... .........##############.
+    #hhhhhhhhdddd#.......... .....#hhhhhhhhhhhh#..... .....#hhhhhhhhhhhh#..... .........#hhhhhhhhdddd#.
+    #hhhhhhhhdddd#.......... .....#h.hhhhhhhhhh#..... .....#h.hhhhhhhhhh#..... .........#hhhhhhhhdddd#.
+    #hhhhhhhhdddd#.......... .....#hhhhhhhhhhhh#..... .....#hhhhhhhhhhhh#..... .........#hhhhhhhhdddd#.
+    ##############.......... .....##############..... .....##############..... .........##############.
+    """
+  followed = """
+    Drawing 2 (A2)
+      follow  x 6, y 1 (12 pixels): "eye white" here, but "skin" on either side (alike by day, but #c0c0e0 and #8080b0 at night)
+      follow  x 13, y 6 (12 pixels): "hair" here, but a patch of "hair shadow" on either side
+      filled  x 7, y 7 (1 pixel): now "hair"
+
+    Drawing 3 (A3)
+      follow  x 6, y 1 (12 pixels): "eye white" here, but "skin" on either side (alike by day, but #c0c0e0 and #8080b0 at night)
+      follow  x 13, y 6 (12 pixels): "hair" here, but a patch of "hair shadow" on either side
+      filled  x 7, y 7 (1 pixel): now "hair"
+
+    4 drawings, 2 holes filled, 4 places to check.
+
+    """
+  missed = """
+    Drawing 2 (A2)
+      filled  x 7, y 7 (1 pixel): now "hair"
+
+    Drawing 3 (A3)
+      filled  x 7, y 7 (1 pixel): now "hair"
+
+    4 drawings, 2 holes filled, 0 places to check.
+
+    """
+  expect_followed(drawings, [
+    ("--follow 5", 1, followed),
+    ("--follow 4", 0, missed),
+    ("--follow 5 --limit 13", 0, missed),
+  ])
+}

@@ -38,8 +38,11 @@ pub fn text(shot: Shot, findings: [Findings]) -> Text {
 }
 
 fn line(label: Str, region: Region, remark: Str) -> Text {
-  place = "x {region.first.left}, y {region.first.y}"
-  "  {label.pad_end(6)}  {place} ({region.pixels.with_noun("pixel", "pixels")}): {remark}\n"
+  line_at(label, region.first.left, region.first.y, region.pixels, remark)
+}
+
+fn line_at(label: Str, x: Int, y: Int, pixels: Int, remark: Str) -> Text {
+  "  {label.pad_end(6)}  x {x}, y {y} ({pixels.with_noun("pixel", "pixels")}): {remark}\n"
 }
 
 fn suspect_line(suspect: Suspect, colors: Palette) -> Text {
@@ -59,7 +62,14 @@ fn follow_line(hint: Hint, colors: Palette) -> Text {
   here = name(hint.here.number, colors)
   elsewhere = name(hint.before.number, colors)
   warning = night_warning(hint.here.number, hint.before.number, colors)
-  line("follow", hint.here, "{here} here, but {elsewhere} on either side{warning}")
+  match hint.kind {
+    :wrong_color =>
+      line("follow", hint.here, "{here} here, but {elsewhere} on either side{warning}")
+    :lost_patch(point) => {
+      remark = "{here} here, but a patch of {elsewhere} on either side{warning}"
+      line_at("follow", point.x, point.y, hint.before.pixels, remark)
+    }
+  }
 }
 
 fn hole_line(hole: Hole, colors: Palette) -> Text {
