@@ -11,6 +11,7 @@ import ./holes { BarePatch, Gaps, Hole, Limit }
 import ./palette { Palette }
 import ./pixels { Frame }
 import ./regions { Regions }
+import ./repeated_hints
 import ./shot { Drawing, Shot }
 import ./slip_rules
 import ./timing { Hold }
@@ -150,10 +151,18 @@ pub fn check(edit shot: Shot, limit: Limit, reach: Reach? = none) -> List<Findin
     i => hidden_hints.merge(in_copy[i], in_original[i], shot.drawings, found, i, holds[i]),
   )
 
-  findings = List.filled_by(
+  hints = List.filled_by(
     shot.drawings.size,
-    i => findings_of(gaps[i], suspects[i], followed[holds[i].first]),
+    i => repeated_hints.leave_out(
+      followed[holds[i].first],
+      suspects[i],
+      shot.drawings,
+      found,
+      holds[i],
+    ),
   )
+
+  findings = List.filled_by(shot.drawings.size, i => findings_of(gaps[i], suspects[i], hints[i]))
   prove every i, each in findings {
     each.are_right(original, filled, shot.palette, limit, i, holds[i])
       and if each.are_all_filled() {

@@ -117,3 +117,37 @@ test "the patch has to land in a paint that it touched" {
 test "a wrong color isn't a lost patch as well" {
   expect lines_for(["hhs######", "###ss####", "######hh#"], 3) == [skin_for_hair]
 }
+
+test "a line isn't repeated, though a fill has changed its region or its patch" {
+  expect lines_for(["hhh hhh hhh", "sss s.s sss", "hhh hhh hhh"], 1) == [
+    `color   x 0, y 0 (9 pixels): "skin" here, but "hair" on either side`,
+    `filled  x 1, y 1 (1 pixel): now "skin"`,
+  ]
+
+  right = "dddhhhhh d.dhhhhh dddhhhhh"
+  expect lines_for([right, "hhhhhhhh hhhhhhhh hhhhhhhh", right], 1)
+    == [`lost    x 0, y 0 (9 pixels): "hair" here, but a patch of "hair shadow" on either side`]
+}
+
+// The hair on the left stays in place, and the hair on the right moves.
+test "regions that a fill joins count as one" {
+  right = "########### #hhhh###hh# ###########"
+  color = `"skin" here, but "hair" on either side`
+  expect lines_for([right, "########### #ssss#ss### ###########", right], 2)
+    == ["color   x 1, y 1 (4 pixels): {color}", "follow  x 6, y 1 (2 pixels): {color}"]
+  expect lines_for([right, "########### #ssss.ss### ###########", right], 2)
+    == ["color   x 1, y 1 (7 pixels): {color}", `filled  x 5, y 1 (1 pixel): now "skin"`]
+}
+
+test "a change stands in for a follow line in the hold's first drawing, and not in the rest" {
+  lines = lines_of(shot_of(["###hh#", "###ss#", "###ss#", "###hh#"]), 2, 1)
+  expect lines[1] == [`change  x 3, y 0 (2 pixels): "skin" here, but "hair" in the drawing before`]
+  expect lines[2] == [skin_for_hair]
+}
+
+test "a line that names another entry doesn't stand in for a follow line" {
+  expect lines_for(["hh#dd###", "###ss###", "######hh"], 3) == [
+    `change  x 3, y 0 (2 pixels): "skin" here, but "hair shadow" in the drawing before`,
+    skin_for_hair,
+  ]
+}

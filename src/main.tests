@@ -505,3 +505,45 @@ test "a wrong color and a lost patch are followed across a hold" with scenarios 
     ("--follow 5 --limit 13", 0, missed),
   ])
 }
+
+test "a follow line doesn't repeat a hint, and a wider reach finds more twins" with scenarios {
+  drawings = """
+    ######................ ######................ ######................
+    #ssss#................ #hhhh#................ #ssss#................
+    #ssss#................ #h.hh#................ #ssss#................
+    #ssss#................ #hhhh#................ #ssss#................
+    ######................ ######................ ######................
+    #############......... ...#############...... ......#############...
+    #hhhhhhhdddd#......... ...#hhhhhhh....#...... ......#hhhhhhhdddd#...
+    #hhhhhhhdddd#......... ...#hhhhhhh....#...... ......#hhhhhhhdddd#...
+    #hhhhhhhdddd#......... ...#hhhhhhh....#...... ......#hhhhhhhdddd#...
+    #############......... ...#############...... ......#############...
+    ...................... ...................... ......................
+    ...................... ...................... ......................
+    ###############....... ...###############.... ......###############.
+    #sssss###wwwww#....... ...#wwwww###wwwww#.... ......#sssss###wwwww#.
+    #sssss###wwwww#....... ...#wwwww###wwwww#.... ......#sssss###wwwww#.
+    #sssss###wwwww#....... ...#wwwww###wwwww#.... ......#sssss###wwwww#.
+    ###############....... ...###############.... ......###############.
+    """
+  narrow = """
+    Drawing 2 (A2)
+      color   x 1, y 1 (12 pixels): "hair" here, but "skin" on either side
+      follow  x 11, y 6 (12 pixels): unpainted here, but "hair shadow" on either side
+      follow  x 4, y 13 (15 pixels): "eye white" here, but "skin" on either side (alike by day, but #c0c0e0 and #8080b0 at night)
+      filled  x 2, y 2 (1 pixel): now "hair"
+
+    3 drawings, 1 hole filled, 3 places to check.
+
+    """
+  wide = """
+    Drawing 2 (A2)
+      color   x 1, y 1 (12 pixels): "hair" here, but "skin" on either side
+      follow  x 11, y 6 (12 pixels): unpainted here, but "hair shadow" on either side
+      filled  x 2, y 2 (1 pixel): now "hair"
+
+    3 drawings, 1 hole filled, 2 places to check.
+
+    """
+  expect_followed(drawings, [("--follow 3", 1, narrow), ("--follow 5", 1, wide)])
+}
