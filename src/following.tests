@@ -1,6 +1,8 @@
+import ./changes { Suspect }
 import ./checker
+import ./model { Grid, Lead }
 import ./painter_list
-import ./samples { shot_of }
+import ./samples { pixel_rows, random_motion, random_timing, shot_of }
 import ./shot { Shot }
 
 // Returns each drawing's lines, without their warnings about night colors.
@@ -150,4 +152,60 @@ test "a line that names another entry doesn't stand in for a follow line" {
     `change  x 3, y 0 (2 pixels): "skin" here, but "hair shadow" in the drawing before`,
     skin_for_hair,
   ]
+}
+
+const names = ["unpainted", "", "", `"hair"`, `"hair shadow"`, `"skin"`, `"hair shine"`, `"cloth"`]
+
+fn line_of(lead: Lead) -> Text {
+  (x, y) = lead.point
+  size = lead.area.points.size.with_noun("pixel", "pixels")
+  elsewhere = "{if lead.is_patch { "a patch of " } else { "" }}{names[lead.elsewhere]}"
+  "follow  x {x}, y {y} ({size}): {names[lead.here]} here, but {elsewhere} on either side"
+}
+
+// One of the drawing's other hints has the lead's two entries, and its region or patch in the copy.
+fn is_repeat(lead: Lead, suspects: [Suspect], grids: [Grid], drawing: Int, limit: Int) -> Bool {
+  grid = grids[if lead.is_patch { model.either_side(grids, drawing).0 } else { drawing }]
+  model.areas(model.filled(grid, limit)).any(area => {
+    area.points.has(lead.area.points[0]) and suspects.any(suspect => {
+      first = if lead.is_patch { suspect.before.first } else { suspect.here.first }
+      suspect.here.number == lead.here
+        and suspect.before.number == lead.elsewhere
+        and area.points.has((Int(first.left), Int(first.y)))
+    })
+  })
+}
+
+fn grids_of(shot: Shot) -> List<Grid> { shot.drawings.map(drawing => pixel_rows(drawing)) }
+fn is_follow(line: Str) -> Bool { line.starts_with("follow") }
+
+test "the follow lines are the model's" (seed: u64) {
+  for original in [random_motion(seed), random_timing(seed).held] {
+    grids = grids_of(original)
+    for (limit, reach) in [(1, 1), (2, 2), (3, 5), (4, 3)] {
+      var shot = copy original
+      plain = checker.check(edit shot, limit)
+      for drawing, lines in lines_of(original, limit, reach) {
+        expected = model.leads(grids, drawing, limit, reach)
+          .filter(lead => not is_repeat(lead, plain[drawing].suspects, grids, drawing, limit))
+        expect lines.filter(line => is_follow(line)) == expected.map(lead => line_of(lead))
+      }
+    }
+  }
+}
+
+// Otherwise the test above could pass by comparing empty lists.
+test "the random motions often have each kind of line, both listed and left out" {
+  var counts = Map<(Bool, Bool), Int>()
+  for seed in 0..150 {
+    var shot = random_motion(u64(seed))
+    grids = grids_of(shot)
+    for drawing, plain in checker.check(edit shot, 2) {
+      for lead in model.leads(grids, drawing, 2, 2) {
+        counts.increment((lead.is_patch, is_repeat(lead, plain.suspects, grids, drawing, 2)))
+      }
+    }
+  }
+
+  expect counts.size == 4 and counts.all((_, count) => count >= 5)
 }

@@ -194,3 +194,59 @@ pub fn twins(area: Area, others: [Area], reach: Int) -> List<Area> {
     })
     .sorted_by(other => step(area, other).0.pow(2) + step(area, other).1.pow(2))
 }
+
+fn twins_with(number: u16, area: Area, others: [Area], reach: Int) -> List<Area> {
+  twins(area, others.filter(other => other.number == number), reach)
+}
+
+// A `follow` line, which is about `area`: a region here, or a patch of the neighbor before.
+pub data Lead { is_patch: Bool, area: Area, point: (Int, Int), here: u16, elsewhere: u16 }
+
+// Returns a drawing's `follow` lines, before any are left out as repeats.
+pub fn leads(grids: [Grid], drawing: Int, limit: Int, reach: Int) -> List<Lead> {
+  (earlier, later) = either_side(grids, drawing)
+  if earlier < 0 or later == grids.size { return [] }
+  (before, here, after) = (areas(grids[earlier]), areas(grids[drawing]), areas(grids[later]))
+  var found = List<Lead>()
+  for area in here {
+    if area.points.size < limit or is_ink(area.number) { continue }
+    if not twins_with(area.number, area, before + after, reach).is_empty() { continue }
+    for twin in twins(area, before, reach) {
+      if is_paint(twin.number) and not twins_with(twin.number, area, after, reach).is_empty() {
+        point = area.points[0]
+        found.push(Lead { is_patch: false, area, point, here: area.number, elsewhere: twin.number })
+        break
+      }
+    }
+  }
+
+  for patch in before {
+    if patch.points.size < limit or not is_paint(patch.number) { continue }
+    [twin, ..] = twins_with(patch.number, patch, after, 2 * reach) else continue
+    if [patch, twin].any(each => not twins_with(patch.number, each, here, reach).is_empty()) {
+      continue
+    }
+
+    (across, down) = step(patch, twin)
+    halfway = moved(patch, across.sign() * (across.abs() / 2), down.sign() * (down.abs() / 2))
+    area = here.first_where(each => is_mostly_in(halfway, each)) else continue
+    if is_paint(area.number)
+        and area.number != patch.number
+        and touches(grids[earlier], patch, area.number)
+        and not found.any(
+          lead => not lead.is_patch and lead.area == area and lead.elsewhere == patch.number
+        ) {
+      inside = halfway.points.filter(point => area.points.has(point))
+      point = inside.sorted_by(((x, y)) => (y, x))[0]
+      found.push(Lead {
+        is_patch: true,
+        area: patch,
+        point,
+        here: area.number,
+        elsewhere: patch.number,
+      })
+    }
+  }
+
+  found
+}

@@ -196,3 +196,40 @@ pub fn random_slip(seed: u64) -> Slip {
 
   Slip { shot, drawing, points: patch.points, right: patch.number, wrong }
 }
+
+// Makes a shot of small pieces that drift over a background and each other, and may leave the
+// drawing. Now and then one has a wrong color or is left out, and a drawing is held.
+pub fn random_motion(seed: u64) -> Shot {
+  var rng = random.new(seed)
+  width = 6 + rng.below(8)
+  height = 4 + rng.below(6)
+  background = List.filled(height, List.filled(width, [u16(0), 1, 3, 3][rng.below(4)]))
+  var grids = List.filled(3 + rng.below(2), background)
+  for _ in 0..1 + rng.below(6) {
+    var points: List<(Int, Int)> = [(rng.below(width), rng.below(height))]
+    for _ in 0..rng.below(14) {
+      around = model.beside(background, points[points.size - 1].0, points[points.size - 1].1)
+      points.push(around[rng.below(around.size)])
+    }
+
+    right = u16(3 + rng.below(4))
+    speed = rng.below(4)
+    for edit rows in grids {
+      number = if rng.below(4) == 0 { [u16(0), 3, 3, 4, 5][rng.below(5)] } else { right }
+      for (x, y) in points {
+        if 0 <= x < width and 0 <= y < height { rows[y][x] = number }
+      }
+
+      (across, down) = (rng.below(2 * speed + 1) - speed, rng.below(speed + 1) - speed / 2)
+      points = points.map(((x, y)) => (x + across, y + down))
+    }
+  }
+
+  var shot = empty_shot(width, height)
+  for edit rows in grids {
+    for _ in 0..rng.below(4) { rows[rng.below(height)][rng.below(width)] = 0 }
+    for _ in 0..1 + rng.below(4) / 3 { add_drawing(edit shot, rows, edit rng) }
+  }
+
+  shot
+}
