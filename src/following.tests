@@ -1,6 +1,6 @@
 import ./changes { Suspect }
 import ./checker
-import ./model { Grid, Lead }
+import ./model { Area, Grid, Lead }
 import ./painter_list
 import ./samples { pixel_rows, random_motion, random_timing, shot_of }
 import ./shot { Shot }
@@ -208,4 +208,98 @@ test "the random motions often have each kind of line, both listed and left out"
   }
 
   expect counts.size == 4 and counts.all((_, count) => count >= 5)
+}
+
+// The tests below are rules 9 to 11 of NOTES.md, which speak of exact moves and not of the search.
+
+// Returns the entries of the areas among `others` that are `area`, moved within reach.
+fn entries_moved(area: Area, others: [Area], reach: Int) -> List<u16> {
+  others.filter_map(other => {
+    (across, down) = (other.points[0].0 - area.points[0].0, other.points[0].1 - area.points[0].1)
+    is_same = other.points == area.points.map(((x, y)) => (x + across, y + down))
+    if is_same and across.abs() <= reach and down.abs() <= reach { other.number } else { none }
+  })
+}
+
+// Returns the areas that have a wrong color between two right ones, and so are owed a line.
+fn moving_slips(grids: [Grid], drawing: Int, limit: Int, reach: Int) -> List<Area> {
+  (earlier, later) = model.either_side(grids, drawing)
+  if earlier < 0 or later == grids.size { return [] }
+  (before, after) = (model.areas(grids[earlier]), model.areas(grids[later]))
+  model.areas(grids[drawing]).filter(area => {
+    area.points.size >= limit
+      and area.number is not 1 | 2
+      and entries_moved(area, before, reach)
+        .any(right => right > 2 and entries_moved(area, after, reach).has(right))
+      and not model.twins(area, before + after, reach).any(twin => twin.number == area.number)
+  })
+}
+
+fn starts_in(region: Region, area: Area) -> Bool {
+  area.points.has((Int(region.first.left), Int(region.first.y)))
+}
+
+test "a wrong color that keeps its shape and moves within reach is listed" (seed: u64) {
+  var shot = random_motion(seed)
+  grids = grids_of(shot)
+  for drawing, findings in checker.check(edit shot, 2, 3) {
+    named = findings.suspects.map(each => each.here) + findings.followed.map(each => each.here)
+    in_copy = model.areas(pixel_rows(shot.drawings[drawing]))
+    for slip in moving_slips(grids, drawing, 2, 3) {
+      area = in_copy.first_where(each => each.points.has(slip.points[0])) else panic("no area")
+      expect named.any(region => region.number == slip.number and starts_in(region, area))
+    }
+  }
+}
+
+// Otherwise the test above could pass with nothing to look for.
+test "the random motions often have such a wrong color" {
+  var count = 0
+  for seed in 0..150 {
+    count += moving_slips(grids_of(random_motion(u64(seed))), 1, 2, 3).size
+  }
+
+  expect count >= 10
+}
+
+test "a region that only moves within reach is never called wrong or lost" (seed: u64) {
+  var shot = random_motion(seed)
+  grids = grids_of(shot)
+  for drawing, findings in checker.check(edit shot, 1, 3) {
+    (earlier, later) = model.either_side(grids, drawing)
+    for hint in findings.followed {
+      (before, here) = (model.areas(grids[earlier]), model.areas(grids[drawing]))
+      (region, own, others) = match hint.kind {
+        :wrong_color => (hint.here, here, before + model.areas(grids[later]))
+        :lost_patch(_) => (hint.before, before, here)
+      }
+
+      area = own.first_where(each => starts_in(region, each)) else panic("no area")
+      expect not entries_moved(area, others, 3).has(area.number)
+    }
+  }
+}
+
+test "following changes neither the copy nor any line, but for a bare one that gives way" (
+  seed: u64,
+  reach: Reach,
+) {
+  for original in [random_motion(seed), random_timing(seed).held] {
+    var plain = copy original, followed = copy original
+    _ = checker.check(edit plain, 2)
+    _ = checker.check(edit followed, 2, reach)
+    expect followed.drawings == plain.drawings
+
+    with_follow = lines_of(original, 2, reach)
+    for drawing, lines in lines_of(original, 2, none) {
+      kept = lines.filter(line => {
+        place = line.cut(':').0.replace("bare  ", "follow")
+        not with_follow[drawing].any(
+          other => other.starts_with("{place}: unpainted") and is_follow(other)
+        )
+      })
+
+      expect with_follow[drawing].filter(line => not is_follow(line)) == kept
+    }
+  }
 }

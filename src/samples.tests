@@ -212,16 +212,19 @@ pub fn random_motion(seed: u64) -> Shot {
       points.push(around[rng.below(around.size)])
     }
 
-    right = u16(3 + rng.below(4))
+    right = u16(3 + rng.below(5))
     speed = rng.below(4)
-    for edit rows in grids {
-      number = if rng.below(4) == 0 { [u16(0), 3, 3, 4, 5][rng.below(5)] } else { right }
+    for index, edit rows in grids {
+      is_wrong = rng.below(if index == 1 { 2 } else { 8 }) == 0
+      number = if is_wrong { [u16(0), 3, 3, 4, 5, 6][rng.below(6)] } else { right }
       for (x, y) in points {
         if 0 <= x < width and 0 <= y < height { rows[y][x] = number }
       }
 
       (across, down) = (rng.below(2 * speed + 1) - speed, rng.below(speed + 1) - speed / 2)
-      points = points.map(((x, y)) => (x + across, y + down))
+      moved = points.map(((x, y)) => (x + across, y + down))
+      is_inside = moved.all(((x, y)) => 0 <= x < width and 0 <= y < height)
+      if is_inside or rng.below(4) == 0 { points = moved }
     }
   }
 
