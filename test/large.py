@@ -89,6 +89,50 @@ def full_hd_shot():
         '"hair" here, but a patch of "hair shadow" on either side')
     assert lines[lines.index("Drawing 200 (A200)") + 1].endswith(
         '"hair shine" here, but "skin" on either side')
+    assert check(shot(UNPAINTED), shot(HAIR), 1, "--follow", "60") == lines
+
+
+def fast_figures():
+    """A hundred outlined blocks of hair and shadow, or 301 regions, that jump 30 or 60 pixels."""
+    def drawing(frame):
+        left = 10 + 30 * (frame % 3)
+
+        def row(*inside):
+            block = run(2, LINE) + b"".join(run(*each) for each in inside) + run(2, LINE)
+            return run(left, UNPAINTED) + (block + run(136, UNPAINTED)) * 10 + run(120 - left, UNPAINTED)
+
+        def band(hair, shadow):
+            lid = row((40, LINE)) * 2
+            return run(1920, UNPAINTED) * 44 + lid + row((28, hair), (12, shadow)) * 60 + lid
+
+        first = band(SKIN if frame == 100 else HAIR, HAIR if frame == 199 else SHADOW)
+        return first + band(HAIR, SHADOW) * 9
+
+    shot = shot_file(1920, 1080, PALETTE, [drawing(frame) for frame in range(240)])
+    lines = check(shot, shot, 1, "--follow", "60")
+    wrong = '(1,680 pixels): "skin" here, but "hair" on either side'
+    lost = '(720 pixels): "hair" here, but a patch of "hair shadow" on either side'
+    assert lines == [
+        "Drawing 101 (A101)",
+        *[f"follow  x {42 + 180 * block}, y 46 {wrong}" for block in range(10)],
+        "Drawing 200 (A200)",
+        *[f"follow  x {70 + 180 * block}, y 46 {lost}" for block in range(10)],
+        "240 drawings, 0 holes filled, 20 places to check.",
+    ], lines
+
+
+def moving_pattern():
+    """A quarter of a million dots, all within the largest reach of most others, and all wrong."""
+    side = 500
+
+    def drawing(left, dot):
+        row = run(left, LINE) + (run(1, dot) + run(1, LINE)) * side + run(3 - left, LINE)
+        return (row + run(2 * side + 3, LINE)) * side
+
+    shot = shot_file(2 * side + 3, 2 * side, PALETTE, [drawing(1, HAIR), drawing(2, SKIN), drawing(1, HAIR)])
+    lines = check(shot, shot, 1, "--limit", "1", "--follow", "500")
+    assert lines[1] == 'follow  x 2, y 0 (1 pixel): "skin" here, but "hair" on either side', lines[1]
+    assert lines[-1] == "3 drawings, 0 holes filled, 250,000 places to check.", lines[-1]
 
 
 def largest_canvas_and_palette():
@@ -120,7 +164,7 @@ def longest_outline():
     right = drawing(HAIR, LINE)
     shot = shot_file(side, side, PALETTE, [right, drawing(SKIN, SKIN), right])
     pixels = (side - 50003) * (side - 2)
-    assert check(shot, shot, 1) == [
+    assert check(shot, shot, 1) == check(shot, shot, 1, "--follow", "500") == [
         "Drawing 2 (A2)",
         f'lost    x 50001, y 1 ({pixels:,} pixels): "skin" here, but a patch of "hair" on either side',
         "3 drawings, 0 holes filled, 1 place to check.",
@@ -144,6 +188,7 @@ def many_leaks():
     shot = shot_file(5 * across, 4 * down, PALETTE, [right, drawing(SKIN, SKIN), right])
     lines = check(shot, shot, 1)
     assert lines[-1] == "3 drawings, 0 holes filled, 60,000 places to check.", lines[-1]
+    assert check(shot, shot, 1, "--limit", "1", "--follow", "500") == lines
 
 
 def long_hold():
@@ -160,6 +205,7 @@ def long_hold():
     lost = 'lost    x 0, y 0 (2 pixels): "hair" here, but a patch of "hair shadow" on either side'
     assert lines[1:-1:2] == [lost] * length, lines[:4]
     assert lines[-1] == "5,002 drawings, 0 holes filled, 5,000 places to check.", lines[-1]
+    assert check(shot, shot, 1, "--limit", "1", "--follow", "500") == lines
 
 
 def many_hidden_slips():
@@ -200,6 +246,8 @@ def checkerboard():
 
 
 full_hd_shot()
+fast_figures()
+moving_pattern()
 largest_canvas_and_palette()
 longest_outline()
 many_leaks()
