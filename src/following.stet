@@ -76,7 +76,7 @@ fn Comparison.wrong_color(self, shape: Shape) -> Hint? {
   }
 
   var nearest: Size? = none
-  for number in @before.numbers() {
+  for number in @before.numbers_near(shape, @reach) {
     if not @colors.is_paint(number) { continue }
     twin = @before.nearest_twin(shape, number, @reach) else continue
     if twins.is_nearer(@before.all, shape, twin, nearest)

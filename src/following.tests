@@ -29,6 +29,15 @@ test "a wrong color is listed if both of its moves are within reach" {
   expect lines_for(["#######hh", "###ss####", "hh#######"], 3).is_empty()
 }
 
+test "the largest reach finds twins that far away, on either side" {
+  far = each(499, 500, 501)
+  (left, middle) = ("hh" + "#".repeat(2 * far), "#".repeat(far) + "ss" + "#".repeat(far))
+  right = "#".repeat(2 * far) + "hh"
+  expected: List<Text> = if far <= 500 { [skin_for_hair.replace("x 3", "x {far}")] } else { [] }
+  expect lines_for([left, middle, right], 500) == expected
+  expect lines_for([right, middle, left], 500) == expected
+}
+
 test "the region has to be as large as the limit, and its twins don't" {
   shot = shot_of(["hh#######", "###sss###", "#######hh"])
   expect lines_of(shot, 3, 4)[1] == [skin_for_hair.replace("2 pixels", "3 pixels")]

@@ -24,8 +24,15 @@ pub fn Shape.squared_distance(self, other: Shape) -> Int {
 data Mark { y: Int, x: Int, index: Size }
 
 // A drawing's shapes, in the order of its regions. Each entry's marks are in reading order, so that
-// a search only has to look at those within reach.
-pub type Shapes { pub readonly all: List<Shape>, marks: Map<Number, List<Mark>> }
+// a search only has to look at those within reach. `tiles` has the entries of the shapes whose
+// centers are in each square of the drawing.
+pub type Shapes {
+  pub readonly all: List<Shape>,
+  marks: Map<Number, List<Mark>>,
+  tiles: Map<(Int, Int), Set<Number>>,
+}
+
+const tile_side = 64  // This only affects the speed.
 
 // `found` has the drawing's regions.
 pub fn Shapes.new(drawing: Drawing, found: Regions) -> Shapes {
@@ -33,15 +40,17 @@ pub fn Shapes.new(drawing: Drawing, found: Regions) -> Shapes {
   for i, run in drawing.runs { runs[found.of_run[i]].push(run) }
 
   var all = List<Shape>(), marks = Map<Number, List<Mark>>()
+  var tiles = Map<(Int, Int), Set<Number>>()
   for index, own in take runs {
     region = found.all[index]
     center = center_of(own)
     all.push(Shape { region, center, runs: own })
     marks.get_or_insert(region.number, []).push(Mark { y: center.y, x: center.x, index })
+    tiles.get_or_insert((center.x / tile_side, center.y / tile_side), Set()).add(region.number)
   }
 
   for _, edit each in marks { each.sort_by(mark => (mark.y, mark.x)) }
-  Shapes { all, marks }
+  Shapes { all, marks, tiles }
 }
 
 fn center_of(runs: [Run]) -> Point {
@@ -54,8 +63,18 @@ fn center_of(runs: [Run]) -> Point {
   Point { x: (Int(left) + right - 1) / 2, y: (Int(runs[0].y) + runs[runs.size - 1].y) / 2 }
 }
 
-// Returns each palette number that the drawing has.
-pub fn Shapes.numbers(self) -> List<Number> { @marks.keys() }
+// Returns the entry of each shape that's within reach of `shape`, and perhaps some others.
+pub fn Shapes.numbers_near(self, shape: Shape, reach: Int) -> Set<Number> {
+  Point { x, y } = shape.center
+  var numbers = Set<Number>()
+  for row in (y - reach) / tile_side..(y + reach) / tile_side + 1 {
+    for column in (x - reach) / tile_side..(x + reach) / tile_side + 1 {
+      if @tiles.get((column, row)) is some(tile) { numbers.add_all(tile) }
+    }
+  }
+
+  numbers
+}
 
 // Returns the index of the nearest twin that has this entry. `shape` is from another drawing.
 pub fn Shapes.nearest_twin(self, shape: Shape, number: Number, reach: Int) -> Size? {

@@ -135,6 +135,23 @@ def moving_pattern():
     assert lines[-1] == "3 drawings, 0 holes filled, 250,000 places to check.", lines[-1]
 
 
+def many_paints():
+    """Every paint has one dot, and each has the next one's color in the second drawing."""
+    count, across, gap = 65534, 302, 100
+    palette = PALETTE[:1] + [(f"paint {number}", 1, "000000", "000000") for number in range(count)]
+
+    def drawing(left, shift):
+        dots = [run(left, LINE) + run(1, 2 + (dot + shift) % count) + run(gap - left - 1, LINE) for dot in range(count)]
+        rows = [b"".join(dots[first:first + across]) for first in range(0, count, across)]
+        return (run(gap * across, LINE) * (gap - 1)).join(rows)
+
+    height = (count // across - 1) * gap + 1
+    shot = shot_file(gap * across, height, palette, [drawing(1, 0), drawing(31, 1), drawing(61, 0)])
+    lines = check(shot, shot, 1, "--limit", "1", "--follow", "60")
+    assert lines[1] == 'follow  x 31, y 0 (1 pixel): "paint 1" here, but "paint 0" on either side', lines[1]
+    assert lines[-1] == "3 drawings, 0 holes filled, 65,534 places to check.", lines[-1]
+
+
 def largest_canvas_and_palette():
     """One hole of over four billion pixels, in a frame of the last palette entry."""
     side = 65535
@@ -248,6 +265,7 @@ def checkerboard():
 full_hd_shot()
 fast_figures()
 moving_pattern()
+many_paints()
 largest_canvas_and_palette()
 longest_outline()
 many_leaks()
