@@ -31,6 +31,7 @@ type Comparison {
   limit: Limit,
   reach: Reach,
 }
+  claim regions.are_of(@found, @drawings)
 
 // Returns each hold's hints at the index of its first drawing, and none at the others.
 pub fn find(
@@ -41,6 +42,8 @@ pub fn find(
   limit: Limit,
   reach: Reach,
 ) -> List<List<Hint>> {
+  proved require regions.are_of(found, drawings)
+
   List.filled_by(drawings.size, i => {
     hold = holds[i]
     if i != hold.first or hold.first == 0 or hold.last == drawings.size - 1 { return [] }
