@@ -1,15 +1,33 @@
 // Decides which regions of two drawings could show the same thing after it has moved. Two regions
 // are twins if their centers are within reach, and each covers more than half of the other once
 // those are put together.
+part proofs/twins
+
 import ./palette { Number }
+import ./pixels { Frame, all_pixels, count_below, end, frame, row, run_at, start }
 import ./regions { Region, Regions }
-import ./shot { Drawing, Run }
+import ./shot { Drawing, Run, is_in_reading_order }
+import ./twin_rules { center_x, center_y, moved }
 
 // A place in a drawing, or the step from one place to another.
 pub data Point { x: Int, y: Int }
 
 // `runs` are the region's own, in reading order.
-pub data Shape { region: Region, center: Point, runs: List<Run> }
+pub type Shape {
+  pub readonly region: Region,
+  pub readonly center: Point,
+  pub readonly runs: List<Run>,
+}
+  claim is_in_reading_order(@runs)
+  claim @region.pixels == count_below(all_pixels, pixel => cover(@runs, pixel))
+
+// The shape has the pixels and the center of this region.
+pub spec fn Shape.is_of(self, picture: Frame, index: Int) -> Bool {
+  picture.found.all.get(index) == @region
+    and make_up(@runs, picture, index)
+    and @center.x == center_x(picture, index)
+    and @center.y == center_y(picture, index)
+}
 
 pub fn Shape.step_to(self, other: Shape) -> Point {
   Point { x: other.center.x - @center.x, y: other.center.y - @center.y }
@@ -34,17 +52,22 @@ pub type Shapes {
 
 const tile_side = 64  // This only affects the speed.
 
+pub spec fn Shapes.are_of(self, picture: Frame) -> Bool {
+  picture.is_true()
+    and @all.size == picture.found.all.size
+    and every index, shape in @all { shape.is_of(picture, index) }
+}
+
 // `found` has the drawing's regions.
 pub fn Shapes.new(drawing: Drawing, found: Regions) -> Shapes {
-  var runs = List.filled(found.all.size, List<Run>())
-  for i, run in drawing.runs { runs[found.of_run[i]].push(run) }
+  proved require found.describes(drawing)
+  claim result.are_of(frame(drawing, found))
 
-  var all = List<Shape>(), marks = Map<Number, List<Mark>>()
+  all = shapes_in(drawing, found)
+  var marks = Map<Number, List<Mark>>()
   var tiles = Map<(Int, Int), Set<Number>>()
-  for index, own in take runs {
-    region = found.all[index]
-    center = center_of(own)
-    all.push(Shape { region, center, runs: own })
+  for index, shape in all {
+    (region, center) = (shape.region, shape.center)
     marks.get_or_insert(region.number, []).push(Mark { y: center.y, x: center.x, index })
     tiles.get_or_insert((center.x / tile_side, center.y / tile_side), Set()).add(region.number)
   }
@@ -53,9 +76,40 @@ pub fn Shapes.new(drawing: Drawing, found: Regions) -> Shapes {
   Shapes { all, marks, tiles }
 }
 
+fn shapes_in(drawing: Drawing, found: Regions) -> List<Shape> {
+  proved require found.describes(drawing)
+  claim result.size == found.all.size
+    and every index, shape in result { shape.is_of(frame(drawing, found), index) }
+
+  var runs = List.filled(found.all.size, List<Run>())
+  for i, run in drawing.runs {
+    invariant runs.size == found.all.size
+      and every index, own in runs { are_its_runs(own, drawing, found, index, i) }
+
+    runs[found.of_run[i]].push(run)
+  }
+
+  var all = List<Shape>()
+  for index, own in take runs {
+    invariant all.size == index and every k, shape in all { shape.is_of(frame(drawing, found), k) }
+
+    proof runs_make_up_the_region(own, drawing, found, index)
+    center = center_of(own)
+    proof center_is_right(center, own, frame(drawing, found), index)
+    all.push(Shape { region: found.all[index], center, runs: own })
+  }
+
+  all
+}
+
 fn center_of(runs: [Run]) -> Point {
+  claim is_center(result, runs)
+
   var left = runs[0].left, right = runs[0].right
-  for run in runs {
+  for done, run in runs {
+    invariant (any each in runs { each.left == left }) and any each in runs { each.right == right }
+    invariant every each in runs[..done] { left <= each.left and each.right <= right }
+
     left = min(left, run.left)
     right = max(right, run.right)
   }
@@ -67,9 +121,9 @@ fn center_of(runs: [Run]) -> Point {
 pub fn Shapes.numbers_near(self, shape: Shape, reach: Int) -> Set<Number> {
   Point { x, y } = shape.center
   var numbers = Set<Number>()
-  for row in (y - reach) / tile_side..(y + reach) / tile_side + 1 {
-    for column in (x - reach) / tile_side..(x + reach) / tile_side + 1 {
-      if @tiles.get((column, row)) is some(tile) { numbers.add_all(tile) }
+  for down in (y - reach) / tile_side..(y + reach) / tile_side + 1 {
+    for across in (x - reach) / tile_side..(x + reach) / tile_side + 1 {
+      if @tiles.get((across, down)) is some(tile) { numbers.add_all(tile) }
     }
   }
 
@@ -130,7 +184,21 @@ fn first_from(marks: [Mark], y: Int, x: Int) -> Size {
 }
 
 // With their centers put together, each covers more than half of the other.
+spec fn Shape.is_like(self, other: Shape) -> Bool {
+  opaque
+  2 * shared_size(@runs, other.center.x - @center.x, other.center.y - @center.y, other.runs)
+    > max(@region.pixels, other.region.pixels)
+}
+
 fn are_alike(first: Shape, second: Shape) -> Bool {
+  claim result == first.is_like(second)
+
+  proof shared_is_part_of_both(
+    first.runs,
+    second.center.x - first.center.x,
+    second.center.y - first.center.y,
+    second.runs,
+  )
   larger = max(first.region.pixels, second.region.pixels)
   2 * min(first.region.pixels, second.region.pixels) > larger
     and 2 * shared_pixels(first.runs, first.step_to(second), second.runs) > larger
@@ -138,8 +206,15 @@ fn are_alike(first: Shape, second: Shape) -> Bool {
 
 // Counts the pixels of `first` that are in `second` once they've been moved by `step`.
 fn shared_pixels(first: [Run], step: Point, second: [Run]) -> Int {
+  proved require is_in_reading_order(first), is_in_reading_order(second)
+  claim result == shared_size(first, step.x, step.y, second)
+
   var total = 0, i: Size = 0, j: Size = 0
+  proof shared_at_the_ends(first, 0, step, second, 0)
   while i < first.size and j < second.size {
+    invariant total == shared_before(first, i, step, second, j)
+
+    proof shared_in_one_more(first, i, step, second, j)
     (y, left, right) = (first[i].y + step.y, first[i].left + step.x, first[i].right + step.x)
     other = second[j]
     if y == other.y and left < other.right and other.left < right {
@@ -150,5 +225,6 @@ fn shared_pixels(first: [Run], step: Point, second: [Run]) -> Int {
     if y < other.y or (y == other.y and right <= other.right) { i += 1 } else { j += 1 }
   }
 
+  proof shared_at_the_ends(first, i, step, second, j)
   total
 }
