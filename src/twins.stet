@@ -7,7 +7,7 @@ import ./palette { Number }
 import ./pixels { Frame, all_pixels, count_below, end, frame, row, run_at, start }
 import ./regions { Region, Regions }
 import ./shot { Drawing, Run, is_in_reading_order }
-import ./twin_rules { center_x, center_y, moved }
+import ./twin_rules { are_twins, center_x, center_y, moved }
 
 // A place in a drawing, or the step from one place to another.
 pub data Point { x: Int, y: Int }
@@ -49,6 +49,8 @@ pub type Shapes {
   marks: Map<Number, List<Mark>>,
   tiles: Map<(Int, Int), Set<Number>>,
 }
+  claim every number, own in @marks { are_in_order(own) and are_true(own, @all, number) }
+  claim every index, shape in @all { is_marked(@marks, shape, index) and is_tiled(@tiles, shape) }
 
 const tile_side = 64  // This only affects the speed.
 
@@ -56,6 +58,12 @@ pub spec fn Shapes.are_of(self, picture: Frame) -> Bool {
   picture.is_true()
     and @all.size == picture.found.all.size
     and every index, shape in @all { shape.is_of(picture, index) }
+}
+
+pub spec fn Shapes.include_twin(self, shape: Shape, number: Int, reach: Int) -> Bool {
+  any other in @all {
+    other.region.number == number and shape.is_twin_of(other, reach)
+  }
 }
 
 // `found` has the drawing's regions.
@@ -67,6 +75,9 @@ pub fn Shapes.new(drawing: Drawing, found: Regions) -> Shapes {
   var marks = Map<Number, List<Mark>>()
   var tiles = Map<(Int, Int), Set<Number>>()
   for index, shape in all {
+    invariant every number, own in marks { are_true(own, all, number) }
+    invariant every k in 0..index { is_marked(marks, all[k], k) and is_tiled(tiles, all[k]) }
+
     (region, center) = (shape.region, shape.center)
     marks.get_or_insert(region.number, []).push(Mark { y: center.y, x: center.x, index })
     tiles.get_or_insert((center.x / tile_side, center.y / tile_side), Set()).add(region.number)
@@ -119,10 +130,28 @@ fn center_of(runs: [Run]) -> Point {
 
 // Returns the entry of each shape that's within reach of `shape`, and perhaps some others.
 pub fn Shapes.numbers_near(self, shape: Shape, reach: Int) -> Set<Number> {
+  claim every number: Number {
+    if @include_twin(shape, number, reach) { result.has(number) }
+  }
+
   Point { x, y } = shape.center
   var numbers = Set<Number>()
   for down in (y - reach) / tile_side..(y + reach) / tile_side + 1 {
+    invariant every other in @all {
+      if shape.is_near(other, reach) and other.center.y / tile_side < down {
+        numbers.has(other.region.number)
+      }
+    }
+
     for across in (x - reach) / tile_side..(x + reach) / tile_side + 1 {
+      invariant every other in @all {
+        if shape.is_near(other, reach)
+            and (other.center.y / tile_side < down
+              or (other.center.y / tile_side == down and other.center.x / tile_side < across)) {
+          numbers.has(other.region.number)
+        }
+      }
+
       if @tiles.get((across, down)) is some(tile) { numbers.add_all(tile) }
     }
   }
@@ -132,6 +161,11 @@ pub fn Shapes.numbers_near(self, shape: Shape, reach: Int) -> Set<Number> {
 
 // Returns the index of the nearest twin that has this entry. `shape` is from another drawing.
 pub fn Shapes.nearest_twin(self, shape: Shape, number: Number, reach: Int) -> Size? {
+  claim (result is not none) == @include_twin(shape, number, reach)
+  claim if result is some(twin) {
+    twin < @all.size and @all[twin].region.number == number and shape.is_twin_of(@all[twin], reach)
+  }
+
   marks = try @marks.get(number)
 
   // The search widens in stages, or each dot of a pattern would be compared with all the others.
@@ -149,6 +183,8 @@ pub fn Shapes.nearest_twin(self, shape: Shape, number: Number, reach: Int) -> Si
 }
 
 pub fn Shapes.has_twin(self, shape: Shape, number: Number, reach: Int) -> Bool {
+  claim result == @include_twin(shape, number, reach)
+
   @nearest_twin(shape, number, reach) is not none
 }
 
@@ -159,9 +195,27 @@ pub fn is_nearer(all: [Shape], shape: Shape, index: Size, other: Size?) -> Bool 
 }
 
 fn nearest_among(all: [Shape], marks: [Mark], shape: Shape, reach: Int) -> Size? {
+  proved require are_in_order(marks),
+    every mark in marks {
+      mark.index < all.size and all[mark.index].center == Point { x: mark.x, y: mark.y }
+    }
+
+  claim if result is some(twin) {
+    any mark in marks { mark.index == twin and shape.is_twin_of(all[twin], reach) }
+  } else {
+    every mark in marks { not shape.is_twin_of(all[mark.index], reach) }
+  }
+
   Point { x, y } = shape.center
   var nearest: Size? = none, at = first_from(marks, y - reach, x - reach)
   while at < marks.size and marks[at].y <= y + reach {
+    invariant at <= marks.size
+      and if nearest is some(twin) {
+        any mark in marks { mark.index == twin and shape.is_twin_of(all[twin], reach) }
+      } else {
+        every k in 0..at { not shape.is_twin_of(all[marks[k].index], reach) }
+      }
+
     mark = marks[at]
     if mark.x < x - reach {
       at = first_from(marks, mark.y, x - reach)
@@ -180,6 +234,10 @@ fn nearest_among(all: [Shape], marks: [Mark], shape: Shape, reach: Int) -> Size?
 }
 
 fn first_from(marks: [Mark], y: Int, x: Int) -> Size {
+  proved require are_in_order(marks)
+  claim result <= marks.size
+    and every i, mark in marks { (i < result) == (mark.y < y or (mark.y == y and mark.x < x)) }
+
   marks.partition_point(mark => (mark.y, mark.x) < (y, x))
 }
 

@@ -193,3 +193,78 @@ proof fn shared_is_part_of_both(first: [Run], across: Int, down: Int, second: [R
     pixel => cover(second, pixel),
   )
 }
+
+spec fn Shape.is_near(self, other: Shape, reach: Int) -> Bool {
+  -reach <= other.center.x - @center.x <= reach and -reach <= other.center.y - @center.y <= reach
+}
+
+spec fn Shape.is_twin_of(self, other: Shape, reach: Int) -> Bool {
+  @is_near(other, reach) and @is_like(other)
+}
+
+spec fn are_in_order(marks: [Mark]) -> Bool {
+  every j in 0..marks.size {
+    every i in 0..j {
+      marks[i].y < marks[j].y or (marks[i].y == marks[j].y and marks[i].x <= marks[j].x)
+    }
+  }
+}
+
+// Each mark is at the center of a shape that has this entry.
+spec fn are_true(marks: [Mark], all: [Shape], number: Int) -> Bool {
+  every mark in marks {
+    mark.index < all.size
+      and all[mark.index].region.number == number
+      and all[mark.index].center == Point { x: mark.x, y: mark.y }
+  }
+}
+
+spec fn is_marked(marks: Map<Number, List<Mark>>, shape: Shape, index: Int) -> Bool {
+  marks.get(shape.region.number) is some(own) and any mark in own { mark.index == index }
+}
+
+spec fn is_tiled(tiles: Map<(Int, Int), Set<Number>>, shape: Shape) -> Bool {
+  tiles.get((shape.center.x / tile_side, shape.center.y / tile_side)) is some(tile)
+    and tile.has(shape.region.number)
+}
+
+proof fn twins_by_shapes(
+  one: Shape,
+  first: Frame,
+  a: Int,
+  other: Shape,
+  second: Frame,
+  b: Int,
+  reach: Int,
+) {
+  require first.is_true(), second.is_true(), one.is_of(first, a), other.is_of(second, b)
+  claim one.is_twin_of(other, reach) == are_twins(first, a, second, b, reach)
+
+  pixels.size_is_right(first, a)
+  pixels.size_is_right(second, b)
+  (across, down) =
+    (center_x(second, b) - center_x(first, a), center_y(second, b) - center_y(first, a))
+  pixels.counts_agree(
+    all_pixels,
+    pixel => cover(one.runs, pixel) and cover(other.runs, moved(pixel, across, down)),
+    pixel => first.region_at(pixel) == a and second.region_at(moved(pixel, across, down)) == b,
+  )
+}
+
+// What the search says of shapes is true of their regions.
+pub proof fn search_is_right(from: Shapes, first: Frame, to: Shapes, second: Frame, reach: Int) {
+  require from.are_of(first), to.are_of(second)
+  claim every a, shape in from.all {
+    every number: Number {
+      to.include_twin(shape, number, reach) == twin_rules.has_twin(first, a, second, number, reach)
+    }
+  }
+
+  prove every a, one in from.all {
+    every b, other in to.all {
+      one.is_twin_of(other, reach) == are_twins(first, a, second, b, reach)
+    }
+  } by {
+    twins_by_shapes(one, first, a, other, second, b, reach)
+  }
+}
