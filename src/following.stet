@@ -1,7 +1,10 @@
 // Follows regions as they move, and finds the wrong colors and lost patches that comparing in place
 // misses. It looks only at the original.
+import ./follow_rules { Scene, are_the_hints, scene }
+import ./hint_rules { frames }
 import ./holes { Limit }
 import ./palette { Palette }
+import ./pixels { frame }
 import ./regions { Region, Regions }
 import ./shot { Drawing }
 import ./timing { Hold }
@@ -31,7 +34,21 @@ type Comparison {
   limit: Limit,
   reach: Reach,
 }
-  claim regions.are_of(@found, @drawings)
+  claim regions.are_of(@found, @drawings), 0 < @hold.first <= @hold.last < @found.size - 1
+  claim @before.are_of(frame(@drawings[@hold.first - 1], @found[@hold.first - 1]))
+  claim @here.are_of(frame(@drawings[@hold.first], @found[@hold.first]))
+  claim @after.are_of(frame(@drawings[@hold.last + 1], @found[@hold.last + 1]))
+
+spec fn Comparison.scene(self) -> Scene {
+  Scene {
+    before: frame(@drawings[@hold.first - 1], @found[@hold.first - 1]),
+    here: frame(@drawings[@hold.first], @found[@hold.first]),
+    after: frame(@drawings[@hold.last + 1], @found[@hold.last + 1]),
+    colors: @colors,
+    limit: @limit,
+    reach: @reach,
+  }
+}
 
 // Returns each hold's hints at the index of its first drawing, and none at the others.
 pub fn find(
@@ -42,7 +59,12 @@ pub fn find(
   limit: Limit,
   reach: Reach,
 ) -> List<List<Hint>> {
-  proved require regions.are_of(found, drawings)
+  proved require regions.are_of(found, drawings), timing.fit(holds, drawings.size)
+  claim result.size == drawings.size and every i, hints in result {
+    if holds[i].first == i {
+      are_the_hints(hints, scene(frames(drawings, found), holds[i], colors, limit, reach))
+    }
+  }
 
   List.filled_by(drawings.size, i => {
     hold = holds[i]
@@ -55,11 +77,45 @@ pub fn find(
 }
 
 fn Comparison.hints(self) -> List<Hint> {
-  var hints = @here.all.filter_map(shape => @wrong_color(shape))
-  wrong = Set.of(hints.map(hint => (hint.here, hint.before.number)))
+  claim @scene().is_told_by(result)
+
+  wrong_colors = @wrong_colors()
+  wrong_colors + @lost_patches(wrong_colors)
+}
+
+fn Comparison.wrong_colors(self) -> List<Hint> {
+  claim @scene().is_told_by(result)
+
+  var hints = List<Hint>()
+  for index in 0..@here.all.size {
+    invariant every hint in hints { @scene().bears_out(hint) }
+    invariant every k in 0..index {
+      every paint: u16 {
+        if @scene().is_wrong_color(k, paint) {
+          any hint in hints {
+            hint.kind == :wrong_color and hint.here == @here.all[k].region
+          }
+        }
+      }
+    }
+
+    before = @right_twin(index) else continue
+    hints.push(Hint { kind: :wrong_color, before, here: @here.all[index].region })
+  }
+
+  hints
+}
+
+fn Comparison.lost_patches(self, wrong_colors: [Hint]) -> List<Hint> {
+  claim every hint in result { @scene().bears_out(hint) }
+
+  var hints = List<Hint>()
+  wrong = Set.of(wrong_colors.map(hint => (hint.here, hint.before.number)))
   borders = regions.borders(@drawings[@hold.first - 1], @found[@hold.first - 1])
   for index, patch in @before.all {
-    step = @halfway_step(patch) else continue
+    invariant every hint in hints { @scene().bears_out(hint) }
+
+    step = @halfway_step(index) else continue
     (here, point) = landing(patch, step, @drawings[@hold.first], @found[@hold.first]) else continue
     if @colors.is_paint(here.number)
         and borders.has((index, here.number))
@@ -71,7 +127,19 @@ fn Comparison.hints(self) -> List<Hint> {
   hints
 }
 
-fn Comparison.wrong_color(self, shape: Shape) -> Hint? {
+// If the region has a wrong color, returns its nearest twin in the neighbor before that has a right
+// one.
+fn Comparison.right_twin(self, index: Size) -> Region? {
+  proved require index < @here.all.size
+  claim if result is some(twin) {
+    @scene().is_wrong_color(index, twin.number)
+  } else {
+    every paint: u16 { not @scene().is_wrong_color(index, paint) }
+  }
+
+  proof twins.search_is_right(@here, @scene().here, @before, @scene().before, @reach)
+  proof twins.search_is_right(@here, @scene().here, @after, @scene().after, @reach)
+  shape = @here.all[index]
   here = shape.region
   if here.pixels < @limit or @colors.is_ink(here.number) { return none }
   if @before.has_twin(shape, here.number, @reach) or @after.has_twin(shape, here.number, @reach) {
@@ -79,7 +147,16 @@ fn Comparison.wrong_color(self, shape: Shape) -> Hint? {
   }
 
   var nearest: Size? = none
-  for number in @before.numbers_near(shape, @reach) {
+  numbers = @before.numbers_near(shape, @reach)
+  for number in numbers {
+    invariant if nearest is some(best) {
+      best < @before.all.size and @scene().is_wrong_color(index, @before.all[best].region.number)
+    } else {
+      every paint: u16 {
+        _rest.has(paint) or not @scene().is_wrong_color(index, paint)
+      }
+    }
+
     if not @colors.is_paint(number) { continue }
     twin = @before.nearest_twin(shape, number, @reach) else continue
     if twins.is_nearer(@before.all, shape, twin, nearest)
@@ -88,12 +165,18 @@ fn Comparison.wrong_color(self, shape: Shape) -> Hint? {
     }
   }
 
-  Hint { kind: :wrong_color, before: @before.all[try nearest].region, here }
+  @before.all[try nearest].region
 }
 
 // If a patch comes back in the neighbor after, and neither has a twin here, returns the step to
 // where it should be.
-fn Comparison.halfway_step(self, patch: Shape) -> Point? {
+fn Comparison.halfway_step(self, index: Size) -> Point? {
+  proved require index < @before.all.size
+  claim result is none or @scene().is_missing(index)
+
+  proof twins.search_is_right(@before, @scene().before, @here, @scene().here, @reach)
+  proof twins.search_is_right(@before, @scene().before, @after, @scene().after, 2 * @reach)
+  patch = @before.all[index]
   number = patch.region.number
   if patch.region.pixels < @limit or not @colors.is_paint(number) { return none }
   if @here.has_twin(patch, number, @reach) { return none }
