@@ -3,6 +3,7 @@ part proofs/checker
 
 import ./changes { Suspect }
 import ./fill_rules
+import ./follow_rules
 import ./following { Hint, Reach }
 import ./gap_rules
 import ./hidden_hints
@@ -77,22 +78,49 @@ pub spec fn Findings.give_the_hints(
     and slip_rules.lists_the_slips(@suspects, original, filled, colors, drawing)
 }
 
+// Without a reach, or a neighbor on each side, there are no `follow` hints.
+pub spec fn Findings.follow_what_moves(
+  self,
+  original: [Frame],
+  filled: [Frame],
+  colors: Palette,
+  limit: Int,
+  reach: Reach?,
+  hold: Hold,
+) -> Bool {
+  opaque
+  if reach is some(distance)
+      and follow_rules.scene(original, hold, colors, limit, distance) is some(view) {
+    hold.first < filled.size and view.reaches_the_list(@followed, @suspects, filled[hold.first])
+  } else {
+    @followed.size == 0
+  }
+}
+
 pub spec fn Findings.are_right(
   self,
   original: [Frame],
   filled: [Frame],
   colors: Palette,
   limit: Int,
+  reach: Reach?,
   drawing: Int,
   hold: Hold,
 ) -> Bool {
   0 <= drawing < min(original.size, filled.size)
     and @tell_the_gaps(original[drawing], filled[drawing].drawing, colors, limit)
     and @give_the_hints(original, filled, colors, drawing, hold)
+    and @follow_what_moves(original, filled, colors, limit, reach, hold)
 }
 
 // The findings are right for every drawing. `original` and `filled` only give the regions names.
-pub spec fn are_right(findings: [Findings], before: Shot, after: Shot, limit: Int) -> Bool {
+pub spec fn are_right(
+  findings: [Findings],
+  before: Shot,
+  after: Shot,
+  limit: Int,
+  reach: Reach?,
+) -> Bool {
   findings.size == before.drawings.size and any original: List<Regions> {
     any filled: List<Regions> {
       any holds: List<Hold> {
@@ -105,6 +133,7 @@ pub spec fn are_right(findings: [Findings], before: Shot, after: Shot, limit: In
               frames(after.drawings, filled),
               before.palette,
               limit,
+              reach,
               i,
               holds[i],
             )
@@ -118,7 +147,7 @@ pub spec fn are_right(findings: [Findings], before: Shot, after: Shot, limit: In
 // what moves.
 pub fn check(edit shot: Shot, limit: Limit, reach: Reach? = none) -> List<Findings> {
   claim fill_rules.is_filled_copy(old shot, shot, limit)
-  claim are_right(result, old shot, shot, limit)
+  claim are_right(result, old shot, shot, limit, reach)
   claim every i, before in (old shot).drawings {
     if result[i].are_all_filled() {
       gap_rules.leaves_only_background(before, shot.drawings[i], shot.palette, limit)
@@ -164,7 +193,7 @@ pub fn check(edit shot: Shot, limit: Limit, reach: Reach? = none) -> List<Findin
 
   findings = List.filled_by(shot.drawings.size, i => findings_of(gaps[i], suspects[i], hints[i]))
   prove every i, each in findings {
-    each.are_right(original, filled, shot.palette, limit, i, holds[i])
+    each.are_right(original, filled, shot.palette, limit, reach, i, holds[i])
       and if each.are_all_filled() {
         gap_rules.leaves_only_background(original[i].drawing, shot.drawings[i], shot.palette, limit)
       }
@@ -178,6 +207,16 @@ pub fn check(edit shot: Shot, limit: Limit, reach: Reach? = none) -> List<Findin
       filled,
       shot.palette,
       i,
+      holds[i],
+    )
+    following_reaches_the_findings(
+      each,
+      followed[holds[i].first],
+      original,
+      filled,
+      shot.palette,
+      limit,
+      reach,
       holds[i],
     )
   }

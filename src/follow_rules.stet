@@ -1,11 +1,16 @@
 // What the `follow` hints have to say, in terms of pixels. The claims in following.stet,
 // repeated_hints.stet and checker.stet hold the code to this, so it mustn't call their helpers.
+part proofs/follow_rules
+
+import ./changes { Suspect }
 import ./fill_rules { is_paint }
 import ./following { Hint }
+import ./hint_rules { after_filling }
 import ./palette { Palette }
 import ./pixels { Frame, is_ink }
+import ./regions { Region }
 import ./timing { Hold }
-import ./twin_rules { has_twin }
+import ./twin_rules { has_twin, only_moves }
 
 // A hold's first drawing and its two neighbors, in the original, with the options of the check.
 pub spec data Scene {
@@ -78,4 +83,86 @@ pub spec fn Scene.is_told_by(self, hints: [Hint]) -> Bool {
 
 pub spec fn are_the_hints(hints: [Hint], maybe: Scene?) -> Bool {
   if maybe is some(view) { view.is_told_by(hints) } else { hints.size == 0 }
+}
+
+// ## What reaches the painter
+
+// The suspect gives `region`'s entry here and `other` on either side, for the same region of the
+// copy.
+pub spec fn tells_of(suspect: Suspect, region: Region, other: Int, filled: Frame) -> Bool {
+  suspect.here.number == region.number
+    and suspect.before.number == other
+    and after_filling(suspect.here, filled) is some(now)
+    and after_filling(region, filled) == now
+}
+
+// The region has a `follow` line, or another hint says that it should have a paint that its twins
+// have.
+spec fn Scene.is_listed(
+  self,
+  index: Int,
+  hints: [Hint],
+  suspects: [Suspect],
+  filled: Frame,
+) -> Bool {
+  @here.found.all.get(index) is some(region)
+    and ((any hint in hints { hint.kind == :wrong_color and hint.here == region })
+      or any suspect in suspects {
+        @is_wrong_color(index, suspect.before.number)
+          and tells_of(suspect, region, suspect.before.number, filled)
+      })
+}
+
+// Rule 9 of NOTES.md. The region only moves, and has the `right` paint on either side but not here.
+spec fn Scene.is_moving_slip(self, index: Int, right: Int) -> Bool {
+  @here.found.all.get(index) is some(region)
+    and region.pixels >= @limit
+    and not is_ink(@colors, region.number)
+    and is_paint(@colors, right)
+    and only_moves(@here, index, @before, right, @reach)
+    and only_moves(@here, index, @after, right, @reach)
+    and not has_twin(@here, index, @before, region.number, @reach)
+    and not has_twin(@here, index, @after, region.number, @reach)
+}
+
+// Rule 10. The region that the hint calls wrong or lost has only moved, and has kept its entry.
+spec fn Scene.is_false_alarm(self, hint: Hint) -> Bool {
+  if hint.kind == :wrong_color {
+    any index, region in @here.found.all {
+      region == hint.here
+        and (only_moves(@here, index, @before, region.number, @reach)
+          or only_moves(@here, index, @after, region.number, @reach))
+    }
+  } else {
+    any index, patch in @before.found.all {
+      patch == hint.before and only_moves(@before, index, @here, patch.number, @reach)
+    }
+  }
+}
+
+// `hints` and `suspects` are one drawing's, and `filled` is the copy of its hold's first drawing.
+pub spec fn Scene.reaches_the_list(
+  self,
+  hints: [Hint],
+  suspects: [Suspect],
+  filled: Frame,
+) -> Bool {
+  opaque
+  (every hint in hints { @bears_out(hint) and not @is_false_alarm(hint) })
+    and every index in 0..@here.found.all.size {
+      every paint: u16 {
+        if @is_wrong_color(index, paint) or @is_moving_slip(index, paint) {
+          @is_listed(index, hints, suspects, filled)
+        }
+      }
+    }
+}
+
+// `kept` has only some of `hints`, and the suspects tell of each wrong color that it lacks.
+pub spec fn lose_nothing(kept: [Hint], hints: [Hint], suspects: [Suspect], filled: Frame) -> Bool {
+  (every hint in kept { hints.has(hint) }) and every hint in hints {
+    hint.kind != :wrong_color
+      or kept.has(hint)
+      or any suspect in suspects { tells_of(suspect, hint.here, hint.before.number, filled) }
+  }
 }

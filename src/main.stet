@@ -98,7 +98,7 @@ fn check(source: cli.File, options: Check) -> u8 {
         (any before: Shot {
           is_file_of(file, before)
             and before.is_whole()
-            and checker.are_right(findings, before, after, options.limit)
+            and checker.are_right(findings, before, after, options.limit, options.follow)
         }) and any io.save(_, saved, _) returned _ { is_file_of(saved, after) }
       }
     }

@@ -1,7 +1,10 @@
 // Leaves out the `follow` lines that would only repeat a `color`, `change` or `lost` line.
 import ./changes { Suspect }
+import ./follow_rules { lose_nothing }
 import ./following { Hint }
+import ./hint_rules { after_filling }
 import ./palette { Number }
+import ./pixels { frame }
 import ./regions { Region, Regions }
 import ./shot { Drawing }
 import ./timing { Hold }
@@ -15,7 +18,8 @@ pub fn leave_out(
   found: [Regions],
   hold: Hold,
 ) -> List<Hint> {
-  proved require regions.are_of(found, drawings)
+  proved require regions.are_of(found, drawings), hold.first < found.size
+  claim lose_nothing(result, hints, suspects, frame(drawings[hold.first], found[hold.first]))
 
   if hints.is_empty() { return [] }
 
@@ -24,11 +28,20 @@ pub fn leave_out(
   told_here = Set.of(suspects.map(each => key(each.here, each.before, drawings[here], found[here])))
   told_before =
     Set.of(suspects.map(each => key(each.before, each.here, drawings[before], found[before])))
-  hints.filter(hint => match hint.kind {
-    :wrong_color => not told_here.has(key(hint.here, hint.before, drawings[here], found[here]))
-    :lost_patch(_) =>
-      not told_before.has(key(hint.before, hint.here, drawings[before], found[before]))
-  })
+  var kept = List<Hint>()
+  for done, hint in hints {
+    invariant lose_nothing(kept, hints[..done], suspects, frame(drawings[here], found[here]))
+
+    is_repeat = match hint.kind {
+      :wrong_color => told_here.has(key(hint.here, hint.before, drawings[here], found[here]))
+      :lost_patch(_) =>
+        told_before.has(key(hint.before, hint.here, drawings[before], found[before]))
+    }
+
+    if not is_repeat { kept.push(hint) }
+  }
+
+  kept
 }
 
 // Returns what `region` has become in the copy's `drawing`, with the two entries that a line names.
@@ -39,6 +52,8 @@ fn key(
   found: Regions,
 ) -> (Region, Number, Number) {
   proved require found.describes(drawing)
+  claim after_filling(region, frame(drawing, found)) == result.0
+  claim result.1 == region.number and result.2 == other.number
 
   filled = found.at(drawing, region.first) else panic("no run has moved")
   (filled, region.number, other.number)

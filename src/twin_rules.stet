@@ -60,3 +60,32 @@ pub spec fn has_twin(picture: Frame, index: Int, other: Frame, number: Int, reac
     has_number(other, b, number) and are_twins(picture, index, other, b, reach)
   }
 }
+
+// Region `b` has just the pixels of region `a`, moved by this much.
+pub spec fn is_moved_by(
+  first: Frame,
+  a: Int,
+  across: Int,
+  down: Int,
+  second: Frame,
+  b: Int,
+) -> Bool {
+  opaque
+  (every pixel in 0..all_pixels {
+    if first.region_at(pixel) == a { second.region_at(moved(pixel, across, down)) == b }
+  })
+    and every pixel in 0..all_pixels {
+      if second.region_at(pixel) == b { first.region_at(moved(pixel, -across, -down)) == a }
+    }
+}
+
+// A region of `other` has this entry and the same shape, and is within reach. This says nothing of
+// centers or twins.
+pub spec fn only_moves(picture: Frame, index: Int, other: Frame, number: Int, reach: Int) -> Bool {
+  opaque
+  any b in 0..other.found.all.size {
+    has_number(other, b, number) and any across in -reach..=reach {
+      any down in -reach..=reach { is_moved_by(picture, index, across, down, other, b) }
+    }
+  }
+}

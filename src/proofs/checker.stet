@@ -112,6 +112,38 @@ proof fn hints_reach_the_findings(
   }
 }
 
+proof fn following_reaches_the_findings(
+  findings: Findings,
+  hints: List<Hint>,
+  original: [Frame],
+  filled: [Frame],
+  colors: Palette,
+  limit: Int,
+  reach: Reach?,
+  hold: Hold,
+) {
+  require hold.first < filled.size, every each in original { each.is_true() }
+  require if reach is some(distance) {
+    follow_rules.are_the_hints(hints, follow_rules.scene(original, hold, colors, limit, distance))
+  } else {
+    hints.size == 0
+  }
+
+  require follow_rules.lose_nothing(findings.followed, hints, findings.suspects, filled[hold.first])
+  claim findings.follow_what_moves(original, filled, colors, limit, reach, hold)
+
+  if reach is some(distance)
+      and follow_rules.scene(original, hold, colors, limit, distance) is some(view) {
+    follow_rules.hints_reach_the_list(
+      view,
+      hints,
+      findings.followed,
+      findings.suspects,
+      filled[hold.first],
+    )
+  }
+}
+
 proof fn no_fill_splits_a_region(before: Frame, after: Frame, holes: [Hole], pixel: Int) {
   require before.is_true(),
     after.is_true(),

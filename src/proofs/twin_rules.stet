@@ -68,3 +68,122 @@ pub proof fn count_shifts(
     }
   }
 }
+
+proof fn bounds_move_too(
+  outer: Bounds,
+  first: Frame,
+  a: Int,
+  across: Int,
+  down: Int,
+  second: Frame,
+  b: Int,
+) {
+  require a >= 0,
+    b >= 0,
+    is_moved_by(first, a, across, down, second, b),
+    are_tight(outer, first, a, all_pixels)
+  claim are_tight(
+    Bounds {
+      left: outer.left + across,
+      right: outer.right + across,
+      top: outer.top + down,
+      bottom: outer.bottom + down,
+    },
+    second,
+    b,
+    all_pixels,
+  )
+
+  prove every pixel in 0..all_pixels {
+    if first.region_at(pixel) == a {
+      to = moved(pixel, across, down)
+      0 <= to < all_pixels
+        and second.region_at(to) == b
+        and to % row == pixel % row + across
+        and to / row == pixel / row + down
+    }
+  }
+
+  prove every pixel in 0..all_pixels {
+    if second.region_at(pixel) == b {
+      from = moved(pixel, -across, -down)
+      0 <= from < all_pixels
+        and first.region_at(from) == a
+        and from % row == pixel % row - across
+        and from / row == pixel / row - down
+    }
+  }
+}
+
+proof fn moved_region_is_a_twin(
+  first: Frame,
+  a: Int,
+  across: Int,
+  down: Int,
+  second: Frame,
+  b: Int,
+  reach: Int,
+) {
+  require first.is_true(),
+    0 <= a < first.found.all.size,
+    b >= 0,
+    is_moved_by(first, a, across, down, second, b)
+  require -reach <= across <= reach, -reach <= down <= reach
+  claim are_twins(first, a, second, b, reach)
+
+  pixels.size_is_right(first, a)
+  bounds_are_tight(first, a, all_pixels)
+  outer = bounds(first, a, all_pixels)
+  prove are_tight(outer, first, a, all_pixels)
+  bounds_move_too(outer, first, a, across, down, second, b)
+  tight_bounds_give_the_center(outer, first, a)
+  tight_bounds_give_the_center(
+    Bounds {
+      left: outer.left + across,
+      right: outer.right + across,
+      top: outer.top + down,
+      bottom: outer.bottom + down,
+    },
+    second,
+    b,
+  )
+  prove center_x(second, b) - center_x(first, a) == across
+  prove center_y(second, b) - center_y(first, a) == down
+  pixels.counts_agree(
+    all_pixels,
+    pixel => first.region_at(pixel) == a,
+    pixel => first.region_at(pixel) == a and second.region_at(moved(pixel, across, down)) == b,
+  )
+  count_shifts(
+    all_pixels,
+    pixel => second.region_at(pixel) == b,
+    -across - down * row,
+    all_pixels,
+    pixel => first.region_at(pixel) == a,
+  )
+}
+
+pub proof fn moving_leaves_a_twin(picture: Frame, other: Frame, reach: Int) {
+  require picture.is_true()
+  claim every index in 0..picture.found.all.size {
+    every number: u16 {
+      if only_moves(picture, index, other, number, reach) {
+        has_twin(picture, index, other, number, reach)
+      }
+    }
+  }
+
+  prove every index in 0..picture.found.all.size {
+    every b in 0..other.found.all.size {
+      every across in -reach..=reach {
+        every down in -reach..=reach {
+          if is_moved_by(picture, index, across, down, other, b) {
+            are_twins(picture, index, other, b, reach)
+          }
+        }
+      }
+    }
+  } by {
+    moved_region_is_a_twin(picture, index, across, down, other, b, reach)
+  }
+}
