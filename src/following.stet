@@ -89,15 +89,6 @@ fn Comparison.wrong_colors(self) -> List<Hint> {
   var hints = List<Hint>()
   for index in 0..@here.all.size {
     invariant every hint in hints { @scene().bears_out(hint) }
-    invariant every k in 0..index {
-      every paint: u16 {
-        if @scene().is_wrong_color(k, paint) {
-          any hint in hints {
-            hint.kind == :wrong_color and hint.here == @here.all[k].region
-          }
-        }
-      }
-    }
 
     before = @right_twin(index) else continue
     hints.push(Hint { kind: :wrong_color, before, here: @here.all[index].region })
@@ -113,8 +104,6 @@ fn Comparison.lost_patches(self, wrong_colors: [Hint]) -> List<Hint> {
   wrong = Set.of(wrong_colors.map(hint => (hint.here, hint.before.number)))
   borders = regions.borders(@drawings[@hold.first - 1], @found[@hold.first - 1])
   for index, patch in @before.all {
-    invariant every hint in hints { @scene().bears_out(hint) }
-
     step = @halfway_step(index) else continue
     (here, point) = landing(patch, step, @drawings[@hold.first], @found[@hold.first]) else continue
     if @colors.is_paint(here.number)

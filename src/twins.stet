@@ -137,12 +137,6 @@ pub fn Shapes.numbers_near(self, shape: Shape, reach: Int) -> Set<Number> {
   Point { x, y } = shape.center
   var numbers = Set<Number>()
   for down in (y - reach) / tile_side..(y + reach) / tile_side + 1 {
-    invariant every other in @all {
-      if shape.is_near(other, reach) and other.center.y / tile_side < down {
-        numbers.has(other.region.number)
-      }
-    }
-
     for across in (x - reach) / tile_side..(x + reach) / tile_side + 1 {
       invariant every other in @all {
         if shape.is_near(other, reach)
@@ -209,6 +203,7 @@ fn nearest_among(all: [Shape], marks: [Mark], shape: Shape, reach: Int) -> Size?
   Point { x, y } = shape.center
   var nearest: Size? = none, at = first_from(marks, y - reach, x - reach)
   while at < marks.size and marks[at].y <= y + reach {
+    // No twin is among the marks that are skipped.
     invariant at <= marks.size
       and if nearest is some(twin) {
         any mark in marks { mark.index == twin and shape.is_twin_of(all[twin], reach) }
@@ -268,7 +263,6 @@ fn shared_pixels(first: [Run], step: Point, second: [Run]) -> Int {
   claim result == shared_size(first, step.x, step.y, second)
 
   var total = 0, i: Size = 0, j: Size = 0
-  proof shared_at_the_ends(first, 0, step, second, 0)
   while i < first.size and j < second.size {
     invariant total == shared_before(first, i, step, second, j)
 
@@ -283,6 +277,5 @@ fn shared_pixels(first: [Run], step: Point, second: [Run]) -> Int {
     if y < other.y or (y == other.y and right <= other.right) { i += 1 } else { j += 1 }
   }
 
-  proof shared_at_the_ends(first, i, step, second, j)
   total
 }

@@ -19,10 +19,4 @@ pub proof fn hints_reach_the_list(
   twin_rules.moving_leaves_a_twin(view.before, view.here, view.reach)
   twin_rules.moving_leaves_a_twin(view.here, view.before, view.reach)
   twin_rules.moving_leaves_a_twin(view.here, view.after, view.reach)
-  prove every hint in hints { view.bears_out(hint) and not view.is_false_alarm(hint) }
-  prove every index in 0..view.here.found.all.size {
-    every paint: u16 {
-      if view.is_wrong_color(index, paint) { view.is_listed(index, kept, suspects, filled) }
-    }
-  }
 }

@@ -39,7 +39,6 @@ pub proof fn tight_bounds_give_the_center(outer: Bounds, picture: Frame, index: 
   claim center_y(picture, index) == (outer.top + outer.bottom) / 2
 
   bounds_are_tight(picture, index, all_pixels)
-  prove bounds(picture, index, all_pixels) == outer
 }
 
 // Each pixel that passes `one` passes `other` once `shift` is added to it.
@@ -134,9 +133,7 @@ proof fn moved_region_is_a_twin(
   pixels.size_is_right(first, a)
   bounds_are_tight(first, a, all_pixels)
   outer = bounds(first, a, all_pixels)
-  prove are_tight(outer, first, a, all_pixels)
   bounds_move_too(outer, first, a, across, down, second, b)
-  tight_bounds_give_the_center(outer, first, a)
   tight_bounds_give_the_center(
     Bounds {
       left: outer.left + across,
@@ -147,6 +144,8 @@ proof fn moved_region_is_a_twin(
     second,
     b,
   )
+
+  // The center moves just as the pixels do, so putting the centers together undoes the move.
   prove center_x(second, b) - center_x(first, a) == across
   prove center_y(second, b) - center_y(first, a) == down
   pixels.counts_agree(

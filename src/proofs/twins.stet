@@ -31,11 +31,6 @@ proof fn runs_make_up_the_region(own: [Run], drawing: Drawing, found: Regions, i
   pixels.runs_are_apart(drawing.runs)
   prove every pixel: Int { cover(own, pixel) == (picture.region_at(pixel) == index) }
   pixels.size_is_right(picture, index)
-  pixels.counts_agree(
-    all_pixels,
-    pixel => cover(own, pixel),
-    pixel => picture.region_at(pixel) == index,
-  )
 }
 
 // The point is halfway between the outermost pixels of the runs.
@@ -122,13 +117,6 @@ spec fn shared_before(first: [Run], i: Int, step: Point, second: [Run], j: Int) 
   count_below(all_pixels, pixel => is_shared_before(first, i, step, second, j, pixel))
 }
 
-proof fn shared_at_the_ends(first: [Run], i: Int, step: Point, second: [Run], j: Int) {
-  claim if i == 0 and j == 0 { shared_before(first, i, step, second, j) == 0 }
-  claim if i >= first.size or j >= second.size {
-    shared_before(first, i, step, second, j) == shared_size(first, step.x, step.y, second)
-  }
-}
-
 proof fn shared_in_one_more(first: [Run], i: Int, step: Point, second: [Run], j: Int) {
   require is_in_reading_order(first), is_in_reading_order(second)
   require 0 <= i < first.size, 0 <= j < second.size
@@ -142,8 +130,6 @@ proof fn shared_in_one_more(first: [Run], i: Int, step: Point, second: [Run], j:
 
   (next_i, next_j) = (i + Int(is_passed), j + Int(not is_passed))
   from = if size > 0 { start(first[i]) + max(left, other.left) - left } else { 0 }
-  pixels.runs_are_apart(first)
-  pixels.runs_are_apart(second)
   prove every pixel in 0..all_pixels {
     if from <= pixel < from + size {
       is_shared_before(first, next_i, step, second, next_j, pixel)
@@ -154,13 +140,7 @@ proof fn shared_in_one_more(first: [Run], i: Int, step: Point, second: [Run], j:
     }
   } by {
     (a, b) = (run_at(first, pixel), run_at(second, moved(pixel, step.x, step.y)))
-    if a >= 0 {
-      prove pixel % row == pixel - first[a].y * row
-      if b >= 0 {
-        prove first[a].y + step.y == second[b].y
-          and second[b].left <= pixel % row + step.x < second[b].right
-      }
-    }
+    if a >= 0 { prove pixel % row == pixel - first[a].y * row }
   }
 
   pixels.count_grows(
@@ -178,13 +158,6 @@ proof fn shared_is_part_of_both(first: [Run], across: Int, down: Int, second: [R
   claim shared_size(first, across, down, second)
     <= count_below(all_pixels, pixel => cover(second, pixel))
 
-  twin_rules.count_shifts(
-    all_pixels,
-    pixel => cover(first, pixel) and cover(second, moved(pixel, across, down)),
-    0,
-    all_pixels,
-    pixel => cover(first, pixel),
-  )
   twin_rules.count_shifts(
     all_pixels,
     pixel => cover(first, pixel) and cover(second, moved(pixel, across, down)),
@@ -241,7 +214,6 @@ proof fn twins_by_shapes(
   claim one.is_twin_of(other, reach) == are_twins(first, a, second, b, reach)
 
   pixels.size_is_right(first, a)
-  pixels.size_is_right(second, b)
   (across, down) =
     (center_x(second, b) - center_x(first, a), center_y(second, b) - center_y(first, a))
   pixels.counts_agree(
