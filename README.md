@@ -19,7 +19,7 @@ Build it with `stet release -o out/paintcheck`, and try it on a tiny shot:
 
 | Command | What it does |
 |-|-|
-| `check SHOT -o COPY [--limit PIXELS]` | Writes the copy, and prints the list. Add `> list.txt` to keep that. |
+| `check SHOT -o COPY [--limit PIXELS] [--follow PIXELS]` | Writes the copy, and prints the list. Add `> list.txt` to keep that. `--follow` also checks [what moves](#following-what-moves). |
 | `pack SKETCH -o SHOT` | Makes a shot file from a sketch, which is a shot as text. |
 | `show SHOT` | Prints a shot file as a sketch. |
 
@@ -31,7 +31,7 @@ If standard output is the shot or the copy, under any name or link, `check` and 
 - A program at the other end of a pipe, such as `tee`, can write wherever it's told to. And `--help` is printed without looking at any file.
 
 ## Reading the list
-A *region* is a patch of pixels with one palette entry, joined side to side. A *hole* is an unpainted region with fewer pixels than the limit, which is 10 by default. Regions in two drawings *match* if each covers more than half of the other. A *hold* is two or more drawings in a row with the same entry at every pixel of the original, whatever their names and however their runs are split. Each line points at its region's first pixel, counting from 0 at the top left.
+A *region* is a patch of pixels with one palette entry, joined side to side. A *hole* is an unpainted region with fewer pixels than the limit, which is 10 by default. Regions in two drawings *match* if each covers more than half of the other. A *hold* is two or more drawings in a row with the same entry at every pixel of the original, whatever their names and however their runs are split. Unless it says otherwise below, each line points at its region's first pixel, counting from 0 at the top left.
 
 | Line | Meaning |
 |-|-|
@@ -41,8 +41,9 @@ A *region* is a patch of pixels with one palette entry, joined side to side. A *
 | `color` | The region's matches on both sides have one entry, and it has another. It's likely wrong. |
 | `change` | The region's match in the drawing before has another entry. Either could be the wrong one. |
 | `lost` | Both neighbors have a patch that has merged here into the color that it touches, as when a shadow is painted as hair. Or it has merged into another color while more than half of its outline is still there, as when a fill leaks through a break in the line. Or several patches have all become one other color. The position and size are from the neighbor before. A held drawing's neighbors are the drawings before and after its hold, and each drawing of the hold gets the line. |
+| `follow` | With `--follow`, a wrong color or a lost patch in something that moves. See below. |
 
-`color`, `change` and `lost` are hints, and are never corrected for you. `color` and `change` compare the very next drawings, even in a hold. Both the original and the copy are compared, so a fill can't hide a hint. A patch that's really hidden for one drawing can be listed. The hints miss:
+`color`, `change` and `lost` are hints, and are never corrected for you. `color` and `change` compare the very next drawings, even in a hold. Both the original and the copy are compared, so a fill can't hide a hint. A patch that's really hidden for one drawing can be listed. Without `--follow`, the hints miss:
 - a region that moves by half its size or more from one drawing to the next
 - a lost patch that moves by a quarter of its size or more in each drawing, since the drawings on either side of it have to match each other
 - a patch that's lost in the first or last drawing, or in a hold that begins or ends the shot
@@ -54,8 +55,37 @@ Some mistakes can't be told from honest drawing, and aren't listed:
 - a region that's flooded with ink
 - a blot of paint that only one drawing has
 
+## Following what moves
+`--follow PIXELS` adds two hints that don't need a region to stay in place. That number is the *reach*, from 1 to 500. Following looks only at the original, and never changes the copy.
+
+A region's *center* is halfway between its leftmost and rightmost pixels, and its top and bottom ones, rounded down. Regions in two drawings are *twins* if their centers differ by at most the reach in both x and y, and, with the centers put together, each covers more than half of the other. The *nearest* twin has the shortest straight line between centers, and a tie goes to the first in reading order. A drawing's neighbors are as for `lost`, and both are needed.
+
+    follow  x 6, y 1 (12 pixels): "collar" here, but "skin" on either side
+    follow  x 13, y 6 (12 pixels): "hair" here, but a patch of "hair shadow" on either side
+
+- **A wrong color.** A painted or unpainted region has at least `--limit` pixels. Neither neighbor has a twin of it with its entry, but both have one with one other paint. Of several such paints, the line names the one with the nearest twin in the neighbor before.
+- **A lost patch.** A painted patch in the neighbor before has at least `--limit` pixels, and a twin with its entry in the neighbor after, within twice the reach. Neither it nor the nearest such twin has a twin with that entry here. When the patch is moved halfway to that twin, more than half of it is in one region, of another paint that it touched. The line has the patch's size, and points at the first of its moved pixels in that region. It's left out if that region is a wrong color with the same two entries.
+
+Every drawing of a hold gets the lines. They come after the drawing's other hints, and are left out where one of those already gives the same two entries for that region or patch.
+
+### Choosing a reach
+Find the fastest part of the figure, and see how far it moves across, and how far up or down, from one drawing to the next that differs. Use the larger of the two, and add a little, since a center also shifts when its shape changes. For a figure that moves 10 to 30 pixels a drawing, start with 35 or 40.
+
+Larger isn't safer. With too small a reach, a region can't find itself, so its mistakes are missed, and it may be blamed for the color of a look-alike that's closer. With too large a reach, a look-alike that really has the wrong entry, such as the other eye or the next button, hides the mistake. If a shot has both slow and fast parts, check it once for each.
+
+### What following misses
+- a leak in a moving part. The region that leaked has joined the color outside it, so it's no longer a twin of itself, and a patch with an outline all around didn't touch that color.
+- a moving patch that's left unpainted and joins the background, or that's lost in any paint that it didn't touch
+- a region or a patch below `--limit`
+- a region that moves farther than the reach, or turns, stretches or is covered until it's no longer a twin of itself
+- a wrong color that has a look-alike with that entry within reach in either neighbor, and a lost patch that has one with its own entry here
+- a lost patch that's far from halfway between its two places, so that half of it or less lands in the color that replaced it
+- a mistake in the first or last drawing or hold, or in two drawings in a row that differ, even by one pixel
+
+A patch that's really hidden for one drawing can be listed, as it can for `lost`.
+
 ## What's proved
-These hold for any shot and any limit, from the bytes that `check` reads to the bytes that it hands over for saving, and to the *findings* that the list is worded from. The rules that the code is held to are in src/*_rules.stet.
+These hold for any shot, limit and reach, from the bytes that `check` reads to the bytes that it hands over for saving, and to the *findings* that the list is worded from. The rules that the code is held to are in src/*_rules.stet.
 
 **The copy**
 - It reads back as the original with its safe holes filled. Ink and existing paint never change or move, and nor do the palette or the names.
@@ -65,14 +95,21 @@ These hold for any shot and any limit, from the bytes that `check` reads to the 
 **Holes and bare patches**
 - The holes in the findings are exactly the unpainted regions below the limit, each once, including those at the edge or with only ink around them. Each has its true first pixel, size and paints, and the true reason if it was left.
 - The holes that are called filled are exactly the pixels that changed, and they have the entry that's named.
-- Every bare patch is in the findings, unless a color hint in its drawing is about an unpainted region with its first pixel and size. Each one that's there is real, with its true first pixel, size and paints.
+- Every bare patch is in the findings, unless a color hint or a `follow` hint in its drawing is about an unpainted region with its first pixel and size. Each one that's there is real, with its true first pixel, size and paints.
 
-**Color hints**
+**Color hints**, which are `color`, `change` and `lost`
 - A painted region that has the same pixels and entry in the drawings on either side, and one other color in between, has a hint in that drawing that names both. That's so if it keeps its shape, if more than half of its outline is still there, or if it touches that color in the drawing before. If it was left unpainted and then filled with its own entry, it needs no hint. If it was filled with another, the hint may name that one.
 - In the copy, no `color` is missing, and nor is any `change` other than going back after a `color`. Nor is a `lost` patch that touches the color that replaced it, or keeps its outline. Matches and outlines are counted in pixels for this.
 - The same goes for the original, unless the copy has a hint about the same two regions, or the fills gave them one entry. In a hold, only a `lost` hint can stand for a `lost` one, and it can't stand for another kind.
 - Every hint gives the first pixel and size of a real region, in the copy or the original. At least one of its pixels has the one entry here and the other in the drawing before, and for `color` and `lost`, in the drawing after too. Neither entry is ink.
 - The holds are exactly the original's. What's said above of `lost` is true of every drawing in a hold, with the pixels taken from the hold's first drawing, and the neighbors from either side of the hold.
+
+**Following**
+- All that's said above holds with `--follow` too. Without it, or without both neighbors, there are no `follow` hints. Centers and twins are counted in pixels for what follows, in the hold's first drawing and its neighbors.
+- Every wrong color, as described above, has a `follow` hint in every drawing of its hold, unless a color hint there gives its entry and one of its twins' paints for the same region of the copy. That includes any region of at least the limit that keeps its shape, moves within the reach, and has a wrong paint or none between two right ones, unless a neighbor has a twin with the wrong entry.
+- Every wrong color that's hinted is one, with its true first pixel and size, and both neighbors have a twin with the paint that's named.
+- Every patch that's called lost is painted, is at least as large as the limit, has a twin with its entry in the neighbor after within twice the reach, and has none here. Finding the lost patches, and where they land, is only tested.
+- A region is never called wrong if either neighbor has it, with its shape and entry, within the reach. A patch is never called lost if this drawing has it so.
 
 **The exit code**
 - A check that gets to its end gives 0 if the findings are all fills, and otherwise 1. So with 0, whatever is still unpainted is at least as large as the limit, and reaches the edge or touches no paint.
@@ -91,7 +128,8 @@ The proofs say nothing of a run that panics or runs out of memory. They take the
 - The list's text. It's proved that what's printed is made from the findings, but not that it has the right line for each. Its lines and totals are compared with the pixels of random shots.
 - That there are no more hints than the table above describes, that no hint or bare patch is repeated, and that several patches which all become one color are `lost`. These are tested against examples and a pixel-by-pixel model.
 - That holding a drawing takes none of its `lost` lines away, and that a hold's drawings all get the same ones. These are tested by holding the drawings of random shots.
+- The rest of following: which twin is nearest, that no lost patch is missed, where one lands, the order of the lines, that repeats are left out, and that every other line stays as it was, apart from a `bare` one that gives way. These are tested against examples, and a pixel-by-pixel model on random shots that move.
 - That src/file_rules.stet says what FORMAT.md does, against bytes worked out by hand and files written by a separate script. Which names are allowed is only tested too.
 - Reading the command line, passing the exit code on, exit codes 2 and 3, that a refusal writes nothing, and the sketches that `pack` reads and `show` prints.
 - That the copy is whole or not written, after a kill, a power loss or a failing disk.
-- Real sizes. A shot of 240 drawings at 1920 × 1080, in an 18 MB file, takes about half a second and 120 MB. The whole shot is held in memory.
+- Real sizes. A shot of 240 drawings at 1920 × 1080, in an 18 MB file, takes about half a second and 120 MB. The whole shot is held in memory. With 300 regions in each drawing and `--follow 60`, it takes about a second. Following is slow where tens of thousands of regions have no twin, but many others of their entry within reach: one drawing of 100,000 such dashes takes 4 seconds with a reach of 60, and over a minute with 500.

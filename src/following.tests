@@ -125,6 +125,13 @@ test "the patch has to land in a paint that it touched" {
   expect lines_for(["dd#########", "###########", "######dd###"], 3).is_empty()
 }
 
+test "a leak in a moving part is missed, as README.md says" {
+  before = "s###ssssssssss s#h#ssssssssss s#h#ssssssssss s###ssssssssss"
+  leaked = "sssss###ssssss sssssss#ssssss sssss#s#ssssss sssss###ssssss"
+  after = "sssssssss###ss sssssssss#h#ss sssssssss#h#ss sssssssss###ss"
+  expect lines_for([before, leaked, after], 4).is_empty()
+}
+
 test "a wrong color isn't a lost patch as well" {
   expect lines_for(["hhs######", "###ss####", "######hh#"], 3) == [skin_for_hair]
 }
