@@ -9,12 +9,14 @@ None.
 3. Two entries are never taken for one because they look alike by day.
 4. Every hole below the limit is on my list, whether it was filled or left for me. So is every other unpainted region that touches paint and doesn't reach the edge, whatever its size.
 5. A painted region that stays in place, and has one wrong color for one drawing between two right ones, is on my list if it keeps its shape, or if more than half of its outline is still there, or if it touches that color in the right ones. So a leak through a break in the line is listed. Unpainted counts as a color, and ink doesn't. A wrong color is never "corrected" for me, and a fill takes one off my list only by putting it right.
-6. The program never saves over my original file, and the copy that it saves is either whole or not written. Neither the list nor a sketch is ever printed into my original, nor the list into the copy. It can't stop `> SHOT` from emptying the original, or messages from reaching it if standard error points there.
+6. The program never saves over my original file, and the copy that it saves is either whole or not written. Neither the list nor a sketch is ever printed into my original, nor the list into the copy, and `--list` never saves over either. It can't stop `> SHOT` from emptying the original, or messages from reaching it if standard error points there.
 7. A damaged file is refused, and not checked as if it were whole.
 8. A patch that's listed as `lost` when its drawing is shown once is listed in every drawing of the hold when that drawing is held, however long, and whether or not its neighbors are held.
 9. With `--follow`, a painted region of at least the limit that keeps its shape, moves within the reach, and has a wrong paint or none for one drawing or hold between two right ones, is on my list, unless a neighbor has a twin with the wrong entry.
 10. `follow` never calls a region wrong or lost if it only moves within the reach, keeping its shape and entry.
 11. `--follow` never changes the copy, or takes a place off my list.
+12. The list that `--list` saves is, byte for byte, the one that I'd get without `--list`, and so is the copy.
+13. The list's file is never left holding part of a list.
 
 ## Other rules
 - Pixels that meet only at a corner don't touch, so a thin diagonal ink line keeps two colors apart.
@@ -33,7 +35,10 @@ None.
 - The shot doesn't loop: its last drawing isn't compared with its first.
 - A line about two entries warns that they're alike by day if their red, green and blue each differ by at most 8, and their night colors differ at all. A `hole` or `bare` line that names three or more has no warning.
 - Within a drawing, the list has the color hints, then `follow`'s wrong colors in reading order, then its patches in the neighbor before's reading order, then the bare patches, then the holes that were left, and then the fills. Bare patches are in reading order. A drawing with no findings has no heading.
-- The copy is written even if nothing was filled, and replaces any file of that name other than the input. If it can't be written, no list is printed.
+- The copy is written even if nothing was filled, and replaces any file of that name other than the input. If it can't be written, no list is printed or saved.
+- `--list FILE` saves the copy, then FILE, and then prints only the totals. FILE is written even if there's nothing to check. If it can't be, the copy stays, nothing is printed, and the exit code is 3.
+- A `--list` that names the shot, the copy or the file that standard output goes to is refused with exit code 2, before anything is written. Only regular files count for the last two, so `-o /dev/null --list /dev/null` works. If FILE turns out to be the copy only once that's saved, as on a disk that ignores case, the copy stays and the exit code is 3.
+- If the totals can't be printed, the copy and FILE both stay, and the exit code is 3.
 - `pack` prints nothing, so it doesn't look at where standard output goes.
 - A shot may have no drawings, and two drawings may have the same name.
 - `show` chooses its own symbols, since a shot file doesn't keep a sketch's.
