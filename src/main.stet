@@ -12,7 +12,7 @@ import ./shot { Shot }
 import ./shot_file
 import ./sketch
 
-claim never uses files except [files.read, save_shot]
+claim never uses files except [files.read, save_shot, save_list]
 
 // No list or sketch is printed into a regular file that was read or saved.
 claim never uses Stdout except [io.write_stdout, io.with_stdout, cli.read, cli.report]
@@ -51,6 +51,7 @@ data Check {
   out: cli.File,      // where to write the copy
   limit: Limit = 10,  // an unpainted region is a hole if it has fewer pixels than this
   follow: Reach?,     // also follow regions that move up to this far in each drawing, from 1 to 500
+  list: cli.File?,    // save the list in this file, and print only its totals
 }
 
 data Pack {
@@ -60,7 +61,10 @@ data Pack {
 Command is cli.Cli
 
 Check is cli.Cli {
-  out as "-o --out COPY", limit as "--limit PIXELS", follow as "--follow PIXELS"
+  out as "-o --out COPY",
+  limit as "--limit PIXELS",
+  follow as "--follow PIXELS",
+  list as "--list FILE"
 }
 
 Pack is cli.Cli { out as "-o --out SHOT" }
@@ -129,8 +133,16 @@ fn check(source: cli.File, options: Check) -> u8 {
 
   // The copy is saved first, so that the list never tells of fills that were lost.
   save_shot(shot, source.path(), options.out.path())
-  io.write_stdout(painter_list.text(shot, findings)) catch e {
-    fail Failure.write_failed("the copy was written, but the list is incomplete: {e}")
+  list = painter_list.text(shot, findings)
+  if options.list is some(list_file) {
+    save_list(list, source.path(), options.out.path(), list_file)
+    io.write_stdout(painter_list.totals(findings)) catch e {
+      fail Failure.write_failed("the copy and the list were written, but not the totals: {e}")
+    }
+  } else {
+    io.write_stdout(list) catch e {
+      fail Failure.write_failed("the copy was written, but the list is incomplete: {e}")
+    }
   }
 
   if findings.any(found => found.open_count() > 0) { 1 } else { 0 }
@@ -184,6 +196,33 @@ fn save_shot(shot: Shot, source: Path, out: Path) {
   } catch io.Error(e) {
     fail Failure.write_failed(e.unquoted())
   }
+}
+
+// Call this once the copy is saved.
+fn save_list(list: Str, source: Path, out: Path, file: cli.File) {
+  claim never uses files except [files.read, io.save]
+
+  problem = "the copy was written, but the list couldn't be saved in {file}"
+  {
+    if other_use(file.path(), source, out) is some(use) {
+      fail Failure.write_failed("{problem}: it's {use}")
+    }
+
+    io.save(file.path(), list)
+  } catch io.Error(e) {
+    fail Failure.write_failed("{problem}: {e.reason}")
+  }
+}
+
+// Says what else the list's file is in this run, if anything.
+fn other_use(file: Path, source: Path, out: Path) -> Str? {
+  if io.is_same_file(source, file) { return "the shot" }
+  if is_standard_output(file) { return "standard output" }
+
+  // A device, such as /dev/null, can take both the copy and the list.
+  if io.stat(file) is some(stat) and stat.kind != :file { return none }
+  if io.is_same_file(out, file) { return "the copy" }
+  none
 }
 
 fn run(command: Command) -> u8 {

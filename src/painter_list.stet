@@ -31,10 +31,15 @@ pub fn text(shot: Shot, findings: [Findings]) -> Text {
     list.add("\n")
   }
 
+  list + totals(findings)
+}
+
+// The list's last line.
+pub fn totals(findings: [Findings]) -> Text {
   drawings = findings.size.with_noun("drawing", "drawings")
   filled = findings.sum(found => found.filled_count()).with_noun("hole", "holes")
   open = findings.sum(found => found.open_count()).with_noun("place", "places")
-  list + "{drawings}, {filled} filled, {open} to check.\n"
+  "{drawings}, {filled} filled, {open} to check.\n"
 }
 
 fn line(label: Str, region: Region, remark: Str) -> Text {
