@@ -126,6 +126,7 @@ fn check(source: cli.File, options: Check) -> u8 {
 
   refuse_to_print_into_shot(source)
   refuse_to_print_into_copy(options.out)
+  if options.list is some(list_file) { refuse_misplaced_list(list_file, source, options.out) }
   var shot = read_shot(source)
   spec unfilled = shot
   findings = checker.check(edit shot, options.limit, options.follow)
@@ -173,6 +174,12 @@ fn refuse_to_print_into_copy(out: cli.File) {
   if is_output { fail Failure.refused("standard output can't be the copy") }
 }
 
+fn refuse_misplaced_list(file: cli.File, source: cli.File, out: cli.File) {
+  // A path that can't be looked at is reported when it's used, so a bad --list still gets a copy.
+  use = other_use(file.path(), source.path(), out.path()) catch _ { return }
+  if use is some(name) { fail Failure.refused("--list can't be {name}") }
+}
+
 // Only a regular file counts, since printing can't damage a pipe or a device.
 fn is_standard_output(file: Path) -> Bool {
   io.stat(standard_output) is some(output)
@@ -198,7 +205,8 @@ fn save_shot(shot: Shot, source: Path, out: Path) {
   }
 }
 
-// Call this once the copy is saved.
+// Call this once the copy is saved. It looks at the files again, since some names only lead to the
+// copy once it exists, as with a link to nothing or a disk that ignores case.
 fn save_list(list: Str, source: Path, out: Path, file: cli.File) {
   claim never uses files except [files.read, io.save]
 
@@ -222,7 +230,9 @@ fn other_use(file: Path, source: Path, out: Path) -> Str? {
   // A device, such as /dev/null, can take both the copy and the list.
   if io.stat(file) is some(stat) and stat.kind != :file { return none }
   if io.is_same_file(out, file) { return "the copy" }
-  none
+
+  // The copy may not exist yet. Two paths are one if each is within the other.
+  if io.is_within(file, out) and io.is_within(out, file) { "the copy" } else { none }
 }
 
 fn run(command: Command) -> u8 {

@@ -648,3 +648,19 @@ test "only check takes --list" with scenarios {
     expect read_file_bytes("out") is none and read_file("list.txt") is none
   })
 }
+
+test "the list can't be the shot or the copy, even a copy that isn't there yet" with scenarios {
+  with_tool(() => {
+    write_file("older", "an older copy")
+    (options, use) = each(
+      ("-o out --list in.shot", "the shot"),
+      ("-o out --list ./in.shot", "the shot"),
+      ("-o out --list out", "the copy"),
+      ("-o ./out --list out", "the copy"),
+      ("-o older --list ./older", "the copy"),
+    )
+    expect run_command("check in.shot {options}") == failure(2, "--list can't be {use}")
+    expect read_file_bytes("in.shot") == packed(speckled)
+    expect read_file_bytes("out") is none and read_file("older") == "an older copy"
+  })
+}

@@ -1,5 +1,5 @@
 #!/usr/bin/env python3
-"""Points standard output at every kind of place, for each command that prints.
+"""Points standard output at every kind of place, for each command that prints, and --list too.
 
 The shot and the copy are refused under any name. Anywhere else gets all that a pipe would.
 """
@@ -28,9 +28,9 @@ def write(path, contents):
 
 
 def start_afresh():
-    """Moves to a new folder that has a shot, an older copy, and links to both."""
+    """Moves to a new folder that has a shot, an older copy and list, and links to each."""
     os.chdir(tempfile.mkdtemp(dir=TOP))
-    for name, contents in [("shot", SHOT), ("copy", b"an older copy")]:
+    for name, contents in [("shot", SHOT), ("copy", b"an older copy"), ("list", b"an older list")]:
         write(name, contents)
         os.symlink(name, f"soft-{name}")
         os.link(name, f"hard-{name}")
@@ -63,6 +63,49 @@ def the_shot_and_the_copy_are_refused():
         expect_refusal(["show", shot[given]], shot[target], mode)
 
 
+def the_totals_go_into_none_of_the_files():
+    for mode, name, target in itertools.product(["ab", "r+b", "wb"], ["shot", "copy", "list"], range(4)):
+        for given in ["list", "soft-list", "hard-list", "/dev/stdout"]:
+            start_afresh()
+            expect_refusal(["check", "shot", "-o", "copy", "--list", given], names_of(name)[target], mode)
+
+
+def expect_list_refusal(shot, copy, list_file, use):
+    before = files()
+    result = run(["check", shot, "-o", copy, "--list", list_file])
+    assert (result.returncode, result.stdout) == (2, b""), result
+    assert result.stderr == f"paintcheck: --list can't be {use}\n".encode(), result
+    assert files() == before, result
+
+
+def the_list_is_not_saved_over_the_shot_or_the_copy():
+    start_afresh()
+    for given, target in itertools.product(range(4), range(4)):
+        expect_list_refusal(names_of("shot")[given], "new", names_of("shot")[target], "the shot")
+        expect_list_refusal("shot", names_of("copy")[given], names_of("copy")[target], "the copy")
+
+    # The copy doesn't exist yet.
+    os.symlink(os.getcwd(), f"{TOP}/here")
+    for name in ["new", "./new", os.path.abspath("new"), "../here/new"]:
+        expect_list_refusal("shot", "new", name, "the copy")
+        expect_list_refusal("shot", name, "new", "the copy")
+
+
+def a_list_that_fails_late_leaves_the_copy():
+    start_afresh()
+    run(["check", "shot", "-o", "copy"])
+
+    # The first of these only leads to the copy once that's saved.
+    os.symlink("new", "to-new")
+    os.symlink("loop", "loop")
+    os.mkdir("folder")
+    for name in ["to-new", "loop", "folder", "nowhere/list"]:
+        result = run(["check", "shot", "-o", "new", "--list", name])
+        assert (result.returncode, result.stdout) == (3, b"") and name.encode() in result.stderr, result
+        assert read("new") == read("copy") and not os.path.exists("nowhere")
+        os.remove("new")
+
+
 def other_places_get_everything():
     for arguments in [["check", "shot", "-o", "copy"], ["show", "shot"]]:
         start_afresh()
@@ -92,6 +135,9 @@ def only_regular_files_count():
     printed = run(["check", "shot", "-o", "copy"]).stdout
     assert run(["check", "shot", "-o", "/dev/null"], subprocess.DEVNULL).returncode == 0
     assert run(["check", "shot", "-o", "/dev/stdout"]).stdout == read("copy") + printed
+    totals = printed.splitlines(keepends=True)[-1]
+    assert run(["check", "shot", "-o", "/dev/null", "--list", "/dev/null"]).stdout == totals
+    assert run(["check", "shot", "-o", "copy", "--list", "/dev/stdout"]).stdout == printed + totals
 
 
 TOP = os.getcwd()
@@ -102,3 +148,6 @@ SHOT = read("shot")
 other_places_get_everything()
 only_regular_files_count()
 the_shot_and_the_copy_are_refused()
+the_totals_go_into_none_of_the_files()
+the_list_is_not_saved_over_the_shot_or_the_copy()
+a_list_that_fails_late_leaves_the_copy()
