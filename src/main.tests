@@ -664,3 +664,48 @@ test "the list can't be the shot or the copy, even a copy that isn't there yet" 
     expect read_file_bytes("out") is none and read_file("older") == "an older copy"
   })
 }
+
+test "--list saves what would be printed, with the same copy and exit code" (seed: u64)
+    with scenarios {
+  with_tool(() => {
+    write_file("in.shot", shot_file.encode(random_shot(seed)))
+    options = each("", "--limit 4", "--limit 2 --follow 3")
+    plain = run_command("check in.shot -o plain.shot {options}")
+    totals = plain.stdout.lines().last() else panic("nothing was printed")
+    expect run_command("check in.shot -o out.shot --list list.txt {options}")
+      == CommandResult { exit_code: plain.exit_code, stdout: "{totals}\n" }
+    expect read_file("list.txt") == plain.stdout
+    expect read_file_bytes("out.shot") == read_file_bytes("plain.shot")
+  })
+}
+
+test "whatever fails, the list is whole, and comes after the copy and before the totals"
+    with scenarios {
+  with_tool(() => {
+    list = run_command("check in.shot -o plain.shot").stdout
+    older = each(none, some("an older list"))
+    if older is some(text) { write_file("list.txt", text) }
+
+    result = simulate(() => run_command("check in.shot -o out.shot --list list.txt"))
+    if read_file("list.txt") == list {
+      expect read_file_bytes("out.shot") == read_file_bytes("plain.shot")
+    } else {
+      expect read_file("list.txt") == older and result.stdout == "" and result.exit_code != 0
+    }
+  })
+}
+
+test "totals that can't be printed are a failure, and the list stays" with scenarios {
+  with_tool(() => {
+    process = start_command("check in.shot -o out.shot --list list.txt")
+    process.close_output()
+    expect process.wait_for_exit(1m) == 3
+    expect read_file("list.txt") == run_command("check in.shot -o out.shot").stdout
+  })
+}
+
+test "two checks that save the same list act as if one ran after the other" with scenarios {
+  with_tool(() => {
+    check_concurrent("check in.shot -o a --list list", "check in.shot -o b --list list --limit 1")
+  })
+}

@@ -3,6 +3,7 @@
 
 The files are written here from FORMAT.md, so this also tests the program against that page.
 """
+import filecmp
 import math
 import os
 import struct
@@ -45,6 +46,21 @@ def check(original, expected_copy, exit_code, *options):
     with open("out.shot", "rb") as file:
         assert file.read() == expected_copy, "the copy isn't as expected"
     return [line.strip() for line in result.stdout.splitlines() if line]
+
+
+def check_saved_list(exit_code, *options):
+    """Checks the last shot again with --list, which has to save what a plain check prints."""
+    def output(*more):
+        command = [os.environ["PROGRAM"], "check", "in.shot", *options, *more]
+        result = subprocess.run(command, capture_output=True)
+        assert (result.returncode, result.stderr) == (exit_code, b""), (result.returncode, result.stderr)
+        return result.stdout
+
+    printed = output("-o", "out.shot")
+    assert output("-o", "second.shot", "--list", "list.txt") == printed.splitlines(keepends=True)[-1]
+    with open("list.txt", "rb") as file:
+        assert file.read() == printed, "the saved list isn't the printed one"
+    assert filecmp.cmp("out.shot", "second.shot", shallow=False), "the copies differ"
 
 
 def heads(frame, speck, shadow, skin):
@@ -90,6 +106,7 @@ def full_hd_shot():
     assert lines[lines.index("Drawing 200 (A200)") + 1].endswith(
         '"hair shine" here, but "skin" on either side')
     assert check(shot(UNPAINTED), shot(HAIR), 1, "--follow", "60") == lines
+    check_saved_list(1, "--follow", "60")
 
 
 def fast_figures():
@@ -258,6 +275,7 @@ def checkerboard():
 
     lines = check(shot(UNPAINTED), shot(HAIR), 1)
     assert lines[-1] == "3 drawings, 372,006 holes filled, 2,994 places to check.", lines[-1]
+    check_saved_list(1)
     lines = check(shot(UNPAINTED), shot(UNPAINTED), 1, "--limit", "1")
     assert lines[-1] == "3 drawings, 0 holes filled, 372,006 places to check.", lines[-1]
 
