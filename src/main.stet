@@ -84,13 +84,34 @@ spec fn is_filled_file(file: [u8], saved: [u8], limit: Int) -> Bool {
   }
 }
 
+spec fn is_list_save(path: Path, saved: [u8], options: Check) -> Bool {
+  options.list is some(file)
+    and path == file.path()
+    and any painter_list.text(_, _) returned list { saved == list.bytes }
+}
+
+// The path was seen not to be the copy, or not to be a regular file.
+spec fn is_apart_from_copy(path: Path, out: Path) -> Bool {
+  last io.is_same_file(out, path) returned false
+    or any io.stat(seen) returned some(stat) { seen == path and stat.kind != :file }
+}
+
 // Returns the exit code, which is 1 if there's something for the painter to check.
 fn check(source: cli.File, options: Check) -> u8 {
-  // What's saved is the file that was read, with its safe holes filled, and isn't saved over it.
+  // Nothing is saved over the file that was read. What's saved first is that file, with its safe
+  // holes filled. The only other save is of the whole list, once the copy is written.
   claim io.read.calls.size <= 1
+  claim io.save.calls.size <= if options.list is none { 1 } else { 2 }
   claim before io.save(path, saved, _) {
     any io.read(from, _) returned file {
-      io.is_same_file(from, path) returned false and is_filled_file(file, saved, options.limit)
+      io.is_same_file(from, path) returned false
+        and if io.save never called {
+          path == options.out.path() and is_filled_file(file, saved, options.limit)
+        } else {
+          io.save(options.out.path()) returned _
+            and is_apart_from_copy(path, options.out.path())
+            and is_list_save(path, saved, options)
+        }
     }
   }
 
@@ -115,12 +136,28 @@ fn check(source: cli.File, options: Check) -> u8 {
     }
   }
 
-  // The list is worded from those findings, and all of it is printed.
+  // There's one list, which is worded from those findings. All of it is printed, or with --list,
+  // only the totals are.
+  claim painter_list.text.calls.size <= 1
   claim if succeeds {
     any checker.check(_, _, _) returned findings {
       any painter_list.text(_, worded) returned list {
-        worded == findings and io.printed() == list.bytes
+        worded == findings
+          and if options.list is none {
+            io.printed() == list.bytes
+          } else {
+            any painter_list.totals(counted) returned totals {
+              counted == findings and io.printed() == totals.bytes
+            }
+          }
       }
+    }
+  }
+
+  // With --list, nothing is printed until all of the list is saved.
+  claim before io.write_stdout(_) {
+    if options.list is not none {
+      any io.save(path, saved, _) returned _ { is_list_save(path, saved, options) }
     }
   }
 
