@@ -19,16 +19,27 @@ Build it with `stet release -o out/paintcheck`, and try it on a tiny shot:
 
 | Command | What it does |
 |-|-|
-| `check SHOT -o COPY [--limit PIXELS] [--follow PIXELS]` | Writes the copy, and prints the list. Add `> list.txt` to keep that. `--follow` also checks [what moves](#following-what-moves). |
+| `check SHOT -o COPY [--limit PIXELS] [--follow PIXELS] [--list FILE]` | Writes the copy, and prints the list. Add `--list list.txt` to [keep that](#saving-the-list). `--follow` also checks [what moves](#following-what-moves). |
 | `pack SKETCH -o SHOT` | Makes a shot file from a sketch, which is a shot as text. |
 | `show SHOT` | Prints a shot file as a sketch. |
 
-[FORMAT.md](FORMAT.md) describes both kinds of file. The exit code is 0 if nothing is left to check, 1 if the list has places to check, 2 for bad input or options, and 3 if the copy or the list couldn't be written.
+[FORMAT.md](FORMAT.md) describes both kinds of file. The exit code is 0 if nothing is left to check, 1 if the list has places to check, 2 for bad input or options, and 3 if the copy, the list or its totals couldn't be written.
 
 If standard output is the shot or the copy, under any name or link, `check` and `show` exit with 2 and write only a message on standard error. Only regular files count, so pipes and `/dev/null` work as usual. These can't be prevented:
 - `> SHOT` destroys the shot, since the shell empties it before the program starts. `> COPY` empties an older copy in the same way.
 - Pointing standard error at the shot, as with `2>> SHOT` or `>> SHOT 2>&1`, puts any message into it.
 - A program at the other end of a pipe, such as `tee`, can write wherever it's told to. And `--help` is printed without looking at any file.
+
+## Saving the list
+`--list FILE` saves the whole list in FILE, and prints only its last line. The exit code is the same.
+
+    $ out/paintcheck check out/turn.shot -o out/turn-filled.shot --list out/list.txt
+    3 drawings, 2 holes filled, 2 places to check.
+
+The copy is saved first, then FILE, and the totals are printed last. FILE is written even if there's nothing to check, and replaces any file of that name in one step, so it never holds part of a list. A path in /dev, such as `/dev/stderr`, is a stream and can't be replaced, so it's written directly.
+- If the shot or an option is refused, or the copy can't be written, FILE is left as it was.
+- If FILE can't be written, the copy stays, nothing is printed on standard output, and the exit code is 3. No folder is made.
+- FILE can't be the shot, the copy or the file that standard output goes to, under any name or link. That's refused with exit code 2, and nothing is written. If a name only leads to the copy once that's saved, the copy stays and the exit code is 3. Don't add `> FILE` as well, since the shell would empty it first.
 
 ## Reading the list
 A *region* is a patch of pixels with one palette entry, joined side to side. A *hole* is an unpainted region with fewer pixels than the limit, which is 10 by default. Regions in two drawings *match* if each covers more than half of the other. A *hold* is two or more drawings in a row with the same entry at every pixel of the original, whatever their names and however their runs are split. Unless it says otherwise below, each line points at its region's first pixel, counting from 0 at the top left.
@@ -111,6 +122,10 @@ These hold for any shot, limit and reach, from the bytes that `check` reads to t
 - Every patch that's called lost is painted, is at least as large as the limit, has a twin with its entry in the neighbor after within twice the reach, and has none here. Finding the lost patches, and where they land, is only tested.
 - A region is never called wrong if either neighbor has it, with its shape and entry, within the reach. A patch is never called lost if this drawing has it so.
 
+**Saving the list**
+- With `--list`, what's handed over for saving in FILE is the whole list that was worded from the findings. That only happens once the copy is saved, and nothing is printed until it has succeeded. Then just the totals of those findings are printed. Nothing else is saved.
+- All that's said of the copy, the findings and the exit code holds with `--list` too.
+
 **The exit code**
 - A check that gets to its end gives 0 if the findings are all fills, and otherwise 1. So with 0, whatever is still unpainted is at least as large as the limit, and reaches the edge or touches no paint.
 
@@ -120,8 +135,8 @@ These hold for any shot, limit and reach, from the bytes that `check` reads to t
 The proofs say nothing of a run that panics or runs out of memory. They take the claims of Stet's libraries as given.
 
 ## What's checked as it runs
-- Before each save, the output is checked not to be the input file. It's proved that no save skips this check.
-- Before a list or a sketch is printed to a regular file, that's checked not to be the file that was read, or the one that was saved. It's proved that no printing of either skips this check. It relies on `/dev/stdout` leading to standard output, which is only tested.
+- Before each save, the output is checked not to be the input file. The list's file is also checked not to be the copy, unless it isn't a regular file. It's proved that no save skips these checks.
+- Before a list, its totals or a sketch is printed to a regular file, that's checked not to be the file that was read, or one that was saved. It's proved that no such printing skips this check. It relies on `/dev/stdout` leading to standard output, which is only tested.
 - Outside the reader, an index or a sum that isn't proved safe stops the program if it goes wrong.
 
 ## What's only tested
@@ -131,5 +146,6 @@ The proofs say nothing of a run that panics or runs out of memory. They take the
 - The rest of following: which twin is nearest, that no lost patch is missed, where one lands, the order of the lines, that repeats are left out, and that every other line stays as it was, apart from a `bare` one that gives way. These are tested against examples, and a pixel-by-pixel model on random shots that move.
 - That src/file_rules.stet says what FORMAT.md does, against bytes worked out by hand and files written by a separate script. Which names are allowed is only tested too.
 - Reading the command line, passing the exit code on, exit codes 2 and 3, that a refusal writes nothing, and the sketches that `pack` reads and `show` prints.
-- That the copy is whole or not written, after a kill, a power loss or a failing disk.
+- That the copy and the saved list are each whole or not written, after a kill, a power loss or a failing disk.
+- That two runs, with and without `--list`, give the same bytes for the list and the copy, and that the totals are the list's last line. These are compared on random shots and large ones.
 - Real sizes. A shot of 240 drawings at 1920 × 1080, in an 18 MB file, takes about half a second and 120 MB. The whole shot is held in memory. With 300 regions in each drawing and `--follow 60`, it takes about a second. Following is slow where tens of thousands of regions have no twin, but many others of their entry within reach: one drawing of 100,000 such dashes takes 4 seconds with a reach of 60, and over a minute with 500.
