@@ -96,7 +96,9 @@ Larger isn't safer. With too small a reach, a region can't find itself, so its m
 A patch that's really hidden for one drawing can be listed, as it can for `lost`.
 
 ## What's proved
-These hold for any shot, limit and reach, from the bytes that `check` reads to the bytes that it hands over for saving, and to the *findings* that the list is worded from. The rules that the code is held to are in src/*_rules.stet.
+These hold for any shot, limit and reach. They're about the bytes that `check` hands over for saving, and about its *findings*, which are the holes, bare patches and hints that it words the list from. **That the list's lines and totals give those findings correctly is only tested.** So is that `check` gets to its end on a good shot: nothing here promises that it won't fail, panic or run out of memory.
+
+The rules that the code is held to are in src/*_rules.stet. The proofs take the claims of Stet's libraries as given.
 
 **The copy**
 - It reads back as the original with its safe holes filled. Ink and existing paint never change or move, and nor do the palette or the names.
@@ -104,48 +106,51 @@ These hold for any shot, limit and reach, from the bytes that `check` reads to t
 - No fill ends up touching a different paint or an unpainted pixel.
 
 **Holes and bare patches**
-- The holes in the findings are exactly the unpainted regions below the limit, each once, including those at the edge or with only ink around them. Each has its true first pixel, size and paints, and the true reason if it was left.
+- Every hole is found once, even at the edge or with only ink around it, and nothing else is called a hole. If it was left, the reason is the true one.
 - The holes that are called filled are exactly the pixels that changed, and they have the entry that's named.
-- Every bare patch is in the findings, unless a color hint or a `follow` hint in its drawing is about an unpainted region with its first pixel and size. Each one that's there is real, with its true first pixel, size and paints.
+- Every bare patch is found, unless a hint in its drawing already says that it's unpainted. Nothing else is called bare.
+- Each hole and bare patch has its true first pixel, size and paints.
 
 **Color hints**, which are `color`, `change` and `lost`
-- A painted region that has the same pixels and entry in the drawings on either side, and one other color in between, has a hint in that drawing that names both. That's so if it keeps its shape, if more than half of its outline is still there, or if it touches that color in the drawing before. If it was left unpainted and then filled with its own entry, it needs no hint. If it was filled with another, the hint may name that one.
-- In the copy, no `color` is missing, and nor is any `change` other than going back after a `color`. Nor is a `lost` patch that touches the color that replaced it, or keeps its outline. Matches and outlines are counted in pixels for this.
-- The same goes for the original, unless the copy has a hint about the same two regions, or the fills gave them one entry. In a hold, only a `lost` hint can stand for a `lost` one, and it can't stand for another kind.
-- Every hint gives the first pixel and size of a real region, in the copy or the original. At least one of its pixels has the one entry here and the other in the drawing before, and for `color` and `lost`, in the drawing after too. Neither entry is ink.
-- The holds are exactly the original's. What's said above of `lost` is true of every drawing in a hold, with the pixels taken from the hold's first drawing, and the neighbors from either side of the hold.
+- Say that a painted region has exactly the same pixels and entry in the drawings on either side, but here all of it has one other paint, or none. It gets a hint that names both, provided that it keeps its shape, or more than half of its outline is still there, or it touched the wrong color in the drawing before. If it was a hole that's now filled, the hint may name the fill, and there need be none if the fill put it right.
+- Every `color` and `change` that the table describes is found in the copy. Going back to the right entry after a `color` doesn't count as a `change`.
+- A `lost` patch is found in the copy if it touched the color that replaced it, or keeps its outline. The patches in the two neighbors have to match each other, and more than half of each has to lie in one region here that matches neither.
+- A fill hides none of these. Each one in the original is found too, unless the fills gave its two regions one entry, or the copy has a hint about the same two. In a hold, both hints or neither must be `lost` for that.
+- Every hint gives the first pixel and size of a real region, in the copy or the original. At least one of its pixels has the two entries that are named: one here, and the other in the drawing before. For `color` and `lost`, it has that other in the drawing after too. Neither entry is ink.
+- The holds are exactly the original's. Each drawing of a hold gets the hold's `lost` hints that are promised above, and its neighbors for those are on either side of the hold.
 
 **Following**
-- All that's said above holds with `--follow` too. Without it, or without both neighbors, there are no `follow` hints. Centers and twins are counted in pixels for what follows, in the hold's first drawing and its neighbors.
-- Every wrong color, as described above, has a `follow` hint in every drawing of its hold, unless a color hint there gives its entry and one of its twins' paints for the same region of the copy. That includes any region of at least the limit that keeps its shape, moves within the reach, and has a wrong paint or none between two right ones, unless a neighbor has a twin with the wrong entry.
-- Every wrong color that's hinted is one, with its true first pixel and size, and both neighbors have a twin with the paint that's named.
-- Every patch that's called lost is painted, is at least as large as the limit, has a twin with its entry in the neighbor after within twice the reach, and has none here. Finding the lost patches, and where they land, is only tested.
-- A region is never called wrong if either neighbor has it, with its shape and entry, within the reach. A patch is never called lost if this drawing has it so.
+- All that's said above holds with `--follow` too. Without it, or without both neighbors, there are no `follow` hints.
+- Every wrong color, as [described above](#following-what-moves), is found in every drawing of its hold. It gets a `follow` hint, unless a color hint already gives that region's entry and a paint that its twins have.
+- So a region of at least the limit is found if it keeps its shape, moves within the reach, and has a wrong paint or none between two right ones, unless a neighbor has a twin with the wrong entry. A region that merges with the color beside it hasn't kept its shape.
+- Every region that `follow` calls wrong fits that description, for the paint that's named, and has its true first pixel and size.
+- Every patch that `follow` calls lost is painted and at least as large as the limit. It has a twin with its entry in the neighbor after, within twice the reach, and none here. Finding the lost patches, and where they land, is only tested.
+- `follow` never calls a region wrong if either neighbor has it, with its shape and entry, within the reach. Nor does it call a patch lost if this drawing has it in that way. The color hints can still blame something that only moves.
 
 **Saving the list**
-- With `--list`, what's handed over for saving in FILE is the whole list that was worded from the findings. That only happens once the copy is saved, and nothing is printed until it has succeeded. Then just the totals of those findings are printed. Nothing else is saved.
+- With `--list`, all of the list's text is handed over for saving in FILE, and only once the copy is saved. Nothing else is saved.
+- Standard output gets nothing until FILE is saved, and then only the totals.
 - All that's said of the copy, the findings and the exit code holds with `--list` too.
 
 **The exit code**
-- A check that gets to its end gives 0 if the findings are all fills, and otherwise 1. So with 0, whatever is still unpainted is at least as large as the limit, and reaches the edge or touches no paint.
+- A check that gets to its end gives 0 if the findings are all fills, and otherwise 1. So with 0, whatever is still unpainted is at least as large as the limit, and reaches the edge or touches no paint. A wrong color that the hints miss still gives 0.
 
 **Files**
-- The reader accepts a file if, and only if, it's exactly the bytes that src/file_rules.stet gives for a shot whose drawings are complete and use only its palette. That includes the checksum. No file can crash the reader, short of running out of memory.
-
-The proofs say nothing of a run that panics or runs out of memory. They take the claims of Stet's libraries as given.
+- A shot file is accepted if, and only if, it keeps to the format in src/file_rules.stet: its checksum is right, its drawings are complete, and they use only its palette. No file can crash the reader, short of running out of memory.
 
 ## What's checked as it runs
-- Before each save, the output is checked not to be the input file. The list's file is also checked not to be the copy, unless it isn't a regular file. It's proved that no save skips these checks.
+- Before each save, the output is checked not to be the input file. If the list goes to a regular file, that's also checked not to be the copy. It's proved that `check` never saves without these checks. That `pack` spares its sketch is only tested.
 - Before a list, its totals or a sketch is printed to a regular file, that's checked not to be the file that was read, or one that was saved. It's proved that no such printing skips this check. It relies on `/dev/stdout` leading to standard output, which is only tested.
+- Neither check can protect a shot that's piped in, since the program can't tell which file it came from.
 - Outside the reader, an index or a sum that isn't proved safe stops the program if it goes wrong.
 
 ## What's only tested
-- The list's text. It's proved that what's printed is made from the findings, but not that it has the right line for each. Its lines and totals are compared with the pixels of random shots.
+- The list's text. Its lines and totals are compared with the pixels of random shots.
 - That there are no more hints than the table above describes, that no hint or bare patch is repeated, and that several patches which all become one color are `lost`. These are tested against examples and a pixel-by-pixel model.
 - That holding a drawing takes none of its `lost` lines away, and that a hold's drawings all get the same ones. These are tested by holding the drawings of random shots.
 - The rest of following: which twin is nearest, that no lost patch is missed, where one lands, the order of the lines, that repeats are left out, and that every other line stays as it was, apart from a `bare` one that gives way. These are tested against examples, and a pixel-by-pixel model on random shots that move.
 - That src/file_rules.stet says what FORMAT.md does, against bytes worked out by hand and files written by a separate script. Which names are allowed is only tested too.
 - Reading the command line, passing the exit code on, exit codes 2 and 3, that a refusal writes nothing, and the sketches that `pack` reads and `show` prints.
-- That the copy and the saved list are each whole or not written, after a kill, a power loss or a failing disk.
+- That the copy and the saved list are each whole or not written, after a kill, a power loss or a failing disk. That isn't so for a path in /dev, such as `/dev/fd/3`.
 - That two runs, with and without `--list`, give the same bytes for the list and the copy, and that the totals are the list's last line. These are compared on random shots and large ones.
 - Real sizes. A shot of 240 drawings at 1920 × 1080, in an 18 MB file, takes about half a second and 120 MB. The whole shot is held in memory. With 300 regions in each drawing and `--follow 60`, it takes about a second. Following is slow where tens of thousands of regions have no twin, but many others of their entry within reach: one drawing of 100,000 such dashes takes 4 seconds with a reach of 60, and over a minute with 500.
