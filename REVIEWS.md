@@ -34,3 +34,49 @@ These follow the rules as they're written, but could hurt a user. I saw each one
 3. **A shot that's piped in can be saved over.** `cat s | paintcheck check /dev/stdin -o s` replaces the original with the copy, without a word. The program can't see that, but rule 6 says "never", and doesn't give this exception.
 4. **`-o /dev/stdout` into a pipe gives a damaged copy.** The list, or with `--list` its totals, follows the copy's bytes, so the next `check` refuses it. The first gives no warning.
 5. **Other named gaps that give exit code 0,** even with `--follow`: a shadow that's lost in the first drawing or the last hold, a leak in a moving part, a moving patch that's left unpainted beside the background, a region that's flooded with ink, and an outlined region that no drawing has painted.
+
+## 2027-01-09, a second review, of commit 510aa2e
+I looked where the review above didn't, and found no wrong fill, wrong list or panic. There's one bug, which is about speed. The code hasn't changed, so that review's bugs and questions are still open.
+
+### What I tried
+- 4,420 mistakes, planted one at a time in a drawn head and shoulders, and judged by what I'd planted and not by a model of the rules. Each of 17 parts got every other paint, and none. The figure was still or moved up to 30 pixels a drawing, on ones and on twos, with steady and with wobbling lines. The right shots had no false hint. 24 mistakes were missed, all of kinds that README.md or the review above gives.
+- Whole shots of ripples, hatching and screen tone with `--follow`, as well as combs, a hole that touches 65,535 paints, and a run for every pixel. 500 drawings at 3840 × 2160, in a 527 MB file, took 41 seconds and 4.9 GB with `--follow 40`.
+- 2,302 good commands whose paths go through `..`, linked folders and chains of links, and 35 odd file names, such as Shift JIS ones, as the shot, the copy and the list. None was refused or saved in the wrong place.
+- Standard output as a socket, a terminal or a deleted file. A shot that's replaced or rewritten during a run, joined to itself, or padded with zeros.
+- Sketches with other encodings and line endings, with rows that look like keywords, with blank names, and cut at every byte.
+
+### Bugs
+1. **`--follow` takes minutes on a shot of ripples.**
+   - Input: 240 drawings at 1920 × 1080, of 85 thin rings that spread on water. Each drawing has 171 regions. This Python writes the shot, which is 180 MB:
+
+         import math, struct, zlib
+         def drawing(phase):
+             radii = [20 + phase + 6 * k + w for k in range(85) for w in (0, 2)]
+             out = b"\1A"
+             for y in range(-540, 540):
+                 hs = [math.isqrt(r * r - y * y) for r in radii if r > abs(y)]
+                 xs = [0] + [960 - h for h in hs[::-1]] + [960 + h for h in hs] + [1920]
+                 out += b"".join(struct.pack("<HH", xs[i + 1] - xs[i], 1 + i % 2) for i in range(len(xs) - 1))
+             return out
+         s = b"PNTSHOT\1" + struct.pack("<HHH", 1920, 1080, 2) + b"\5water\1\0\0\x80\0\0\x40\4foam\1" + b"\xff" * 6
+         s += (drawing(0) + drawing(2) + drawing(4)) * 80
+         open("ripple.shot", "wb").write(s + struct.pack("<I", zlib.crc32(s)))
+
+     Then run `paintcheck check ripple.shot -o copy.shot --follow 60`.
+   - Right answer: the same list, in seconds. The ticket "Follow what moves" (commit 0192ba6) says "240 drawings of 1920 × 1080, with 300 regions each and a reach of 60, should take seconds." README.md gives about a second for that, and warns only of tens of thousands of regions. A larger file of hatching, with nearly 300 regions a drawing, took 26 seconds.
+   - What it did: it took 4 minutes 26 seconds on an idle machine, and a release build took 4 minutes 58. Without `--follow`, it takes 8 to 10 seconds and gives the same list. With 41 rings, 3 pixels wide and 12 apart, it's 49 seconds against 5.
+
+### For the owner to decide
+These follow the rules as they're written, but could hurt a user. I saw each one. In the examples, each drawing is one row, three times over, with `h` for hair and `d` for its shadow.
+
+1. **An unpainted patch at the edge passes as clean, even between two right drawings.** With `hhhhhhhhhhhh`, `....hhhhhhhh` and `hhhhhhhhhhhh`, the exit code is 0, with or without `--follow`. Make the patch 9 pixels instead of 12, and it's listed. So in a close-up that the frame cuts, the worse mistake is the one that you don't hear of. NOTES.md takes such a patch for background, and says that it's listed "only if it differs from its neighbors", which this one does. Should it be listed when both neighbors have paint there?
+2. **On twos, `--follow` can miss a shadow that's lost in just one drawing of a pair.** Show each of these twice, with `--follow 10`:
+
+       hhhhdddd................
+       ........hhhhdddd........
+       ................hhhhdddd
+
+   Paint the shadow as hair in drawing 3, or in 3 and 4, and it's listed. Do so in drawing 4 alone, and the exit code is 0, though drawing 3 has the shadow in the very same place. My drawn head gave the same at 30 pixels a drawing. README.md calls this "far from halfway", but on twos, a drawing that differs from its pair is never halfway.
+3. **A line in the wrong ink is never listed.** A line has one ink entry in drawings 1 and 3, and in drawing 2 another that's the same by day and blue at night. The exit code is 0, even with `--follow`. NOTES.md says that ink isn't compared, but README.md's lists of misses don't give it.
+4. **A repeated mistake can be blamed on the right drawing.** A region is hair, skin, hair, skin, skin and skin in six drawings, and should be hair in all. Drawing 2 and the *right* drawing 3 get `color` lines. Drawings 4 to 6 get none, since the change to skin counts as going back.
+5. **`-o` replaces another original without a word.** In a folder with a.shot and b.shot, `paintcheck check -o *.shot` saves b.shot's copy over a.shot. Only the input is protected, as NOTES.md says.
