@@ -335,6 +335,45 @@ test "a patch that's lost in a shot on twos is listed in both drawings" with sce
   expect_list(drawings, list)
 }
 
+test "a speck doesn't hide a shadow that's lost on twos" with scenarios {
+  drawings = """
+    hhhhhhhhhh hhhhhhhhhh hhhhhhhhhh hhhhhhhhhh hhhhhhhhhh hhhhhhhhhh
+    hhhhhdddhh hhhhhdddhh hhhhhhhhhh h.hhhhhhhh hhhhhdddhh hhhhhdddhh
+    hhhhhdddhh hhhhhdddhh hhhhhhhhhh hhhhhhhhhh hhhhhdddhh hhhhhdddhh
+    hhhhhdddhh hhhhhdddhh hhhhhhhhhh hhhhhhhhhh hhhhhdddhh hhhhhdddhh
+    hhhhhdddhh hhhhhdddhh hhhhhhhhhh hhhhhhhhhh hhhhhdddhh hhhhhdddhh
+    hhhhhhhhhh hhhhhhhhhh hhhhhhhhhh hhhhhhhhhh hhhhhhhhhh hhhhhhhhhh
+    """
+  list = """
+    Drawing 3 (A3)
+      lost    x 5, y 1 (12 pixels): "hair" here, but a patch of "hair shadow" on either side
+
+    Drawing 4 (A4)
+      lost    x 5, y 1 (12 pixels): "hair" here, but a patch of "hair shadow" on either side
+      filled  x 1, y 1 (1 pixel): now "hair"
+
+    6 drawings, 1 hole filled, 2 places to check.
+
+    """
+  again = """
+    Drawing 3 (A3)
+      lost    x 5, y 1 (12 pixels): "hair" here, but a patch of "hair shadow" on either side
+
+    Drawing 4 (A4)
+      lost    x 5, y 1 (12 pixels): "hair" here, but a patch of "hair shadow" on either side
+
+    6 drawings, 0 holes filled, 2 places to check.
+
+    """
+  with_tool(() => {
+    write_file("cut.shot", packed(sketch_of(drawings)))
+    expect run_command("check cut.shot -o copy.shot")
+      == CommandResult { exit_code: 1, stdout: list }
+    expect run_command("check copy.shot -o again.shot")
+      == CommandResult { exit_code: 1, stdout: again }
+  })
+}
+
 test "drawings that differ aren't a hold, and a change is still from the very next" with scenarios {
   drawings = """
     hhhhhh#ss hhhhhh#ss hhhhhh#ss hhhhhh#dd hhhhhh#dd hhhhhh#ss hhhhhh#ss hhhhhh#ss hhhhhh#ss hhhhhh#ss hhhhhh#ss
@@ -504,6 +543,30 @@ test "a wrong color and a lost patch are followed across a hold" with scenarios 
     ("--follow 4", 0, missed),
     ("--follow 5 --limit 13", 0, missed),
   ])
+}
+
+test "a speck doesn't hide a wrong color that moves on twos" with scenarios {
+  drawings = """
+    hhhhhhhhhhhhhhhhhhhhhhhh hhhhhhhhhhhhhhhhhhhhhhhh hhhhhhhhhhhhhhhhhhhhhhhh hhhhhhhhhhhhhhhhhhhhhhhh hhhhhhhhhhhhhhhhhhhhhhhh hhhhhhhhhhhhhhhhhhhhhhhh
+    h######hhhhhhhhhhhhhhhhh h######hhhhhhhhhhhhhhhhh hhhhhhhhh######hhhhhhhhh hhhhhhhhh######hhhhhhhhh hhhhhhhhhhhhhhhhh######h hhhhhhhhhhhhhhhhh######h
+    h#ssss#hhhhhhhhhhhhhhhhh h#ssss#hhhhhhhhhhhhhhhhh hhhhhhhhh#wwww#hhhhhhhhh hhhhhhhhh#wwww#hhhhhhhhh hhhhhhhhhhhhhhhhh#ssss#h hhhhhhhhhhhhhhhhh#ssss#h
+    h#ssss#hhhhhhhhhhhhhhhhh h#ssss#hhhhhhhhhhhhhhhhh hh.hhhhhh#wwww#hhhhhhhhh hhhhhhhhh#wwww#hhhhhhhhh hhhhhhhhhhhhhhhhh#ssss#h hhhhhhhhhhhhhhhhh#ssss#h
+    h#ssss#hhhhhhhhhhhhhhhhh h#ssss#hhhhhhhhhhhhhhhhh hhhhhhhhh#wwww#hhhhhhhhh hhhhhhhhh#wwww#hhhhhhhhh hhhhhhhhhhhhhhhhh#ssss#h hhhhhhhhhhhhhhhhh#ssss#h
+    h######hhhhhhhhhhhhhhhhh h######hhhhhhhhhhhhhhhhh hhhhhhhhh######hhhhhhhhh hhhhhhhhh######hhhhhhhhh hhhhhhhhhhhhhhhhh######h hhhhhhhhhhhhhhhhh######h
+    hhhhhhhhhhhhhhhhhhhhhhhh hhhhhhhhhhhhhhhhhhhhhhhh hhhhhhhhhhhhhhhhhhhhhhhh hhhhhhhhhhhhhhhhhhhhhhhh hhhhhhhhhhhhhhhhhhhhhhhh hhhhhhhhhhhhhhhhhhhhhhhh
+    """
+  totals = "6 drawings, 1 hole filled, 2 places to check.\n"
+  list = """
+    Drawing 3 (A3)
+      follow  x 10, y 2 (12 pixels): "eye white" here, but "skin" on either side (alike by day, but #c0c0e0 and #8080b0 at night)
+      filled  x 2, y 3 (1 pixel): now "hair"
+
+    Drawing 4 (A4)
+      follow  x 10, y 2 (12 pixels): "eye white" here, but "skin" on either side (alike by day, but #c0c0e0 and #8080b0 at night)
+
+    {totals}
+    """
+  expect_followed(drawings, [("--follow 10", 1, list), ("--follow 10 --list list.txt", 1, totals)])
 }
 
 test "a follow line doesn't repeat a hint, and a wider reach finds more twins" with scenarios {
