@@ -2,7 +2,9 @@
 import ./model { Area, Grid }
 import ./palette { Color, Entry }
 import ./regions { Region }
-import ./samples { Slip, pixel_rows, random_leak, random_shot, random_slip, random_timing }
+import ./samples {
+  Slip, pixel_rows, random_leak, random_shot, random_slip, random_specks, random_timing,
+}
 
 test "a patch that takes the color outside its outline is listed" (seed: u64) {
   leak = random_leak(seed)
@@ -104,6 +106,46 @@ test "filling takes a color off the list only by putting it right" (seed: u64) {
       }
     }
   }
+}
+
+// So if a check leaves nothing for the painter, nor does a check of its copy.
+test "checking the copy finds nothing that checking the original didn't" (seed: u64) {
+  for original in [random_specks(seed), random_shot(seed), random_slip(seed).shot] {
+    for limit in [2, 4, 10] {
+      var shot = copy original
+      first = check(edit shot, limit)
+      var again = copy shot
+      for drawing, second in check(edit again, limit) {
+        Findings { holes, bare, suspects, followed: _ } = first[drawing]
+        expect second.holes == holes.filter(hole => hole.verdict is not :fill(_))
+        expect second.suspects.all(suspect => suspects.has(suspect))
+        expect second.bare.all(
+          patch => bare.has(patch) or suspects.any(each => each.here.key() == patch.region.key())
+        )
+      }
+
+      expect again.drawings == shot.drawings
+    }
+  }
+}
+
+// Otherwise the test above could pass without trying one.
+test "the random specks often fall in a hold that has a lost patch" {
+  var count = 0
+  for seed in 0..100 {
+    original = random_specks(u64(seed))
+    var shot = copy original
+    _ = check(edit shot, 2)
+    for drawing, findings in check(edit shot, 2) {
+      if findings.suspects.any(suspect => suspect.kind == :lost)
+          and pixel_rows(shot.drawings[drawing]) == pixel_rows(shot.drawings[drawing - 1])
+          and pixel_rows(original.drawings[drawing]) != pixel_rows(original.drawings[drawing - 1]) {
+        count += 1
+      }
+    }
+  }
+
+  expect count >= 10
 }
 
 test "the fills and the findings are the same if every entry has one day color" (seed: u64) {

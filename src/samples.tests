@@ -104,6 +104,30 @@ pub fn random_timing(seed: u64) -> Timing {
   Timing { once, held, shown }
 }
 
+// Makes a shot with holds, and gives about half of its drawings specks of their own, which any limit
+// above 1 fills again.
+pub fn random_specks(seed: u64) -> Shot {
+  var rng = random.new(seed)
+  shot = if seed % 4 == 0 { random_motion(seed) } else { random_timing(seed).held }
+  var speckled = Shot { ..shot, drawings: [] }
+  for drawing in shot.drawings {
+    var rows = pixel_rows(drawing)
+    for _ in 0..8 * rng.below(2) {
+      (x, y) = (rng.below(rows[0].size), rng.below(rows.size))
+      around = model.beside(rows, x, y).map(((column, row)) => rows[row][column])
+      paint = rows[y][x]
+      if paint > 2 and around.size == 4 and around.has(paint)
+          and around.all(each => each == paint or each is 1 | 2) {
+        rows[y][x] = 0
+      }
+    }
+
+    add_drawing(edit speckled, rows, edit rng)
+  }
+
+  speckled
+}
+
 fn paint_rectangle(edit rows: List<List<Number>>, edit rng: random.Rng) {
   number = [u16(0), 0, 0, 0, 1, 2, 3, 3, 4, 5, 6][rng.below(11)]
   reach = if number == 0 { 3 } else { 8 }
