@@ -42,7 +42,7 @@ The copy is saved first, then FILE, and the totals are printed last. FILE is wri
 - FILE can't be the shot, the copy or the file that standard output goes to, under any name or link. That's refused with exit code 2, and nothing is written. If a name only leads to the copy once that's saved, the copy stays and the exit code is 3. Don't add `> FILE` as well, since the shell would empty it first.
 
 ## Reading the list
-A *region* is a patch of pixels with one palette entry, joined side to side. A *hole* is an unpainted region with fewer pixels than the limit, which is 10 by default. Regions in two drawings *match* if each covers more than half of the other. A *hold* is two or more drawings in a row with the same entry at every pixel of the original, whatever their names and however their runs are split. Unless it says otherwise below, each line points at its region's first pixel, counting from 0 at the top left.
+A *region* is a patch of pixels with one palette entry, joined side to side. A *hole* is an unpainted region with fewer pixels than the limit, which is 10 by default. Regions in two drawings *match* if each covers more than half of the other. A *hold* is two or more drawings in a row with the same entry at every pixel of the copy, whatever their names and however their runs are split. So a speck that's filled doesn't end one. A drawing's *neighbors* are the drawings on either side of it, or of its hold. Unless it says otherwise below, each line points at its region's first pixel, counting from 0 at the top left.
 
 | Line | Meaning |
 |-|-|
@@ -51,14 +51,14 @@ A *region* is a patch of pixels with one palette entry, joined side to side. A *
 | `bare` | An unpainted region that's too large to be a hole, touches paint and doesn't reach the edge. It's left as it was, and listed in every drawing that has it, unless one of the lines below already says "unpainted here" of it. |
 | `color` | The region's matches on both sides have one entry, and it has another. It's likely wrong. |
 | `change` | The region's match in the drawing before has another entry. Either could be the wrong one. |
-| `lost` | Both neighbors have a patch that has merged here into the color that it touches, as when a shadow is painted as hair. Or it has merged into another color while more than half of its outline is still there, as when a fill leaks through a break in the line. Or several patches have all become one other color. The position and size are from the neighbor before. A held drawing's neighbors are the drawings before and after its hold, and each drawing of the hold gets the line. |
+| `lost` | Both neighbors have a patch that has merged here into the color that it touches, as when a shadow is painted as hair. Or it has merged into another color while more than half of its outline is still there, as when a fill leaks through a break in the line. Or several patches have all become one other color. The position and size are from the neighbor before. Each drawing of a hold gets the line. |
 | `follow` | With `--follow`, a wrong color or a lost patch in something that moves. See below. |
 
-`color`, `change` and `lost` are hints, and are never corrected for you. `color` and `change` compare the very next drawings, even in a hold. Both the original and the copy are compared, so a fill can't hide a hint. A patch that's really hidden for one drawing can be listed. Without `--follow`, the hints miss:
+`color`, `change` and `lost` are hints, and are never corrected for you. `color` and `change` compare the very next drawings, even in a hold. Both the original and the copy are compared, so a fill can't hide a hint. In the original, each drawing of a hold is compared as it is there, and so are its neighbors, so a line that depends on a speck may be in only some of the hold's drawings. A patch that's really hidden for one drawing can be listed. Without `--follow`, the hints miss:
 - a region that moves by half its size or more from one drawing to the next
 - a lost patch that moves by a quarter of its size or more in each drawing, since the drawings on either side of it have to match each other
 - a patch that's lost in the first or last drawing, or in a hold that begins or ends the shot
-- a patch that's lost in two drawings in a row that differ, even by one pixel
+- a patch that's lost in two drawings in a row that differ in the copy, even by one pixel
 - a patch with no outline that's lost in a color that it didn't touch in the neighbor before
 
 Some mistakes can't be told from honest drawing, and aren't listed:
@@ -67,9 +67,9 @@ Some mistakes can't be told from honest drawing, and aren't listed:
 - a blot of paint that only one drawing has
 
 ## Following what moves
-`--follow PIXELS` adds two hints that don't need a region to stay in place. That number is the *reach*, from 1 to 500. Following looks only at the original, and never changes the copy.
+`--follow PIXELS` adds two hints that don't need a region to stay in place. That number is the *reach*, from 1 to 500. Following compares only the original, and never changes the copy.
 
-A region's *center* is halfway between its leftmost and rightmost pixels, and its top and bottom ones, rounded down. Regions in two drawings are *twins* if their centers differ by at most the reach in both x and y, and, with the centers put together, each covers more than half of the other. The *nearest* twin has the shortest straight line between centers, and a tie goes to the first in reading order. A drawing's neighbors are as for `lost`, and both are needed.
+A region's *center* is halfway between its leftmost and rightmost pixels, and its top and bottom ones, rounded down. Regions in two drawings are *twins* if their centers differ by at most the reach in both x and y, and, with the centers put together, each covers more than half of the other. The *nearest* twin has the shortest straight line between centers, and a tie goes to the first in reading order. Both of a drawing's neighbors are needed.
 
     follow  x 6, y 1 (12 pixels): "collar" here, but "skin" on either side
     follow  x 13, y 6 (12 pixels): "hair" here, but a patch of "hair shadow" on either side
@@ -77,7 +77,7 @@ A region's *center* is halfway between its leftmost and rightmost pixels, and it
 - **A wrong color.** A painted or unpainted region has at least `--limit` pixels. Neither neighbor has a twin of it with its entry, but both have one with one other paint. Of several such paints, the line names the one with the nearest twin in the neighbor before.
 - **A lost patch.** A painted patch in the neighbor before has at least `--limit` pixels, and a twin with its entry in the neighbor after, within twice the reach. Neither it nor the nearest such twin has a twin with that entry here. When the patch is moved halfway to that twin, more than half of it is in one region, of another paint that it touched. The line has the patch's size, and points at the first of its moved pixels in that region. It's left out if that region is a wrong color with the same two entries.
 
-Every drawing of a hold gets the lines. They come after the drawing's other hints, and are left out where one of those already gives the same two entries for that region or patch.
+Every drawing of a hold gets the lines, unless they depend on a speck that only some have. They come after the drawing's other hints, and are left out where one of those already gives the same two entries for that region or patch.
 
 ### Choosing a reach
 Find the fastest part of the figure, and see how far it moves across, and how far up or down, from one drawing to the next that differs. Use the larger of the two, and add a little, since a center also shifts when its shape changes. For a figure that moves 10 to 30 pixels a drawing, start with 35 or 40.
@@ -91,7 +91,7 @@ Larger isn't safer. With too small a reach, a region can't find itself, so its m
 - a region that moves farther than the reach, or turns, stretches or is covered until it's no longer a twin of itself
 - a wrong color that has a look-alike with that entry within reach in either neighbor, and a lost patch that has one with its own entry here
 - a lost patch that's far from halfway between its two places, so that half of it or less lands in the color that replaced it
-- a mistake in the first or last drawing or hold, or in two drawings in a row that differ, even by one pixel
+- a mistake in the first or last drawing or hold, or in two drawings in a row that differ in the copy, even by one pixel
 
 A patch that's really hidden for one drawing can be listed, as it can for `lost`.
 
@@ -117,11 +117,11 @@ The rules that the code is held to are in src/*_rules.stet. The proofs take the 
 - A `lost` patch is found in the copy if it touched the color that replaced it, or keeps its outline. The patches in the two neighbors have to match each other, and more than half of each has to lie in one region here that matches neither.
 - A fill hides none of these. Each one in the original is found too, unless the fills gave its two regions one entry, or the copy has a hint about the same two. In a hold, both hints or neither must be `lost` for that.
 - Every hint gives the first pixel and size of a real region, in the copy or the original. At least one of its pixels has the two entries that are named: one here, and the other in the drawing before. For `color` and `lost`, it has that other in the drawing after too. Neither entry is ink.
-- The holds are exactly the original's. Each drawing of a hold gets the hold's `lost` hints that are promised above, and its neighbors for those are on either side of the hold.
+- The holds are exactly the copy's. Each drawing of a hold gets the `lost` hints that are promised above, for the copy and for its own pixels in the original. Its neighbors for those are on either side of the hold.
 
 **Following**
 - All that's said above holds with `--follow` too. Without it, or without both neighbors, there are no `follow` hints.
-- Every wrong color, as [described above](#following-what-moves), is found in every drawing of its hold. It gets a `follow` hint, unless a color hint already gives that region's entry and a paint that its twins have.
+- Every wrong color, as [described above](#following-what-moves), is found in every drawing that has it, held or not. It gets a `follow` hint, unless a color hint already gives that region's entry and a paint that its twins have.
 - So a region of at least the limit is found if it keeps its shape, moves within the reach, and has a wrong paint or none between two right ones, unless a neighbor has a twin with the wrong entry. A region that merges with the color beside it hasn't kept its shape.
 - Every region that `follow` calls wrong fits that description, for the paint that's named, and has its true first pixel and size.
 - Every patch that `follow` calls lost is painted and at least as large as the limit. It has a twin with its entry in the neighbor after, within twice the reach, and none here. Finding the lost patches, and where they land, is only tested.
@@ -147,7 +147,8 @@ The rules that the code is held to are in src/*_rules.stet. The proofs take the 
 ## What's only tested
 - The list's text. Its lines and totals are compared with the pixels of random shots.
 - That there are no more hints than the table above describes, that no hint or bare patch is repeated, and that several patches which all become one color are `lost`. These are tested against examples and a pixel-by-pixel model.
-- That holding a drawing takes none of its `lost` lines away, and that a hold's drawings all get the same ones. These are tested by holding the drawings of random shots.
+- That holding a drawing takes none of its `lost` lines away, and that its repeats all get the same ones. These are tested by holding the drawings of random shots.
+- That checking the copy, without `--follow`, finds nothing that checking the original didn't, so that exit code 0 stays 0. This is tested on random shots with holds and specks.
 - The rest of following: which twin is nearest, that no lost patch is missed, where one lands, the order of the lines, that repeats are left out, and that every other line stays as it was, apart from a `bare` one that gives way. These are tested against examples, and a pixel-by-pixel model on random shots that move.
 - That src/file_rules.stet says what FORMAT.md does, against bytes worked out by hand and files written by a separate script. Which names are allowed is only tested too.
 - Reading the command line, passing the exit code on, exit codes 2 and 3, that a refusal writes nothing, and the sketches that `pack` reads and `show` prints.

@@ -19,8 +19,8 @@ import ./timing { Hold }
 pub type Kind = flicker | change | lost
 
 // `here` is the region that has the suspect color in this drawing, and `before` is the region of
-// the drawing before that it was compared with. A hold's drawings share the `lost` suspects of its
-// first, so for those, `here` is in the first and `before` is in the one before the hold.
+// the drawing before that it was compared with. A drawing has the `lost` suspects of its
+// stand-in, so for those, `here` is in the stand-in and `before` is in the one before the hold.
 pub data Suspect { kind: Kind, before: Region, here: Region }
 
 // The region that the painter is pointed to.
@@ -37,19 +37,22 @@ type Comparison { drawings: [Drawing], found: [Regions], colors: read Palette, l
 
 spec fn Comparison.shot(self) -> [Frame] { frames(@drawings, @found) }
 
-// Returns the suspects in each drawing. `found` has each drawing's regions, and `holds` its hold.
+// Returns the suspects in each drawing. `found` has each drawing's regions, `holds` its hold and
+// `stand_ins` its stand-in.
 pub fn find(
   drawings: [Drawing],
   found: [Regions],
   holds: [Hold],
+  stand_ins: [Size],
   colors: Palette,
 ) -> List<List<Suspect>> {
   proved require regions.are_of(found, drawings), timing.fit(holds, drawings.size)
+  proved require timing.fit_stand_ins(stand_ins, holds)
   claim result.size == drawings.size and every i, suspects in result {
     lists_the_recolored(suspects, frames(drawings, found), colors, i)
-      and lists_the_lost(suspects, frames(drawings, found), colors, holds[i])
+      and lists_the_lost(suspects, frames(drawings, found), colors, holds[i], stand_ins[i])
       and every suspect in suspects {
-        is_real(suspect, frames(drawings, found), colors, i, holds[i])
+        is_real(suspect, frames(drawings, found), colors, i, holds[i], stand_ins[i])
       }
   }
 
@@ -59,23 +62,30 @@ pub fn find(
   }
 
   comparison = Comparison { drawings, found, colors, links }
-
-  // Each hold is compared once, or a long one would cost its length times its neighbors' size.
-  lost = List.filled_by(drawings.size, i => if holds[i].first == i {
-    comparison.lost(holds[i])
+  lost = List.filled_by(drawings.size, i => if stand_ins[i] == i {
+    comparison.lost(holds[i], i)
   } else {
     []
   })
 
-  List.filled_by(drawings.size, i => comparison.suspects(i, holds[i], lost[holds[i].first]))
+  List.filled_by(
+    drawings.size,
+    i => comparison.suspects(i, holds[i], stand_ins[i], lost[stand_ins[i]]),
+  )
 }
 
-fn Comparison.suspects(self, drawing: Size, hold: Hold, lost: [Suspect]) -> List<Suspect> {
-  proved require drawing < @found.size, lists_the_lost(lost, @shot(), @colors, hold)
-  proved require every suspect in lost { is_real_loss(suspect, @shot(), @colors, hold) }
+fn Comparison.suspects(
+  self,
+  drawing: Size,
+  hold: Hold,
+  stand_in: Size,
+  lost: [Suspect],
+) -> List<Suspect> {
+  proved require drawing < @found.size, lists_the_lost(lost, @shot(), @colors, hold, stand_in)
+  proved require every suspect in lost { is_real_loss(suspect, @shot(), @colors, hold, stand_in) }
   claim lists_the_recolored(result, @shot(), @colors, drawing)
-  claim lists_the_lost(result, @shot(), @colors, hold)
-  claim every suspect in result { is_real(suspect, @shot(), @colors, drawing, hold) }
+  claim lists_the_lost(result, @shot(), @colors, hold, stand_in)
+  claim every suspect in result { is_real(suspect, @shot(), @colors, drawing, hold, stand_in) }
 
   recolored = @recolored(drawing)
   recolored + lost
@@ -132,24 +142,23 @@ fn Comparison.flicker(self, drawing: Size, index: Size) -> Number? {
 }
 
 // Regions that are given one color merge, so they have no matches to compare with.
-fn Comparison.lost(self, hold: Hold) -> List<Suspect> {
-  proved require hold.first <= hold.last < @found.size
-  claim lists_the_lost(result, @shot(), @colors, hold)
-  claim every suspect in result { is_real_loss(suspect, @shot(), @colors, hold) }
+fn Comparison.lost(self, hold: Hold, drawing: Size) -> List<Suspect> {
+  proved require hold.first <= drawing <= hold.last < @found.size
+  claim lists_the_lost(result, @shot(), @colors, hold, drawing)
+  claim every suspect in result { is_real_loss(suspect, @shot(), @colors, hold, drawing) }
 
   if hold.first == 0 or hold.last == @found.size - 1 { return [] }
-  absorbed = @absorbed(hold)
+  absorbed = @absorbed(hold, drawing)
   if absorbed.is_empty() { return [] }
 
-  drawing = hold.first
-  before = @found[drawing - 1]
-  borders = regions.borders(@drawings[drawing - 1], before)
+  before = @found[hold.first - 1]
+  borders = regions.borders(@drawings[hold.first - 1], before)
   var outlines_before = List<Outline>()  // These are only found if a patch needs them.
   var absorbed_pixels = List.filled(@found[drawing].all.size, 0)
   for (earlier, index) in absorbed { absorbed_pixels[index] += before.all[earlier].pixels }
 
   var suspects = List<Suspect>()
-  spec picture = @shot()[drawing - 1]
+  spec picture = @shot()[hold.first - 1]
   for done, (earlier, index) in absorbed {
     invariant outlines_before.size == 0
       or (outlines_before.size == before.all.size and every k, each in before.all {
@@ -172,7 +181,7 @@ fn Comparison.lost(self, hold: Hold) -> List<Suspect> {
       borders.has((earlier, merged.number)) or 2 * absorbed_pixels[index] > merged.pixels
     if not is_lost {
       if outlines_before.is_empty() {
-        outlines_before = outlines.find(@drawings[drawing - 1], before, @colors)
+        outlines_before = outlines.find(@drawings[hold.first - 1], before, @colors)
       }
 
       is_lost = outlines_before[earlier].is_still_in(@drawings[drawing], @colors)
@@ -180,7 +189,7 @@ fn Comparison.lost(self, hold: Hold) -> List<Suspect> {
 
     if is_lost {
       suspect = Suspect { kind: :lost, before: region, here: merged }
-      proof hint_rules.lost_is_real(suspect, @shot(), @colors, hold, earlier, index)
+      proof hint_rules.lost_is_real(suspect, @shot(), @colors, hold, drawing, earlier, index)
       suspects.push(suspect)
     }
   }
@@ -189,31 +198,32 @@ fn Comparison.lost(self, hold: Hold) -> List<Suspect> {
 }
 
 // Returns each region of the drawing before the hold that comes back in the drawing after, with the
-// region of another color that has taken its place in the hold's first drawing.
-fn Comparison.absorbed(self, hold: Hold) -> List<(Size, Size)> {
-  proved require 0 < hold.first <= hold.last < @found.size - 1
+// region of another color that has taken its place in this drawing of the hold.
+fn Comparison.absorbed(self, hold: Hold, drawing: Size) -> List<(Size, Size)> {
+  proved require 0 < hold.first <= drawing <= hold.last < @found.size - 1
   claim every earlier: Size {
     every index: Size {
-      result.has((earlier, index)) == is_absorbed(@shot(), @colors, hold, earlier, index)
+      result.has((earlier, index)) == is_absorbed(@shot(), @colors, hold, drawing, earlier, index)
     }
   }
 
   before = @found[hold.first - 1]
   after = @found[hold.last + 1]
   across = @covers(hold.first - 1, hold.last + 1)
-  onward = if hold.has_repeats() { @covers(hold.first, hold.last + 1) } else { @links[hold.first] }
+  inward = if drawing > hold.first { @covers(hold.first - 1, drawing) } else { @links[drawing - 1] }
+  onward = if drawing < hold.last { @covers(drawing, hold.last + 1) } else { @links[drawing] }
   var pairs = List<(Size, Size)>()
   for earlier, region in before.all {
     invariant every a: Size {
       every b: Size {
-        pairs.has((a, b)) == (a < earlier and is_absorbed(@shot(), @colors, hold, a, b))
+        pairs.has((a, b)) == (a < earlier and is_absorbed(@shot(), @colors, hold, drawing, a, b))
       }
     }
 
     later = across.later_match(earlier) else continue
     if after.all[later].number != region.number { continue }
-    index = absorbing_region(@links[hold.first - 1], onward, earlier, later) else continue
-    if @is_other_color(@number(hold.first, index), region.number) { pairs.push((earlier, index)) }
+    index = absorbing_region(inward, onward, earlier, later) else continue
+    if @is_other_color(@number(drawing, index), region.number) { pairs.push((earlier, index)) }
   }
 
   pairs

@@ -1,10 +1,18 @@
+import ./checker
+import ./holes { Limit }
 import ./model { Remark }
-import ./samples { pixel_rows, random_leak, random_shot, random_timing, shot_of, symbol }
+import ./samples {
+  pixel_rows, random_leak, random_shot, random_specks, random_timing, shot_of, symbol,
+}
 import ./shot { Shot }
 
-fn suspects_of(shot: Shot) -> List<List<Suspect>> {
+// The holds are those of the copy that `limit` gives.
+fn suspects_of(shot: Shot, limit: Limit = 1) -> List<List<Suspect>> {
+  var filled = copy shot
+  _ = checker.check(edit filled, limit)
   found = shot.drawings.map(drawing => regions.find(drawing))
-  find(shot.drawings, found, timing.find_holds(shot.drawings), shot.palette)
+  holds = timing.find_holds(filled.drawings)
+  find(shot.drawings, found, holds, timing.find_stand_ins(shot.drawings, holds), shot.palette)
 }
 
 // Each suspect is given as its drawing, its kind, its color and the color that it was compared
@@ -101,9 +109,9 @@ test "a shot with one drawing or none has nothing to compare" {
   expect suspects_of(Shot { ..shot_of(["h"]), drawings: [] }).is_empty()
 }
 
-fn expect_the_models_suspects(shot: Shot) {
+fn expect_the_models_suspects(shot: Shot, limit: Limit = 1) {
   grids = shot.drawings.map(drawing => pixel_rows(drawing))
-  for index, suspects in suspects_of(shot) {
+  for index, suspects in suspects_of(shot, limit) {
     remarks = suspects.map(each => Remark {
       kind: each.kind.name,
       point: (each.region().first.left, each.region().first.y),
@@ -111,7 +119,7 @@ fn expect_the_models_suspects(shot: Shot) {
       elsewhere: each.before.number,
     })
 
-    expect remarks == model.remarks(grids, index)
+    expect remarks == model.remarks(grids, index, limit)
   }
 }
 
@@ -123,6 +131,10 @@ test "leaks match the model, however much of the outline is left" (seed: u64) {
 
 test "held drawings match the model" (seed: u64) {
   expect_the_models_suspects(random_timing(seed).held)
+}
+
+test "so do held drawings that differ by specks" (seed: u64) {
+  expect_the_models_suspects(random_specks(seed), 10)
 }
 
 // Otherwise the tests above could pass by comparing empty lists.

@@ -66,15 +66,18 @@ pub spec fn Findings.give_the_hints(
   colors: Palette,
   drawing: Int,
   hold: Hold,
+  stand_in: Int,
 ) -> Bool {
   opaque
   (every suspect in @suspects {
-    is_real(suspect, filled, colors, drawing, hold)
-      or is_real(suspect, original, colors, drawing, hold)
+    is_real(suspect, filled, colors, drawing, hold, hold.first)
+      or is_real(suspect, original, colors, drawing, hold, stand_in)
   })
     and hint_rules.lists_the_recolored(@suspects, filled, colors, drawing)
-    and hint_rules.lists_the_lost(@suspects, filled, colors, hold)
-    and hint_rules.tells_of_the_original(@suspects, original, filled, colors, drawing, hold)
+    and hint_rules.lists_the_lost(@suspects, filled, colors, hold, hold.first)
+    and hint_rules.tells_of_the_original(
+      @suspects, original, filled, colors, drawing, hold, stand_in,
+    )
     and slip_rules.lists_the_slips(@suspects, original, filled, colors, drawing)
 }
 
@@ -87,10 +90,11 @@ pub spec fn Findings.follow_what_moves(
   limit: Int,
   reach: Reach?,
   hold: Hold,
+  stand_in: Int,
 ) -> Bool {
   opaque
   if reach is some(distance)
-      and follow_rules.scene(original, hold, colors, limit, distance) is some(view) {
+      and follow_rules.scene(original, hold, stand_in, colors, limit, distance) is some(view) {
     hold.first < filled.size and view.reaches_the_list(@followed, @suspects, filled[hold.first])
   } else {
     @followed.size == 0
@@ -106,11 +110,12 @@ pub spec fn Findings.are_right(
   reach: Reach?,
   drawing: Int,
   hold: Hold,
+  stand_in: Int,
 ) -> Bool {
   0 <= drawing < min(original.size, filled.size)
     and @tell_the_gaps(original[drawing], filled[drawing].drawing, colors, limit)
-    and @give_the_hints(original, filled, colors, drawing, hold)
-    and @follow_what_moves(original, filled, colors, limit, reach, hold)
+    and @give_the_hints(original, filled, colors, drawing, hold, stand_in)
+    and @follow_what_moves(original, filled, colors, limit, reach, hold, stand_in)
 }
 
 // The findings are right for every drawing. `original` and `filled` only give the regions names.
@@ -124,20 +129,24 @@ pub spec fn are_right(
   findings.size == before.drawings.size and any original: List<Regions> {
     any filled: List<Regions> {
       any holds: List<Hold> {
-        regions.are_of(original, before.drawings)
-          and regions.are_of(filled, after.drawings)
-          and timing.are_of(holds, before.drawings)
-          and every i, each in findings {
-            each.are_right(
-              frames(before.drawings, original),
-              frames(after.drawings, filled),
-              before.palette,
-              limit,
-              reach,
-              i,
-              holds[i],
-            )
-          }
+        any stand_ins: List<Size> {
+          regions.are_of(original, before.drawings)
+            and regions.are_of(filled, after.drawings)
+            and timing.are_of(holds, after.drawings)
+            and timing.are_stand_ins(stand_ins, holds, before.drawings)
+            and every i, each in findings {
+              each.are_right(
+                frames(before.drawings, original),
+                frames(after.drawings, filled),
+                before.palette,
+                limit,
+                reach,
+                i,
+                holds[i],
+                stand_ins[i],
+              )
+            }
+        }
       }
     }
   }
@@ -154,26 +163,32 @@ pub fn check(edit shot: Shot, limit: Limit, reach: Reach? = none) -> List<Findin
     }
   }
 
-  // The copy is compared by the original's holds too, though a fill can make two drawings the same.
+  unfilled = copy shot.drawings
+  var found = unfilled.map(drawing => regions.find(drawing))
+  spec original = frames(unfilled, found)
+  var gaps = List<Gaps>()
+  for i, edit drawing in shot.drawings {
+    invariant gaps.size == i
+
+    gaps.push(holes.fill(edit drawing, found[i], shot.palette, limit))
+  }
+
+  // The original is compared by the copy's holds too.
   holds = timing.find_holds(shot.drawings)
-  var found = shot.drawings.map(drawing => regions.find(drawing))
-  in_original = changes.find(shot.drawings, found, holds, shot.palette)
+  stand_ins = timing.find_stand_ins(unfilled, holds)
+  in_original = changes.find(unfilled, found, holds, stand_ins, shot.palette)
   followed = match reach {
-    some(distance) => following.find(shot.drawings, found, holds, shot.palette, limit, distance)
+    some(distance) =>
+      following.find(unfilled, found, holds, stand_ins, shot.palette, limit, distance)
     none => List.filled(shot.drawings.size, List<Hint>())
   }
 
-  spec original = frames(shot.drawings, found)
-  var gaps = List<Gaps>()
-  for i, edit drawing in shot.drawings {
-    invariant gaps.size == i and found.size == original.size
-
-    gaps.push(holes.fill(edit drawing, found[i], shot.palette, limit))
-    found[i] = regions.find(drawing)
+  for i, drawing in shot.drawings {
+    if drawing != unfilled[i] { found[i] = regions.find(drawing) }
   }
 
   // The list is about the copy, so a hint from the original is only added if a fill has hidden it.
-  in_copy = changes.find(shot.drawings, found, holds, shot.palette)
+  in_copy = changes.find(shot.drawings, found, holds, holds.map(hold => hold.first), shot.palette)
   spec filled = frames(shot.drawings, found)
   suspects = List.filled_by(
     shot.drawings.size,
@@ -183,7 +198,7 @@ pub fn check(edit shot: Shot, limit: Limit, reach: Reach? = none) -> List<Findin
   hints = List.filled_by(
     shot.drawings.size,
     i => repeated_hints.leave_out(
-      followed[holds[i].first],
+      followed[stand_ins[i]],
       suspects[i],
       shot.drawings,
       found,
@@ -193,7 +208,7 @@ pub fn check(edit shot: Shot, limit: Limit, reach: Reach? = none) -> List<Findin
 
   findings = List.filled_by(shot.drawings.size, i => findings_of(gaps[i], suspects[i], hints[i]))
   prove every i, each in findings {
-    each.are_right(original, filled, shot.palette, limit, reach, i, holds[i])
+    each.are_right(original, filled, shot.palette, limit, reach, i, holds[i], stand_ins[i])
       and if each.are_all_filled() {
         gap_rules.leaves_only_background(original[i].drawing, shot.drawings[i], shot.palette, limit)
       }
@@ -208,16 +223,18 @@ pub fn check(edit shot: Shot, limit: Limit, reach: Reach? = none) -> List<Findin
       shot.palette,
       i,
       holds[i],
+      stand_ins[i],
     )
     following_reaches_the_findings(
       each,
-      followed[holds[i].first],
+      followed[stand_ins[i]],
       original,
       filled,
       shot.palette,
       limit,
       reach,
       holds[i],
+      stand_ins[i],
     )
   }
 
@@ -225,7 +242,8 @@ pub fn check(edit shot: Shot, limit: Limit, reach: Reach? = none) -> List<Findin
 }
 
 // A bare patch is left out if a color hint already says that it's unpainted. Filling doesn't change
-// such a region, so it's the same in both lists, but the hint may be from the hold's first drawing.
+// such a region, so it's the same in both lists, but the hint may be from another drawing of the
+// hold.
 fn findings_of(gaps: Gaps, suspects: List<Suspect>, followed: List<Hint>) -> Findings {
   claim result.come_from(gaps) and result.suspects == suspects and result.followed == followed
 

@@ -82,8 +82,8 @@ test "the random slips often rest on each promise alone" {
 }
 
 // Returns the areas of the copy that have a hint's region in the drawing before, and in this one.
-fn areas_of(hint: Suspect, original: [Grid], checked: Shot, drawing: Int) -> (Area, Area) {
-  earlier = if hint.kind == :lost { model.either_side(original, drawing).0 } else { drawing - 1 }
+fn areas_of(hint: Suspect, neighbor: Int, checked: Shot, drawing: Int) -> (Area, Area) {
+  earlier = if hint.kind == :lost { neighbor } else { drawing - 1 }
   (area_of(hint.before, checked.drawings[earlier]), area_of(hint.here, checked.drawings[drawing]))
 }
 
@@ -93,15 +93,25 @@ fn area_of(region: Region, drawing: Drawing) -> Area {
 }
 
 test "filling takes a color off the list only by putting it right" (seed: u64) {
-  for original in [random_shot(seed), random_slip(seed).shot, random_timing(seed).held] {
+  for original in [
+    random_shot(seed),
+    random_slip(seed).shot,
+    random_timing(seed).held,
+    random_specks(seed),
+  ] {
     grids = original.drawings.map(drawing => pixel_rows(drawing))
     var shot = copy original
     unfilled = check(edit shot, 1)
     for drawing, findings in check(edit shot, 10) {
-      listed = findings.suspects.map(suspect => areas_of(suspect, grids, shot, drawing))
+      (unfilled_sides, sides) =
+        (model.either_side(grids, drawing, 1), model.either_side(grids, drawing, 10))
+      listed = findings.suspects.map(suspect => areas_of(suspect, sides.0, shot, drawing))
       expect listed.all(((before, here)) => before.number != here.number)
       for hint in unfilled[drawing].suspects {
-        (before, here) = areas_of(hint, grids, shot, drawing)
+        // A gap isn't lost here if the neighbor that had it has been filled, and has joined the
+        // hold.
+        if hint.kind == :lost and hint.before.number == 0 and sides != unfilled_sides { continue }
+        (before, here) = areas_of(hint, unfilled_sides.0, shot, drawing)
         expect before.number == here.number or listed.has((before, here))
       }
     }

@@ -12,7 +12,7 @@ import ./regions { Region }
 import ./timing { Hold }
 import ./twin_rules { has_twin, only_moves }
 
-// A hold's first drawing and its two neighbors, in the original, with the options of the check.
+// A drawing and its hold's two neighbors, in the original, with the options of the check.
 pub spec data Scene {
   before: Frame,
   here: Frame,
@@ -23,11 +23,18 @@ pub spec data Scene {
 }
 
 // Returns none if the hold lacks a neighbor.
-pub spec fn scene(shot: [Frame], hold: Hold, colors: Palette, limit: Int, reach: Int) -> Scene? {
-  if not 0 < hold.first <= hold.last < shot.size - 1 { return none }
+pub spec fn scene(
+  shot: [Frame],
+  hold: Hold,
+  drawing: Int,
+  colors: Palette,
+  limit: Int,
+  reach: Int,
+) -> Scene? {
+  if not 0 < hold.first <= drawing <= hold.last < shot.size - 1 { return none }
   Scene {
     before: shot[hold.first - 1],
-    here: shot[hold.first],
+    here: shot[drawing],
     after: shot[hold.last + 1],
     colors,
     limit,

@@ -18,15 +18,16 @@ pub type Reach = Int where 1 <= it <= 500, "must be from 1 to 500"
 //   touched. The point is the first pixel of that paint that the patch would cover.
 pub type Kind = wrong_color | lost_patch(Point)
 
-// `here` has the suspect color in the hold's first drawing, and `before` has the other color in the
+// `here` has the suspect color in the drawing's stand-in, and `before` has the other color in the
 // neighbor before.
 pub data Hint { kind: Kind, before: Region, here: Region }
 
-// `here` has the shapes of the hold's first drawing, and `before` and `after` have its neighbors'.
+// `here` has the shapes of one `drawing` of the hold, and `before` and `after` have its neighbors'.
 type Comparison {
   drawings: [Drawing],
   found: [Regions],
   hold: Hold,
+  drawing: Size,
   before: Shapes,
   here: Shapes,
   after: Shapes,
@@ -34,15 +35,16 @@ type Comparison {
   limit: Limit,
   reach: Reach,
 }
-  claim regions.are_of(@found, @drawings), 0 < @hold.first <= @hold.last < @found.size - 1
+  claim regions.are_of(@found, @drawings),
+    0 < @hold.first <= @drawing <= @hold.last < @found.size - 1
   claim @before.are_of(frame(@drawings[@hold.first - 1], @found[@hold.first - 1]))
-  claim @here.are_of(frame(@drawings[@hold.first], @found[@hold.first]))
+  claim @here.are_of(frame(@drawings[@drawing], @found[@drawing]))
   claim @after.are_of(frame(@drawings[@hold.last + 1], @found[@hold.last + 1]))
 
 spec fn Comparison.scene(self) -> Scene {
   Scene {
     before: frame(@drawings[@hold.first - 1], @found[@hold.first - 1]),
-    here: frame(@drawings[@hold.first], @found[@hold.first]),
+    here: frame(@drawings[@drawing], @found[@drawing]),
     after: frame(@drawings[@hold.last + 1], @found[@hold.last + 1]),
     colors: @colors,
     limit: @limit,
@@ -50,29 +52,42 @@ spec fn Comparison.scene(self) -> Scene {
   }
 }
 
-// Returns each hold's hints at the index of its first drawing, and none at the others.
+// Returns the hints of each drawing that's its own stand-in, and none for the others.
 pub fn find(
   drawings: [Drawing],
   found: [Regions],
   holds: [Hold],
+  stand_ins: [Size],
   colors: Palette,
   limit: Limit,
   reach: Reach,
 ) -> List<List<Hint>> {
   proved require regions.are_of(found, drawings), timing.fit(holds, drawings.size)
+  proved require timing.fit_stand_ins(stand_ins, holds)
   claim result.size == drawings.size and every i, hints in result {
-    if holds[i].first == i {
-      are_the_hints(hints, scene(frames(drawings, found), holds[i], colors, limit, reach))
+    if stand_ins[i] == i {
+      are_the_hints(hints, scene(frames(drawings, found), holds[i], i, colors, limit, reach))
     }
   }
 
   List.filled_by(drawings.size, i => {
     hold = holds[i]
-    if i != hold.first or hold.first == 0 or hold.last == drawings.size - 1 { return [] }
-    before = Shapes(drawings[i - 1], found[i - 1])
+    if i != stand_ins[i] or hold.first == 0 or hold.last == drawings.size - 1 { return [] }
+    before = Shapes(drawings[hold.first - 1], found[hold.first - 1])
     here = Shapes(drawings[i], found[i])
     after = Shapes(drawings[hold.last + 1], found[hold.last + 1])
-    Comparison { drawings, found, hold, before, here, after, colors, limit, reach }.hints()
+    Comparison {
+      drawings,
+      found,
+      hold,
+      drawing: i,
+      before,
+      here,
+      after,
+      colors,
+      limit,
+      reach,
+    }.hints()
   })
 }
 
@@ -105,7 +120,7 @@ fn Comparison.lost_patches(self, wrong_colors: [Hint]) -> List<Hint> {
   borders = regions.borders(@drawings[@hold.first - 1], @found[@hold.first - 1])
   for index, patch in @before.all {
     step = @halfway_step(index) else continue
-    (here, point) = landing(patch, step, @drawings[@hold.first], @found[@hold.first]) else continue
+    (here, point) = landing(patch, step, @drawings[@drawing], @found[@drawing]) else continue
     if @colors.is_paint(here.number)
         and borders.has((index, here.number))
         and not wrong.has((here, patch.region.number)) {

@@ -2,7 +2,7 @@ import ./changes { Suspect }
 import ./checker
 import ./model { Area, Grid, Lead }
 import ./painter_list
-import ./samples { pixel_rows, random_motion, random_timing, shot_of }
+import ./samples { pixel_rows, random_motion, random_specks, random_timing, shot_of }
 import ./shot { Shot }
 
 // Returns each drawing's lines, without their warnings about night colors.
@@ -70,6 +70,16 @@ test "every drawing of a hold gets the line, unless the hold begins or ends the 
     == [[], [], [skin_for_hair], [skin_for_hair], []]
   expect lines_of(shot_of([wrong, wrong, after, before, wrong, wrong]), 2, 3)
     .all(lines => lines.is_empty())
+}
+
+// The speck makes the skin too small to be followed.
+test "each drawing of a hold is followed as it is in the original" {
+  (before, after) = ("######## hhh##### ########", "######## #####hhh ########")
+  (wrong, speckled) = ("######## ###sss## ########", "######## ###ss.## ########")
+  line = `follow  x 3, y 1 (3 pixels): "skin" here, but "hair" on either side`
+  filled = `filled  x 5, y 1 (1 pixel): now "skin"`
+  expect lines_of(shot_of([before, speckled, wrong, speckled, after]), 3, 3)
+    == [[], [filled], [line], [filled], []]
 }
 
 test "a bare line gives way to a follow line" {
@@ -181,7 +191,7 @@ fn line_of(lead: Lead) -> Text {
 
 // One of the drawing's other hints has the lead's two entries, and its region or patch in the copy.
 fn is_repeat(lead: Lead, suspects: [Suspect], grids: [Grid], drawing: Int, limit: Int) -> Bool {
-  grid = grids[if lead.is_patch { model.either_side(grids, drawing).0 } else { drawing }]
+  grid = grids[if lead.is_patch { model.either_side(grids, drawing, limit).0 } else { drawing }]
   model.areas(model.filled(grid, limit)).any(area => {
     area.points.has(lead.area.points[0]) and suspects.any(suspect => {
       first = if lead.is_patch { suspect.before.first } else { suspect.here.first }
@@ -196,7 +206,7 @@ fn grids_of(shot: Shot) -> List<Grid> { shot.drawings.map(drawing => pixel_rows(
 fn is_follow(line: Str) -> Bool { line.starts_with("follow") }
 
 test "the follow lines are the model's" (seed: u64) {
-  for original in [random_motion(seed), random_timing(seed).held] {
+  for original in [random_motion(seed), random_timing(seed).held, random_specks(seed)] {
     grids = grids_of(original)
     for (limit, reach) in [(1, 1), (2, 2), (3, 5), (4, 3)] {
       var shot = copy original
@@ -239,7 +249,7 @@ fn entries_moved(area: Area, others: [Area], reach: Int) -> List<u16> {
 
 // Returns the areas that have a wrong color between two right ones, and so are owed a line.
 fn moving_slips(grids: [Grid], drawing: Int, limit: Int, reach: Int) -> List<Area> {
-  (earlier, later) = model.either_side(grids, drawing)
+  (earlier, later) = model.either_side(grids, drawing, limit)
   if earlier < 0 or later == grids.size { return [] }
   (before, after) = (model.areas(grids[earlier]), model.areas(grids[later]))
   model.areas(grids[drawing]).filter(area => {
@@ -282,7 +292,7 @@ test "a region that only moves within reach is never called wrong or lost" (seed
   var shot = random_motion(seed)
   grids = grids_of(shot)
   for drawing, findings in checker.check(edit shot, 1, 3) {
-    (earlier, later) = model.either_side(grids, drawing)
+    (earlier, later) = model.either_side(grids, drawing, 1)
     for hint in findings.followed {
       (before, here) = (model.areas(grids[earlier]), model.areas(grids[drawing]))
       (region, own, others) = match hint.kind {
@@ -300,7 +310,7 @@ test "following changes neither the copy nor any line, but for a bare one that g
   seed: u64,
   reach: Reach,
 ) {
-  for original in [random_motion(seed), random_timing(seed).held] {
+  for original in [random_motion(seed), random_timing(seed).held, random_specks(seed)] {
     var plain = copy original, followed = copy original
     _ = checker.check(edit plain, 2)
     _ = checker.check(edit followed, 2, reach)

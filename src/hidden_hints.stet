@@ -40,6 +40,7 @@ pub fn merge(
   for done, hint in in_original {
     invariant are_merged(all, in_copy, in_original[..done], frames(drawings, found), drawing, hold)
 
+    // A hold's drawings are the same in the copy, whose `lost` hints are all from the first.
     seen_in = if hint.kind == :lost { hold.first } else { drawing }
     before =
       found[seen_in - 1].at(drawings[seen_in - 1], hint.before.first) else panic("no run has moved")
@@ -53,7 +54,7 @@ pub fn merge(
   all
 }
 
-// Every drawing of a hold gets its `lost` lines, and only the first can have a `change`. So neither
+// Any drawing of a hold can have a `lost` line, and only the first can have a `change`. So neither
 // stands in for the other, even if they're about the same two regions.
 fn is_about_the_hold(hint: Suspect, hold: Hold) -> Bool {
   hint.kind == :lost and hold.has_repeats()

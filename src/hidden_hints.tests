@@ -109,7 +109,18 @@ test "a change in the copy doesn't hide a hold's lost line in the original" {
   expect lines_for([right, wrong, wrong, right], each("A2", "A3")).has(lost)
 }
 
-test "drawings that only a fill makes the same aren't a hold" {
+test "drawings that only a fill makes the same are a hold" {
   right = "hhhhdd hhhhdd hhhhdd"
-  expect lines_for([right, "hhhhhh hhhhhh hhhhhh", "hhhhhh h.hhhh hhhhhh", right]).is_empty()
+  expect lines_for([right, "hhhhhh hhhhhh hhhhhh", "hhhhhh h.hhhh hhhhhh", right])
+    == [`lost    x 4, y 0 (6 pixels): "hair" here, but a patch of "hair shadow" on either side`]
+}
+
+// The speck closes the leak in the original, and the pinhole on either side hides it in the copy.
+test "a line that depends on a speck is in only some of a hold's drawings" {
+  right = "hhhhhh#h#sss hhhhhh.h#sss hhhhhh#h#sss"
+  wrong = "hhhhhh#s#sss hhhhhh#sssss hhhhhh#s#sss"
+  shot = [right, wrong, "hhhhhh#s#sss hhhhhh#s.sss hhhhhh#s#sss", wrong, right]
+  expect lines_for(shot, each("A2", "A4"))
+    == [`lost    x 7, y 0 (3 pixels): "skin" here, but a patch of "hair" on either side`]
+  expect lines_for(shot, "A3") == [`filled  x 8, y 1 (1 pixel): now "skin"`]
 }

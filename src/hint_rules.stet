@@ -32,22 +32,23 @@ pub spec fn tells_of(suspect: Suspect, before: Frame, here: Frame, pixel: Int) -
 
 // ## No false alarms
 
-// Some pixel that the hint tells of really has the one color here, and the other in the drawing
-// before. Unless it's a `change`, that pixel has the other in drawing `after` too.
+// Some pixel that the hint tells of really has the one color here, and the other in drawing
+// `before`. Unless it's a `change`, that pixel has the other in drawing `after` too.
 pub spec fn has_a_pixel(
   suspect: Suspect,
   shot: [Frame],
   colors: Palette,
+  before: Int,
   drawing: Int,
   after: Int,
 ) -> Bool {
   opaque
-  0 < drawing < shot.size
+  0 <= before < drawing < shot.size
     and clash(colors, suspect.here.number, suspect.before.number)
     and any pixel in 0..all_pixels {
-      tells_of(suspect, shot[drawing - 1], shot[drawing], pixel)
+      tells_of(suspect, shot[before], shot[drawing], pixel)
         and number_at(shot[drawing].drawing, pixel) == suspect.here.number
-        and number_at(shot[drawing - 1].drawing, pixel) == suspect.before.number
+        and number_at(shot[before].drawing, pixel) == suspect.before.number
         and (suspect.kind == :change
           or (drawing < after < shot.size
             and number_at(shot[after].drawing, pixel) == suspect.before.number))
@@ -60,11 +61,18 @@ pub spec fn is_real_recoloring(
   colors: Palette,
   drawing: Int,
 ) -> Bool {
-  suspect.kind != :lost and has_a_pixel(suspect, shot, colors, drawing, drawing + 1)
+  suspect.kind != :lost and has_a_pixel(suspect, shot, colors, drawing - 1, drawing, drawing + 1)
 }
 
-pub spec fn is_real_loss(suspect: Suspect, shot: [Frame], colors: Palette, hold: Hold) -> Bool {
-  suspect.kind == :lost and has_a_pixel(suspect, shot, colors, hold.first, hold.last + 1)
+pub spec fn is_real_loss(
+  suspect: Suspect,
+  shot: [Frame],
+  colors: Palette,
+  hold: Hold,
+  drawing: Int,
+) -> Bool {
+  suspect.kind == :lost
+    and has_a_pixel(suspect, shot, colors, hold.first - 1, drawing, hold.last + 1)
 }
 
 pub spec fn is_real(
@@ -73,8 +81,10 @@ pub spec fn is_real(
   colors: Palette,
   drawing: Int,
   hold: Hold,
+  stand_in: Int,
 ) -> Bool {
-  is_real_recoloring(suspect, shot, colors, drawing) or is_real_loss(suspect, shot, colors, hold)
+  is_real_recoloring(suspect, shot, colors, drawing)
+    or is_real_loss(suspect, shot, colors, hold, stand_in)
 }
 
 // ## The hints that are owed
@@ -122,17 +132,19 @@ pub spec fn is_change(
     }
 }
 
-// Region `earlier` of the drawing before the hold comes back in the drawing after it. In the hold,
-// most of both is in region `index`, which has another color and matches neither.
+// Region `earlier` of the drawing before the hold comes back in the drawing after it. In this
+// drawing of the hold, most of both is in region `index`, which has another color and matches
+// neither.
 pub spec fn is_absorbed(
   shot: [Frame],
   colors: Palette,
   hold: Hold,
+  drawing: Int,
   earlier: Int,
   index: Int,
 ) -> Bool {
-  if not 0 < hold.first <= hold.last < shot.size - 1 { return false }
-  (before, here, after) = (shot[hold.first - 1], shot[hold.first], shot[hold.last + 1])
+  if not 0 < hold.first <= drawing <= hold.last < shot.size - 1 { return false }
+  (before, here, after) = (shot[hold.first - 1], shot[drawing], shot[hold.last + 1])
   before.found.all.get(earlier) is some(patch)
     and here.found.all.get(index) is some(region)
     and clash(colors, region.number, patch.number)
@@ -187,15 +199,16 @@ pub spec fn lists_the_lost(
   shot: [Frame],
   colors: Palette,
   hold: Hold,
+  drawing: Int,
 ) -> Bool {
   opaque
-  if 0 < hold.first <= hold.last < shot.size - 1 {
+  if 0 < hold.first <= drawing <= hold.last < shot.size - 1 {
     before = shot[hold.first - 1]
     every earlier, region in before.found.all {
-      every index, here in shot[hold.first].found.all {
-        if is_absorbed(shot, colors, hold, earlier, index)
+      every index, here in shot[drawing].found.all {
+        if is_absorbed(shot, colors, hold, drawing, earlier, index)
             and (before.touches(earlier, here.number)
-              or before.keeps_outline(earlier, shot[hold.first].drawing, colors)) {
+              or before.keeps_outline(earlier, shot[drawing].drawing, colors)) {
           suspects.has(Suspect { kind: :lost, before: region, here })
         }
       }
@@ -241,11 +254,12 @@ pub spec fn tells_of_the_original(
   colors: Palette,
   drawing: Int,
   hold: Hold,
+  stand_in: Int,
 ) -> Bool {
   opaque
   any hints: List<Suspect> {
     lists_the_recolored(hints, original, colors, drawing)
-      and lists_the_lost(hints, original, colors, hold)
+      and lists_the_lost(hints, original, colors, hold, stand_in)
       and every hint in hints { is_told(hint, suspects, filled, drawing, hold) }
   }
 }

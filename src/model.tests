@@ -105,7 +105,8 @@ fn is_flicker(shot: [List<Area>], drawing: Int, area: Area) -> Bool {
   before.number == after.number and clash(area, before)
 }
 
-pub fn remarks(grids: [Grid], drawing: Int) -> List<Remark> {
+// `grids` are the original's or the copy's, and `limit` is the one that the copy is made with.
+pub fn remarks(grids: [Grid], drawing: Int, limit: Int) -> List<Remark> {
   shot = grids.map(grid => areas(grid))
   var found = List<Remark>()
   for area in shot[drawing] {
@@ -118,7 +119,7 @@ pub fn remarks(grids: [Grid], drawing: Int) -> List<Remark> {
     }
   }
 
-  (earlier, later) = either_side(grids, drawing)
+  (earlier, later) = either_side(grids, drawing, limit)
   if earlier < 0 or later == shot.size { return found }
   for before in shot[earlier] {
     for area in shot[drawing] {
@@ -137,11 +138,13 @@ pub fn remarks(grids: [Grid], drawing: Int) -> List<Remark> {
   found
 }
 
-// Returns the nearest drawings that differ from this one, which may be just outside the shot.
-pub fn either_side(grids: [Grid], drawing: Int) -> (Int, Int) {
-  var earlier = drawing, later = drawing
-  while earlier >= 0 and grids[earlier] == grids[drawing] { earlier -= 1 }
-  while later < grids.size and grids[later] == grids[drawing] { later += 1 }
+// Returns the nearest drawings that differ from this one in the copy. They may be just outside the
+// shot.
+pub fn either_side(grids: [Grid], drawing: Int, limit: Int) -> (Int, Int) {
+  here = filled(grids[drawing], limit)
+  var earlier = drawing - 1, later = drawing + 1
+  while earlier >= 0 and filled(grids[earlier], limit) == here { earlier -= 1 }
+  while later < grids.size and filled(grids[later], limit) == here { later += 1 }
   (earlier, later)
 }
 
@@ -204,7 +207,7 @@ pub data Lead { is_patch: Bool, area: Area, point: (Int, Int), here: u16, elsewh
 
 // Returns a drawing's `follow` lines, before any are left out as repeats.
 pub fn leads(grids: [Grid], drawing: Int, limit: Int, reach: Int) -> List<Lead> {
-  (earlier, later) = either_side(grids, drawing)
+  (earlier, later) = either_side(grids, drawing, limit)
   if earlier < 0 or later == grids.size { return [] }
   (before, here, after) = (areas(grids[earlier]), areas(grids[drawing]), areas(grids[later]))
   var found = List<Lead>()

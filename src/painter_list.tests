@@ -129,7 +129,7 @@ fn expect_every_gap_once(original: Shot) {
     list = text(shot, findings)
     for index, drawing in original.drawings {
       grid = grids[index]
-      (earlier, _) = model.either_side(grids, index)
+      (earlier, _) = model.either_side(grids, index, limit)
       before = if earlier >= 0 { pixel_rows(shot.drawings[earlier]) } else { [] }
       (_, rest) = list.cut_text("({drawing.name})\n")
       (lines, _) = (rest else "").cut_text("\n\n")
@@ -193,7 +193,7 @@ test "every hole has a true line, which says filled only if its pixels changed" 
 }
 
 fn hint_line(remark: model.Remark, grids: [Grid], drawing: Size) -> Text {
-  grid = grids[if remark.kind == "lost" { model.either_side(grids, drawing).0 } else { drawing }]
+  grid = grids[if remark.kind == "lost" { model.either_side(grids, drawing, 1).0 } else { drawing }]
   area = model.areas(grid).first_where(area => area.points[0] == remark.point) else panic("no area")
   (here, elsewhere) = (names[remark.here], names[remark.elsewhere])
   match remark.kind {
@@ -210,7 +210,7 @@ test "with nothing filled, the color hints' lines are the model's" (seed: u64) {
   grids = shot.drawings.map(drawing => pixel_rows(drawing))
   for index in 0..grids.size {
     expect lines_of(list, index).filter(line => not line.starts_with("bare"))
-      == model.remarks(grids, index).map(remark => hint_line(remark, grids, index))
+      == model.remarks(grids, index, 1).map(remark => hint_line(remark, grids, index))
   }
 }
 

@@ -9,7 +9,7 @@ import ./regions { Region, Regions }
 import ./shot { Drawing }
 import ./timing { Hold }
 
-// Returns the hold's hints that aren't repeats of one drawing's `suspects`. Those may be from the
+// Returns those of a drawing's hints that aren't repeats of its `suspects`. Those may be from the
 // original or the copy, so regions are compared in the copy, which `drawings` and `found` are of.
 pub fn leave_out(
   hints: [Hint],
@@ -23,7 +23,8 @@ pub fn leave_out(
 
   if hints.is_empty() { return [] }
 
-  // Only a hold's first drawing can have a `change`, so every suspect is about these two.
+  // A hold's drawings are the same in the copy, and only its first can have a `change`, so every
+  // suspect is about these two.
   (here, before) = (hold.first, hold.first - 1)
   told_here = Set.of(suspects.map(each => key(each.here, each.before, drawings[here], found[here])))
   told_before =

@@ -104,8 +104,8 @@ pub fn random_timing(seed: u64) -> Timing {
   Timing { once, held, shown }
 }
 
-// Makes a shot with holds, and gives about half of its drawings specks of their own, which any limit
-// above 1 fills again.
+// Makes a shot with holds, and gives about half of its drawings specks of their own, which any
+// limit above 1 fills again.
 pub fn random_specks(seed: u64) -> Shot {
   var rng = random.new(seed)
   shot = if seed % 4 == 0 { random_motion(seed) } else { random_timing(seed).held }
@@ -116,7 +116,9 @@ pub fn random_specks(seed: u64) -> Shot {
       (x, y) = (rng.below(rows[0].size), rng.below(rows.size))
       around = model.beside(rows, x, y).map(((column, row)) => rows[row][column])
       paint = rows[y][x]
-      if paint > 2 and around.size == 4 and around.has(paint)
+      if paint > 2
+          and around.size == 4
+          and around.has(paint)
           and around.all(each => each == paint or each is 1 | 2) {
         rows[y][x] = 0
       }

@@ -1,4 +1,5 @@
-// Finds the holds, where one drawing is shown several times in a row.
+// Finds the holds, where one drawing is shown several times in a row. They're found in the copy, so
+// that a speck doesn't end one.
 import ./pixels { all_pixels, number_at, start }
 import ./regions
 import ./shot { Drawing }
@@ -54,6 +55,36 @@ pub fn find_holds(drawings: [Drawing]) -> List<Hold> {
   }
 
   holds
+}
+
+// Each drawing's stand-in is in its hold, no later than it, and is its own stand-in.
+pub spec fn fit_stand_ins(stand_ins: [Size], holds: [Hold]) -> Bool {
+  stand_ins.size == holds.size and every i, each in stand_ins {
+    holds[i].first <= each <= i and holds[each] == holds[i] and stand_ins[each] == each
+  }
+}
+
+// Each drawing is the same as its stand-in, and so are those between them.
+pub spec fn are_stand_ins(stand_ins: [Size], holds: [Hold], drawings: [Drawing]) -> Bool {
+  fit_stand_ins(stand_ins, holds) and every i, each in stand_ins {
+    every k in each + 1..=i { is_repeat(drawings, k) }
+  }
+}
+
+// A hold's drawings may differ in the original. Those in a row that don't are only compared with
+// the hold's neighbors once, or a long hold would cost its length times its neighbors' size.
+// Returns each drawing's stand-in, which is the one that's compared for it.
+pub fn find_stand_ins(original: [Drawing], holds: [Hold]) -> List<Size> {
+  proved require fit(holds, original.size)
+  claim are_stand_ins(result, holds, original)
+
+  var stand_ins = List<Size>()
+  for i, hold in holds {
+    is_same = i > 0 and holds[i - 1] == hold and have_the_same_entries(original[i - 1], original[i])
+    stand_ins.push(if is_same { stand_ins[i - 1] } else { i })
+  }
+
+  stand_ins
 }
 
 // The two may have their runs split in different places.

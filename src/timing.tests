@@ -18,3 +18,9 @@ test "a hold is found whatever its names, and however its runs are split" (seed:
     expect hold.last == timing.shown.find_last_where(shown => shown == timing.shown[index])
   }
 }
+
+test "a drawing's stand-in is the first of those in a row that are the same in the original" {
+  holds = find_holds(shot_of(["hhh", "hhh", "hhh", "hhh", "hhh", "sss"]).drawings)
+  original = shot_of(["hhh", "hhh", "h.h", "h.h", "hhh", "sss"]).drawings
+  expect find_stand_ins(original, holds) == [0, 0, 2, 2, 4, 5]
+}

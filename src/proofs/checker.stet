@@ -53,10 +53,11 @@ spec fn are_the_hints(
   colors: Palette,
   drawing: Int,
   hold: Hold,
+  stand_in: Int,
 ) -> Bool {
   hint_rules.lists_the_recolored(hints, shot, colors, drawing)
-    and hint_rules.lists_the_lost(hints, shot, colors, hold)
-    and every hint in hints { is_real(hint, shot, colors, drawing, hold) }
+    and hint_rules.lists_the_lost(hints, shot, colors, hold, stand_in)
+    and every hint in hints { is_real(hint, shot, colors, drawing, hold, stand_in) }
 }
 
 proof fn hints_reach_the_findings(
@@ -68,10 +69,12 @@ proof fn hints_reach_the_findings(
   colors: Palette,
   drawing: Int,
   hold: Hold,
+  stand_in: Int,
 ) {
-  require filled.size == original.size, hold.first <= drawing <= hold.last < original.size
+  require filled.size == original.size,
+    hold.first <= stand_in <= drawing <= hold.last < original.size
   require every i in hold.first..hold.last {
-    timing.are_alike(original[i].drawing, original[i + 1].drawing)
+    timing.are_alike(filled[i].drawing, filled[i + 1].drawing)
   }
 
   require every i, each in original {
@@ -86,14 +89,14 @@ proof fn hints_reach_the_findings(
     original[drawing].found,
     findings.holes,
   )
-  require are_the_hints(in_copy, filled, colors, drawing, hold)
-  require are_the_hints(in_original, original, colors, drawing, hold)
+  require are_the_hints(in_copy, filled, colors, drawing, hold, hold.first)
+  require are_the_hints(in_original, original, colors, drawing, hold, stand_in)
   require hidden_hints.are_merged(findings.suspects, in_copy, in_original, filled, drawing, hold)
-  claim findings.give_the_hints(original, filled, colors, drawing, hold)
+  claim findings.give_the_hints(original, filled, colors, drawing, hold, stand_in)
 
   // Without this, the prover takes seconds to find which list of hints is meant.
   hint_rules.original_is_told(
-    in_original, findings.suspects, original, filled, colors, drawing, hold,
+    in_original, findings.suspects, original, filled, colors, drawing, hold, stand_in,
   )
   if drawing > 0 {
     prove every index, patch in original[drawing - 1].found.all {
@@ -103,11 +106,13 @@ proof fn hints_reach_the_findings(
         }
       }
     } by {
-      slip_rules.slip_is_shown_once(original, colors, drawing, index, wrong)
-      slip_rules.slip_is_hinted(in_original, original, colors, drawing, hold, index, wrong)
+      slip_rules.slip_is_shown_once(original, filled, colors, drawing, index, wrong)
       pixel = pixels.start(patch.first)
-      paint_stays(original[drawing - 1], filled[drawing - 1], pixel)
-      no_fill_splits_a_region(original[drawing], filled[drawing], findings.holes, pixel)
+      if pixels.number_at(filled[drawing].drawing, pixel) != patch.number {
+        slip_rules.slip_is_hinted(in_original, original, colors, drawing, hold, index, wrong)
+        paint_stays(original[drawing - 1], filled[drawing - 1], pixel)
+        no_fill_splits_a_region(original[drawing], filled[drawing], findings.holes, pixel)
+      }
     }
   }
 }
@@ -121,19 +126,23 @@ proof fn following_reaches_the_findings(
   limit: Int,
   reach: Reach?,
   hold: Hold,
+  stand_in: Int,
 ) {
   require hold.first < filled.size, every each in original { each.is_true() }
   require if reach is some(distance) {
-    follow_rules.are_the_hints(hints, follow_rules.scene(original, hold, colors, limit, distance))
+    follow_rules.are_the_hints(
+      hints,
+      follow_rules.scene(original, hold, stand_in, colors, limit, distance),
+    )
   } else {
     hints.size == 0
   }
 
   require follow_rules.lose_nothing(findings.followed, hints, findings.suspects, filled[hold.first])
-  claim findings.follow_what_moves(original, filled, colors, limit, reach, hold)
+  claim findings.follow_what_moves(original, filled, colors, limit, reach, hold, stand_in)
 
   if reach is some(distance)
-      and follow_rules.scene(original, hold, colors, limit, distance) is some(view) {
+      and follow_rules.scene(original, hold, stand_in, colors, limit, distance) is some(view) {
     follow_rules.hints_reach_the_list(
       view,
       hints,
@@ -181,8 +190,5 @@ proof fn paint_stays(before: Frame, after: Frame, pixel: Int) {
       and (region.number == 0 or now.number == region.number)
   }
 
-  pixels.runs_are_apart(after.drawing.runs)
-  prove if pixels.run_at(before.drawing.runs, pixel) >= 0 {
-    pixels.is_in(pixel, after.drawing.runs[pixels.run_at(before.drawing.runs, pixel)])
-  }
+  fill_rules.pixel_stays(before.drawing, after.drawing, pixel)
 }

@@ -1,6 +1,8 @@
 // What follows from filling exactly the safe holes.
 part of fill_rules
 
+import ../pixels
+
 pub proof fn stays_whole(before: Shot, after: Shot, limit: Int) {
   require before.is_whole(), is_filled_copy(before, after, limit)
   claim after.is_whole()
@@ -48,5 +50,18 @@ pub proof fn safe_fills_leave_no_seam(
           }
       }
     }
+  }
+}
+
+pub proof fn pixel_stays(before: Drawing, after: Drawing, pixel: Int) {
+  require keeps_the_artwork(before, after), 0 <= pixel < pixels.all_pixels
+  claim if pixels.number_at(before, pixel) >= 0 { pixels.number_at(after, pixel) >= 0 }
+  claim if pixels.number_at(before, pixel) > 0 {
+    pixels.number_at(after, pixel) == pixels.number_at(before, pixel)
+  }
+
+  pixels.runs_are_apart(after.runs)
+  prove if pixels.run_at(before.runs, pixel) >= 0 {
+    pixels.is_in(pixel, after.runs[pixels.run_at(before.runs, pixel)])
   }
 }

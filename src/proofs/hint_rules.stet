@@ -14,12 +14,12 @@ pub proof fn flicker_is_real(
   require is_mostly_in(shot[drawing], index, shot[drawing - 1], earlier)
   require suspect.here == shot[drawing].found.all[index],
     suspect.before == shot[drawing - 1].found.all[earlier]
-  claim has_a_pixel(suspect, shot, colors, drawing, drawing + 1)
+  claim has_a_pixel(suspect, shot, colors, drawing - 1, drawing, drawing + 1)
 
   prove every c in 0..shot[drawing + 1].found.all.size {
     if is_mostly_in(shot[drawing], index, shot[drawing + 1], c)
         and has_number(shot[drawing + 1], c, suspect.before.number) {
-      has_a_pixel(suspect, shot, colors, drawing, drawing + 1)
+      has_a_pixel(suspect, shot, colors, drawing - 1, drawing, drawing + 1)
     }
   } by {
     pixels.majorities_meet(shot[drawing], index, shot[drawing - 1], earlier, shot[drawing + 1], c)
@@ -39,7 +39,7 @@ pub proof fn change_is_real(
   require is_mostly_in(shot[drawing], index, shot[drawing - 1], earlier)
   require suspect.here == shot[drawing].found.all[index],
     suspect.before == shot[drawing - 1].found.all[earlier]
-  claim has_a_pixel(suspect, shot, colors, drawing, drawing + 1)
+  claim has_a_pixel(suspect, shot, colors, drawing - 1, drawing, drawing + 1)
 
   // Most of the region is in its match, so they share a pixel.
   pixels.majorities_meet(
@@ -57,25 +57,26 @@ pub proof fn lost_is_real(
   shot: [Frame],
   colors: Palette,
   hold: Hold,
+  drawing: Int,
   earlier: Int,
   index: Int,
 ) {
   require every each in shot { each.is_true() }
-  require is_absorbed(shot, colors, hold, earlier, index), suspect.kind == :lost
-  require suspect.here == shot[hold.first].found.all[index],
+  require is_absorbed(shot, colors, hold, drawing, earlier, index), suspect.kind == :lost
+  require suspect.here == shot[drawing].found.all[index],
     suspect.before == shot[hold.first - 1].found.all[earlier]
-  claim is_real_loss(suspect, shot, colors, hold)
+  claim is_real_loss(suspect, shot, colors, hold, drawing)
 
   prove every c in 0..shot[hold.last + 1].found.all.size {
     if is_mostly_in(shot[hold.first - 1], earlier, shot[hold.last + 1], c)
         and has_number(shot[hold.last + 1], c, suspect.before.number) {
-      is_real_loss(suspect, shot, colors, hold)
+      is_real_loss(suspect, shot, colors, hold, drawing)
     }
   } by {
     pixels.majorities_meet(
       shot[hold.first - 1],
       earlier,
-      shot[hold.first],
+      shot[drawing],
       index,
       shot[hold.last + 1],
       c,
@@ -91,9 +92,10 @@ pub proof fn original_is_told(
   colors: Palette,
   drawing: Int,
   hold: Hold,
+  stand_in: Int,
 ) {
   require lists_the_recolored(hints, original, colors, drawing)
-  require lists_the_lost(hints, original, colors, hold)
+  require lists_the_lost(hints, original, colors, hold, stand_in)
   require every hint in hints { is_told(hint, suspects, filled, drawing, hold) }
-  claim tells_of_the_original(suspects, original, filled, colors, drawing, hold)
+  claim tells_of_the_original(suspects, original, filled, colors, drawing, hold, stand_in)
 }

@@ -125,24 +125,36 @@ proof fn twins_are_alike(first: Frame, a: Int, second: Frame, b: Int, third: Fra
   pixels.size_is_right(second, b)
 }
 
-// A slip's drawing differs from both of its neighbors, so it isn't held.
+// Unless a fill has put it right, a slip's drawing differs from both of its neighbors in the copy,
+// so it isn't held.
 pub proof fn slip_is_shown_once(
   shot: [Frame],
+  filled: [Frame],
   colors: Palette,
   drawing: Int,
   index: Int,
   wrong: Int,
 ) {
-  require every each in shot { each.is_true() }
+  require filled.size == shot.size,
+    every i, each in shot {
+      each.is_true() and fill_rules.keeps_the_artwork(each.drawing, filled[i].drawing)
+    }
+
   require 0 < drawing < shot.size, 0 <= index < shot[drawing - 1].found.all.size
   require is_slip(shot, colors, drawing, index, wrong)
-  claim drawing + 1 < shot.size
-    and not timing.are_alike(shot[drawing - 1].drawing, shot[drawing].drawing)
-    and not timing.are_alike(shot[drawing].drawing, shot[drawing + 1].drawing)
 
-  patch = shot[drawing - 1].found.all[index]
+  spec patch = shot[drawing - 1].found.all[index]
+  claim drawing + 1 < shot.size
+  claim number_at(filled[drawing].drawing, start(patch.first)) == patch.number
+    or (not timing.are_alike(filled[drawing - 1].drawing, filled[drawing].drawing)
+      and not timing.are_alike(filled[drawing].drawing, filled[drawing + 1].drawing))
+
+  pixel = start(patch.first)
   first_is_inside(shot[drawing - 1], index)
-  prove number_at(shot[drawing + 1].drawing, start(patch.first)) == patch.number
+  prove number_at(shot[drawing + 1].drawing, pixel) == patch.number
+  fill_rules.pixel_stays(shot[drawing - 1].drawing, filled[drawing - 1].drawing, pixel)
+  fill_rules.pixel_stays(shot[drawing].drawing, filled[drawing].drawing, pixel)
+  fill_rules.pixel_stays(shot[drawing + 1].drawing, filled[drawing + 1].drawing, pixel)
 }
 
 pub proof fn slip_is_hinted(
@@ -158,7 +170,7 @@ pub proof fn slip_is_hinted(
   require 0 < drawing < shot.size, 0 <= index < shot[drawing - 1].found.all.size
   require is_slip(shot, colors, drawing, index, wrong), hold.first == drawing, hold.last == drawing
   require lists_the_recolored(suspects, shot, colors, drawing),
-    lists_the_lost(suspects, shot, colors, hold)
+    lists_the_lost(suspects, shot, colors, hold, drawing)
   claim any suspect in suspects {
     suspect.before == shot[drawing - 1].found.all[index]
       and suspect.here.number == wrong
@@ -189,7 +201,7 @@ pub proof fn slip_is_hinted(
       }
     }
 
-    prove is_absorbed(shot, colors, hold, index, merged)
+    prove is_absorbed(shot, colors, hold, drawing, index, merged)
     prove suspects.has(Suspect { kind: :lost, before: patch, here: region })
   }
 }
