@@ -286,6 +286,36 @@ test "an unpainted patch that's too large to fill is listed, unless it's backgro
   expect_list(drawings, list)
 }
 
+// Exactly half of the patch on the right has paint on either side, and the last touches no paint.
+test "an unpainted patch at the edge is listed if both neighbors have paint there" with scenarios {
+  drawings = """
+    hhhhhhhhhhhhssssssss ....hhhhhh....ssssss ....hhhhhh....ssssss hhhhhhhhhhhhssssssss
+    hhhhhhhhhhhhssssssss ....hhhhhh....ssssss ....hhhhhh....ssssss hhhhhhhhhhhhssssssss
+    hhhhhhhhhhhhssssssss ....hhhhhh....ssssss ....hhhhhh....ssssss hhhhhhhhhhhhssssssss
+    #################### #################### #################### ####################
+    ssssssssssssssss.... ssssssssssss........ ssssssssssss........ ssssssssssssssss....
+    ssssssssssssssss.... ssssssssssss........ ssssssssssss........ ssssssssssssssss....
+    ssssssssssssssss.... ssssssssssss........ ssssssssssss........ ssssssssssssssss....
+    #################### #################### #################### ####################
+    hhhhhhhhhhhhhhhhhhhh ....#hhhhhhhhhhhhhhh ....#hhhhhhhhhhhhhhh hhhhhhhhhhhhhhhhhhhh
+    hhhhhhhhhhhhhhhhhhhh ....#hhhhhhhhhhhhhhh ....#hhhhhhhhhhhhhhh hhhhhhhhhhhhhhhhhhhh
+    hhhhhhhhhhhhhhhhhhhh ....#hhhhhhhhhhhhhhh ....#hhhhhhhhhhhhhhh hhhhhhhhhhhhhhhhhhhh
+    """
+  list = """
+    Drawing 2 (A2)
+      bare    x 0, y 0 (12 pixels): touches "hair" and the edge of the drawing
+      bare    x 10, y 0 (12 pixels): touches "hair" and "skin"
+
+    Drawing 3 (A3)
+      bare    x 0, y 0 (12 pixels): touches "hair" and the edge of the drawing
+      bare    x 10, y 0 (12 pixels): touches "hair" and "skin"
+
+    4 drawings, 0 holes filled, 4 places to check.
+
+    """
+  expect_list(drawings, list)
+}
+
 test "an unpainted patch isn't listed twice in one drawing" with scenarios {
   drawings = """
     ##########  ##########  ##########  ##########  ##########  ##########
