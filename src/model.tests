@@ -59,6 +59,15 @@ pub fn bare(grid: Grid, limit: Int) -> List<Area> {
   )
 }
 
+// More than half of the area's pixels have paint in both of the drawing's neighbors, in the copy.
+pub fn is_painted_on_either_side(grids: [Grid], drawing: Int, limit: Int, area: Area) -> Bool {
+  (earlier, later) = either_side(grids, drawing, limit)
+  if earlier < 0 or later == grids.size { return false }
+  (before, after) = (filled(grids[earlier], limit), filled(grids[later], limit))
+  2 * area.points.count(((x, y)) => is_paint(before[y][x]) and is_paint(after[y][x]))
+    > area.points.size
+}
+
 pub fn paints_around(grid: Grid, area: Area) -> List<u16> {
   var paints = List<u16>()
   for (x, y) in area.points {

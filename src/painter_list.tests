@@ -1,6 +1,8 @@
 import ./holes
 import ./model { Area, Grid }
-import ./samples { pixel_rows, random_shot, random_slip, random_timing, shot_of }
+import ./samples {
+  pixel_rows, random_close_up, random_shot, random_slip, random_specks, random_timing, shot_of,
+}
 
 fn list_for(drawings: [Str]) -> Text {
   var shot = shot_of(drawings)
@@ -115,11 +117,31 @@ fn tells_of(line: Str, gap: Area, before: Grid) -> Bool {
     and model.areas(before).any(patch => points_at(line, patch) and model.is_mostly_in(patch, gap))
 }
 
-test "every unpainted region that touches paint and isn't at the edge is listed" (seed: u64) {
+test "every unpainted region that touches paint and isn't background is listed" (seed: u64) {
   expect_every_gap_once(random_shot(seed))
 }
 
 test "so it is in a hold" (seed: u64) { expect_every_gap_once(random_timing(seed).held) }
+
+test "so it is in a close-up, and in a hold with specks" (seed: u64) {
+  expect_every_gap_once(random_close_up(seed))
+  expect_every_gap_once(random_specks(seed))
+}
+
+// Otherwise the test above could pass without trying one.
+test "the random close-ups often have a gap at the edge that's owed a line, and one that isn't" {
+  var counts = Map<Bool, Int>()
+  for seed in 0..100 {
+    grids = random_close_up(u64(seed)).drawings.map(drawing => pixel_rows(drawing))
+    for area in model.areas(grids[1]) {
+      if area.number == 0 and area.points.size >= 4 and model.is_at_edge(grids[1], area) {
+        counts.increment(model.is_painted_on_either_side(grids, 1, 4, area))
+      }
+    }
+  }
+
+  expect counts.size == 2 and counts.all((_, count) => count >= 10)
+}
 
 fn expect_every_gap_once(original: Shot) {
   grids = original.drawings.map(drawing => pixel_rows(drawing))
@@ -134,8 +156,12 @@ fn expect_every_gap_once(original: Shot) {
       (_, rest) = list.cut_text("({drawing.name})\n")
       (lines, _) = (rest else "").cut_text("\n\n")
       for area in model.areas(grid) {
-        if area.number != 0 or model.is_at_edge(grid, area) { continue }
-        if model.paints_around(grid, area).is_empty() { continue }
+        if area.number != 0 or model.paints_around(grid, area).is_empty() { continue }
+        if model.is_at_edge(grid, area)
+            and not model.is_painted_on_either_side(grids, index, limit, area) {
+          continue
+        }
+
         told = lines.lines().filter(line => tells_of(line, area, before))
         expect not told.is_empty()
 

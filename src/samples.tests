@@ -130,6 +130,30 @@ pub fn random_specks(seed: u64) -> Shot {
   speckled
 }
 
+// Makes a shot that's mostly painted out to the frame, and leaves patches of its drawings unpainted.
+// Now and then a drawing is held.
+pub fn random_close_up(seed: u64) -> Shot {
+  var rng = random.new(seed)
+  width = 2 + rng.below(9)
+  height = 2 + rng.below(9)
+  var base = List.filled(height, List.filled(width, u16(3)))
+  for _ in 0..rng.below(8) { paint_rectangle(edit base, edit rng) }
+  var shot = empty_shot(width, height)
+  for _ in 0..3 + rng.below(3) {
+    var rows = copy base
+    for _ in 0..rng.below(3) { paint_rectangle(edit rows, edit rng) }
+    for _ in 0..rng.below(3) {
+      (top, left) = (rng.below(height), rng.below(width))
+      right = min(left + 1 + rng.below(4), width)
+      for y in top..min(top + 1 + rng.below(4), height) { rows[y][left..right].fill(0) }
+    }
+
+    for _ in 0..1 + rng.below(4) / 3 { add_drawing(edit shot, rows, edit rng) }
+  }
+
+  shot
+}
+
 fn paint_rectangle(edit rows: List<List<Number>>, edit rng: random.Rng) {
   number = [u16(0), 0, 0, 0, 1, 2, 3, 3, 4, 5, 6][rng.below(11)]
   reach = if number == 0 { 3 } else { 8 }
