@@ -7,7 +7,7 @@ None.
 1. My ink lines, and everything that I've already painted, are never changed.
 2. A hole is filled only if it's below the size limit and touches exactly one paint entry, and it gets that entry. Nothing at or above the limit is ever filled.
 3. Two entries are never taken for one because they look alike by day.
-4. Every hole below the limit is on my list, whether it was filled or left for me. So is every other unpainted region that touches paint and doesn't reach the edge, whatever its size.
+4. Every hole below the limit is on my list, whether it was filled or left for me. So is every other unpainted region that touches paint, whatever its size, if it doesn't reach the edge, or if more than half of its pixels have paint in both neighbors.
 5. A painted region that stays in place, and has one wrong color for one drawing between two right ones, is on my list if it keeps its shape, or if more than half of its outline is still there, or if it touches that color in the right ones. So a leak through a break in the line is listed. Unpainted counts as a color, and ink doesn't. A wrong color is never "corrected" for me, and a fill takes one off my list only by putting it right.
 6. The program never saves over my original file, and the copy that it saves is either whole or not written. Neither the list nor a sketch is ever printed into my original, nor the list into the copy, and `--list` never saves over either. It can't stop `> SHOT` from emptying the original, or messages from reaching it if standard error points there.
 7. A damaged file is refused, and not checked as if it were whole.
@@ -24,7 +24,7 @@ None.
 - For `color`, `change` and `lost`, colors are compared in the copy. So a tiny highlight that was left unpainted is filled with the color around it, and then listed as `lost`.
 - A fill can join or enlarge regions, and so hide a wrong color. The original is therefore compared too. Its hint is left out if the copy has one about the same two regions, or if the fills gave them one entry. Otherwise the line gives the colors, position and size in the original, and comes after the drawing's other color hints. So a hole that's filled with a color that the drawings beside it don't have there can be both "unpainted here" and `filled`.
 - In a hold, a `lost` line from the copy doesn't stand for a `change` from the original, or the other way round. Both are listed.
-- An unpainted region at or above the limit is taken for background if it reaches the edge or touches no paint. It's then listed only if it differs from its neighbors, where unpainted counts as a color.
+- An unpainted region at or above the limit is taken for background if it touches no paint, or if it reaches the edge and no more than half of its pixels have paint in both neighbors. A pixel counts only if both have paint at that very pixel. Background is listed only if a color hint tells of it, where unpainted counts as a color.
 - Ink regions aren't compared between drawings, on either side of a match.
 - Going back to the right entry after a `color` line isn't listed as a `change`, unless the copy gives one of the two lines and the original gives the other. A wrong color in the first drawing is listed as a `change` in the second.
 - A patch that doesn't touch the color that replaces it is `lost` only if its outline is still there, or if such patches add up to more than half of the region that replaces them. So a mouth that closes for one drawing, and takes its outline with it, isn't listed.

@@ -48,7 +48,7 @@ A *region* is a patch of pixels with one palette entry, joined side to side. A *
 |-|-|
 | `filled` | A hole that touched exactly one paint entry, and wasn't at the drawing's edge. It has that entry in the copy. Ink doesn't count as paint. |
 | `hole` | Any other hole. It's left as it was. |
-| `bare` | An unpainted region that's too large to be a hole, touches paint and doesn't reach the edge. It's left as it was, and listed in every drawing that has it, unless one of the lines below already says "unpainted here" of it. |
+| `bare` | An unpainted region that's too large to be a hole, and touches paint. If it reaches the edge, more than half of its pixels must also have paint of any entry in both neighbors, in the copy, or else it's taken for background. It's left as it was, and listed in every drawing that has it, unless one of the lines below already says "unpainted here" of it. |
 | `color` | The region's matches on both sides have one entry, and it has another. It's likely wrong. |
 | `change` | The region's match in the drawing before has another entry. Either could be the wrong one. |
 | `lost` | Both neighbors have a patch that has merged here into the color that it touches, as when a shadow is painted as hair. Or it has merged into another color while more than half of its outline is still there, as when a fill leaks through a break in the line. Or several patches have all become one other color. The position and size are from the neighbor before. Each drawing of a hold gets the line. |
@@ -65,6 +65,7 @@ Some mistakes can't be told from honest drawing, and aren't listed:
 - a leak whose outline has moved, so that half of it or less is where it was
 - a region that's flooded with ink
 - a blot of paint that only one drawing has
+- a patch at the edge that's left unpainted in the first or last drawing or hold, or that joins enough background to leave half of it or less with paint in both neighbors
 
 ## Following what moves
 `--follow PIXELS` adds two hints that don't need a region to stay in place. That number is the *reach*, from 1 to 500. Following compares only the original, and never changes the copy.
@@ -108,7 +109,7 @@ The rules that the code is held to are in src/*_rules.stet. The proofs take the 
 **Holes and bare patches**
 - Every hole is found once, even at the edge or with only ink around it, and nothing else is called a hole. If it was left, the reason is the true one.
 - The holes that are called filled are exactly the pixels that changed, and they have the entry that's named.
-- Every bare patch is found, unless a hint in its drawing already says that it's unpainted. Nothing else is called bare.
+- Every bare patch is found, at the edge too, unless a hint in its drawing already says that it's unpainted. Nothing else is called bare.
 - Each hole and bare patch has its true first pixel, size and paints.
 
 **Color hints**, which are `color`, `change` and `lost`
@@ -133,7 +134,7 @@ The rules that the code is held to are in src/*_rules.stet. The proofs take the 
 - All that's said of the copy, the findings and the exit code holds with `--list` too.
 
 **The exit code**
-- A check that gets to its end gives 0 if the findings are all fills, and otherwise 1. So with 0, whatever is still unpainted is at least as large as the limit, and reaches the edge or touches no paint. A wrong color that the hints miss still gives 0.
+- A check that gets to its end gives 0 if the findings are all fills, and otherwise 1. So with 0, whatever is still unpainted is at least as large as the limit. It touches no paint, or it reaches the edge and isn't mostly paint in both neighbors. A wrong color that the hints miss still gives 0.
 
 **Files**
 - A shot file is accepted if, and only if, it keeps to the format in src/file_rules.stet: its checksum is right, its drawings are complete, and they use only its palette. No file can crash the reader, short of running out of memory.

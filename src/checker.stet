@@ -1,11 +1,12 @@
 // Runs the checks over a whole shot.
 part proofs/checker
 
+import ./background
 import ./changes { Suspect }
 import ./fill_rules
 import ./follow_rules
 import ./following { Hint, Reach }
-import ./gap_rules
+import ./gap_rules { Sides, sides }
 import ./hidden_hints
 import ./hint_rules { frames, is_real }
 import ./holes { BarePatch, Gaps, Hole, Limit }
@@ -46,6 +47,7 @@ pub spec fn Findings.tell_the_gaps(
   self,
   before: Frame,
   after: Drawing,
+  around: Sides?,
   colors: Palette,
   limit: Int,
 ) -> Bool {
@@ -54,7 +56,7 @@ pub spec fn Findings.tell_the_gaps(
   hinted = @suspects.map(suspect => suspect.here) + @followed.map(hint => hint.here)
   gap_rules.lists_the_holes(drawing, found, colors, limit, @holes)
     and gap_rules.tells_the_fills(drawing, after, found, @holes)
-    and gap_rules.lists_the_bare_patches(drawing, found, colors, limit, hinted, @bare)
+    and gap_rules.lists_the_bare_patches(drawing, found, around, colors, limit, hinted, @bare)
 }
 
 // Each hint is true of the copy or of the original. None that either calls for is missing, and nor
@@ -111,9 +113,10 @@ pub spec fn Findings.are_right(
   drawing: Int,
   hold: Hold,
   stand_in: Int,
+  around: Sides?,
 ) -> Bool {
   0 <= drawing < min(original.size, filled.size)
-    and @tell_the_gaps(original[drawing], filled[drawing].drawing, colors, limit)
+    and @tell_the_gaps(original[drawing], filled[drawing].drawing, around, colors, limit)
     and @give_the_hints(original, filled, colors, drawing, hold, stand_in)
     and @follow_what_moves(original, filled, colors, limit, reach, hold, stand_in)
 }
@@ -144,6 +147,7 @@ pub spec fn are_right(
                 i,
                 holds[i],
                 stand_ins[i],
+                sides(after.drawings, holds[i]),
               )
             }
         }
@@ -176,6 +180,7 @@ pub fn check(edit shot: Shot, limit: Limit, reach: Reach? = none) -> List<Findin
   // The original is compared by the copy's holds too.
   holds = timing.find_holds(shot.drawings)
   stand_ins = timing.find_stand_ins(unfilled, holds)
+  bare = background.leave_out(gaps, unfilled, found, shot.drawings, holds, shot.palette)
   in_original = changes.find(unfilled, found, holds, stand_ins, shot.palette)
   followed = match reach {
     some(distance) =>
@@ -206,14 +211,36 @@ pub fn check(edit shot: Shot, limit: Limit, reach: Reach? = none) -> List<Findin
     ),
   )
 
-  findings = List.filled_by(shot.drawings.size, i => findings_of(gaps[i], suspects[i], hints[i]))
+  findings = List.filled_by(
+    shot.drawings.size,
+    i => findings_of(gaps[i].holes, bare[i], suspects[i], hints[i]),
+  )
   prove every i, each in findings {
-    each.are_right(original, filled, shot.palette, limit, reach, i, holds[i], stand_ins[i])
+    each.are_right(
+      original,
+      filled,
+      shot.palette,
+      limit,
+      reach,
+      i,
+      holds[i],
+      stand_ins[i],
+      sides(shot.drawings, holds[i]),
+    )
       and if each.are_all_filled() {
         gap_rules.leaves_only_background(original[i].drawing, shot.drawings[i], shot.palette, limit)
       }
   } by {
-    gaps_reach_the_findings(each, gaps[i], original[i], shot.drawings[i], shot.palette, limit)
+    gaps_reach_the_findings(
+      each,
+      gaps[i],
+      bare[i],
+      original[i],
+      shot.drawings[i],
+      sides(shot.drawings, holds[i]),
+      shot.palette,
+      limit,
+    )
     hints_reach_the_findings(
       each,
       in_copy[i],
@@ -244,11 +271,18 @@ pub fn check(edit shot: Shot, limit: Limit, reach: Reach? = none) -> List<Findin
 // A bare patch is left out if a color hint already says that it's unpainted. Filling doesn't change
 // such a region, so it's the same in both lists, but the hint may be from another drawing of the
 // hold.
-fn findings_of(gaps: Gaps, suspects: List<Suspect>, followed: List<Hint>) -> Findings {
-  claim result.come_from(gaps) and result.suspects == suspects and result.followed == followed
+fn findings_of(
+  holes: List<Hole>,
+  patches: [BarePatch],
+  suspects: List<Suspect>,
+  followed: List<Hint>,
+) -> Findings {
+  claim result.come_from(holes, patches)
+    and result.suspects == suspects
+    and result.followed == followed
 
   hinted =
     Set.of(suspects.map(suspect => suspect.here.key()) + followed.map(hint => hint.here.key()))
-  bare = gaps.bare.filter(patch => not hinted.has(patch.region.key()))
-  Findings { holes: gaps.holes, bare, suspects, followed }
+  bare = patches.filter(patch => not hinted.has(patch.region.key()))
+  Findings { holes, bare, suspects, followed }
 }

@@ -6,8 +6,10 @@ part proofs/gap_rules
 import ./fill_rules { gap_touches, is_paint, is_safe_fill }
 import ./holes { BarePatch, Hole, Verdict }
 import ./palette { Number, Palette }
+import ./pixels { Frame, all_pixels, count_below, frame, number_at }
 import ./regions { Region, Regions, are_regions, pixels_labeled, reaches_edge }
 import ./shot { Drawing }
+import ./timing { Hold }
 
 // `paints` has each paint entry that the region touches, once and in order, and nothing else.
 pub spec fn are_its_paints(
@@ -70,8 +72,8 @@ pub spec fn tells_the_fills(
   }
 }
 
-// The region is unpainted and too large for a hole, touches paint, and doesn't reach the edge.
-pub spec fn is_bare(
+// The region is unpainted and too large for a hole, and touches paint.
+pub spec fn is_large_gap(
   drawing: Drawing,
   found: Regions,
   colors: Palette,
@@ -81,10 +83,72 @@ pub spec fn is_bare(
   0 <= index < found.all.size
     and found.all[index].number == 0
     and found.all[index].pixels >= limit
-    and not found.all[index].is_at_edge
     and any number: u16 {
       is_paint(colors, number) and gap_touches(drawing.runs, found.of_run, index, number)
     }
+}
+
+// `gaps` are the large ones, truly described.
+pub spec fn lists_the_large_gaps(
+  drawing: Drawing,
+  found: Regions,
+  colors: Palette,
+  limit: Int,
+  gaps: [BarePatch],
+) -> Bool {
+  opaque
+  (every index, region in found.all {
+    if is_large_gap(drawing, found, colors, limit, index) {
+      any gap in gaps { gap.region == region }
+    }
+  })
+    and every gap in gaps {
+      any index, region in found.all {
+        region == gap.region
+          and is_large_gap(drawing, found, colors, limit, index)
+          and are_its_paints(drawing, found, colors, index, gap.paints)
+      }
+    }
+}
+
+// A drawing's two neighbors, in the copy.
+pub spec data Sides { before: Drawing, after: Drawing }
+
+// Returns none if the hold lacks a neighbor.
+pub spec fn sides(filled: [Drawing], hold: Hold) -> Sides? {
+  if not 0 < hold.first <= hold.last < filled.size - 1 { return none }
+  Sides { before: filled[hold.first - 1], after: filled[hold.last + 1] }
+}
+
+pub spec fn Sides.have_paint(self, colors: Palette, pixel: Int) -> Bool {
+  is_paint(colors, number_at(@before, pixel)) and is_paint(colors, number_at(@after, pixel))
+}
+
+// More than half of the region's pixels have paint in both neighbors.
+pub spec fn Sides.paint_most_of(self, picture: Frame, index: Int, colors: Palette) -> Bool {
+  opaque
+  2 * count_below(
+    all_pixels,
+    pixel => picture.region_at(pixel) == index and @have_paint(colors, pixel),
+  ) > picture.size(index)
+}
+
+pub spec fn is_background(picture: Frame, index: Int, around: Sides?, colors: Palette) -> Bool {
+  picture.found.all.get(index) is some(region)
+    and region.is_at_edge
+    and not (around is some(pair) and pair.paint_most_of(picture, index, colors))
+}
+
+pub spec fn is_bare(
+  drawing: Drawing,
+  found: Regions,
+  around: Sides?,
+  colors: Palette,
+  limit: Int,
+  index: Int,
+) -> Bool {
+  is_large_gap(drawing, found, colors, limit, index)
+    and not is_background(frame(drawing, found), index, around, colors)
 }
 
 // One of `others` has the region's entry, size and first pixel. It may be from another drawing of
@@ -102,6 +166,7 @@ pub spec fn is_among(region: Region, others: [Region]) -> Bool {
 pub spec fn lists_the_bare_patches(
   drawing: Drawing,
   found: Regions,
+  around: Sides?,
   colors: Palette,
   limit: Int,
   hinted: [Region],
@@ -109,14 +174,14 @@ pub spec fn lists_the_bare_patches(
 ) -> Bool {
   opaque
   (every index, region in found.all {
-    if is_bare(drawing, found, colors, limit, index) and not is_among(region, hinted) {
+    if is_bare(drawing, found, around, colors, limit, index) and not is_among(region, hinted) {
       any patch in patches { patch.region == region }
     }
   })
     and every patch in patches {
       not is_among(patch.region, hinted) and any index, region in found.all {
         region == patch.region
-          and is_bare(drawing, found, colors, limit, index)
+          and is_bare(drawing, found, around, colors, limit, index)
           and are_its_paints(drawing, found, colors, index, patch.paints)
       }
     }

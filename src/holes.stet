@@ -1,6 +1,6 @@
 // Finds the holes in a drawing, which are its unpainted regions below the size limit, and fills the
-// safe ones. This is the only code that changes a drawing. It also finds the bare patches, which
-// are too large to fill.
+// safe ones. This is the only code that changes a drawing. It also finds the gaps that are too
+// large to fill.
 import ./fill_rules
 import ./gap_rules
 import ./palette { Number, Palette, unpainted }
@@ -15,23 +15,20 @@ pub type Verdict = fill(Number) | no_paint | several_paints | at_edge
 // `paints` has the paint entries that the hole touches, in the palette's order.
 pub data Hole { region: Region, paints: List<Number>, verdict: Verdict }
 
-// An unpainted region that's too large for a hole, but doesn't look like background. `paints` is as
-// in a `Hole`.
+// An unpainted region that's too large for a hole, and touches paint. `paints` is as in a `Hole`.
 pub data BarePatch { region: Region, paints: List<Number> }
 
-// Both lists are in reading order. `holes` has every hole, whether it was filled or not.
-pub data Gaps { holes: List<Hole>, bare: List<BarePatch> }
+// Both lists are in reading order. `holes` has every hole, whether it was filled or not. Some of
+// the `large` gaps may be background, which only the drawing's neighbors can tell.
+pub data Gaps { holes: List<Hole>, large: List<BarePatch> }
 
 fn is_hole(region: Region, limit: Limit) -> Bool {
   region.number == unpainted and region.pixels < limit
 }
 
-// A gap that reaches the edge, or has only ink around it, is background.
-fn is_bare(region: Region, paints: Set<Number>, limit: Limit) -> Bool {
-  region.number == unpainted
-    and region.pixels >= limit
-    and paints.size > 0
-    and not region.is_at_edge
+// A gap that has only ink around it is background.
+fn is_large_gap(region: Region, paints: Set<Number>, limit: Limit) -> Bool {
+  region.number == unpainted and region.pixels >= limit and paints.size > 0
 }
 
 fn verdict(region: Region, paints: Set<Number>) -> Verdict {
@@ -114,7 +111,7 @@ pub fn fill(edit drawing: Drawing, found: Regions, colors: Palette, limit: Limit
   claim fill_rules.leaves_no_seam(old drawing, drawing, colors)
   claim gap_rules.lists_the_holes(old drawing, found, colors, limit, result.holes)
   claim gap_rules.tells_the_fills(old drawing, drawing, found, result.holes)
-  claim gap_rules.lists_the_bare_patches(old drawing, found, colors, limit, [], result.bare)
+  claim gap_rules.lists_the_large_gaps(old drawing, found, colors, limit, result.large)
 
   paints = touching_paints(drawing, found, colors)
   spec before = drawing
@@ -144,7 +141,8 @@ pub fn fill(edit drawing: Drawing, found: Regions, colors: Palette, limit: Limit
   }
 
   prove every index, region in found.all {
-    is_bare(region, paints[index], limit) == gap_rules.is_bare(before, found, colors, limit, index)
+    is_large_gap(region, paints[index], limit)
+      == gap_rules.is_large_gap(before, found, colors, limit, index)
   }
 
   prove gap_rules.lists_the_holes(before, found, colors, limit, gaps.holes)
@@ -175,20 +173,20 @@ fn gaps_among(all: [Region], paints: [Set<Number>], limit: Limit) -> Gaps {
   }
 
   claim every index, region in all {
-    if is_bare(region, paints[index], limit) {
-      any patch in result.bare { patch.region == region }
+    if is_large_gap(region, paints[index], limit) {
+      any patch in result.large { patch.region == region }
     }
   }
 
-  claim every patch in result.bare {
+  claim every patch in result.large {
     any index, region in all {
       region == patch.region
-        and is_bare(region, paints[index], limit)
+        and is_large_gap(region, paints[index], limit)
         and are_in_order(paints[index], patch.paints)
     }
   }
 
-  var holes = List<Hole>(), bare = List<BarePatch>()
+  var holes = List<Hole>(), large = List<BarePatch>()
   for index, region in all {
     if is_hole(region, limit) {
       holes.push(Hole {
@@ -196,10 +194,10 @@ fn gaps_among(all: [Region], paints: [Set<Number>], limit: Limit) -> Gaps {
         paints: in_order(paints[index]),
         verdict: verdict(region, paints[index]),
       })
-    } else if is_bare(region, paints[index], limit) {
-      bare.push(BarePatch { region, paints: in_order(paints[index]) })
+    } else if is_large_gap(region, paints[index], limit) {
+      large.push(BarePatch { region, paints: in_order(paints[index]) })
     }
   }
 
-  Gaps { holes, bare }
+  Gaps { holes, large }
 }

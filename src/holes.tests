@@ -50,16 +50,17 @@ test "filling matches the model, and a second pass changes nothing" (seed: u64) 
     for limit in [1, 2, 4, 200] {
       grid = pixel_rows(original)
       var drawing = copy original
-      Gaps { holes, bare } = fill(edit drawing, regions.find(drawing), shot.palette, limit)
+      Gaps { holes, large } = fill(edit drawing, regions.find(drawing), shot.palette, limit)
       expect pixel_rows(drawing) == model.filled(grid, limit)
       expect holes.map(hole => (hole.region.pixels, hole.paints))
         == model.holes(grid, limit).map(area => (area.points.size, model.paints_around(grid, area)))
-      expect bare.map(patch => (patch.region.pixels, patch.paints))
-        == model.bare(grid, limit).map(area => (area.points.size, model.paints_around(grid, area)))
+      expect large.map(patch => (patch.region.pixels, patch.paints))
+        == model.large_gaps(grid, limit)
+          .map(area => (area.points.size, model.paints_around(grid, area)))
 
       var again = copy drawing
       expect fill(edit again, regions.find(again), shot.palette, limit)
-        == Gaps { holes: holes.filter(hole => hole.verdict is not :fill(_)), bare }
+        == Gaps { holes: holes.filter(hole => hole.verdict is not :fill(_)), large }
       expect again == drawing
     }
   }

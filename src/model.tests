@@ -50,12 +50,18 @@ pub fn holes(grid: Grid, limit: Int) -> List<Area> {
   areas(grid).filter(area => area.number == 0 and area.points.size < limit)
 }
 
-pub fn bare(grid: Grid, limit: Int) -> List<Area> {
+pub fn large_gaps(grid: Grid, limit: Int) -> List<Area> {
   areas(grid).filter(
     area => area.number == 0
       and area.points.size >= limit
       and not paints_around(grid, area).is_empty()
-      and not is_at_edge(grid, area)
+  )
+}
+
+pub fn bare(grids: [Grid], drawing: Int, limit: Int) -> List<Area> {
+  large_gaps(grids[drawing], limit).filter(
+    area => not is_at_edge(grids[drawing], area)
+      or is_painted_on_either_side(grids, drawing, limit, area)
   )
 }
 

@@ -17,7 +17,7 @@ pub fn text(shot: Shot, findings: [Findings]) -> Text {
     for suspect in found.suspects { list.add(suspect_line(suspect, shot.palette)) }
     for hint in found.followed { list.add(follow_line(hint, shot.palette)) }
     for patch in found.bare {
-      list.add(line("bare", patch.region, touches(patch.paints, shot.palette)))
+      list.add(line("bare", patch.region, touches(patch.region, patch.paints, shot.palette)))
     }
 
     for hole in found.holes {
@@ -81,16 +81,16 @@ fn hole_line(hole: Hole, colors: Palette) -> Text {
   match hole.verdict {
     :fill(number) => line("filled", hole.region, "now {name(number, colors)}")
     :no_paint => line("hole", hole.region, "touches no paint")
-    :at_edge =>
-      line("hole", hole.region, "{touches(hole.paints, colors)} and the edge of the drawing")
-    :several_paints => line("hole", hole.region, touches(hole.paints, colors))
+    :at_edge | :several_paints =>
+      line("hole", hole.region, touches(hole.region, hole.paints, colors))
   }
 }
 
-fn touches(paints: [Number], colors: Palette) -> Text {
+fn touches(gap: Region, paints: [Number], colors: Palette) -> Text {
   names = paints.map(number => name(number, colors)).join(" and ")
   warning = if paints is [a, b] { night_warning(a, b, colors) } else { "" }
-  "touches {names}{warning}"
+  edge = if gap.is_at_edge and paints.size == 1 { " and the edge of the drawing" } else { "" }
+  "touches {names}{edge}{warning}"
 }
 
 fn name(number: Number, colors: Palette) -> Text {

@@ -181,6 +181,10 @@ fn place(area: Area) -> Text {
 
 fn touching(grid: Grid, area: Area) -> Text {
   paints = model.paints_around(grid, area).map(number => names[number])
+  if paints is [paint] and model.is_at_edge(grid, area) {
+    return "touches {paint} and the edge of the drawing"
+  }
+
   "touches {if paints.is_empty() { "no paint" } else { paints.join(" and ") }}"
 }
 
@@ -191,28 +195,35 @@ fn lines_of(list: Str, drawing: Size) -> List<Text> {
 }
 
 test "every hole has a true line, which says filled only if its pixels changed" (seed: u64) {
-  original = random_shot(seed)
+  expect_true_gaps(random_shot(seed))
+}
+
+test "so it has in a close-up, and no background is called bare" (seed: u64) {
+  expect_true_gaps(random_close_up(seed))
+}
+
+fn expect_true_gaps(original: Shot) {
+  grids = original.drawings.map(drawing => pixel_rows(drawing))
   for limit in [2, 4, 200] {
     var shot = copy original
     findings = checker.check(edit shot, limit)
     list = text(shot, findings)
-    for index, drawing in original.drawings {
-      (grid, after) = (pixel_rows(drawing), pixel_rows(shot.drawings[index]))
+    for index, grid in grids {
+      after = pixel_rows(shot.drawings[index])
       var left = List<Text>(), filled = List<Text>()
       for area in model.holes(grid, limit) {
         now = after[area.points[0].1][area.points[0].0]
         if now != 0 {
           filled.push("filled  {place(area)} now {names[now]}")
         } else {
-          has_one_paint = model.paints_around(grid, area).size == 1
-          edge = if has_one_paint { " and the edge of the drawing" } else { "" }
-          left.push("hole    {place(area)} {touching(grid, area)}{edge}")
+          left.push("hole    {place(area)} {touching(grid, area)}")
         }
       }
 
       lines = lines_of(list, index)
       expect lines.filter(line => line.cut(' ').0 is "hole" | "filled") == left + filled
-      bare = model.bare(grid, limit).map(area => "bare    {place(area)} {touching(grid, area)}")
+      bare =
+        model.bare(grids, index, limit).map(area => "bare    {place(area)} {touching(grid, area)}")
       expect lines.all(line => not line.starts_with("bare") or bare.has(line))
     }
   }

@@ -130,8 +130,8 @@ pub fn random_specks(seed: u64) -> Shot {
   speckled
 }
 
-// Makes a shot that's mostly painted out to the frame, and leaves patches of its drawings unpainted.
-// Now and then a drawing is held.
+// Makes a shot that's mostly painted out to the frame, and leaves patches of its drawings
+// unpainted. Now and then a drawing is held.
 pub fn random_close_up(seed: u64) -> Shot {
   var rng = random.new(seed)
   width = 2 + rng.below(9)

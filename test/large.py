@@ -242,6 +242,18 @@ def long_hold():
     assert check(shot, shot, 1, "--limit", "1", "--follow", "500") == lines
 
 
+def long_bare_hold():
+    """A patch at the edge that's unpainted for 5,000 drawings, between two of 500,000 runs."""
+    width, height, length = 50000, 10, 5000
+    right = run(width, HAIR) + (run(1, HAIR) + run(1, SKIN)) * (width // 2) * height
+    wrong = run(width, HAIR) + run(width, UNPAINTED) * height
+    moved = run(width, HAIR) + (run(1, SKIN) + run(1, HAIR)) * (width // 2) * height
+    shot = shot_file(width, height + 1, PALETTE, [right, *[wrong] * length, moved])
+    lines = check(shot, shot, 1)
+    bare = 'bare    x 0, y 1 (500,000 pixels): touches "hair" and the edge of the drawing'
+    assert lines[1:-1:2] == [bare] * length, lines[:4]
+
+
 def many_hidden_slips():
     """Forty thousand wrong colors, each beside a pinhole that joins its region to a larger one."""
     across, down = 8000, 5
@@ -288,5 +300,6 @@ largest_canvas_and_palette()
 longest_outline()
 many_leaks()
 long_hold()
+long_bare_hold()
 many_hidden_slips()
 checkerboard()

@@ -11,37 +11,40 @@ spec fn are_the_gaps(
   Frame { drawing, found } = before
   gap_rules.lists_the_holes(drawing, found, colors, limit, gaps.holes)
     and gap_rules.tells_the_fills(drawing, after, found, gaps.holes)
-    and gap_rules.lists_the_bare_patches(drawing, found, colors, limit, [], gaps.bare)
+    and gap_rules.lists_the_large_gaps(drawing, found, colors, limit, gaps.large)
 }
 
-spec fn Findings.come_from(self, gaps: Gaps) -> Bool {
+spec fn Findings.come_from(self, holes: [Hole], bare: [BarePatch]) -> Bool {
   opaque
   hinted = @suspects.map(suspect => suspect.here) + @followed.map(hint => hint.here)
-  @holes == gaps.holes
+  @holes == holes
     and (every patch in @bare {
-      gaps.bare.has(patch) and not gap_rules.is_among(patch.region, hinted)
+      bare.has(patch) and not gap_rules.is_among(patch.region, hinted)
     })
-    and every patch in gaps.bare { gap_rules.is_among(patch.region, hinted) or @bare.has(patch) }
+    and every patch in bare { gap_rules.is_among(patch.region, hinted) or @bare.has(patch) }
 }
 
 proof fn gaps_reach_the_findings(
   findings: Findings,
   gaps: Gaps,
+  bare: [BarePatch],
   before: Frame,
   after: Drawing,
+  around: Sides?,
   colors: Palette,
   limit: Int,
 ) {
   require before.is_true(), fill_rules.keeps_the_artwork(before.drawing, after)
-  require are_the_gaps(gaps, before, after, colors, limit), findings.come_from(gaps)
-  claim findings.tell_the_gaps(before, after, colors, limit)
+  require are_the_gaps(gaps, before, after, colors, limit), findings.come_from(gaps.holes, bare)
+  require background.are_left(bare, gaps.large, before, around, colors)
+  claim findings.tell_the_gaps(before, after, around, colors, limit)
   claim if findings.are_all_filled() {
     gap_rules.leaves_only_background(before.drawing, after, colors, limit)
   }
 
   if findings.are_all_filled() {
     gap_rules.nothing_is_left(
-      before.drawing, after, before.found, colors, limit, gaps.holes, gaps.bare,
+      before.drawing, after, before.found, around, colors, limit, gaps.holes, bare,
     )
   }
 }

@@ -5,6 +5,7 @@ pub proof fn nothing_is_left(
   before: Drawing,
   after: Drawing,
   found: Regions,
+  around: Sides?,
   colors: Palette,
   limit: Int,
   holes: [Hole],
@@ -13,7 +14,7 @@ pub proof fn nothing_is_left(
   require found.describes(before), fill_rules.keeps_the_artwork(before, after)
   require lists_the_holes(before, found, colors, limit, holes),
     tells_the_fills(before, after, found, holes)
-  require lists_the_bare_patches(before, found, colors, limit, [], patches)
+  require lists_the_bare_patches(before, found, around, colors, limit, [], patches)
   require patches.size == 0, every hole in holes { hole.verdict is :fill(_) }
   claim leaves_only_background(before, after, colors, limit)
 
@@ -26,7 +27,7 @@ pub proof fn nothing_is_left(
   prove every i, run in after.runs {
     if run.number == 0 {
       found.all[found.of_run[i]].pixels >= limit
-        and not is_bare(before, found, colors, limit, found.of_run[i])
+        and not is_bare(before, found, around, colors, limit, found.of_run[i])
     }
   }
 }

@@ -19,6 +19,32 @@ pub proof fn count_grows(
   if limit > 0 { count_grows(limit - 1, fewer, more, from, to) }
 }
 
+// `more` passes what `fewer` does, and also the pixels in `from..to` that pass `added`.
+pub proof fn count_grows_by(
+  limit: Int,
+  fewer: fn(Int) -> Bool,
+  more: fn(Int) -> Bool,
+  added: fn(Int) -> Bool,
+  from: Int,
+  to: Int,
+) {
+  require 0 <= from <= to, limit >= 0
+  require every pixel in 0..limit {
+    if from <= pixel < to {
+      more(pixel) == added(pixel) and not fewer(pixel)
+    } else {
+      more(pixel) == fewer(pixel)
+    }
+  }
+
+  claim count_below(limit, more)
+    == count_below(limit, fewer)
+      + count_below(min(to, limit), added)
+      - count_below(min(from, limit), added)
+
+  if limit > 0 { count_grows_by(limit - 1, fewer, more, added, from, to) }
+}
+
 // `whole` passes what either of two tests does, and no pixel passes both.
 pub proof fn counts_add(
   limit: Int,
