@@ -1,0 +1,70 @@
+#!/usr/bin/env python3
+"""Times the built program on shots of rings, where each region has many others within reach.
+
+Following may take at most four times as long as the same check without it. The times are the
+processor's, and the best of three, so that a busy machine doesn't change the answer.
+"""
+import math
+import os
+import struct
+import subprocess
+import zlib
+
+WIDTH, HEIGHT, DRAWINGS = 1920, 1080, 12
+
+
+def drawing(outlines):
+    """Each outline gives a row's left and right ends, or none, and is inside the one before it."""
+    runs = []
+    for y in range(HEIGHT):
+        ends = [pair for pair in (outline(y) for outline in outlines) if pair]
+        xs = [0, *[left for left, _ in ends], *[right for _, right in reversed(ends)], WIDTH]
+        runs += [struct.pack("<HH", xs[i + 1] - xs[i], 1 + i % 2) for i in range(len(xs) - 1)]
+    return b"\1A" + b"".join(runs)
+
+
+def circle(radius):
+    def outline(y):
+        if abs(y - 540) < radius:
+            half = math.isqrt(radius ** 2 - (y - 540) ** 2)
+            return 960 - half, 960 + half
+    return outline
+
+
+def write_shot(drawings):
+    shot = b"PNTSHOT\1" + struct.pack("<HHH", WIDTH, HEIGHT, 2)
+    shot += b"\5water\1\0\0\x80\0\0\x40\4foam\1" + b"\xff" * 6
+    shot += b"".join(drawings) * (DRAWINGS // len(drawings))
+    with open("in.shot", "wb") as file:
+        file.write(shot + struct.pack("<I", zlib.crc32(shot)))
+
+
+def check(*options):
+    """Returns the seconds that the check took, and its list."""
+    command = [os.environ["PROGRAM"], "check", "in.shot", "-o", "/dev/null", *options]
+    with subprocess.Popen(command, stdout=subprocess.PIPE) as process:
+        printed = process.stdout.read()
+        _, status, usage = os.wait4(process.pid, 0)
+    assert os.waitstatus_to_exitcode(status) in (0, 1), status
+    return usage.ru_utime + usage.ru_stime, printed
+
+
+def expect_quick_following(name, drawings):
+    """Returns the list without following, and the list with it."""
+    write_shot(drawings)
+    (plain, listed), (followed, also_listed) = map(min, zip(*[(check(), check("--follow", "60")) for _ in range(3)]))
+    assert followed <= 4 * plain, f"{name}: following took {followed:.2f} s, against {plain:.2f} s"
+    return listed, also_listed
+
+
+def ripples():
+    """The shot of ripples in REVIEWS.md, with fewer drawings."""
+    def rings(phase):
+        radii = [20 + phase + 6 * ring + width for ring in range(85) for width in (0, 2)]
+        return drawing([circle(radius) for radius in reversed(radii)])
+
+    plain, followed = expect_quick_following("ripples", [rings(0), rings(2), rings(4)])
+    assert followed == plain
+
+
+ripples()
