@@ -4,8 +4,10 @@
 Following may take at most four times as long as the same check without it. The times are the
 processor's, and the best of three, so that a busy machine doesn't change the answer.
 """
+import itertools
 import math
 import os
+import random
 import struct
 import subprocess
 import zlib
@@ -19,7 +21,7 @@ def drawing(outlines):
     for y in range(HEIGHT):
         ends = [pair for pair in (outline(y) for outline in outlines) if pair]
         xs = [0, *[left for left, _ in ends], *[right for _, right in reversed(ends)], WIDTH]
-        runs += [struct.pack("<HH", xs[i + 1] - xs[i], 1 + i % 2) for i in range(len(xs) - 1)]
+        runs += [struct.pack("<HH", xs[i + 1] - xs[i], 1 + i % 2) for i in range(len(xs) - 1) if xs[i] < xs[i + 1]]
     return b"\1A" + b"".join(runs)
 
 
@@ -67,4 +69,31 @@ def ripples():
     assert followed == plain
 
 
+def random_rings(seed, power, middle):
+    """Rings around row `middle`, of any spacing and slant. A power of 1 makes them diamonds, 2 ovals
+    and 8 nearly boxes. They're lopsided, so that no two have quite the same center.
+    """
+    rng = random.Random(seed)
+    gap, width = rng.choice([(6, 2), (8, 2), (9, 3), (12, 3)])
+    stretch, slant, lean = rng.uniform(1, 1.4), rng.uniform(-0.2, 0.2), rng.uniform(0, 0.1)
+
+    def ring(radius):
+        def outline(y):
+            if abs(y - middle) < radius:
+                half = stretch * (radius ** power - abs(y - middle) ** power) ** (1 / power)
+                x = 960 + slant * (y - middle)
+                return round(x - half * (1 - lean)), round(x + half * (1 + lean))
+        return outline
+
+    def rings(phase):
+        radii = [radius + each for radius in range(20 + phase * gap // 3, 520, gap) for each in (0, width)]
+        return drawing([ring(radius) for radius in reversed(radii)])
+
+    expect_quick_following(f"rings {seed}", [rings(0), rings(1), rings(2)])
+
+
 ripples()
+
+# The frame cuts the rings around the last row in half.
+for seed, (power, middle) in enumerate(itertools.product([1, 2, 8], [540, HEIGHT])):
+    random_rings(seed, power, middle)
