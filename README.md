@@ -155,4 +155,4 @@ The rules that the code is held to are in src/*_rules.stet. The proofs take the 
 - Reading the command line, passing the exit code on, exit codes 2 and 3, that a refusal writes nothing, and the sketches that `pack` reads and `show` prints.
 - That the copy and the saved list are each whole or not written, after a kill, a power loss or a failing disk. That isn't so for a path in /dev, such as `/dev/fd/3`.
 - That two runs, with and without `--list`, give the same bytes for the list and the copy, and that the totals are the list's last line. These are compared on random shots and large ones.
-- Real sizes. A shot of 240 drawings at 1920 × 1080, in an 18 MB file, takes about half a second and 120 MB. The whole shot is held in memory. With 300 regions in each drawing and `--follow 60`, it takes about a second. Following is slow where tens of thousands of regions have no twin, but many others of their entry within reach: one drawing of 100,000 such dashes takes 4 seconds with a reach of 60, and over a minute with 500.
+- Real sizes. A shot of 240 drawings at 1920 × 1080, in an 18 MB file, takes about half a second and 120 MB. The whole shot is held in memory. With 300 regions in each drawing and `--follow 60`, it takes about a second. On rings and ripples, following takes about twice as long as the check without it, and at most four times in the tests. Following is slow where tens of thousands of regions have no twin, but many others of their entry within reach: one drawing of 100,000 such dashes takes 4 seconds with a reach of 60, and over a minute with 500.

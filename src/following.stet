@@ -3,7 +3,7 @@
 import ./follow_rules { Scene, are_the_hints, scene }
 import ./hint_rules { frames }
 import ./holes { Limit }
-import ./palette { Palette }
+import ./palette { Number, Palette }
 import ./pixels { frame }
 import ./regions { Region, Regions }
 import ./shot { Drawing }
@@ -117,13 +117,16 @@ fn Comparison.lost_patches(self, wrong_colors: [Hint]) -> List<Hint> {
 
   var hints = List<Hint>()
   wrong = Set.of(wrong_colors.map(hint => (hint.here, hint.before.number)))
-  borders = regions.borders(@drawings[@hold.first - 1], @found[@hold.first - 1])
+  var borders = Set<(Size, Number)>()  // These are only found if a patch needs them.
   for index, patch in @before.all {
     step = @halfway_step(index) else continue
     (here, point) = landing(patch, step, @drawings[@drawing], @found[@drawing]) else continue
-    if @colors.is_paint(here.number)
-        and borders.has((index, here.number))
-        and not wrong.has((here, patch.region.number)) {
+    if not @colors.is_paint(here.number) or wrong.has((here, patch.region.number)) { continue }
+    if borders.is_empty() {
+      borders = regions.borders(@drawings[@hold.first - 1], @found[@hold.first - 1])
+    }
+
+    if borders.has((index, here.number)) {
       hints.push(Hint { kind: :lost_patch(point), before: patch.region, here })
     }
   }
@@ -161,7 +164,7 @@ fn Comparison.right_twin(self, index: Size) -> Region? {
       }
     }
 
-    if not @colors.is_paint(number) { continue }
+    if number == here.number or not @colors.is_paint(number) { continue }
     twin = @before.nearest_twin(shape, number, @reach) else continue
     if twins.is_nearer(@before.all, shape, twin, nearest)
         and @after.has_twin(shape, number, @reach) {

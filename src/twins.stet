@@ -12,14 +12,34 @@ import ./twin_rules { are_twins, center_x, center_y, moved }
 // A place in a drawing, or the step from one place to another.
 pub data Point { x: Int, y: Int }
 
-// `runs` are the region's own, in reading order.
+// `runs` are the region's own, in reading order. `blocks` are a rough outline of them, or empty if
+// they're few.
 pub type Shape {
   pub readonly region: Region,
   pub readonly center: Point,
   pub readonly runs: List<Run>,
+  blocks: List<Block>,
 }
   claim is_in_reading_order(@runs)
+  claim @blocks.size == 0 or are_its_blocks(@blocks, @runs, @center, @runs.size)
   claim @region.pixels == count_below(all_pixels, pixel => cover(@runs, pixel))
+
+// The runs that begin on one side of a shape's center, in one band of rows. `left` and `right` are
+// their outermost ends, measured from the center.
+data Block { left: Int = row, right: Int = -row, pixels: Int = 0 }
+
+// These only affect the speed.
+const band_rows = 8
+const few_runs = 64
+
+// Bands are counted out from the center, so that a place has the same index in every shape. Each
+// band has an even index for its left block, and the next for its right.
+fn block_index(run: Run, center: Point) -> Size {
+  claim result == block_of(run, center)
+
+  down = run.y - center.y
+  4 * (down.abs() / band_rows) + 2 * Int(down < 0) + Int(run.left >= center.x)
+}
 
 // The shape has the pixels and the center of this region.
 pub spec fn Shape.is_of(self, picture: Frame, index: Int) -> Bool {
@@ -107,7 +127,8 @@ fn shapes_in(drawing: Drawing, found: Regions) -> List<Shape> {
     proof runs_make_up_the_region(own, drawing, found, index)
     center = center_of(own)
     proof center_is_right(center, own, frame(drawing, found), index)
-    all.push(Shape { region: found.all[index], center, runs: own })
+    blocks = if own.size <= few_runs { [] } else { blocks_of(own, center) }
+    all.push(Shape { region: found.all[index], center, runs: own, blocks })
   }
 
   all
@@ -126,6 +147,27 @@ fn center_of(runs: [Run]) -> Point {
   }
 
   Point { x: (Int(left) + right - 1) / 2, y: (Int(runs[0].y) + runs[runs.size - 1].y) / 2 }
+}
+
+fn blocks_of(runs: [Run], center: Point) -> List<Block> {
+  proved require is_in_reading_order(runs)
+  claim are_its_blocks(result, runs, center, runs.size)
+
+  var blocks = List<Block>()
+  proof blocks_begin_empty(runs, center)
+  for done, run in runs {
+    invariant are_its_blocks(blocks, runs, center, done)
+
+    proof blocks_grow(runs, center, done)
+    index = block_index(run, center)
+    blocks.grow_to(index + 1, Block {})
+    edit block = blocks[index]
+    block.left = min(block.left, run.left - center.x)
+    block.right = max(block.right, run.right - center.x)
+    block.pixels += run.pixels()
+  }
+
+  blocks
 }
 
 // Returns the entry of each shape that's within reach of `shape`, and perhaps some others.
@@ -163,17 +205,19 @@ pub fn Shapes.nearest_twin(self, shape: Shape, number: Number, reach: Int) -> Si
   marks = try @marks.get(number)
 
   // The search widens in stages, or each dot of a pattern would be compared with all the others.
-  var radius = 1
+  var radius = 1, cleared = -1
   while radius < reach {
-    if nearest_among(@all, marks, shape, radius) is some(twin)
-        and shape.squared_distance(@all[twin]) <= radius * radius {
-      return twin
+    invariant every mark in marks { not shape.is_twin_of(@all[mark.index], cleared) }
+
+    match nearest_among(@all, marks, shape, radius, cleared) {
+      some(twin) => if shape.squared_distance(@all[twin]) <= radius * radius { return twin }
+      none => cleared = radius
     }
 
     radius *= 4
   }
 
-  nearest_among(@all, marks, shape, reach)
+  nearest_among(@all, marks, shape, reach, cleared)
 }
 
 pub fn Shapes.has_twin(self, shape: Shape, number: Number, reach: Int) -> Bool {
@@ -188,12 +232,14 @@ pub fn is_nearer(all: [Shape], shape: Shape, index: Size, other: Size?) -> Bool 
   (shape.squared_distance(all[index]), index) < (shape.squared_distance(all[rival]), rival)
 }
 
-fn nearest_among(all: [Shape], marks: [Mark], shape: Shape, reach: Int) -> Size? {
+// An earlier stage has found no twin within a reach of `cleared`, so those aren't compared again.
+fn nearest_among(all: [Shape], marks: [Mark], shape: Shape, reach: Int, cleared: Int) -> Size? {
   proved require are_in_order(marks),
     every mark in marks {
       mark.index < all.size and all[mark.index].center == Point { x: mark.x, y: mark.y }
     }
 
+  proved require every mark in marks { not shape.is_twin_of(all[mark.index], cleared) }
   claim if result is some(twin) {
     any mark in marks { mark.index == twin and shape.is_twin_of(all[twin], reach) }
   } else {
@@ -217,7 +263,9 @@ fn nearest_among(all: [Shape], marks: [Mark], shape: Shape, reach: Int) -> Size?
     } else if mark.x > x + reach {
       at = first_from(marks, mark.y + 1, x - reach)
     } else {
-      if is_nearer(all, shape, mark.index, nearest) and are_alike(shape, all[mark.index]) {
+      if max((mark.x - x).abs(), (mark.y - y).abs()) > cleared
+          and is_nearer(all, shape, mark.index, nearest)
+          and are_alike(shape, all[mark.index]) {
         nearest = mark.index
       }
 
@@ -254,7 +302,51 @@ fn are_alike(first: Shape, second: Shape) -> Bool {
   )
   larger = max(first.region.pixels, second.region.pixels)
   2 * min(first.region.pixels, second.region.pixels) > larger
+    and 2 * most_shared(first, second) > larger
     and 2 * shared_pixels(first.runs, first.step_to(second), second.runs) > larger
+}
+
+// A quick limit on the pixels that two shapes share, with their centers put together. Without it,
+// each of many rings would be compared run by run with all the others that it lies inside.
+fn most_shared(first: Shape, second: Shape) -> Int {
+  claim result >= shared_size(
+    first.runs,
+    second.center.x - first.center.x,
+    second.center.y - first.center.y,
+    second.runs,
+  )
+
+  if first.blocks.is_empty() or second.blocks.is_empty() {
+    proof shared_is_part_of_both(
+      first.runs,
+      second.center.x - first.center.x,
+      second.center.y - first.center.y,
+      second.runs,
+    )
+    return first.region.pixels
+  }
+
+  var most = 0
+  proof shared_in_no_blocks(first, second)
+  for index, block in first.blocks {
+    invariant most >= shared_in_blocks(first, index, second)
+
+    proof shared_in_one_more_block(first, index, second)
+    if block.meets_band(index, second.blocks) { most += block.pixels }
+  }
+
+  proof shared_in_all_blocks(first, second)
+  most
+}
+
+// The block at `index` has a column in common with one of the `others` in its band.
+fn Block.meets_band(self, index: Size, others: [Block]) -> Bool {
+  left_side = index - index % 2
+  @meets(others.get(left_side)) or @meets(others.get(left_side + 1))
+}
+
+fn Block.meets(self, block: Block?) -> Bool {
+  block is some(other) and @left < other.right and other.left < @right
 }
 
 // Counts the pixels of `first` that are in `second` once they've been moved by `step`.

@@ -2,7 +2,7 @@
 """Times the built program on shots of rings, where each region has many others within reach.
 
 Following may take at most four times as long as the same check without it. The times are the
-processor's, and the best of three, so that a busy machine doesn't change the answer.
+processor's, and a pair that fails is tried again, since a busy machine can slow either one.
 """
 import itertools
 import math
@@ -54,9 +54,11 @@ def check(*options):
 def expect_quick_following(name, drawings):
     """Returns the list without following, and the list with it."""
     write_shot(drawings)
-    (plain, listed), (followed, also_listed) = map(min, zip(*[(check(), check("--follow", "60")) for _ in range(3)]))
-    assert followed <= 4 * plain, f"{name}: following took {followed:.2f} s, against {plain:.2f} s"
-    return listed, also_listed
+    for _ in range(3):
+        (plain, listed), (followed, also_listed) = check(), check("--follow", "60")
+        if followed <= 4 * plain:
+            return listed, also_listed
+    raise AssertionError(f"{name}: following took {followed:.2f} s, against {plain:.2f} s")
 
 
 def ripples():

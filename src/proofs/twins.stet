@@ -240,3 +240,131 @@ pub proof fn search_is_right(from: Shapes, first: Frame, to: Shapes, second: Fra
     twins_by_shapes(one, first, a, other, second, b, reach)
   }
 }
+
+// This is `block_index` with no limit on the center, so that claims can use it of any.
+spec fn block_of(run: Run, center: Point) -> Int {
+  down = run.y - center.y
+  4 * (down.abs() / band_rows) + 2 * Int(down < 0) + Int(run.left >= center.x)
+}
+
+// The pixel is in one of the first `done` runs, and that run is in this block.
+spec fn is_in_block(runs: [Run], center: Point, done: Int, index: Int, pixel: Int) -> Bool {
+  at = run_at(runs, pixel)
+  0 <= at < done and block_of(runs[at], center) == index
+}
+
+spec fn block_size(runs: [Run], center: Point, done: Int, index: Int) -> Int {
+  opaque
+  count_below(all_pixels, pixel => is_in_block(runs, center, done, index, pixel))
+}
+
+// Each of the first `done` runs is inside its block, and is counted there.
+spec fn are_its_blocks(blocks: [Block], runs: [Run], center: Point, done: Int) -> Bool {
+  (every i in 0..min(done, runs.size) {
+    blocks.get(block_of(runs[i], center)) is some(block)
+      and block.left <= runs[i].left - center.x
+      and runs[i].right - center.x <= block.right
+  })
+    and every index: Size {
+      block_size(runs, center, done, index)
+        == if index < blocks.size { blocks[index].pixels } else { 0 }
+    }
+}
+
+proof fn blocks_begin_empty(runs: [Run], center: Point) {
+  claim every index: Size { block_size(runs, center, 0, index) == 0 }
+
+  prove every index: Size { block_size(runs, center, 0, index) == 0 } by {
+    pixels.count_is_zero(all_pixels, pixel => is_in_block(runs, center, 0, index, pixel))
+  }
+}
+
+proof fn blocks_grow(runs: [Run], center: Point, done: Int) {
+  require is_in_reading_order(runs), 0 <= done < runs.size
+  claim every index: Size {
+    block_size(runs, center, done + 1, index)
+      == block_size(runs, center, done, index)
+        + if index == block_of(runs[done], center) { runs[done].right - runs[done].left } else { 0 }
+  } by {
+    pixels.runs_are_apart(runs)
+    pixels.count_grows(
+      all_pixels,
+      pixel => is_in_block(runs, center, done, index, pixel),
+      pixel => is_in_block(runs, center, done + 1, index, pixel),
+      start(runs[done]),
+      if index == block_of(runs[done], center) { end(runs[done]) } else { start(runs[done]) },
+    )
+  }
+}
+
+spec fn is_shared_in_blocks(first: Shape, done: Int, second: Shape, pixel: Int) -> Bool {
+  at = run_at(first.runs, pixel)
+  at >= 0
+    and block_of(first.runs[at], first.center) < done
+    and cover(
+      second.runs,
+      moved(pixel, second.center.x - first.center.x, second.center.y - first.center.y),
+    )
+}
+
+// Counts the shared pixels that are in the first shape's first `done` blocks.
+spec fn shared_in_blocks(first: Shape, done: Int, second: Shape) -> Int {
+  opaque
+  count_below(all_pixels, pixel => is_shared_in_blocks(first, done, second, pixel))
+}
+
+proof fn shared_in_no_blocks(first: Shape, second: Shape) {
+  claim shared_in_blocks(first, 0, second) == 0
+
+  pixels.count_is_zero(all_pixels, pixel => is_shared_in_blocks(first, 0, second, pixel))
+}
+
+proof fn shared_in_one_more_block(first: Shape, done: Size, second: Shape) {
+  require done < first.blocks.size, second.blocks.size > 0
+
+  spec may_share = first.blocks[done].meets_band(done, second.blocks)
+  claim shared_in_blocks(first, done + 1, second)
+    <= shared_in_blocks(first, done, second) + if may_share { first.blocks[done].pixels } else { 0 }
+
+  if may_share {
+    prove first.blocks[done].pixels == block_size(first.runs, first.center, first.runs.size, done)
+    pixels.parts_cover(
+      all_pixels,
+      pixel => is_shared_in_blocks(first, done, second, pixel),
+      pixel => is_in_block(first.runs, first.center, first.runs.size, done, pixel),
+      pixel => is_shared_in_blocks(first, done + 1, second, pixel),
+    )
+  } else {
+    prove every pixel in 0..all_pixels {
+      is_shared_in_blocks(first, done + 1, second, pixel)
+        == is_shared_in_blocks(first, done, second, pixel)
+    } by {
+      to = moved(pixel, second.center.x - first.center.x, second.center.y - first.center.y)
+      (a, b) = (run_at(first.runs, pixel), run_at(second.runs, to))
+      if a >= 0 and b >= 0 {
+        prove pixel % row == pixel - first.runs[a].y * row
+        prove first.runs[a].y - first.center.y == second.runs[b].y - second.center.y
+      }
+    }
+
+    pixels.counts_agree(
+      all_pixels,
+      pixel => is_shared_in_blocks(first, done + 1, second, pixel),
+      pixel => is_shared_in_blocks(first, done, second, pixel),
+    )
+  }
+}
+
+proof fn shared_in_all_blocks(first: Shape, second: Shape) {
+  require first.blocks.size > 0
+
+  spec (across, down) = (second.center.x - first.center.x, second.center.y - first.center.y)
+  claim shared_in_blocks(first, first.blocks.size, second)
+    == shared_size(first.runs, across, down, second.runs)
+
+  pixels.counts_agree(
+    all_pixels,
+    pixel => is_shared_in_blocks(first, first.blocks.size, second, pixel),
+    pixel => cover(first.runs, pixel) and cover(second.runs, moved(pixel, across, down)),
+  )
+}
