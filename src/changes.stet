@@ -209,8 +209,12 @@ fn Comparison.absorbed(self, hold: Hold, drawing: Size) -> List<(Size, Size)> {
 
   before = @found[hold.first - 1]
   after = @found[hold.last + 1]
-  across = @covers(hold.first - 1, hold.last + 1)
   inward = if drawing > hold.first { @covers(hold.first - 1, drawing) } else { @links[drawing - 1] }
+
+  // Most drawings have no region under another color, and then the neighbors needn't be compared.
+  if not @paints_over_any(before, inward, drawing) { return [] }
+
+  across = @covers(hold.first - 1, hold.last + 1)
   onward = if drawing < hold.last { @covers(drawing, hold.last + 1) } else { @links[drawing] }
   var pairs = List<(Size, Size)>()
   for earlier, region in before.all {
@@ -227,6 +231,16 @@ fn Comparison.absorbed(self, hold: Hold, drawing: Size) -> List<(Size, Size)> {
   }
 
   pairs
+}
+
+// One of the regions `before` is mostly in a region of the drawing that has another color.
+fn Comparison.paints_over_any(self, before: Regions, inward: Covers, drawing: Size) -> Bool {
+  for earlier, region in before.all {
+    index = inward.forward[earlier] else continue
+    if @is_other_color(@number(drawing, index), region.number) { return true }
+  }
+
+  false
 }
 
 fn Comparison.covers(self, earlier: Size, later: Size) -> Covers {

@@ -38,6 +38,7 @@ pub fn overlapping_runs(first: [Run], second: [Run], rows_down: u16) -> List<(Si
   }
 
   var pairs = List<(Size, Size)>()
+  pairs.reserve(first.size + second.size)
   var i: Size = 0, j: Size = 0
   while i < first.size and j < second.size {
     // Every overlap of a run that has been passed, in either list, has been found.
@@ -211,6 +212,7 @@ pub fn find(drawing: Drawing) -> Regions {
   runs = drawing.runs
   earliest = earliest_runs(drawing)
   var all = List<Region>(), of_run = List<Size>()
+  of_run.reserve(runs.size)
   for i, run in runs {
     invariant of_run.size == i
     invariant every k in 0..i {
