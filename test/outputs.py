@@ -1,5 +1,6 @@
 #!/usr/bin/env python3
 """Gives the built program a file or a pipe for its copy and its list, by every kind of name."""
+import itertools
 import os
 import resource
 import subprocess
@@ -49,7 +50,86 @@ def a_file_is_not_left_in_part_through_its_descriptor():
         assert (result.returncode, result.stdout) == (2, b"") and name.encode() in result.stderr, result
 
 
+def with_links(names):
+    """Returns the names, and for each, a link to it and a link to that link."""
+    for index, name in enumerate(names):
+        os.symlink(name, f"link-{index}")
+        os.symlink(f"link-{index}", f"chain-{index}")
+    return names + [f"{kind}-{index}" for kind in ["link", "chain"] for index in range(len(names))]
+
+
+def descriptor_names(number):
+    """Returns names for a descriptor that the program is given as `number` and as standard input."""
+    os.symlink("/dev/fd", "descriptors")
+    folders = [
+        "/dev/fd", "//dev/./fd/", "/dev/fd/../fd", "/dev/shm/../fd", "/../dev/fd", os.path.relpath("/dev/fd"),
+        "descriptors", "/proc/self/fd", f"/proc/{os.getpid()}/fd",
+    ]
+    return with_links([f"{folder}/{number}" for folder in folders] + ["/dev/stdin"])
+
+
+def files():
+    return {name: read(name) for name in os.listdir() if not os.path.islink(name)}
+
+
+def a_file_that_can_be_replaced_is_whole_or_as_it_was():
+    start_afresh()
+    here = os.getcwd()
+    names = with_links(["f", f"{here}/f", f"/dev/..{here}/f", f"/dev/shm/../..{here}/f"])
+    for name, (arguments, exit_code, whole) in itertools.product(names, USES):
+        write("f", OLDER)
+        assert run([*arguments, name], room=100).returncode == 3 and read("f") == OLDER, name
+        assert run([*arguments, name]).returncode == exit_code and read("f") == whole, name
+
+
+def any_other_name_for_a_file_is_refused():
+    """Nothing is written, with a full disk or without, and whatever the descriptor was opened for."""
+    for mode, room in [("ab", 100), ("r+b", None), ("rb", None)]:
+        start_afresh()
+        folder = os.open(".", os.O_RDONLY)
+        with open("f", mode) as file:
+            names = descriptor_names(file.fileno()) + [f"/dev/fd/{folder}/f", f"/dev/fd/{folder}/new"]
+            commands = [arguments for arguments, _, _ in USES] + [["check", "../shot", "-o", "copy", "--list"]]
+            for name, arguments in itertools.product(names, commands):
+                result = run([*arguments, name], room, stdin=file, pass_fds=[file.fileno(), folder])
+                assert files() == {"f": OLDER}, result
+                assert (result.returncode, result.stdout) == (2, b"") and name.encode() in result.stderr, result
+        os.close(folder)
+
+
+def standard_output_and_error_are_streams():
+    for name, (arguments, exit_code, whole) in itertools.product(["/dev/stderr", "/dev/fd/2"], USES):
+        start_afresh()
+        with open("f", "ab") as file:
+            assert run([*arguments, name], stderr=file).returncode == exit_code
+        assert read("f") == OLDER + whole
+
+    for name in ["/dev/stdout", "/dev/fd/1"]:
+        start_afresh()
+        with open("f", "ab") as file:
+            assert run(["pack", "../sketch", "-o", name], stdout=file).returncode == 0
+        assert read("f") == OLDER + read("../shot")
+
+
+def a_name_that_leads_nowhere_is_a_failed_write():
+    start_afresh()
+    for name, (arguments, _, _) in itertools.product(["/dev/fd/99", "/dev/null/f", "/dev/nowhere/f"], USES):
+        assert run([*arguments, name]).returncode == 3, name
+
+
 write("sketch", SKETCH.encode())
 assert run(["pack", "sketch", "-o", "shot"]).returncode == 0
+LIST = run(["check", "shot", "-o", "copy"]).stdout
 
+# Each use of a name has the arguments before it, the usual exit code and what the name should get.
+USES = [
+    (["pack", "../sketch", "-o"], 0, read("shot")),
+    (["check", "../shot", "-o"], 1, read("copy")),
+    (["check", "../shot", "-o", "/dev/null", "--list"], 1, LIST),
+]
+
+a_file_that_can_be_replaced_is_whole_or_as_it_was()
+standard_output_and_error_are_streams()
+a_name_that_leads_nowhere_is_a_failed_write()
+any_other_name_for_a_file_is_refused()
 a_file_is_not_left_in_part_through_its_descriptor()
