@@ -9,14 +9,14 @@ None.
 3. Two entries are never taken for one because they look alike by day.
 4. Every hole below the limit is on my list, whether it was filled or left for me. So is every other unpainted region that touches paint, whatever its size, if it doesn't reach the edge, or if more than half of its pixels have paint in both neighbors.
 5. A painted region that stays in place, and has one wrong color for one drawing between two right ones, is on my list if it keeps its shape, or if more than half of its outline is still there, or if it touches that color in the right ones. So a leak through a break in the line is listed. Unpainted counts as a color, and ink doesn't. A wrong color is never "corrected" for me, and a fill takes one off my list only by putting it right.
-6. The program never saves over my original file, and the copy that it saves is either whole or not written. Neither the list nor a sketch is ever printed into my original, nor the list into the copy, and `--list` never saves over either. It can't stop `> SHOT` from emptying the original, or messages from reaching it if standard error points there.
+6. The program never saves over my original file. Neither the list nor a sketch is ever printed into my original, nor the list into the copy, and `--list` never saves over either. It can't stop `> SHOT` from emptying the original, or messages from reaching it if standard error points there.
 7. A damaged file is refused, and not checked as if it were whole.
 8. A patch that's listed as `lost` when its drawing is shown once is listed in every drawing of the hold when that drawing is held, however long, and whether or not its neighbors are held. If specks make a hold's drawings differ, that's so of the lines that the copy gives, but one that only the original gives may be in just some of them.
 9. With `--follow`, a painted region of at least the limit that keeps its shape, moves within the reach, and has a wrong paint or none for one drawing or hold between two right ones, is on my list, unless a neighbor has a twin with the wrong entry.
 10. `follow` never calls a region wrong or lost if it only moves within the reach, keeping its shape and entry.
 11. `--follow` never changes the copy, or takes a place off my list.
 12. The list that `--list` saves is, byte for byte, the one that I'd get without `--list`, and so is the copy.
-13. The list's file is never left holding part of a list.
+13. Standard output and error aside, a regular file that's given as the copy or the list is whole or as it was, under any name.
 14. Without `--follow`, if a check exits with 0, so does a check of its copy with the same limit.
 
 ## Other rules
@@ -39,6 +39,7 @@ None.
 - The copy is written even if nothing was filled, and replaces any file of that name other than the input. If it can't be written, no list is printed or saved.
 - `--list FILE` saves the copy, then FILE, and then prints only the totals. FILE is written even if there's nothing to check. If it can't be, the copy stays, nothing is printed, and the exit code is 3.
 - A `--list` that names the shot, the copy or the file that standard output goes to is refused with exit code 2, before anything is written. Only regular files count for the last two, so `-o /dev/null --list /dev/null` works. If FILE turns out to be the copy only once that's saved, as with a link to nothing or a disk that ignores case, the copy stays and the exit code is 3.
+- A new file in a folder that's named by its descriptor, as in `/dev/fd/3/new`, is refused as `/dev/fd/3` is. A descriptor that isn't open is a failed write, with exit code 3. A descriptor that leads to the same file as standard output or error counts as that stream.
 - If the totals can't be printed, the copy and FILE both stay, and the exit code is 3.
 - `pack` prints nothing, so it doesn't look at where standard output goes.
 - A shot may have no drawings, and two drawings may have the same name.

@@ -30,13 +30,18 @@ If standard output is the shot or the copy, under any name or link, `check` and 
 - Pointing standard error at the shot, as with `2>> SHOT` or `>> SHOT 2>&1`, puts any message into it.
 - A program at the other end of a pipe, such as `tee`, can write wherever it's told to. And `--help` is printed without looking at any file.
 
+## Where the copy and the list can go
+This goes for `check -o`, `--list` and `pack -o`.
+- **A regular file** is replaced in one step, so it's whole or as it was. That can't be done through a descriptor, so a name such as `/dev/fd/3`, or a link to one, is refused if it leads to a regular file. The exit code is 2, and nothing is written.
+- **Standard output and standard error** are streams, even if they go to a file, so a write to `/dev/stdout` or `/dev/stderr` that fails can leave a part.
+
 ## Saving the list
 `--list FILE` saves the whole list in FILE, and prints only its last line. The exit code is the same.
 
     $ out/paintcheck check out/turn.shot -o out/turn-filled.shot --list out/list.txt
     3 drawings, 2 holes filled, 2 places to check.
 
-The copy is saved first, then FILE, and the totals are printed last. FILE is written even if there's nothing to check, and replaces any file of that name in one step, so it never holds part of a list. A path in /dev, such as `/dev/stderr`, is a stream and can't be replaced, so it's written directly.
+The copy is saved first, then FILE, and the totals are printed last. FILE is written even if there's nothing to check, and replaces any file of that name in one step, so it never holds part of a list.
 - If the shot or an option is refused, or the copy can't be written, FILE is left as it was.
 - If FILE can't be written, the copy stays, nothing is printed on standard output, and the exit code is 3. No folder is made.
 - FILE can't be the shot, the copy or the file that standard output goes to, under any name or link. That's refused with exit code 2, and nothing is written. If a name only leads to the copy once that's saved, the copy stays and the exit code is 3. Don't add `> FILE` as well, since the shell would empty it first.
@@ -141,6 +146,7 @@ The rules that the code is held to are in src/*_rules.stet. The proofs take the 
 
 ## What's checked as it runs
 - Before each save, the output is checked not to be the input file. If the list goes to a regular file, that's also checked not to be the copy. It's proved that `check` never saves without these checks. That `pack` spares its sketch is only tested.
+- Before anything is written, each output is checked to be one that can be replaced in one step, or not a regular file, or a standard stream. It's proved that no save skips this check.
 - Before a list, its totals or a sketch is printed to a regular file, that's checked not to be the file that was read, or one that was saved. It's proved that no such printing skips this check. It relies on `/dev/stdout` leading to standard output, which is only tested.
 - Neither check can protect a shot that's piped in, since the program can't tell which file it came from.
 - Outside the reader, an index or a sum that isn't proved safe stops the program if it goes wrong.
@@ -153,6 +159,6 @@ The rules that the code is held to are in src/*_rules.stet. The proofs take the 
 - The rest of following: which twin is nearest, that no lost patch is missed, where one lands, the order of the lines, that repeats are left out, and that every other line stays as it was, apart from a `bare` one that gives way. These are tested against examples, and a pixel-by-pixel model on random shots that move.
 - That src/file_rules.stet says what FORMAT.md does, against bytes worked out by hand and files written by a separate script. Which names are allowed is only tested too.
 - Reading the command line, passing the exit code on, exit codes 2 and 3, that a refusal writes nothing, and the sketches that `pack` reads and `show` prints.
-- That the copy and the saved list are each whole or not written, after a kill, a power loss or a failing disk. That isn't so for a path in /dev, such as `/dev/fd/3`.
+- That the copy and the saved list are each whole or not written, after a kill, a power loss or a failing disk. Which names are refused, as `/dev/fd/3` is, is only tested too.
 - That two runs, with and without `--list`, give the same bytes for the list and the copy, and that the totals are the list's last line. These are compared on random shots and large ones.
 - Real sizes. A shot of 240 drawings at 1920 × 1080, in an 18 MB file, takes about half a second and 120 MB. The whole shot is held in memory. With 300 regions in each drawing and `--follow 60`, it takes about a second. On rings and ripples, following takes about twice as long as the check without it, and at most four times in the tests. Following is slow where tens of thousands of regions have no twin, but many others of their entry within reach: one drawing of 100,000 such dashes takes 4 seconds with a reach of 60, and over a minute with 500.

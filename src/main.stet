@@ -1,5 +1,6 @@
 // The command line. Only this module reads or writes files.
 import cli
+import file_details
 import io
 import system
 import ./checker
@@ -13,6 +14,11 @@ import ./shot_file
 import ./sketch
 
 claim never uses files except [files.read, save_shot, save_list]
+
+// No save skips the check that its file can be replaced in one step.
+claim before io.save(path, _, _) {
+  any refuse_unreplaceable(file) returned _ { file.path() == path }
+}
 
 // No list or sketch is printed into a regular file that was read or saved.
 claim never uses Stdout except [io.write_stdout, io.with_stdout, cli.read, cli.report]
@@ -38,6 +44,7 @@ claim before io.with_stdout(_) {
 }
 
 const standard_output: Path = "/dev/stdout"
+const standard_error: Path = "/dev/stderr"
 
 spec fn is_regular_file(stat: io.Stat?) -> Bool { stat is some(file) and file.kind == :file }
 
@@ -163,7 +170,12 @@ fn check(source: cli.File, options: Check) -> u8 {
 
   refuse_to_print_into_shot(source)
   refuse_to_print_into_copy(options.out)
-  if options.list is some(list_file) { refuse_misplaced_list(list_file, source, options.out) }
+  refuse_unreplaceable(options.out)
+  if options.list is some(list_file) {
+    refuse_misplaced_list(list_file, source, options.out)
+    refuse_unreplaceable(list_file)
+  }
+
   var shot = read_shot(source)
   spec unfilled = shot
   findings = checker.check(edit shot, options.limit, options.follow)
@@ -187,6 +199,7 @@ fn check(source: cli.File, options: Check) -> u8 {
 }
 
 fn pack(source: cli.File, options: Pack) {
+  refuse_unreplaceable(options.out)
   text = io.read_text(source.path()) catch e { fail Failure.refused(e.unquoted()) }
   shot = sketch.parse(text) catch e { fail Failure.refused("{source}: {e}") }
   save_shot(shot, source.path(), options.out.path())
@@ -215,6 +228,46 @@ fn refuse_misplaced_list(file: cli.File, source: cli.File, out: cli.File) {
   // A path that can't be looked at is reported when it's used, so a bad --list still gets a copy.
   use = other_use(file.path(), source.path(), out.path()) catch _ { return }
   if use is some(name) { fail Failure.refused("--list can't be {name}") }
+}
+
+fn refuse_unreplaceable(file: cli.File) {
+  // A path that can't be looked at can't be saved either, and is reported then.
+  is_refused = is_behind_descriptor(file) catch _ { return }
+  if is_refused {
+    fail Failure.refused(
+      "{file}: a file can't be replaced in one step by this name, so give its own"
+    )
+  }
+}
+
+// A save can't replace a regular file that it reaches through a descriptor. It would write one in
+// place by a name such as /dev/fd/3, and it won't follow a link to one.
+fn is_behind_descriptor(file: cli.File) -> Bool {
+  names = names_in_dev(file.text())
+  stat = io.stat(file.path()) else {
+    // This would be a new file, in a folder that's open as a descriptor.
+    return names is ["fd", _, _, ..] | ["stdin" | "stdout" | "stderr", _, ..]
+  }
+
+  if stat.kind != :file or is_standard_stream(file.path()) { return false }
+  if names is [first, ..] and first != "shm" { return true }
+  _ = file_details.resolve_link(file.path()) catch io.Error { reason: :denied, .. } { return true }
+  false
+}
+
+// Returns the names that come after /dev, or none at all if the path doesn't plainly lead there.
+// `io.save` goes by the spelling too.
+fn names_in_dev(path: Str) -> List<Str> {
+  names = path.split('/').filter(name => name is not "" | ".")
+  if path.starts_with("/") and names is ["dev", ..] and not names.has("..") {
+    names[1..]
+  } else {
+    []
+  }
+}
+
+fn is_standard_stream(file: Path) -> Bool {
+  io.is_same_file(file, standard_output) or io.is_same_file(file, standard_error)
 }
 
 // Only a regular file counts, since printing can't damage a pipe or a device.
