@@ -117,6 +117,14 @@ def a_name_that_leads_nowhere_is_a_failed_write():
         assert run([*arguments, name]).returncode == 3, name
 
 
+def the_list_can_go_to_another_command():
+    start_afresh()
+    script = '"$0" check ../shot -o copy --list >(cat > list.txt); code=$?; wait $!; exit $code'
+    result = subprocess.run(["bash", "-c", script, PROGRAM], capture_output=True)
+    assert (result.returncode, result.stderr) == (1, b""), result
+    assert read("list.txt") == LIST and result.stdout == LIST.splitlines(keepends=True)[-1]
+
+
 write("sketch", SKETCH.encode())
 assert run(["pack", "sketch", "-o", "shot"]).returncode == 0
 LIST = run(["check", "shot", "-o", "copy"]).stdout
@@ -133,3 +141,4 @@ standard_output_and_error_are_streams()
 a_name_that_leads_nowhere_is_a_failed_write()
 any_other_name_for_a_file_is_refused()
 a_file_is_not_left_in_part_through_its_descriptor()
+the_list_can_go_to_another_command()
