@@ -1,5 +1,6 @@
 #!/usr/bin/env python3
 """Gives the built program a file or a pipe for its copy and its list, by every kind of name."""
+import concurrent.futures
 import itertools
 import os
 import resource
@@ -11,7 +12,7 @@ TOP = os.getcwd()
 OLDER = b"older contents\n"
 
 # The shot and its list are each larger than a pipe can hold, and the list has places to check.
-SKETCH = "size 4 3\npaint a #c08040 #403060 hair\n" + "\ndrawing A\naaaa\na.a.\naaaa\n" * 3000
+SKETCH = "size 4 3\npaint a #c08040 #403060 hair\n" + "\ndrawing A\naaaa\na.a.\naaaa\n" * 5000
 
 
 def run(arguments, room=None, **options):
@@ -117,6 +118,62 @@ def a_name_that_leads_nowhere_is_a_failed_write():
         assert run([*arguments, name]).returncode == 3, name
 
 
+def run_with_reader(arguments, name, reader, writer, wanted=-1):
+    """Reads that many bytes of a pipe, or all of them, and closes it. Returns the result and those."""
+    def read_pipe():
+        with open(reader, "rb") as pipe:
+            return pipe.read(wanted)
+
+    with concurrent.futures.ThreadPoolExecutor() as pool:
+        received = pool.submit(read_pipe)
+        try:
+            result = run([*arguments, name], stdin=writer, pass_fds=[writer])
+        finally:
+            os.close(writer)
+        return result, received.result()
+
+
+def open_pipe(is_named, writer):
+    """Opens a new pipe for writing as this descriptor, and returns one to read it by."""
+    if is_named:
+        ends = os.open("pipe", os.O_RDONLY | os.O_NONBLOCK), os.open("pipe", os.O_WRONLY)
+        os.set_blocking(ends[0], True)
+    else:
+        ends = os.pipe()
+    os.dup2(ends[1], writer)
+    os.close(ends[1])
+    return ends[0]
+
+
+def a_pipe_gets_what_a_file_would():
+    """If its reader leaves early, that's a failed write."""
+    writer = 50
+    for is_named in [False, True]:
+        start_afresh()
+        os.mkfifo("pipe")
+        os.symlink("pipe", "to-pipe")
+        names = descriptor_names(writer) + (["pipe", os.path.abspath("pipe"), "to-pipe"] if is_named else [])
+        for name, (arguments, exit_code, whole) in itertools.product(names, USES):
+            result, received = run_with_reader(arguments, name, open_pipe(is_named, writer), writer)
+            assert (result.returncode, result.stderr) == (exit_code, b"") and received == whole, result
+
+            result, _ = run_with_reader(arguments, name, open_pipe(is_named, writer), writer, wanted=1)
+            assert (result.returncode, result.stdout) == (3, b"") and name.encode() in result.stderr, result
+
+
+def one_pipe_is_not_given_both_the_copy_and_the_list():
+    start_afresh()
+    os.mkfifo("pipe")
+    for copy, name in itertools.product(["pipe", "/dev/fd/50"], repeat=2):
+        result, received = run_with_reader(["check", "../shot", "-o", copy, "--list"], name, open_pipe(True, 50), 50)
+        assert (result.returncode, result.stderr, received) == (2, b"paintcheck: --list can't be the copy\n", b""), result
+
+    # Standard output is a stream, so it can take both.
+    totals = LIST.splitlines(keepends=True)[-1]
+    result = run(["check", "../shot", "-o", "/dev/stdout", "--list", "/dev/stdout"])
+    assert result.stdout == read("../copy") + LIST + totals
+
+
 def the_list_can_go_to_another_command():
     start_afresh()
     script = '"$0" check ../shot -o copy --list >(cat > list.txt); code=$?; wait $!; exit $code'
@@ -141,4 +198,6 @@ standard_output_and_error_are_streams()
 a_name_that_leads_nowhere_is_a_failed_write()
 any_other_name_for_a_file_is_refused()
 a_file_is_not_left_in_part_through_its_descriptor()
+a_pipe_gets_what_a_file_would()
+one_pipe_is_not_given_both_the_copy_and_the_list()
 the_list_can_go_to_another_command()
