@@ -33,6 +33,7 @@ If standard output is the shot or the copy, under any name or link, `check` and 
 ## Where the copy and the list can go
 This goes for `check -o`, `--list` and `pack -o`.
 - **A regular file** is replaced in one step, so it's whole or as it was. That can't be done through a descriptor, so a name such as `/dev/fd/3`, or a link to one, is refused if it leads to a regular file. The exit code is 2, and nothing is written.
+- **A pipe**, named or not, gets the same bytes as a file would, so `--list >(cat > list.txt)` works. The program waits for a named pipe to have a reader. If the reader leaves early, the exit code is 3. One pipe can't take both the copy and the list.
 - **Standard output and standard error** are streams, even if they go to a file, so a write to `/dev/stdout` or `/dev/stderr` that fails can leave a part.
 
 ## Saving the list
@@ -136,6 +137,7 @@ The rules that the code is held to are in src/*_rules.stet. The proofs take the 
 **Saving the list**
 - With `--list`, all of the list's text is handed over for saving in FILE, and only once the copy is saved. Nothing else is saved.
 - Standard output gets nothing until FILE is saved, and then only the totals.
+- Only a path that was seen to be a pipe is opened as one, for the list or the copy.
 - All that's said of the copy, the findings and the exit code holds with `--list` too.
 
 **The exit code**
@@ -159,6 +161,6 @@ The rules that the code is held to are in src/*_rules.stet. The proofs take the 
 - The rest of following: which twin is nearest, that no lost patch is missed, where one lands, the order of the lines, that repeats are left out, and that every other line stays as it was, apart from a `bare` one that gives way. These are tested against examples, and a pixel-by-pixel model on random shots that move.
 - That src/file_rules.stet says what FORMAT.md does, against bytes worked out by hand and files written by a separate script. Which names are allowed is only tested too.
 - Reading the command line, passing the exit code on, exit codes 2 and 3, that a refusal writes nothing, and the sketches that `pack` reads and `show` prints.
-- That the copy and the saved list are each whole or not written, after a kill, a power loss or a failing disk. Which names are refused, as `/dev/fd/3` is, is only tested too.
+- That the copy and the saved list are each whole or not written, after a kill, a power loss or a failing disk. Which names are refused, as `/dev/fd/3` is, is only tested too, and so is what arrives in a pipe.
 - That two runs, with and without `--list`, give the same bytes for the list and the copy, and that the totals are the list's last line. These are compared on random shots and large ones.
 - Real sizes. A shot of 240 drawings at 1920 × 1080, in an 18 MB file, takes about half a second and 120 MB. The whole shot is held in memory. With 300 regions in each drawing and `--follow 60`, it takes about a second. On rings and ripples, following takes about twice as long as the check without it, and at most four times in the tests. Following is slow where tens of thousands of regions have no twin, but many others of their entry within reach: one drawing of 100,000 such dashes takes 4 seconds with a reach of 60, and over a minute with 500.

@@ -1,5 +1,6 @@
 // The command line. Only this module reads or writes files.
 import cli
+import file_changes
 import file_details
 import io
 import system
@@ -16,7 +17,7 @@ import ./sketch
 claim never uses files except [files.read, save_shot, save_list]
 
 // No save skips the check that its file can be replaced in one step.
-claim before io.save(path, _, _) {
+claim before save(path, _) {
   any refuse_unreplaceable(file) returned _ { file.path() == path }
 }
 
@@ -28,7 +29,7 @@ claim before io.write_stdout(_) {
     output == standard_output
       and if is_regular_file(stat) {
         (every io.read(path, _) returned _ { io.is_same_file(path, output) returned false })
-          and every io.save(path, _, _) returned _ { io.is_same_file(path, output) returned false }
+          and every save(path, _) returned _ { io.is_same_file(path, output) returned false }
       }
   }
 }
@@ -38,7 +39,7 @@ claim before io.with_stdout(_) {
     output == standard_output
       and if is_regular_file(stat) {
         (every io.read(path, _) returned _ { io.is_same_file(path, output) returned false })
-          and io.save never called
+          and save never called
       }
   }
 }
@@ -108,14 +109,14 @@ fn check(source: cli.File, options: Check) -> u8 {
   // Nothing is saved over the file that was read. What's saved first is that file, with its safe
   // holes filled. The only other save is of the whole list, once the copy is written.
   claim io.read.calls.size <= 1
-  claim io.save.calls.size <= if options.list is none { 1 } else { 2 }
-  claim before io.save(path, saved, _) {
+  claim save.calls.size <= if options.list is none { 1 } else { 2 }
+  claim before save(path, saved) {
     any io.read(from, _) returned file {
       io.is_same_file(from, path) returned false
-        and if io.save never called {
+        and if save never called {
           path == options.out.path() and is_filled_file(file, saved, options.limit)
         } else {
-          io.save(options.out.path()) returned _
+          save(options.out.path()) returned _
             and is_apart_from_copy(path, options.out.path())
             and is_list_save(path, saved, options)
         }
@@ -131,7 +132,7 @@ fn check(source: cli.File, options: Check) -> u8 {
           is_file_of(file, before)
             and before.is_whole()
             and checker.are_right(findings, before, after, options.limit, options.follow)
-        }) and any io.save(_, saved, _) returned _ { is_file_of(saved, after) }
+        }) and any save(_, saved) returned _ { is_file_of(saved, after) }
       }
     }
   }
@@ -164,7 +165,7 @@ fn check(source: cli.File, options: Check) -> u8 {
   // With --list, nothing is printed until all of the list is saved.
   claim before io.write_stdout(_) {
     if options.list is not none {
-      any io.save(path, saved, _) returned _ { is_list_save(path, saved, options) }
+      any save(path, saved) returned _ { is_list_save(path, saved, options) }
     }
   }
 
@@ -283,13 +284,17 @@ fn read_shot(source: cli.File) -> Shot {
 }
 
 fn save_shot(shot: Shot, source: Path, out: Path) {
-  claim before io.save(path, _, _) { io.is_same_file(source, path) returned false }
-  claim before io.save(path, saved, _) { path == out and is_file_of(saved, shot) }
-  claim never uses files except [files.read, io.save]
+  claim before save(path, _) { io.is_same_file(source, path) returned false }
+  claim before save(path, saved) { path == out and is_file_of(saved, shot) }
+  claim if succeeds {
+    any save(_, saved) returned _ { is_file_of(saved, shot) }
+  }
+
+  claim never uses files except [files.read, save]
 
   {
     if io.is_same_file(source, out) { fail Failure.refused("--out can't be the input file") }
-    io.save(out, shot_file.encode(shot))
+    save(out, shot_file.encode(shot))
   } catch io.Error(e) {
     fail Failure.write_failed(e.unquoted())
   }
@@ -298,7 +303,7 @@ fn save_shot(shot: Shot, source: Path, out: Path) {
 // Call this once the copy is saved. It looks at the files again, since some names only lead to the
 // copy once it exists, as with a link to nothing or a disk that ignores case.
 fn save_list(list: Str, source: Path, out: Path, file: cli.File) {
-  claim never uses files except [files.read, io.save]
+  claim never uses files except [files.read, save]
 
   problem = "the copy was written, but the list couldn't be saved in {file}"
   {
@@ -306,22 +311,45 @@ fn save_list(list: Str, source: Path, out: Path, file: cli.File) {
       fail Failure.write_failed("{problem}: it's {use}")
     }
 
-    io.save(file.path(), list)
+    save(file.path(), list)
   } catch io.Error(e) {
     fail Failure.write_failed("{problem}: {e.reason}")
   }
 }
+
+fn save(path: Path, contents: [u8]) {
+  // All of the contents are handed over, once. Only a pipe is opened to be written in place.
+  claim never uses files except [files.read, io.save, file_changes.create, io.File.add]
+  claim io.save.calls.size + io.File.add.calls.size <= 1
+  claim if succeeds { io.save returned _ or io.File.add returned _ }
+  claim before io.save(to, saved, _) { to == path and saved == contents }
+  claim before io.File.add(_, added) { file_changes.create(path) returned _ and added == contents }
+  claim before file_changes.create(to, _) {
+    to == path and any io.stat(seen) returned some(stat) { seen == path and stat.kind == :pipe }
+  }
+
+  if is_pipe(path) { file_changes.create(path).add(contents) } else { io.save(path, contents) }
+}
+
+fn is_pipe(path: Path) -> Bool { io.stat(path) is some(stat) and stat.kind == :pipe }
 
 // Says what else the list's file is in this run, if anything.
 fn other_use(file: Path, source: Path, out: Path) -> Str? {
   if io.is_same_file(source, file) { return "the shot" }
   if is_standard_output(file) { return "standard output" }
 
-  // A device, such as /dev/null, can take both the copy and the list.
-  if io.stat(file) is some(stat) and stat.kind != :file { return none }
+  // A device, such as /dev/null, can take both the copy and the list, and so can a standard stream.
+  // In any other pipe, the list would become part of the copy.
+  if io.stat(file) is some(stat) and stat.kind != :file {
+    is_shared = stat.kind == :pipe and not is_standard_stream(file) and io.is_same_file(out, file)
+    return if is_shared { "the copy" } else { none }
+  }
+
   if io.is_same_file(out, file) { return "the copy" }
 
-  // The copy may not exist yet. Two paths are one if each is within the other.
+  // The copy may not exist yet. Two paths are one if each is within the other, but a pipe may have
+  // no full path to compare.
+  if is_pipe(out) { return none }
   if io.is_within(file, out) and io.is_within(out, file) { "the copy" } else { none }
 }
 

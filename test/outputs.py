@@ -158,7 +158,19 @@ def a_pipe_gets_what_a_file_would():
             assert (result.returncode, result.stderr) == (exit_code, b"") and received == whole, result
 
             result, _ = run_with_reader(arguments, name, open_pipe(is_named, writer), writer, wanted=1)
-            assert (result.returncode, result.stdout) == (3, b"") and name.encode() in result.stderr, result
+            assert (result.returncode, result.stdout) == (3, b""), result
+            assert f"{name}: it's closed".replace("/./", "/") in result.stderr.decode().replace("/./", "/"), result
+
+
+def a_pipe_can_go_with_a_file_or_another_pipe():
+    for copy, listed in itertools.product([">(cat > copy)", "copy"], [">(cat > list)", "list"]):
+        start_afresh()
+
+        # The readers hold standard error open, so this waits for them too.
+        script = f'"$0" check ../shot -o {copy} --list {listed}'
+        result = subprocess.run(["bash", "-c", script, PROGRAM], capture_output=True)
+        assert (result.returncode, result.stderr) == (1, b""), result
+        assert read("copy") == read("../copy") and read("list") == LIST
 
 
 def one_pipe_is_not_given_both_the_copy_and_the_list():
@@ -199,5 +211,6 @@ a_name_that_leads_nowhere_is_a_failed_write()
 any_other_name_for_a_file_is_refused()
 a_file_is_not_left_in_part_through_its_descriptor()
 a_pipe_gets_what_a_file_would()
+a_pipe_can_go_with_a_file_or_another_pipe()
 one_pipe_is_not_given_both_the_copy_and_the_list()
 the_list_can_go_to_another_command()
