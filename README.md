@@ -25,9 +25,12 @@ Build it with `stet release -o out/paintcheck`, and try it on a tiny shot:
 
 [FORMAT.md](FORMAT.md) describes both kinds of file. The exit code is 0 if nothing is left to check, 1 if the list has places to check, 2 for bad input or options, and 3 if the copy, the list or its totals couldn't be written.
 
-If standard output is the shot or the copy, under any name or link, `check` and `show` exit with 2 and write only a message on standard error. Only regular files count, so pipes and `/dev/null` work as usual. These can't be prevented:
+If standard output is the shot or the copy, under any name or link, `check` and `show` exit with 2 and write only a message on standard error. Only regular files count, so pipes and `/dev/null` work as usual. These aren't prevented:
 - `> SHOT` destroys the shot, since the shell empties it before the program starts. `> COPY` empties an older copy in the same way.
 - Pointing standard error at the shot, as with `2>> SHOT` or `>> SHOT 2>&1`, puts any message into it.
+- A shot that's piped in can be saved over, as by `cat s | paintcheck check /dev/stdin -o s`, since the program can't tell which file it came from.
+- `-o` replaces any other file without a word, even another original. In a folder of two shots, `check -o *.shot` saves the second one's copy over the first.
+- With `-o /dev/stdout` into a pipe, the list or its totals follow the copy's bytes. That copy is damaged, and the next `check` refuses it.
 - A program at the other end of a pipe, such as `tee`, can write wherever it's told to. And `--help` is printed without looking at any file.
 
 ## Where the copy and the list can go
@@ -71,7 +74,11 @@ Some mistakes can't be told from honest drawing, and aren't listed:
 - a leak whose outline has moved, so that half of it or less is where it was
 - a region that's flooded with ink
 - a blot of paint that only one drawing has
+- a line in the wrong ink entry, even if that differs at night
+- an outlined region that no drawing has painted
 - a patch at the edge that's left unpainted in the first or last drawing or hold, or that joins enough background to leave half of it or less with paint in both neighbors
+
+A mistake that comes back and then stays is blamed on the wrong drawing. If a region that should be hair is hair, skin, hair, skin, skin and skin, drawing 2 and the right drawing 3 get `color` lines, and drawings 4 to 6 get none.
 
 ## Following what moves
 `--follow PIXELS` adds two hints that don't need a region to stay in place. That number is the *reach*, from 1 to 500. Following compares only the original, and never changes the copy.
@@ -97,7 +104,8 @@ Larger isn't safer. With too small a reach, a region can't find itself, so its m
 - a region or a patch below `--limit`
 - a region that moves farther than the reach, or turns, stretches or is covered until it's no longer a twin of itself
 - a wrong color that has a look-alike with that entry within reach in either neighbor, and a lost patch that has one with its own entry here
-- a lost patch that's far from halfway between its two places, so that half of it or less lands in the color that replaced it
+- a lost patch whose nearest twin in the neighbor after is a look-alike that isn't missing here, even one that's out of the patch's own reach. With two like eyes 100 pixels apart, that move 30 a drawing with a reach of 35, a highlight that's lost in the leading eye is missed.
+- a lost patch that's far from halfway between its two places, so that half of it or less lands in the color that replaced it. On twos, a patch that's lost in just one drawing of a pair is never halfway, so it can be missed even though the other drawing has it in the very same place.
 - a mistake in the first or last drawing or hold, or in two drawings in a row that differ in the copy, even by one pixel
 
 A patch that's really hidden for one drawing can be listed, as it can for `lost`.
@@ -163,4 +171,4 @@ The rules that the code is held to are in src/*_rules.stet. The proofs take the 
 - Reading the command line, passing the exit code on, exit codes 2 and 3, that a refusal writes nothing, and the sketches that `pack` reads and `show` prints.
 - That the copy and the saved list are each whole or not written, after a kill, a power loss or a failing disk. Which names are refused, as `/dev/fd/3` is, is only tested too, and so is what arrives in a pipe.
 - That two runs, with and without `--list`, give the same bytes for the list and the copy, and that the totals are the list's last line. These are compared on random shots and large ones.
-- Real sizes. A shot of 240 drawings at 1920 × 1080, in an 18 MB file, takes about half a second and 120 MB. The whole shot is held in memory. With 300 regions in each drawing and `--follow 60`, it takes about a second. On rings and ripples, following takes about twice as long as the check without it, and at most four times in the tests. Following is slow where tens of thousands of regions have no twin, but many others of their entry within reach: one drawing of 100,000 such dashes takes 4 seconds with a reach of 60, and over a minute with 500.
+- Real sizes. A shot of 240 drawings at 1920 × 1080, in an 18 MB file, takes about half a second and 130 MB. The whole shot is held in memory, along with its copy. With 300 regions in each drawing and `--follow 60`, it takes about a second. On rings and ripples, following takes about twice as long as the check without it, and at most four times in the tests. Following is slow where tens of thousands of regions have no twin, but many others of their entry within reach: one drawing of 100,000 such dashes takes 4 seconds with a reach of 60, and over a minute with 500. A drawing of a hold that differs from the one before it by a speck takes as long as if it were as detailed as the hold's neighbors: 100 such drawings between two of 500,000 runs take 4 seconds, where exact repeats take next to none.
