@@ -11,7 +11,7 @@ None.
 5. A painted region that stays in place, and has one wrong color for one drawing between two right ones, is on my list if it keeps its shape, or if more than half of its outline is still there, or if it touches that color in the right ones. So a leak through a break in the line is listed. Unpainted counts as a color, and ink doesn't. A wrong color is never "corrected" for me, and a fill takes one off my list only by putting it right.
 6. The program never saves over the shot that it's checking, unless that's piped in. Neither the list nor a sketch is ever printed into my original. The list never goes into the copy, unless I send both down standard output or error, and `--list` never saves over either. It can't stop `> SHOT` from emptying the original, or messages from reaching it if standard error points there. Any other file that `-o` names is replaced, even another original.
 7. A damaged file is refused, and not checked as if it were whole.
-8. A patch that's listed as `lost` when its drawing is shown once is listed in every drawing of the hold when that drawing is held, however long, and whether or not its neighbors are held. If specks make a hold's drawings differ, that's so of the lines that the copy gives, but one that only the original gives may be in just some of them.
+8. A patch that's listed as `lost` when its drawing is shown once is listed in every drawing of the hold when that drawing is held, however long, and whether or not its neighbors are held. If specks make the repeats differ, that's still so of the lines that the copy gives. One that only the original gives depends on the specks there, and may be in just some of the drawings, or in none.
 9. With `--follow`, a painted region of at least the limit that keeps its shape, moves within the reach, and has a wrong paint or none for one drawing or hold between two right ones, is on my list, unless a neighbor has a twin with the wrong entry. One that merges with the color beside it hasn't kept its shape, and may be missed.
 10. `follow` never calls a region wrong or lost if it only moves within the reach, keeping its shape and entry.
 11. `--follow` never changes the copy, or takes a place off my list.

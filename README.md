@@ -36,7 +36,7 @@ If standard output is the shot or the copy, under any name or link, `check` and 
 ## Where the copy and the list can go
 This goes for `check -o`, `--list` and `pack -o`.
 - **A regular file** is replaced in one step, so it's whole or as it was. That can't be done through a descriptor, so a name such as `/dev/fd/3`, or a link to one, is refused if it leads to a regular file. The exit code is 2, and nothing is written.
-- **A pipe**, named or not, gets the same bytes as a file would, so `--list >(cat > list.txt)` works. The program waits for a named pipe to have a reader. If the reader leaves early, the exit code is 3. One pipe can't take both the copy and the list.
+- **A pipe**, named or not, gets the same bytes as a file would, so `--list >(cat > list.txt)` works. The program waits for a named pipe to have a reader. If the write fails, as when the reader has gone, the exit code is 3. One pipe can't take both the copy and the list.
 - **Standard output and standard error** are streams, even if they go to a file, so a write to `/dev/stdout` or `/dev/stderr` that fails can leave a part.
 
 ## Saving the list

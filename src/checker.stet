@@ -172,7 +172,9 @@ pub fn check(edit shot: Shot, limit: Limit, reach: Reach? = none) -> List<Findin
   spec original = frames(unfilled, found)
   var gaps = List<Gaps>()
   for i, edit drawing in shot.drawings {
-    invariant gaps.size == i
+    invariant gaps.size == i and every k, each in gaps {
+      are_the_gaps(each, original[k], shot.drawings[k], shot.palette, limit)
+    }
 
     gaps.push(holes.fill(edit drawing, found[i], shot.palette, limit))
   }
@@ -189,6 +191,10 @@ pub fn check(edit shot: Shot, limit: Limit, reach: Reach? = none) -> List<Findin
   }
 
   for i, drawing in shot.drawings {
+    invariant found.size == unfilled.size and every k, each in found {
+      each.describes(if k < i { shot.drawings[k] } else { unfilled[k] })
+    }
+
     if drawing != unfilled[i] { found[i] = regions.find(drawing) }
   }
 
