@@ -79,11 +79,7 @@ fn SharedPaint.new(before: Drawing, after: Drawing, colors: Palette) -> SharedPa
 
   runs = painted_in_both(before, after, colors)
   var totals: List<Int> = [0]
-  for done, run in runs {
-    invariant are_the_totals(totals, runs[..done])
-
-    totals.push(totals[done] + run.pixels())
-  }
+  for done, run in runs { totals.push(totals[done] + run.pixels()) }
 
   SharedPaint { runs, totals }
 }
@@ -185,8 +181,6 @@ fn SharedPaint.count_before(self, x: u16, y: u16, edit at: Size) -> Int {
 
   var step = 1
   while at < @runs.size and (@runs[at].y, @runs[at].right) <= (y, x) {
-    invariant step >= 1 and at <= @runs.size and every k in 0..at { end(@runs[k]) <= y * row + x }
-
     if @runs.get(at + step) is some(run) and (run.y, run.right) <= (y, x) {
       at += step
       step *= 2

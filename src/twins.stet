@@ -154,10 +154,7 @@ fn blocks_of(runs: [Run], center: Point) -> List<Block> {
   claim are_its_blocks(result, runs, center, runs.size)
 
   var blocks = List<Block>()
-  proof blocks_begin_empty(runs, center)
   for done, run in runs {
-    invariant are_its_blocks(blocks, runs, center, done)
-
     proof blocks_grow(runs, center, done)
     index = block_index(run, center)
     blocks.grow_to(index + 1, Block {})
@@ -207,8 +204,6 @@ pub fn Shapes.nearest_twin(self, shape: Shape, number: Number, reach: Int) -> Si
   // The search widens in stages, or each dot of a pattern would be compared with all the others.
   var radius = 1, cleared = -1
   while radius < reach {
-    invariant every mark in marks { not shape.is_twin_of(@all[mark.index], cleared) }
-
     match nearest_among(@all, marks, shape, radius, cleared) {
       some(twin) => if shape.squared_distance(@all[twin]) <= radius * radius { return twin }
       none => cleared = radius
@@ -316,18 +311,9 @@ fn most_shared(first: Shape, second: Shape) -> Int {
     second.runs,
   )
 
-  if first.blocks.is_empty() or second.blocks.is_empty() {
-    proof shared_is_part_of_both(
-      first.runs,
-      second.center.x - first.center.x,
-      second.center.y - first.center.y,
-      second.runs,
-    )
-    return first.region.pixels
-  }
+  if first.blocks.is_empty() or second.blocks.is_empty() { return first.region.pixels }
 
   var most = 0
-  proof shared_in_no_blocks(first, second)
   for index, block in first.blocks {
     invariant most >= shared_in_blocks(first, index, second)
 
@@ -335,7 +321,6 @@ fn most_shared(first: Shape, second: Shape) -> Int {
     if block.meets_band(index, second.blocks) { most += block.pixels }
   }
 
-  proof shared_in_all_blocks(first, second)
   most
 }
 

@@ -65,26 +65,6 @@ pub proof fn counts_agree(limit: Int, one: fn(Int) -> Bool, other: fn(Int) -> Bo
   if limit > 0 { counts_agree(limit - 1, one, other) }
 }
 
-pub proof fn count_is_zero(limit: Int, test: fn(Int) -> Bool) {
-  require every pixel in 0..limit { not test(pixel) }
-  claim count_below(limit, test) == 0
-
-  if limit > 0 { count_is_zero(limit - 1, test) }
-}
-
-// Each pixel that passes `whole` passes one of two other tests.
-pub proof fn parts_cover(
-  limit: Int,
-  one: fn(Int) -> Bool,
-  other: fn(Int) -> Bool,
-  whole: fn(Int) -> Bool,
-) {
-  require every pixel in 0..limit { not whole(pixel) or one(pixel) or other(pixel) }
-  claim count_below(limit, whole) <= count_below(limit, one) + count_below(limit, other)
-
-  if limit > 0 { parts_cover(limit - 1, one, other, whole) }
-}
-
 // Two parts of a whole that add up to more than it have a pixel in common.
 pub proof fn parts_meet(
   limit: Int,

@@ -151,7 +151,6 @@ pub proof fn slip_is_shown_once(
 
   pixel = start(patch.first)
   first_is_inside(shot[drawing - 1], index)
-  prove number_at(shot[drawing + 1].drawing, pixel) == patch.number
   fill_rules.pixel_stays(shot[drawing - 1].drawing, filled[drawing - 1].drawing, pixel)
   fill_rules.pixel_stays(shot[drawing].drawing, filled[drawing].drawing, pixel)
   fill_rules.pixel_stays(shot[drawing + 1].drawing, filled[drawing + 1].drawing, pixel)

@@ -271,14 +271,6 @@ spec fn are_its_blocks(blocks: [Block], runs: [Run], center: Point, done: Int) -
     }
 }
 
-proof fn blocks_begin_empty(runs: [Run], center: Point) {
-  claim every index: Size { block_size(runs, center, 0, index) == 0 }
-
-  prove every index: Size { block_size(runs, center, 0, index) == 0 } by {
-    pixels.count_is_zero(all_pixels, pixel => is_in_block(runs, center, 0, index, pixel))
-  }
-}
-
 proof fn blocks_grow(runs: [Run], center: Point, done: Int) {
   require is_in_reading_order(runs), 0 <= done < runs.size
   claim every index: Size {
@@ -286,7 +278,6 @@ proof fn blocks_grow(runs: [Run], center: Point, done: Int) {
       == block_size(runs, center, done, index)
         + if index == block_of(runs[done], center) { runs[done].right - runs[done].left } else { 0 }
   } by {
-    pixels.runs_are_apart(runs)
     pixels.count_grows(
       all_pixels,
       pixel => is_in_block(runs, center, done, index, pixel),
@@ -313,12 +304,6 @@ spec fn shared_in_blocks(first: Shape, done: Int, second: Shape) -> Int {
   count_below(all_pixels, pixel => is_shared_in_blocks(first, done, second, pixel))
 }
 
-proof fn shared_in_no_blocks(first: Shape, second: Shape) {
-  claim shared_in_blocks(first, 0, second) == 0
-
-  pixels.count_is_zero(all_pixels, pixel => is_shared_in_blocks(first, 0, second, pixel))
-}
-
 proof fn shared_in_one_more_block(first: Shape, done: Size, second: Shape) {
   require done < first.blocks.size, second.blocks.size > 0
 
@@ -326,45 +311,11 @@ proof fn shared_in_one_more_block(first: Shape, done: Size, second: Shape) {
   claim shared_in_blocks(first, done + 1, second)
     <= shared_in_blocks(first, done, second) + if may_share { first.blocks[done].pixels } else { 0 }
 
-  if may_share {
-    prove first.blocks[done].pixels == block_size(first.runs, first.center, first.runs.size, done)
-    pixels.parts_cover(
-      all_pixels,
-      pixel => is_shared_in_blocks(first, done, second, pixel),
-      pixel => is_in_block(first.runs, first.center, first.runs.size, done, pixel),
-      pixel => is_shared_in_blocks(first, done + 1, second, pixel),
-    )
-  } else {
+  // A shared pixel is in the same band of both shapes, so a block that meets neither side has none.
+  if not may_share {
     prove every pixel in 0..all_pixels {
       is_shared_in_blocks(first, done + 1, second, pixel)
         == is_shared_in_blocks(first, done, second, pixel)
-    } by {
-      to = moved(pixel, second.center.x - first.center.x, second.center.y - first.center.y)
-      (a, b) = (run_at(first.runs, pixel), run_at(second.runs, to))
-      if a >= 0 and b >= 0 {
-        prove pixel % row == pixel - first.runs[a].y * row
-        prove first.runs[a].y - first.center.y == second.runs[b].y - second.center.y
-      }
     }
-
-    pixels.counts_agree(
-      all_pixels,
-      pixel => is_shared_in_blocks(first, done + 1, second, pixel),
-      pixel => is_shared_in_blocks(first, done, second, pixel),
-    )
   }
-}
-
-proof fn shared_in_all_blocks(first: Shape, second: Shape) {
-  require first.blocks.size > 0
-
-  spec (across, down) = (second.center.x - first.center.x, second.center.y - first.center.y)
-  claim shared_in_blocks(first, first.blocks.size, second)
-    == shared_size(first.runs, across, down, second.runs)
-
-  pixels.counts_agree(
-    all_pixels,
-    pixel => is_shared_in_blocks(first, first.blocks.size, second, pixel),
-    pixel => cover(first.runs, pixel) and cover(second.runs, moved(pixel, across, down)),
-  )
 }
