@@ -39,7 +39,7 @@ None.
 - The copy is written even if nothing was filled, and replaces any file of that name other than the input. If it can't be written, no list is printed or saved.
 - `--list FILE` saves the copy, then FILE, and then prints only the totals. FILE is written even if there's nothing to check. If it can't be, the copy stays, nothing is printed, and the exit code is 3.
 - A `--list` that names the shot, the copy or the file that standard output goes to is refused with exit code 2, before anything is written. Only regular files count for the last two, so `-o /dev/null --list /dev/null` works. One pipe can't be both the copy and the list either, unless it's standard output or error. If FILE turns out to be the copy only once that's saved, as with a link to nothing or a disk that ignores case, the copy stays and the exit code is 3.
-- A new file in a folder that's named by its descriptor, as in `/dev/fd/3/new`, is refused as `/dev/fd/3` is. A descriptor that isn't open is a failed write, with exit code 3. A descriptor that leads to the same file as standard output or error counts as that stream.
+- A new file in a folder that's named by its descriptor, as in `/dev/fd/3/new`, is refused as `/dev/fd/3` is. A descriptor that isn't open, or such a folder by way of /proc or a link, is a failed write, with exit code 3. A descriptor that leads to the same file as standard output or error counts as that stream.
 - If the totals can't be printed, the copy and FILE both stay, and the exit code is 3.
 - `pack` prints nothing, so it doesn't look at where standard output goes.
 - A shot may have no drawings, and two drawings may have the same name.
