@@ -518,13 +518,13 @@ test "the reach may be 1 or 500" with scenarios {
 }
 
 // Each case has the options, the exit code and the list. Following never changes the copy.
-fn expect_followed(drawings: Str, cases: [(Str, u8, Str)]) {
+fn expect_followed(drawings: Str, cases: [(Str, u8, Str)], limit: Str = "") {
   with_tool(() => {
     write_file("cut.txt", sketch_of(drawings))
     expect run_command("pack cut.txt -o cut.shot") == CommandResult {}
-    _ = run_command("check cut.shot -o plain.shot")
+    _ = run_command("check cut.shot -o plain.shot {limit}")
     for (options, exit_code, list) in cases {
-      expect run_command("check cut.shot -o copy.shot {options}")
+      expect run_command("check cut.shot -o copy.shot {limit} {options}")
         == CommandResult { exit_code, stdout: list }
       expect read_file_bytes("copy.shot") == read_file_bytes("plain.shot")
     }
@@ -749,6 +749,7 @@ test "the list can't be the shot or the copy, even a copy that isn't there yet" 
       ("-o out --list in.shot", "the shot"),
       ("-o out --list ./in.shot", "the shot"),
       ("-o out --list out", "the copy"),
+      ("-o out --list ./out", "the copy"),
       ("-o ./out --list out", "the copy"),
       ("-o older --list ./older", "the copy"),
     )
@@ -800,5 +801,76 @@ test "totals that can't be printed are a failure, and the list stays" with scena
 test "two checks that save the same list act as if one ran after the other" with scenarios {
   with_tool(() => {
     check_concurrent("check in.shot -o a --list list", "check in.shot -o b --list list --limit 1")
+  })
+}
+
+test "a leak that only the original shows is listed in the held drawings that have no speck"
+    with scenarios {
+  drawings = """
+    hhhhhh#h#sss  hhhhhh#s#sss  hhhhhh#s#sss  hhhhhh#s#sss  hhhhhh#h#sss
+    hhhhhh.h#sss  hhhhhh#sssss  hhhhhh#s.sss  hhhhhh#sssss  hhhhhh.h#sss
+    hhhhhh#h#sss  hhhhhh#s#sss  hhhhhh#s#sss  hhhhhh#s#sss  hhhhhh#h#sss
+    ############  ############  ############  ############  ############
+    #hh#ss#ww#hh  #hh#ss#ww#hh  #hh#ss#ww#hh  #hh#ss#ww#hh  #..#ss#ww#h.
+    ############  ############  ############  ############  ############
+    """
+  list = """
+    Drawing 1 (A1)
+      filled  x 6, y 1 (1 pixel): now "hair"
+
+    Drawing 2 (A2)
+      lost    x 7, y 0 (3 pixels): "skin" here, but a patch of "hair" on either side
+
+    Drawing 3 (A3)
+      filled  x 8, y 1 (1 pixel): now "skin"
+
+    Drawing 4 (A4)
+      lost    x 7, y 0 (3 pixels): "skin" here, but a patch of "hair" on either side
+
+    Drawing 5 (A5)
+      change  x 1, y 4 (2 pixels): unpainted here, but "hair" in the drawing before
+      hole    x 1, y 4 (2 pixels): touches no paint
+      hole    x 11, y 4 (1 pixel): touches "hair" and the edge of the drawing
+      filled  x 6, y 1 (1 pixel): now "hair"
+
+    5 drawings, 3 holes filled, 5 places to check.
+
+    """
+  expect_list(drawings, list)
+}
+
+test "following replaces a bare line, and leaves the lost lines as they were" with scenarios {
+  drawings = """
+    ####################  ####################  ####################
+    #hhdd#####hhs#######  #ssss########..s####  #hhdd###########hhs#
+    ####################  ####################  ####################
+    """
+  plain = """
+    Drawing 2 (A2)
+      lost    x 1, y 1 (2 pixels): "skin" here, but a patch of "hair" on either side
+      lost    x 3, y 1 (2 pixels): "skin" here, but a patch of "hair shadow" on either side
+      bare    x 13, y 1 (2 pixels): touches "skin"
+
+    3 drawings, 0 holes filled, 3 places to check.
+
+    """
+  followed = """
+    Drawing 2 (A2)
+      lost    x 1, y 1 (2 pixels): "skin" here, but a patch of "hair" on either side
+      lost    x 3, y 1 (2 pixels): "skin" here, but a patch of "hair shadow" on either side
+      follow  x 13, y 1 (2 pixels): unpainted here, but "hair" on either side
+
+    3 drawings, 0 holes filled, 3 places to check.
+
+    """
+  expect_followed(drawings, [("", 1, plain), ("--follow 3", 1, followed)], limit: "--limit 2")
+}
+
+test "a sketch whose last row is short is refused, and nothing is written" with scenarios {
+  with_tool(() => {
+    write_file("bad.txt", "size 3 2\npaint h #c08040 #403060 hair\n\ndrawing A1\nhhh\nhh\n")
+    expect run_command("pack bad.txt -o bad.shot")
+      == failure(2, "bad.txt: line 6: expected a row of 3 symbols")
+    expect read_file_bytes("bad.shot") is none
   })
 }
