@@ -1,15 +1,16 @@
-// The command line. Only this module reads or writes files.
+// The command line. Only this module reads or writes files, and refusals.stet says which it may.
 import cli
 import file_changes
-import file_details
 import io
 import system
 import ./checker
+import ./failure { Failure }
 import ./file_rules { is_file_of }
 import ./fill_rules
 import ./following { Reach }
 import ./holes { Limit }
 import ./painter_list
+import ./refusals { standard_output }
 import ./shot { Shot }
 import ./shot_file
 import ./sketch
@@ -18,7 +19,7 @@ claim never uses files except [files.read, save_shot, save_list]
 
 // No save skips the check that its file can be replaced in one step.
 claim before save(path, _) {
-  any refuse_unreplaceable(file) returned _ { file.path() == path }
+  any refusals.refuse_unreplaceable(file) returned _ { file.path() == path }
 }
 
 // No list or sketch is printed into a regular file that was read or saved.
@@ -43,9 +44,6 @@ claim before io.with_stdout(_) {
       }
   }
 }
-
-const standard_output: Path = "/dev/stdout"
-const standard_error: Path = "/dev/stderr"
 
 spec fn is_regular_file(stat: io.Stat?) -> Bool { stat is some(file) and file.kind == :file }
 
@@ -76,9 +74,6 @@ Check is cli.Cli {
 }
 
 Pack is cli.Cli { out as "-o --out SHOT" }
-
-// Each case holds the message for the user.
-type Failure = refused(Text) | write_failed(Text)
 
 spec fn is_filled_file(file: [u8], saved: [u8], limit: Int) -> Bool {
   any before: Shot {
@@ -169,14 +164,7 @@ fn check(source: cli.File, options: Check) -> u8 {
     }
   }
 
-  refuse_to_print_into_shot(source)
-  refuse_to_print_into_copy(options.out)
-  refuse_unreplaceable(options.out)
-  if options.list is some(list_file) {
-    refuse_misplaced_list(list_file, source, options.out)
-    refuse_unreplaceable(list_file)
-  }
-
+  refusals.for_check(source, options.out, options.list)
   var shot = read_shot(source)
   spec unfilled = shot
   findings = checker.check(edit shot, options.limit, options.follow)
@@ -200,82 +188,18 @@ fn check(source: cli.File, options: Check) -> u8 {
 }
 
 fn pack(source: cli.File, options: Pack) {
-  refuse_unreplaceable(options.out)
+  refusals.for_pack(options.out)
   text = io.read_text(source.path()) catch e { fail Failure.refused(e.unquoted()) }
   shot = sketch.parse(text) catch e { fail Failure.refused("{source}: {e}") }
   save_shot(shot, source.path(), options.out.path())
 }
 
 fn show(source: cli.File) {
-  refuse_to_print_into_shot(source)
+  refusals.for_show(source)
   shot = read_shot(source)
   io.with_stdout(add => sketch.write(shot, add)) catch e {
     fail Failure.write_failed("the sketch is incomplete: {e}")
   }
-}
-
-// Call this before reading the shot, or one that `> SHOT` has emptied would only be called damaged.
-fn refuse_to_print_into_shot(shot: cli.File) {
-  is_output = is_standard_output(shot.path()) catch e { fail Failure.refused(e.unquoted()) }
-  if is_output { fail Failure.refused("standard output can't be the shot") }
-}
-
-fn refuse_to_print_into_copy(out: cli.File) {
-  is_output = is_standard_output(out.path()) catch e { fail Failure.write_failed(e.unquoted()) }
-  if is_output { fail Failure.refused("standard output can't be the copy") }
-}
-
-fn refuse_misplaced_list(file: cli.File, source: cli.File, out: cli.File) {
-  // A path that can't be looked at is reported when it's used, so a bad --list still gets a copy.
-  use = other_use(file.path(), source.path(), out.path()) catch _ { return }
-  if use is some(name) { fail Failure.refused("--list can't be {name}") }
-}
-
-fn refuse_unreplaceable(file: cli.File) {
-  // A path that can't be looked at can't be saved either, and is reported then.
-  is_refused = is_behind_descriptor(file) catch _ { return }
-  if is_refused {
-    fail Failure.refused(
-      "{file}: a file can't be replaced in one step by this name, so give its own"
-    )
-  }
-}
-
-// A save can't replace a regular file that it reaches through a descriptor. It would write one in
-// place by a name such as /dev/fd/3, and it won't follow a link to one.
-fn is_behind_descriptor(file: cli.File) -> Bool {
-  names = names_in_dev(file.text())
-  stat = io.stat(file.path()) else {
-    // This would be a new file, in a folder that's open as a descriptor.
-    return names is ["fd", _, _, ..] | ["stdin" | "stdout" | "stderr", _, ..]
-  }
-
-  if stat.kind != :file or is_standard_stream(file.path()) { return false }
-  if names is [first, ..] and first != "shm" { return true }
-  _ = file_details.resolve_link(file.path()) catch io.Error { reason: :denied, .. } { return true }
-  false
-}
-
-// Returns the names that come after /dev, or none at all if the path doesn't plainly lead there.
-// `io.save` goes by the spelling too.
-fn names_in_dev(path: Str) -> List<Str> {
-  names = path.split('/').filter(name => name is not "" | ".")
-  if path.starts_with("/") and names is ["dev", ..] and not names.has("..") {
-    names[1..]
-  } else {
-    []
-  }
-}
-
-fn is_standard_stream(file: Path) -> Bool {
-  io.is_same_file(file, standard_output) or io.is_same_file(file, standard_error)
-}
-
-// Only a regular file counts, since printing can't damage a pipe or a device.
-fn is_standard_output(file: Path) -> Bool {
-  io.stat(standard_output) is some(output)
-    and output.kind == :file
-    and io.is_same_file(file, standard_output)
 }
 
 fn read_shot(source: cli.File) -> Shot {
@@ -291,24 +215,25 @@ fn save_shot(shot: Shot, source: Path, out: Path) {
   }
 
   claim never uses files except [files.read, save]
+  claim io.printed() == []  // This spares the proof of `check` a long search.
 
   {
-    if io.is_same_file(source, out) { fail Failure.refused("--out can't be the input file") }
+    refusals.refuse_to_save_over(source, out)
     save(out, shot_file.encode(shot))
   } catch io.Error(e) {
     fail Failure.write_failed(e.unquoted())
   }
 }
 
-// Call this once the copy is saved. It looks at the files again, since some names only lead to the
-// copy once it exists, as with a link to nothing or a disk that ignores case.
+// Call this once the copy is saved.
 fn save_list(list: Str, source: Path, out: Path, file: cli.File) {
   claim never uses files except [files.read, save]
+  claim io.printed() == []  // This spares the proof of `check` a long search.
 
   problem = "the copy was written, but the list couldn't be saved in {file}"
   {
-    if other_use(file.path(), source, out) is some(use) {
-      fail Failure.write_failed("{problem}: it's {use}")
+    if refusals.other_use(file.path(), source, out) is some(use) {
+      fail Failure.write_failed("{problem}: it's {use.words}")
     }
 
     save(file.path(), list)
@@ -332,26 +257,6 @@ fn save(path: Path, contents: [u8]) {
 }
 
 fn is_pipe(path: Path) -> Bool { io.stat(path) is some(stat) and stat.kind == :pipe }
-
-// Says what else the list's file is in this run, if anything.
-fn other_use(file: Path, source: Path, out: Path) -> Str? {
-  if io.is_same_file(source, file) { return "the shot" }
-  if is_standard_output(file) { return "standard output" }
-
-  // A device, such as /dev/null, can take both the copy and the list, and so can a standard stream.
-  // In any other pipe, the list would become part of the copy.
-  if io.stat(file) is some(stat) and stat.kind != :file {
-    is_shared = stat.kind == :pipe and not is_standard_stream(file) and io.is_same_file(out, file)
-    return if is_shared { "the copy" } else { none }
-  }
-
-  if io.is_same_file(out, file) { return "the copy" }
-
-  // The copy may not exist yet. Two paths are one if each is within the other, but a pipe may have
-  // no full path to compare.
-  if is_pipe(out) { return none }
-  if io.is_within(file, out) and io.is_within(out, file) { "the copy" } else { none }
-}
 
 fn run(command: Command) -> u8 {
   match command {
