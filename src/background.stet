@@ -3,7 +3,7 @@
 part proofs/background
 
 import ./gap_rules { Sides, sides }
-import ./holes { BarePatch, Gaps }
+import ./holes { LargeGap, Gaps }
 import ./palette { Palette, unpainted }
 import ./pixels { Frame, all_pixels, count_below, end, frame, row, run_at, start }
 import ./regions { Region, Regions }
@@ -19,14 +19,14 @@ pub fn leave_out(
   filled: [Drawing],
   holds: [Hold],
   colors: Palette,
-) -> List<List<BarePatch>> {
+) -> List<List<LargeGap>> {
   proved require regions.are_of(found, original), timing.fit(holds, gaps.size)
   proved require original.size == gaps.size, filled.size == gaps.size
   claim result.size == gaps.size and every i, bare in result {
     are_left(bare, gaps[i].large, frame(original[i], found[i]), sides(filled, holds[i]), colors)
   }
 
-  var all = List<List<BarePatch>>()
+  var all = List<List<LargeGap>>()
 
   // A hold's drawings share this, or a long one would cost its length times its neighbors' size.
   var paint = SharedPaint {}, paint_is_for: Hold? = none

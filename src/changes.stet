@@ -1,7 +1,8 @@
-// Compares each drawing with those on either side, and finds the colors that change suddenly.
+// Finds the in-place hints. They compare each region with what the drawings on either side have in
+// the same place, and tell of the colors that change suddenly.
 import ./hint_rules {
-  frames, is_absorbed, is_flicker, is_real, is_real_loss, is_real_recoloring, lists_if_recolored,
-  lists_the_lost, lists_the_recolored,
+  frames, is_absorbed, gets_color_line, is_real, is_real_loss, is_real_recoloring,
+  lists_if_recolored, lists_the_lost, lists_the_recolored,
 }
 import ./matching { Covers }
 import ./outlines { Outline }
@@ -11,20 +12,21 @@ import ./regions { Region, Regions }
 import ./shot { Drawing }
 import ./timing { Hold }
 
-// - `flicker`: the region has one other color in both neighboring drawings, so it's likely wrong.
+// Each kind is named for its line in the list.
+// - `color`: the region has one other color in both neighboring drawings, so it's likely wrong.
 // - `change`: it had another color in the drawing before, and either could be the wrong one.
 // - `lost`: both neighbors have the region, and here it's lost in the color around it, as when a
 //   shadow is painted as hair, or a fill leaks through a break in the line. The neighbors of a held
 //   drawing are those on either side of its hold.
-pub type Kind = flicker | change | lost
+pub type Kind = color | change | lost
 
-// `here` is the region that has the suspect color in this drawing, and `before` is the region of
-// the drawing before that it was compared with. A drawing has the `lost` suspects of its
+// `here` is the region that has the doubtful color in this drawing, and `before` is the region of
+// the drawing before that it was compared with. A drawing has the `lost` hints of its
 // stand-in, so for those, `here` is in the stand-in and `before` is in the one before the hold.
-pub data Suspect { kind: Kind, before: Region, here: Region }
+pub data InPlaceHint { kind: Kind, before: Region, here: Region }
 
 // The region that the painter is pointed to.
-pub fn Suspect.region(self) -> Region {
+pub fn InPlaceHint.region(self) -> Region {
   if @kind == :lost { @before } else { @here }
 }
 
@@ -37,7 +39,7 @@ type Comparison { drawings: [Drawing], found: [Regions], colors: read Palette, l
 
 spec fn Comparison.shot(self) -> [Frame] { frames(@drawings, @found) }
 
-// Returns the suspects in each drawing. `found` has each drawing's regions, `holds` its hold and
+// Returns the hints in each drawing. `found` has each drawing's regions, `holds` its hold and
 // `stand_ins` its stand-in.
 pub fn find(
   drawings: [Drawing],
@@ -45,14 +47,14 @@ pub fn find(
   holds: [Hold],
   stand_ins: [Size],
   colors: Palette,
-) -> List<List<Suspect>> {
+) -> List<List<InPlaceHint>> {
   proved require regions.are_of(found, drawings), timing.fit(holds, drawings.size)
   proved require timing.fit_stand_ins(stand_ins, holds)
-  claim result.size == drawings.size and every i, suspects in result {
-    lists_the_recolored(suspects, frames(drawings, found), colors, i)
-      and lists_the_lost(suspects, frames(drawings, found), colors, holds[i], stand_ins[i])
-      and every suspect in suspects {
-        is_real(suspect, frames(drawings, found), colors, i, holds[i], stand_ins[i])
+  claim result.size == drawings.size and every i, hints in result {
+    lists_the_recolored(hints, frames(drawings, found), colors, i)
+      and lists_the_lost(hints, frames(drawings, found), colors, holds[i], stand_ins[i])
+      and every hint in hints {
+        is_real(hint, frames(drawings, found), colors, i, holds[i], stand_ins[i])
       }
   }
 
@@ -70,53 +72,53 @@ pub fn find(
 
   List.filled_by(
     drawings.size,
-    i => comparison.suspects(i, holds[i], stand_ins[i], lost[stand_ins[i]]),
+    i => comparison.hints(i, holds[i], stand_ins[i], lost[stand_ins[i]]),
   )
 }
 
-fn Comparison.suspects(
+fn Comparison.hints(
   self,
   drawing: Size,
   hold: Hold,
   stand_in: Size,
-  lost: [Suspect],
-) -> List<Suspect> {
+  lost: [InPlaceHint],
+) -> List<InPlaceHint> {
   proved require drawing < @found.size, lists_the_lost(lost, @shot(), @colors, hold, stand_in)
-  proved require every suspect in lost { is_real_loss(suspect, @shot(), @colors, hold, stand_in) }
+  proved require every hint in lost { is_real_loss(hint, @shot(), @colors, hold, stand_in) }
   claim lists_the_recolored(result, @shot(), @colors, drawing)
   claim lists_the_lost(result, @shot(), @colors, hold, stand_in)
-  claim every suspect in result { is_real(suspect, @shot(), @colors, drawing, hold, stand_in) }
+  claim every hint in result { is_real(hint, @shot(), @colors, drawing, hold, stand_in) }
 
   recolored = @recolored(drawing)
   recolored + lost
 }
 
-fn Comparison.recolored(self, drawing: Size) -> List<Suspect> {
+fn Comparison.recolored(self, drawing: Size) -> List<InPlaceHint> {
   proved require drawing < @found.size
   claim lists_the_recolored(result, @shot(), @colors, drawing)
-  claim every suspect in result { is_real_recoloring(suspect, @shot(), @colors, drawing) }
+  claim every hint in result { is_real_recoloring(hint, @shot(), @colors, drawing) }
 
   if drawing == 0 { return [] }
-  var suspects = List<Suspect>()
+  var hints = List<InPlaceHint>()
   for index, here in @found[drawing].all {
-    invariant every k in 0..index { lists_if_recolored(suspects, @shot(), @colors, drawing, k) }
+    invariant every k in 0..index { lists_if_recolored(hints, @shot(), @colors, drawing, k) }
 
     earlier = @links[drawing - 1].earlier_match(index) else continue
     before = @found[drawing - 1].all[earlier]
     if not @is_other_color(here.number, before.number) { continue }
-    if @flicker(drawing, index) is not none {
-      suspect = Suspect { kind: :flicker, before, here }
-      proof hint_rules.flicker_is_real(suspect, @shot(), @colors, drawing, earlier, index)
-      suspects.push(suspect)
-    } else if @flicker(drawing - 1, earlier) is none {
-      // Going back to the right color after a flicker isn't a change.
-      suspect = Suspect { kind: :change, before, here }
-      proof hint_rules.change_is_real(suspect, @shot(), @colors, drawing, earlier, index)
-      suspects.push(suspect)
+    if @color_on_either_side(drawing, index) is not none {
+      hint = InPlaceHint { kind: :color, before, here }
+      proof hint_rules.color_is_real(hint, @shot(), @colors, drawing, earlier, index)
+      hints.push(hint)
+    } else if @color_on_either_side(drawing - 1, earlier) is none {
+      // Going back to the right color after a `color` line isn't a change.
+      hint = InPlaceHint { kind: :change, before, here }
+      proof hint_rules.change_is_real(hint, @shot(), @colors, drawing, earlier, index)
+      hints.push(hint)
     }
   }
 
-  suspects
+  hints
 }
 
 fn Comparison.number(self, drawing: Size, index: Size) -> Number {
@@ -129,10 +131,10 @@ fn Comparison.is_other_color(self, a: Number, b: Number) -> Bool {
 }
 
 // Returns the color that the region has on both sides, if that isn't its color here.
-fn Comparison.flicker(self, drawing: Size, index: Size) -> Number? {
+fn Comparison.color_on_either_side(self, drawing: Size, index: Size) -> Number? {
   proved require drawing < @found.size and index < @found[drawing].all.size
   claim every number: Number {
-    (result == number) == is_flicker(@shot(), @colors, drawing, index, number)
+    (result == number) == gets_color_line(@shot(), @colors, drawing, index, number)
   }
 
   if not 0 < drawing < @found.size - 1 { return none }
@@ -142,10 +144,10 @@ fn Comparison.flicker(self, drawing: Size, index: Size) -> Number? {
 }
 
 // Regions that are given one color merge, so they have no matches to compare with.
-fn Comparison.lost(self, hold: Hold, drawing: Size) -> List<Suspect> {
+fn Comparison.lost(self, hold: Hold, drawing: Size) -> List<InPlaceHint> {
   proved require hold.first <= drawing <= hold.last < @found.size
   claim lists_the_lost(result, @shot(), @colors, hold, drawing)
-  claim every suspect in result { is_real_loss(suspect, @shot(), @colors, hold, drawing) }
+  claim every hint in result { is_real_loss(hint, @shot(), @colors, hold, drawing) }
 
   if hold.first == 0 or hold.last == @found.size - 1 { return [] }
   absorbed = @absorbed(hold, drawing)
@@ -157,7 +159,7 @@ fn Comparison.lost(self, hold: Hold, drawing: Size) -> List<Suspect> {
   var absorbed_pixels = List.filled(@found[drawing].all.size, 0)
   for (earlier, index) in absorbed { absorbed_pixels[index] += before.all[earlier].pixels }
 
-  var suspects = List<Suspect>()
+  var hints = List<InPlaceHint>()
   spec picture = @shot()[hold.first - 1]
   for done, (earlier, index) in absorbed {
     invariant outlines_before.size == 0
@@ -168,7 +170,7 @@ fn Comparison.lost(self, hold: Hold, drawing: Size) -> List<Suspect> {
     invariant every (a, b) in absorbed[..done] {
       here = @found[drawing].all[b]
       if picture.touches(a, here.number) or picture.keeps_outline(a, @drawings[drawing], @colors) {
-        suspects.has(Suspect { kind: :lost, before: before.all[a], here })
+        hints.has(InPlaceHint { kind: :lost, before: before.all[a], here })
       }
     }
 
@@ -188,13 +190,13 @@ fn Comparison.lost(self, hold: Hold, drawing: Size) -> List<Suspect> {
     }
 
     if is_lost {
-      suspect = Suspect { kind: :lost, before: region, here: merged }
-      proof hint_rules.lost_is_real(suspect, @shot(), @colors, hold, drawing, earlier, index)
-      suspects.push(suspect)
+      hint = InPlaceHint { kind: :lost, before: region, here: merged }
+      proof hint_rules.lost_is_real(hint, @shot(), @colors, hold, drawing, earlier, index)
+      hints.push(hint)
     }
   }
 
-  suspects
+  hints
 }
 
 // Returns each region of the drawing before the hold that comes back in the drawing after, with the

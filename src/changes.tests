@@ -7,7 +7,7 @@ import ./samples {
 import ./shot { Shot }
 
 // The holds are those of the copy that `limit` gives.
-fn suspects_of(shot: Shot, limit: Limit = 1) -> List<List<Suspect>> {
+fn hints_of(shot: Shot, limit: Limit = 1) -> List<List<InPlaceHint>> {
   var filled = copy shot
   _ = checker.check(edit filled, limit)
   found = shot.drawings.map(drawing => regions.find(drawing))
@@ -15,12 +15,12 @@ fn suspects_of(shot: Shot, limit: Limit = 1) -> List<List<Suspect>> {
   find(shot.drawings, found, holds, timing.find_stand_ins(shot.drawings, holds), shot.palette)
 }
 
-// Each suspect is given as its drawing, its kind, its color and the color that it was compared
+// Each hint is given as its drawing, its kind, its color and the color that it was compared
 // with.
-fn suspects_in(drawings: [Str]) -> Text {
+fn hints_in(drawings: [Str]) -> Text {
   var words = List<Text>()
-  for index, suspects in suspects_of(shot_of(drawings)) {
-    for each in suspects {
+  for index, hints in hints_of(shot_of(drawings)) {
+    for each in hints {
       words.push(
         "A{index + 1} {each.kind.name} {symbol(each.here.number)} {symbol(each.before.number)}"
       )
@@ -31,88 +31,87 @@ fn suspects_in(drawings: [Str]) -> Text {
 }
 
 test "a color that's wrong for one drawing is reported once, while its region moves" {
-  expect suspects_in(["#hhhh#....", ".#ssss#...", "..#hhhh#.."]) == "A2 flicker s h"
+  expect hints_in(["#hhhh#....", ".#ssss#...", "..#hhhh#.."]) == "A2 color s h"
 }
 
 test "an entry that's the same by day is still a wrong color" {
-  expect suspects_in(["#hh#", "#gg#", "#hh#"]) == "A2 flicker g h"
+  expect hints_in(["#hh#", "#gg#", "#hh#"]) == "A2 color g h"
 }
 
 test "a region that was missed, or a gap that was painted, is a wrong color" {
-  expect suspects_in(["#hh#", "#..#", "#hh#"]) == "A2 flicker . h"
-  expect suspects_in(["#..#", "#hh#", "#..#"]) == "A2 flicker h ."
+  expect hints_in(["#hh#", "#..#", "#hh#"]) == "A2 color . h"
+  expect hints_in(["#..#", "#hh#", "#..#"]) == "A2 color h ."
 }
 
 test "a change that lasts is reported where it happens" {
-  expect suspects_in(["hh", "hh", "ss", "ss"]) == "A3 change s h"
-  expect suspects_in(["hh", "ss", "ss", "hh"]) == "A2 change s h, A4 change h s"
-  expect suspects_in(["hh", "ss", "dd"]) == "A2 change s h, A3 change d s"
+  expect hints_in(["hh", "hh", "ss", "ss"]) == "A3 change s h"
+  expect hints_in(["hh", "ss", "ss", "hh"]) == "A2 change s h, A4 change h s"
+  expect hints_in(["hh", "ss", "dd"]) == "A2 change s h, A3 change d s"
 }
 
 test "a wrong color in the first or the last drawing is a change" {
-  expect suspects_in(["ss", "hh", "hh"]) == "A2 change h s"
-  expect suspects_in(["hh", "hh", "ss"]) == "A3 change s h"
+  expect hints_in(["ss", "hh", "hh"]) == "A2 change h s"
+  expect hints_in(["hh", "hh", "ss"]) == "A3 change s h"
 }
 
 test "a shadow that's painted as the hair around it is lost" {
-  expect suspects_in(["hhhhdd", "hhhhhh", "hhhhdd"]) == "A2 lost h d"
-  expect suspects_in(["hhhddd", "hhhhhh", "hhhddd"]) == "A2 lost h d"
+  expect hints_in(["hhhhdd", "hhhhhh", "hhhhdd"]) == "A2 lost h d"
+  expect hints_in(["hhhddd", "hhhhhh", "hhhddd"]) == "A2 lost h d"
 }
 
 test "a hold's lost patch is reported in each of its drawings" {
-  expect suspects_in(["hhhhdd", "hhhhhh", "hhhhhh", "hhhhdd"]) == "A2 lost h d, A3 lost h d"
+  expect hints_in(["hhhhdd", "hhhhhh", "hhhhhh", "hhhhdd"]) == "A2 lost h d, A3 lost h d"
 }
 
 test "nothing is lost in a hold that begins or ends the shot" {
-  expect suspects_in(["hhhhhh", "hhhhhh", "hhhhdd", "hhhhhh", "hhhhhh"]) == ""
+  expect hints_in(["hhhhhh", "hhhhhh", "hhhhdd", "hhhhhh", "hhhhhh"]) == ""
 }
 
-test "if the shadow is most of the merged region, it's reported once, as a flicker" {
-  expect suspects_in(["hhdddd", "hhhhhh", "hhdddd"]) == "A2 flicker h d"
+test "if the shadow is most of the merged region, it's reported once, as a color line" {
+  expect hints_in(["hhdddd", "hhhhhh", "hhdddd"]) == "A2 color h d"
 }
 
 test "several tones that are all missed, or all given one wrong color, are each lost" {
-  expect suspects_in(["#hhddgg#", "#......#", "#hhddgg#"])
-    == "A2 lost . h, A2 lost . d, A2 lost . g"
-  expect suspects_in(["#hhdd#", "#ssss#", "#hhdd#"]) == "A2 lost s h, A2 lost s d"
+  expect hints_in(["#hhddgg#", "#......#", "#hhddgg#"]) == "A2 lost . h, A2 lost . d, A2 lost . g"
+  expect hints_in(["#hhdd#", "#ssss#", "#hhdd#"]) == "A2 lost s h, A2 lost s d"
 }
 
 test "an outlined mouth that closes for one drawing isn't lost" {
   open = "sssss ss#ss s#d#s ss#ss sssss"
-  expect suspects_in([open, "sssss sssss sssss sssss sssss", open]) == ""
+  expect hints_in([open, "sssss sssss sssss sssss sssss", open]) == ""
 }
 
 test "a leak isn't lost if its outline has moved" {
   eye = "sssssss ss#ssss s#d#sss ss#ssss sssssss"
-  expect suspects_in([eye, "sssssss sssssss s#s#sss ss#ssss sssssss", eye]) == "A2 lost s d"
-  expect suspects_in([eye, "sssssss sssssss ss#s#ss sss#sss sssssss", eye]) == ""
+  expect hints_in([eye, "sssssss sssssss s#s#sss ss#ssss sssssss", eye]) == "A2 lost s d"
+  expect hints_in([eye, "sssssss sssssss ss#s#ss sss#sss sssssss", eye]) == ""
 }
 
 test "a blot that only one drawing has isn't reported" {
-  expect suspects_in(["sssss", "ssdss", "sssss"]) == ""
+  expect hints_in(["sssss", "ssdss", "sssss"]) == ""
 }
 
 test "a shadow that goes away for good isn't lost" {
-  expect suspects_in(["hhhhdd", "hhhhhh", "hhhhhh"]) == ""
+  expect hints_in(["hhhhdd", "hhhhhh", "hhhhhh"]) == ""
 }
 
 test "movement alone isn't reported" {
-  expect suspects_in(["hssssssss", "sssshssss", "ssssssssh"]) == ""
+  expect hints_in(["hssssssss", "sssshssss", "ssssssssh"]) == ""
 }
 
 test "ink isn't compared" {
-  expect suspects_in(["##", "++", "##"]) == "" and suspects_in(["hh", "##", "hh"]) == ""
+  expect hints_in(["##", "++", "##"]) == "" and hints_in(["hh", "##", "hh"]) == ""
 }
 
 test "a shot with one drawing or none has nothing to compare" {
-  expect suspects_in(["hs"]) == ""
-  expect suspects_of(Shot { ..shot_of(["h"]), drawings: [] }).is_empty()
+  expect hints_in(["hs"]) == ""
+  expect hints_of(Shot { ..shot_of(["h"]), drawings: [] }).is_empty()
 }
 
-fn expect_the_models_suspects(shot: Shot, limit: Limit = 1) {
+fn expect_the_models_hints(shot: Shot, limit: Limit = 1) {
   grids = shot.drawings.map(drawing => pixel_rows(drawing))
-  for index, suspects in suspects_of(shot, limit) {
-    remarks = suspects.map(each => Remark {
+  for index, hints in hints_of(shot, limit) {
+    remarks = hints.map(each => Remark {
       kind: each.kind.name,
       point: (each.region().first.left, each.region().first.y),
       here: each.here.number,
@@ -123,26 +122,26 @@ fn expect_the_models_suspects(shot: Shot, limit: Limit = 1) {
   }
 }
 
-test "suspects match the model" (seed: u64) { expect_the_models_suspects(random_shot(seed)) }
+test "hints match the model" (seed: u64) { expect_the_models_hints(random_shot(seed)) }
 
 test "leaks match the model, however much of the outline is left" (seed: u64) {
-  expect_the_models_suspects(random_leak(seed).shot)
+  expect_the_models_hints(random_leak(seed).shot)
 }
 
 test "held drawings match the model" (seed: u64) {
-  expect_the_models_suspects(random_timing(seed).held)
+  expect_the_models_hints(random_timing(seed).held)
 }
 
 test "so do held drawings that differ by specks" (seed: u64) {
-  expect_the_models_suspects(random_specks(seed), 10)
+  expect_the_models_hints(random_specks(seed), 10)
 }
 
 // Otherwise the tests above could pass by comparing empty lists.
-test "the random shots often have each kind of suspect" {
+test "the random shots often have each kind of hint" {
   var counts = Map<Kind, Int>()
   for seed in 0..100 {
-    for suspects in suspects_of(random_shot(u64(seed))) {
-      for each in suspects { counts.increment(each.kind) }
+    for hints in hints_of(random_shot(u64(seed))) {
+      for each in hints { counts.increment(each.kind) }
     }
   }
 

@@ -2,14 +2,14 @@
 part proofs/checker
 
 import ./background
-import ./changes { Suspect }
+import ./changes { InPlaceHint }
 import ./fill_rules
 import ./follow_rules
-import ./following { Hint, Reach }
+import ./following { FollowHint, Reach }
 import ./gap_rules { Sides, sides }
 import ./hidden_hints
 import ./hint_rules { frames, is_real }
-import ./holes { BarePatch, Gaps, Hole, Limit }
+import ./holes { LargeGap, Gaps, Hole, Limit }
 import ./palette { Palette }
 import ./pixels { Frame }
 import ./regions { Regions }
@@ -21,16 +21,16 @@ import ./timing { Hold }
 // What was found in one drawing.
 pub data Findings {
   holes: List<Hole>,
-  bare: List<BarePatch>,
-  suspects: List<Suspect>,
-  followed: List<Hint>,
+  bare: List<LargeGap>,
+  in_place: List<InPlaceHint>,
+  followed: List<FollowHint>,
 }
 
 pub fn Findings.filled_count(self) -> Int { @holes.count(hole => hole.verdict is :fill(_)) }
 
 pub spec fn Findings.are_all_filled(self) -> Bool {
   @bare.size == 0
-    and @suspects.size == 0
+    and @in_place.size == 0
     and @followed.size == 0
     and every hole in @holes { hole.verdict is :fill(_) }
 }
@@ -39,7 +39,7 @@ pub spec fn Findings.are_all_filled(self) -> Bool {
 pub fn Findings.open_count(self) -> Int {
   claim result >= 0 and (result == 0) == @are_all_filled()
 
-  @holes.size - @filled_count() + @bare.size + @suspects.size + @followed.size
+  @holes.size - @filled_count() + @bare.size + @in_place.size + @followed.size
 }
 
 // The findings tell of the unpainted regions of `before`, and of the fills that make it `after`.
@@ -53,7 +53,7 @@ pub spec fn Findings.tell_the_gaps(
 ) -> Bool {
   opaque
   Frame { drawing, found } = before
-  hinted = @suspects.map(suspect => suspect.here) + @followed.map(hint => hint.here)
+  hinted = @in_place.map(hint => hint.here) + @followed.map(hint => hint.here)
   gap_rules.lists_the_holes(drawing, found, colors, limit, @holes)
     and gap_rules.tells_the_fills(drawing, after, found, @holes)
     and gap_rules.lists_the_bare_patches(drawing, found, around, colors, limit, hinted, @bare)
@@ -71,16 +71,16 @@ pub spec fn Findings.give_the_hints(
   stand_in: Int,
 ) -> Bool {
   opaque
-  (every suspect in @suspects {
-    is_real(suspect, filled, colors, drawing, hold, hold.first)
-      or is_real(suspect, original, colors, drawing, hold, stand_in)
+  (every hint in @in_place {
+    is_real(hint, filled, colors, drawing, hold, hold.first)
+      or is_real(hint, original, colors, drawing, hold, stand_in)
   })
-    and hint_rules.lists_the_recolored(@suspects, filled, colors, drawing)
-    and hint_rules.lists_the_lost(@suspects, filled, colors, hold, hold.first)
+    and hint_rules.lists_the_recolored(@in_place, filled, colors, drawing)
+    and hint_rules.lists_the_lost(@in_place, filled, colors, hold, hold.first)
     and hint_rules.tells_of_the_original(
-      @suspects, original, filled, colors, drawing, hold, stand_in,
+      @in_place, original, filled, colors, drawing, hold, stand_in,
     )
-    and slip_rules.lists_the_slips(@suspects, original, filled, colors, drawing)
+    and slip_rules.lists_the_slips(@in_place, original, filled, colors, drawing)
 }
 
 // Without a reach, or a neighbor on each side, there are no `follow` hints.
@@ -97,7 +97,7 @@ pub spec fn Findings.follow_what_moves(
   opaque
   if reach is some(distance)
       and follow_rules.scene(original, hold, stand_in, colors, limit, distance) is some(view) {
-    hold.first < filled.size and view.reaches_the_list(@followed, @suspects, filled[hold.first])
+    hold.first < filled.size and view.reaches_the_list(@followed, @in_place, filled[hold.first])
   } else {
     @followed.size == 0
   }
@@ -187,7 +187,7 @@ pub fn check(edit shot: Shot, limit: Limit, reach: Reach? = none) -> List<Findin
   followed = match reach {
     some(distance) =>
       following.find(unfilled, found, holds, stand_ins, shot.palette, limit, distance)
-    none => List.filled(shot.drawings.size, List<Hint>())
+    none => List.filled(shot.drawings.size, List<FollowHint>())
   }
 
   for i, drawing in shot.drawings {
@@ -201,7 +201,7 @@ pub fn check(edit shot: Shot, limit: Limit, reach: Reach? = none) -> List<Findin
   // The list is about the copy, so a hint from the original is only added if a fill has hidden it.
   in_copy = changes.find(shot.drawings, found, holds, holds.map(hold => hold.first), shot.palette)
   spec filled = frames(shot.drawings, found)
-  suspects = List.filled_by(
+  in_place = List.filled_by(
     shot.drawings.size,
     i => hidden_hints.merge(in_copy[i], in_original[i], shot.drawings, found, i, holds[i]),
   )
@@ -210,7 +210,7 @@ pub fn check(edit shot: Shot, limit: Limit, reach: Reach? = none) -> List<Findin
     shot.drawings.size,
     i => repeated_hints.leave_out(
       followed[stand_ins[i]],
-      suspects[i],
+      in_place[i],
       shot.drawings,
       found,
       holds[i],
@@ -219,7 +219,7 @@ pub fn check(edit shot: Shot, limit: Limit, reach: Reach? = none) -> List<Findin
 
   findings = List.filled_by(
     shot.drawings.size,
-    i => findings_of(gaps[i].holes, bare[i], suspects[i], hints[i]),
+    i => findings_of(gaps[i].holes, bare[i], in_place[i], hints[i]),
   )
   prove every i, each in findings {
     each.are_right(
@@ -274,21 +274,20 @@ pub fn check(edit shot: Shot, limit: Limit, reach: Reach? = none) -> List<Findin
   findings
 }
 
-// A bare patch is left out if a color hint already says that it's unpainted. Filling doesn't change
+// A bare patch is left out if a hint already says that it's unpainted. Filling doesn't change
 // such a region, so it's the same in both lists, but the hint may be from another drawing of the
 // hold.
 fn findings_of(
   holes: List<Hole>,
-  patches: [BarePatch],
-  suspects: List<Suspect>,
-  followed: List<Hint>,
+  patches: [LargeGap],
+  in_place: List<InPlaceHint>,
+  followed: List<FollowHint>,
 ) -> Findings {
   claim result.come_from(holes, patches)
-    and result.suspects == suspects
+    and result.in_place == in_place
     and result.followed == followed
 
-  hinted =
-    Set.of(suspects.map(suspect => suspect.here.key()) + followed.map(hint => hint.here.key()))
+  hinted = Set.of(in_place.map(hint => hint.here.key()) + followed.map(hint => hint.here.key()))
   bare = patches.filter(patch => not hinted.has(patch.region.key()))
-  Findings { holes, bare, suspects, followed }
+  Findings { holes, bare, in_place: in_place, followed }
 }

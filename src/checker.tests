@@ -11,8 +11,8 @@ test "a patch that takes the color outside its outline is listed" (seed: u64) {
   if 2 * leak.erased >= leak.outline_pixels { return }
   var shot = copy leak.shot
   findings = check(edit shot, 10)
-  expect findings[1].suspects.any(
-    suspect => suspect.here.number == leak.outside and suspect.before.number == leak.inside
+  expect findings[1].in_place.any(
+    hint => hint.here.number == leak.outside and hint.before.number == leak.inside
   )
 }
 
@@ -53,11 +53,11 @@ fn is_listed(slip: Slip, limit: Limit) -> Bool {
   findings = check(edit shot, limit)[slip.drawing]
   (x, y) = slip.points[0]
   now = pixel_rows(shot.drawings[slip.drawing])[y][x]
-  now == slip.right or findings.suspects.any(suspect => {
-    drawn_in = if suspect.kind == :lost { slip.drawing - 1 } else { slip.drawing }
-    [slip.wrong, now].has(suspect.here.number)
-      and suspect.before.number == slip.right
-      and leads_to(suspect.region(), slip, shot, drawn_in)
+  now == slip.right or findings.in_place.any(hint => {
+    drawn_in = if hint.kind == :lost { slip.drawing - 1 } else { slip.drawing }
+    [slip.wrong, now].has(hint.here.number)
+      and hint.before.number == slip.right
+      and leads_to(hint.region(), slip, shot, drawn_in)
   })
 }
 
@@ -82,7 +82,7 @@ test "the random slips often rest on each promise alone" {
 }
 
 // Returns the areas of the copy that have a hint's region in the drawing before, and in this one.
-fn areas_of(hint: Suspect, neighbor: Int, checked: Shot, drawing: Int) -> (Area, Area) {
+fn areas_of(hint: InPlaceHint, neighbor: Int, checked: Shot, drawing: Int) -> (Area, Area) {
   earlier = if hint.kind == :lost { neighbor } else { drawing - 1 }
   (area_of(hint.before, checked.drawings[earlier]), area_of(hint.here, checked.drawings[drawing]))
 }
@@ -105,9 +105,9 @@ test "filling takes a color off the list only by putting it right" (seed: u64) {
     for drawing, findings in check(edit shot, 10) {
       (unfilled_sides, sides) =
         (model.either_side(grids, drawing, 1), model.either_side(grids, drawing, 10))
-      listed = findings.suspects.map(suspect => areas_of(suspect, sides.0, shot, drawing))
+      listed = findings.in_place.map(hint => areas_of(hint, sides.0, shot, drawing))
       expect listed.all(((before, here)) => before.number != here.number)
-      for hint in unfilled[drawing].suspects {
+      for hint in unfilled[drawing].in_place {
         // A gap isn't lost here if the neighbor that had it has been filled, and has joined the
         // hold.
         if hint.kind == :lost and hint.before.number == 0 and sides != unfilled_sides { continue }
@@ -126,11 +126,11 @@ test "checking the copy finds nothing that checking the original didn't" (seed: 
       first = check(edit shot, limit)
       var again = copy shot
       for drawing, second in check(edit again, limit) {
-        Findings { holes, bare, suspects, followed: _ } = first[drawing]
+        Findings { holes, bare, in_place: in_place, followed: _ } = first[drawing]
         expect second.holes == holes.filter(hole => hole.verdict is not :fill(_))
-        expect second.suspects.all(suspect => suspects.has(suspect))
+        expect second.in_place.all(hint => in_place.has(hint))
         expect second.bare.all(
-          patch => bare.has(patch) or suspects.any(each => each.here.key() == patch.region.key())
+          patch => bare.has(patch) or in_place.any(each => each.here.key() == patch.region.key())
         )
       }
 
@@ -147,7 +147,7 @@ test "the random specks often fall in a hold that has a lost patch" {
     var shot = copy original
     _ = check(edit shot, 2)
     for drawing, findings in check(edit shot, 2) {
-      if findings.suspects.any(suspect => suspect.kind == :lost)
+      if findings.in_place.any(hint => hint.kind == :lost)
           and pixel_rows(shot.drawings[drawing]) == pixel_rows(shot.drawings[drawing - 1])
           and pixel_rows(original.drawings[drawing]) != pixel_rows(original.drawings[drawing - 1]) {
         count += 1

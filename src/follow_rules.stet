@@ -2,9 +2,9 @@
 // repeated_hints.stet and checker.stet hold the code to this, so it mustn't call their helpers.
 part proofs/follow_rules
 
-import ./changes { Suspect }
+import ./changes { InPlaceHint }
 import ./fill_rules { is_paint }
-import ./following { Hint }
+import ./following { FollowHint }
 import ./hint_rules { after_filling }
 import ./palette { Palette }
 import ./pixels { Frame, is_ink }
@@ -64,7 +64,7 @@ pub spec fn Scene.is_missing(self, index: Int) -> Bool {
     and not has_twin(@before, index, @here, patch.number, @reach)
 }
 
-pub spec fn Scene.bears_out(self, hint: Hint) -> Bool {
+pub spec fn Scene.bears_out(self, hint: FollowHint) -> Bool {
   opaque
   if hint.kind == :wrong_color {
     any index, region in @here.found.all {
@@ -77,7 +77,7 @@ pub spec fn Scene.bears_out(self, hint: Hint) -> Bool {
 }
 
 // Each hint is true, and each wrong color has one.
-pub spec fn Scene.is_told_by(self, hints: [Hint]) -> Bool {
+pub spec fn Scene.is_told_by(self, hints: [FollowHint]) -> Bool {
   opaque
   (every hint in hints { @bears_out(hint) }) and every index, region in @here.found.all {
     every paint: u16 {
@@ -88,18 +88,17 @@ pub spec fn Scene.is_told_by(self, hints: [Hint]) -> Bool {
   }
 }
 
-pub spec fn are_the_hints(hints: [Hint], maybe: Scene?) -> Bool {
+pub spec fn are_the_hints(hints: [FollowHint], maybe: Scene?) -> Bool {
   if maybe is some(view) { view.is_told_by(hints) } else { hints.size == 0 }
 }
 
 // ## What reaches the painter
 
-// The suspect gives `region`'s entry here and `other` on either side, for the same region of the
-// copy.
-pub spec fn tells_of(suspect: Suspect, region: Region, other: Int, filled: Frame) -> Bool {
-  suspect.here.number == region.number
-    and suspect.before.number == other
-    and after_filling(suspect.here, filled) is some(now)
+// The hint gives `region`'s entry here and `other` on either side, for the same region of the copy.
+pub spec fn says_the_same(hint: InPlaceHint, region: Region, other: Int, filled: Frame) -> Bool {
+  hint.here.number == region.number
+    and hint.before.number == other
+    and after_filling(hint.here, filled) is some(now)
     and after_filling(region, filled) == now
 }
 
@@ -108,15 +107,15 @@ pub spec fn tells_of(suspect: Suspect, region: Region, other: Int, filled: Frame
 spec fn Scene.is_listed(
   self,
   index: Int,
-  hints: [Hint],
-  suspects: [Suspect],
+  followed: [FollowHint],
+  in_place: [InPlaceHint],
   filled: Frame,
 ) -> Bool {
   @here.found.all.get(index) is some(region)
-    and ((any hint in hints { hint.kind == :wrong_color and hint.here == region })
-      or any suspect in suspects {
-        @is_wrong_color(index, suspect.before.number)
-          and tells_of(suspect, region, suspect.before.number, filled)
+    and ((any hint in followed { hint.kind == :wrong_color and hint.here == region })
+      or any other in in_place {
+        @is_wrong_color(index, other.before.number)
+          and says_the_same(other, region, other.before.number, filled)
       })
 }
 
@@ -133,7 +132,7 @@ spec fn Scene.is_moving_slip(self, index: Int, right: Int) -> Bool {
 }
 
 // Rule 10. The region that the hint calls wrong or lost has only moved, and has kept its entry.
-spec fn Scene.is_false_alarm(self, hint: Hint) -> Bool {
+spec fn Scene.is_false_alarm(self, hint: FollowHint) -> Bool {
   if hint.kind == :wrong_color {
     any index, region in @here.found.all {
       region == hint.here
@@ -147,29 +146,36 @@ spec fn Scene.is_false_alarm(self, hint: Hint) -> Bool {
   }
 }
 
-// `hints` and `suspects` are one drawing's, and `filled` is the copy of its hold's first drawing.
+// `followed` and `in_place` are one drawing's, and `filled` is the copy of its hold's first
+// drawing.
 pub spec fn Scene.reaches_the_list(
   self,
-  hints: [Hint],
-  suspects: [Suspect],
+  followed: [FollowHint],
+  in_place: [InPlaceHint],
   filled: Frame,
 ) -> Bool {
   opaque
-  (every hint in hints { @bears_out(hint) and not @is_false_alarm(hint) })
+  (every hint in followed { @bears_out(hint) and not @is_false_alarm(hint) })
     and every index in 0..@here.found.all.size {
       every paint: u16 {
         if @is_wrong_color(index, paint) or @is_moving_slip(index, paint) {
-          @is_listed(index, hints, suspects, filled)
+          @is_listed(index, followed, in_place, filled)
         }
       }
     }
 }
 
-// `kept` has only some of `hints`, and the suspects tell of each wrong color that it lacks.
-pub spec fn lose_nothing(kept: [Hint], hints: [Hint], suspects: [Suspect], filled: Frame) -> Bool {
-  (every hint in kept { hints.has(hint) }) and every hint in hints {
+// `kept` has only some of `followed`, and the in-place hints tell of each wrong color that it
+// lacks.
+pub spec fn lose_nothing(
+  kept: [FollowHint],
+  followed: [FollowHint],
+  in_place: [InPlaceHint],
+  filled: Frame,
+) -> Bool {
+  (every hint in kept { followed.has(hint) }) and every hint in followed {
     hint.kind != :wrong_color
       or kept.has(hint)
-      or any suspect in suspects { tells_of(suspect, hint.here, hint.before.number, filled) }
+      or any other in in_place { says_the_same(other, hint.here, hint.before.number, filled) }
   }
 }

@@ -18,9 +18,9 @@ pub type Reach = Int where 1 <= it <= 500, "must be from 1 to 500"
 //   touched. The point is the first pixel of that paint that the patch would cover.
 pub type Kind = wrong_color | lost_patch(Point)
 
-// `here` has the suspect color in the drawing's stand-in, and `before` has the other color in the
+// `here` has the doubtful color in the drawing's stand-in, and `before` has the other color in the
 // neighbor before.
-pub data Hint { kind: Kind, before: Region, here: Region }
+pub data FollowHint { kind: Kind, before: Region, here: Region }
 
 // `here` has the shapes of one `drawing` of the hold, and `before` and `after` have its neighbors'.
 type Comparison {
@@ -61,7 +61,7 @@ pub fn find(
   colors: Palette,
   limit: Limit,
   reach: Reach,
-) -> List<List<Hint>> {
+) -> List<List<FollowHint>> {
   proved require regions.are_of(found, drawings), timing.fit(holds, drawings.size)
   proved require timing.fit_stand_ins(stand_ins, holds)
   claim result.size == drawings.size and every i, hints in result {
@@ -91,31 +91,31 @@ pub fn find(
   })
 }
 
-fn Comparison.hints(self) -> List<Hint> {
+fn Comparison.hints(self) -> List<FollowHint> {
   claim @scene().is_told_by(result)
 
   wrong_colors = @wrong_colors()
   wrong_colors + @lost_patches(wrong_colors)
 }
 
-fn Comparison.wrong_colors(self) -> List<Hint> {
+fn Comparison.wrong_colors(self) -> List<FollowHint> {
   claim @scene().is_told_by(result)
 
-  var hints = List<Hint>()
+  var hints = List<FollowHint>()
   for index in 0..@here.all.size {
     invariant every hint in hints { @scene().bears_out(hint) }
 
     before = @right_twin(index) else continue
-    hints.push(Hint { kind: :wrong_color, before, here: @here.all[index].region })
+    hints.push(FollowHint { kind: :wrong_color, before, here: @here.all[index].region })
   }
 
   hints
 }
 
-fn Comparison.lost_patches(self, wrong_colors: [Hint]) -> List<Hint> {
+fn Comparison.lost_patches(self, wrong_colors: [FollowHint]) -> List<FollowHint> {
   claim every hint in result { @scene().bears_out(hint) }
 
-  var hints = List<Hint>()
+  var hints = List<FollowHint>()
   wrong = Set.of(wrong_colors.map(hint => (hint.here, hint.before.number)))
   var borders = Set<(Size, Number)>()  // These are only found if a patch needs them.
   for index, patch in @before.all {
@@ -127,7 +127,7 @@ fn Comparison.lost_patches(self, wrong_colors: [Hint]) -> List<Hint> {
     }
 
     if borders.has((index, here.number)) {
-      hints.push(Hint { kind: :lost_patch(point), before: patch.region, here })
+      hints.push(FollowHint { kind: :lost_patch(point), before: patch.region, here })
     }
   }
 

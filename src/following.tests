@@ -1,4 +1,4 @@
-import ./changes { Suspect }
+import ./changes { InPlaceHint }
 import ./checker
 import ./model { Area, Grid, Lead }
 import ./painter_list
@@ -190,13 +190,13 @@ fn line_of(lead: Lead) -> Text {
 }
 
 // One of the drawing's other hints has the lead's two entries, and its region or patch in the copy.
-fn is_repeat(lead: Lead, suspects: [Suspect], grids: [Grid], drawing: Int, limit: Int) -> Bool {
+fn is_repeat(lead: Lead, in_place: [InPlaceHint], grids: [Grid], drawing: Int, limit: Int) -> Bool {
   grid = grids[if lead.is_patch { model.either_side(grids, drawing, limit).0 } else { drawing }]
   model.areas(model.filled(grid, limit)).any(area => {
-    area.points.has(lead.area.points[0]) and suspects.any(suspect => {
-      first = if lead.is_patch { suspect.before.first } else { suspect.here.first }
-      suspect.here.number == lead.here
-        and suspect.before.number == lead.elsewhere
+    area.points.has(lead.area.points[0]) and in_place.any(hint => {
+      first = if lead.is_patch { hint.before.first } else { hint.here.first }
+      hint.here.number == lead.here
+        and hint.before.number == lead.elsewhere
         and area.points.has((Int(first.left), Int(first.y)))
     })
   })
@@ -213,7 +213,7 @@ test "the follow lines are the model's" (seed: u64) {
       plain = checker.check(edit shot, limit)
       for drawing, lines in lines_of(original, limit, reach) {
         expected = model.leads(grids, drawing, limit, reach)
-          .filter(lead => not is_repeat(lead, plain[drawing].suspects, grids, drawing, limit))
+          .filter(lead => not is_repeat(lead, plain[drawing].in_place, grids, drawing, limit))
         expect lines.filter(line => is_follow(line)) == expected.map(lead => line_of(lead))
       }
     }
@@ -228,7 +228,7 @@ test "the random motions often have each kind of line, both listed and left out"
     grids = grids_of(shot)
     for drawing, plain in checker.check(edit shot, 2) {
       for lead in model.leads(grids, drawing, 2, 2) {
-        counts.increment((lead.is_patch, is_repeat(lead, plain.suspects, grids, drawing, 2)))
+        counts.increment((lead.is_patch, is_repeat(lead, plain.in_place, grids, drawing, 2)))
       }
     }
   }
@@ -269,7 +269,7 @@ test "a wrong color that keeps its shape and moves within reach is listed" (seed
   var shot = random_motion(seed)
   grids = grids_of(shot)
   for drawing, findings in checker.check(edit shot, 2, 3) {
-    named = findings.suspects.map(each => each.here) + findings.followed.map(each => each.here)
+    named = findings.in_place.map(each => each.here) + findings.followed.map(each => each.here)
     in_copy = model.areas(pixel_rows(shot.drawings[drawing]))
     for slip in moving_slips(grids, drawing, 2, 3) {
       area = in_copy.first_where(each => each.points.has(slip.points[0])) else panic("no area")

@@ -4,7 +4,7 @@
 part proofs/gap_rules
 
 import ./fill_rules { gap_touches, is_paint, is_safe_fill }
-import ./holes { BarePatch, Hole, Verdict }
+import ./holes { LargeGap, Hole, Verdict }
 import ./palette { Number, Palette }
 import ./pixels { Frame, all_pixels, count_below, frame, number_at }
 import ./regions { Region, Regions, are_regions, pixels_labeled, reaches_edge }
@@ -94,7 +94,7 @@ pub spec fn lists_the_large_gaps(
   found: Regions,
   colors: Palette,
   limit: Int,
-  gaps: [BarePatch],
+  gaps: [LargeGap],
 ) -> Bool {
   opaque
   (every index, region in found.all {
@@ -170,7 +170,7 @@ pub spec fn lists_the_bare_patches(
   colors: Palette,
   limit: Int,
   hinted: [Region],
-  patches: [BarePatch],
+  patches: [LargeGap],
 ) -> Bool {
   opaque
   (every index, region in found.all {

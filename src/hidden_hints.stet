@@ -1,7 +1,7 @@
 // Keeps a fill from hiding a wrong color. Filling a pinhole in a line joins the regions on both
 // sides of it, and filling a highlight that was missed joins it to the color around it. Either way,
 // the copy no longer has the region that was wrong, so the original is compared too.
-import ./changes { Suspect }
+import ./changes { InPlaceHint }
 import ./hint_rules { frames, is_told }
 import ./pixels { Frame }
 import ./regions { Regions }
@@ -10,9 +10,9 @@ import ./timing { Hold }
 
 // `all` has the hints that are `in_copy`, tells of those `in_original`, and has no others.
 pub spec fn are_merged(
-  all: [Suspect],
-  in_copy: [Suspect],
-  in_original: [Suspect],
+  all: [InPlaceHint],
+  in_copy: [InPlaceHint],
+  in_original: [InPlaceHint],
   filled: [Frame],
   drawing: Int,
   hold: Hold,
@@ -25,13 +25,13 @@ pub spec fn are_merged(
 // Returns one drawing's hints from the copy, and then those from the original that the fills have
 // hidden. `drawings` and `found` are the copy's.
 pub fn merge(
-  in_copy: [Suspect],
-  in_original: [Suspect],
+  in_copy: [InPlaceHint],
+  in_original: [InPlaceHint],
   drawings: [Drawing],
   found: [Regions],
   drawing: Size,
   hold: Hold,
-) -> List<Suspect> {
+) -> List<InPlaceHint> {
   proved require regions.are_of(found, drawings)
   claim are_merged(result, in_copy, in_original, frames(drawings, found), drawing, hold)
 
@@ -56,6 +56,6 @@ pub fn merge(
 
 // Any drawing of a hold can have a `lost` line, and only the first can have a `change`. So neither
 // stands in for the other, even if they're about the same two regions.
-fn is_about_the_hold(hint: Suspect, hold: Hold) -> Bool {
+fn is_about_the_hold(hint: InPlaceHint, hold: Hold) -> Bool {
   hint.kind == :lost and hold.has_repeats()
 }

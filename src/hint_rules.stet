@@ -1,8 +1,8 @@
-// What the color hints have to say, in terms of pixels. The claims in changes.stet,
+// What the in-place hints have to say, in terms of pixels. The claims in changes.stet,
 // hidden_hints.stet and checker.stet hold the code to this, so it mustn't call their helpers.
 part proofs/hint_rules
 
-import ./changes { Suspect }
+import ./changes { InPlaceHint }
 import ./palette { Palette }
 import ./pixels { Frame, all_pixels, frame, is_ink, is_mostly_in, number_at, start }
 import ./regions { Region, Regions }
@@ -25,9 +25,9 @@ pub spec fn is_match(first: Frame, a: Int, second: Frame, b: Int) -> Bool {
 }
 
 // The hint is about the regions that have this pixel, and gives their colors, places and sizes.
-pub spec fn tells_of(suspect: Suspect, before: Frame, here: Frame, pixel: Int) -> Bool {
-  before.found.all.get(before.region_at(pixel)) == suspect.before
-    and here.found.all.get(here.region_at(pixel)) == suspect.here
+pub spec fn tells_of(hint: InPlaceHint, before: Frame, here: Frame, pixel: Int) -> Bool {
+  before.found.all.get(before.region_at(pixel)) == hint.before
+    and here.found.all.get(here.region_at(pixel)) == hint.here
 }
 
 // ## No false alarms
@@ -35,7 +35,7 @@ pub spec fn tells_of(suspect: Suspect, before: Frame, here: Frame, pixel: Int) -
 // Some pixel that the hint tells of really has the one color here, and the other in drawing
 // `before`. Unless it's a `change`, that pixel has the other in drawing `after` too.
 pub spec fn has_a_pixel(
-  suspect: Suspect,
+  hint: InPlaceHint,
   shot: [Frame],
   colors: Palette,
   before: Int,
@@ -44,47 +44,46 @@ pub spec fn has_a_pixel(
 ) -> Bool {
   opaque
   0 <= before < drawing < shot.size
-    and clash(colors, suspect.here.number, suspect.before.number)
+    and clash(colors, hint.here.number, hint.before.number)
     and any pixel in 0..all_pixels {
-      tells_of(suspect, shot[before], shot[drawing], pixel)
-        and number_at(shot[drawing].drawing, pixel) == suspect.here.number
-        and number_at(shot[before].drawing, pixel) == suspect.before.number
-        and (suspect.kind == :change
+      tells_of(hint, shot[before], shot[drawing], pixel)
+        and number_at(shot[drawing].drawing, pixel) == hint.here.number
+        and number_at(shot[before].drawing, pixel) == hint.before.number
+        and (hint.kind == :change
           or (drawing < after < shot.size
-            and number_at(shot[after].drawing, pixel) == suspect.before.number))
+            and number_at(shot[after].drawing, pixel) == hint.before.number))
     }
 }
 
 pub spec fn is_real_recoloring(
-  suspect: Suspect,
+  hint: InPlaceHint,
   shot: [Frame],
   colors: Palette,
   drawing: Int,
 ) -> Bool {
-  suspect.kind != :lost and has_a_pixel(suspect, shot, colors, drawing - 1, drawing, drawing + 1)
+  hint.kind != :lost and has_a_pixel(hint, shot, colors, drawing - 1, drawing, drawing + 1)
 }
 
 pub spec fn is_real_loss(
-  suspect: Suspect,
+  hint: InPlaceHint,
   shot: [Frame],
   colors: Palette,
   hold: Hold,
   drawing: Int,
 ) -> Bool {
-  suspect.kind == :lost
-    and has_a_pixel(suspect, shot, colors, hold.first - 1, drawing, hold.last + 1)
+  hint.kind == :lost and has_a_pixel(hint, shot, colors, hold.first - 1, drawing, hold.last + 1)
 }
 
 pub spec fn is_real(
-  suspect: Suspect,
+  hint: InPlaceHint,
   shot: [Frame],
   colors: Palette,
   drawing: Int,
   hold: Hold,
   stand_in: Int,
 ) -> Bool {
-  is_real_recoloring(suspect, shot, colors, drawing)
-    or is_real_loss(suspect, shot, colors, hold, stand_in)
+  is_real_recoloring(hint, shot, colors, drawing)
+    or is_real_loss(hint, shot, colors, hold, stand_in)
 }
 
 // ## The hints that are owed
@@ -100,7 +99,7 @@ pub spec fn is_matched_by(picture: Frame, index: Int, other: Frame, number: Int)
   }
 }
 
-pub spec fn is_flicker(
+pub spec fn gets_color_line(
   shot: [Frame],
   colors: Palette,
   drawing: Int,
@@ -114,8 +113,8 @@ pub spec fn is_flicker(
     and is_matched_by(shot[drawing], index, shot[drawing + 1], number)
 }
 
-// The region's match in the drawing before has this other color, and wasn't a flicker.
-pub spec fn is_change(
+// The region's match in the drawing before has this other color, and got no `color` line.
+pub spec fn gets_change_line(
   shot: [Frame],
   colors: Palette,
   drawing: Int,
@@ -128,7 +127,9 @@ pub spec fn is_change(
     and any earlier in 0..shot[drawing - 1].found.all.size {
       is_match(shot[drawing], index, shot[drawing - 1], earlier)
         and has_number(shot[drawing - 1], earlier, number)
-        and every other: u16 { not is_flicker(shot, colors, drawing - 1, earlier, other) }
+        and every other: u16 {
+          not gets_color_line(shot, colors, drawing - 1, earlier, other)
+        }
     }
 }
 
@@ -158,9 +159,9 @@ pub spec fn is_absorbed(
     }
 }
 
-// If the region is a flicker or a change, a hint of that kind gives it with its match.
+// If the region gets a `color` or a `change` line, a hint of that kind gives it with its match.
 pub spec fn lists_if_recolored(
-  suspects: [Suspect],
+  hints: [InPlaceHint],
   shot: [Frame],
   colors: Palette,
   drawing: Int,
@@ -171,10 +172,10 @@ pub spec fn lists_if_recolored(
   every earlier, before in shot[drawing - 1].found.all {
     if not is_match(shot[drawing], index, shot[drawing - 1], earlier) {
       true
-    } else if is_flicker(shot, colors, drawing, index, before.number) {
-      suspects.has(Suspect { kind: :flicker, before, here })
-    } else if is_change(shot, colors, drawing, index, before.number) {
-      suspects.has(Suspect { kind: :change, before, here })
+    } else if gets_color_line(shot, colors, drawing, index, before.number) {
+      hints.has(InPlaceHint { kind: :color, before, here })
+    } else if gets_change_line(shot, colors, drawing, index, before.number) {
+      hints.has(InPlaceHint { kind: :change, before, here })
     } else {
       true
     }
@@ -182,20 +183,20 @@ pub spec fn lists_if_recolored(
 }
 
 pub spec fn lists_the_recolored(
-  suspects: [Suspect],
+  hints: [InPlaceHint],
   shot: [Frame],
   colors: Palette,
   drawing: Int,
 ) -> Bool {
   opaque
   0 <= drawing < shot.size and every index in 0..shot[drawing].found.all.size {
-    lists_if_recolored(suspects, shot, colors, drawing, index)
+    lists_if_recolored(hints, shot, colors, drawing, index)
   }
 }
 
 // This leaves out the patches that are only lost because several have become one color.
 pub spec fn lists_the_lost(
-  suspects: [Suspect],
+  hints: [InPlaceHint],
   shot: [Frame],
   colors: Palette,
   hold: Hold,
@@ -209,7 +210,7 @@ pub spec fn lists_the_lost(
         if is_absorbed(shot, colors, hold, drawing, earlier, index)
             and (before.touches(earlier, here.number)
               or before.keeps_outline(earlier, shot[drawing].drawing, colors)) {
-          suspects.has(Suspect { kind: :lost, before: region, here })
+          hints.has(InPlaceHint { kind: :lost, before: region, here })
         }
       }
     }
@@ -229,8 +230,8 @@ pub spec fn after_filling(region: Region, filled: Frame) -> Region? {
 // fills have given them one entry. In a hold, a `lost` hint and another kind can't stand for each
 // other.
 pub spec fn is_told(
-  hint: Suspect,
-  suspects: [Suspect],
+  hint: InPlaceHint,
+  listed: [InPlaceHint],
   filled: [Frame],
   drawing: Int,
   hold: Hold,
@@ -239,16 +240,16 @@ pub spec fn is_told(
   0 < seen_in < filled.size
     and after_filling(hint.before, filled[seen_in - 1]) is some(before)
     and after_filling(hint.here, filled[seen_in]) is some(here)
-    and (suspects.has(hint) or before.number == here.number or any suspect in suspects {
-      suspect.before == before
-        and suspect.here == here
-        and (hold.first >= hold.last or (suspect.kind == :lost) == (hint.kind == :lost))
+    and (listed.has(hint) or before.number == here.number or any other in listed {
+      other.before == before
+        and other.here == here
+        and (hold.first >= hold.last or (other.kind == :lost) == (hint.kind == :lost))
     })
 }
 
 // The painter is told of all that they would have been if nothing had been filled.
 pub spec fn tells_of_the_original(
-  suspects: [Suspect],
+  listed: [InPlaceHint],
   original: [Frame],
   filled: [Frame],
   colors: Palette,
@@ -257,9 +258,9 @@ pub spec fn tells_of_the_original(
   stand_in: Int,
 ) -> Bool {
   opaque
-  any hints: List<Suspect> {
+  any hints: List<InPlaceHint> {
     lists_the_recolored(hints, original, colors, drawing)
       and lists_the_lost(hints, original, colors, hold, stand_in)
-      and every hint in hints { is_told(hint, suspects, filled, drawing, hold) }
+      and every hint in hints { is_told(hint, listed, filled, drawing, hold) }
   }
 }

@@ -15,12 +15,12 @@ pub type Verdict = fill(Number) | no_paint | several_paints | at_edge
 // `paints` has the paint entries that the hole touches, in the palette's order.
 pub data Hole { region: Region, paints: List<Number>, verdict: Verdict }
 
-// An unpainted region that's too large for a hole, and touches paint. `paints` is as in a `Hole`.
-pub data BarePatch { region: Region, paints: List<Number> }
+// An unpainted region that's too large for a hole, and touches paint. It's either a bare patch or
+// background, which only the drawing's neighbors can tell. `paints` is as in a `Hole`.
+pub data LargeGap { region: Region, paints: List<Number> }
 
-// Both lists are in reading order. `holes` has every hole, whether it was filled or not. Some of
-// the `large` gaps may be background, which only the drawing's neighbors can tell.
-pub data Gaps { holes: List<Hole>, large: List<BarePatch> }
+// Both lists are in reading order. `holes` has every hole, whether it was filled or not.
+pub data Gaps { holes: List<Hole>, large: List<LargeGap> }
 
 fn is_hole(region: Region, limit: Limit) -> Bool {
   region.number == unpainted and region.pixels < limit
@@ -174,19 +174,19 @@ fn gaps_among(all: [Region], paints: [Set<Number>], limit: Limit) -> Gaps {
 
   claim every index, region in all {
     if is_large_gap(region, paints[index], limit) {
-      any patch in result.large { patch.region == region }
+      any gap in result.large { gap.region == region }
     }
   }
 
-  claim every patch in result.large {
+  claim every gap in result.large {
     any index, region in all {
-      region == patch.region
+      region == gap.region
         and is_large_gap(region, paints[index], limit)
-        and are_in_order(paints[index], patch.paints)
+        and are_in_order(paints[index], gap.paints)
     }
   }
 
-  var holes = List<Hole>(), large = List<BarePatch>()
+  var holes = List<Hole>(), large = List<LargeGap>()
   for index, region in all {
     if is_hole(region, limit) {
       holes.push(Hole {
@@ -195,7 +195,7 @@ fn gaps_among(all: [Region], paints: [Set<Number>], limit: Limit) -> Gaps {
         verdict: verdict(region, paints[index]),
       })
     } else if is_large_gap(region, paints[index], limit) {
-      large.push(BarePatch { region, paints: in_order(paints[index]) })
+      large.push(LargeGap { region, paints: in_order(paints[index]) })
     }
   }
 

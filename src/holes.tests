@@ -54,9 +54,8 @@ test "filling matches the model, and a second pass changes nothing" (seed: u64) 
       expect pixel_rows(drawing) == model.filled(grid, limit)
       expect holes.map(hole => (hole.region.pixels, hole.paints))
         == model.holes(grid, limit).map(area => (area.points.size, model.paints_around(grid, area)))
-      expect large.map(patch => (patch.region.pixels, patch.paints))
-        == model.large_gaps(grid, limit)
-          .map(area => (area.points.size, model.paints_around(grid, area)))
+      expect large.map(gap => (gap.region.pixels, gap.paints)) == model.large_gaps(grid, limit)
+        .map(area => (area.points.size, model.paints_around(grid, area)))
 
       var again = copy drawing
       expect fill(edit again, regions.find(again), shot.palette, limit)

@@ -114,7 +114,7 @@ fn match_in(shot: [List<Area>], drawing: Int, area: Area) -> Area? {
   (try shot.get(drawing)).first_where(other => is_match(area, other))
 }
 
-fn is_flicker(shot: [List<Area>], drawing: Int, area: Area) -> Bool {
+fn gets_color_line(shot: [List<Area>], drawing: Int, area: Area) -> Bool {
   before = match_in(shot, drawing - 1, area) else return false
   after = match_in(shot, drawing + 1, area) else return false
   before.number == after.number and clash(area, before)
@@ -127,9 +127,9 @@ pub fn remarks(grids: [Grid], drawing: Int, limit: Int) -> List<Remark> {
   for area in shot[drawing] {
     before = match_in(shot, drawing - 1, area) else continue
     remark = Remark { kind: "", point: area.points[0], here: area.number, elsewhere: before.number }
-    if is_flicker(shot, drawing, area) {
-      found.push(Remark { ..remark, kind: "flicker" })
-    } else if clash(area, before) and not is_flicker(shot, drawing - 1, before) {
+    if gets_color_line(shot, drawing, area) {
+      found.push(Remark { ..remark, kind: "color" })
+    } else if clash(area, before) and not gets_color_line(shot, drawing - 1, before) {
       found.push(Remark { ..remark, kind: "change" })
     }
   }

@@ -1,7 +1,7 @@
 // Words the findings as a list for the painter.
-import ./changes { Suspect }
+import ./changes { InPlaceHint }
 import ./checker { Findings }
-import ./following { Hint }
+import ./following { FollowHint }
 import ./holes { Hole }
 import ./palette { Number, Palette, unpainted }
 import ./regions { Region }
@@ -14,7 +14,7 @@ pub fn text(shot: Shot, findings: [Findings]) -> Text {
     list.add("Drawing {index + 1} ({shot.drawings[index].name})\n")
 
     // What needs the painter's attention comes first.
-    for suspect in found.suspects { list.add(suspect_line(suspect, shot.palette)) }
+    for hint in found.in_place { list.add(in_place_line(hint, shot.palette)) }
     for hint in found.followed { list.add(follow_line(hint, shot.palette)) }
     for patch in found.bare {
       list.add(line("bare", patch.region, touches(patch.region, patch.paints, shot.palette)))
@@ -50,31 +50,40 @@ fn line_at(label: Str, x: Int, y: Int, pixels: Int, remark: Str) -> Text {
   "  {label.pad_end(6)}  x {x}, y {y} ({pixels.with_noun("pixel", "pixels")}): {remark}\n"
 }
 
-fn suspect_line(suspect: Suspect, colors: Palette) -> Text {
-  here = name(suspect.here.number, colors)
-  elsewhere = name(suspect.before.number, colors)
-  (label, remark) = match suspect.kind {
-    :flicker => ("color", "{here} here, but {elsewhere} on either side")
-    :change => ("change", "{here} here, but {elsewhere} in the drawing before")
-    :lost => ("lost", "{here} here, but a patch of {elsewhere} on either side")
+fn in_place_line(hint: InPlaceHint, colors: Palette) -> Text {
+  wording: Wording = match hint.kind {
+    :color => :wrong_color
+    :change => :change
+    :lost => :lost_patch
   }
 
-  warning = night_warning(suspect.here.number, suspect.before.number, colors)
-  line(label, suspect.region(), remark + warning)
+  line(hint.kind.name, hint.region(), contrast(wording, hint.here, hint.before, colors))
 }
 
-fn follow_line(hint: Hint, colors: Palette) -> Text {
-  here = name(hint.here.number, colors)
-  elsewhere = name(hint.before.number, colors)
-  warning = night_warning(hint.here.number, hint.before.number, colors)
+fn follow_line(hint: FollowHint, colors: Palette) -> Text {
   match hint.kind {
     :wrong_color =>
-      line("follow", hint.here, "{here} here, but {elsewhere} on either side{warning}")
+      line("follow", hint.here, contrast(:wrong_color, hint.here, hint.before, colors))
     :lost_patch(point) => {
-      remark = "{here} here, but a patch of {elsewhere} on either side{warning}"
+      remark = contrast(:lost_patch, hint.here, hint.before, colors)
       line_at("follow", point.x, point.y, hint.before.pixels, remark)
     }
   }
+}
+
+// What a hint says, whether it was found in place or by following.
+type Wording = wrong_color | change | lost_patch
+
+fn contrast(wording: Wording, here: Region, before: Region, colors: Palette) -> Text {
+  other = name(before.number, colors)
+  elsewhere = match wording {
+    :wrong_color => "{other} on either side"
+    :change => "{other} in the drawing before"
+    :lost_patch => "a patch of {other} on either side"
+  }
+
+  warning = night_warning(here.number, before.number, colors)
+  "{name(here.number, colors)} here, but {elsewhere}{warning}"
 }
 
 fn hole_line(hole: Hole, colors: Palette) -> Text {

@@ -234,13 +234,13 @@ fn hint_line(remark: model.Remark, grids: [Grid], drawing: Size) -> Text {
   area = model.areas(grid).first_where(area => area.points[0] == remark.point) else panic("no area")
   (here, elsewhere) = (names[remark.here], names[remark.elsewhere])
   match remark.kind {
-    "flicker" => "color   {place(area)} {here} here, but {elsewhere} on either side"
+    "color" => "color   {place(area)} {here} here, but {elsewhere} on either side"
     "change" => "change  {place(area)} {here} here, but {elsewhere} in the drawing before"
     else => "lost    {place(area)} {here} here, but a patch of {elsewhere} on either side"
   }
 }
 
-test "with nothing filled, the color hints' lines are the model's" (seed: u64) {
+test "with nothing filled, the in-place hints' lines are the model's" (seed: u64) {
   var shot = random_slip(seed).shot
   findings = checker.check(edit shot, 1)
   list = text(shot, findings)

@@ -1,7 +1,7 @@
 // Leaves out the `follow` lines that would only repeat a `color`, `change` or `lost` line.
-import ./changes { Suspect }
+import ./changes { InPlaceHint }
 import ./follow_rules { lose_nothing }
-import ./following { Hint }
+import ./following { FollowHint }
 import ./hint_rules { after_filling }
 import ./palette { Number }
 import ./pixels { frame }
@@ -9,29 +9,30 @@ import ./regions { Region, Regions }
 import ./shot { Drawing }
 import ./timing { Hold }
 
-// Returns those of a drawing's hints that aren't repeats of its `suspects`. Those may be from the
-// original or the copy, so regions are compared in the copy, which `drawings` and `found` are of.
+// Returns those of a drawing's `follow` hints that don't repeat one that's `in_place`. That may be
+// from the original or the copy, so regions are compared in the copy, which `drawings` and `found`
+// are of.
 pub fn leave_out(
-  hints: [Hint],
-  suspects: [Suspect],
+  followed: [FollowHint],
+  in_place: [InPlaceHint],
   drawings: [Drawing],
   found: [Regions],
   hold: Hold,
-) -> List<Hint> {
+) -> List<FollowHint> {
   proved require regions.are_of(found, drawings), hold.first < found.size
-  claim lose_nothing(result, hints, suspects, frame(drawings[hold.first], found[hold.first]))
+  claim lose_nothing(result, followed, in_place, frame(drawings[hold.first], found[hold.first]))
 
-  if hints.is_empty() { return [] }
+  if followed.is_empty() { return [] }
 
   // A hold's drawings are the same in the copy, and only its first can have a `change`, so every
-  // suspect is about these two.
+  // in-place hint is about these two.
   (here, before) = (hold.first, hold.first - 1)
-  told_here = Set.of(suspects.map(each => key(each.here, each.before, drawings[here], found[here])))
+  told_here = Set.of(in_place.map(each => key(each.here, each.before, drawings[here], found[here])))
   told_before =
-    Set.of(suspects.map(each => key(each.before, each.here, drawings[before], found[before])))
-  var kept = List<Hint>()
-  for done, hint in hints {
-    invariant lose_nothing(kept, hints[..done], suspects, frame(drawings[here], found[here]))
+    Set.of(in_place.map(each => key(each.before, each.here, drawings[before], found[before])))
+  var kept = List<FollowHint>()
+  for done, hint in followed {
+    invariant lose_nothing(kept, followed[..done], in_place, frame(drawings[here], found[here]))
 
     is_repeat = match hint.kind {
       :wrong_color => told_here.has(key(hint.here, hint.before, drawings[here], found[here]))

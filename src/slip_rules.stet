@@ -2,10 +2,10 @@
 // hold the code to this, so it mustn't call their helpers.
 part proofs/slip_rules
 
-import ./changes { Suspect }
+import ./changes { InPlaceHint }
 import ./fill_rules { is_paint }
 import ./hint_rules {
-  has_number, is_absorbed, is_flicker, lists_the_lost, lists_the_recolored, tells_of,
+  has_number, is_absorbed, gets_color_line, lists_the_lost, lists_the_recolored, tells_of,
 }
 import ./palette { Palette }
 import ./pixels {
@@ -51,7 +51,7 @@ pub spec fn is_slip(shot: [Frame], colors: Palette, drawing: Int, index: Int, wr
 // A hint tells of the patch's first pixel, with the colors that it has in the `original` or in the
 // `filled` copy. Or else the patch was left unpainted, and has been filled with its own entry.
 pub spec fn is_listed(
-  suspects: [Suspect],
+  hints: [InPlaceHint],
   original: [Frame],
   filled: [Frame],
   drawing: Int,
@@ -60,16 +60,16 @@ pub spec fn is_listed(
 ) -> Bool {
   if not 0 < drawing < min(original.size, filled.size) { return false }
   pixel = start(patch.first)
-  number_at(filled[drawing].drawing, pixel) == patch.number or any suspect in suspects {
-    suspect.before.number == patch.number
-      and (suspect.here.number == wrong or wrong == 0)
-      and (tells_of(suspect, original[drawing - 1], original[drawing], pixel)
-        or tells_of(suspect, filled[drawing - 1], filled[drawing], pixel))
+  number_at(filled[drawing].drawing, pixel) == patch.number or any hint in hints {
+    hint.before.number == patch.number
+      and (hint.here.number == wrong or wrong == 0)
+      and (tells_of(hint, original[drawing - 1], original[drawing], pixel)
+        or tells_of(hint, filled[drawing - 1], filled[drawing], pixel))
   }
 }
 
 pub spec fn lists_the_slips(
-  suspects: [Suspect],
+  hints: [InPlaceHint],
   original: [Frame],
   filled: [Frame],
   colors: Palette,
@@ -80,7 +80,7 @@ pub spec fn lists_the_slips(
   every index, patch in before.found.all {
     every wrong: u16 {
       if is_slip(original, colors, drawing, index, wrong) {
-        is_listed(suspects, original, filled, drawing, patch, wrong)
+        is_listed(hints, original, filled, drawing, patch, wrong)
       }
     }
   }

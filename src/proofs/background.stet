@@ -3,8 +3,8 @@ part of background
 
 // `bare` has the `large` gaps that don't reach the edge, or that the neighbors mostly paint.
 pub spec fn are_left(
-  bare: [BarePatch],
-  large: [BarePatch],
+  bare: [LargeGap],
+  large: [LargeGap],
   picture: Frame,
   around: Sides?,
   colors: Palette,
@@ -102,8 +102,8 @@ spec fn is_mostly_covered(runs: [Run], picture: Frame, index: Int) -> Bool {
 }
 
 proof fn painted_gaps_are_left(
-  bare: [BarePatch],
-  large: [BarePatch],
+  bare: [LargeGap],
+  large: [LargeGap],
   painted: Set<Region>,
   paint: SharedPaint,
   picture: Frame,

@@ -14,9 +14,9 @@ spec fn are_the_gaps(
     and gap_rules.lists_the_large_gaps(drawing, found, colors, limit, gaps.large)
 }
 
-spec fn Findings.come_from(self, holes: [Hole], bare: [BarePatch]) -> Bool {
+spec fn Findings.come_from(self, holes: [Hole], bare: [LargeGap]) -> Bool {
   opaque
-  hinted = @suspects.map(suspect => suspect.here) + @followed.map(hint => hint.here)
+  hinted = @in_place.map(hint => hint.here) + @followed.map(hint => hint.here)
   @holes == holes
     and (every patch in @bare {
       bare.has(patch) and not gap_rules.is_among(patch.region, hinted)
@@ -27,7 +27,7 @@ spec fn Findings.come_from(self, holes: [Hole], bare: [BarePatch]) -> Bool {
 proof fn gaps_reach_the_findings(
   findings: Findings,
   gaps: Gaps,
-  bare: [BarePatch],
+  bare: [LargeGap],
   before: Frame,
   after: Drawing,
   around: Sides?,
@@ -51,7 +51,7 @@ proof fn gaps_reach_the_findings(
 
 // `hints` has all that these frames call for, and each is true of them.
 spec fn are_the_hints(
-  hints: [Suspect],
+  hints: [InPlaceHint],
   shot: [Frame],
   colors: Palette,
   drawing: Int,
@@ -65,8 +65,8 @@ spec fn are_the_hints(
 
 proof fn hints_reach_the_findings(
   findings: Findings,
-  in_copy: List<Suspect>,
-  in_original: List<Suspect>,
+  in_copy: List<InPlaceHint>,
+  in_original: List<InPlaceHint>,
   original: [Frame],
   filled: [Frame],
   colors: Palette,
@@ -94,18 +94,18 @@ proof fn hints_reach_the_findings(
   )
   require are_the_hints(in_copy, filled, colors, drawing, hold, hold.first)
   require are_the_hints(in_original, original, colors, drawing, hold, stand_in)
-  require hidden_hints.are_merged(findings.suspects, in_copy, in_original, filled, drawing, hold)
+  require hidden_hints.are_merged(findings.in_place, in_copy, in_original, filled, drawing, hold)
   claim findings.give_the_hints(original, filled, colors, drawing, hold, stand_in)
 
   // Without this, the prover takes seconds to find which list of hints is meant.
   hint_rules.original_is_told(
-    in_original, findings.suspects, original, filled, colors, drawing, hold, stand_in,
+    in_original, findings.in_place, original, filled, colors, drawing, hold, stand_in,
   )
   if drawing > 0 {
     prove every index, patch in original[drawing - 1].found.all {
       every wrong: u16 {
         if slip_rules.is_slip(original, colors, drawing, index, wrong) {
-          slip_rules.is_listed(findings.suspects, original, filled, drawing, patch, wrong)
+          slip_rules.is_listed(findings.in_place, original, filled, drawing, patch, wrong)
         }
       }
     } by {
@@ -122,7 +122,7 @@ proof fn hints_reach_the_findings(
 
 proof fn following_reaches_the_findings(
   findings: Findings,
-  hints: List<Hint>,
+  hints: List<FollowHint>,
   original: [Frame],
   filled: [Frame],
   colors: Palette,
@@ -141,7 +141,7 @@ proof fn following_reaches_the_findings(
     hints.size == 0
   }
 
-  require follow_rules.lose_nothing(findings.followed, hints, findings.suspects, filled[hold.first])
+  require follow_rules.lose_nothing(findings.followed, hints, findings.in_place, filled[hold.first])
   claim findings.follow_what_moves(original, filled, colors, limit, reach, hold, stand_in)
 
   if reach is some(distance)
@@ -150,7 +150,7 @@ proof fn following_reaches_the_findings(
       view,
       hints,
       findings.followed,
-      findings.suspects,
+      findings.in_place,
       filled[hold.first],
     )
   }

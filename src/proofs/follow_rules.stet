@@ -3,16 +3,16 @@ part of follow_rules
 
 pub proof fn hints_reach_the_list(
   view: Scene,
-  hints: [Hint],
-  kept: [Hint],
-  suspects: [Suspect],
+  followed: [FollowHint],
+  kept: [FollowHint],
+  in_place: [InPlaceHint],
   filled: Frame,
 ) {
   require view.before.is_true(),
     view.here.is_true(),
-    view.is_told_by(hints),
-    lose_nothing(kept, hints, suspects, filled)
-  claim view.reaches_the_list(kept, suspects, filled)
+    view.is_told_by(followed),
+    lose_nothing(kept, followed, in_place, filled)
+  claim view.reaches_the_list(kept, in_place, filled)
 
   regions.regions_differ(view.before.drawing, view.before.found)
   regions.regions_differ(view.here.drawing, view.here.found)

@@ -9,7 +9,7 @@ pub proof fn nothing_is_left(
   colors: Palette,
   limit: Int,
   holes: [Hole],
-  patches: [BarePatch],
+  patches: [LargeGap],
 ) {
   require found.describes(before), fill_rules.keeps_the_artwork(before, after)
   require lists_the_holes(before, found, colors, limit, holes),

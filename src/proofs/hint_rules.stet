@@ -1,8 +1,8 @@
 // Why a hint that follows its rule is real.
 part of hint_rules
 
-pub proof fn flicker_is_real(
-  suspect: Suspect,
+pub proof fn color_is_real(
+  hint: InPlaceHint,
   shot: [Frame],
   colors: Palette,
   drawing: Int,
@@ -10,16 +10,16 @@ pub proof fn flicker_is_real(
   index: Int,
 ) {
   require every each in shot { each.is_true() }
-  require is_flicker(shot, colors, drawing, index, suspect.before.number)
+  require gets_color_line(shot, colors, drawing, index, hint.before.number)
   require is_mostly_in(shot[drawing], index, shot[drawing - 1], earlier)
-  require suspect.here == shot[drawing].found.all[index],
-    suspect.before == shot[drawing - 1].found.all[earlier]
-  claim has_a_pixel(suspect, shot, colors, drawing - 1, drawing, drawing + 1)
+  require hint.here == shot[drawing].found.all[index],
+    hint.before == shot[drawing - 1].found.all[earlier]
+  claim has_a_pixel(hint, shot, colors, drawing - 1, drawing, drawing + 1)
 
   prove every c in 0..shot[drawing + 1].found.all.size {
     if is_mostly_in(shot[drawing], index, shot[drawing + 1], c)
-        and has_number(shot[drawing + 1], c, suspect.before.number) {
-      has_a_pixel(suspect, shot, colors, drawing - 1, drawing, drawing + 1)
+        and has_number(shot[drawing + 1], c, hint.before.number) {
+      has_a_pixel(hint, shot, colors, drawing - 1, drawing, drawing + 1)
     }
   } by {
     pixels.majorities_meet(shot[drawing], index, shot[drawing - 1], earlier, shot[drawing + 1], c)
@@ -27,7 +27,7 @@ pub proof fn flicker_is_real(
 }
 
 pub proof fn change_is_real(
-  suspect: Suspect,
+  hint: InPlaceHint,
   shot: [Frame],
   colors: Palette,
   drawing: Int,
@@ -35,11 +35,11 @@ pub proof fn change_is_real(
   index: Int,
 ) {
   require every each in shot { each.is_true() }
-  require is_change(shot, colors, drawing, index, suspect.before.number), suspect.kind == :change
+  require gets_change_line(shot, colors, drawing, index, hint.before.number), hint.kind == :change
   require is_mostly_in(shot[drawing], index, shot[drawing - 1], earlier)
-  require suspect.here == shot[drawing].found.all[index],
-    suspect.before == shot[drawing - 1].found.all[earlier]
-  claim has_a_pixel(suspect, shot, colors, drawing - 1, drawing, drawing + 1)
+  require hint.here == shot[drawing].found.all[index],
+    hint.before == shot[drawing - 1].found.all[earlier]
+  claim has_a_pixel(hint, shot, colors, drawing - 1, drawing, drawing + 1)
 
   // Most of the region is in its match, so they share a pixel.
   pixels.majorities_meet(
@@ -53,7 +53,7 @@ pub proof fn change_is_real(
 }
 
 pub proof fn lost_is_real(
-  suspect: Suspect,
+  hint: InPlaceHint,
   shot: [Frame],
   colors: Palette,
   hold: Hold,
@@ -62,15 +62,15 @@ pub proof fn lost_is_real(
   index: Int,
 ) {
   require every each in shot { each.is_true() }
-  require is_absorbed(shot, colors, hold, drawing, earlier, index), suspect.kind == :lost
-  require suspect.here == shot[drawing].found.all[index],
-    suspect.before == shot[hold.first - 1].found.all[earlier]
-  claim is_real_loss(suspect, shot, colors, hold, drawing)
+  require is_absorbed(shot, colors, hold, drawing, earlier, index), hint.kind == :lost
+  require hint.here == shot[drawing].found.all[index],
+    hint.before == shot[hold.first - 1].found.all[earlier]
+  claim is_real_loss(hint, shot, colors, hold, drawing)
 
   prove every c in 0..shot[hold.last + 1].found.all.size {
     if is_mostly_in(shot[hold.first - 1], earlier, shot[hold.last + 1], c)
-        and has_number(shot[hold.last + 1], c, suspect.before.number) {
-      is_real_loss(suspect, shot, colors, hold, drawing)
+        and has_number(shot[hold.last + 1], c, hint.before.number) {
+      is_real_loss(hint, shot, colors, hold, drawing)
     }
   } by {
     pixels.majorities_meet(
@@ -85,8 +85,8 @@ pub proof fn lost_is_real(
 }
 
 pub proof fn original_is_told(
-  hints: List<Suspect>,
-  suspects: [Suspect],
+  hints: List<InPlaceHint>,
+  listed: [InPlaceHint],
   original: [Frame],
   filled: [Frame],
   colors: Palette,
@@ -96,6 +96,6 @@ pub proof fn original_is_told(
 ) {
   require lists_the_recolored(hints, original, colors, drawing)
   require lists_the_lost(hints, original, colors, hold, stand_in)
-  require every hint in hints { is_told(hint, suspects, filled, drawing, hold) }
-  claim tells_of_the_original(suspects, original, filled, colors, drawing, hold, stand_in)
+  require every hint in hints { is_told(hint, listed, filled, drawing, hold) }
+  claim tells_of_the_original(listed, original, filled, colors, drawing, hold, stand_in)
 }

@@ -157,7 +157,7 @@ pub proof fn slip_is_shown_once(
 }
 
 pub proof fn slip_is_hinted(
-  suspects: [Suspect],
+  hints: [InPlaceHint],
   shot: [Frame],
   colors: Palette,
   drawing: Int,
@@ -168,13 +168,13 @@ pub proof fn slip_is_hinted(
   require every each in shot { each.is_true() }
   require 0 < drawing < shot.size, 0 <= index < shot[drawing - 1].found.all.size
   require is_slip(shot, colors, drawing, index, wrong), hold.first == drawing, hold.last == drawing
-  require lists_the_recolored(suspects, shot, colors, drawing),
-    lists_the_lost(suspects, shot, colors, hold, drawing)
-  claim any suspect in suspects {
-    suspect.before == shot[drawing - 1].found.all[index]
-      and suspect.here.number == wrong
+  require lists_the_recolored(hints, shot, colors, drawing),
+    lists_the_lost(hints, shot, colors, hold, drawing)
+  claim any hint in hints {
+    hint.before == shot[drawing - 1].found.all[index]
+      and hint.here.number == wrong
       and tells_of(
-        suspect,
+        hint,
         shot[drawing - 1],
         shot[drawing],
         start(shot[drawing - 1].found.all[index].first),
@@ -191,8 +191,8 @@ pub proof fn slip_is_hinted(
   twins_are_alike(before, index, after, later, here, merged)
   region = here.found.all[merged]
   if is_mostly_in(here, merged, before, index) {
-    prove is_flicker(shot, colors, drawing, merged, patch.number)
-    prove suspects.has(Suspect { kind: :flicker, before: patch, here: region })
+    prove gets_color_line(shot, colors, drawing, merged, patch.number)
+    prove hints.has(InPlaceHint { kind: :color, before: patch, here: region })
   } else {
     prove every same in 0..here.found.all.size {
       if have_the_same_pixels(before, index, here, same) {
@@ -201,6 +201,6 @@ pub proof fn slip_is_hinted(
     }
 
     prove is_absorbed(shot, colors, hold, drawing, index, merged)
-    prove suspects.has(Suspect { kind: :lost, before: patch, here: region })
+    prove hints.has(InPlaceHint { kind: :lost, before: patch, here: region })
   }
 }
