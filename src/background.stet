@@ -5,7 +5,7 @@ part proofs/background
 import ./gap_rules { Sides, sides }
 import ./holes { LargeGap, Gaps }
 import ./palette { Palette, unpainted }
-import ./pixels { Frame, all_pixels, count_below, end, frame, row, run_at, start }
+import ./pixels { Frame, all_pixels, count_below, end, frame, have_pixel, row, run_at, start }
 import ./regions { Region, Regions }
 import ./shot { Drawing, Run, is_in_reading_order }
 import ./timing { Hold }
@@ -87,7 +87,7 @@ fn SharedPaint.new(before: Drawing, after: Drawing, colors: Palette) -> SharedPa
 fn painted_in_both(before: Drawing, after: Drawing, colors: Palette) -> List<Run> {
   claim is_in_reading_order(result)
   claim every pixel in 0..all_pixels {
-    cover(result, pixel) == Sides { before, after }.have_paint(colors, pixel)
+    have_pixel(result, pixel) == Sides { before, after }.have_paint(colors, pixel)
   }
 
   proof pixels.runs_are_apart(before.runs)
@@ -100,7 +100,7 @@ fn painted_in_both(before: Drawing, after: Drawing, colors: Palette) -> List<Run
     }
 
     invariant every pixel in 0..all_pixels {
-      cover(runs, pixel)
+      have_pixel(runs, pixel)
         == (Sides { before, after }.have_paint(colors, pixel)
           and (run_at(before.runs, pixel) < i or run_at(after.runs, pixel) < j))
     }

@@ -42,20 +42,20 @@ pub fn Findings.open_count(self) -> Int {
   @holes.size - @filled_count() + @bare.size + @in_place.size + @followed.size
 }
 
-// The findings tell of the unpainted regions of `before`, and of the fills that make it `after`.
+// The findings tell of the unpainted regions of `original`, and of the fills that make it `filled`.
 pub spec fn Findings.tell_the_gaps(
   self,
-  before: Frame,
-  after: Drawing,
+  original: Frame,
+  filled: Drawing,
   around: Sides?,
   colors: Palette,
   limit: Int,
 ) -> Bool {
   opaque
-  Frame { drawing, found } = before
+  Frame { drawing, found } = original
   hinted = @in_place.map(hint => hint.here) + @followed.map(hint => hint.here)
   gap_rules.lists_the_holes(drawing, found, colors, limit, @holes)
-    and gap_rules.tells_the_fills(drawing, after, found, @holes)
+    and gap_rules.tells_the_fills(drawing, filled, found, @holes)
     and gap_rules.lists_the_bare_patches(drawing, found, around, colors, limit, hinted, @bare)
 }
 
@@ -163,7 +163,7 @@ pub fn check(edit shot: Shot, limit: Limit, reach: Reach? = none) -> List<Findin
   claim are_right(result, old shot, shot, limit, reach)
   claim every i, before in (old shot).drawings {
     if result[i].are_all_filled() {
-      gap_rules.leaves_only_background(before, shot.drawings[i], shot.palette, limit)
+      gap_rules.leaves_no_hole_or_inner_bare_patch(before, shot.drawings[i], shot.palette, limit)
     }
   }
 
@@ -234,7 +234,12 @@ pub fn check(edit shot: Shot, limit: Limit, reach: Reach? = none) -> List<Findin
       sides(shot.drawings, holds[i]),
     )
       and if each.are_all_filled() {
-        gap_rules.leaves_only_background(original[i].drawing, shot.drawings[i], shot.palette, limit)
+        gap_rules.leaves_no_hole_or_inner_bare_patch(
+          original[i].drawing,
+          shot.drawings[i],
+          shot.palette,
+          limit,
+        )
       }
   } by {
     gaps_reach_the_findings(

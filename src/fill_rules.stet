@@ -6,25 +6,25 @@ import ./palette { Palette }
 import ./regions { are_regions, pixels_labeled, reaches_edge }
 import ./shot { Drawing, Run, Shot }
 
-// `after` is `before` with its safe holes filled, and no other change.
-pub spec fn is_filled_copy(before: Shot, after: Shot, limit: Int) -> Bool {
-  after.canvas == before.canvas
-    and after.palette.entries == before.palette.entries
-    and after.drawings.size == before.drawings.size
-    and every i, drawing in before.drawings {
-      keeps_the_artwork(drawing, after.drawings[i])
-        and fills_the_safe_holes(drawing, after.drawings[i], before.palette, limit)
-        and leaves_no_seam(drawing, after.drawings[i], before.palette)
+// `filled` is `original` with its safe holes filled, and no other change.
+pub spec fn is_filled_copy(original: Shot, filled: Shot, limit: Int) -> Bool {
+  filled.canvas == original.canvas
+    and filled.palette.entries == original.palette.entries
+    and filled.drawings.size == original.drawings.size
+    and every i, drawing in original.drawings {
+      keeps_the_artwork(drawing, filled.drawings[i])
+        and fills_the_safe_holes(drawing, filled.drawings[i], original.palette, limit)
+        and leaves_no_seam(drawing, filled.drawings[i], original.palette)
     }
 }
 
 // Only the palette numbers of unpainted runs differ, so no ink or paint is changed or moved.
-pub spec fn keeps_the_artwork(before: Drawing, after: Drawing) -> Bool {
-  after.name == before.name
-    and after.canvas == before.canvas
-    and after.runs.size == before.runs.size
-    and every i, run in before.runs {
-      now = after.runs[i]
+pub spec fn keeps_the_artwork(original: Drawing, filled: Drawing) -> Bool {
+  filled.name == original.name
+    and filled.canvas == original.canvas
+    and filled.runs.size == original.runs.size
+    and every i, run in original.runs {
+      now = filled.runs[i]
       now.y == run.y
         and now.left == run.left
         and now.right == run.right
@@ -69,38 +69,38 @@ pub spec fn is_safe_fill(
 
 // An unpainted run gets a number if, and only if, that's a safe fill for its connected region.
 pub spec fn fills_the_safe_holes(
-  before: Drawing,
-  after: Drawing,
+  original: Drawing,
+  filled: Drawing,
   colors: Palette,
   limit: Int,
 ) -> Bool {
-  any labels: [Int] { fills_by_labels(before, after, colors, limit, labels) }
+  any labels: [Int] { fills_by_labels(original, filled, colors, limit, labels) }
 }
 
 pub spec fn fills_by_labels(
-  before: Drawing,
-  after: Drawing,
+  original: Drawing,
+  filled: Drawing,
   colors: Palette,
   limit: Int,
   labels: [Int],
 ) -> Bool {
-  are_regions(before.runs, labels)
-    and after.runs.size == before.runs.size
-    and every i, run in before.runs {
+  are_regions(original.runs, labels)
+    and filled.runs.size == original.runs.size
+    and every i, run in original.runs {
       every number: u16 {
         if run.number == 0 and number != 0 {
-          (after.runs[i].number == number)
-            == is_safe_fill(before, colors, limit, labels, labels[i], number)
+          (filled.runs[i].number == number)
+            == is_safe_fill(original, colors, limit, labels, labels[i], number)
         }
       }
     }
 }
 
 // No fill ends up against a different paint, or leaves a part of its hole unpainted.
-pub spec fn leaves_no_seam(before: Drawing, after: Drawing, colors: Palette) -> Bool {
-  after.runs.size == before.runs.size and every i, run in after.runs {
-    every other in after.runs {
-      if run.number != before.runs[i].number and run.touches(other) {
+pub spec fn leaves_no_seam(original: Drawing, filled: Drawing, colors: Palette) -> Bool {
+  filled.runs.size == original.runs.size and every i, run in filled.runs {
+    every other in filled.runs {
+      if run.number != original.runs[i].number and run.touches(other) {
         other.number != 0 and if is_paint(colors, other.number) { other.number == run.number }
       }
     }

@@ -1,6 +1,6 @@
 // What has to be reported of a drawing's unpainted regions, in the spec's terms. The claims in
 // holes.stet and checker.stet hold the code to this, so it mustn't call their helpers. Throughout,
-// `found` has the regions of the drawing before it's filled.
+// `found` has the regions of the original's drawing.
 part proofs/gap_rules
 
 import ./fill_rules { gap_touches, is_paint, is_safe_fill }
@@ -55,21 +55,23 @@ pub spec fn lists_the_holes(
 
 // A run has changed if, and only if, its hole is said to be filled, and it has the entry named.
 pub spec fn tells_the_fills(
-  before: Drawing,
-  after: Drawing,
+  original: Drawing,
+  filled: Drawing,
   found: Regions,
   holes: [Hole],
 ) -> Bool {
   opaque
-  found.describes(before) and after.runs.size == before.runs.size and every i, run in before.runs {
-    region = found.all[found.of_run[i]]
-    now = after.runs[i].number
-    (now == run.number or any hole in holes { hole.region == region }) and every hole in holes {
-      if hole.region == region {
-        if hole.verdict is :fill(number) { now == number and now != 0 } else { now == 0 }
+  found.describes(original)
+    and filled.runs.size == original.runs.size
+    and every i, run in original.runs {
+      region = found.all[found.of_run[i]]
+      now = filled.runs[i].number
+      (now == run.number or any hole in holes { hole.region == region }) and every hole in holes {
+        if hole.region == region {
+          if hole.verdict is :fill(number) { now == number and now != 0 } else { now == 0 }
+        }
       }
     }
-  }
 }
 
 // The region is unpainted and too large for a hole, and touches paint.
@@ -188,20 +190,21 @@ pub spec fn lists_the_bare_patches(
 }
 
 // Whatever is still unpainted is at least as large as the limit, and reaches the edge or touches no
-// paint. This is what the painter takes an empty list to mean, so it doesn't mention the findings.
-pub spec fn leaves_only_background(
-  before: Drawing,
-  after: Drawing,
+// paint. It doesn't mention the findings, so that it can't share a mistake with them. It allows any
+// large gap at the edge, and it's `lists_the_bare_patches` that says which of those are listed.
+pub spec fn leaves_no_hole_or_inner_bare_patch(
+  original: Drawing,
+  filled: Drawing,
   colors: Palette,
   limit: Int,
 ) -> Bool {
   opaque
-  after.runs.size == before.runs.size and any labels: [Int] {
-    are_regions(before.runs, labels) and every i, run in after.runs {
+  filled.runs.size == original.runs.size and any labels: [Int] {
+    are_regions(original.runs, labels) and every i, run in filled.runs {
       if run.number == 0 {
-        pixels_labeled(before.runs, labels, labels[i]) >= limit
-          and (reaches_edge(before, labels, labels[i]) or every other in before.runs {
-            not (before.runs[i].touches(other) and is_paint(colors, other.number))
+        pixels_labeled(original.runs, labels, labels[i]) >= limit
+          and (reaches_edge(original, labels, labels[i]) or every other in original.runs {
+            not (original.runs[i].touches(other) and is_paint(colors, other.number))
           })
       }
     }

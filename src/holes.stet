@@ -114,14 +114,20 @@ pub fn fill(edit drawing: Drawing, found: Regions, colors: Palette, limit: Limit
   claim gap_rules.lists_the_large_gaps(old drawing, found, colors, limit, result.large)
 
   paints = touching_paints(drawing, found, colors)
-  spec before = drawing
+  spec original = drawing
   for i, index in found.of_run {
-    invariant fill_rules.keeps_the_artwork(before, drawing)
+    invariant fill_rules.keeps_the_artwork(original, drawing)
     invariant every k in 0..i {
       every number: Number {
-        if before.runs[k].number == 0 and number != 0 {
-          (drawing.runs[k].number == number)
-            == fill_rules.is_safe_fill(before, colors, limit, found.of_run, found.of_run[k], number)
+        if original.runs[k].number == 0 and number != 0 {
+          (drawing.runs[k].number == number) == fill_rules.is_safe_fill(
+            original,
+            colors,
+            limit,
+            found.of_run,
+            found.of_run[k],
+            number,
+          )
         }
       }
     }
@@ -132,7 +138,7 @@ pub fn fill(edit drawing: Drawing, found: Regions, colors: Palette, limit: Limit
     }
   }
 
-  proof fill_rules.safe_fills_leave_no_seam(before, drawing, colors, limit, found.of_run)
+  proof fill_rules.safe_fills_leave_no_seam(original, drawing, colors, limit, found.of_run)
   gaps = gaps_among(found.all, paints, limit)
   prove every index in 0..paints.size {
     (paints[index].size > 0) == any number: u16 { paints[index].has(number) }
@@ -142,11 +148,11 @@ pub fn fill(edit drawing: Drawing, found: Regions, colors: Palette, limit: Limit
 
   prove every index, region in found.all {
     is_large_gap(region, paints[index], limit)
-      == gap_rules.is_large_gap(before, found, colors, limit, index)
+      == gap_rules.is_large_gap(original, found, colors, limit, index)
   }
 
-  prove gap_rules.lists_the_holes(before, found, colors, limit, gaps.holes)
-  proof gap_rules.fills_are_as_listed(before, drawing, found, colors, limit, gaps.holes)
+  prove gap_rules.lists_the_holes(original, found, colors, limit, gaps.holes)
+  proof gap_rules.fills_are_as_listed(original, drawing, found, colors, limit, gaps.holes)
   gaps
 }
 

@@ -76,13 +76,13 @@ Check is cli.Cli {
 Pack is cli.Cli { out as "-o --out SHOT" }
 
 spec fn is_filled_file(file: [u8], saved: [u8], limit: Int) -> Bool {
-  any before: Shot {
-    any after: Shot {
-      is_file_of(file, before)
-        and before.is_whole()
-        and is_file_of(saved, after)
-        and after.is_whole()
-        and fill_rules.is_filled_copy(before, after, limit)
+  any original: Shot {
+    any filled: Shot {
+      is_file_of(file, original)
+        and original.is_whole()
+        and is_file_of(saved, filled)
+        and filled.is_whole()
+        and fill_rules.is_filled_copy(original, filled, limit)
     }
   }
 }
@@ -122,12 +122,12 @@ fn check(source: cli.File, options: Check) -> u8 {
   claim checker.check.calls.size <= 1
   claim if succeeds {
     any io.read(_, _) returned file {
-      any checker.check(after, _, _) returned findings {
-        (any before: Shot {
-          is_file_of(file, before)
-            and before.is_whole()
-            and checker.are_right(findings, before, after, options.limit, options.follow)
-        }) and any save(_, saved) returned _ { is_file_of(saved, after) }
+      any checker.check(filled, _, _) returned findings {
+        (any original: Shot {
+          is_file_of(file, original)
+            and original.is_whole()
+            and checker.are_right(findings, original, filled, options.limit, options.follow)
+        }) and any save(_, saved) returned _ { is_file_of(saved, filled) }
       }
     }
   }
@@ -166,9 +166,9 @@ fn check(source: cli.File, options: Check) -> u8 {
 
   refusals.for_check(source, options.out, options.list)
   var shot = read_shot(source)
-  spec unfilled = shot
+  spec original = shot
   findings = checker.check(edit shot, options.limit, options.follow)
-  proof fill_rules.stays_whole(unfilled, shot, options.limit)
+  proof fill_rules.stays_whole(original, shot, options.limit)
 
   // The copy is saved first, so that the list never tells of fills that were lost.
   save_shot(shot, source.path(), options.out.path())

@@ -3,7 +3,8 @@ part proofs/outlines
 
 import ./palette { Palette }
 import ./pixels {
-  Frame, all_pixels, count_below, end, frame, is_in, is_ink, is_next_to, number_at, run_at, start,
+  Frame, all_pixels, count_below, end, frame, have_pixel, is_in, is_ink, is_next_to, number_at,
+  run_at, start,
 }
 import ./regions { Regions }
 import ./shot { Drawing, Run, is_in_reading_order }
@@ -12,14 +13,10 @@ import ./shot { Drawing, Run, is_in_reading_order }
 // touches the region on more than one side.
 pub type Outline { pieces: List<Run> = [] }
 
-spec fn cover(runs: [Run], pixel: Int) -> Bool {
-  any run in runs { is_in(pixel, run) }
-}
-
 pub spec fn Outline.is_of(self, picture: Frame, index: Int, colors: Palette) -> Bool {
   opaque
   every pixel in 0..all_pixels {
-    cover(@pieces, pixel) == picture.is_outline(index, colors, pixel)
+    have_pixel(@pieces, pixel) == picture.is_outline(index, colors, pixel)
   }
 }
 
@@ -101,7 +98,7 @@ pub fn Outline.is_still_in(self, drawing: Drawing, colors: Palette) -> Bool {
 // Returns runs that have each of the pieces' pixels once.
 fn merged(pieces: [Run]) -> List<Run> {
   claim is_in_reading_order(result)
-  claim every pixel in 0..all_pixels { cover(result, pixel) == cover(pieces, pixel) }
+  claim every pixel in 0..all_pixels { have_pixel(result, pixel) == have_pixel(pieces, pixel) }
 
   var runs = List<Run>()
   sorted = pieces.sorted_by(piece => (piece.y, piece.left))
@@ -110,7 +107,9 @@ fn merged(pieces: [Run]) -> List<Run> {
       every k in done..sorted.size { start(run) <= start(sorted[k]) }
     }
 
-    invariant every pixel in 0..all_pixels { cover(runs, pixel) == cover(sorted[..done], pixel) }
+    invariant every pixel in 0..all_pixels {
+      have_pixel(runs, pixel) == have_pixel(sorted[..done], pixel)
+    }
 
     if edit runs.last() is some(last) and last.y == piece.y and piece.left < last.right {
       last.right = max(last.right, piece.right)

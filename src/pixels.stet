@@ -15,6 +15,10 @@ pub spec fn start(run: Run) -> Int { run.y * row + run.left }
 pub spec fn end(run: Run) -> Int { run.y * row + run.right }
 pub spec fn is_in(pixel: Int, run: Run) -> Bool { start(run) <= pixel < end(run) }
 
+pub spec fn have_pixel(runs: [Run], pixel: Int) -> Bool {
+  any run in runs { is_in(pixel, run) }
+}
+
 pub spec fn are_beside(a: Int, b: Int) -> Bool {
   a == b + 1 or b == a + 1 or a == b + row or b == a + row
 }

@@ -4,7 +4,7 @@
 part proofs/twins
 
 import ./palette { Number }
-import ./pixels { Frame, all_pixels, count_below, end, frame, row, run_at, start }
+import ./pixels { Frame, all_pixels, count_below, end, frame, have_pixel, row, run_at, start }
 import ./regions { Region, Regions }
 import ./shot { Drawing, Run, is_in_reading_order }
 import ./twin_rules { are_twins, center_x, center_y, moved }
@@ -22,7 +22,7 @@ pub type Shape {
 }
   claim is_in_reading_order(@runs)
   claim @blocks.size == 0 or are_its_blocks(@blocks, @runs, @center, @runs.size)
-  claim @region.pixels == count_below(all_pixels, pixel => cover(@runs, pixel))
+  claim @region.pixels == count_below(all_pixels, pixel => have_pixel(@runs, pixel))
 
 // The runs that begin on one side of a shape's center, in one band of rows. `left` and `right` are
 // their outermost ends, measured from the center.

@@ -19,14 +19,12 @@ pub spec fn are_left(
   }
 }
 
-spec fn cover(runs: [Run], pixel: Int) -> Bool {
-  any run in runs { pixels.is_in(pixel, run) }
+spec fn below(runs: [Run], limit: Int) -> Int {
+  count_below(limit, pixel => have_pixel(runs, pixel))
 }
 
-spec fn below(runs: [Run], limit: Int) -> Int { count_below(limit, pixel => cover(runs, pixel)) }
-
 spec fn SharedPaint.is_of(self, pair: Sides, colors: Palette) -> Bool {
-  every pixel in 0..all_pixels { cover(@runs, pixel) == pair.have_paint(colors, pixel) }
+  every pixel in 0..all_pixels { have_pixel(@runs, pixel) == pair.have_paint(colors, pixel) }
 }
 
 spec fn are_the_totals(totals: [Int], runs: [Run]) -> Bool {
@@ -58,7 +56,7 @@ spec fn covered(runs: [Run], picture: Frame, index: Int, done: Int) -> Int {
 spec fn is_covered(runs: [Run], picture: Frame, index: Int, done: Int, pixel: Int) -> Bool {
   picture.region_at(pixel) == index
     and run_at(picture.drawing.runs, pixel) < done
-    and cover(runs, pixel)
+    and have_pixel(runs, pixel)
 }
 
 proof fn covered_in_one_more(runs: [Run], picture: Frame, index: Int, done: Int) {
@@ -78,7 +76,7 @@ proof fn covered_in_one_more(runs: [Run], picture: Frame, index: Int, done: Int)
     all_pixels,
     pixel => is_covered(runs, picture, index, done, pixel),
     pixel => is_covered(runs, picture, index, done + 1, pixel),
-    pixel => cover(runs, pixel),
+    pixel => have_pixel(runs, pixel),
     start(run),
     if picture.found.of_run[done] == index { end(run) } else { start(run) },
   )

@@ -3,14 +3,14 @@ part of checker
 
 spec fn are_the_gaps(
   gaps: Gaps,
-  before: Frame,
-  after: Drawing,
+  original: Frame,
+  filled: Drawing,
   colors: Palette,
   limit: Int,
 ) -> Bool {
-  Frame { drawing, found } = before
+  Frame { drawing, found } = original
   gap_rules.lists_the_holes(drawing, found, colors, limit, gaps.holes)
-    and gap_rules.tells_the_fills(drawing, after, found, gaps.holes)
+    and gap_rules.tells_the_fills(drawing, filled, found, gaps.holes)
     and gap_rules.lists_the_large_gaps(drawing, found, colors, limit, gaps.large)
 }
 
@@ -28,23 +28,23 @@ proof fn gaps_reach_the_findings(
   findings: Findings,
   gaps: Gaps,
   bare: [LargeGap],
-  before: Frame,
-  after: Drawing,
+  original: Frame,
+  filled: Drawing,
   around: Sides?,
   colors: Palette,
   limit: Int,
 ) {
-  require before.is_true(), fill_rules.keeps_the_artwork(before.drawing, after)
-  require are_the_gaps(gaps, before, after, colors, limit), findings.come_from(gaps.holes, bare)
-  require background.are_left(bare, gaps.large, before, around, colors)
-  claim findings.tell_the_gaps(before, after, around, colors, limit)
+  require original.is_true(), fill_rules.keeps_the_artwork(original.drawing, filled)
+  require are_the_gaps(gaps, original, filled, colors, limit), findings.come_from(gaps.holes, bare)
+  require background.are_left(bare, gaps.large, original, around, colors)
+  claim findings.tell_the_gaps(original, filled, around, colors, limit)
   claim if findings.are_all_filled() {
-    gap_rules.leaves_only_background(before.drawing, after, colors, limit)
+    gap_rules.leaves_no_hole_or_inner_bare_patch(original.drawing, filled, colors, limit)
   }
 
   if findings.are_all_filled() {
     gap_rules.nothing_is_left(
-      before.drawing, after, before.found, around, colors, limit, gaps.holes, bare,
+      original.drawing, filled, original.found, around, colors, limit, gaps.holes, bare,
     )
   }
 }
@@ -156,42 +156,42 @@ proof fn following_reaches_the_findings(
   }
 }
 
-proof fn no_fill_splits_a_region(before: Frame, after: Frame, holes: [Hole], pixel: Int) {
-  require before.is_true(),
-    after.is_true(),
-    fill_rules.keeps_the_artwork(before.drawing, after.drawing)
-  require gap_rules.tells_the_fills(before.drawing, after.drawing, before.found, holes)
-  require 0 <= pixel < pixels.all_pixels, before.region_at(pixel) >= 0
-  claim before.found.all.get(before.region_at(pixel)) is some(region)
-    and after.region_at(pixel) == after.region_at(pixels.start(region.first))
+proof fn no_fill_splits_a_region(original: Frame, filled: Frame, holes: [Hole], pixel: Int) {
+  require original.is_true(),
+    filled.is_true(),
+    fill_rules.keeps_the_artwork(original.drawing, filled.drawing)
+  require gap_rules.tells_the_fills(original.drawing, filled.drawing, original.found, holes)
+  require 0 <= pixel < pixels.all_pixels, original.region_at(pixel) >= 0
+  claim original.found.all.get(original.region_at(pixel)) is some(region)
+    and filled.region_at(pixel) == filled.region_at(pixels.start(region.first))
 
-  index = before.region_at(pixel)
-  runs = before.drawing.runs
-  number = after.drawing.runs[pixels.run_at(runs, pixel)].number
+  index = original.region_at(pixel)
+  runs = original.drawing.runs
+  number = filled.drawing.runs[pixels.run_at(runs, pixel)].number
   prove every i in 0..runs.size {
-    if before.found.of_run[i] == index { after.drawing.runs[i].number == number }
+    if original.found.of_run[i] == index { filled.drawing.runs[i].number == number }
   }
 
-  pixels.runs_are_apart(after.drawing.runs)
+  pixels.runs_are_apart(filled.drawing.runs)
   prove every other in 0..pixels.all_pixels {
-    if before.region_at(other) == index {
-      pixels.is_in(other, after.drawing.runs[pixels.run_at(runs, other)])
+    if original.region_at(other) == index {
+      pixels.is_in(other, filled.drawing.runs[pixels.run_at(runs, other)])
     }
   }
 
-  slip_rules.stays_in_one_piece(before, index, after, number)
+  slip_rules.stays_in_one_piece(original, index, filled, number)
 }
 
-proof fn paint_stays(before: Frame, after: Frame, pixel: Int) {
-  require before.is_true(),
-    after.is_true(),
-    fill_rules.keeps_the_artwork(before.drawing, after.drawing)
+proof fn paint_stays(original: Frame, filled: Frame, pixel: Int) {
+  require original.is_true(),
+    filled.is_true(),
+    fill_rules.keeps_the_artwork(original.drawing, filled.drawing)
   require 0 <= pixel < pixels.all_pixels
-  claim if before.found.all.get(before.region_at(pixel)) is some(region) {
-    after.found.all.get(after.region_at(pixel)) is some(now)
-      and now.number == pixels.number_at(after.drawing, pixel)
+  claim if original.found.all.get(original.region_at(pixel)) is some(region) {
+    filled.found.all.get(filled.region_at(pixel)) is some(now)
+      and now.number == pixels.number_at(filled.drawing, pixel)
       and (region.number == 0 or now.number == region.number)
   }
 
-  fill_rules.pixel_stays(before.drawing, after.drawing, pixel)
+  fill_rules.pixel_stays(original.drawing, filled.drawing, pixel)
 }

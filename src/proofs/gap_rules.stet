@@ -2,8 +2,8 @@
 part of gap_rules
 
 pub proof fn nothing_is_left(
-  before: Drawing,
-  after: Drawing,
+  original: Drawing,
+  filled: Drawing,
   found: Regions,
   around: Sides?,
   colors: Palette,
@@ -11,12 +11,12 @@ pub proof fn nothing_is_left(
   holes: [Hole],
   patches: [LargeGap],
 ) {
-  require found.describes(before), fill_rules.keeps_the_artwork(before, after)
-  require lists_the_holes(before, found, colors, limit, holes),
-    tells_the_fills(before, after, found, holes)
-  require lists_the_bare_patches(before, found, around, colors, limit, [], patches)
+  require found.describes(original), fill_rules.keeps_the_artwork(original, filled)
+  require lists_the_holes(original, found, colors, limit, holes),
+    tells_the_fills(original, filled, found, holes)
+  require lists_the_bare_patches(original, found, around, colors, limit, [], patches)
   require patches.size == 0, every hole in holes { hole.verdict is :fill(_) }
-  claim leaves_only_background(before, after, colors, limit)
+  claim leaves_no_hole_or_inner_bare_patch(original, filled, colors, limit)
 
   prove every region in found.all {
     if region.number == 0 and region.pixels < limit {
@@ -24,40 +24,40 @@ pub proof fn nothing_is_left(
     }
   }
 
-  prove every i, run in after.runs {
+  prove every i, run in filled.runs {
     if run.number == 0 {
       found.all[found.of_run[i]].pixels >= limit
-        and not is_bare(before, found, around, colors, limit, found.of_run[i])
+        and not is_bare(original, found, around, colors, limit, found.of_run[i])
     }
   }
 }
 
 // Since the fills are the safe ones and the holes are truly described, the two agree.
 pub proof fn fills_are_as_listed(
-  before: Drawing,
-  after: Drawing,
+  original: Drawing,
+  filled: Drawing,
   found: Regions,
   colors: Palette,
   limit: Int,
   holes: [Hole],
 ) {
-  require found.describes(before), fill_rules.keeps_the_artwork(before, after)
-  require fill_rules.fills_by_labels(before, after, colors, limit, found.of_run)
-  require lists_the_holes(before, found, colors, limit, holes)
-  claim tells_the_fills(before, after, found, holes)
+  require found.describes(original), fill_rules.keeps_the_artwork(original, filled)
+  require fill_rules.fills_by_labels(original, filled, colors, limit, found.of_run)
+  require lists_the_holes(original, found, colors, limit, holes)
+  claim tells_the_fills(original, filled, found, holes)
 
-  regions.regions_differ(before, found)
+  regions.regions_differ(original, found)
   prove every index, region in found.all {
     every hole in holes {
       if hole.region == region {
         region.number == 0 and every number: u16 {
           (hole.verdict == :fill(number))
-            == is_safe_fill(before, colors, limit, found.of_run, index, number)
+            == is_safe_fill(original, colors, limit, found.of_run, index, number)
         }
       }
     }
   } by {
-    verdict_is_safe(before, found, colors, limit, index, hole)
+    verdict_is_safe(original, found, colors, limit, index, hole)
   }
 }
 

@@ -64,18 +64,18 @@ proof fn pieces_make_the_outline(
   picture = frame(drawing, found)
   pixels.runs_are_apart(drawing.runs)
   prove every pixel in 0..all_pixels {
-    if cover(outlines[index].pieces, pixel) { picture.is_outline(index, colors, pixel) }
+    if have_pixel(outlines[index].pieces, pixel) { picture.is_outline(index, colors, pixel) }
   } by {
     pixels.borders_by_runs(picture, index, pixel)
   }
 
   prove every pixel in 0..all_pixels {
-    if picture.is_outline(index, colors, pixel) { cover(outlines[index].pieces, pixel) }
+    if picture.is_outline(index, colors, pixel) { have_pixel(outlines[index].pieces, pixel) }
   } by {
     ink = run_at(drawing.runs, pixel)
     prove every b, other in drawing.runs {
       if found.of_run[b] == index and is_next_to(pixel, other) {
-        cover(outlines[index].pieces, pixel)
+        have_pixel(outlines[index].pieces, pixel)
       }
     } by {
       prove is_noted(drawing, found, colors, outlines, ink, b)
@@ -146,10 +146,10 @@ proof fn runs_add_up(runs: [Run], drawing: Drawing, colors: Palette) {
   decreases runs.size
   require is_in_reading_order(runs)
   claim runs.sum(run => run.right - run.left)
-    == count_below(all_pixels, pixel => cover(runs, pixel))
+    == count_below(all_pixels, pixel => have_pixel(runs, pixel))
   claim runs.sum(run => ink_under(run, drawing, colors)) == count_below(
     all_pixels,
-    pixel => cover(runs, pixel) and is_ink(colors, number_at(drawing, pixel)),
+    pixel => have_pixel(runs, pixel) and is_ink(colors, number_at(drawing, pixel)),
   )
 
   if runs.last() is some(last) {
@@ -158,16 +158,16 @@ proof fn runs_add_up(runs: [Run], drawing: Drawing, colors: Palette) {
 
     pixels.count_grows(
       all_pixels,
-      pixel => cover(rest, pixel),
-      pixel => cover(runs, pixel),
+      pixel => have_pixel(rest, pixel),
+      pixel => have_pixel(runs, pixel),
       start(last),
       end(last),
     )
     pixels.counts_add(
       all_pixels,
-      pixel => cover(rest, pixel) and is_ink(colors, number_at(drawing, pixel)),
+      pixel => have_pixel(rest, pixel) and is_ink(colors, number_at(drawing, pixel)),
       pixel => is_ink_under(last, drawing, colors, pixel),
-      pixel => cover(runs, pixel) and is_ink(colors, number_at(drawing, pixel)),
+      pixel => have_pixel(runs, pixel) and is_ink(colors, number_at(drawing, pixel)),
     )
   }
 }
@@ -181,7 +181,7 @@ proof fn runs_count_the_outline(
 ) {
   require is_in_reading_order(runs)
   require every pixel in 0..all_pixels {
-    cover(runs, pixel) == picture.is_outline(index, colors, pixel)
+    have_pixel(runs, pixel) == picture.is_outline(index, colors, pixel)
   }
 
   claim picture.keeps_outline(index, drawing, colors)
@@ -191,12 +191,12 @@ proof fn runs_count_the_outline(
   runs_add_up(runs, drawing, colors)
   pixels.counts_agree(
     all_pixels,
-    pixel => cover(runs, pixel),
+    pixel => have_pixel(runs, pixel),
     pixel => picture.is_outline(index, colors, pixel),
   )
   pixels.counts_agree(
     all_pixels,
-    pixel => cover(runs, pixel) and is_ink(colors, number_at(drawing, pixel)),
+    pixel => have_pixel(runs, pixel) and is_ink(colors, number_at(drawing, pixel)),
     pixel => picture.is_outline(index, colors, pixel) and is_ink(colors, number_at(drawing, pixel)),
   )
 }

@@ -1,8 +1,6 @@
 // The lemmas behind the claims in twins.stet.
 part of twins
 
-spec fn cover(runs: [Run], pixel: Int) -> Bool { run_at(runs, pixel) >= 0 }
-
 // `own` has the runs of region `index`, among the drawing's first `done`.
 spec fn are_its_runs(own: [Run], drawing: Drawing, found: Regions, index: Int, done: Int) -> Bool {
   found.of_run.size == drawing.runs.size
@@ -18,18 +16,23 @@ spec fn are_its_runs(own: [Run], drawing: Drawing, found: Regions, index: Int, d
 
 spec fn make_up(runs: [Run], picture: Frame, index: Int) -> Bool {
   opaque
-  every pixel: Int { cover(runs, pixel) == (picture.region_at(pixel) == index) }
+  every pixel: Int {
+    have_pixel(runs, pixel) == (picture.region_at(pixel) == index)
+  }
 }
 
 proof fn runs_make_up_the_region(own: [Run], drawing: Drawing, found: Regions, index: Int) {
   require found.describes(drawing), 0 <= index < found.all.size
   require are_its_runs(own, drawing, found, index, drawing.runs.size)
   claim make_up(own, frame(drawing, found), index), own.size > 0
-  claim found.all[index].pixels == count_below(all_pixels, pixel => cover(own, pixel))
+  claim found.all[index].pixels == count_below(all_pixels, pixel => have_pixel(own, pixel))
 
   picture = frame(drawing, found)
   pixels.runs_are_apart(drawing.runs)
-  prove every pixel: Int { cover(own, pixel) == (picture.region_at(pixel) == index) }
+  prove every pixel: Int {
+    have_pixel(own, pixel) == (picture.region_at(pixel) == index)
+  }
+
   pixels.size_is_right(picture, index)
 }
 
@@ -95,7 +98,7 @@ spec fn shared_size(first: [Run], across: Int, down: Int, second: [Run]) -> Int 
   opaque
   count_below(
     all_pixels,
-    pixel => cover(first, pixel) and cover(second, moved(pixel, across, down)),
+    pixel => have_pixel(first, pixel) and have_pixel(second, moved(pixel, across, down)),
   )
 }
 
@@ -154,16 +157,16 @@ proof fn shared_in_one_more(first: [Run], i: Int, step: Point, second: [Run], j:
 
 proof fn shared_is_part_of_both(first: [Run], across: Int, down: Int, second: [Run]) {
   claim shared_size(first, across, down, second)
-    <= count_below(all_pixels, pixel => cover(first, pixel))
+    <= count_below(all_pixels, pixel => have_pixel(first, pixel))
   claim shared_size(first, across, down, second)
-    <= count_below(all_pixels, pixel => cover(second, pixel))
+    <= count_below(all_pixels, pixel => have_pixel(second, pixel))
 
   twin_rules.count_shifts(
     all_pixels,
-    pixel => cover(first, pixel) and cover(second, moved(pixel, across, down)),
+    pixel => have_pixel(first, pixel) and have_pixel(second, moved(pixel, across, down)),
     across + down * row,
     all_pixels,
-    pixel => cover(second, pixel),
+    pixel => have_pixel(second, pixel),
   )
 }
 
@@ -218,7 +221,7 @@ proof fn twins_by_shapes(
     (center_x(second, b) - center_x(first, a), center_y(second, b) - center_y(first, a))
   pixels.counts_agree(
     all_pixels,
-    pixel => cover(one.runs, pixel) and cover(other.runs, moved(pixel, across, down)),
+    pixel => have_pixel(one.runs, pixel) and have_pixel(other.runs, moved(pixel, across, down)),
     pixel => first.region_at(pixel) == a and second.region_at(moved(pixel, across, down)) == b,
   )
 }
@@ -292,7 +295,7 @@ spec fn is_shared_in_blocks(first: Shape, done: Int, second: Shape, pixel: Int) 
   at = run_at(first.runs, pixel)
   at >= 0
     and block_of(first.runs[at], first.center) < done
-    and cover(
+    and have_pixel(
       second.runs,
       moved(pixel, second.center.x - first.center.x, second.center.y - first.center.y),
     )
