@@ -8,7 +8,7 @@ import ./palette { Palette, unpainted }
 import ./pixels { Frame, all_pixels, count_below, end, frame, have_pixel, row, run_at, start }
 import ./regions { Region, Regions }
 import ./shot { Drawing, Run, is_in_reading_order }
-import ./timing { Hold }
+import ./timing { Hold, Slot }
 
 // Returns each drawing's large gaps that aren't background. `found` has the `original`'s regions,
 // and `filled` is the copy.
@@ -17,22 +17,34 @@ pub fn leave_out(
   original: [Drawing],
   found: [Regions],
   filled: [Drawing],
-  holds: [Hold],
+  slots: [Slot],
   colors: Palette,
 ) -> List<List<LargeGap>> {
-  proved require regions.are_of(found, original), timing.fit(holds, gaps.size)
+  proved require regions.are_of(found, original), timing.fit(slots, gaps.size)
   proved require original.size == gaps.size, filled.size == gaps.size
   claim result.size == gaps.size and every i, bare in result {
-    are_left(bare, gaps[i].large, frame(original[i], found[i]), sides(filled, holds[i]), colors)
+    are_left(
+      bare,
+      gaps[i].large,
+      frame(original[i], found[i]),
+      sides(filled, slots[i].hold),
+      colors,
+    )
   }
 
   var all = List<List<LargeGap>>()
 
   // A hold's drawings share this, or a long one would cost its length times its neighbors' size.
   var paint = SharedPaint {}, paint_is_for: Hold? = none
-  for i, hold in holds {
+  for i, slot in slots {
     invariant all.size == i and every k, bare in all {
-      are_left(bare, gaps[k].large, frame(original[k], found[k]), sides(filled, holds[k]), colors)
+      are_left(
+        bare,
+        gaps[k].large,
+        frame(original[k], found[k]),
+        sides(filled, slots[k].hold),
+        colors,
+      )
     }
 
     invariant if paint_is_for is some(last) {
@@ -40,16 +52,19 @@ pub fn leave_out(
     }
 
     large = gaps[i].large
-    if hold.first == 0
-        or hold.last == filled.size - 1
-        or large.all(gap => not gap.region.is_at_edge) {
+    neighbors = slot.hold.neighbors(filled.size) else {
       all.push(large.filter(gap => not gap.region.is_at_edge))
       continue
     }
 
-    if paint_is_for != hold {
-      paint = SharedPaint(filled[hold.first - 1], filled[hold.last + 1], colors)
-      paint_is_for = hold
+    if large.all(gap => not gap.region.is_at_edge) {
+      all.push(large)
+      continue
+    }
+
+    if paint_is_for != slot.hold {
+      paint = SharedPaint(filled[neighbors.before], filled[neighbors.after], colors)
+      paint_is_for = slot.hold
     }
 
     painted = paint.mostly_covered(original[i], found[i])
@@ -60,7 +75,7 @@ pub fn leave_out(
       painted,
       paint,
       frame(original[i], found[i]),
-      Sides { before: filled[hold.first - 1], after: filled[hold.last + 1] },
+      Sides { before: filled[neighbors.before], after: filled[neighbors.after] },
       colors,
     )
     all.push(bare)

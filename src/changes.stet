@@ -1,7 +1,7 @@
 // Finds the in-place hints. They compare each region with what the drawings on either side have in
 // the same place, and tell of the colors that change suddenly.
 import ./hint_rules {
-  frames, is_absorbed, gets_color_line, is_real, is_real_loss, is_real_recoloring,
+  are_the_hints, frames, is_absorbed, gets_color_line, is_real_loss, is_real_recoloring,
   lists_if_recolored, lists_the_lost, lists_the_recolored,
 }
 import ./matching { Covers }
@@ -10,7 +10,7 @@ import ./palette { Number, Palette }
 import ./pixels { Frame, frame }
 import ./regions { Region, Regions }
 import ./shot { Drawing }
-import ./timing { Hold }
+import ./timing { Hold, Neighbors, Slot }
 
 // Each kind is named for its line in the list.
 // - `color`: the region has one other color in both neighboring drawings, so it's likely wrong.
@@ -39,23 +39,16 @@ type Comparison { drawings: [Drawing], found: [Regions], colors: read Palette, l
 
 spec fn Comparison.shot(self) -> [Frame] { frames(@drawings, @found) }
 
-// Returns the hints in each drawing. `found` has each drawing's regions, `holds` its hold and
-// `stand_ins` its stand-in.
+// Returns the hints in each drawing. `found` has each drawing's regions.
 pub fn find(
   drawings: [Drawing],
   found: [Regions],
-  holds: [Hold],
-  stand_ins: [Size],
+  slots: [Slot],
   colors: Palette,
 ) -> List<List<InPlaceHint>> {
-  proved require regions.are_of(found, drawings), timing.fit(holds, drawings.size)
-  proved require timing.fit_stand_ins(stand_ins, holds)
+  proved require regions.are_of(found, drawings), timing.fit(slots, drawings.size)
   claim result.size == drawings.size and every i, hints in result {
-    lists_the_recolored(hints, frames(drawings, found), colors, i)
-      and lists_the_lost(hints, frames(drawings, found), colors, holds[i], stand_ins[i])
-      and every hint in hints {
-        is_real(hint, frames(drawings, found), colors, i, holds[i], stand_ins[i])
-      }
+    are_the_hints(hints, frames(drawings, found), colors, slots[i])
   }
 
   var links = List<Covers>()
@@ -64,32 +57,26 @@ pub fn find(
   }
 
   comparison = Comparison { drawings, found, colors, links }
-  lost = List.filled_by(drawings.size, i => if stand_ins[i] == i {
-    comparison.lost(holds[i], i)
+  lost = slots.map(slot => if slot.stand_in == slot.index {
+    comparison.lost(slot.hold, slot.index)
   } else {
     []
   })
 
-  List.filled_by(
-    drawings.size,
-    i => comparison.hints(i, holds[i], stand_ins[i], lost[stand_ins[i]]),
-  )
+  slots.map(slot => comparison.hints(slot, lost[slot.stand_in]))
 }
 
-fn Comparison.hints(
-  self,
-  drawing: Size,
-  hold: Hold,
-  stand_in: Size,
-  lost: [InPlaceHint],
-) -> List<InPlaceHint> {
-  proved require drawing < @found.size, lists_the_lost(lost, @shot(), @colors, hold, stand_in)
-  proved require every hint in lost { is_real_loss(hint, @shot(), @colors, hold, stand_in) }
-  claim lists_the_recolored(result, @shot(), @colors, drawing)
-  claim lists_the_lost(result, @shot(), @colors, hold, stand_in)
-  claim every hint in result { is_real(hint, @shot(), @colors, drawing, hold, stand_in) }
+// `lost` has the stand-in's `lost` hints.
+fn Comparison.hints(self, slot: Slot, lost: [InPlaceHint]) -> List<InPlaceHint> {
+  proved require slot.index < @found.size
+  proved require lists_the_lost(lost, @shot(), @colors, slot.hold, slot.stand_in)
+  proved require every hint in lost {
+    is_real_loss(hint, @shot(), @colors, slot.hold, slot.stand_in)
+  }
 
-  recolored = @recolored(drawing)
+  claim are_the_hints(result, @shot(), @colors, slot)
+
+  recolored = @recolored(slot.index)
   recolored + lost
 }
 
@@ -149,18 +136,18 @@ fn Comparison.lost(self, hold: Hold, drawing: Size) -> List<InPlaceHint> {
   claim lists_the_lost(result, @shot(), @colors, hold, drawing)
   claim every hint in result { is_real_loss(hint, @shot(), @colors, hold, drawing) }
 
-  if hold.first == 0 or hold.last == @found.size - 1 { return [] }
-  absorbed = @absorbed(hold, drawing)
+  neighbors = hold.neighbors(@found.size) else return []
+  absorbed = @absorbed(hold, neighbors, drawing)
   if absorbed.is_empty() { return [] }
 
-  before = @found[hold.first - 1]
-  borders = regions.borders(@drawings[hold.first - 1], before)
+  before = @found[neighbors.before]
+  borders = regions.borders(@drawings[neighbors.before], before)
   var outlines_before = List<Outline>()  // These are only found if a patch needs them.
   var absorbed_pixels = List.filled(@found[drawing].all.size, 0)
   for (earlier, index) in absorbed { absorbed_pixels[index] += before.all[earlier].pixels }
 
   var hints = List<InPlaceHint>()
-  spec picture = @shot()[hold.first - 1]
+  spec picture = @shot()[neighbors.before]
   for done, (earlier, index) in absorbed {
     invariant outlines_before.size == 0
       or (outlines_before.size == before.all.size and every k, each in before.all {
@@ -183,7 +170,7 @@ fn Comparison.lost(self, hold: Hold, drawing: Size) -> List<InPlaceHint> {
       borders.has((earlier, merged.number)) or 2 * absorbed_pixels[index] > merged.pixels
     if not is_lost {
       if outlines_before.is_empty() {
-        outlines_before = outlines.find(@drawings[hold.first - 1], before, @colors)
+        outlines_before = outlines.find(@drawings[neighbors.before], before, @colors)
       }
 
       is_lost = outlines_before[earlier].is_still_in(@drawings[drawing], @colors)
@@ -201,23 +188,32 @@ fn Comparison.lost(self, hold: Hold, drawing: Size) -> List<InPlaceHint> {
 
 // Returns each region of the drawing before the hold that comes back in the drawing after, with the
 // region of another color that has taken its place in this drawing of the hold.
-fn Comparison.absorbed(self, hold: Hold, drawing: Size) -> List<(Size, Size)> {
-  proved require 0 < hold.first <= drawing <= hold.last < @found.size - 1
+fn Comparison.absorbed(
+  self,
+  hold: Hold,
+  neighbors: Neighbors,
+  drawing: Size,
+) -> List<(Size, Size)> {
+  proved require hold.neighbors(@found.size) == neighbors, hold.first <= drawing <= hold.last
   claim every earlier: Size {
     every index: Size {
       result.has((earlier, index)) == is_absorbed(@shot(), @colors, hold, drawing, earlier, index)
     }
   }
 
-  before = @found[hold.first - 1]
-  after = @found[hold.last + 1]
-  inward = if drawing > hold.first { @covers(hold.first - 1, drawing) } else { @links[drawing - 1] }
+  before = @found[neighbors.before]
+  after = @found[neighbors.after]
+  inward = if drawing > hold.first {
+    @covers(neighbors.before, drawing)
+  } else {
+    @links[drawing - 1]
+  }
 
   // Most drawings have no region under another color, and then the neighbors needn't be compared.
   if not @paints_over_any(before, inward, drawing) { return [] }
 
-  across = @covers(hold.first - 1, hold.last + 1)
-  onward = if drawing < hold.last { @covers(drawing, hold.last + 1) } else { @links[drawing] }
+  across = @covers(neighbors.before, neighbors.after)
+  onward = if drawing < hold.last { @covers(drawing, neighbors.after) } else { @links[drawing] }
   var pairs = List<(Size, Size)>()
   for earlier, region in before.all {
     invariant every a: Size {

@@ -11,8 +11,7 @@ fn hints_of(shot: Shot, limit: Limit = 1) -> List<List<InPlaceHint>> {
   var filled = copy shot
   _ = checker.check(edit filled, limit)
   found = shot.drawings.map(drawing => regions.find(drawing))
-  holds = timing.find_holds(filled.drawings)
-  find(shot.drawings, found, holds, timing.find_stand_ins(shot.drawings, holds), shot.palette)
+  find(shot.drawings, found, timing.find_slots(shot.drawings, filled.drawings), shot.palette)
 }
 
 // Each hint is given as its drawing, its kind, its color and the color that it was compared

@@ -16,7 +16,7 @@ import ./regions { Regions }
 import ./repeated_hints
 import ./shot { Drawing, Shot }
 import ./slip_rules
-import ./timing { Hold }
+import ./timing { Slot }
 
 // What was found in one drawing.
 pub data Findings {
@@ -66,21 +66,17 @@ pub spec fn Findings.give_the_hints(
   original: [Frame],
   filled: [Frame],
   colors: Palette,
-  drawing: Int,
-  hold: Hold,
-  stand_in: Int,
+  slot: Slot,
 ) -> Bool {
   opaque
   (every hint in @in_place {
-    is_real(hint, filled, colors, drawing, hold, hold.first)
-      or is_real(hint, original, colors, drawing, hold, stand_in)
+    is_real(hint, filled, colors, Slot { ..slot, stand_in: slot.hold.first })
+      or is_real(hint, original, colors, slot)
   })
-    and hint_rules.lists_the_recolored(@in_place, filled, colors, drawing)
-    and hint_rules.lists_the_lost(@in_place, filled, colors, hold, hold.first)
-    and hint_rules.tells_of_the_original(
-      @in_place, original, filled, colors, drawing, hold, stand_in,
-    )
-    and slip_rules.lists_the_slips(@in_place, original, filled, colors, drawing)
+    and hint_rules.lists_the_recolored(@in_place, filled, colors, slot.index)
+    and hint_rules.lists_the_lost(@in_place, filled, colors, slot.hold, slot.hold.first)
+    and hint_rules.tells_of_the_original(@in_place, original, filled, colors, slot)
+    and slip_rules.lists_the_slips(@in_place, original, filled, colors, slot.index)
 }
 
 // Without a reach, or a neighbor on each side, there are no `follow` hints.
@@ -91,13 +87,13 @@ pub spec fn Findings.follow_what_moves(
   colors: Palette,
   limit: Int,
   reach: Reach?,
-  hold: Hold,
-  stand_in: Int,
+  slot: Slot,
 ) -> Bool {
   opaque
   if reach is some(distance)
-      and follow_rules.scene(original, hold, stand_in, colors, limit, distance) is some(view) {
-    hold.first < filled.size and view.reaches_the_list(@followed, @in_place, filled[hold.first])
+      and follow_rules.scene(original, slot, colors, limit, distance) is some(view) {
+    slot.hold.first < filled.size
+      and view.reaches_the_list(@followed, @in_place, filled[slot.hold.first])
   } else {
     @followed.size == 0
   }
@@ -110,47 +106,40 @@ pub spec fn Findings.are_right(
   colors: Palette,
   limit: Int,
   reach: Reach?,
-  drawing: Int,
-  hold: Hold,
-  stand_in: Int,
+  slot: Slot,
   around: Sides?,
 ) -> Bool {
-  0 <= drawing < min(original.size, filled.size)
-    and @tell_the_gaps(original[drawing], filled[drawing].drawing, around, colors, limit)
-    and @give_the_hints(original, filled, colors, drawing, hold, stand_in)
-    and @follow_what_moves(original, filled, colors, limit, reach, hold, stand_in)
+  slot.index < min(original.size, filled.size)
+    and @tell_the_gaps(original[slot.index], filled[slot.index].drawing, around, colors, limit)
+    and @give_the_hints(original, filled, colors, slot)
+    and @follow_what_moves(original, filled, colors, limit, reach, slot)
 }
 
-// The findings are right for every drawing. `original` and `filled` only give the regions names.
+// The findings are right for every drawing. The lists only give the regions and holds names.
 pub spec fn are_right(
   findings: [Findings],
-  before: Shot,
-  after: Shot,
+  original: Shot,
+  filled: Shot,
   limit: Int,
   reach: Reach?,
 ) -> Bool {
-  findings.size == before.drawings.size and any original: List<Regions> {
-    any filled: List<Regions> {
-      any holds: List<Hold> {
-        any stand_ins: List<Size> {
-          regions.are_of(original, before.drawings)
-            and regions.are_of(filled, after.drawings)
-            and timing.are_of(holds, after.drawings)
-            and timing.are_stand_ins(stand_ins, holds, before.drawings)
-            and every i, each in findings {
-              each.are_right(
-                frames(before.drawings, original),
-                frames(after.drawings, filled),
-                before.palette,
-                limit,
-                reach,
-                i,
-                holds[i],
-                stand_ins[i],
-                sides(after.drawings, holds[i]),
-              )
-            }
-        }
+  findings.size == original.drawings.size and any original_regions: List<Regions> {
+    any filled_regions: List<Regions> {
+      any slots: List<Slot> {
+        regions.are_of(original_regions, original.drawings)
+          and regions.are_of(filled_regions, filled.drawings)
+          and timing.are_of(slots, original.drawings, filled.drawings)
+          and every i, each in findings {
+            each.are_right(
+              frames(original.drawings, original_regions),
+              frames(filled.drawings, filled_regions),
+              original.palette,
+              limit,
+              reach,
+              slots[i],
+              sides(filled.drawings, slots[i].hold),
+            )
+          }
       }
     }
   }
@@ -180,13 +169,11 @@ pub fn check(edit shot: Shot, limit: Limit, reach: Reach? = none) -> List<Findin
   }
 
   // The original is compared by the copy's holds too.
-  holds = timing.find_holds(shot.drawings)
-  stand_ins = timing.find_stand_ins(unfilled, holds)
-  bare = background.leave_out(gaps, unfilled, found, shot.drawings, holds, shot.palette)
-  in_original = changes.find(unfilled, found, holds, stand_ins, shot.palette)
+  slots = timing.find_slots(unfilled, shot.drawings)
+  bare = background.leave_out(gaps, unfilled, found, shot.drawings, slots, shot.palette)
+  in_original = changes.find(unfilled, found, slots, shot.palette)
   followed = match reach {
-    some(distance) =>
-      following.find(unfilled, found, holds, stand_ins, shot.palette, limit, distance)
+    some(distance) => following.find(unfilled, found, slots, shot.palette, limit, distance)
     none => List.filled(shot.drawings.size, List<FollowHint>())
   }
 
@@ -199,21 +186,21 @@ pub fn check(edit shot: Shot, limit: Limit, reach: Reach? = none) -> List<Findin
   }
 
   // The list is about the copy, so a hint from the original is only added if a fill has hidden it.
-  in_copy = changes.find(shot.drawings, found, holds, holds.map(hold => hold.first), shot.palette)
+  in_copy = changes.find(shot.drawings, found, slots.map(slot => slot.in_copy()), shot.palette)
   spec filled = frames(shot.drawings, found)
   in_place = List.filled_by(
     shot.drawings.size,
-    i => hidden_hints.merge(in_copy[i], in_original[i], shot.drawings, found, i, holds[i]),
+    i => hidden_hints.merge(in_copy[i], in_original[i], shot.drawings, found, slots[i]),
   )
 
   hints = List.filled_by(
     shot.drawings.size,
     i => repeated_hints.leave_out(
-      followed[stand_ins[i]],
+      followed[slots[i].stand_in],
       in_place[i],
       shot.drawings,
       found,
-      holds[i],
+      slots[i].hold,
     ),
   )
 
@@ -228,10 +215,8 @@ pub fn check(edit shot: Shot, limit: Limit, reach: Reach? = none) -> List<Findin
       shot.palette,
       limit,
       reach,
-      i,
-      holds[i],
-      stand_ins[i],
-      sides(shot.drawings, holds[i]),
+      slots[i],
+      sides(shot.drawings, slots[i].hold),
     )
       and if each.are_all_filled() {
         gap_rules.leaves_no_hole_or_inner_bare_patch(
@@ -248,7 +233,7 @@ pub fn check(edit shot: Shot, limit: Limit, reach: Reach? = none) -> List<Findin
       bare[i],
       original[i],
       shot.drawings[i],
-      sides(shot.drawings, holds[i]),
+      sides(shot.drawings, slots[i].hold),
       shot.palette,
       limit,
     )
@@ -259,20 +244,17 @@ pub fn check(edit shot: Shot, limit: Limit, reach: Reach? = none) -> List<Findin
       original,
       filled,
       shot.palette,
-      i,
-      holds[i],
-      stand_ins[i],
+      slots[i],
     )
     following_reaches_the_findings(
       each,
-      followed[stand_ins[i]],
+      followed[slots[i].stand_in],
       original,
       filled,
       shot.palette,
       limit,
       reach,
-      holds[i],
-      stand_ins[i],
+      slots[i],
     )
   }
 

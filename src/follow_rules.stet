@@ -9,10 +9,11 @@ import ./hint_rules { after_filling }
 import ./palette { Palette }
 import ./pixels { Frame, is_ink }
 import ./regions { Region }
-import ./timing { Hold }
+import ./timing { Slot }
 import ./twin_rules { has_twin, only_moves }
 
-// A drawing and its hold's two neighbors, in the original, with the options of the check.
+// A drawing's stand-in and its hold's two neighbors, in the original, with the options of the
+// check.
 pub spec data Scene {
   before: Frame,
   here: Frame,
@@ -23,18 +24,12 @@ pub spec data Scene {
 }
 
 // Returns none if the hold lacks a neighbor.
-pub spec fn scene(
-  shot: [Frame],
-  hold: Hold,
-  drawing: Int,
-  colors: Palette,
-  limit: Int,
-  reach: Int,
-) -> Scene? {
-  if not 0 < hold.first <= drawing <= hold.last < shot.size - 1 { return none }
+pub spec fn scene(shot: [Frame], slot: Slot, colors: Palette, limit: Int, reach: Int) -> Scene? {
+  hold = slot.hold
+  if not 0 < hold.first <= slot.stand_in <= hold.last < shot.size - 1 { return none }
   Scene {
     before: shot[hold.first - 1],
-    here: shot[drawing],
+    here: shot[slot.stand_in],
     after: shot[hold.last + 1],
     colors,
     limit,

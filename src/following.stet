@@ -7,7 +7,7 @@ import ./palette { Number, Palette }
 import ./pixels { frame }
 import ./regions { Region, Regions }
 import ./shot { Drawing }
-import ./timing { Hold }
+import ./timing { Neighbors, Slot }
 import ./twins { Point, Shape, Shapes }
 
 // How far a region may move from one drawing to the next, in pixels along each of x and y.
@@ -26,7 +26,7 @@ pub data FollowHint { kind: Kind, before: Region, here: Region }
 type Comparison {
   drawings: [Drawing],
   found: [Regions],
-  hold: Hold,
+  neighbors: Neighbors,
   drawing: Size,
   before: Shapes,
   here: Shapes,
@@ -36,16 +36,16 @@ type Comparison {
   reach: Reach,
 }
   claim regions.are_of(@found, @drawings),
-    0 < @hold.first <= @drawing <= @hold.last < @found.size - 1
-  claim @before.are_of(frame(@drawings[@hold.first - 1], @found[@hold.first - 1]))
+    @neighbors.before < @drawing < @neighbors.after < @found.size
+  claim @before.are_of(frame(@drawings[@neighbors.before], @found[@neighbors.before]))
   claim @here.are_of(frame(@drawings[@drawing], @found[@drawing]))
-  claim @after.are_of(frame(@drawings[@hold.last + 1], @found[@hold.last + 1]))
+  claim @after.are_of(frame(@drawings[@neighbors.after], @found[@neighbors.after]))
 
 spec fn Comparison.scene(self) -> Scene {
   Scene {
-    before: frame(@drawings[@hold.first - 1], @found[@hold.first - 1]),
+    before: frame(@drawings[@neighbors.before], @found[@neighbors.before]),
     here: frame(@drawings[@drawing], @found[@drawing]),
-    after: frame(@drawings[@hold.last + 1], @found[@hold.last + 1]),
+    after: frame(@drawings[@neighbors.after], @found[@neighbors.after]),
     colors: @colors,
     limit: @limit,
     reach: @reach,
@@ -56,31 +56,29 @@ spec fn Comparison.scene(self) -> Scene {
 pub fn find(
   drawings: [Drawing],
   found: [Regions],
-  holds: [Hold],
-  stand_ins: [Size],
+  slots: [Slot],
   colors: Palette,
   limit: Limit,
   reach: Reach,
 ) -> List<List<FollowHint>> {
-  proved require regions.are_of(found, drawings), timing.fit(holds, drawings.size)
-  proved require timing.fit_stand_ins(stand_ins, holds)
+  proved require regions.are_of(found, drawings), timing.fit(slots, drawings.size)
   claim result.size == drawings.size and every i, hints in result {
-    if stand_ins[i] == i {
-      are_the_hints(hints, scene(frames(drawings, found), holds[i], i, colors, limit, reach))
+    if slots[i].stand_in == i {
+      are_the_hints(hints, scene(frames(drawings, found), slots[i], colors, limit, reach))
     }
   }
 
-  List.filled_by(drawings.size, i => {
-    hold = holds[i]
-    if i != stand_ins[i] or hold.first == 0 or hold.last == drawings.size - 1 { return [] }
-    before = Shapes(drawings[hold.first - 1], found[hold.first - 1])
-    here = Shapes(drawings[i], found[i])
-    after = Shapes(drawings[hold.last + 1], found[hold.last + 1])
+  slots.map(slot => {
+    if slot.stand_in != slot.index { return [] }
+    neighbors = slot.hold.neighbors(drawings.size) else return []
+    before = Shapes(drawings[neighbors.before], found[neighbors.before])
+    here = Shapes(drawings[slot.index], found[slot.index])
+    after = Shapes(drawings[neighbors.after], found[neighbors.after])
     Comparison {
       drawings,
       found,
-      hold,
-      drawing: i,
+      neighbors,
+      drawing: slot.index,
       before,
       here,
       after,
@@ -123,7 +121,7 @@ fn Comparison.lost_patches(self, wrong_colors: [FollowHint]) -> List<FollowHint>
     (here, point) = landing(patch, step, @drawings[@drawing], @found[@drawing]) else continue
     if not @colors.is_paint(here.number) or wrong.has((here, patch.region.number)) { continue }
     if borders.is_empty() {
-      borders = regions.borders(@drawings[@hold.first - 1], @found[@hold.first - 1])
+      borders = regions.borders(@drawings[@neighbors.before], @found[@neighbors.before])
     }
 
     if borders.has((index, here.number)) {

@@ -6,7 +6,7 @@ import ./hint_rules { frames, is_told }
 import ./pixels { Frame }
 import ./regions { Regions }
 import ./shot { Drawing }
-import ./timing { Hold }
+import ./timing { Hold, Slot }
 
 // `all` has the hints that are `in_copy`, tells of those `in_original`, and has no others.
 pub spec fn are_merged(
@@ -14,11 +14,10 @@ pub spec fn are_merged(
   in_copy: [InPlaceHint],
   in_original: [InPlaceHint],
   filled: [Frame],
-  drawing: Int,
-  hold: Hold,
+  slot: Slot,
 ) -> Bool {
   (every hint in in_copy { all.has(hint) })
-    and (every hint in in_original { is_told(hint, all, filled, drawing, hold) })
+    and (every hint in in_original { is_told(hint, all, filled, slot) })
     and every hint in all { in_copy.has(hint) or in_original.has(hint) }
 }
 
@@ -29,24 +28,23 @@ pub fn merge(
   in_original: [InPlaceHint],
   drawings: [Drawing],
   found: [Regions],
-  drawing: Size,
-  hold: Hold,
+  slot: Slot,
 ) -> List<InPlaceHint> {
   proved require regions.are_of(found, drawings)
-  claim are_merged(result, in_copy, in_original, frames(drawings, found), drawing, hold)
+  claim are_merged(result, in_copy, in_original, frames(drawings, found), slot)
 
-  listed = Set.of(in_copy.map(hint => (hint.before, hint.here, is_about_the_hold(hint, hold))))
+  listed = Set.of(in_copy.map(hint => (hint.before, hint.here, is_about_the_hold(hint, slot.hold))))
   var all = copy in_copy
   for done, hint in in_original {
-    invariant are_merged(all, in_copy, in_original[..done], frames(drawings, found), drawing, hold)
+    invariant are_merged(all, in_copy, in_original[..done], frames(drawings, found), slot)
 
     // A hold's drawings are the same in the copy, whose `lost` hints are all from the first.
-    seen_in = if hint.kind == :lost { hold.first } else { drawing }
+    seen_in = if hint.kind == :lost { slot.hold.first } else { slot.index }
     before =
       found[seen_in - 1].at(drawings[seen_in - 1], hint.before.first) else panic("no run has moved")
     here = found[seen_in].at(drawings[seen_in], hint.here.first) else panic("no run has moved")
     is_put_right = before.number == here.number
-    if not is_put_right and not listed.has((before, here, is_about_the_hold(hint, hold))) {
+    if not is_put_right and not listed.has((before, here, is_about_the_hold(hint, slot.hold))) {
       all.push(hint)
     }
   }

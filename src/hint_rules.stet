@@ -7,7 +7,7 @@ import ./palette { Palette }
 import ./pixels { Frame, all_pixels, frame, is_ink, is_mostly_in, number_at, start }
 import ./regions { Region, Regions }
 import ./shot { Drawing }
-import ./timing { Hold }
+import ./timing { Hold, Slot }
 
 pub spec fn frames(drawings: [Drawing], found: [Regions]) -> [Frame] {
   claim result.size == min(drawings.size, found.size)
@@ -74,16 +74,9 @@ pub spec fn is_real_loss(
   hint.kind == :lost and has_a_pixel(hint, shot, colors, hold.first - 1, drawing, hold.last + 1)
 }
 
-pub spec fn is_real(
-  hint: InPlaceHint,
-  shot: [Frame],
-  colors: Palette,
-  drawing: Int,
-  hold: Hold,
-  stand_in: Int,
-) -> Bool {
-  is_real_recoloring(hint, shot, colors, drawing)
-    or is_real_loss(hint, shot, colors, hold, stand_in)
+pub spec fn is_real(hint: InPlaceHint, shot: [Frame], colors: Palette, slot: Slot) -> Bool {
+  is_real_recoloring(hint, shot, colors, slot.index)
+    or is_real_loss(hint, shot, colors, slot.hold, slot.stand_in)
 }
 
 // ## The hints that are owed
@@ -219,6 +212,18 @@ pub spec fn lists_the_lost(
   }
 }
 
+// `hints` has all that these frames call for in the drawing, and each is true of them.
+pub spec fn are_the_hints(
+  hints: [InPlaceHint],
+  shot: [Frame],
+  colors: Palette,
+  slot: Slot,
+) -> Bool {
+  lists_the_recolored(hints, shot, colors, slot.index)
+    and lists_the_lost(hints, shot, colors, slot.hold, slot.stand_in)
+    and every hint in hints { is_real(hint, shot, colors, slot) }
+}
+
 // ## No fill hides a hint
 
 // Returns the region of the copy that a region of the original has become, or become a part of.
@@ -229,21 +234,15 @@ pub spec fn after_filling(region: Region, filled: Frame) -> Region? {
 // A hint about the original is listed, or one is about the same two regions in the copy, or the
 // fills have given them one entry. In a hold, a `lost` hint and another kind can't stand for each
 // other.
-pub spec fn is_told(
-  hint: InPlaceHint,
-  listed: [InPlaceHint],
-  filled: [Frame],
-  drawing: Int,
-  hold: Hold,
-) -> Bool {
-  seen_in = if hint.kind == :lost { hold.first } else { drawing }
+pub spec fn is_told(hint: InPlaceHint, listed: [InPlaceHint], filled: [Frame], slot: Slot) -> Bool {
+  seen_in = if hint.kind == :lost { slot.hold.first } else { slot.index }
   0 < seen_in < filled.size
     and after_filling(hint.before, filled[seen_in - 1]) is some(before)
     and after_filling(hint.here, filled[seen_in]) is some(here)
     and (listed.has(hint) or before.number == here.number or any other in listed {
       other.before == before
         and other.here == here
-        and (hold.first >= hold.last or (other.kind == :lost) == (hint.kind == :lost))
+        and (slot.hold.first >= slot.hold.last or (other.kind == :lost) == (hint.kind == :lost))
     })
 }
 
@@ -253,14 +252,12 @@ pub spec fn tells_of_the_original(
   original: [Frame],
   filled: [Frame],
   colors: Palette,
-  drawing: Int,
-  hold: Hold,
-  stand_in: Int,
+  slot: Slot,
 ) -> Bool {
   opaque
   any hints: List<InPlaceHint> {
-    lists_the_recolored(hints, original, colors, drawing)
-      and lists_the_lost(hints, original, colors, hold, stand_in)
-      and every hint in hints { is_told(hint, listed, filled, drawing, hold) }
+    lists_the_recolored(hints, original, colors, slot.index)
+      and lists_the_lost(hints, original, colors, slot.hold, slot.stand_in)
+      and every hint in hints { is_told(hint, listed, filled, slot) }
   }
 }

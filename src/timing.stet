@@ -10,6 +10,23 @@ pub data Hold { first: Size, last: Size }
 
 pub fn Hold.has_repeats(self) -> Bool { @first < @last }
 
+// The drawings on either side of a hold.
+pub data Neighbors { before: Size, after: Size }
+
+// Returns none if the hold begins or ends a shot of `count` drawings.
+pub fn Hold.neighbors(self, count: Size) -> Neighbors? {
+  if @first == 0 or @last + 1 >= count { return none }
+  Neighbors { before: @first - 1, after: @last + 1 }
+}
+
+// Where drawing `index` stands in the shot. A hold's drawings may differ in the original. Those in
+// a row that don't are only compared with the hold's neighbors once, or a long hold would cost its
+// length times its neighbors' size. `stand_in` is the one that's compared for this drawing.
+pub data Slot { index: Size, hold: Hold, stand_in: Size }
+
+// A hold's drawings are all the same in the copy, so there its first stands in for the rest.
+pub fn Slot.in_copy(self) -> Slot { Slot { ..self, stand_in: @hold.first } }
+
 // No pixel has one entry in the first and another in the second. A pixel that's outside a drawing
 // has none, and a shot's drawings all have one size.
 pub spec fn are_alike(first: Drawing, second: Drawing) -> Bool {
@@ -24,24 +41,65 @@ spec fn is_repeat(drawings: [Drawing], index: Int) -> Bool {
   0 < index < drawings.size and are_alike(drawings[index - 1], drawings[index])
 }
 
-// Each drawing is inside its hold, and has the same one as that hold's first drawing.
-pub spec fn fit(holds: [Hold], count: Int) -> Bool {
-  holds.size == count and every i, hold in holds {
-    hold.first <= i <= hold.last < count and holds[hold.first] == hold
+// The drawings are all the same, and those on either side differ from them.
+spec fn is_hold_of(hold: Hold, drawings: [Drawing]) -> Bool {
+  not is_repeat(drawings, hold.first)
+    and not is_repeat(drawings, hold.last + 1)
+    and every i in hold.first + 1..=hold.last { is_repeat(drawings, i) }
+}
+
+// Each drawing is inside its hold, and has the same one as that hold's first drawing. Its stand-in
+// is in its hold, no later than it, and is its own stand-in.
+pub spec fn fit(slots: [Slot], count: Int) -> Bool {
+  slots.size == count and every i, slot in slots {
+    slot.index == i
+      and slot.hold.first <= slot.stand_in <= i <= slot.hold.last < count
+      and slots[slot.hold.first].hold == slot.hold
+      and slots[slot.stand_in].hold == slot.hold
+      and slots[slot.stand_in].stand_in == slot.stand_in
   }
 }
 
-pub spec fn are_of(holds: [Hold], drawings: [Drawing]) -> Bool {
-  fit(holds, drawings.size) and every hold in holds {
-    not is_repeat(drawings, hold.first)
-      and not is_repeat(drawings, hold.last + 1)
-      and every i in hold.first + 1..=hold.last { is_repeat(drawings, i) }
+// The holds are the copy's. In the original, each drawing is the same as its stand-in, and so are
+// those between them.
+pub spec fn are_of(slots: [Slot], original: [Drawing], filled: [Drawing]) -> Bool {
+  fit(slots, filled.size) and every slot in slots {
+    is_hold_of(slot.hold, filled)
+      and every i in slot.stand_in + 1..=slot.index { is_repeat(original, i) }
   }
+}
+
+// Returns each drawing's slot. `filled` is the copy.
+pub fn find_slots(original: [Drawing], filled: [Drawing]) -> List<Slot> {
+  proved require original.size == filled.size
+  claim are_of(result, original, filled)
+
+  holds = find_holds(filled)
+  var slots = List<Slot>()
+  for i, hold in holds {
+    invariant slots.size == i and every k, slot in slots {
+      slot.index == k
+        and slot.hold == holds[k]
+        and slot.hold.first <= slot.stand_in <= k
+        and holds[slot.stand_in] == slot.hold
+        and slots[slot.stand_in].stand_in == slot.stand_in
+        and every each in slot.stand_in + 1..=k { is_repeat(original, each) }
+    }
+
+    is_same = i > 0 and holds[i - 1] == hold and have_the_same_entries(original[i - 1], original[i])
+    slots.push(Slot { index: i, hold, stand_in: if is_same { slots[i - 1].stand_in } else { i } })
+  }
+
+  slots
 }
 
 // Returns the hold that each drawing is in.
-pub fn find_holds(drawings: [Drawing]) -> List<Hold> {
-  claim are_of(result, drawings)
+fn find_holds(drawings: [Drawing]) -> List<Hold> {
+  claim result.size == drawings.size and every i, hold in result {
+    hold.first <= i <= hold.last < drawings.size
+      and result[hold.first] == hold
+      and is_hold_of(hold, drawings)
+  }
 
   var holds = List<Hold>()
   while holds.size < drawings.size {
@@ -55,36 +113,6 @@ pub fn find_holds(drawings: [Drawing]) -> List<Hold> {
   }
 
   holds
-}
-
-// Each drawing's stand-in is in its hold, no later than it, and is its own stand-in.
-pub spec fn fit_stand_ins(stand_ins: [Size], holds: [Hold]) -> Bool {
-  stand_ins.size == holds.size and every i, each in stand_ins {
-    holds[i].first <= each <= i and holds[each] == holds[i] and stand_ins[each] == each
-  }
-}
-
-// Each drawing is the same as its stand-in, and so are those between them.
-pub spec fn are_stand_ins(stand_ins: [Size], holds: [Hold], drawings: [Drawing]) -> Bool {
-  fit_stand_ins(stand_ins, holds) and every i, each in stand_ins {
-    every k in each + 1..=i { is_repeat(drawings, k) }
-  }
-}
-
-// A hold's drawings may differ in the original. Those in a row that don't are only compared with
-// the hold's neighbors once, or a long hold would cost its length times its neighbors' size.
-// Returns each drawing's stand-in, which is the one that's compared for it.
-pub fn find_stand_ins(original: [Drawing], holds: [Hold]) -> List<Size> {
-  proved require fit(holds, original.size)
-  claim are_stand_ins(result, holds, original)
-
-  var stand_ins = List<Size>()
-  for i, hold in holds {
-    is_same = i > 0 and holds[i - 1] == hold and have_the_same_entries(original[i - 1], original[i])
-    stand_ins.push(if is_same { stand_ins[i - 1] } else { i })
-  }
-
-  stand_ins
 }
 
 // The two may have their runs split in different places.

@@ -20,7 +20,13 @@ test "a hold is found whatever its names, and however its runs are split" (seed:
 }
 
 test "a drawing's stand-in is the first of those in a row that are the same in the original" {
-  holds = find_holds(shot_of(["hhh", "hhh", "hhh", "hhh", "hhh", "sss"]).drawings)
+  filled = shot_of(["hhh", "hhh", "hhh", "hhh", "hhh", "sss"]).drawings
   original = shot_of(["hhh", "hhh", "h.h", "h.h", "hhh", "sss"]).drawings
-  expect find_stand_ins(original, holds) == [0, 0, 2, 2, 4, 5]
+  expect find_slots(original, filled).map(slot => slot.stand_in) == [0, 0, 2, 2, 4, 5]
+}
+
+test "a hold has neighbors unless it begins or ends the shot" {
+  expect Hold { first: 1, last: 2 }.neighbors(4) == Neighbors { before: 0, after: 3 }
+  expect Hold { first: 0, last: 2 }.neighbors(4) is none
+  expect Hold { first: 1, last: 3 }.neighbors(4) is none
 }

@@ -49,20 +49,6 @@ proof fn gaps_reach_the_findings(
   }
 }
 
-// `hints` has all that these frames call for, and each is true of them.
-spec fn are_the_hints(
-  hints: [InPlaceHint],
-  shot: [Frame],
-  colors: Palette,
-  drawing: Int,
-  hold: Hold,
-  stand_in: Int,
-) -> Bool {
-  hint_rules.lists_the_recolored(hints, shot, colors, drawing)
-    and hint_rules.lists_the_lost(hints, shot, colors, hold, stand_in)
-    and every hint in hints { is_real(hint, shot, colors, drawing, hold, stand_in) }
-}
-
 proof fn hints_reach_the_findings(
   findings: Findings,
   in_copy: List<InPlaceHint>,
@@ -70,12 +56,12 @@ proof fn hints_reach_the_findings(
   original: [Frame],
   filled: [Frame],
   colors: Palette,
-  drawing: Int,
-  hold: Hold,
-  stand_in: Int,
+  slot: Slot,
 ) {
+  spec (drawing, hold) = (slot.index, slot.hold)
+
   require filled.size == original.size,
-    hold.first <= stand_in <= drawing <= hold.last < original.size
+    hold.first <= slot.stand_in <= drawing <= hold.last < original.size
   require every i in hold.first..hold.last {
     timing.are_alike(filled[i].drawing, filled[i + 1].drawing)
   }
@@ -92,15 +78,14 @@ proof fn hints_reach_the_findings(
     original[drawing].found,
     findings.holes,
   )
-  require are_the_hints(in_copy, filled, colors, drawing, hold, hold.first)
-  require are_the_hints(in_original, original, colors, drawing, hold, stand_in)
-  require hidden_hints.are_merged(findings.in_place, in_copy, in_original, filled, drawing, hold)
-  claim findings.give_the_hints(original, filled, colors, drawing, hold, stand_in)
+  require hint_rules.are_the_hints(in_copy, filled, colors, slot.in_copy())
+  require hint_rules.are_the_hints(in_original, original, colors, slot)
+  require hidden_hints.are_merged(findings.in_place, in_copy, in_original, filled, slot)
+
+  claim findings.give_the_hints(original, filled, colors, slot)
 
   // Without this, the prover takes seconds to find which list of hints is meant.
-  hint_rules.original_is_told(
-    in_original, findings.in_place, original, filled, colors, drawing, hold, stand_in,
-  )
+  hint_rules.original_is_told(in_original, findings.in_place, original, filled, colors, slot)
   if drawing > 0 {
     prove every index, patch in original[drawing - 1].found.all {
       every wrong: u16 {
@@ -128,24 +113,23 @@ proof fn following_reaches_the_findings(
   colors: Palette,
   limit: Int,
   reach: Reach?,
-  hold: Hold,
-  stand_in: Int,
+  slot: Slot,
 ) {
+  spec hold = slot.hold
+
   require hold.first < filled.size, every each in original { each.is_true() }
   require if reach is some(distance) {
-    follow_rules.are_the_hints(
-      hints,
-      follow_rules.scene(original, hold, stand_in, colors, limit, distance),
-    )
+    follow_rules.are_the_hints(hints, follow_rules.scene(original, slot, colors, limit, distance))
   } else {
     hints.size == 0
   }
 
   require follow_rules.lose_nothing(findings.followed, hints, findings.in_place, filled[hold.first])
-  claim findings.follow_what_moves(original, filled, colors, limit, reach, hold, stand_in)
+
+  claim findings.follow_what_moves(original, filled, colors, limit, reach, slot)
 
   if reach is some(distance)
-      and follow_rules.scene(original, hold, stand_in, colors, limit, distance) is some(view) {
+      and follow_rules.scene(original, slot, colors, limit, distance) is some(view) {
     follow_rules.hints_reach_the_list(
       view,
       hints,

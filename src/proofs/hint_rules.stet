@@ -90,12 +90,10 @@ pub proof fn original_is_told(
   original: [Frame],
   filled: [Frame],
   colors: Palette,
-  drawing: Int,
-  hold: Hold,
-  stand_in: Int,
+  slot: Slot,
 ) {
-  require lists_the_recolored(hints, original, colors, drawing)
-  require lists_the_lost(hints, original, colors, hold, stand_in)
-  require every hint in hints { is_told(hint, listed, filled, drawing, hold) }
-  claim tells_of_the_original(listed, original, filled, colors, drawing, hold, stand_in)
+  require lists_the_recolored(hints, original, colors, slot.index)
+  require lists_the_lost(hints, original, colors, slot.hold, slot.stand_in)
+  require every hint in hints { is_told(hint, listed, filled, slot) }
+  claim tells_of_the_original(listed, original, filled, colors, slot)
 }
