@@ -9,27 +9,20 @@ import ./pixels { Frame, all_pixels, count_below, end, frame, have_pixel, row, r
 import ./regions { Region, Regions }
 import ./shot { Drawing, Run, is_in_reading_order }
 import ./timing { Hold, Slot }
+import ./versions { Version }
 
-// Returns each drawing's large gaps that aren't background. `found` has the `original`'s regions,
-// and `filled` is the copy.
+// Returns each drawing's large gaps that aren't background. `filled` is the copy.
 pub fn leave_out(
   gaps: [Gaps],
-  original: [Drawing],
-  found: [Regions],
+  original: Version,
   filled: [Drawing],
   slots: [Slot],
   colors: Palette,
 ) -> List<List<LargeGap>> {
-  proved require regions.are_of(found, original), timing.fit(slots, gaps.size)
-  proved require original.size == gaps.size, filled.size == gaps.size
+  proved require timing.fit(slots, gaps.size)
+  proved require original.drawings.size == gaps.size, filled.size == gaps.size
   claim result.size == gaps.size and every i, bare in result {
-    are_left(
-      bare,
-      gaps[i].large,
-      frame(original[i], found[i]),
-      sides(filled, slots[i].hold),
-      colors,
-    )
+    are_left(bare, gaps[i].large, original.frame(i), sides(filled, slots[i].hold), colors)
   }
 
   var all = List<List<LargeGap>>()
@@ -38,13 +31,7 @@ pub fn leave_out(
   var paint = SharedPaint {}, paint_is_for: Hold? = none
   for i, slot in slots {
     invariant all.size == i and every k, bare in all {
-      are_left(
-        bare,
-        gaps[k].large,
-        frame(original[k], found[k]),
-        sides(filled, slots[k].hold),
-        colors,
-      )
+      are_left(bare, gaps[k].large, original.frame(k), sides(filled, slots[k].hold), colors)
     }
 
     invariant if paint_is_for is some(last) {
@@ -67,14 +54,14 @@ pub fn leave_out(
       paint_is_for = slot.hold
     }
 
-    painted = paint.mostly_covered(original[i], found[i])
+    painted = paint.mostly_covered(original.drawings[i], original.found[i])
     bare = large.filter(gap => not gap.region.is_at_edge or painted.has(gap.region))
     proof painted_gaps_are_left(
       bare,
       large,
       painted,
       paint,
-      frame(original[i], found[i]),
+      original.frame(i),
       Sides { before: filled[neighbors.before], after: filled[neighbors.after] },
       colors,
     )

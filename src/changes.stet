@@ -1,16 +1,17 @@
 // Finds the in-place hints. They compare each region with what the drawings on either side have in
 // the same place, and tell of the colors that change suddenly.
 import ./hint_rules {
-  are_the_hints, frames, is_absorbed, gets_color_line, is_real_loss, is_real_recoloring,
-  lists_if_recolored, lists_the_lost, lists_the_recolored,
+  are_the_hints, is_absorbed, gets_color_line, is_real_loss, is_real_recoloring, lists_if_recolored,
+  lists_the_lost, lists_the_recolored,
 }
 import ./matching { Covers }
 import ./outlines { Outline }
 import ./palette { Number, Palette }
-import ./pixels { Frame, frame }
+import ./pixels { Frame, frame, frames }
 import ./regions { Region, Regions }
 import ./shot { Drawing }
 import ./timing { Hold, Neighbors, Slot }
+import ./versions { Version }
 
 // Each kind is named for its line in the list.
 // - `color`: the region has one other color in both neighboring drawings, so it's likely wrong.
@@ -30,7 +31,7 @@ pub fn InPlaceHint.region(self) -> Region {
   if @kind == :lost { @before } else { @here }
 }
 
-// `links[i]` is between the drawings `i` and `i + 1`.
+// `drawings` and `found` are one version's. `links[i]` is between the drawings `i` and `i + 1`.
 type Comparison { drawings: [Drawing], found: [Regions], colors: read Palette, links: List<Covers> }
   claim regions.are_of(@found, @drawings)
   claim @links.size == max(@found.size - 1, 0) and every i, link in @links {
@@ -39,18 +40,13 @@ type Comparison { drawings: [Drawing], found: [Regions], colors: read Palette, l
 
 spec fn Comparison.shot(self) -> [Frame] { frames(@drawings, @found) }
 
-// Returns the hints in each drawing. `found` has each drawing's regions.
-pub fn find(
-  drawings: [Drawing],
-  found: [Regions],
-  slots: [Slot],
-  colors: Palette,
-) -> List<List<InPlaceHint>> {
-  proved require regions.are_of(found, drawings), timing.fit(slots, drawings.size)
-  claim result.size == drawings.size and every i, hints in result {
-    are_the_hints(hints, frames(drawings, found), colors, slots[i])
-  }
+// Returns the hints in each drawing.
+pub fn find(version: Version, slots: [Slot], colors: Palette) -> List<List<InPlaceHint>> {
+  proved require timing.fit(slots, version.drawings.size)
+  claim result.size == slots.size
+    and every i, hints in result { are_the_hints(hints, version.frames(), colors, slots[i]) }
 
+  Version { drawings, found } = version
   var links = List<Covers>()
   for i in 1..found.size {
     links.push(matching.covers(drawings[i - 1], found[i - 1], drawings[i], found[i]))

@@ -10,8 +10,7 @@ import ./shot { Shot }
 fn hints_of(shot: Shot, limit: Limit = 1) -> List<List<InPlaceHint>> {
   var filled = copy shot
   _ = checker.check(edit filled, limit)
-  found = shot.drawings.map(drawing => regions.find(drawing))
-  find(shot.drawings, found, timing.find_slots(shot.drawings, filled.drawings), shot.palette)
+  find(Version(shot.drawings), timing.find_slots(shot.drawings, filled.drawings), shot.palette)
 }
 
 // Each hint is given as its drawing, its kind, its color and the color that it was compared

@@ -8,15 +8,16 @@ import ./follow_rules
 import ./following { FollowHint, Reach }
 import ./gap_rules { Sides, sides }
 import ./hidden_hints
-import ./hint_rules { frames, is_real }
+import ./hint_rules { is_real }
 import ./holes { LargeGap, Gaps, Hole, Limit }
 import ./palette { Palette }
-import ./pixels { Frame }
+import ./pixels { Frame, frames }
 import ./regions { Regions }
 import ./repeated_hints
 import ./shot { Drawing, Shot }
 import ./slip_rules
 import ./timing { Slot }
+import ./versions { Version }
 
 // What was found in one drawing.
 pub data Findings {
@@ -156,52 +157,39 @@ pub fn check(edit shot: Shot, limit: Limit, reach: Reach? = none) -> List<Findin
     }
   }
 
-  unfilled = copy shot.drawings
-  var found = unfilled.map(drawing => regions.find(drawing))
-  spec original = frames(unfilled, found)
+  original_drawings = copy shot.drawings
+  original = Version(original_drawings)
+  spec original_frames = original.frames()
   var gaps = List<Gaps>()
   for i, edit drawing in shot.drawings {
     invariant gaps.size == i and every k, each in gaps {
-      are_the_gaps(each, original[k], shot.drawings[k], shot.palette, limit)
+      are_the_gaps(each, original_frames[k], shot.drawings[k], shot.palette, limit)
     }
 
-    gaps.push(holes.fill(edit drawing, found[i], shot.palette, limit))
+    gaps.push(holes.fill(edit drawing, original.found[i], shot.palette, limit))
   }
 
   // The original is compared by the copy's holds too.
-  slots = timing.find_slots(unfilled, shot.drawings)
-  bare = background.leave_out(gaps, unfilled, found, shot.drawings, slots, shot.palette)
-  in_original = changes.find(unfilled, found, slots, shot.palette)
+  slots = timing.find_slots(original.drawings, shot.drawings)
+  bare = background.leave_out(gaps, original, shot.drawings, slots, shot.palette)
+  in_original = changes.find(original, slots, shot.palette)
   followed = match reach {
-    some(distance) => following.find(unfilled, found, slots, shot.palette, limit, distance)
+    some(distance) => following.find(original, slots, shot.palette, limit, distance)
     none => List.filled(shot.drawings.size, List<FollowHint>())
   }
 
-  for i, drawing in shot.drawings {
-    invariant found.size == unfilled.size and every k, each in found {
-      each.describes(if k < i { shot.drawings[k] } else { unfilled[k] })
-    }
-
-    if drawing != unfilled[i] { found[i] = regions.find(drawing) }
-  }
+  filled = original.into_copy(shot.drawings)
 
   // The list is about the copy, so a hint from the original is only added if a fill has hidden it.
-  in_copy = changes.find(shot.drawings, found, slots.map(slot => slot.in_copy()), shot.palette)
-  spec filled = frames(shot.drawings, found)
+  in_copy = changes.find(filled, slots.map(slot => slot.in_copy()), shot.palette)
   in_place = List.filled_by(
     shot.drawings.size,
-    i => hidden_hints.merge(in_copy[i], in_original[i], shot.drawings, found, slots[i]),
+    i => hidden_hints.merge(in_copy[i], in_original[i], filled, slots[i]),
   )
 
   hints = List.filled_by(
     shot.drawings.size,
-    i => repeated_hints.leave_out(
-      followed[slots[i].stand_in],
-      in_place[i],
-      shot.drawings,
-      found,
-      slots[i].hold,
-    ),
+    i => repeated_hints.leave_out(followed[slots[i].stand_in], in_place[i], filled, slots[i].hold),
   )
 
   findings = List.filled_by(
@@ -210,8 +198,8 @@ pub fn check(edit shot: Shot, limit: Limit, reach: Reach? = none) -> List<Findin
   )
   prove every i, each in findings {
     each.are_right(
-      original,
-      filled,
+      original_frames,
+      filled.frames(),
       shot.palette,
       limit,
       reach,
@@ -220,7 +208,7 @@ pub fn check(edit shot: Shot, limit: Limit, reach: Reach? = none) -> List<Findin
     )
       and if each.are_all_filled() {
         gap_rules.leaves_no_hole_or_inner_bare_patch(
-          original[i].drawing,
+          original_frames[i].drawing,
           shot.drawings[i],
           shot.palette,
           limit,
@@ -231,7 +219,7 @@ pub fn check(edit shot: Shot, limit: Limit, reach: Reach? = none) -> List<Findin
       each,
       gaps[i],
       bare[i],
-      original[i],
+      original_frames[i],
       shot.drawings[i],
       sides(shot.drawings, slots[i].hold),
       shot.palette,
@@ -241,16 +229,16 @@ pub fn check(edit shot: Shot, limit: Limit, reach: Reach? = none) -> List<Findin
       each,
       in_copy[i],
       in_original[i],
-      original,
-      filled,
+      original_frames,
+      filled.frames(),
       shot.palette,
       slots[i],
     )
     following_reaches_the_findings(
       each,
       followed[slots[i].stand_in],
-      original,
-      filled,
+      original_frames,
+      filled.frames(),
       shot.palette,
       limit,
       reach,

@@ -1,7 +1,7 @@
 // Follows regions as they move, and finds the wrong colors and lost patches that comparing in place
 // misses. It looks only at the original.
 import ./follow_rules { Scene, are_the_hints, scene }
-import ./hint_rules { frames }
+import ./hint_rules
 import ./holes { Limit }
 import ./palette { Number, Palette }
 import ./pixels { frame }
@@ -9,6 +9,7 @@ import ./regions { Region, Regions }
 import ./shot { Drawing }
 import ./timing { Neighbors, Slot }
 import ./twins { Point, Shape, Shapes }
+import ./versions { Version }
 
 // How far a region may move from one drawing to the next, in pixels along each of x and y.
 pub type Reach = Int where 1 <= it <= 500, "must be from 1 to 500"
@@ -22,12 +23,11 @@ pub type Kind = wrong_color | lost_patch(Point)
 // neighbor before.
 pub data FollowHint { kind: Kind, before: Region, here: Region }
 
-// `here` has the shapes of one `drawing` of the hold, and `before` and `after` have its neighbors'.
+// `here` has the shapes of one `drawing` of a hold, and `before` and `after` have its neighbors'.
 type Comparison {
-  drawings: [Drawing],
-  found: [Regions],
-  neighbors: Neighbors,
+  original: read Version,
   drawing: Size,
+  neighbors: Neighbors,
   before: Shapes,
   here: Shapes,
   after: Shapes,
@@ -35,17 +35,16 @@ type Comparison {
   limit: Limit,
   reach: Reach,
 }
-  claim regions.are_of(@found, @drawings),
-    @neighbors.before < @drawing < @neighbors.after < @found.size
-  claim @before.are_of(frame(@drawings[@neighbors.before], @found[@neighbors.before]))
-  claim @here.are_of(frame(@drawings[@drawing], @found[@drawing]))
-  claim @after.are_of(frame(@drawings[@neighbors.after], @found[@neighbors.after]))
+  claim @neighbors.before < @drawing < @neighbors.after < @original.drawings.size
+  claim @before.are_of(@original.frame(@neighbors.before))
+  claim @here.are_of(@original.frame(@drawing))
+  claim @after.are_of(@original.frame(@neighbors.after))
 
 spec fn Comparison.scene(self) -> Scene {
   Scene {
-    before: frame(@drawings[@neighbors.before], @found[@neighbors.before]),
-    here: frame(@drawings[@drawing], @found[@drawing]),
-    after: frame(@drawings[@neighbors.after], @found[@neighbors.after]),
+    before: @original.frame(@neighbors.before),
+    here: @original.frame(@drawing),
+    after: @original.frame(@neighbors.after),
     colors: @colors,
     limit: @limit,
     reach: @reach,
@@ -54,39 +53,38 @@ spec fn Comparison.scene(self) -> Scene {
 
 // Returns the hints of each drawing that's its own stand-in, and none for the others.
 pub fn find(
-  drawings: [Drawing],
-  found: [Regions],
+  original: Version,
   slots: [Slot],
   colors: Palette,
   limit: Limit,
   reach: Reach,
 ) -> List<List<FollowHint>> {
-  proved require regions.are_of(found, drawings), timing.fit(slots, drawings.size)
-  claim result.size == drawings.size and every i, hints in result {
+  proved require timing.fit(slots, original.drawings.size)
+  claim result.size == slots.size and every i, hints in result {
     if slots[i].stand_in == i {
-      are_the_hints(hints, scene(frames(drawings, found), slots[i], colors, limit, reach))
+      are_the_hints(hints, scene(original.frames(), slots[i], colors, limit, reach))
     }
   }
 
   slots.map(slot => {
     if slot.stand_in != slot.index { return [] }
-    neighbors = slot.hold.neighbors(drawings.size) else return []
-    before = Shapes(drawings[neighbors.before], found[neighbors.before])
-    here = Shapes(drawings[slot.index], found[slot.index])
-    after = Shapes(drawings[neighbors.after], found[neighbors.after])
+    neighbors = slot.hold.neighbors(slots.size) else return []
     Comparison {
-      drawings,
-      found,
-      neighbors,
+      original,
       drawing: slot.index,
-      before,
-      here,
-      after,
+      neighbors,
+      before: shapes_of(original, neighbors.before),
+      here: shapes_of(original, slot.index),
+      after: shapes_of(original, neighbors.after),
       colors,
       limit,
       reach,
     }.hints()
   })
+}
+
+fn shapes_of(original: Version, index: Size) -> Shapes {
+  Shapes(original.drawings[index], original.found[index])
 }
 
 fn Comparison.hints(self) -> List<FollowHint> {
@@ -113,15 +111,16 @@ fn Comparison.wrong_colors(self) -> List<FollowHint> {
 fn Comparison.lost_patches(self, wrong_colors: [FollowHint]) -> List<FollowHint> {
   claim every hint in result { @scene().bears_out(hint) }
 
+  Version { drawings, found } = @original
   var hints = List<FollowHint>()
   wrong = Set.of(wrong_colors.map(hint => (hint.here, hint.before.number)))
   var borders = Set<(Size, Number)>()  // These are only found if a patch needs them.
   for index, patch in @before.all {
     step = @halfway_step(index) else continue
-    (here, point) = landing(patch, step, @drawings[@drawing], @found[@drawing]) else continue
+    (here, point) = landing(patch, step, drawings[@drawing], found[@drawing]) else continue
     if not @colors.is_paint(here.number) or wrong.has((here, patch.region.number)) { continue }
     if borders.is_empty() {
-      borders = regions.borders(@drawings[@neighbors.before], @found[@neighbors.before])
+      borders = regions.borders(drawings[@neighbors.before], found[@neighbors.before])
     }
 
     if borders.has((index, here.number)) {

@@ -2,11 +2,11 @@
 // sides of it, and filling a highlight that was missed joins it to the color around it. Either way,
 // the copy no longer has the region that was wrong, so the original is compared too.
 import ./changes { InPlaceHint }
-import ./hint_rules { frames, is_told }
+import ./hint_rules { is_told }
 import ./pixels { Frame }
 import ./regions { Regions }
-import ./shot { Drawing }
 import ./timing { Hold, Slot }
+import ./versions { Version }
 
 // `all` has the hints that are `in_copy`, tells of those `in_original`, and has no others.
 pub spec fn are_merged(
@@ -22,27 +22,24 @@ pub spec fn are_merged(
 }
 
 // Returns one drawing's hints from the copy, and then those from the original that the fills have
-// hidden. `drawings` and `found` are the copy's.
+// hidden. `filled` is the copy.
 pub fn merge(
   in_copy: [InPlaceHint],
   in_original: [InPlaceHint],
-  drawings: [Drawing],
-  found: [Regions],
+  filled: Version,
   slot: Slot,
 ) -> List<InPlaceHint> {
-  proved require regions.are_of(found, drawings)
-  claim are_merged(result, in_copy, in_original, frames(drawings, found), slot)
+  claim are_merged(result, in_copy, in_original, filled.frames(), slot)
 
   listed = Set.of(in_copy.map(hint => (hint.before, hint.here, is_about_the_hold(hint, slot.hold))))
   var all = copy in_copy
   for done, hint in in_original {
-    invariant are_merged(all, in_copy, in_original[..done], frames(drawings, found), slot)
+    invariant are_merged(all, in_copy, in_original[..done], filled.frames(), slot)
 
     // A hold's drawings are the same in the copy, whose `lost` hints are all from the first.
     seen_in = if hint.kind == :lost { slot.hold.first } else { slot.index }
-    before =
-      found[seen_in - 1].at(drawings[seen_in - 1], hint.before.first) else panic("no run has moved")
-    here = found[seen_in].at(drawings[seen_in], hint.here.first) else panic("no run has moved")
+    before = filled.after_filling(seen_in - 1, hint.before)
+    here = filled.after_filling(seen_in, hint.here)
     is_put_right = before.number == here.number
     if not is_put_right and not listed.has((before, here, is_about_the_hold(hint, slot.hold))) {
       all.push(hint)

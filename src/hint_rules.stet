@@ -6,15 +6,7 @@ import ./changes { InPlaceHint }
 import ./palette { Palette }
 import ./pixels { Frame, all_pixels, frame, is_ink, is_mostly_in, number_at, start }
 import ./regions { Region, Regions }
-import ./shot { Drawing }
 import ./timing { Hold, Slot }
-
-pub spec fn frames(drawings: [Drawing], found: [Regions]) -> [Frame] {
-  claim result.size == min(drawings.size, found.size)
-  claim every i, each in result { each == frame(drawings[i], found[i]) }
-
-  range_list(0, min(drawings.size, found.size)).map(i => frame(drawings[i], found[i]))
-}
 
 pub spec fn clash(colors: Palette, a: Int, b: Int) -> Bool {
   a != b and not is_ink(colors, a) and not is_ink(colors, b)

@@ -111,3 +111,10 @@ pub spec fn Frame.keeps_outline(self, index: Int, other: Drawing, colors: Palett
     pixel => @is_outline(index, colors, pixel) and is_ink(colors, number_at(other, pixel)),
   ) > count_below(all_pixels, pixel => @is_outline(index, colors, pixel))
 }
+
+pub spec fn frames(drawings: [Drawing], found: [Regions]) -> [Frame] {
+  claim result.size == min(drawings.size, found.size)
+  claim every i, each in result { each == frame(drawings[i], found[i]) }
+
+  range_list(0, min(drawings.size, found.size)).map(i => frame(drawings[i], found[i]))
+}

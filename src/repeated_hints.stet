@@ -6,38 +6,34 @@ import ./hint_rules { after_filling }
 import ./palette { Number }
 import ./pixels { frame }
 import ./regions { Region, Regions }
-import ./shot { Drawing }
 import ./timing { Hold }
+import ./versions { Version }
 
 // Returns those of a drawing's `follow` hints that don't repeat one that's `in_place`. That may be
-// from the original or the copy, so regions are compared in the copy, which `drawings` and `found`
-// are of.
+// from the original or the copy, so regions are compared in the copy, which is `filled`.
 pub fn leave_out(
   followed: [FollowHint],
   in_place: [InPlaceHint],
-  drawings: [Drawing],
-  found: [Regions],
+  filled: Version,
   hold: Hold,
 ) -> List<FollowHint> {
-  proved require regions.are_of(found, drawings), hold.first < found.size
-  claim lose_nothing(result, followed, in_place, frame(drawings[hold.first], found[hold.first]))
+  proved require hold.first < filled.drawings.size
+  claim lose_nothing(result, followed, in_place, filled.frame(hold.first))
 
   if followed.is_empty() { return [] }
 
   // A hold's drawings are the same in the copy, and only its first can have a `change`, so every
   // in-place hint is about these two.
   (here, before) = (hold.first, hold.first - 1)
-  told_here = Set.of(in_place.map(each => key(each.here, each.before, drawings[here], found[here])))
-  told_before =
-    Set.of(in_place.map(each => key(each.before, each.here, drawings[before], found[before])))
+  told_here = Set.of(in_place.map(each => key(each.here, each.before, filled, here)))
+  told_before = Set.of(in_place.map(each => key(each.before, each.here, filled, before)))
   var kept = List<FollowHint>()
   for done, hint in followed {
-    invariant lose_nothing(kept, followed[..done], in_place, frame(drawings[here], found[here]))
+    invariant lose_nothing(kept, followed[..done], in_place, filled.frame(here))
 
     is_repeat = match hint.kind {
-      :wrong_color => told_here.has(key(hint.here, hint.before, drawings[here], found[here]))
-      :lost_patch(_) =>
-        told_before.has(key(hint.before, hint.here, drawings[before], found[before]))
+      :wrong_color => told_here.has(key(hint.here, hint.before, filled, here))
+      :lost_patch(_) => told_before.has(key(hint.before, hint.here, filled, before))
     }
 
     if not is_repeat { kept.push(hint) }
@@ -47,16 +43,10 @@ pub fn leave_out(
 }
 
 // Returns what `region` has become in the copy's `drawing`, with the two entries that a line names.
-fn key(
-  region: Region,
-  other: Region,
-  drawing: Drawing,
-  found: Regions,
-) -> (Region, Number, Number) {
-  proved require found.describes(drawing)
-  claim after_filling(region, frame(drawing, found)) == result.0
+fn key(region: Region, other: Region, filled: Version, drawing: Size) -> (Region, Number, Number) {
+  proved require drawing < filled.drawings.size
+  claim after_filling(region, filled.frame(drawing)) == result.0
   claim result.1 == region.number and result.2 == other.number
 
-  filled = found.at(drawing, region.first) else panic("no run has moved")
-  (filled, region.number, other.number)
+  (filled.after_filling(drawing, region), region.number, other.number)
 }
