@@ -1,25 +1,22 @@
-// Runs the checks over a whole shot.
+// Runs the checks over a whole shot. It fills the safe holes, drafts each drawing's findings from
+// the original, and then finishes them by what the copy shows.
 part proofs/checker
 
 import ./background
 import ./changes { InPlaceHint }
 import ./fill_rules
-import ./follow_rules
+import ./finding_rules { Facts }
 import ./following { FollowHint, Reach }
-import ./gap_rules { Sides, sides }
+import ./gap_rules { leaves_no_hole_or_inner_bare_patch }
 import ./hidden_hints
-import ./hint_rules { is_real }
-import ./holes { LargeGap, Gaps, Hole, Limit }
-import ./palette { Palette }
-import ./pixels { Frame, frames }
-import ./regions { Regions }
+import ./holes { Gaps, Hole, LargeGap, Limit }
 import ./repeated_hints
-import ./shot { Drawing, Shot }
-import ./slip_rules
+import ./shot { Shot }
 import ./timing { Slot }
 import ./versions { Version }
 
-// What was found in one drawing.
+// What was found in one drawing. `bare` has the large gaps that aren't background, unless a hint
+// already tells of them.
 pub data Findings {
   holes: List<Hole>,
   bare: List<LargeGap>,
@@ -43,226 +40,166 @@ pub fn Findings.open_count(self) -> Int {
   @holes.size - @filled_count() + @bare.size + @in_place.size + @followed.size
 }
 
-// The findings tell of the unpainted regions of `original`, and of the fills that make it `filled`.
-pub spec fn Findings.tell_the_gaps(
-  self,
-  original: Frame,
-  filled: Drawing,
-  around: Sides?,
-  colors: Palette,
-  limit: Int,
-) -> Bool {
-  opaque
-  Frame { drawing, found } = original
-  hinted = @in_place.map(hint => hint.here) + @followed.map(hint => hint.here)
-  gap_rules.lists_the_holes(drawing, found, colors, limit, @holes)
-    and gap_rules.tells_the_fills(drawing, filled, found, @holes)
-    and gap_rules.lists_the_bare_patches(drawing, found, around, colors, limit, hinted, @bare)
-}
-
-// Each hint is true of the copy or of the original. None that either calls for is missing, and nor
-// is any slip.
-pub spec fn Findings.give_the_hints(
-  self,
-  original: [Frame],
-  filled: [Frame],
-  colors: Palette,
-  slot: Slot,
-) -> Bool {
-  opaque
-  (every hint in @in_place {
-    is_real(hint, filled, colors, Slot { ..slot, stand_in: slot.hold.first })
-      or is_real(hint, original, colors, slot)
-  })
-    and hint_rules.lists_the_recolored(@in_place, filled, colors, slot.index)
-    and hint_rules.lists_the_lost(@in_place, filled, colors, slot.hold, slot.hold.first)
-    and hint_rules.tells_of_the_original(@in_place, original, filled, colors, slot)
-    and slip_rules.lists_the_slips(@in_place, original, filled, colors, slot.index)
-}
-
-// Without a reach, or a neighbor on each side, there are no `follow` hints.
-pub spec fn Findings.follow_what_moves(
-  self,
-  original: [Frame],
-  filled: [Frame],
-  colors: Palette,
-  limit: Int,
-  reach: Reach?,
-  slot: Slot,
-) -> Bool {
-  opaque
-  if reach is some(distance)
-      and follow_rules.scene(original, slot, colors, limit, distance) is some(view) {
-    slot.hold.first < filled.size
-      and view.reaches_the_list(@followed, @in_place, filled[slot.hold.first])
-  } else {
-    @followed.size == 0
-  }
-}
-
-pub spec fn Findings.are_right(
-  self,
-  original: [Frame],
-  filled: [Frame],
-  colors: Palette,
-  limit: Int,
-  reach: Reach?,
-  slot: Slot,
-  around: Sides?,
-) -> Bool {
-  slot.index < min(original.size, filled.size)
-    and @tell_the_gaps(original[slot.index], filled[slot.index].drawing, around, colors, limit)
-    and @give_the_hints(original, filled, colors, slot)
-    and @follow_what_moves(original, filled, colors, limit, reach, slot)
-}
-
-// The findings are right for every drawing. The lists only give the regions and holds names.
-pub spec fn are_right(
-  findings: [Findings],
-  original: Shot,
-  filled: Shot,
-  limit: Int,
-  reach: Reach?,
-) -> Bool {
-  findings.size == original.drawings.size and any original_regions: List<Regions> {
-    any filled_regions: List<Regions> {
-      any slots: List<Slot> {
-        regions.are_of(original_regions, original.drawings)
-          and regions.are_of(filled_regions, filled.drawings)
-          and timing.are_of(slots, original.drawings, filled.drawings)
-          and every i, each in findings {
-            each.are_right(
-              frames(original.drawings, original_regions),
-              frames(filled.drawings, filled_regions),
-              original.palette,
-              limit,
-              reach,
-              slots[i],
-              sides(filled.drawings, slots[i].hold),
-            )
-          }
-      }
-    }
-  }
-}
-
 // Fills the safe holes, and returns the findings for each drawing. With a `reach`, it also follows
 // what moves.
 pub fn check(edit shot: Shot, limit: Limit, reach: Reach? = none) -> List<Findings> {
   claim fill_rules.is_filled_copy(old shot, shot, limit)
-  claim are_right(result, old shot, shot, limit, reach)
-  claim every i, before in (old shot).drawings {
+  claim finding_rules.are_right(result, old shot, shot, limit, reach)
+  claim every i, drawing in (old shot).drawings {
     if result[i].are_all_filled() {
-      gap_rules.leaves_no_hole_or_inner_bare_patch(before, shot.drawings[i], shot.palette, limit)
+      leaves_no_hole_or_inner_bare_patch(drawing, shot.drawings[i], shot.palette, limit)
     }
   }
 
   original_drawings = copy shot.drawings
   original = Version(original_drawings)
-  spec original_frames = original.frames()
-  var gaps = List<Gaps>()
-  for i, edit drawing in shot.drawings {
-    invariant gaps.size == i and every k, each in gaps {
-      are_the_gaps(each, original_frames[k], shot.drawings[k], shot.palette, limit)
-    }
-
-    gaps.push(holes.fill(edit drawing, original.found[i], shot.palette, limit))
-  }
-
-  // The original is compared by the copy's holds too.
+  gaps = fill_holes(edit shot, original, limit)
   slots = timing.find_slots(original.drawings, shot.drawings)
-  bare = background.leave_out(gaps, original, shot.drawings, slots, shot.palette)
-  in_original = changes.find(original, slots, shot.palette)
-  followed = match reach {
-    some(distance) => following.find(original, slots, shot.palette, limit, distance)
-    none => List.filled(shot.drawings.size, List<FollowHint>())
-  }
+  drafts = draft_all(gaps, original, shot, slots, limit, reach)
+  spec original_frames = original.frames()
 
   filled = original.into_copy(shot.drawings)
-
-  // The list is about the copy, so a hint from the original is only added if a fill has hidden it.
   in_copy = changes.find(filled, slots.map(slot => slot.in_copy()), shot.palette)
-  in_place = List.filled_by(
-    shot.drawings.size,
-    i => hidden_hints.merge(in_copy[i], in_original[i], filled, slots[i]),
-  )
-
-  hints = List.filled_by(
-    shot.drawings.size,
-    i => repeated_hints.leave_out(followed[slots[i].stand_in], in_place[i], filled, slots[i].hold),
-  )
-
-  findings = List.filled_by(
-    shot.drawings.size,
-    i => findings_of(gaps[i].holes, bare[i], in_place[i], hints[i]),
-  )
-  prove every i, each in findings {
-    each.are_right(
-      original_frames,
-      filled.frames(),
-      shot.palette,
-      limit,
-      reach,
-      slots[i],
-      sides(shot.drawings, slots[i].hold),
-    )
-      and if each.are_all_filled() {
-        gap_rules.leaves_no_hole_or_inner_bare_patch(
-          original_frames[i].drawing,
-          shot.drawings[i],
-          shot.palette,
-          limit,
-        )
-      }
-  } by {
-    gaps_reach_the_findings(
-      each,
-      gaps[i],
-      bare[i],
-      original_frames[i],
-      shot.drawings[i],
-      sides(shot.drawings, slots[i].hold),
-      shot.palette,
-      limit,
-    )
-    hints_reach_the_findings(
-      each,
-      in_copy[i],
-      in_original[i],
-      original_frames,
-      filled.frames(),
-      shot.palette,
-      slots[i],
-    )
-    following_reaches_the_findings(
-      each,
-      followed[slots[i].stand_in],
-      original_frames,
-      filled.frames(),
-      shot.palette,
-      limit,
-      reach,
-      slots[i],
-    )
+  spec facts = Facts {
+    original: original_frames,
+    filled: filled.frames(),
+    colors: shot.palette,
+    limit,
+    reach,
   }
 
+  spec drafted = drafts
+  findings = finish_all(drafts, in_copy, filled)
+  proof drafts_become_findings(drafted, in_copy, findings, facts, shot.drawings, slots)
   findings
 }
 
-// A bare patch is left out if a hint already says that it's unpainted. Filling doesn't change
-// such a region, so it's the same in both lists, but the hint may be from another drawing of the
-// hold.
-fn findings_of(
+// Turns `shot` into the copy, and returns each drawing's gaps.
+fn fill_holes(edit shot: Shot, original: Version, limit: Limit) -> List<Gaps> {
+  proved require original.drawings == shot.drawings
+  claim fill_rules.is_filled_copy(old shot, shot, limit), identical(shot.palette, old shot.palette)
+  claim result.size == shot.drawings.size and every i, gaps in result {
+    are_the_gaps(gaps, original.frame(i), shot.drawings[i], shot.palette, limit)
+  }
+
+  var all = List<Gaps>()
+  for i, edit drawing in shot.drawings {
+    invariant all.size == i and every k, gaps in all {
+      are_the_gaps(gaps, original.frame(k), shot.drawings[k], shot.palette, limit)
+    }
+
+    all.push(holes.fill(edit drawing, original.found[i], shot.palette, limit))
+  }
+
+  all
+}
+
+// What the original shows of one drawing. Some of these may tell of the same mistake.
+data Draft {
+  slot: Slot,
   holes: List<Hole>,
-  patches: [LargeGap],
+  bare: List<LargeGap>,
   in_place: List<InPlaceHint>,
   followed: List<FollowHint>,
-) -> Findings {
-  claim result.come_from(holes, patches)
-    and result.in_place == in_place
-    and result.followed == followed
+}
 
+// `filled` is the copy, whose paint tells a bare patch from the background.
+fn draft_all(
+  take gaps: List<Gaps>,
+  original: Version,
+  filled: Shot,
+  slots: [Slot],
+  limit: Limit,
+  reach: Reach?,
+) -> List<Draft> {
+  proved require timing.fit(slots, gaps.size)
+  proved require original.drawings.size == gaps.size, filled.drawings.size == gaps.size
+  proved require every i, each in gaps {
+    are_the_gaps(each, original.frame(i), filled.drawings[i], filled.palette, limit)
+  }
+
+  claim result.size == slots.size and every i, draft in result {
+    draft.slot == slots[i]
+      and draft.is_right(original.frames(), filled.drawings, filled.palette, limit, reach)
+  }
+
+  bare = background.leave_out(gaps, original, filled.drawings, slots, filled.palette)
+  in_place = changes.find(original, slots, filled.palette)
+  followed = match reach {
+    some(distance) => following.find(original, slots, filled.palette, limit, distance)
+    none => List.filled(slots.size, List<FollowHint>())
+  }
+
+  var drafts = List<Draft>()
+  for i, each in take gaps {
+    invariant drafts.size == i and every k, done in drafts {
+      done.slot == slots[k]
+        and done.is_right(original.frames(), filled.drawings, filled.palette, limit, reach)
+    }
+
+    slot = slots[i]
+    draft = Draft {
+      slot,
+      holes: each.holes,
+      bare: bare[i],
+      in_place: in_place[i],
+      followed: followed[slot.stand_in],
+    }
+
+    prove gap_rules.lists_the_bare_patches(
+      original.drawings[i],
+      original.found[i],
+      gap_rules.sides(filled.drawings, slot.hold),
+      filled.palette,
+      limit,
+      [],
+      bare[i],
+    )
+    prove draft.is_right(original.frames(), filled.drawings, filled.palette, limit, reach)
+    drafts.push(draft)
+  }
+
+  drafts
+}
+
+// `in_copy` has the in-place hints that each drawing has in the copy, which is `filled`.
+fn finish_all(
+  take drafts: List<Draft>,
+  in_copy: [List<InPlaceHint>],
+  filled: Version,
+) -> List<Findings> {
+  proved require in_copy.size == drafts.size
+  proved require every draft in drafts { draft.slot.hold.first < filled.drawings.size }
+  claim result.size == in_copy.size and every i, findings in result {
+    (old drafts)[i].is_finished_as(findings, in_copy[i], filled.frames())
+  }
+
+  var all = List<Findings>()
+  for i, draft in take drafts {
+    invariant all.size == i and every k, findings in all {
+      (old drafts)[k].is_finished_as(findings, in_copy[k], filled.frames())
+    }
+
+    all.push(draft.finish(in_copy[i], filled))
+  }
+
+  all
+}
+
+// Adds the copy's hints, and leaves out whatever would only repeat another line.
+fn Draft.finish(take self, in_copy: [InPlaceHint], filled: Version) -> Findings {
+  proved require @slot.hold.first < filled.drawings.size
+  claim (old self).is_finished_as(result, in_copy, filled.frames())
+
+  // The list is about the copy, so a hint from the original is only added if a fill has hidden it.
+  in_place = hidden_hints.merge(in_copy, @in_place, filled, @slot)
+  followed = repeated_hints.leave_out(@followed, in_place, filled, @slot.hold)
+
+  // A bare patch is left out if a hint already says that it's unpainted. Filling doesn't change
+  // such a region, but the hint may be from another drawing of the hold, so they're compared by
+  // key.
   hinted = Set.of(in_place.map(hint => hint.here.key()) + followed.map(hint => hint.here.key()))
-  bare = patches.filter(patch => not hinted.has(patch.region.key()))
-  Findings { holes, bare, in_place: in_place, followed }
+  var bare = take @bare
+  bare.retain(patch => not hinted.has(patch.region.key()))
+  Findings { holes: take @holes, bare, in_place, followed }
 }

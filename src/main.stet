@@ -7,6 +7,7 @@ import ./checker
 import ./failure { Failure }
 import ./file_rules { is_file_of }
 import ./fill_rules
+import ./finding_rules
 import ./following { Reach }
 import ./holes { Limit }
 import ./painter_list
@@ -126,7 +127,7 @@ fn check(source: cli.File, options: Check) -> u8 {
         (any original: Shot {
           is_file_of(file, original)
             and original.is_whole()
-            and checker.are_right(findings, original, filled, options.limit, options.follow)
+            and finding_rules.are_right(findings, original, filled, options.limit, options.follow)
         }) and any save(_, saved) returned _ { is_file_of(saved, filled) }
       }
     }

@@ -1,6 +1,13 @@
 // How the claims of the separate checks add up to the claims in checker.stet.
 part of checker
 
+import ../follow_rules
+import ../hint_rules
+import ../palette { Palette }
+import ../pixels { Frame }
+import ../shot { Drawing }
+import ../slip_rules
+
 spec fn are_the_gaps(
   gaps: Gaps,
   original: Frame,
@@ -14,78 +21,158 @@ spec fn are_the_gaps(
     and gap_rules.lists_the_large_gaps(drawing, found, colors, limit, gaps.large)
 }
 
-spec fn Findings.come_from(self, holes: [Hole], bare: [LargeGap]) -> Bool {
+// The draft has all that the original calls for, and nothing that isn't true of it.
+spec fn Draft.is_right(
+  self,
+  original: [Frame],
+  filled: [Drawing],
+  colors: Palette,
+  limit: Int,
+  reach: Int?,
+) -> Bool {
   opaque
-  hinted = @in_place.map(hint => hint.here) + @followed.map(hint => hint.here)
-  @holes == holes
-    and (every patch in @bare {
-      bare.has(patch) and not gap_rules.is_among(patch.region, hinted)
+  Frame { drawing, found } = original.get(@slot.index) else return false
+  around = gap_rules.sides(filled, @slot.hold)
+  @slot.index < filled.size
+    and gap_rules.lists_the_holes(drawing, found, colors, limit, @holes)
+    and gap_rules.tells_the_fills(drawing, filled[@slot.index], found, @holes)
+    and gap_rules.lists_the_bare_patches(drawing, found, around, colors, limit, [], @bare)
+    and hint_rules.are_the_hints(@in_place, original, colors, @slot)
+    and if reach is some(distance) {
+      follow_rules.are_the_hints(
+        @followed,
+        follow_rules.scene(original, @slot, colors, limit, distance),
+      )
+    } else {
+      @followed.size == 0
+    }
+}
+
+// The findings have the copy's hints, and all of the draft but what another line tells of.
+spec fn Draft.is_finished_as(
+  self,
+  findings: Findings,
+  in_copy: [InPlaceHint],
+  filled: [Frame],
+) -> Bool {
+  opaque
+  Findings { holes, bare, in_place, followed } = findings
+  hinted = in_place.map(hint => hint.here) + followed.map(hint => hint.here)
+  holes == @holes
+    and hidden_hints.are_merged(in_place, in_copy, @in_place, filled, @slot)
+    and @slot.hold.first < filled.size
+    and follow_rules.lose_nothing(followed, @followed, in_place, filled[@slot.hold.first])
+    and (every patch in bare {
+      @bare.has(patch) and not gap_rules.is_among(patch.region, hinted)
     })
-    and every patch in bare { gap_rules.is_among(patch.region, hinted) or @bare.has(patch) }
+    and every patch in @bare { gap_rules.is_among(patch.region, hinted) or bare.has(patch) }
+}
+
+// Both versions have their true regions, and the copy is the original with only gaps filled.
+spec fn are_sound(facts: Facts, filled: [Drawing]) -> Bool {
+  facts.original.size == filled.size
+    and facts.filled.size == filled.size
+    and every i, each in facts.original {
+      each.is_true()
+        and facts.filled[i].is_true()
+        and facts.filled[i].drawing == filled[i]
+        and fill_rules.keeps_the_artwork(each.drawing, filled[i])
+    }
+}
+
+proof fn drafts_become_findings(
+  drafts: [Draft],
+  in_copy: [List<InPlaceHint>],
+  findings: [Findings],
+  facts: Facts,
+  filled: [Drawing],
+  slots: [Slot],
+) {
+  require are_sound(facts, filled), timing.fit(slots, filled.size)
+  require drafts.size == slots.size, in_copy.size == slots.size, findings.size == slots.size
+  require every i, slot in slots {
+    drafts[i].slot == slot
+      and drafts[i].is_right(facts.original, filled, facts.colors, facts.limit, facts.reach)
+      and drafts[i].is_finished_as(findings[i], in_copy[i], facts.filled)
+      and hint_rules.are_the_hints(in_copy[i], facts.filled, facts.colors, slot.in_copy())
+      and every k in slot.hold.first..slot.hold.last { timing.are_alike(filled[k], filled[k + 1]) }
+  }
+
+  claim every i, each in findings {
+    facts.are_told_by(each, slots[i])
+      and if each.are_all_filled() {
+        leaves_no_hole_or_inner_bare_patch(
+          facts.original[i].drawing,
+          filled[i],
+          facts.colors,
+          facts.limit,
+        )
+      }
+  } by {
+    gaps_reach_the_findings(drafts[i], in_copy[i], each, facts, filled)
+    colors_reach_the_findings(drafts[i], in_copy[i], each, facts, filled)
+    moves_reach_the_findings(drafts[i], in_copy[i], each, facts, filled)
+  }
+}
+
+// All that's known of one drawing by the end of a check.
+spec fn Draft.has_become(
+  self,
+  in_copy: [InPlaceHint],
+  findings: Findings,
+  facts: Facts,
+  filled: [Drawing],
+) -> Bool {
+  are_sound(facts, filled)
+    and @slot.hold.first <= @slot.stand_in <= @slot.index <= @slot.hold.last < filled.size
+    and @is_right(facts.original, filled, facts.colors, facts.limit, facts.reach)
+    and @is_finished_as(findings, in_copy, facts.filled)
 }
 
 proof fn gaps_reach_the_findings(
+  draft: Draft,
+  in_copy: [InPlaceHint],
   findings: Findings,
-  gaps: Gaps,
-  bare: [LargeGap],
-  original: Frame,
-  filled: Drawing,
-  around: Sides?,
-  colors: Palette,
-  limit: Int,
+  facts: Facts,
+  filled: [Drawing],
 ) {
-  require original.is_true(), fill_rules.keeps_the_artwork(original.drawing, filled)
-  require are_the_gaps(gaps, original, filled, colors, limit), findings.come_from(gaps.holes, bare)
-  require background.are_left(bare, gaps.large, original, around, colors)
-  claim findings.tell_the_gaps(original, filled, around, colors, limit)
+  require draft.has_become(in_copy, findings, facts, filled)
+
+  spec original = facts.original[draft.slot.index]
+  spec drawing = filled[draft.slot.index]
+  claim facts.gaps_are_told_by(findings, draft.slot)
   claim if findings.are_all_filled() {
-    gap_rules.leaves_no_hole_or_inner_bare_patch(original.drawing, filled, colors, limit)
+    leaves_no_hole_or_inner_bare_patch(original.drawing, drawing, facts.colors, facts.limit)
   }
 
+  around = gap_rules.sides(filled, draft.slot.hold)
+  prove facts.sides(draft.slot) == around
   if findings.are_all_filled() {
     gap_rules.nothing_is_left(
-      original.drawing, filled, original.found, around, colors, limit, gaps.holes, bare,
+      original.drawing, drawing, original.found, around, facts.colors, facts.limit, draft.holes,
+      draft.bare,
     )
   }
 }
 
-proof fn hints_reach_the_findings(
+proof fn colors_reach_the_findings(
+  draft: Draft,
+  in_copy: [InPlaceHint],
   findings: Findings,
-  in_copy: List<InPlaceHint>,
-  in_original: List<InPlaceHint>,
-  original: [Frame],
-  filled: [Frame],
-  colors: Palette,
-  slot: Slot,
+  facts: Facts,
+  drawings: [Drawing],
 ) {
-  spec (drawing, hold) = (slot.index, slot.hold)
+  spec (original, filled, colors) = (facts.original, facts.filled, facts.colors)
+  spec (slot, drawing, hold) = (draft.slot, draft.slot.index, draft.slot.hold)
 
-  require filled.size == original.size,
-    hold.first <= slot.stand_in <= drawing <= hold.last < original.size
-  require every i in hold.first..hold.last {
-    timing.are_alike(filled[i].drawing, filled[i + 1].drawing)
-  }
-
-  require every i, each in original {
-    each.is_true()
-      and filled[i].is_true()
-      and fill_rules.keeps_the_artwork(each.drawing, filled[i].drawing)
-  }
-
-  require gap_rules.tells_the_fills(
-    original[drawing].drawing,
-    filled[drawing].drawing,
-    original[drawing].found,
-    findings.holes,
-  )
+  require draft.has_become(in_copy, findings, facts, drawings)
   require hint_rules.are_the_hints(in_copy, filled, colors, slot.in_copy())
-  require hint_rules.are_the_hints(in_original, original, colors, slot)
-  require hidden_hints.are_merged(findings.in_place, in_copy, in_original, filled, slot)
+  require every i in hold.first..hold.last { timing.are_alike(drawings[i], drawings[i + 1]) }
 
-  claim findings.give_the_hints(original, filled, colors, slot)
+  claim facts.colors_are_told_by(findings, slot)
 
   // Without this, the prover takes seconds to find which list of hints is meant.
-  hint_rules.original_is_told(in_original, findings.in_place, original, filled, colors, slot)
+  hint_rules.original_is_told(draft.in_place, findings.in_place, original, filled, colors, slot)
   if drawing > 0 {
     prove every index, patch in original[drawing - 1].found.all {
       every wrong: u16 {
@@ -97,7 +184,7 @@ proof fn hints_reach_the_findings(
       slip_rules.slip_is_shown_once(original, filled, colors, drawing, index, wrong)
       pixel = pixels.start(patch.first)
       if pixels.number_at(filled[drawing].drawing, pixel) != patch.number {
-        slip_rules.slip_is_hinted(in_original, original, colors, drawing, hold, index, wrong)
+        slip_rules.slip_is_hinted(draft.in_place, original, colors, drawing, hold, index, wrong)
         paint_stays(original[drawing - 1], filled[drawing - 1], pixel)
         no_fill_splits_a_region(original[drawing], filled[drawing], findings.holes, pixel)
       }
@@ -105,37 +192,25 @@ proof fn hints_reach_the_findings(
   }
 }
 
-proof fn following_reaches_the_findings(
+proof fn moves_reach_the_findings(
+  draft: Draft,
+  in_copy: [InPlaceHint],
   findings: Findings,
-  hints: List<FollowHint>,
-  original: [Frame],
-  filled: [Frame],
-  colors: Palette,
-  limit: Int,
-  reach: Reach?,
-  slot: Slot,
+  facts: Facts,
+  filled: [Drawing],
 ) {
-  spec hold = slot.hold
+  require draft.has_become(in_copy, findings, facts, filled)
+  claim facts.moves_are_told_by(findings, draft.slot)
 
-  require hold.first < filled.size, every each in original { each.is_true() }
-  require if reach is some(distance) {
-    follow_rules.are_the_hints(hints, follow_rules.scene(original, slot, colors, limit, distance))
-  } else {
-    hints.size == 0
-  }
-
-  require follow_rules.lose_nothing(findings.followed, hints, findings.in_place, filled[hold.first])
-
-  claim findings.follow_what_moves(original, filled, colors, limit, reach, slot)
-
-  if reach is some(distance)
-      and follow_rules.scene(original, slot, colors, limit, distance) is some(view) {
+  if facts.reach is some(reach)
+      and follow_rules.scene(facts.original, draft.slot, facts.colors, facts.limit, reach)
+        is some(view) {
     follow_rules.hints_reach_the_list(
       view,
-      hints,
+      draft.followed,
       findings.followed,
       findings.in_place,
-      filled[hold.first],
+      facts.filled[draft.slot.hold.first],
     )
   }
 }
