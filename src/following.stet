@@ -6,9 +6,10 @@ import ./holes { Limit }
 import ./palette { Number, Palette }
 import ./pixels { frame }
 import ./regions { Region, Regions }
+import ./shapes { Point, Shape }
 import ./shot { Drawing }
 import ./timing { Neighbors, Slot }
-import ./twins { Point, Shape, Shapes }
+import ./twins { Shapes }
 import ./versions { Version }
 
 // How far a region may move from one drawing to the next, in pixels along each of x and y.

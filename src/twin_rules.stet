@@ -1,5 +1,5 @@
-// What twins are, in terms of pixels. The claims in twins.stet and following.stet hold the code to
-// this, so it mustn't call their helpers.
+// What twins are, in terms of pixels. The claims in shapes.stet, twins.stet and following.stet hold
+// the code to this, so it mustn't call their helpers.
 part proofs/twin_rules
 
 import ./hint_rules { has_number }

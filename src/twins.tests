@@ -13,8 +13,8 @@ fn twin_of(first: Str, second: Str, reach: Int) -> (Int, Int)? {
 }
 
 test "a center is halfway between the outermost pixels, rounded down" {
-  shapes = shapes_of(shot_of(["...h. .hhhh ...h. ...h."]).drawings[0])
-  expect shapes.all[1].center == Point { x: 2, y: 1 }
+  found = shapes_of(shot_of(["...h. .hhhh ...h. ...h."]).drawings[0])
+  expect found.all[1].center == Point { x: 2, y: 1 }
 }
 
 test "the reach is in x and in y, and isn't a straight line" {
