@@ -86,6 +86,8 @@ fn SharedPaint.new(before: Drawing, after: Drawing, colors: Palette) -> SharedPa
   SharedPaint { runs, totals }
 }
 
+// This is the walk of `regions.overlapping_runs`, without its list of pairs, which is longer than
+// either drawing. With that list, a detailed shot takes about a tenth more time and memory.
 fn painted_in_both(before: Drawing, after: Drawing, colors: Palette) -> List<Run> {
   claim is_in_reading_order(result)
   claim every pixel in 0..all_pixels {
@@ -181,6 +183,9 @@ fn SharedPaint.count_before(self, x: u16, y: u16, edit at: Size) -> Int {
   claim at <= @runs.size and every k in 0..at { end(@runs[k]) <= y * row + x }
   claim result == below(@runs, y * row + x)
 
+  // Stepping one run at a time would make each drawing of a long hold pass all of its neighbors'
+  // runs. A binary search would make every short move cost as much as a long one. Doubling the step
+  // is quick for both.
   var step = 1
   while at < @runs.size and (@runs[at].y, @runs[at].right) <= (y, x) {
     if @runs.get(at + step) is some(run) and (run.y, run.right) <= (y, x) {

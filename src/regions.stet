@@ -21,6 +21,9 @@ spec fn overlap(a: Run, b: Run, rows_down: Int) -> Bool {
 
 // Returns the indexes of each run in `first` and each in `second` that share a pixel, once `first`
 // has been moved down by `rows_down`.
+//
+// Use this to walk along two lists of runs. Only `painted_in_both` in background.stet and
+// `shared_pixels` in shapes.stet have their own walks, since the list of pairs slows them down.
 pub fn overlapping_runs(first: [Run], second: [Run], rows_down: u16) -> List<(Size, Size)> {
   proved require is_in_reading_order(first), is_in_reading_order(second)
   claim every (a, b) in result {

@@ -108,6 +108,10 @@ pub fn are_alike(first: Shape, second: Shape) -> Bool {
 }
 
 // Counts the pixels of `first` that are in `second` once they've been moved by `step`.
+//
+// This is the walk of `regions.overlapping_runs`, but it can move sideways, and it builds no list.
+// It runs for each pair of shapes that may be twins, and a list slows the following of rings by up
+// to a fifth.
 fn shared_pixels(first: [Run], step: Point, second: [Run]) -> Int {
   proved require is_in_reading_order(first), is_in_reading_order(second)
   claim result == shared_size(first, step.x, step.y, second)

@@ -29,7 +29,7 @@ pub fn Slot.in_copy(self) -> Slot { Slot { ..self, stand_in: @hold.first } }
 
 // No pixel has one entry in the first and another in the second. A pixel that's outside a drawing
 // has none, and a shot's drawings all have one size.
-pub spec fn are_alike(first: Drawing, second: Drawing) -> Bool {
+pub spec fn are_the_same(first: Drawing, second: Drawing) -> Bool {
   opaque
   every pixel in 0..all_pixels {
     (one, other) = (number_at(first, pixel), number_at(second, pixel))
@@ -38,7 +38,7 @@ pub spec fn are_alike(first: Drawing, second: Drawing) -> Bool {
 }
 
 spec fn is_repeat(drawings: [Drawing], index: Int) -> Bool {
-  0 < index < drawings.size and are_alike(drawings[index - 1], drawings[index])
+  0 < index < drawings.size and are_the_same(drawings[index - 1], drawings[index])
 }
 
 // The drawings are all the same, and those on either side differ from them.
@@ -117,7 +117,7 @@ fn find_holds(drawings: [Drawing]) -> List<Hold> {
 
 // The two may have their runs split in different places.
 fn have_the_same_entries(first: Drawing, second: Drawing) -> Bool {
-  claim result == are_alike(first, second)
+  claim result == are_the_same(first, second)
 
   proof pixels.runs_are_apart(first.runs)
   proof pixels.runs_are_apart(second.runs)

@@ -95,7 +95,9 @@ proof fn drafts_become_findings(
       and drafts[i].is_right(facts.original, filled, facts.colors, facts.limit, facts.reach)
       and drafts[i].is_finished_as(findings[i], in_copy[i], facts.filled)
       and hint_rules.are_the_hints(in_copy[i], facts.filled, facts.colors, slot.in_copy())
-      and every k in slot.hold.first..slot.hold.last { timing.are_alike(filled[k], filled[k + 1]) }
+      and every k in slot.hold.first..slot.hold.last {
+        timing.are_the_same(filled[k], filled[k + 1])
+      }
   }
 
   claim every i, each in findings {
@@ -167,7 +169,7 @@ proof fn colors_reach_the_findings(
 
   require draft.has_become(in_copy, findings, facts, drawings)
   require hint_rules.are_the_hints(in_copy, filled, colors, slot.in_copy())
-  require every i in hold.first..hold.last { timing.are_alike(drawings[i], drawings[i + 1]) }
+  require every i in hold.first..hold.last { timing.are_the_same(drawings[i], drawings[i + 1]) }
 
   claim facts.colors_are_told_by(findings, slot)
 

@@ -114,7 +114,14 @@ proof fn inside_is_mostly_in(first: Frame, a: Int, second: Frame, b: Int) {
   pixels.size_is_right(first, a)
 }
 
-proof fn twins_are_alike(first: Frame, a: Int, second: Frame, b: Int, third: Frame, c: Int) {
+proof fn same_pixels_overlap_equally(
+  first: Frame,
+  a: Int,
+  second: Frame,
+  b: Int,
+  third: Frame,
+  c: Int,
+) {
   require first.is_true(),
     second.is_true(),
     0 <= a < first.found.all.size,
@@ -146,8 +153,8 @@ pub proof fn slip_is_shown_once(
   spec patch = shot[drawing - 1].found.all[index]
   claim drawing + 1 < shot.size
   claim number_at(filled[drawing].drawing, start(patch.first)) == patch.number
-    or (not timing.are_alike(filled[drawing - 1].drawing, filled[drawing].drawing)
-      and not timing.are_alike(filled[drawing].drawing, filled[drawing + 1].drawing))
+    or (not timing.are_the_same(filled[drawing - 1].drawing, filled[drawing].drawing)
+      and not timing.are_the_same(filled[drawing].drawing, filled[drawing + 1].drawing))
 
   pixel = start(patch.first)
   first_is_inside(shot[drawing - 1], index)
@@ -188,7 +195,7 @@ pub proof fn slip_is_hinted(
   first_is_inside(before, index)
   stays_in_one_piece(before, index, here, wrong)
   inside_is_mostly_in(before, index, here, merged)
-  twins_are_alike(before, index, after, later, here, merged)
+  same_pixels_overlap_equally(before, index, after, later, here, merged)
   region = here.found.all[merged]
   if is_mostly_in(here, merged, before, index) {
     prove gets_color_line(shot, colors, drawing, merged, patch.number)
