@@ -18,7 +18,7 @@ test "more than half of the patch needs paint on either side, and half isn't eno
 
 test "the same pixels need paint in both, and any entry will do" {
   expect bare_in(["#hhhhhhhhhhh", wrong, "hhh#hhhhhhhh"]).is_empty()
-  expect bare_in(["sdgchhhhhhhh", wrong, "cgdshhhhhhhh"]) == [2]
+  expect bare_in(["sdgwhhhhhhhh", wrong, "wgdshhhhhhhh"]) == [2]
 }
 
 test "both neighbors are needed, and they're on either side of a hold" {

@@ -2,7 +2,7 @@ import ./checker
 import ./holes { Limit }
 import ./model { Remark }
 import ./samples {
-  pixel_rows, random_leak, random_shot, random_specks, random_timing, shot_of, symbol,
+  grids_of, random_leak, random_shot, random_specks, random_timing, shot_of, symbol,
 }
 import ./shot { Shot }
 
@@ -107,7 +107,7 @@ test "a shot with one drawing or none has nothing to compare" {
 }
 
 fn expect_the_models_hints(shot: Shot, limit: Limit = 1) {
-  grids = shot.drawings.map(drawing => pixel_rows(drawing))
+  grids = grids_of(shot)
   for index, hints in hints_of(shot, limit) {
     remarks = hints.map(each => Remark {
       kind: each.kind.name,

@@ -1,9 +1,9 @@
 // These tests ask whether a mistake reaches the painter, and not which rule finds it.
 import ./model { Area, Grid }
-import ./palette { Color, Entry }
+import ./palette { Color, Entry, Palette, unpainted }
 import ./regions { Region }
 import ./samples {
-  Slip, pixel_rows, random_leak, random_shot, random_slip, random_specks, random_timing,
+  Slip, grids_of, pixel_rows, random_leak, random_shot, random_slip, random_specks, random_timing,
 }
 
 test "a patch that takes the color outside its outline is listed" (seed: u64) {
@@ -33,8 +33,8 @@ fn is_promised(slip: Slip, promise: Promise) -> Bool {
     :keeps_its_shape => not here.has(slip.wrong)
     :touches_that_color => before.has(slip.wrong) and after.has(slip.wrong)
     :keeps_its_outline => {
-      outline = List.filled_by(here.size, i => i).filter(i => before[i] is 1 | 2)
-      2 * outline.count(i => here[i] is 1 | 2) > outline.size
+      outline = List.filled_by(here.size, i => i).filter(i => model.is_ink(before[i]))
+      2 * outline.count(i => model.is_ink(here[i])) > outline.size
     }
   }
 }
@@ -99,7 +99,7 @@ test "filling takes a color off the list only by putting it right" (seed: u64) {
     random_timing(seed).held,
     random_specks(seed),
   ] {
-    grids = original.drawings.map(drawing => pixel_rows(drawing))
+    grids = grids_of(original)
     var shot = copy original
     unfilled = check(edit shot, 1)
     for drawing, findings in check(edit shot, 10) {
@@ -110,7 +110,10 @@ test "filling takes a color off the list only by putting it right" (seed: u64) {
       for hint in unfilled[drawing].in_place {
         // A gap isn't lost here if the neighbor that had it has been filled, and has joined the
         // hold.
-        if hint.kind == :lost and hint.before.number == 0 and sides != unfilled_sides { continue }
+        if hint.kind == :lost and hint.before.number == unpainted and sides != unfilled_sides {
+          continue
+        }
+
         (before, here) = areas_of(hint, unfilled_sides.0, shot, drawing)
         expect before.number == here.number or listed.has((before, here))
       }

@@ -2,7 +2,7 @@ import ./changes { InPlaceHint }
 import ./checker
 import ./model { Area, Grid, Lead }
 import ./painter_list
-import ./samples { pixel_rows, random_motion, random_specks, random_timing, shot_of }
+import ./samples { grids_of, pixel_rows, random_motion, random_specks, random_timing, shot_of }
 import ./shot { Shot }
 
 // Returns each drawing's lines, without their warnings about night colors.
@@ -180,7 +180,16 @@ test "a line that names another entry doesn't stand in for a follow line" {
   ]
 }
 
-const names = ["unpainted", "", "", `"hair"`, `"hair shadow"`, `"skin"`, `"hair shine"`, `"cloth"`]
+const names = [
+  "unpainted",
+  "",
+  "",
+  `"hair"`,
+  `"hair shadow"`,
+  `"skin"`,
+  `"hair shine"`,
+  `"eye white"`,
+]
 
 fn line_of(lead: Lead) -> Text {
   (x, y) = lead.point
@@ -202,7 +211,6 @@ fn is_repeat(lead: Lead, in_place: [InPlaceHint], grids: [Grid], drawing: Int, l
   })
 }
 
-fn grids_of(shot: Shot) -> List<Grid> { shot.drawings.map(drawing => pixel_rows(drawing)) }
 fn is_follow(line: Str) -> Bool { line.starts_with("follow") }
 
 test "the follow lines are the model's" (seed: u64) {
@@ -254,9 +262,9 @@ fn moving_slips(grids: [Grid], drawing: Int, limit: Int, reach: Int) -> List<Are
   (before, after) = (model.areas(grids[earlier]), model.areas(grids[later]))
   model.areas(grids[drawing]).filter(area => {
     area.points.size >= limit
-      and area.number is not 1 | 2
+      and not model.is_ink(area.number)
       and entries_moved(area, before, reach)
-        .any(right => right > 2 and entries_moved(area, after, reach).has(right))
+        .any(right => model.is_paint(right) and entries_moved(area, after, reach).has(right))
       and not model.twins(area, before + after, reach).any(twin => twin.number == area.number)
   })
 }

@@ -1,5 +1,5 @@
 import ./model
-import ./samples { pixel_rows, random_shot, rows_of, shot_of }
+import ./samples { hair, pixel_rows, random_shot, rows_of, shot_of, skin }
 
 fn filled(rows: Str, limit: Limit = 10) -> (Text, List<Verdict>) {
   shot = shot_of([rows])
@@ -11,20 +11,20 @@ fn filled(rows: Str, limit: Limit = 10) -> (Text, List<Verdict>) {
 fn is_left(rows: Str, reason: Verdict) -> Bool { filled(rows) == (rows, [reason]) }
 
 test "a hole that touches one paint is filled, whatever ink it touches too" {
-  expect filled("hhh h.h hhh") == ("hhh hhh hhh", [:fill(3)])
-  expect filled("#### #..+ ##.+ ##s+") == ("#### #ss+ ##s+ ##s+", [:fill(5)])
+  expect filled("hhh h.h hhh") == ("hhh hhh hhh", [:fill(hair)])
+  expect filled("#### #..+ ##.+ ##s+") == ("#### #ss+ ##s+ ##s+", [:fill(skin)])
 }
 
 test "two regions of the same entry count as one paint" {
-  expect filled("### h.h ###") == ("### hhh ###", [:fill(3)])
+  expect filled("### h.h ###") == ("### hhh ###", [:fill(hair)])
 }
 
 test "paint at a hole's corner doesn't touch it" {
-  expect filled("hh# h.# ##s") == ("hh# hh# ##s", [:fill(3)])
+  expect filled("hh# h.# ##s") == ("hh# hh# ##s", [:fill(hair)])
 }
 
 test "a hole has to be below the limit" {
-  expect filled("hhhh h..h h.hh hhhh", 4) == ("hhhh hhhh hhhh hhhh", [:fill(3)])
+  expect filled("hhhh h..h h.hh hhhh", 4) == ("hhhh hhhh hhhh hhhh", [:fill(hair)])
   expect filled("hhhh h..h h.hh hhhh", 3) == ("hhhh h..h h.hh hhhh", [])
 }
 

@@ -4,7 +4,7 @@ import server/scenarios {
   start_command, write_file,
 }
 import ./model
-import ./samples { pixel_rows, random_shot }
+import ./samples { pixel_rows, random_shot, side_by_side }
 
 const speckled = """
   size 5 3
@@ -192,27 +192,7 @@ test "the example in README.md" with scenarios {
   })
 }
 
-const face_palette = """
-  ink   # #101010 #080810 line
-  paint h #c08040 #403060 hair
-  paint d #805020 #201840 hair shadow
-  paint s #fff0e8 #8080b0 skin
-  paint w #fff8f0 #c0c0e0 eye white
-  """
-
-// Makes a sketch from drawings that are laid out side by side, with spaces between them.
-fn sketch_of(drawings: Str) -> Text {
-  rows = drawings.lines().map(line => line.words().list())
-  var text = "size {rows[0][0].size} {rows.size}\n{face_palette}\n"
-  for index in 0..rows[0].size {
-    text.add("drawing A{index + 1}\n")
-    for row in rows { text.add("{row[index]}\n") }
-  }
-
-  text
-}
-
-fn expect_list(drawings: Str, list: Str) { expect_sketch_list(sketch_of(drawings), list) }
+fn expect_list(drawings: Str, list: Str) { expect_sketch_list(side_by_side(drawings), list) }
 
 fn expect_sketch_list(text: Str, list: Str) {
   with_tool(() => {
@@ -396,7 +376,7 @@ test "a speck doesn't hide a shadow that's lost on twos" with scenarios {
 
     """
   with_tool(() => {
-    write_file("cut.shot", packed(sketch_of(drawings)))
+    write_file("cut.shot", packed(side_by_side(drawings)))
     expect run_command("check cut.shot -o copy.shot")
       == CommandResult { exit_code: 1, stdout: list }
     expect run_command("check copy.shot -o again.shot")
@@ -520,7 +500,7 @@ test "the reach may be 1 or 500" with scenarios {
 // Each case has the options, the exit code and the list. Following never changes the copy.
 fn expect_followed(drawings: Str, cases: [(Str, u8, Str)], limit: Str = "") {
   with_tool(() => {
-    write_file("cut.txt", sketch_of(drawings))
+    write_file("cut.txt", side_by_side(drawings))
     expect run_command("pack cut.txt -o cut.shot") == CommandResult {}
     _ = run_command("check cut.shot -o plain.shot {limit}")
     for (options, exit_code, list) in cases {
@@ -653,7 +633,7 @@ const moving_face = """
 
 fn with_moving_face(scene: fn()) {
   with_tool(() => {
-    write_file("cut.txt", sketch_of(moving_face))
+    write_file("cut.txt", side_by_side(moving_face))
     expect run_command("pack cut.txt -o cut.shot") == CommandResult {}
     scene()
   })
@@ -713,7 +693,7 @@ test "if the list can't be saved, the copy stays and nothing is printed" with sc
     expect run_command("check cut.shot -o second.shot --list {file}") == unsaved_list(file, reason)
     expect read_file(file) is none
 
-    write_file("filled.shot", packed(sketch_of(moving_face.replace(".", "h"))))
+    write_file("filled.shot", packed(side_by_side(moving_face.replace(".", "h"))))
     expect run_command("show second.shot") == run_command("show filled.shot")
     _ = run_command("check cut.shot -o plain.shot")
     expect read_file_bytes("second.shot") == read_file_bytes("plain.shot")

@@ -42,17 +42,19 @@ fn flood(grid: Grid, x: Int, y: Int) -> List<(Int, Int)> {
   points
 }
 
+const unpainted = 0
+
 // In the samples' palette, 1 and 2 are inks, and the rest are paints.
-fn is_ink(number: u16) -> Bool { number == 1 or number == 2 }
-fn is_paint(number: u16) -> Bool { number > 2 }
+pub fn is_ink(number: u16) -> Bool { number == 1 or number == 2 }
+pub fn is_paint(number: u16) -> Bool { number > 2 }
 
 pub fn holes(grid: Grid, limit: Int) -> List<Area> {
-  areas(grid).filter(area => area.number == 0 and area.points.size < limit)
+  areas(grid).filter(area => area.number == unpainted and area.points.size < limit)
 }
 
 pub fn large_gaps(grid: Grid, limit: Int) -> List<Area> {
   areas(grid).filter(
-    area => area.number == 0
+    area => area.number == unpainted
       and area.points.size >= limit
       and not paints_around(grid, area).is_empty()
   )

@@ -1,10 +1,10 @@
-import ./samples { shot_of }
+import ./samples { shadow, shot_of }
 
 // Asks about the first region of hair shadow in `before`.
 fn is_still_there(before: Str, here: Str) -> Bool {
   shot = shot_of([before, here])
   found = regions.find(shot.drawings[0])
-  index = found.all.find_where(region => region.number == 4) else panic("there's no shadow")
+  index = found.all.find_where(region => region.number == shadow) else panic("there's no shadow")
   find(shot.drawings[0], found, shot.palette)[index].is_still_in(shot.drawings[1], shot.palette)
 }
 

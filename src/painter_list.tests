@@ -1,7 +1,8 @@
 import ./holes
 import ./model { Area, Grid }
 import ./samples {
-  pixel_rows, random_close_up, random_shot, random_slip, random_specks, random_timing, shot_of,
+  eye_white, grids_of, hair, pixel_rows, random_close_up, random_shot, random_slip, random_specks,
+  random_timing, shadow, shot_of, skin,
 }
 
 fn list_for(drawings: [Str]) -> Text {
@@ -30,8 +31,9 @@ test "each kind of hole has its own words, and the filled ones come last" {
 
 test "day colors that are close get the warning too" {
   colors = shot_of(["."]).palette
-  expect night_warning(5, 7, colors) == " (alike by day, but #8080b0 and #505070 at night)"
-  expect night_warning(3, 4, colors) == "" and night_warning(0, 3, colors) == ""
+  expect night_warning(skin, eye_white, colors)
+    == " (alike by day, but #8080b0 and #c0c0e0 at night)"
+  expect night_warning(hair, shadow, colors) == "" and night_warning(unpainted, hair, colors) == ""
 }
 
 test "a sudden color is listed by name, and only drawings with findings have a heading" {
@@ -132,9 +134,9 @@ test "so it is in a close-up, and in a hold with specks" (seed: u64) {
 test "the random close-ups often have a gap at the edge that's owed a line, and one that isn't" {
   var counts = Map<Bool, Int>()
   for seed in 0..100 {
-    grids = random_close_up(u64(seed)).drawings.map(drawing => pixel_rows(drawing))
+    grids = grids_of(random_close_up(u64(seed)))
     for area in model.areas(grids[1]) {
-      if area.number == 0 and area.points.size >= 4 and model.is_at_edge(grids[1], area) {
+      if area.number == unpainted and area.points.size >= 4 and model.is_at_edge(grids[1], area) {
         counts.increment(model.is_painted_on_either_side(grids, 1, 4, area))
       }
     }
@@ -144,7 +146,7 @@ test "the random close-ups often have a gap at the edge that's owed a line, and 
 }
 
 fn expect_every_gap_once(original: Shot) {
-  grids = original.drawings.map(drawing => pixel_rows(drawing))
+  grids = grids_of(original)
   for limit in [1, 2, 4, 200] {
     var shot = copy original
     findings = checker.check(edit shot, limit)
@@ -156,7 +158,7 @@ fn expect_every_gap_once(original: Shot) {
       (_, rest) = list.cut_text("({drawing.name})\n")
       (lines, _) = (rest else "").cut_text("\n\n")
       for area in model.areas(grid) {
-        if area.number != 0 or model.paints_around(grid, area).is_empty() { continue }
+        if area.number != unpainted or model.paints_around(grid, area).is_empty() { continue }
         if model.is_at_edge(grid, area)
             and not model.is_painted_on_either_side(grids, index, limit, area) {
           continue
@@ -172,7 +174,16 @@ fn expect_every_gap_once(original: Shot) {
   }
 }
 
-const names = ["unpainted", "", "", `"hair"`, `"hair shadow"`, `"skin"`, `"hair shine"`, `"cloth"`]
+const names = [
+  "unpainted",
+  "",
+  "",
+  `"hair"`,
+  `"hair shadow"`,
+  `"skin"`,
+  `"hair shine"`,
+  `"eye white"`,
+]
 
 fn place(area: Area) -> Text {
   (x, y) = area.points[0]
@@ -203,7 +214,7 @@ test "so it has in a close-up, and no background is called bare" (seed: u64) {
 }
 
 fn expect_true_gaps(original: Shot) {
-  grids = original.drawings.map(drawing => pixel_rows(drawing))
+  grids = grids_of(original)
   for limit in [2, 4, 200] {
     var shot = copy original
     findings = checker.check(edit shot, limit)
@@ -213,7 +224,7 @@ fn expect_true_gaps(original: Shot) {
       var left = List<Text>(), filled = List<Text>()
       for area in model.holes(grid, limit) {
         now = after[area.points[0].1][area.points[0].0]
-        if now != 0 {
+        if now != unpainted {
           filled.push("filled  {place(area)} now {names[now]}")
         } else {
           left.push("hole    {place(area)} {touching(grid, area)}")
@@ -244,7 +255,7 @@ test "with nothing filled, the in-place hints' lines are the model's" (seed: u64
   var shot = random_slip(seed).shot
   findings = checker.check(edit shot, 1)
   list = text(shot, findings)
-  grids = shot.drawings.map(drawing => pixel_rows(drawing))
+  grids = grids_of(shot)
   for index in 0..grids.size {
     expect lines_of(list, index).filter(line => not line.starts_with("bare"))
       == model.remarks(grids, index, 1).map(remark => hint_line(remark, grids, index))

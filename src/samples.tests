@@ -1,33 +1,56 @@
 // Shots for the other tests to use.
 import random
 import ./model
-import ./palette { Number }
+import ./palette { Number, unpainted }
 import ./shot { Canvas, Drawing, Shot }
 import ./sketch
 
-// By day, "hair shine" is the same as "hair", and "cloth" is nearly the same as "skin".
+// By day, "hair shine" is the same as "hair", and "eye white" is nearly the same as "skin".
 const palette_text = """
   ink   # #101010 #080810 line
   ink   + #c02020 #601020 red trace
   paint h #c08040 #403060 hair
   paint d #805020 #201840 hair shadow
-  paint s #ffe0c0 #8080b0 skin
+  paint s #fff0e8 #8080b0 skin
   paint g #c08040 #a0a0ff hair shine
-  paint c #fce2c4 #505070 cloth
+  paint w #fff8f0 #c0c0e0 eye white
   """
+
+// Those entries' numbers.
+pub const black_ink: Number = 1
+pub const red_ink: Number = 2
+pub const hair: Number = 3
+pub const shadow: Number = 4
+pub const skin: Number = 5
+pub const shine: Number = 6
+pub const eye_white: Number = 7
+
+const inks = [black_ink, red_ink]
+const paints = [hair, shadow, skin, shine, eye_white]
 
 // Each drawing is given as its rows, with spaces between them. They're named A1, A2 and so on.
 pub fn shot_of(drawings: [Str]) -> Shot {
+  sketch.parse(sketch_of(drawings)) catch e { panic("{e}") }
+}
+
+fn sketch_of(drawings: [Str]) -> Text {
   rows = drawings[0].words().list()
   var text = "size {rows[0].size} {rows.size}\n{palette_text}\n"
   for index, drawing in drawings {
     text.add("drawing A{index + 1}\n{drawing.replace(" ", "\n")}\n")
   }
 
-  sketch.parse(text) catch e { panic("{e}") }
+  text
 }
 
-pub fn symbol(number: Number) -> Char { Char(".#+hdsgc"[number]) }
+// Makes the sketch of drawings that are laid out side by side, with spaces between them.
+pub fn side_by_side(layout: Str) -> Text {
+  rows = layout.lines().map(line => line.words().list())
+  drawings = List.filled_by(rows[0].size, index => rows.map(row => row[index]).join(" "))
+  sketch_of(drawings.map(drawing => drawing[..]))
+}
+
+pub fn symbol(number: Number) -> Char { Char(".#+hdsgw"[number]) }
 
 // Returns a drawing in the form that `shot_of` takes.
 pub fn rows_of(drawing: Drawing) -> Text {
@@ -40,13 +63,17 @@ pub fn pixel_rows(drawing: Drawing) -> List<List<Number>> {
   rows
 }
 
+pub fn grids_of(shot: Shot) -> List<model.Grid> {
+  shot.drawings.map(drawing => pixel_rows(drawing))
+}
+
 // Makes a small shot whose drawings differ by a few rectangles, so that their regions often match.
 pub fn random_shot(seed: u64) -> Shot {
   var rng = random.new(seed)
   width = 1 + rng.below(10)
   height = 1 + rng.below(10)
   var shot = empty_shot(width, height)
-  var base = List.filled(height, List.filled(width, u16(0)))
+  var base = List.filled(height, List.filled(width, unpainted))
   for _ in 0..rng.below(30) { paint_rectangle(edit base, edit rng) }
   for _ in 0..1 + rng.below(5) {
     if rng.below(3) == 0 { paint_rectangle(edit base, edit rng) }
@@ -57,6 +84,8 @@ pub fn random_shot(seed: u64) -> Shot {
 
   shot
 }
+
+fn pick(choices: [Number], edit rng: random.Rng) -> Number { choices[rng.below(choices.size)] }
 
 fn empty_shot(width: Int, height: Int) -> Shot {
   canvas = Canvas { width: u16(width), height: u16(height) }
@@ -89,7 +118,7 @@ pub fn random_timing(seed: u64) -> Timing {
     else => random_slip(seed).shot
   }
 
-  var grids = shot.drawings.map(drawing => pixel_rows(drawing))
+  var grids = grids_of(shot)
   grids.dedup()
   var once = Shot { ..shot, drawings: [] }, held = Shot { ..shot, drawings: [] }
   var shown = List<Size>()
@@ -116,11 +145,11 @@ pub fn random_specks(seed: u64) -> Shot {
       (x, y) = (rng.below(rows[0].size), rng.below(rows.size))
       around = model.beside(rows, x, y).map(((column, row)) => rows[row][column])
       paint = rows[y][x]
-      if paint > 2
+      if model.is_paint(paint)
           and around.size == 4
           and around.has(paint)
-          and around.all(each => each == paint or each is 1 | 2) {
-        rows[y][x] = 0
+          and around.all(each => each == paint or model.is_ink(each)) {
+        rows[y][x] = unpainted
       }
     }
 
@@ -136,7 +165,7 @@ pub fn random_close_up(seed: u64) -> Shot {
   var rng = random.new(seed)
   width = 2 + rng.below(9)
   height = 2 + rng.below(9)
-  var base = List.filled(height, List.filled(width, u16(3)))
+  var base = List.filled(height, List.filled(width, hair))
   for _ in 0..rng.below(8) { paint_rectangle(edit base, edit rng) }
   var shot = empty_shot(width, height)
   for _ in 0..3 + rng.below(3) {
@@ -145,7 +174,7 @@ pub fn random_close_up(seed: u64) -> Shot {
     for _ in 0..rng.below(3) {
       (top, left) = (rng.below(height), rng.below(width))
       right = min(left + 1 + rng.below(4), width)
-      for y in top..min(top + 1 + rng.below(4), height) { rows[y][left..right].fill(0) }
+      for y in top..min(top + 1 + rng.below(4), height) { rows[y][left..right].fill(unpainted) }
     }
 
     for _ in 0..1 + rng.below(4) / 3 { add_drawing(edit shot, rows, edit rng) }
@@ -155,8 +184,9 @@ pub fn random_close_up(seed: u64) -> Shot {
 }
 
 fn paint_rectangle(edit rows: List<List<Number>>, edit rng: random.Rng) {
-  number = [u16(0), 0, 0, 0, 1, 2, 3, 3, 4, 5, 6][rng.below(11)]
-  reach = if number == 0 { 3 } else { 8 }
+  choices = List.filled(4, unpainted) + [black_ink, red_ink, hair, hair, shadow, skin, shine]
+  number = pick(choices, edit rng)
+  reach = if number == unpainted { 3 } else { 8 }
   top = rng.below(rows.size)
   left = rng.below(rows[0].size)
   bottom = min(top + 1 + rng.below(reach), rows.size)
@@ -173,8 +203,8 @@ pub fn random_leak(seed: u64) -> Leak {
   var rng = random.new(seed)
   width = 4 + rng.below(8)
   height = 4 + rng.below(8)
-  inside = u16(3 + rng.below(5))
-  outside = [u16(0), 0, 3, 4, 5, 6, 7].filter(number => number != inside)[rng.below(6)]
+  inside = pick(paints, edit rng)
+  outside = pick(List.filled(2, unpainted) + paints.filter(paint => paint != inside), edit rng)
   var right = List.filled(height, List.filled(width, outside))
   var patch: List<(Int, Int)> = [(rng.below(width), rng.below(height))]
   for _ in 0..rng.below(width * height) {
@@ -195,8 +225,8 @@ pub fn random_leak(seed: u64) -> Leak {
   rng.shuffle(edit outline)
   erased = rng.below(1 + outline.size * 2 / 3)
   for (x, y) in patch { right[y][x] = inside }
-  for (x, y) in outline { right[y][x] = u16(1 + rng.below(2)) }
-  for (x, y) in outline[erased..] { wrong[y][x] = u16(1 + rng.below(2)) }
+  for (x, y) in outline { right[y][x] = pick(inks, edit rng) }
+  for (x, y) in outline[erased..] { wrong[y][x] = pick(inks, edit rng) }
 
   var shot = empty_shot(width, height)
   for rows in [right, wrong, right] { add_drawing(edit shot, rows, edit rng) }
@@ -212,17 +242,18 @@ pub fn random_slip(seed: u64) -> Slip {
   var rng = random.new(seed)
   width = 3 + rng.below(8)
   height = 3 + rng.below(8)
-  var base = List.filled(height, List.filled(width, u16(3)))
+  var base = List.filled(height, List.filled(width, hair))
   for _ in 0..rng.below(20) { paint_rectangle(edit base, edit rng) }
-  base[rng.below(height)][rng.below(width)] = 3
-  painted = model.areas(base).filter(area => area.number > 2)
+  base[rng.below(height)][rng.below(width)] = hair
+  painted = model.areas(base).filter(area => model.is_paint(area.number))
   patch = painted[rng.below(painted.size)]
-  wrong = [u16(0), 3, 4, 5, 6].filter(number => number != patch.number)[rng.below(4)]
+  wrong =
+    pick([unpainted, hair, shadow, skin, shine].filter(each => each != patch.number), edit rng)
   rim = patch.points
     .flat_map(((x, y)) => model.beside(base, x, y))
     .filter(point => not patch.points.has(point))
   if rng.below(2) == 0 {
-    for (x, y) in rim { base[y][x] = 1 }
+    for (x, y) in rim { base[y][x] = black_ink }
   }
 
   var shot = empty_shot(width, height)
@@ -231,8 +262,8 @@ pub fn random_slip(seed: u64) -> Slip {
     var rows = copy base
     for _ in 0..rng.below(3) { paint_rectangle(edit rows, edit rng) }
     for (x, y) in rim {
-      if rows[y][x] == patch.number { rows[y][x] = 1 }
-      if rng.below(8) == 0 { rows[y][x] = 0 }
+      if rows[y][x] == patch.number { rows[y][x] = black_ink }
+      if rng.below(8) == 0 { rows[y][x] = unpainted }
       if index == drawing and rng.below(16) == 0 { rows[y][x] = wrong }
     }
 
@@ -253,7 +284,8 @@ pub fn random_motion(seed: u64) -> Shot {
   var rng = random.new(seed)
   width = 6 + rng.below(8)
   height = 4 + rng.below(6)
-  background = List.filled(height, List.filled(width, [u16(0), 1, 3, 3][rng.below(4)]))
+  background =
+    List.filled(height, List.filled(width, pick([unpainted, black_ink, hair, hair], edit rng)))
   var grids = List.filled(3 + rng.below(2), background)
   for _ in 0..1 + rng.below(6) {
     var points: List<(Int, Int)> = [(rng.below(width), rng.below(height))]
@@ -262,11 +294,16 @@ pub fn random_motion(seed: u64) -> Shot {
       points.push(around[rng.below(around.size)])
     }
 
-    right = u16(3 + rng.below(5))
+    right = pick(paints, edit rng)
     speed = rng.below(4)
     for index, edit rows in grids {
       is_wrong = rng.below(if index == 1 { 2 } else { 8 }) == 0
-      number = if is_wrong { [u16(0), 3, 3, 4, 5, 6][rng.below(6)] } else { right }
+      number = if is_wrong {
+        pick([unpainted, hair, hair, shadow, skin, shine], edit rng)
+      } else {
+        right
+      }
+
       for (x, y) in points {
         if 0 <= x < width and 0 <= y < height { rows[y][x] = number }
       }
@@ -280,7 +317,7 @@ pub fn random_motion(seed: u64) -> Shot {
 
   var shot = empty_shot(width, height)
   for edit rows in grids {
-    for _ in 0..rng.below(4) { rows[rng.below(height)][rng.below(width)] = 0 }
+    for _ in 0..rng.below(4) { rows[rng.below(height)][rng.below(width)] = unpainted }
     for _ in 0..1 + rng.below(4) / 3 { add_drawing(edit shot, rows, edit rng) }
   }
 

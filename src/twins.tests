@@ -1,5 +1,6 @@
 import ./model
-import ./samples { pixel_rows, random_shot, shot_of }
+import ./palette { unpainted }
+import ./samples { eye_white, hair, pixel_rows, random_shot, shot_of, skin }
 
 fn shapes_of(drawing: Drawing) -> Shapes { Shapes(drawing, regions.find(drawing)) }
 
@@ -7,8 +8,8 @@ fn shapes_of(drawing: Drawing) -> Shapes { Shapes(drawing, regions.find(drawing)
 fn twin_of(first: Str, second: Str, reach: Int) -> (Int, Int)? {
   shot = shot_of([first, second])
   (from, to) = (shapes_of(shot.drawings[0]), shapes_of(shot.drawings[1]))
-  hair = from.all.first_where(shape => shape.region.number == 3) else panic("there's no hair")
-  twin = to.all[try to.nearest_twin(hair, 5, reach)].region
+  patch = from.all.first_where(shape => shape.region.number == hair) else panic("there's no hair")
+  twin = to.all[try to.nearest_twin(patch, skin, reach)].region
   (Int(twin.first.left), Int(twin.first.y))
 }
 
@@ -46,7 +47,7 @@ test "the nearest twins are the model's" (seed: u64) {
   for index, area in model.areas(pixel_rows(first)) {
     for reach in [1, 2, 5, 500] {
       expected = model.twins(area, others, reach)
-      for number in u16(0)..8 {
+      for number in unpainted..=eye_white {
         twin = to.nearest_twin(from.all[index], number, reach)
         expect twin.map(at => others[at]) == expected.first_where(each => each.number == number)
       }
