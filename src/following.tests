@@ -1,19 +1,13 @@
 import ./changes { InPlaceHint }
 import ./checker
+import ./lists { label, names }
 import ./model { Area, Grid, Lead }
-import ./painter_list
 import ./samples { grids_of, pixel_rows, random_motion, random_specks, random_timing, shot_of }
 import ./shot { Shot }
 
 // Returns each drawing's lines, without their warnings about night colors.
 fn lines_of(original: Shot, limit: Limit, reach: Reach?) -> List<List<Text>> {
-  var shot = copy original
-  findings = checker.check(edit shot, limit, reach)
-  list = painter_list.text(shot, findings)
-  shot.drawings.map(drawing => {
-    (_, rest) = list.cut_text("({drawing.name})\n")
-    (rest else "").cut_text("\n\n").0.lines().map(line => line.cut_text(" (alike by day").0.trim())
-  })
+  lists.check(original, limit, reach).short_lines()
 }
 
 // Returns the lines about one drawing, with a limit of 2.
@@ -180,17 +174,6 @@ test "a line that names another entry doesn't stand in for a follow line" {
   ]
 }
 
-const names = [
-  "unpainted",
-  "",
-  "",
-  `"hair"`,
-  `"hair shadow"`,
-  `"skin"`,
-  `"hair shine"`,
-  `"eye white"`,
-]
-
 fn line_of(lead: Lead) -> Text {
   (x, y) = lead.point
   size = lead.area.points.size.with_noun("pixel", "pixels")
@@ -211,7 +194,7 @@ fn is_repeat(lead: Lead, in_place: [InPlaceHint], grids: [Grid], drawing: Int, l
   })
 }
 
-fn is_follow(line: Str) -> Bool { line.starts_with("follow") }
+fn is_follow(line: Str) -> Bool { label(line) == "follow" }
 
 test "the follow lines are the model's" (seed: u64) {
   for original in [random_motion(seed), random_timing(seed).held, random_specks(seed)] {

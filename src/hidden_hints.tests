@@ -1,13 +1,9 @@
-import ./checker
-import ./painter_list
+import ./lists
 import ./samples { shot_of }
 
-// Returns the lines about one drawing.
-fn lines_for(drawings: [Str], name: Str = "A2") -> List<Text> {
-  var shot = shot_of(drawings)
-  findings = checker.check(edit shot, 10)
-  (_, rest) = painter_list.text(shot, findings).cut_text("({name})\n")
-  (rest else "").cut_text("\n\n").0.lines().map(line => line.trim())
+// Returns the lines about one drawing, counting from 1.
+fn lines_for(drawings: [Str], number: Int = 2) -> List<Text> {
+  lists.check(shot_of(drawings), 10).lines()[number - 1]
 }
 
 const with_pinhole = "hhhhhh#hhh hhhhhh.hhh hhhhhh#hhh"
@@ -86,7 +82,7 @@ test "so is one in the last drawing" {
 test "a leak that a fill hides is listed in every drawing of its hold" {
   right = "hhhhhh#h#sss hhhhhh.h#sss hhhhhh#h#sss"
   wrong = "hhhhhh#s#sss hhhhhh#sssss hhhhhh#s#sss"
-  expect lines_for([right, wrong, wrong, wrong, right], each("A2", "A3", "A4"))
+  expect lines_for([right, wrong, wrong, wrong, right], each(2, 3, 4))
     == [`lost    x 7, y 0 (3 pixels): "skin" here, but a patch of "hair" on either side`]
 }
 
@@ -96,8 +92,8 @@ test "a hold's lost line in the copy doesn't hide a change in the original" {
   lost = `lost    x 1, y 1 (1 pixel): "skin" here, but a patch of "hair" on either side`
   change = `change  x 1, y 1 (1 pixel): "skin" here, but "hair" in the drawing before`
   filled = `filled  x 2, y 1 (3 pixels): now "skin"`
-  expect lines_for([right, wrong, wrong, right], "A2") == [lost, change, filled]
-  expect lines_for([right, wrong, wrong, right], "A3") == [lost, filled]
+  expect lines_for([right, wrong, wrong, right], 2) == [lost, change, filled]
+  expect lines_for([right, wrong, wrong, right], 3) == [lost, filled]
 }
 
 test "a change in the copy doesn't hide a hold's lost line in the original" {
@@ -105,8 +101,8 @@ test "a change in the copy doesn't hide a hold's lost line in the original" {
   wrong = "####### #sssss# #######"
   lost = `lost    x 1, y 1 (1 pixel): "skin" here, but a patch of "hair" on either side`
   change = `change  x 1, y 1 (5 pixels): "skin" here, but "hair" in the drawing before`
-  expect lines_for([right, wrong, wrong, right], "A2").first() == change
-  expect lines_for([right, wrong, wrong, right], each("A2", "A3")).has(lost)
+  expect lines_for([right, wrong, wrong, right], 2).first() == change
+  expect lines_for([right, wrong, wrong, right], each(2, 3)).has(lost)
 }
 
 test "drawings that only a fill makes the same are a hold" {
@@ -120,7 +116,7 @@ test "a line that depends on a speck is in only some of a hold's drawings" {
   right = "hhhhhh#h#sss hhhhhh.h#sss hhhhhh#h#sss"
   wrong = "hhhhhh#s#sss hhhhhh#sssss hhhhhh#s#sss"
   shot = [right, wrong, "hhhhhh#s#sss hhhhhh#s.sss hhhhhh#s#sss", wrong, right]
-  expect lines_for(shot, each("A2", "A4"))
+  expect lines_for(shot, each(2, 4))
     == [`lost    x 7, y 0 (3 pixels): "skin" here, but a patch of "hair" on either side`]
-  expect lines_for(shot, "A3") == [`filled  x 8, y 1 (1 pixel): now "skin"`]
+  expect lines_for(shot, 3) == [`filled  x 8, y 1 (1 pixel): now "skin"`]
 }

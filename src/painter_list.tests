@@ -1,15 +1,12 @@
 import ./holes
+import ./lists { label, names }
 import ./model { Area, Grid }
 import ./samples {
   eye_white, grids_of, hair, pixel_rows, random_close_up, random_shot, random_slip, random_specks,
   random_timing, shadow, shot_of, skin,
 }
 
-fn list_for(drawings: [Str]) -> Text {
-  var shot = shot_of(drawings)
-  findings = checker.check(edit shot, 3)
-  text(shot, findings)
-}
+fn list_for(drawings: [Str]) -> Text { lists.check(shot_of(drawings), 3).list }
 
 expect list_for(["hh", "hh"]) == "2 drawings, 0 holes filled, 0 places to check.\n"
 
@@ -114,7 +111,7 @@ fn points_at(line: Str, area: Area) -> Bool {
 
 // A `lost` line points at a patch of the drawing before, and any other at the gap itself.
 fn tells_of(line: Str, gap: Area, before: Grid) -> Bool {
-  if not line.starts_with("  lost") { return points_at(line, gap) }
+  if label(line) != "lost" { return points_at(line, gap) }
   line.contains("unpainted here")
     and model.areas(before).any(patch => points_at(line, patch) and model.is_mostly_in(patch, gap))
 }
@@ -148,15 +145,11 @@ test "the random close-ups often have a gap at the edge that's owed a line, and 
 fn expect_every_gap_once(original: Shot) {
   grids = grids_of(original)
   for limit in [1, 2, 4, 200] {
-    var shot = copy original
-    findings = checker.check(edit shot, limit)
-    list = text(shot, findings)
-    for index, drawing in original.drawings {
+    checked = lists.check(original, limit)
+    for index, lines in checked.lines() {
       grid = grids[index]
       (earlier, _) = model.either_side(grids, index, limit)
-      before = if earlier >= 0 { pixel_rows(shot.drawings[earlier]) } else { [] }
-      (_, rest) = list.cut_text("({drawing.name})\n")
-      (lines, _) = (rest else "").cut_text("\n\n")
+      before = if earlier >= 0 { pixel_rows(checked.filled.drawings[earlier]) } else { [] }
       for area in model.areas(grid) {
         if area.number != unpainted or model.paints_around(grid, area).is_empty() { continue }
         if model.is_at_edge(grid, area)
@@ -164,26 +157,15 @@ fn expect_every_gap_once(original: Shot) {
           continue
         }
 
-        told = lines.lines().filter(line => tells_of(line, area, before))
+        told = lines.filter(line => tells_of(line, area, before))
         expect not told.is_empty()
 
         // A bare line is only there if no other line tells of the region.
-        expect told.size == 1 or not told.any(line => line.starts_with("  bare"))
+        expect told.size == 1 or not told.any(line => label(line) == "bare")
       }
     }
   }
 }
-
-const names = [
-  "unpainted",
-  "",
-  "",
-  `"hair"`,
-  `"hair shadow"`,
-  `"skin"`,
-  `"hair shine"`,
-  `"eye white"`,
-]
 
 fn place(area: Area) -> Text {
   (x, y) = area.points[0]
@@ -199,12 +181,6 @@ fn touching(grid: Grid, area: Area) -> Text {
   "touches {if paints.is_empty() { "no paint" } else { paints.join(" and ") }}"
 }
 
-// Returns one drawing's lines, without their warnings about night colors.
-fn lines_of(list: Str, drawing: Size) -> List<Text> {
-  (_, rest) = list.cut_text("Drawing {drawing + 1} (A{drawing + 1})\n")
-  (rest else "").cut_text("\n\n").0.lines().map(line => line.cut_text(" (alike by day").0.trim())
-}
-
 test "every hole has a true line, which says filled only if its pixels changed" (seed: u64) {
   expect_true_gaps(random_shot(seed))
 }
@@ -216,14 +192,12 @@ test "so it has in a close-up, and no background is called bare" (seed: u64) {
 fn expect_true_gaps(original: Shot) {
   grids = grids_of(original)
   for limit in [2, 4, 200] {
-    var shot = copy original
-    findings = checker.check(edit shot, limit)
-    list = text(shot, findings)
-    for index, grid in grids {
-      after = pixel_rows(shot.drawings[index])
+    checked = lists.check(original, limit)
+    for index, lines in checked.short_lines() {
+      (grid, in_copy) = (grids[index], pixel_rows(checked.filled.drawings[index]))
       var left = List<Text>(), filled = List<Text>()
       for area in model.holes(grid, limit) {
-        now = after[area.points[0].1][area.points[0].0]
+        now = in_copy[area.points[0].1][area.points[0].0]
         if now != unpainted {
           filled.push("filled  {place(area)} now {names[now]}")
         } else {
@@ -231,11 +205,10 @@ fn expect_true_gaps(original: Shot) {
         }
       }
 
-      lines = lines_of(list, index)
-      expect lines.filter(line => line.cut(' ').0 is "hole" | "filled") == left + filled
+      expect lines.filter(line => label(line) is "hole" | "filled") == left + filled
       bare =
         model.bare(grids, index, limit).map(area => "bare    {place(area)} {touching(grid, area)}")
-      expect lines.all(line => not line.starts_with("bare") or bare.has(line))
+      expect lines.all(line => label(line) != "bare" or bare.has(line))
     }
   }
 }
@@ -252,25 +225,18 @@ fn hint_line(remark: model.Remark, grids: [Grid], drawing: Size) -> Text {
 }
 
 test "with nothing filled, the in-place hints' lines are the model's" (seed: u64) {
-  var shot = random_slip(seed).shot
-  findings = checker.check(edit shot, 1)
-  list = text(shot, findings)
+  shot = random_slip(seed).shot
   grids = grids_of(shot)
-  for index in 0..grids.size {
-    expect lines_of(list, index).filter(line => not line.starts_with("bare"))
+  for index, lines in lists.check(shot, 1).short_lines() {
+    expect lines.filter(line => label(line) != "bare")
       == model.remarks(grids, index, 1).map(remark => hint_line(remark, grids, index))
   }
 }
 
 // Returns each drawing's lines that have one of these labels.
 fn lines_labeled(labels: [Str], original: Shot, limit: holes.Limit) -> List<List<Text>> {
-  var shot = copy original
-  findings = checker.check(edit shot, limit)
-  list = text(shot, findings)
-  List.filled_by(
-    findings.size,
-    index => lines_of(list, index).filter(line => labels.has(line.cut(' ').0)),
-  )
+  all = lists.check(original, limit).short_lines()
+  all.map(lines => lines.filter(line => labels.has(label(line))))
 }
 
 test "every drawing of a hold has the same lost lines, and the same bare lines give way" (
