@@ -16,12 +16,12 @@ test "more than half of the patch needs paint on either side, and half isn't eno
   expect bare_in([right, wrong, "##hhhhhhhhhh"]).is_empty()
 }
 
-test "the same pixels need paint in both, and any entry will do" {
+test "a patch at the edge needs paint at the same pixels in both neighbors, of any entry" {
   expect bare_in(["#hhhhhhhhhhh", wrong, "hhh#hhhhhhhh"]).is_empty()
   expect bare_in(["sdgwhhhhhhhh", wrong, "wgdshhhhhhhh"]) == [2]
 }
 
-test "both neighbors are needed, and they're on either side of a hold" {
+test "a patch at the edge needs both neighbors, which are on either side of its hold" {
   expect bare_in([wrong, right, wrong, wrong]).is_empty()
   expect bare_in([right, wrong, wrong, wrong, right]) == [2, 3, 4]
 }

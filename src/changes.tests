@@ -130,7 +130,7 @@ test "held drawings match the model" (seed: u64) {
   expect_the_models_hints(random_timing(seed).held)
 }
 
-test "so do held drawings that differ by specks" (seed: u64) {
+test "held drawings that differ by specks match the model" (seed: u64) {
   expect_the_models_hints(random_specks(seed), 10)
 }
 

@@ -58,7 +58,7 @@ test "of several paints, the one with the nearest twin in the neighbor before is
     == [skin_for_hair.replace("hair", "hair shadow")]
 }
 
-test "every drawing of a hold gets the line, unless the hold begins or ends the shot" {
+test "every drawing of a hold gets a follow line, unless the hold begins or ends the shot" {
   (before, wrong, after) = ("hh######", "###ss###", "######hh")
   expect lines_of(shot_of([before, before, wrong, wrong, after]), 2, 3)
     == [[], [], [skin_for_hair], [skin_for_hair], []]
@@ -270,7 +270,7 @@ test "a wrong color that keeps its shape and moves within reach is listed" (seed
 }
 
 // Otherwise the test above could pass with nothing to look for.
-test "the random motions often have such a wrong color" {
+test "the random motions often have a wrong color that keeps its shape" {
   var count = 0
   for seed in 0..150 {
     count += moving_slips(grids_of(random_motion(u64(seed))), 1, 2, 3).size

@@ -13,7 +13,7 @@ test "a wrong color is listed though a fill joins its region to another on eithe
     == [`color   x 7, y 0 (9 pixels): "skin" here, but "hair" on either side`]
 }
 
-test "so is a leak" {
+test "a leak is listed though a fill joins its patch to another on either side" {
   right = "hhhhhh#h#sss hhhhhh.h#sss hhhhhh#h#sss"
   expect lines_for([right, "hhhhhh#s#sss hhhhhh#sssss hhhhhh#s#sss", right])
     == [`lost    x 7, y 0 (3 pixels): "skin" here, but a patch of "hair" on either side`]
@@ -40,13 +40,13 @@ test "a region that was missed, and then filled, isn't said to be unpainted" {
     == [`filled  x 1, y 1 (2 pixels): now "hair"`]
 }
 
-test "a wrong color is listed though its region changes shape as well" {
+test "a wrong color that a fill hides is listed though its region changes shape" {
   narrower = "hhhhhh#hhh hhhhhh.hhh hhhhhh#hh#"
   expect lines_for([with_pinhole, "hhhhhh#sss hhhhhh#sss hhhhhh#sss", narrower])
     == [`color   x 7, y 0 (9 pixels): "skin" here, but "hair" on either side`]
 }
 
-test "so is one that lasts" {
+test "a wrong color that a fill hides is listed as a change if it lasts" {
   wrong = "hhhhhh#sss hhhhhh#sss hhhhhh#sss"
   expect lines_for([with_pinhole, wrong, wrong])
     == [`change  x 7, y 0 (9 pixels): "skin" here, but "hair" in the drawing before`]
@@ -60,7 +60,7 @@ test "a region that was missed, and then filled with another color, is listed" {
   ]
 }
 
-test "so is one that moves" {
+test "a moving region that was missed, and then filled with another color, is listed" {
   expect lines_for([
     "hhhhhhhh hgggghhh hhhhhhhh",
     "hhhhhhhh hh....hh hhhhhhhh",
@@ -72,7 +72,7 @@ test "so is one that moves" {
     ]
 }
 
-test "so is one in the last drawing" {
+test "a region that was missed in the last drawing, and filled with another color, is a change" {
   expect lines_for(["hhh hgh hhh", "hhh h.h hhh"]) == [
     `change  x 1, y 1 (1 pixel): unpainted here, but "hair shine" in the drawing before`,
     `filled  x 1, y 1 (1 pixel): now "hair"`,

@@ -14,7 +14,9 @@ test "a region that moves a little is followed, whatever its color" {
   expect match_of(0, "hhhh....", ".ssss...") == 1
 }
 
-test "exactly half isn't enough" { expect match_of(0, "hhhh....", "..hhhh..") is none }
+test "regions that share exactly half of their pixels don't match" {
+  expect match_of(0, "hhhh....", "..hhhh..") is none
+}
 
 test "a small region doesn't match a large one that takes its place" {
   expect match_of(1, "sshsssss", "ssssssss") is none

@@ -15,7 +15,7 @@ test "more than half of an outline has to be left" {
 
 test "a patch with no outline doesn't have one left" { expect not is_still_there("hdh", "#s#") }
 
-test "any ink entry counts, in either drawing" { expect is_still_there("#d+", "+s#") }
+test "any ink entry counts as outline, in either drawing" { expect is_still_there("#d+", "+s#") }
 
 test "ink at a corner, or further along a line, isn't part of the outline" {
   expect is_still_there("##### ##d## #####", "ss#ss s#s#s sssss")

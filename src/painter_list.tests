@@ -26,7 +26,7 @@ test "each kind of hole has its own words, and the filled ones come last" {
       """
 }
 
-test "day colors that are close get the warning too" {
+test "entries whose day colors are only close get the warning about night" {
   colors = shot_of(["."]).palette
   expect night_warning(skin, eye_white, colors)
     == " (alike by day, but #8080b0 and #c0c0e0 at night)"
@@ -120,9 +120,11 @@ test "every unpainted region that touches paint and isn't background is listed" 
   expect_every_gap_once(random_shot(seed))
 }
 
-test "so it is in a hold" (seed: u64) { expect_every_gap_once(random_timing(seed).held) }
+test "every gap that's owed a line is listed in a hold" (seed: u64) {
+  expect_every_gap_once(random_timing(seed).held)
+}
 
-test "so it is in a close-up, and in a hold with specks" (seed: u64) {
+test "every gap that's owed a line is listed in a close-up, and in a hold with specks" (seed: u64) {
   expect_every_gap_once(random_close_up(seed))
   expect_every_gap_once(random_specks(seed))
 }
@@ -185,7 +187,7 @@ test "every hole has a true line, which says filled only if its pixels changed" 
   expect_true_gaps(random_shot(seed))
 }
 
-test "so it has in a close-up, and no background is called bare" (seed: u64) {
+test "every hole in a close-up has a true line, and no background is called bare" (seed: u64) {
   expect_true_gaps(random_close_up(seed))
 }
 

@@ -22,7 +22,7 @@ const sample: List<u8> = concat([
 
 fn sealed(contents: [u8]) -> List<u8> { concat([contents, crc.crc32(0, contents).le_bytes()]) }
 
-test "the format, worked by hand" {
+test "a shot is written and read as the bytes that were worked out by hand" {
   shot = sketch.parse(sample_sketch)
   expect encode(shot) == sealed(sample)
   expect decode(sealed(sample)) == shot
