@@ -1,66 +1,42 @@
 #!/usr/bin/env python3
-"""Runs the built program on shots of a real size, and at the format's limits.
-
-The files are written here from FORMAT.md, so this also tests the program against that page.
-"""
-import filecmp
+"""Runs the built program on shots of a real size, and at the format's limits."""
 import math
-import os
-import struct
-import subprocess
-import zlib
+
+import harness
+from harness import read, totals_of, write
+from shot_format import INK, PAINT, run, shot_file
 
 UNPAINTED, LINE, HAIR, SHADOW, SKIN, SHINE = range(6)
 PALETTE = [
-    ("line", 0, "101010", "080810"),
-    ("hair", 1, "c08040", "403060"),
-    ("hair shadow", 1, "805020", "201840"),
-    ("skin", 1, "ffe0c0", "8080b0"),
-    ("hair shine", 1, "c08040", "a0a0ff"),
+    ("line", INK, "101010", "080810"),
+    ("hair", PAINT, "c08040", "403060"),
+    ("hair shadow", PAINT, "805020", "201840"),
+    ("skin", PAINT, "ffe0c0", "8080b0"),
+    ("hair shine", PAINT, "c08040", "a0a0ff"),
 ]
 
 
-def name(text):
-    return bytes([len(text)]) + text.encode()
-
-
-def run(length, number):
-    return struct.pack("<HH", length, number)
-
-
-def shot_file(width, height, palette, drawings):
-    parts = [b"PNTSHOT\1", struct.pack("<HHH", width, height, len(palette))]
-    parts += [name(text) + bytes([kind]) + bytes.fromhex(day + night) for text, kind, day, night in palette]
-    parts += [name(f"A{index + 1}") + runs for index, runs in enumerate(drawings)]
-    contents = b"".join(parts)
-    return contents + struct.pack("<I", zlib.crc32(contents))
+def output(exit_code, *options):
+    """Checks in.shot, and returns what was printed."""
+    result = harness.run(["check", "in.shot", *options])
+    assert (result.returncode, result.stderr) == (exit_code, b""), (result.returncode, result.stderr)
+    return result.stdout
 
 
 def check(original, expected_copy, exit_code, *options):
     """Checks the exit code and every byte of the copy, and returns the list's lines."""
-    with open("in.shot", "wb") as file:
-        file.write(original)
-    command = [os.environ["PROGRAM"], "check", "in.shot", "-o", "out.shot", *options]
-    result = subprocess.run(command, capture_output=True, text=True)
-    assert (result.returncode, result.stderr) == (exit_code, ""), (result.returncode, result.stderr)
-    with open("out.shot", "rb") as file:
-        assert file.read() == expected_copy, "the copy isn't as expected"
-    return [line.strip() for line in result.stdout.splitlines() if line]
+    write("in.shot", original)
+    printed = output(exit_code, "-o", "out.shot", *options)
+    assert read("out.shot") == expected_copy, "the copy isn't as expected"
+    return [line.strip() for line in printed.decode().splitlines() if line]
 
 
 def check_saved_list(exit_code, *options):
     """Checks the last shot again with --list, which has to save what a plain check prints."""
-    def output(*more):
-        command = [os.environ["PROGRAM"], "check", "in.shot", *options, *more]
-        result = subprocess.run(command, capture_output=True)
-        assert (result.returncode, result.stderr) == (exit_code, b""), (result.returncode, result.stderr)
-        return result.stdout
-
-    printed = output("-o", "out.shot")
-    assert output("-o", "second.shot", "--list", "list.txt") == printed.splitlines(keepends=True)[-1]
-    with open("list.txt", "rb") as file:
-        assert file.read() == printed, "the saved list isn't the printed one"
-    assert filecmp.cmp("out.shot", "second.shot", shallow=False), "the copies differ"
+    printed = output(exit_code, *options, "-o", "out.shot")
+    assert output(exit_code, *options, "-o", "second.shot", "--list", "list.txt") == totals_of(printed)
+    assert read("list.txt") == printed, "the saved list isn't the printed one"
+    assert read("out.shot") == read("second.shot"), "the copies differ"
 
 
 def heads(frame, speck, shadow, skin):
@@ -155,7 +131,7 @@ def moving_pattern():
 def many_paints():
     """Every paint has one dot, and each has the next one's color in the second drawing."""
     count, across, gap = 65534, 302, 100
-    palette = PALETTE[:1] + [(f"paint {number}", 1, "000000", "000000") for number in range(count)]
+    palette = PALETTE[:1] + [(f"paint {number}", PAINT, "000000", "000000") for number in range(count)]
 
     def drawing(left, shift):
         dots = [run(left, LINE) + run(1, 2 + (dot + shift) % count) + run(gap - left - 1, LINE) for dot in range(count)]
@@ -172,7 +148,7 @@ def many_paints():
 def largest_canvas_and_palette():
     """One hole of over four billion pixels, in a frame of the last palette entry."""
     side = 65535
-    palette = [(f"paint {number}", 1, "000000", "000000") for number in range(1, side + 1)]
+    palette = [(f"paint {number}", PAINT, "000000", "000000") for number in range(1, side + 1)]
 
     def shot(inside):
         row = run(1, side) + run(side - 2, inside) + run(1, side)

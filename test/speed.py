@@ -8,11 +8,13 @@ import itertools
 import math
 import os
 import random
-import struct
 import subprocess
-import zlib
+
+from harness import PROGRAM, write
+from shot_format import PAINT, run, shot_file
 
 WIDTH, HEIGHT, DRAWINGS = 1920, 1080, 12
+PALETTE = [("water", PAINT, "000080", "000040"), ("foam", PAINT, "ffffff", "ffffff")]
 
 
 def drawing(outlines):
@@ -21,8 +23,8 @@ def drawing(outlines):
     for y in range(HEIGHT):
         ends = [pair for pair in (outline(y) for outline in outlines) if pair]
         xs = [0, *[left for left, _ in ends], *[right for _, right in reversed(ends)], WIDTH]
-        runs += [struct.pack("<HH", xs[i + 1] - xs[i], 1 + i % 2) for i in range(len(xs) - 1) if xs[i] < xs[i + 1]]
-    return b"\1A" + b"".join(runs)
+        runs += [run(xs[i + 1] - xs[i], 1 + i % 2) for i in range(len(xs) - 1) if xs[i] < xs[i + 1]]
+    return b"".join(runs)
 
 
 def circle(radius):
@@ -33,17 +35,9 @@ def circle(radius):
     return outline
 
 
-def write_shot(drawings):
-    shot = b"PNTSHOT\1" + struct.pack("<HHH", WIDTH, HEIGHT, 2)
-    shot += b"\5water\1\0\0\x80\0\0\x40\4foam\1" + b"\xff" * 6
-    shot += b"".join(drawings) * (DRAWINGS // len(drawings))
-    with open("in.shot", "wb") as file:
-        file.write(shot + struct.pack("<I", zlib.crc32(shot)))
-
-
 def check(*options):
     """Returns the seconds that the check took, and its list."""
-    command = [os.environ["PROGRAM"], "check", "in.shot", "-o", "/dev/null", *options]
+    command = [PROGRAM, "check", "in.shot", "-o", "/dev/null", *options]
     with subprocess.Popen(command, stdout=subprocess.PIPE) as process:
         printed = process.stdout.read()
         _, status, usage = os.wait4(process.pid, 0)
@@ -53,7 +47,7 @@ def check(*options):
 
 def expect_quick_following(name, drawings):
     """Returns the list without following, and the list with it."""
-    write_shot(drawings)
+    write("in.shot", shot_file(WIDTH, HEIGHT, PALETTE, drawings * (DRAWINGS // len(drawings))))
     for _ in range(3):
         (plain, listed), (followed, also_listed) = check(), check("--follow", "60")
         if followed <= 4 * plain:
@@ -62,7 +56,7 @@ def expect_quick_following(name, drawings):
 
 
 def ripples():
-    """The shot of ripples in REVIEWS.md, with fewer drawings."""
+    """85 thin rings that spread on water. Following finds nothing more in them."""
     def rings(phase):
         radii = [20 + phase + 6 * ring + width for ring in range(85) for width in (0, 2)]
         return drawing([circle(radius) for radius in reversed(radii)])

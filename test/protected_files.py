@@ -1,7 +1,8 @@
 #!/usr/bin/env python3
-"""Points standard output at every kind of place, for each command that prints, and --list too.
+"""Tests that nothing is printed or saved into the shot, and that the list never goes into the copy.
 
-The shot and the copy are refused under any name. Anywhere else gets all that a pipe would.
+Standard output, -o and --list are pointed at those files under each kind of name, and are refused.
+Anywhere else, standard output gets all that a pipe would.
 """
 import itertools
 import os
@@ -9,29 +10,15 @@ import socket
 import subprocess
 import tempfile
 
-PROGRAM = os.environ["PROGRAM"]
+from harness import TOP, pack, read, run, start_afresh, totals_of, write
+
 SKETCH = "size 3 3\npaint a #c08040 #403060 hair\n\ndrawing A1\naaa\na.a\naaa\n"
 
 
-def run(arguments, output=subprocess.PIPE):
-    return subprocess.run([PROGRAM, *arguments], stdout=output, stderr=subprocess.PIPE)
-
-
-def read(path):
-    with open(path, "rb") as file:
-        return file.read()
-
-
-def write(path, contents):
-    with open(path, "wb") as file:
-        file.write(contents)
-
-
-def start_afresh():
+def start_with_links():
     """Moves to a new folder that has a shot, an older copy and list, and links to each."""
-    os.chdir(tempfile.mkdtemp(dir=TOP))
-    for name, contents in [("shot", SHOT), ("copy", b"an older copy"), ("list", b"an older list")]:
-        write(name, contents)
+    start_afresh({"shot": SHOT, "copy": b"an older copy", "list": b"an older list"})
+    for name in ["shot", "copy", "list"]:
         os.symlink(name, f"soft-{name}")
         os.link(name, f"hard-{name}")
 
@@ -47,15 +34,15 @@ def files():
 def expect_refusal(arguments, target, mode):
     with open(target, mode) as output:
         before = files()
-        result = run(arguments, output)
+        result = run(arguments, stdout=output)
     assert result.returncode == 2 and b"standard output" in result.stderr, (target, mode, result)
     assert files() == before, (target, mode, result)
 
 
-def the_shot_and_the_copy_are_refused():
+def nothing_is_printed_into_the_shot_or_the_copy():
     # These are the shell's >>, 1<> and >. The last has emptied the file before the program starts.
     for mode, given, target in itertools.product(["ab", "r+b", "wb"], range(4), range(4)):
-        start_afresh()
+        start_with_links()
         shot, copy = names_of("shot"), names_of("copy")
         expect_refusal(["check", "shot", "-o", copy[given]], copy[target], mode)
         expect_refusal(["check", "shot", "-o", "/dev/stdout"], copy[target], mode)
@@ -66,7 +53,7 @@ def the_shot_and_the_copy_are_refused():
 def the_totals_go_into_none_of_the_files():
     for mode, name, target in itertools.product(["ab", "r+b", "wb"], ["shot", "copy", "list"], range(4)):
         for given in ["list", "soft-list", "hard-list", "/dev/stdout"]:
-            start_afresh()
+            start_with_links()
             expect_refusal(["check", "shot", "-o", "copy", "--list", given], names_of(name)[target], mode)
 
 
@@ -79,7 +66,7 @@ def expect_list_refusal(shot, copy, list_file, use):
 
 
 def the_list_is_not_saved_over_the_shot_or_the_copy():
-    start_afresh()
+    start_with_links()
     for given, target in itertools.product(range(4), range(4)):
         expect_list_refusal(names_of("shot")[given], "new", names_of("shot")[target], "the shot")
         expect_list_refusal("shot", names_of("copy")[given], names_of("copy")[target], "the copy")
@@ -92,7 +79,7 @@ def the_list_is_not_saved_over_the_shot_or_the_copy():
 
 
 def a_list_that_fails_late_leaves_the_copy():
-    start_afresh()
+    start_with_links()
     run(["check", "shot", "-o", "copy"])
 
     # The first of these only leads to the copy once that's saved.
@@ -108,46 +95,43 @@ def a_list_that_fails_late_leaves_the_copy():
 
 def other_places_get_everything():
     for arguments in [["check", "shot", "-o", "copy"], ["show", "shot"]]:
-        start_afresh()
+        start_with_links()
         piped = run(arguments)
         assert piped.returncode == 0 and piped.stdout, piped
 
         # This has the shot's bytes, but it's another file.
         write("twin", SHOT)
         with open("twin", "ab") as output:
-            assert run(arguments, output).returncode == 0
+            assert run(arguments, stdout=output).returncode == 0
         assert read("twin") == SHOT + piped.stdout
 
         with tempfile.TemporaryFile(dir=".") as nameless:
-            assert run(arguments, nameless).returncode == 0
+            assert run(arguments, stdout=nameless).returncode == 0
             nameless.seek(0)
             assert nameless.read() == piped.stdout
 
         ours, theirs = socket.socketpair()
         with ours, theirs:
-            assert run(arguments, theirs).returncode == 0
+            assert run(arguments, stdout=theirs).returncode == 0
             assert ours.recv(4096) == piped.stdout
         assert read("shot") == SHOT
 
 
 def only_regular_files_count():
-    start_afresh()
+    start_with_links()
     printed = run(["check", "shot", "-o", "copy"]).stdout
-    assert run(["check", "shot", "-o", "/dev/null"], subprocess.DEVNULL).returncode == 0
+    assert run(["check", "shot", "-o", "/dev/null"], stdout=subprocess.DEVNULL).returncode == 0
     assert run(["check", "shot", "-o", "/dev/stdout"]).stdout == read("copy") + printed
-    totals = printed.splitlines(keepends=True)[-1]
+    totals = totals_of(printed)
     assert run(["check", "shot", "-o", "/dev/null", "--list", "/dev/null"]).stdout == totals
     assert run(["check", "shot", "-o", "copy", "--list", "/dev/stdout"]).stdout == printed + totals
 
 
-TOP = os.getcwd()
-write("sketch", SKETCH.encode())
-assert run(["pack", "sketch", "-o", "shot"]).returncode == 0
-SHOT = read("shot")
+SHOT = pack(SKETCH)
 
 other_places_get_everything()
 only_regular_files_count()
-the_shot_and_the_copy_are_refused()
+nothing_is_printed_into_the_shot_or_the_copy()
 the_totals_go_into_none_of_the_files()
 the_list_is_not_saved_over_the_shot_or_the_copy()
 a_list_that_fails_late_leaves_the_copy()

@@ -3,47 +3,19 @@
 import concurrent.futures
 import itertools
 import os
-import resource
 import subprocess
-import tempfile
 
-PROGRAM = os.environ["PROGRAM"]
-TOP = os.getcwd()
+from harness import PROGRAM, pack, read, run, start_afresh, totals_of, write
+
 OLDER = b"older contents\n"
 
 # The shot and its list are each larger than a pipe can hold, and the list has places to check.
 SKETCH = "size 4 3\npaint a #c08040 #403060 hair\n" + "\ndrawing A\naaaa\na.a.\naaaa\n" * 5000
 
 
-def run(arguments, room=None, **options):
-    """`room` is the most that any file may hold, which stands in for a full disk."""
-    def limit_files():
-        if room is not None:
-            resource.setrlimit(resource.RLIMIT_FSIZE, (room, room))
-
-    options = {"stdout": subprocess.PIPE, "stderr": subprocess.PIPE, **options}
-    return subprocess.run([PROGRAM, *arguments], preexec_fn=limit_files, timeout=60, **options)
-
-
-def read(path):
-    with open(path, "rb") as file:
-        return file.read()
-
-
-def write(path, contents):
-    with open(path, "wb") as file:
-        file.write(contents)
-
-
-def start_afresh():
-    """Moves to a new folder that has one file, called f."""
-    os.chdir(tempfile.mkdtemp(dir=TOP))
-    write("f", OLDER)
-
-
 def a_file_is_not_left_in_part_through_its_descriptor():
     for options in [["-o"], ["-o", "/dev/null", "--list"]]:
-        start_afresh()
+        start_afresh({"f": OLDER})
         with open("f", "ab") as file:
             name = f"/dev/fd/{file.fileno()}"
             result = run(["check", "../shot", *options, name], room=100, pass_fds=[file.fileno()])
@@ -74,7 +46,7 @@ def files():
 
 
 def a_file_that_can_be_replaced_is_whole_or_as_it_was():
-    start_afresh()
+    start_afresh({"f": OLDER})
     here = os.getcwd()
     names = with_links(["f", f"{here}/f", f"/dev/..{here}/f", f"/dev/shm/../..{here}/f"])
     for name, (arguments, exit_code, whole) in itertools.product(names, USES):
@@ -86,7 +58,7 @@ def a_file_that_can_be_replaced_is_whole_or_as_it_was():
 def any_other_name_for_a_file_is_refused():
     """Nothing is written, with a full disk or without, and whatever the descriptor was opened for."""
     for mode, room in [("ab", 100), ("r+b", None), ("rb", None)]:
-        start_afresh()
+        start_afresh({"f": OLDER})
         folder = os.open(".", os.O_RDONLY)
         with open("f", mode) as file:
             names = descriptor_names(file.fileno()) + [f"/dev/fd/{folder}/f", f"/dev/fd/{folder}/new"]
@@ -100,20 +72,20 @@ def any_other_name_for_a_file_is_refused():
 
 def standard_output_and_error_are_streams():
     for name, (arguments, exit_code, whole) in itertools.product(["/dev/stderr", "/dev/fd/2"], USES):
-        start_afresh()
+        start_afresh({"f": OLDER})
         with open("f", "ab") as file:
             assert run([*arguments, name], stderr=file).returncode == exit_code
         assert read("f") == OLDER + whole
 
     for name in ["/dev/stdout", "/dev/fd/1"]:
-        start_afresh()
+        start_afresh({"f": OLDER})
         with open("f", "ab") as file:
             assert run(["pack", "../sketch", "-o", name], stdout=file).returncode == 0
-        assert read("f") == OLDER + read("../shot")
+        assert read("f") == OLDER + SHOT
 
 
 def a_name_that_leads_nowhere_is_a_failed_write():
-    start_afresh()
+    start_afresh({"f": OLDER})
     for name, (arguments, _, _) in itertools.product(["/dev/fd/99", "/dev/null/f", "/dev/nowhere/f"], USES):
         assert run([*arguments, name]).returncode == 3, name
 
@@ -149,7 +121,7 @@ def a_pipe_gets_what_a_file_would():
     """If its reader leaves early, that's a failed write."""
     writer = 50
     for is_named in [False, True]:
-        start_afresh()
+        start_afresh({"f": OLDER})
         os.mkfifo("pipe")
         os.symlink("pipe", "to-pipe")
         names = descriptor_names(writer) + (["pipe", os.path.abspath("pipe"), "to-pipe"] if is_named else [])
@@ -164,7 +136,7 @@ def a_pipe_gets_what_a_file_would():
 
 def a_pipe_can_go_with_a_file_or_another_pipe():
     for copy, listed in itertools.product([">(cat > copy)", "copy"], [">(cat > list)", "list"]):
-        start_afresh()
+        start_afresh({"f": OLDER})
 
         # The readers hold standard error open, so this waits for them too.
         script = f'"$0" check ../shot -o {copy} --list {listed}'
@@ -174,33 +146,31 @@ def a_pipe_can_go_with_a_file_or_another_pipe():
 
 
 def one_pipe_is_not_given_both_the_copy_and_the_list():
-    start_afresh()
+    start_afresh({"f": OLDER})
     os.mkfifo("pipe")
     for copy, name in itertools.product(["pipe", "/dev/fd/50"], repeat=2):
         result, received = run_with_reader(["check", "../shot", "-o", copy, "--list"], name, open_pipe(True, 50), 50)
         assert (result.returncode, result.stderr, received) == (2, b"paintcheck: --list can't be the copy\n", b""), result
 
     # Standard output is a stream, so it can take both.
-    totals = LIST.splitlines(keepends=True)[-1]
     result = run(["check", "../shot", "-o", "/dev/stdout", "--list", "/dev/stdout"])
-    assert result.stdout == read("../copy") + LIST + totals
+    assert result.stdout == read("../copy") + LIST + totals_of(LIST)
 
 
 def the_list_can_go_to_another_command():
-    start_afresh()
+    start_afresh({"f": OLDER})
     script = '"$0" check ../shot -o copy --list >(cat > list.txt); code=$?; wait $!; exit $code'
     result = subprocess.run(["bash", "-c", script, PROGRAM], capture_output=True)
     assert (result.returncode, result.stderr) == (1, b""), result
-    assert read("list.txt") == LIST and result.stdout == LIST.splitlines(keepends=True)[-1]
+    assert read("list.txt") == LIST and result.stdout == totals_of(LIST)
 
 
-write("sketch", SKETCH.encode())
-assert run(["pack", "sketch", "-o", "shot"]).returncode == 0
+SHOT = pack(SKETCH)
 LIST = run(["check", "shot", "-o", "copy"]).stdout
 
 # Each use of a name has the arguments before it, the usual exit code and what the name should get.
 USES = [
-    (["pack", "../sketch", "-o"], 0, read("shot")),
+    (["pack", "../sketch", "-o"], 0, SHOT),
     (["check", "../shot", "-o"], 1, read("copy")),
     (["check", "../shot", "-o", "/dev/null", "--list"], 1, LIST),
 ]
