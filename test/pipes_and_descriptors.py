@@ -13,16 +13,6 @@ OLDER = b"older contents\n"
 SKETCH = "size 4 3\npaint a #c08040 #403060 hair\n" + "\ndrawing A\naaaa\na.a.\naaaa\n" * 5000
 
 
-def a_file_is_not_left_in_part_through_its_descriptor():
-    for options in [["-o"], ["-o", "/dev/null", "--list"]]:
-        start_afresh({"f": OLDER})
-        with open("f", "ab") as file:
-            name = f"/dev/fd/{file.fileno()}"
-            result = run(["check", "../shot", *options, name], room=100, pass_fds=[file.fileno()])
-        assert read("f") == OLDER, read("f")
-        assert (result.returncode, result.stdout) == (2, b"") and name.encode() in result.stderr, result
-
-
 def with_links(names):
     """Returns the names, and for each, a link to it and a link to that link."""
     for index, name in enumerate(names):
@@ -141,7 +131,7 @@ def a_pipe_can_go_with_a_file_or_another_pipe():
         # The readers hold standard error open, so this waits for them too.
         script = f'"$0" check ../shot -o {copy} --list {listed}'
         result = subprocess.run(["bash", "-c", script, PROGRAM], capture_output=True)
-        assert (result.returncode, result.stderr) == (1, b""), result
+        assert (result.returncode, result.stdout, result.stderr) == (1, totals_of(LIST), b""), result
         assert read("copy") == read("../copy") and read("list") == LIST
 
 
@@ -155,14 +145,6 @@ def one_pipe_is_not_given_both_the_copy_and_the_list():
     # Standard output is a stream, so it can take both.
     result = run(["check", "../shot", "-o", "/dev/stdout", "--list", "/dev/stdout"])
     assert result.stdout == read("../copy") + LIST + totals_of(LIST)
-
-
-def the_list_can_go_to_another_command():
-    start_afresh({"f": OLDER})
-    script = '"$0" check ../shot -o copy --list >(cat > list.txt); code=$?; wait $!; exit $code'
-    result = subprocess.run(["bash", "-c", script, PROGRAM], capture_output=True)
-    assert (result.returncode, result.stderr) == (1, b""), result
-    assert read("list.txt") == LIST and result.stdout == totals_of(LIST)
 
 
 SHOT = pack(SKETCH)
@@ -179,8 +161,6 @@ a_file_that_can_be_replaced_is_whole_or_as_it_was()
 standard_output_and_error_are_streams()
 a_name_that_leads_nowhere_is_a_failed_write()
 any_other_name_for_a_file_is_refused()
-a_file_is_not_left_in_part_through_its_descriptor()
 a_pipe_gets_what_a_file_would()
 a_pipe_can_go_with_a_file_or_another_pipe()
 one_pipe_is_not_given_both_the_copy_and_the_list()
-the_list_can_go_to_another_command()

@@ -57,6 +57,16 @@ def the_totals_go_into_none_of_the_files():
             expect_refusal(["check", "shot", "-o", "copy", "--list", given], names_of(name)[target], mode)
 
 
+def the_copy_is_not_saved_over_the_shot():
+    start_with_links()
+    before = files()
+    for shot, copy in itertools.product(names_of("shot"), repeat=2):
+        result = run(["check", shot, "-o", copy])
+        assert (result.returncode, result.stdout) == (2, b""), result
+        assert result.stderr == b"paintcheck: --out can't be the input file\n", result
+        assert files() == before, result
+
+
 def expect_list_refusal(shot, copy, list_file, use):
     before = files()
     result = run(["check", shot, "-o", copy, "--list", list_file])
@@ -133,5 +143,6 @@ other_places_get_everything()
 only_regular_files_count()
 nothing_is_printed_into_the_shot_or_the_copy()
 the_totals_go_into_none_of_the_files()
+the_copy_is_not_saved_over_the_shot()
 the_list_is_not_saved_over_the_shot_or_the_copy()
 a_list_that_fails_late_leaves_the_copy()

@@ -1,5 +1,5 @@
 #!/bin/sh
-# Tests the output and exit codes of the built program, $PROGRAM. It runs in an empty folder.
+# Runs each command of the built program, $PROGRAM, from a shell. It starts in an empty folder.
 set -eu
 
 # Runs a command, saves what it prints in the files out and err, and checks its exit code.
@@ -37,34 +37,6 @@ expect_exit 0 "$PROGRAM" check in.shot -o copy.shot
 expect_text out 'filled  x 2, y 1 (1 pixel): now "hair"'
 expect_exit 0 "$PROGRAM" show copy.shot
 sed 's/#a\.aa/#aaaa/' in.txt | diff - out
-
-# The original is safe under any of its names.
-cp in.shot before.shot
-ln -s in.shot soft.shot
-ln in.shot hard.shot
-for name in in.shot soft.shot hard.shot; do
-  expect_exit 2 "$PROGRAM" check in.shot -o "$name"
-  cmp in.shot before.shot
-done
-
-# Runs the program with its output added to the end of a file. It has to refuse, and write nothing.
-expect_refusal() {
-  output=$1
-  shift
-  cp "$output" earlier
-  code=0
-  "$PROGRAM" "$@" >> "$output" 2> err || code=$?
-  [ "$code" = 2 ] || { echo "$* >> $output: expected exit code 2, but got $code"; exit 1; }
-  expect_text err 'standard output'
-  cmp "$output" earlier
-}
-
-# Nothing is printed into the shot or the copy.
-expect_refusal in.shot check in.shot -o new.shot
-expect_refusal in.shot show in.shot
-[ ! -e new.shot ]
-: > empty.shot
-expect_refusal empty.shot check in.shot -o empty.shot
 
 # A sketch that can't be printed is a failed write, and not bad input.
 expect_exit 3 sh -c '"$PROGRAM" show in.shot > /dev/full'
