@@ -26,6 +26,7 @@ pub fn Version.into_copy(take self, filled: [Drawing]) -> Version {
   drawings = @drawings
   var found = take @found
   for i, drawing in filled {
+    // The regions so far are the copy's, and the rest are still the original's.
     invariant found.size == filled.size and every k, each in found {
       each.describes(if k < i { filled[k] } else { drawings[k] })
     }

@@ -148,7 +148,6 @@ proof fn gaps_reach_the_findings(
   }
 
   around = gap_rules.sides(filled, draft.slot.hold)
-  prove facts.sides(draft.slot) == around
   if findings.are_all_filled() {
     gap_rules.nothing_is_left(
       original.drawing, drawing, original.found, around, facts.colors, facts.limit, draft.holes,

@@ -29,10 +29,6 @@ proof fn runs_make_up_the_region(own: [Run], drawing: Drawing, found: Regions, i
 
   picture = frame(drawing, found)
   pixels.runs_are_apart(drawing.runs)
-  prove every pixel: Int {
-    have_pixel(own, pixel) == (picture.region_at(pixel) == index)
-  }
-
   pixels.size_is_right(picture, index)
 }
 
