@@ -29,7 +29,7 @@ Two specks are filled in the copy, out/turn-filled.shot. Drawing 2 needs the pai
 | `pack SKETCH -o SHOT` | It makes a shot file from a sketch, which is a shot as text. [FORMAT.md](FORMAT.md) describes both. |
 | `show SHOT` | It prints a shot file as a sketch. |
 
-The exit code is 0 if nothing is left to check, 1 if the list has places to check, 2 for bad input or options, and 3 if an output couldn't be written. [Some mistakes aren't found](#what-the-list-misses), so 0 doesn't mean that the shot is right.
+The exit code is 0 if nothing is left to check, 1 if the list has places to check, 2 if the input or an option is refused, and 3 if an output couldn't be written. A refusal writes only a message on standard error. [Some mistakes aren't found](#what-the-list-misses), so 0 doesn't mean that the shot is right.
 
 ## Reading the list
 Each line is about a *region*, which is a patch of pixels with one palette entry, joined side to side. It gives the region's first pixel, counting from 0 at the top left, and its size.
@@ -55,7 +55,7 @@ To choose one, see how far the fastest part of the figure moves across, and how 
 
 Larger isn't safer. With too small a reach, a region can't find itself, so its mistakes are missed, and it may be blamed for the color of a closer look-alike. With too large a reach, a look-alike such as the other eye can hide a mistake. If a shot has both slow and fast parts, check it once for each.
 
-A region's *center* is halfway between its outermost pixels, rounded down. Regions in two drawings are *twins* if their centers are within reach in both x and y, and they match once those are put together. The *nearest* twin is the closest in a straight line, and a tie goes to the first in reading order. Following looks only at the original, and gives two kinds of line:
+A region's *center* is halfway between its outermost pixels, rounded down. Regions in two drawings are *twins* if their centers are within reach in both x and y, and they match once those are put together. The *nearest* twin is the closest in a straight line, and a tie goes to the first in reading order. Following looks only at the original, in each drawing of a hold too. It gives two kinds of line:
 
     follow  x 6, y 1 (12 pixels): "collar" here, but "skin" on either side
     follow  x 13, y 6 (12 pixels): "hair" here, but a patch of "hair shadow" on either side
@@ -85,7 +85,7 @@ These hold for any shot, with any options. They're about the bytes that `check` 
 - Every hint gives the first pixel and size of a real region, in the copy or the original. At least one of its pixels has the one entry here and the other in the drawing before, and for `color` and `lost`, in the drawing after too. Neither entry is ink.
 
 **Following**
-- Every wrong color is found, held or not. It gets a `follow` hint, unless an in-place hint already gives that region's entry and a paint that its twins have. So a region of at least the limit is found if it keeps its shape, moves within reach, and has a wrong paint or none between two right ones, unless a neighbor has a twin with the wrong entry. A region that merges with the color beside it hasn't kept its shape.
+- Every wrong color [as described above](#following-what-moves) is found, in every drawing that has it, held or not. It gets a `follow` hint, unless an in-place hint already gives that region's entry and a paint that its twins have. So a region of at least the limit is found if it keeps its shape, moves within reach, and has a wrong paint or none between two right ones, unless a neighbor has a twin with the wrong entry. A region that merges with the color beside it hasn't kept its shape.
 - Every region that's called a wrong color is one, for the paint that's named, and has its true first pixel and size.
 - Every patch that's called lost is painted, and at least as large as the limit. It has a twin with its entry in the neighbor after, within twice the reach, and none here.
 - A region is never called wrong if either neighbor has it within reach, with its shape and entry. Nor is a patch called lost if this drawing has it in that way. The in-place hints can still blame something that only moves.
@@ -93,7 +93,7 @@ These hold for any shot, with any options. They're about the bytes that `check` 
 
 **Files and the exit code**
 - A shot file is accepted if, and only if, it keeps to the format in src/file_rules.stet: its checksum is right, its drawings are complete, and they use only its palette. No file can crash the reader, short of running out of memory.
-- With `--list`, all of the list is handed over for saving, and only once the copy is saved. Nothing else is saved. Nothing is printed until then, and then only the totals are.
+- With `--list`, all of the list is handed over for saving, and only once the copy is saved. Nothing else is saved. Nothing is printed until the list is saved, and then only the totals are.
 - Only a path that was seen to be a pipe is opened as one.
 - A check that gets to its end gives 0 if the findings are all fills, and otherwise 1. So with 0, whatever is still unpainted is at least as large as the limit, and touches no paint or is taken for background.
 
@@ -170,7 +170,7 @@ This goes for `check -o`, `--list` and `pack -o`.
 
 `check` saves the copy, then saves any `--list` file, and prints last. It writes both even if there's nothing to fill or check. If a step fails, the earlier files stay, the later steps aren't done, and the exit code is 3. No folder is made.
 
-These are refused under any name or link. A refusal has exit code 2, and writes only a message on standard error.
+These are refused under any name or link:
 - `-o` can't be the input.
 - `--list` can't be the shot, the copy or the regular file that standard output goes to. One pipe can't take both the copy and the list, though a standard stream or a device such as `/dev/null` can. If a name only leads to the copy once that's saved, the copy stays and the exit code is 3.
 - The standard output of `check` and `show` can't be the shot or the copy. Only regular files count for this.
