@@ -4,7 +4,7 @@ import ./follow_rules { Scene, are_the_hints, scene }
 import ./hint_rules
 import ./holes { Limit }
 import ./palette { Number, Palette }
-import ./pixels { frame }
+import ./pixels
 import ./regions { Region, Regions }
 import ./shapes { Point, Shape }
 import ./shot { Drawing }

@@ -4,7 +4,7 @@
 part proofs/gap_rules
 
 import ./fill_rules { gap_touches, is_paint, is_safe_fill }
-import ./holes { LargeGap, Hole, Verdict }
+import ./holes { LargeGap, Hole }
 import ./palette { Number, Palette }
 import ./pixels { Frame, all_pixels, count_below, frame, number_at }
 import ./regions { Region, Regions, are_regions, pixels_labeled, reaches_edge }

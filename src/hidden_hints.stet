@@ -4,7 +4,7 @@
 import ./changes { InPlaceHint }
 import ./hint_rules { is_told }
 import ./pixels { Frame }
-import ./regions { Regions }
+import ./regions
 import ./timing { Hold, Slot }
 import ./versions { Version }
 

@@ -4,8 +4,8 @@ part proofs/hint_rules
 
 import ./changes { InPlaceHint }
 import ./palette { Palette }
-import ./pixels { Frame, all_pixels, frame, is_ink, is_mostly_in, number_at, start }
-import ./regions { Region, Regions }
+import ./pixels { Frame, all_pixels, is_ink, is_mostly_in, number_at, start }
+import ./regions { Region }
 import ./timing { Hold, Slot }
 
 pub spec fn clash(colors: Palette, a: Int, b: Int) -> Bool {

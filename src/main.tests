@@ -1,7 +1,7 @@
 // These tests run the real main on a simulated machine. So do those in refusals.tests,
 // saved_list.tests and whole_lists.tests, which share these helpers.
 import server/scenarios {
-  CommandResult, check_all_or_nothing, check_concurrent, read_file, read_file_bytes, run_command,
+  CommandResult, check_all_or_nothing, check_concurrent, read_file_bytes, run_command,
   start_command, write_file,
 }
 import ./model

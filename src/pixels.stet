@@ -5,7 +5,7 @@
 part proofs/pixels
 
 import ./palette { Palette }
-import ./regions { Region, Regions, pixels_labeled }
+import ./regions { Regions, pixels_labeled }
 import ./shot { Drawing, Run, is_in_reading_order }
 
 pub const row = 65_536

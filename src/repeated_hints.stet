@@ -4,8 +4,8 @@ import ./follow_rules { lose_nothing }
 import ./following { FollowHint }
 import ./hint_rules { after_filling }
 import ./palette { Number }
-import ./pixels { frame }
-import ./regions { Region, Regions }
+import ./pixels
+import ./regions { Region }
 import ./timing { Hold }
 import ./versions { Version }
 

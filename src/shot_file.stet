@@ -3,8 +3,8 @@
 import crc
 import cursor { Cursor }
 import ./file_rules {
-  color_bytes, contents_bytes, drawing_bytes, entry_bytes, is_file_of, name_bytes, palette_bytes,
-  run_bytes, two_bytes,
+  contents_bytes, drawing_bytes, entry_bytes, is_file_of, name_bytes, palette_bytes, run_bytes,
+  two_bytes,
 }
 import ./palette { Color, Entry, Kind, Name, Palette }
 import ./shot { Canvas, Drawing, Length, Shot }

@@ -9,7 +9,7 @@ import ./hint_rules {
 }
 import ./palette { Palette }
 import ./pixels {
-  Frame, all_pixels, are_beside, end, is_in, is_ink, is_mostly_in, number_at, row, run_at, start,
+  Frame, all_pixels, are_beside, is_in, is_ink, is_mostly_in, number_at, row, run_at, start,
 }
 import ./regions { Region }
 import ./shot { Drawing, Run }
